@@ -1,0 +1,45 @@
+# Notes
+
+## Open questions about the spec
+- **Does sitting out end a run of wins?** Here it doesn't. A run is someone's own latest plays of
+  one game, and only a loss ends it.
+- **What if one of tonight's players has never marked a loss at a game?** They're left out of its
+  score, and the ranking says how many were counted. No mark is made up for them, so one person's
+  opinion can put a game first.
+- **Is "the evening" one game or several?** Each game gets its own marks, since the same person may
+  win one and lose the next. The app calls the spec's session a *play*.
+- **When is a game "fun only for the winner"?** When its winners average 3.5 or more out of 5, and
+  its losers less than 3.
+- **What if a child forgets their password?** They may have no email, so a parent can set a new one.
+  That would let the parent sign in as the child, so it seals every mark that the child has given.
+  A parent who did this could still give a mark that the child hadn't given yet. The child would
+  notice, since their own password would have stopped working.
+
+## Rules that must always hold
+Who may see and do what:
+
+| Who | Sees | Does |
+|-|-|-|
+| A visitor | Nothing | Creates an account, or signs in |
+| Someone with no family | Their own name | Starts a family, as its first parent, or asks to join one by its code |
+| Someone waiting to be let in | That, and the family's name | Takes back their request |
+| A child | The family's people, games, plays and marks | Gives, changes and takes back their own marks |
+| A parent | That, the family's code, and who is waiting | That, and keeps the games, records and corrects plays, lets people in, changes others' roles and removes them |
+| Someone who was removed | Their own name, and the family's | Nothing, until a parent lets them back in |
+
+1. Only those who played can mark a play, and each has one mark, from 1 to 5.
+2. Nobody can give, change or remove someone else's mark. That includes a parent.
+3. Nor can a parent do so sideways. A play that someone else has marked can't be deleted or moved to
+   another game, and that person can't be dropped from it or switched between winning and losing.
+4. Once a parent has set someone's password, the marks that they had given never change again.
+5. A mark is a winning mark if its giver won, alone or with others. Otherwise it's a losing mark.
+6. The ranking uses only the losing marks of tonight's players.
+7. Each person counts once in a game's score, however often they've played it.
+8. There's a warning whenever someone has won a game three or more times running.
+9. Only a family's parents change its games, its plays and who is in it.
+10. Nobody outside a family sees its people, games, plays or marks.
+11. A parent can't step down or remove themselves, so a family always has one.
+12. Only you can change your name, so nobody can pass your marks off as someone else's.
+
+## Other rules
+- An account belongs to one family, for good once it has been let in.
