@@ -1,35 +1,61 @@
 // Joining, signing in, and a user's own account.
+import calls
+import unicode
 import server/backend { Password, Session, User }
 import ./account_mail
 import ./state { database, State }
 
 pub type UserName = state.Name
 
-export query my_name(user: User, db: State) -> Text {
+export query my_name(user: User, db: State) -> UserName {
   db.names.get(user.id) else panic("joining saves a name")
 }
 
-// The page calls this twice: the first call mails a code, and the second brings it. Without that, a
-// stranger could take someone's address, and be let in by a parent who goes by it.
+export mutation rename(user: User, edit db: State, name: calls.Edit<UserName>) -> UserName {
+  new_name = name.over(my_name(user, db))
+  db.names.put(user.id, new_name)
+  new_name
+}
+
+// A login is an email address or, since most children have none, a username.
+pub fn is_email(login: Str) -> Bool { login.has('@') }
+
+// For an email address the page calls this twice: the first call mails a code, and the second
+// brings it. Without that, a stranger could take someone's address, and be let in by a parent who
+// goes by it.
 export mutation join(
   edit session: Session,
   name: UserName,
-  email: Text,
+  login: Text,
   password: Password,
   code: Text?,
 ) by anyone {
   safe to repeat
 
-  account_mail.check_can_send()
-  backend.sign_up_with_code(edit session, email, password, code, database, (draft, user) => {
-    draft.state.names.insert(user.id, name)
-  })
+  trimmed = unicode.trim(login)
+  if is_email(trimmed) {
+    account_mail.check_can_send()
+    backend.sign_up_with_code(edit session, trimmed, password, code, database, (draft, user) => {
+      draft.state.names.insert(user.id, name)
+    })
+  } else {
+    check_username(trimmed)
+    backend.sign_up(edit session, trimmed, password, database, (draft, user) => {
+      draft.state.names.insert(user.id, name)
+    })
+  }
 }
 
-export mutation sign_in(edit session: Session, email: Text, password: Password) by anyone {
+fn check_username(username: Str) {
+  if username.is_empty() or username.char_count() > 30 or username.has(' ') {
+    fail calls.invalid("Choose a username of up to 30 characters, with no spaces.", field: "login")
+  }
+}
+
+export mutation sign_in(edit session: Session, login: Text, password: Password) by anyone {
   safe to repeat
 
-  backend.sign_in(edit session, email, password, database)
+  backend.sign_in(edit session, unicode.trim(login), password, database)
 }
 
 export mutation change_password(

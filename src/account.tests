@@ -5,9 +5,13 @@ import server/scenarios {
 }
 import ./main { play }
 
-// `Server.FILE.NAME(…)` makes the call that the page would. A client's `send` sends it and returns
-// the result, or fails as it would on the page. `post_call` returns the whole reply.
+// Creates an account whose username is the person's name.
 pub fn joined(name: Str) -> TestClient {
+  as_user(name)
+    .with_login(anonymous().post_call(Server.account.join(name, name, "a-password", none)))
+}
+
+pub fn joined_by_email(name: Str) -> TestClient {
   since = checkpoint()
   _ = post_join(name, none)
   as_user(name).with_login(post_join(name, mailed_code(name, since)))
@@ -26,19 +30,16 @@ pub fn mailed_code(name: Str, since: Checkpoint) -> Text {
   Text(line.cut('#').1 else line)
 }
 
-pub fn join_by_form(tab: BrowserTab, name: Str) {
+pub fn join_by_form(tab: BrowserTab, name: Str, login: Str) {
   tab.click("Create an account")
-  tab.type("Email", "{name}@example.com")
   tab.type("Name", name)
+  tab.type("Username or email", login)
   tab.type("Password", "a-password")
-  since = checkpoint()
-  tab.click("Join")
-  tab.type("Code", mailed_code(name, since))
   tab.click("Join")
 }
 
-pub fn sign_in_by_form(tab: BrowserTab, name: Str, password: Str) {
-  tab.type("Email", "{name}@example.com")
+pub fn sign_in_by_form(tab: BrowserTab, login: Str, password: Str) {
+  tab.type("Username or email", login)
   tab.type("Password", password)
   tab.click("Sign in")
 }
@@ -57,11 +58,44 @@ test "signing in takes the right password, which its owner can change" with scen
   })
 }
 
-test "nobody joins without the code that was mailed to their address" with scenarios {
+test "nobody takes an email address without the code that was mailed to it" with scenarios {
   play(() => {
     since = checkpoint()
     _ = post_join("ann", none)
     expect post_join("bo", mailed_code("ann", since)).contains("That code is wrong")
     expect anonymous().send(Server.account.sign_in("bo@example.com", "a-password")) fails _
+  })
+}
+
+test "a grown-up joins with their email address and its code" with scenarios, test_tabs {
+  play(() => {
+    (tab, since) = (open_tab("/"), checkpoint())
+    join_by_form(tab, "Ann", "ann@example.com")
+    tab.type("Code", mailed_code("ann", since))
+    tab.click("Join")
+    expect tab.is_visible("Start our family")
+  })
+}
+
+test "a username that's taken, or has a space, is explained" with scenarios, test_tabs {
+  play(() => {
+    (_, tab) = (joined("cy"), open_tab("/"))
+    join_by_form(tab, "Cy", "cy park")
+    expect tab.is_visible("Choose a username of up to 30 characters, with no spaces.")
+    tab.type("Username or email", "Cy ")
+    tab.click("Join")
+    expect tab.is_visible(
+      "That name or email address already has an account. If it's yours, sign in."
+    )
+  })
+}
+
+test "someone changes their name" with scenarios, test_tabs {
+  play(() => {
+    cy = joined("Cy")
+    tab = cy.open_tab("/account")
+    tab.type("Name", "Cyrus")
+    tab.click("Change name")
+    expect cy.send(Server.account.my_name()) == "Cyrus"
   })
 }

@@ -8,7 +8,7 @@ with scenarios
 test "someone creates an account and starts a family" with test_tabs {
   play(() => {
     tab = open_tab("/")
-    join_by_form(tab, "Ann")
+    join_by_form(tab, "Ann", "ann")
     tab.type("Family name", "The Parks")
     tab.click("Start our family")
     expect tab.texts(css("h1")) == ["The Parks"]

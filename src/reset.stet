@@ -1,11 +1,17 @@
 // Choosing a password by a mailed link, for someone who has forgotten theirs.
+import calls
 import server/backend { Password, Session }
 import server/backend_password_reset
+import ./account
 import ./account_mail
 import ./state { database }
 
 // This succeeds whether or not the address has an account, so it can't be used to look for members.
 export mutation send_link(edit session: Session, email: Text) by anyone {
+  if not account.is_email(email) {
+    fail calls.invalid("Enter an email address.", field: "email")
+  }
+
   account_mail.check_can_send()
   backend_password_reset.request(session, email, database)
 }

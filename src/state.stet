@@ -33,6 +33,7 @@ pub State is store.Tables
 
 pub const database = saved_state.Database<State>.new()
 
+// `account.join` says what a login may be.
 pub const store_options: saved_state.Options = saved_state.Options {
-  members: members.Options { token_transport: :cookie, names: :confirmed_emails },
+  members: members.Options { token_transport: :cookie, names: :custom },
 }

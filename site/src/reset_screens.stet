@@ -16,6 +16,9 @@ view ForgotPassword() at "/forgot-password" in Porch {
       @is_sent = true
     }
   >
+    <p class="muted">
+      "If you sign in with a username, ask a parent to help you from the Family screen."
+    </p>
     <Field label="Email" name="email" type="email" required autocomplete="email" autofocus/>
     <button class="primary">"Send a link"</button>
     <p role="status">

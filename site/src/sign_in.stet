@@ -12,7 +12,13 @@ pub view SignInForm() {
       <JoinForm/>
     } else {
       <form on.submit={await Server.account.sign_in(form)}>
-        <Field label="Email" name="email" type="email" required autocomplete="username"/>
+        <Field
+          label="Username or email"
+          name="login"
+          required
+          autocomplete="username"
+          autocapitalize="none"
+        />
         <Field
           label="Password"
           name="password"
@@ -35,32 +41,47 @@ pub view SignInForm() {
 view JoinForm() {
   var needs_code = false
 
-  action join(name: account.UserName, email: Text, password: Text, code: Text?) {
+  action join(name: account.UserName, login: Text, password: Text, code: Text?) {
     skip if running
 
-    await Server.account.join(name, email, password, code) catch error {
-      if error.kind is :uncertain and code is not none {
+    is_asking_for_code = login.has('@') and code is none
+    await Server.account.join(name, login, password, code) catch error {
+      if error.kind is :uncertain and not is_asking_for_code {
         fail calls.invalid("Your account may have been created. If you can't sign in, try again.")
       }
 
       fail error
     }
 
-    if code is none { @needs_code = true }
+    if is_asking_for_code { @needs_code = true }
   }
 
   <form on.submit={join(form)}>
     <Field
-      label="Email"
-      name="email"
-      type="email"
+      label="Name"
+      name="name"
+      required
+      autocomplete="nickname"
+      autofocus
+      hint="What your family calls you."
+    />
+    <Field
+      label="Username or email"
+      name="login"
       required
       readonly={@needs_code}
       autocomplete="username"
-      autofocus
+      autocapitalize="none"
+      hint="Children can make up a username. With an email address, you can reset your own password."
     />
-    <Field label="Name" name="name" required autocomplete="name"/>
-    <Field label="Password" name="password" type="password" required autocomplete="new-password"/>
+    <Field
+      label="Password"
+      name="password"
+      type="password"
+      required
+      autocomplete="new-password"
+      hint="At least 8 characters. Keep it to yourself, and your marks stay yours."
+    />
     <fieldset name="code">
       if @needs_code {
         <p role="status">"We've emailed you a code."</p>
