@@ -25,7 +25,7 @@ Who may see and do what:
 | Someone waiting to be let in | That, and the family's name | Takes back their request |
 | A child | The family's people, games, plays and marks | Gives, changes and takes back their own marks |
 | A parent | That, the family's code, and who is waiting | That, and keeps the games, records and corrects plays, lets people in, changes others' roles and removes them |
-| Someone who was removed | Their own name, and the family's | Nothing, until a parent lets them back in |
+| Someone who was removed | Their own name | Nothing, until a parent lets them back in |
 
 1. Only those who played can mark a play, and each has one mark, from 1 to 5.
 2. Nobody can give, change or remove someone else's mark. That includes a parent.
@@ -43,3 +43,5 @@ Who may see and do what:
 
 ## Other rules
 - An account belongs to one family, for good once it has been let in.
+- People sign in with a username, or with an email address that they confirm by a mailed code.
+- Someone who is removed keeps their place in old plays.

@@ -40,3 +40,11 @@ h1, h2, h3 { overflow-wrap: anywhere }
 .sign-in-again > .row { order: -1 }
 .sign-in-again::backdrop { background: var(--background) }
 fieldset[name=code] { display: contents }
+
+/* Parts that several screens share */
+.shell > main section { border-top: 0; padding-top: 0 }
+.shell > main section.card { border: 1px solid var(--border); padding: 1.25rem }
+.with-aside { display: grid; grid-template-columns: minmax(0, 1fr) 20rem; gap: 1.5rem; align-items: start }
+@media (max-width: 60rem) { .with-aside { grid-template-columns: minmax(0, 1fr) } }
+h2:has(> svg) { display: flex; align-items: center; gap: .5rem }
+.family-code { font: 700 1.8rem ui-monospace, monospace; letter-spacing: .15em; color: var(--primary-text) }

@@ -1,9 +1,10 @@
 // Who may see and do what. Queries and mutations get their rows from these functions, and don't
 // test the caller themselves.
 import calls
+import extra/text_order
 import server/backend { User }
 import ../share/roles { Role }
-import ./state { Family, State }
+import ./state { Family, Membership, State }
 
 // A caller who is in a family. Only this module can make one, so an export can't skip the check, or
 // ask about another family.
@@ -19,14 +20,69 @@ pub fn viewer_for(db: State, user: User) -> Viewer {
 
 pub fn Viewer.is_parent(self) -> Bool { @role == :parent }
 
-// ## People
+// The same, for what only a parent may do. `action` completes the refusal's sentence.
+pub fn parent_for(db: State, user: User, action: Str) -> Viewer {
+  viewer = viewer_for(db, user)
+  if not viewer.is_parent() { fail calls.forbidden("Only a parent can {action}.") }
+  viewer
+}
 
-pub fn family(db: State, viewer: Viewer) -> Family {
-  db.families.get(viewer.family_id) else panic("a family is never removed")
+// ## Before someone is let in
+
+// This is all that someone who isn't in a family may know of it.
+pub data Standing = unattached | waiting(family_name: Text) | inside | removed
+
+pub fn standing(db: State, user: User) -> Standing {
+  membership = db.memberships.get(user.id) else return :unattached
+  match membership.role {
+    :waiting => :waiting(family_by_id(db, membership.family_id).name)
+    :child | :parent => :inside
+    :removed => :removed
+  }
 }
 
 pub fn check_has_no_family(db: State, user: User) {
   if db.memberships.has(user.id) {
     fail calls.forbidden("You've already joined a family, or asked to.")
   }
+}
+
+// ## People
+
+fn family_by_id(db: State, id: Str) -> Family {
+  db.families.get(id) else panic("a family is never removed")
+}
+
+pub fn family_name(db: State, viewer: Viewer) -> Text { family_by_id(db, viewer.family_id).name }
+
+pub fn family_code(db: State, viewer: Viewer) -> Text? {
+  if viewer.is_parent() { family_by_id(db, viewer.family_id).code } else { none }
+}
+
+pub data Person { key id: Text, name: Text, role: Role }
+
+// In the order of their names. This has those who were removed, since they're still in old plays.
+// Only a parent sees who is waiting.
+pub fn people(db: State, viewer: Viewer) -> List<Person> {
+  var everyone = db.memberships.all_with_key(it => it.family, viewer.family_id).map(row => Person {
+    id: row.key(),
+    name: db.names.get(row.key()) else panic("joining saves a name"),
+    role: row.value().role,
+  })
+
+  everyone.retain(person => person.role != :waiting or viewer.is_parent())
+  text_order.sort_by(edit everyone, person => person.name)
+  everyone
+}
+
+pub fn others_membership(db: State, viewer: Viewer, id: Str) -> Membership {
+  if id == viewer.id {
+    fail calls.forbidden("Another parent has to do that for you.")
+  }
+
+  if db.memberships.get(id) is some(membership) and membership.family_id == viewer.family_id {
+    return membership
+  }
+
+  fail calls.not_found("They aren't in your family, or asking to join it.")
 }

@@ -2,6 +2,7 @@ import server/access_test { Customer }
 import server/scenarios
 import ./account { joined }
 import ./main { play }
+import ./family { asked_to_join, code_of, founder, give_role, listed, relative }
 import ./joining
 
 // This finds each export by itself, and fails if one family can see or change what's another's.
@@ -13,9 +14,34 @@ test "each route keeps families apart" with scenarios {
   ])
 }
 
+// These list what's allowed, so that an export that's added later has to refuse them too.
+const not_for_outsiders = """
+  /_calls/* except /_calls/account/* /_calls/reset/* /_calls/joining/* /_calls/session /_calls/sign_out
+  """
+
+const not_for_children = """
+  {not_for_outsiders} /_calls/family/overview
+  """
+
 fn set_up_family(name: Str) -> Customer {
-  (parent, signed_out) = (joined(name), joined("old-{name}"))
+  parent = founder(name, "The {name}s")
+  child = asked_to_join(parent, "kid-{name}")
+  child.client.send(Server.joining.stop_asking())
+  child.client.send(Server.joining.ask_to_join(code_of(parent)))
+  give_role(parent, child, :child)
+
+  leaver = relative(parent, "left-{name}", :parent)
+  (waiting, signed_out) = (asked_to_join(parent, "new-{name}"), joined("old-{name}"))
   expect signed_out.post("/_calls/sign_out", "").status() == 204
-  parent.send(Server.joining.start_family("The {name}s"))
-  Customer { people: [parent], refused: [(signed_out, "/_calls/account/my_name")] }
+
+  removal = Server.family.set_role(calls.Seen.of(listed(parent, leaver.id)), :removed)
+  Customer {
+    people: [copy parent.client, copy child.client],
+    refused: [
+      (signed_out, "/_calls/account/my_name"),
+      (waiting.client, not_for_outsiders),
+      (child.client, not_for_children),
+    ],
+    leavers: [(leaver.client, parent.client.new_call(removal))],
+  }
 }

@@ -21,8 +21,7 @@ export mutation rename(user: User, edit db: State, name: calls.Edit<UserName>) -
 pub fn is_email(login: Str) -> Bool { login.has('@') }
 
 // For an email address the page calls this twice: the first call mails a code, and the second
-// brings it. Without that, a stranger could take someone's address, and be let in by a parent who
-// goes by it.
+// brings it. Without that, a stranger could take someone's address.
 export mutation join(
   edit session: Session,
   name: UserName,

@@ -1,10 +1,37 @@
-// Who is in the family.
+// Who is in the family, and who is asking to join it.
+import calls { Seen }
 import server/backend { User }
-import ./access
-import ./state { State }
+import ../share/roles { Role }
+import ./access { Person }
+import ./state { Membership, State }
 
-pub data Overview { name: Text }
+pub data Overview { name: Text, code: Text?, people: List<Person>, my_id: Text, is_parent: Bool }
 
 export query overview(user: User, db: State) -> Overview {
-  Overview { name: access.family(db, access.viewer_for(db, user)).name }
+  viewer = access.viewer_for(db, user)
+  Overview {
+    name: access.family_name(db, viewer),
+    code: access.family_code(db, viewer),
+    people: access.people(db, viewer),
+    my_id: viewer.id,
+    is_parent: viewer.is_parent(),
+  }
+}
+
+// This lets someone in, changes their role or removes them.
+export mutation set_role(user: User, edit db: State, seen: Seen<Person>, role: Role) {
+  viewer = access.parent_for(db, user, "decide who is in the family")
+  id = seen.value.id
+  membership = access.others_membership(db, viewer, id)
+  seen.check_unchanged(Person { ..seen.value, role: membership.role })
+  if role == :waiting {
+    fail calls.invalid("Make them a child or a parent, or remove them.")
+  }
+
+  // Someone who is turned away was never in the family, so they're free to join another.
+  if membership.role == :waiting and role == :removed {
+    db.memberships.remove(id)
+  } else {
+    db.memberships.put(id, Membership { ..membership, role })
+  }
 }

@@ -17,12 +17,28 @@ pub State is saved_state.Stored {
     tx.guard_rule("a family is never replaced", families_stay)
 
     parents_decide = memberships.all_changes(before.memberships, (id, was, now) => {
-      id == tx.user_id
-        and was is none
-        and now is some(membership)
-        and not before.families.has(membership.family_id)
+      if id == tx.user_id {
+        before.is_own_choice(was, now)
+      } else {
+        was is some(previous)
+          and before.is_parent(tx.user_id, previous.family_id)
+          and (now is none or now?.family_id == previous.family_id)
+      }
     })
 
     tx.guard_rule("only a family's parents decide who is in it", parents_decide)
   }
+}
+
+// By themselves, someone can start a family, ask to join one, or stop asking. They can't change
+// their own role, so the parent who makes a change is always still there after it.
+fn State.is_own_choice(self, was: Membership?, now: Membership?) -> Bool {
+  if was is some(previous) { return previous.role == :waiting and now is none }
+  now is some(first) and (first.role == :waiting or not @families.has(first.family_id))
+}
+
+fn State.is_parent(self, person_id: Str, family_id: Str) -> Bool {
+  @memberships.get(person_id) is some(membership)
+    and membership.family_id == family_id
+    and membership.role == :parent
 }

@@ -11,7 +11,14 @@ import ../share/roles { Role }
 pub type Name = Text
   where not it.is_blank() and it.char_count() <= 60, "Enter a name of up to 60 characters."
 
-pub data Family { name: Name }
+// Whoever has the code can ask to join. A parent still has to let them in.
+pub data Family { name: Name, code: Text }
+
+pub data FamilyIndexes { code: store.Index<Text> }
+
+pub FamilyIndexes is store.Indexes<Text, Family> {
+  fn add_keys(edit self, _id: Text, family: Family) { @code.add_unique(family.code) }
+}
 
 pub data Membership { family_id: Text, role: Role }
 
@@ -23,7 +30,7 @@ pub MembershipIndexes is store.Indexes<Text, Membership> {
 
 pub type State {
   pub names: store.Table<Text, Name> = store.Table(),  // by person
-  pub families: store.Table<Text, Family> = store.Table(),
+  pub families: store.Table<Text, Family, store.InMemory, FamilyIndexes> = store.Table(),
 
   // By person, since each has just one family.
   pub memberships: store.Table<Text, Membership, store.InMemory, MembershipIndexes> = store.Table(),

@@ -4,8 +4,8 @@
 // Ann is a parent of the Parks, and Cy is their child. Zed is a parent of the Zells.
 fn sample_state() -> State {
   var sample = State {}
-  sample.families.put("parks", Family { name: "The Parks" })
-  sample.families.put("zells", Family { name: "The Zells" })
+  sample.families.put("parks", Family { name: "The Parks", code: "P" })
+  sample.families.put("zells", Family { name: "The Zells", code: "Z" })
   set_role(edit sample, "ann", :parent)
   set_role(edit sample, "cy", :child)
   set_role(edit sample, "zed", :parent, family_id: "zells")
@@ -37,4 +37,23 @@ test "you can make yourself a parent only of a new family" {
   expect is_allowed("mal", db => set_role(edit db, "mal", :parent, family_id: "new"))
   expect not is_allowed("mal", db => set_role(edit db, "mal", each(Role.parent, Role.child)))
   expect not is_allowed("cy", db => set_role(edit db, "cy", :parent))
+}
+
+test "only a family's parents decide who is in it" {
+  expect is_allowed("mal", db => set_role(edit db, "mal", :waiting))
+  expect is_allowed("ann", db => set_role(edit db, "cy", :removed))
+  expect not is_allowed(each("cy", "zed"), db => set_role(edit db, "ann", :removed))
+  expect not is_allowed(
+    each("ann", "zed"),
+    db => set_role(edit db, "cy", :child, family_id: "zells"),
+  )
+  expect not is_allowed("ann", db => set_role(edit db, "someone who never asked", :child))
+}
+
+test "a parent can't step down or leave" {
+  expect not is_allowed(
+    "ann",
+    db => set_role(edit db, "ann", each(Role.child, Role.removed, Role.waiting)),
+  )
+  expect not is_allowed("ann", db => db.memberships.remove("ann"))
 }

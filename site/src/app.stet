@@ -7,6 +7,7 @@ import ./family_screen
 import ./joining_screens { FindFamily }
 import ./reset_screens
 import ./sign_in { SignInForm }
+import ./tonight_screen
 
 const config = site.Config {}
 

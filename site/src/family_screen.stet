@@ -1,10 +1,138 @@
-// Who is in the family.
+// Who is in the family. Parents invite people here, let them in and change their roles.
+import avatar { Avatar }
+import browser
+import calls
+import icons { Icon }
+import widgets/dialog
+import widgets/menus
+import widgets/toasts
+import ../../share/roles { Role }
+import ../../src/access { Person }
 import ../../src/family
 import ./layout { Shell }
 
-view FamilyScreen() at "/" in Shell {
+view FamilyScreen() at "/family" in Shell {
   live overview = await Server.family.overview()
 
   <title>{@overview.name}</title>
-  <h1>{@overview.name}</h1>
+  <hgroup>
+    <h1>{@overview.name}</h1>
+    <p>"Everyone has their own account, so everyone's marks are their own."</p>
+  </hgroup>
+  <div class="with-aside">
+    <div class="stack">
+      if @overview.is_parent {
+        <Outsiders title="Asking to join" role={:waiting} people={@overview.people}/>
+      }
+      <section class="card">
+        <ul class="list">
+          for person in @overview.people if person.role.is_inside {
+            is_me = person.id == @overview.my_id
+            <li>
+              <Avatar name={person.name}/>
+              <div>
+                <a href="/family/{person.id}">{person.name}</a>
+                <small>
+                  {person.role.label} if is_me { " (you)" }
+                </small>
+              </div>
+              if @overview.is_parent and not is_me { <ManageMenu person={person}/> }
+            </li>
+          }
+        </ul>
+      </section>
+      if @overview.is_parent {
+        <Outsiders title="Removed" role={:removed} people={@overview.people}/>
+      }
+    </div>
+    if @overview.code is some(code) { <InviteCard code={code}/> }
+  </div>
+}
+
+view ManageMenu(person: Person) {
+  live decision = calls.deciding_on(person)
+  live other_role = if person.role == :parent { Role.child } else { Role.parent }
+
+  action set_role(role: Role) {
+    skip if running
+
+    if role == :removed and not await confirm_removal(person.name) { return }
+    await Server.family.set_role(@decision.seen, role)
+  }
+
+  <menus.Menu class="ghost icon" aria-label="Manage {person.name}">
+    view label() { <Icon name={icons.ellipsis}/> }
+    <menus.MenuItem on.click={set_role(@other_role)}>
+      "Make them a {@other_role.name}"
+    </menus.MenuItem>
+    <menus.MenuItem on.click={set_role(:removed)}>"Remove from the family"</menus.MenuItem>
+  </menus.Menu>
+}
+
+fn confirm_removal(name: Text) -> Bool {
+  await dialog.confirm(
+    "Remove {name}?",
+    detail: "They won't see the family any more. Their old plays and marks are kept.",
+    accept: "Remove",
+    is_destructive: true,
+  )
+}
+
+view Outsiders(title: Str, role: Role, people: List<Person>) {
+  if people.any(person => person.role == role) {
+    <section class="card">
+      <h2>{title}</h2>
+      <ul class="list">
+        for person in people if person.role == role { <OutsiderRow person={person}/> }
+      </ul>
+    </section>
+  }
+}
+
+view OutsiderRow(person: Person) {
+  live decision = calls.deciding_on(person)
+
+  <li>
+    <Avatar name={person.name}/>
+    <div>{person.name}</div>
+    for role in [Role.child, Role.parent] {
+      <button
+        class="small"
+        aria-label="Let {person.name} in as a {role.name}"
+        on.click={await Server.family.set_role(@decision.seen, role)}
+      >
+        "Let in as a {role.name}"
+      </button>
+    }
+    if person.role == :waiting {
+      <button
+        class="small ghost"
+        aria-label="Turn {person.name} away"
+        on.click={await Server.family.set_role(@decision.seen, :removed)}
+      >
+        "Turn away"
+      </button>
+    }
+  </li>
+}
+
+view InviteCard(code: Text) {
+  action copy_link() {
+    skip if running
+
+    if await Clipboard.write("{window.origin}/join/{code}") {
+      toasts.show("The link has been copied.", kind: :success)
+    } else {
+      toasts.show("This browser won't copy it. Give them the code instead.", kind: :error)
+    }
+  }
+
+  <aside class="card stack">
+    <h2><Icon name={icons.user_plus}/>"Invite the others"</h2>
+    <p class="muted">
+      "Each person creates their own account and enters this code. Then you let them in here. Children don't need an email address."
+    </p>
+    <p class="family-code">{code}</p>
+    <button on.click={copy_link()}><Icon name={icons.link}/>"Copy a link"</button>
+  </aside>
 }

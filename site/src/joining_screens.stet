@@ -1,10 +1,66 @@
 // What someone sees once they have an account, until they're in a family.
+import router
+import ../../src/access { Standing }
 import ../../src/joining
-import ./layout { Field }
+import ./layout { Field, Porch }
 
+// A parent hands out this address, so that nobody has to type the code.
+view Invitation(code: Text) at "/join/{code}" in Porch {
+  live standing = await Server.joining.my_standing()
+
+  <Doorstep standing={@standing} code={code}/>
+}
+
+// This takes the place of any screen that needs a family.
 pub view FindFamily() {
+  live answer = Server.joining.my_standing()
+
+  if @answer is some(standing) { <Doorstep standing={standing}/> }
+}
+
+view Doorstep(standing: Standing, code: Str = "") {
+  task live { await Server.follow_changes() }
+
+  task go_inside {
+    run while standing is :inside
+    router.replace("/")
+  }
+
+  match standing {
+    :unattached => <JoinOrStart code={code}/>
+    :waiting(family_name) => {
+      <div class="card stack">
+        <h1>"You've asked to join {family_name}"</h1>
+        <p>"Now a parent has to let you in, from their Family screen."</p>
+        <button on.click={await Server.joining.stop_asking()}>"Stop asking"</button>
+      </div>
+    }
+    :removed => {
+      <div class="card stack">
+        <h1>"You've been removed from the family"</h1>
+        <p>"If that's a mistake, a parent can let you back in."</p>
+      </div>
+    }
+    :inside => <p>"You're in!"</p>
+  }
+  <button class="link" on.click={Server.sign_out("/")}>"Sign out"</button>
+}
+
+view JoinOrStart(code: Str) {
+  <form class="card" on.submit={await Server.joining.ask_to_join(form)}>
+    <h1>"Join your family"</h1>
+    <Field
+      label="Family code"
+      name="code"
+      value={code}
+      required
+      autocomplete="off"
+      hint="A parent can find it on their Family screen."
+    />
+    <button class="primary">"Ask to join"</button>
+  </form>
   <form class="card" on.submit={await Server.joining.start_family(form)}>
-    <h2>"Start a family"</h2>
+    <h2>"Are you the first one here?"</h2>
     <Field
       label="Family name"
       name="name"
@@ -14,5 +70,4 @@ pub view FindFamily() {
     />
     <button>"Start our family"</button>
   </form>
-  <button class="link" on.click={Server.sign_out("/")}>"Sign out"</button>
 }

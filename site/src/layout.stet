@@ -53,7 +53,8 @@ pub view Shell(children: view()) in Layout {
     <header>
       <a class="brand" href="/"><Icon name={icons.dices}/>{app_name}</a>
       <nav>
-        <NavLink href="/" section="" icon={icons.users} label="Family"/>
+        <NavLink href="/" section="" icon={icons.moon_star} label="Tonight"/>
+        <NavLink href="/family" section="family" icon={icons.users} label="Family"/>
       </nav>
       <div class="row">
         <a class="person" href="/account" aria-label="Your account">

@@ -1,0 +1,125 @@
+import tasks
+import test_tabs { css }
+import server/scenarios { TestClient }
+import ./account { joined }
+import ./joining
+import ./main { play }
+
+with scenarios
+
+// ## Helpers for every scene
+
+pub data Relative { client: TestClient, id: Text }
+
+// Ann and Bo are the parents, and Cy and Di are the children.
+pub data Parks { ann: Relative, bo: Relative, cy: Relative, di: Relative }
+
+pub fn the_parks() -> Parks {
+  ann = founder("Ann")
+  Parks {
+    bo: relative(ann, "Bo", :parent),
+    cy: relative(ann, "Cy", :child),
+    di: relative(ann, "Di", :child),
+    ann,
+  }
+}
+
+pub fn founder(name: Str, family_name: Str = "The Parks") -> Relative {
+  client = joined(name)
+  client.send(Server.joining.start_family(family_name))
+  Relative { id: client.send(Server.family.overview()).my_id, client }
+}
+
+pub fn code_of(parent: Relative) -> Text {
+  parent.client.send(Server.family.overview()).code else panic("they aren't a parent")
+}
+
+pub fn asked_to_join(parent: Relative, name: Str) -> Relative {
+  client = joined(name)
+  client.send(Server.joining.ask_to_join(code_of(parent)))
+  people = parent.client.send(Server.family.overview()).people
+  Relative { client, id: people.first_where(it => it.name == name)?.id else panic("not listed") }
+}
+
+pub fn relative(parent: Relative, name: Str, role: Role) -> Relative {
+  newcomer = asked_to_join(parent, name)
+  give_role(parent, newcomer, role)
+  newcomer
+}
+
+pub fn give_role(parent: Relative, other: Relative, role: Role) {
+  parent.client.send(Server.family.set_role(Seen.of(listed(parent, other.id)), role))
+}
+
+pub fn listed(viewer: Relative, id: Str) -> Person {
+  people = viewer.client.send(Server.family.overview()).people
+  people.first_where(it => it.id == id) else panic("not listed")
+}
+
+// ## Scenes
+
+test "a child sees the family, but not its code, who is waiting, or a parent's buttons"
+    with test_tabs {
+  play(() => {
+    Parks { ann, cy, di, .. } = the_parks()
+    _ = asked_to_join(ann, "Mal")
+    tab = cy.client.open_tab("/family")
+    expect tab.texts(css(".list a")) == ["Ann", "Bo", "Cy", "Di"]
+    expect tab.texts(css(".list small")) == ["Parent", "Parent", "Child (you)", "Child"]
+    expect not tab.is_visible("Manage Di")
+
+    shown = cy.client.send(Server.family.overview())
+    expect shown.code is none and shown.people.size == 4
+    expect give_role(cy, di, :removed) fails e
+      and e.message == "Only a parent can decide who is in the family."
+  })
+}
+
+test "someone who is removed sees nothing, until they're let back in" with test_tabs {
+  play(() => {
+    Parks { ann, bo, .. } = the_parks()
+    tab = ann.client.open_tab("/family")
+    tab.click("Manage Bo")
+    tab.click("Remove from the family")
+    tab.click("Remove")
+    expect bo.client.open_tab("/family").is_visible("You've been removed from the family")
+
+    tab.click("Let Bo in as a parent")
+    expect bo.client.send(Server.family.overview()).is_parent
+  })
+}
+
+test "someone who is turned away can start a family of their own" with test_tabs {
+  play(() => {
+    ann = founder("Ann")
+    mal = asked_to_join(ann, "Mal")
+    ann.client.open_tab("/family").click("Turn Mal away")
+    mal.client.send(Server.joining.start_family("The Mals"))
+  })
+}
+
+test "if two parents remove each other at once, one is left" {
+  play(() => {
+    Parks { ann, bo, .. } = the_parks()
+    expect give_role(ann, ann, :child) fails e and e.kind is :forbidden
+    attempts = [(copy ann.client, listed(ann, bo.id)), (copy bo.client, listed(bo, ann.id))]
+    simulate(only: [], () => {
+      replies = tasks.map_index(
+        2,
+        i => attempts[i].0.post_call(Server.family.set_role(Seen.of(attempts[i].1), :removed)),
+      )
+      expect replies.count(reply => reply.status() == 200) == 1
+    })
+  })
+}
+
+test "a late Turn away doesn't remove someone whom the other parent has let in" {
+  play(() => {
+    Parks { ann, bo, .. } = the_parks()
+    ed = asked_to_join(ann, "Ed")
+    as_bo_saw = Seen.of(listed(bo, ed.id))
+    give_role(ann, ed, :child)
+    expect bo.client.send(Server.family.set_role(as_bo_saw, :removed)) fails e
+      and e.code == "changed_elsewhere"
+  })
+}
