@@ -45,3 +45,4 @@ Who may see and do what:
 - An account belongs to one family, for good once it has been let in.
 - People sign in with a username, or with an email address that they confirm by a mailed code.
 - Someone who is removed keeps their place in old plays.
+- A family can't have two games with the same name, whatever their case.

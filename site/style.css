@@ -48,3 +48,4 @@ fieldset[name=code] { display: contents }
 @media (max-width: 60rem) { .with-aside { grid-template-columns: minmax(0, 1fr) } }
 h2:has(> svg) { display: flex; align-items: center; gap: .5rem }
 .family-code { font: 700 1.8rem ui-monospace, monospace; letter-spacing: .15em; color: var(--primary-text) }
+.pair { display: grid; grid-template-columns: 1fr 1fr; gap: 1rem }

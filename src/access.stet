@@ -4,7 +4,7 @@ import calls
 import extra/text_order
 import server/backend { User }
 import ../share/roles { Role }
-import ./state { Family, Membership, State }
+import ./state { Family, Game, Membership, State }
 
 // A caller who is in a family. Only this module can make one, so an export can't skip the check, or
 // ask about another family.
@@ -20,7 +20,10 @@ pub fn viewer_for(db: State, user: User) -> Viewer {
 
 pub fn Viewer.is_parent(self) -> Bool { @role == :parent }
 
-// The same, for what only a parent may do. `action` completes the refusal's sentence.
+// The key of one of the family's games or plays.
+pub fn Viewer.key(self, id: Str) -> (Text, Text) { (@family_id, id) }
+
+// Like `viewer_for`, for what only a parent may do. `action` completes the refusal's sentence.
 pub fn parent_for(db: State, user: User, action: Str) -> Viewer {
   viewer = viewer_for(db, user)
   if not viewer.is_parent() { fail calls.forbidden("Only a parent can {action}.") }
@@ -85,4 +88,17 @@ pub fn others_membership(db: State, viewer: Viewer, id: Str) -> Membership {
   }
 
   fail calls.not_found("They aren't in your family, or asking to join it.")
+}
+
+// ## Games
+
+// With their ids, in the order of their names.
+pub fn games(db: State, viewer: Viewer) -> List<(Text, Game)> {
+  var shelf = db.games.all().under(viewer.family_id).map(row => (row.key().1, row.value()))
+  text_order.sort_by(edit shelf, ((_, saved)) => saved.name)
+  shelf
+}
+
+pub fn game(db: State, viewer: Viewer, id: Str) -> Game {
+  db.games.get(viewer.key(id)) else fail calls.not_found("That game isn't on your shelf.")
 }

@@ -20,7 +20,7 @@ const not_for_outsiders = """
   """
 
 const not_for_children = """
-  {not_for_outsiders} /_calls/family/overview
+  {not_for_outsiders} /_calls/family/overview /_calls/games/shelf
   """
 
 fn set_up_family(name: Str) -> Customer {

@@ -95,6 +95,7 @@ test "someone who is turned away can start a family of their own" with test_tabs
     mal = asked_to_join(ann, "Mal")
     ann.client.open_tab("/family").click("Turn Mal away")
     mal.client.send(Server.joining.start_family("The Mals"))
+    expect mal.client.send(Server.family.overview()).name == "The Mals"
   })
 }
 

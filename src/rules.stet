@@ -8,7 +8,7 @@ pub State is saved_state.Stored {
 
   fn rules(before: State, after: State, edit tx: saved_state.Tx) {
     // A new table won't compile until it's listed here.
-    State { names, families, memberships } = after
+    State { names, families, memberships, games } = after
 
     only_own_name = names.all_changes(before.names, (id, _, _) => id == tx.user_id)
     tx.guard_rule("only you can change your name", only_own_name)
@@ -27,6 +27,10 @@ pub State is saved_state.Stored {
     })
 
     tx.guard_rule("only a family's parents decide who is in it", parents_decide)
+
+    parents_keep_games =
+      games.all_changes(before.games, (key, _, _) => before.is_parent(tx.user_id, key.0))
+    tx.guard_rule("only a family's parents change its games", parents_keep_games)
   }
 }
 

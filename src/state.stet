@@ -28,12 +28,24 @@ pub MembershipIndexes is store.Indexes<Text, Membership> {
   fn add_keys(edit self, _id: Text, membership: Membership) { @family.add(membership.family_id) }
 }
 
+pub type Count = Int where it >= 1, "Enter a number from 1 up, or leave it blank."
+
+// A game that's put away isn't suggested, but keeps its plays.
+pub data Game {
+  name: Name,
+  max_players: Count? = none,
+  minutes: Count? = none,
+  is_put_away: Bool = false,
+}
+
 pub type State {
   pub names: store.Table<Text, Name> = store.Table(),  // by person
   pub families: store.Table<Text, Family, store.InMemory, FamilyIndexes> = store.Table(),
 
   // By person, since each has just one family.
   pub memberships: store.Table<Text, Membership, store.InMemory, MembershipIndexes> = store.Table(),
+
+  pub games: store.Table<(Text, Text), Game> = store.Table(),  // by family and id
 }
 
 pub State is store.Tables

@@ -57,3 +57,10 @@ test "a parent can't step down or leave" {
   )
   expect not is_allowed("ann", db => db.memberships.remove("ann"))
 }
+
+test "only a family's parents change its games" {
+  expect is_allowed("ann", db => db.games.put(("parks", "risk"), Game { name: "Risk" }))
+  expect not is_allowed(each("cy", "zed"), db => db.games.put(("parks", "risk"), Game {
+    name: "Risk",
+  }))
+}

@@ -4,6 +4,7 @@ import site
 import ./layout { Porch }
 import ./account_screen
 import ./family_screen
+import ./games_screen
 import ./joining_screens { FindFamily }
 import ./reset_screens
 import ./sign_in { SignInForm }

@@ -1,0 +1,61 @@
+// The family's shelf of games.
+import calls { Edit }
+import unicode
+import server/backend { Tx, User }
+import ./access { Viewer }
+import ./state { Count, Game, Name, State }
+
+pub data Details {
+  name: Name,
+  max_players: Count? = none,
+  minutes: Count? = none,
+  is_put_away: Bool = false,
+}
+
+pub fn Details.new(game: Game) -> Details {
+  Game { name, max_players, minutes, is_put_away } = game
+  Details { name, max_players, minutes, is_put_away }
+}
+
+fn Details.to_game(self) -> Game {
+  Details { name, max_players, minutes, is_put_away } = self
+  Game { name, max_players, minutes, is_put_away }
+}
+
+pub data ShelfGame { key id: Text, details: Details }
+
+pub fn shelf_games(db: State, viewer: Viewer) -> List<ShelfGame> {
+  access.games(db, viewer).map(((id, game)) => ShelfGame { id, details: Details(game) })
+}
+
+pub data Shelf { games: List<ShelfGame>, may_edit: Bool }
+
+export query shelf(user: User, db: State) -> Shelf {
+  viewer = access.viewer_for(db, user)
+  Shelf { games: shelf_games(db, viewer), may_edit: viewer.is_parent() }
+}
+
+export mutation add(user: User, edit db: State, edit tx: Tx, details: Details) -> Text {
+  viewer = access.parent_for(db, user, "add a game")
+  id = tx.new_id()
+  check_name_is_free(db, viewer, id, details.name)
+  db.games.insert(viewer.key(id), details.to_game())
+  id
+}
+
+export mutation change(user: User, edit db: State, id: Text, edited: Edit<Details>) -> Details {
+  viewer = access.parent_for(db, user, "change a game")
+  details = edited.over(Details(access.game(db, viewer, id)))
+  check_name_is_free(db, viewer, id, details.name)
+  db.games.put(viewer.key(id), details.to_game())
+  details
+}
+
+// A second "Uno" would split that game's marks and runs in two.
+fn check_name_is_free(db: State, viewer: Viewer, id: Str, name: Str) {
+  for other in shelf_games(db, viewer) {
+    if other.id != id and unicode.name_key(other.details.name) == unicode.name_key(name) {
+      fail calls.invalid("You already have {other.details.name}.", field: "name")
+    }
+  }
+}

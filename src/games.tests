@@ -1,0 +1,40 @@
+import test_tabs { css }
+import server/scenarios
+import ./family { Parks, Relative, founder, the_parks }
+import ./main { play }
+
+with scenarios
+
+pub fn add_game(parent: Relative, name: Str) -> Text {
+  parent.client.send(Server.games.add(Details { name }))
+}
+
+test "a parent adds games, but not the same one twice" with test_tabs {
+  play(() => {
+    tab = founder("Ann").client.open_tab("/games")
+    expect tab.is_visible("There are no games on the shelf yet.")
+    for name in ["Uno", "Catan", " UNO"] {
+      tab.click("Add a game")
+      tab.type("Name", name)
+      tab.click("Add")
+    }
+
+    expect tab.is_visible("You already have Uno.")
+    tab.click("Cancel")
+    expect tab.texts(css("tbody a")) == ["Catan", "Uno"]
+  })
+}
+
+test "a child can't add or change a game, and nor can another family" with test_tabs {
+  play(() => {
+    Parks { ann, cy, .. } = the_parks()
+    renaming = Server.games.change(
+      add_game(ann, "Uno"),
+      Edit.of(Details { name: "Uno" }, Details { name: "Dos" }),
+    )
+    expect not cy.client.open_tab("/games").is_visible("Add a game")
+    expect add_game(cy, "Risk") fails e and e.message == "Only a parent can add a game."
+    expect cy.client.send(renaming) fails e and e.message == "Only a parent can change a game."
+    expect founder("Zed", "The Zells").client.send(renaming) fails e and e.kind is :not_found
+  })
+}
