@@ -46,3 +46,6 @@ Who may see and do what:
 - People sign in with a username, or with an email address that they confirm by a mailed code.
 - Someone who is removed keeps their place in old plays.
 - A family can't have two games with the same name, whatever their case.
+- A play needs at least one player. It may have no winner, as when the game itself or a guest won.
+- A play can be recorded late, but not for a date that hasn't begun anywhere yet. Plays go in the
+  order of their dates, and then in the order that they were recorded.

@@ -3,16 +3,22 @@
 import calls
 import extra/text_order
 import server/backend { User }
+import server/private_rows { Reader }
 import ../share/roles { Role }
-import ./state { Family, Game, Membership, State }
+import ./state { Family, Game, Membership, Play, State }
 
 // A caller who is in a family. Only this module can make one, so an export can't skip the check, or
 // ask about another family.
-pub check Viewer { pub readonly id: Text, pub readonly family_id: Text, role: Role }
+pub check Viewer { pub readonly id: Text, pub readonly family_id: Text, role: Role, reader: Reader }
 
 pub fn viewer_for(db: State, user: User) -> Viewer {
-  if db.memberships.get(user.id) is some(membership) and membership.role.is_inside {
-    return Viewer { id: user.id, family_id: membership.family_id, role: membership.role }
+  claim succeeds == (db.memberships.get(user.id)?.role is some(:child | :parent))
+  claim if succeeds {
+    db.memberships.get(user.id)?.family_id == result.reader.owner
+  }
+
+  if db.memberships.get(user.id) is some(Membership { family_id, role, .. }) and role.is_inside {
+    return Viewer { id: user.id, family_id, role, reader: private_rows.read_as(family_id) }
   }
 
   fail calls.forbidden("You need to be in a family for that.").with_code("no_family")
@@ -101,4 +107,19 @@ pub fn games(db: State, viewer: Viewer) -> List<(Text, Game)> {
 
 pub fn game(db: State, viewer: Viewer, id: Str) -> Game {
   db.games.get(viewer.key(id)) else fail calls.not_found("That game isn't on your shelf.")
+}
+
+// ## Plays
+
+// With their ids, newest first. Those on one date go by when they were recorded.
+pub fn plays(db: State, viewer: Viewer) -> List<(Text, Play)> {
+  oldest_first =
+    db.plays.all().under(viewer.family_id).keys().map(((_, id)) => (id, play(db, viewer, id)))
+  oldest_first.sorted_by(((_, saved)) => saved.date).reversed()
+}
+
+pub fn play(db: State, viewer: Viewer, id: Str) -> Play {
+  stored = db.plays.get(viewer.key(id))
+    else fail calls.not_found("That play isn't there. A parent may have deleted it.")
+  stored.read(viewer.reader) else panic("a play is saved under its own family")
 }

@@ -1,14 +1,16 @@
 import server/access_test { Customer }
 import server/scenarios
 import ./account { joined }
-import ./main { play }
+import ./games { add_game }
+import ./main { with_server }
+import ./plays { record_play }
 import ./family { asked_to_join, code_of, founder, give_role, listed, relative }
 import ./joining
 
 // This finds each export by itself, and fails if one family can see or change what's another's.
 test "each route keeps families apart" with scenarios {
   set_time_limit(5m)
-  access_test.run(play, set_up_family, [
+  access_test.run(with_server, set_up_family, [
     :shared("/_calls/account/join"),
     :shared("/_calls/reset/*"),
   ])
@@ -20,7 +22,7 @@ const not_for_outsiders = """
   """
 
 const not_for_children = """
-  {not_for_outsiders} /_calls/family/overview /_calls/games/shelf
+  {not_for_outsiders} /_calls/family/overview /_calls/games/shelf /_calls/history/*
   """
 
 fn set_up_family(name: Str) -> Customer {
@@ -33,6 +35,8 @@ fn set_up_family(name: Str) -> Customer {
   leaver = relative(parent, "left-{name}", :parent)
   (waiting, signed_out) = (asked_to_join(parent, "new-{name}"), joined("old-{name}"))
   expect signed_out.post("/_calls/sign_out", "").status() == 204
+
+  _ = record_play(parent, add_game(parent, "{name} snap"), won: [parent], lost: [child, leaver])
 
   removal = Server.family.set_role(calls.Seen.of(listed(parent, leaver.id)), :removed)
   Customer {

@@ -3,7 +3,7 @@ import test_tabs { BrowserTab, open_tab }
 import server/scenarios {
   Checkpoint, Reply, TestClient, anonymous, as_user, becomes_true, checkpoint, last_as_reply,
 }
-import ./main { play }
+import ./main { with_server }
 
 // Creates an account whose username is the person's name.
 pub fn joined(name: Str) -> TestClient {
@@ -45,7 +45,7 @@ pub fn sign_in_by_form(tab: BrowserTab, login: Str, password: Str) {
 }
 
 test "signing in takes the right password, which its owner can change" with scenarios, test_tabs {
-  play(() => {
+  with_server(() => {
     (_, tab) = (joined("ann"), open_tab("/"))
     sign_in_by_form(tab, "ann", "a-wrong-one")
     expect tab.is_visible("Those details don't match an account.")
@@ -59,7 +59,7 @@ test "signing in takes the right password, which its owner can change" with scen
 }
 
 test "nobody takes an email address without the code that was mailed to it" with scenarios {
-  play(() => {
+  with_server(() => {
     since = checkpoint()
     _ = post_join("ann", none)
     expect post_join("bo", mailed_code("ann", since)).contains("That code is wrong")
@@ -68,7 +68,7 @@ test "nobody takes an email address without the code that was mailed to it" with
 }
 
 test "a grown-up joins with their email address and its code" with scenarios, test_tabs {
-  play(() => {
+  with_server(() => {
     (tab, since) = (open_tab("/"), checkpoint())
     join_by_form(tab, "Ann", "ann@example.com")
     tab.type("Code", mailed_code("ann", since))
@@ -78,7 +78,7 @@ test "a grown-up joins with their email address and its code" with scenarios, te
 }
 
 test "a username that's taken, or has a space, is explained" with scenarios, test_tabs {
-  play(() => {
+  with_server(() => {
     (_, tab) = (joined("cy"), open_tab("/"))
     join_by_form(tab, "Cy", "cy park")
     expect tab.is_visible("Choose a username of up to 30 characters, with no spaces.")
@@ -91,7 +91,7 @@ test "a username that's taken, or has a space, is explained" with scenarios, tes
 }
 
 test "someone changes their name" with scenarios, test_tabs {
-  play(() => {
+  with_server(() => {
     cy = joined("Cy")
     tab = cy.open_tab("/account")
     tab.type("Name", "Cyrus")

@@ -3,7 +3,7 @@ import test_tabs { css }
 import server/scenarios { TestClient }
 import ./account { joined }
 import ./joining
-import ./main { play }
+import ./main { with_server }
 
 with scenarios
 
@@ -60,7 +60,7 @@ pub fn listed(viewer: Relative, id: Str) -> Person {
 
 test "a child sees the family, but not its code, who is waiting, or a parent's buttons"
     with test_tabs {
-  play(() => {
+  with_server(() => {
     Parks { ann, cy, di, .. } = the_parks()
     _ = asked_to_join(ann, "Mal")
     tab = cy.client.open_tab("/family")
@@ -76,7 +76,7 @@ test "a child sees the family, but not its code, who is waiting, or a parent's b
 }
 
 test "someone who is removed sees nothing, until they're let back in" with test_tabs {
-  play(() => {
+  with_server(() => {
     Parks { ann, bo, .. } = the_parks()
     tab = ann.client.open_tab("/family")
     tab.click("Manage Bo")
@@ -90,7 +90,7 @@ test "someone who is removed sees nothing, until they're let back in" with test_
 }
 
 test "someone who is turned away can start a family of their own" with test_tabs {
-  play(() => {
+  with_server(() => {
     ann = founder("Ann")
     mal = asked_to_join(ann, "Mal")
     ann.client.open_tab("/family").click("Turn Mal away")
@@ -100,7 +100,7 @@ test "someone who is turned away can start a family of their own" with test_tabs
 }
 
 test "if two parents remove each other at once, one is left" {
-  play(() => {
+  with_server(() => {
     Parks { ann, bo, .. } = the_parks()
     expect give_role(ann, ann, :child) fails e and e.kind is :forbidden
     attempts = [(copy ann.client, listed(ann, bo.id)), (copy bo.client, listed(bo, ann.id))]
@@ -115,7 +115,7 @@ test "if two parents remove each other at once, one is left" {
 }
 
 test "a late Turn away doesn't remove someone whom the other parent has let in" {
-  play(() => {
+  with_server(() => {
     Parks { ann, bo, .. } = the_parks()
     ed = asked_to_join(ann, "Ed")
     as_bo_saw = Seen.of(listed(bo, ed.id))

@@ -1,7 +1,7 @@
 import test_tabs { css }
 import server/scenarios
 import ./family { Parks, Relative, founder, the_parks }
-import ./main { play }
+import ./main { with_server }
 
 with scenarios
 
@@ -10,7 +10,7 @@ pub fn add_game(parent: Relative, name: Str) -> Text {
 }
 
 test "a parent adds games, but not the same one twice" with test_tabs {
-  play(() => {
+  with_server(() => {
     tab = founder("Ann").client.open_tab("/games")
     expect tab.is_visible("There are no games on the shelf yet.")
     for name in ["Uno", "Catan", " UNO"] {
@@ -26,7 +26,7 @@ test "a parent adds games, but not the same one twice" with test_tabs {
 }
 
 test "a child can't add or change a game, and nor can another family" with test_tabs {
-  play(() => {
+  with_server(() => {
     Parks { ann, cy, .. } = the_parks()
     renaming = Server.games.change(
       add_game(ann, "Uno"),

@@ -2,12 +2,12 @@ import test_tabs { css, open_tab }
 import server/scenarios
 import ./account { join_by_form, joined }
 import ./family { asked_to_join, code_of, founder, listed }
-import ./main { play }
+import ./main { with_server }
 
 with scenarios
 
 test "someone creates an account and starts a family" with test_tabs {
-  play(() => {
+  with_server(() => {
     tab = open_tab("/")
     join_by_form(tab, "Ann", "ann")
     tab.type("Family name", "The Parks")
@@ -18,7 +18,7 @@ test "someone creates an account and starts a family" with test_tabs {
 }
 
 test "nobody has two families" {
-  play(() => {
+  with_server(() => {
     ann = joined("Ann")
     ann.send(Server.joining.start_family("The Parks"))
     expect ann.send(Server.joining.start_family("The Zells")) fails e and e.kind is :forbidden
@@ -26,7 +26,7 @@ test "nobody has two families" {
 }
 
 test "a child follows the family's link, and gets in once a parent says so" with test_tabs {
-  play(() => {
+  with_server(() => {
     ann = founder("Ann")
     tab = open_tab("/join/{code_of(ann)}")
     join_by_form(tab, "Cy", "cy")
@@ -39,7 +39,7 @@ test "a child follows the family's link, and gets in once a parent says so" with
 }
 
 test "a code's case doesn't matter, and a request can be taken back" with test_tabs {
-  play(() => {
+  with_server(() => {
     (ann, tab) = (founder("Ann"), joined("Cy").open_tab("/family"))
     tab.type("Family code", "nonsense")
     tab.click("Ask to join")
@@ -53,7 +53,7 @@ test "a code's case doesn't matter, and a request can be taken back" with test_t
 }
 
 test "someone who has just been let in can't take back their request" {
-  play(() => {
+  with_server(() => {
     ann = founder("Ann")
     cy = asked_to_join(ann, "Cy")
     ann.client.send(Server.family.set_role(calls.Seen.of(listed(ann, cy.id)), :child))

@@ -1,10 +1,10 @@
 import test_tabs { open_tab }
 import server/scenarios { anonymous, checkpoint }
 import ./account { joined_by_email, mailed_code, sign_in_by_form }
-import ./main { play }
+import ./main { with_server }
 
 test "a mailed link replaces a forgotten password, and works once" with scenarios, test_tabs {
-  play(() => {
+  with_server(() => {
     (old_session, tab, since) = (joined_by_email("ann"), open_tab("/"), checkpoint())
     tab.click("Forgot your password?")
     tab.type("Email", "ann@example.com")

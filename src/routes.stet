@@ -5,7 +5,9 @@ import ./account
 import ./account_mail
 import ./family
 import ./games
+import ./history
 import ./joining
+import ./plays
 import ./reset
 import ./state { database }
 
@@ -21,7 +23,9 @@ pub fn add(edit router: backend.Router) {
   account.add_routes(edit router)
   family.add_routes(edit router)
   games.add_routes(edit router)
+  history.add_routes(edit router)
   joining.add_routes(edit router)
+  plays.add_routes(edit router)
   reset.add_routes(edit router)
   backend.add_sign_out(edit router, database)
   router.background(() => account_mail.send_codes(database))

@@ -8,7 +8,7 @@ pub State is saved_state.Stored {
 
   fn rules(before: State, after: State, edit tx: saved_state.Tx) {
     // A new table won't compile until it's listed here.
-    State { names, families, memberships, games } = after
+    State { names, families, memberships, games, plays } = after
 
     only_own_name = names.all_changes(before.names, (id, _, _) => id == tx.user_id)
     tx.guard_rule("only you can change your name", only_own_name)
@@ -31,6 +31,10 @@ pub State is saved_state.Stored {
     parents_keep_games =
       games.all_changes(before.games, (key, _, _) => before.is_parent(tx.user_id, key.0))
     tx.guard_rule("only a family's parents change its games", parents_keep_games)
+
+    parents_keep_plays =
+      plays.all_changes(before.plays, (key, _, _) => before.is_parent(tx.user_id, key.0))
+    tx.guard_rule("only a family's parents change its plays", parents_keep_plays)
   }
 }
 

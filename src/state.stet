@@ -2,9 +2,12 @@
 // says who may see what.
 part rules
 
+import time
 import server/members
+import server/private_rows { Private }
 import server/saved_state
 import server/store
+import ../share/marking { Outcome }
 import ../share/roles { Role }
 
 // A form shows the message that follows each `where`.
@@ -38,6 +41,10 @@ pub data Game {
   is_put_away: Bool = false,
 }
 
+// One game, played once. `outcomes` has each player's id, so every winner is a player.
+pub data Play { game_id: Text, date: time.Date, outcomes: Map<Text, Outcome> }
+
+// A private row's owner is its family.
 pub type State {
   pub names: store.Table<Text, Name> = store.Table(),  // by person
   pub families: store.Table<Text, Family, store.InMemory, FamilyIndexes> = store.Table(),
@@ -45,7 +52,8 @@ pub type State {
   // By person, since each has just one family.
   pub memberships: store.Table<Text, Membership, store.InMemory, MembershipIndexes> = store.Table(),
 
-  pub games: store.Table<(Text, Text), Game> = store.Table(),  // by family and id
+  pub games: store.Table<(Text, Text), Game> = store.Table(),           // by family and id
+  pub plays: store.Table<(Text, Text), Private<Play>> = store.Table(),  // by family and id
 }
 
 pub State is store.Tables

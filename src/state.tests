@@ -64,3 +64,16 @@ test "only a family's parents change its games" {
     name: "Risk",
   }))
 }
+
+fn uno(outcomes: [(Text, Outcome)], game_id: Str = "uno") -> Private<Play> {
+  Private("parks", Play {
+    game_id,
+    date: time.date(Moment.epoch()),
+    outcomes: Map.of(outcomes, it => it),
+  })
+}
+
+test "only a family's parents change its plays" {
+  expect is_allowed("ann", db => db.plays.put(("parks", "2"), uno([("cy", :won)])))
+  expect not is_allowed(each("cy", "zed"), db => db.plays.put(("parks", "2"), uno([("cy", :won)])))
+}

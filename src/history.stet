@@ -1,0 +1,53 @@
+// The plays that have been recorded, as the family sees them.
+import time
+import server/backend { User }
+import ../share/marking { Outcome }
+import ./access { Viewer }
+import ./state { Play, State }
+
+pub data Seat { key person_id: Text, name: Text, outcome: Outcome }
+
+pub data ShownPlay {
+  key id: Text,
+  game_id: Text,
+  game_name: Text,
+  date: time.Date,
+  seats: List<Seat>,
+}
+
+pub fn show(db: State, viewer: Viewer, id: Str, play: Play) -> ShownPlay {
+  seats = access.people(db, viewer).filter_map(person => {
+    outcome = try play.outcomes.get(person.id)
+    some(Seat { person_id: person.id, name: person.name, outcome })
+  })
+
+  game_name = access.game(db, viewer, play.game_id).name
+  ShownPlay { id, game_id: play.game_id, game_name, date: play.date, seats }
+}
+
+const page_size = 20
+
+pub data HistoryPage { plays: List<ShownPlay>, number: Size, page_count: Size, may_record: Bool }
+
+// Newest first. A number that's out of range gets the nearest page.
+export query page(user: User, db: State, number: Int) -> HistoryPage {
+  viewer = access.viewer_for(db, user)
+  plays = access.plays(db, viewer)
+  page_count = max(1, plays.size.ceil_div(page_size))
+  nearest = number.clamp(1, page_count)
+  on_page = plays[(nearest - 1) * page_size..min(nearest * page_size, plays.size)]
+  HistoryPage {
+    plays: on_page.map(((id, play)) => show(db, viewer, id, play)),
+    number: nearest,
+    page_count,
+    may_record: viewer.is_parent(),
+  }
+}
+
+pub data PlayDetail { play: ShownPlay, may_correct: Bool }
+
+export query detail(user: User, db: State, id: Text) -> PlayDetail {
+  viewer = access.viewer_for(db, user)
+  play = access.play(db, viewer, id)
+  PlayDetail { play: show(db, viewer, id, play), may_correct: viewer.is_parent() }
+}

@@ -1,0 +1,47 @@
+// How a parent records who played a game, and who won.
+import calls
+import time
+import server/backend { Tx, User }
+import server/private_rows { Private }
+import ../share/marking { Outcome }
+import ./access { Viewer }
+import ./state { Play, State }
+
+// What a parent enters. `outcomes` has each player's id.
+pub data Entry { game_id: Text, date: time.Date, outcomes: Map<Text, Outcome> }
+
+pub fn Entry.new(play: Play) -> Entry {
+  Entry { game_id: play.game_id, date: play.date, outcomes: play.outcomes }
+}
+
+fn Entry.to_play(self) -> Play { Play { game_id: @game_id, date: @date, outcomes: @outcomes } }
+
+export mutation record(user: User, edit db: State, edit tx: Tx, entry: Entry) -> Text {
+  viewer = access.parent_for(db, user, "record a play")
+  check_entry(db, viewer, entry, tx.now)
+  id = tx.new_id()
+  db.plays.insert(viewer.key(id), Private(viewer.family_id, entry.to_play()))
+  id
+}
+
+// The server doesn't know the family's time zone, and the earliest is this far ahead of UTC.
+const earliest_zone = 14h
+
+fn check_entry(db: State, viewer: Viewer, entry: Entry, now: Moment) {
+  _ = access.game(db, viewer, entry.game_id)
+  if entry.date > time.date(now + earliest_zone) {
+    fail calls.invalid("That day hasn't come yet.", field: "date")
+  }
+
+  if entry.outcomes.size == 0 {
+    fail calls.invalid("Say who played, by choosing Lost or Won for them.")
+  }
+
+  // Someone who has been removed may still have played, so they can be in a late entry.
+  people = access.people(db, viewer)
+  for player_id, _ in entry.outcomes {
+    if not people.any(person => person.id == player_id and person.role != :waiting) {
+      fail calls.invalid("One of those players isn't in your family.")
+    }
+  }
+}
