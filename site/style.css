@@ -49,3 +49,17 @@ fieldset[name=code] { display: contents }
 h2:has(> svg) { display: flex; align-items: center; gap: .5rem }
 .family-code { font: 700 1.8rem ui-monospace, monospace; letter-spacing: .15em; color: var(--primary-text) }
 .pair { display: grid; grid-template-columns: 1fr 1fr; gap: 1rem }
+.list a, h1 a, h3 a { color: inherit; font-weight: 650; text-decoration: none }
+:is(.list, h1, h3) a:hover { text-decoration: underline }
+h1 a { font-weight: inherit }
+.won { color: var(--winning) }
+.lost { color: var(--losing) }
+.chips { display: flex; flex-wrap: wrap; gap: .4rem }
+
+/* Plays */
+.play-form { max-width: 42rem }
+.segmented > .pick-won[aria-pressed=true] { color: #4a3200; background: #ffd36b }
+.segmented > .pick-lost[aria-pressed=true] { color: var(--primary-foreground); background: var(--primary) }
+.plays > li { flex-wrap: wrap }
+.seat-chip { display: inline-flex; align-items: center; gap: .35rem; padding: .2rem .65rem; border-radius: 1rem; font-size: .9rem; color: var(--foreground); background: var(--secondary) }
+.seat-chip.won { color: var(--winning); background: var(--warning-soft); font-weight: 600 }

@@ -4,7 +4,8 @@ import time
 import server/backend { Tx, User }
 import server/private_rows { Private }
 import ../share/marking { Outcome }
-import ./access { Viewer }
+import ./access { Person, Viewer }
+import ./games { ShelfGame }
 import ./state { Play, State }
 
 // What a parent enters. `outcomes` has each player's id.
@@ -15,6 +16,13 @@ pub fn Entry.new(play: Play) -> Entry {
 }
 
 fn Entry.to_play(self) -> Play { Play { game_id: @game_id, date: @date, outcomes: @outcomes } }
+
+pub data Choices { games: List<ShelfGame>, people: List<Person> }
+
+export query choices(user: User, db: State) -> Choices {
+  viewer = access.parent_for(db, user, "record a play")
+  Choices { games: games.shelf_games(db, viewer), people: access.people(db, viewer) }
+}
 
 export mutation record(user: User, edit db: State, edit tx: Tx, entry: Entry) -> Text {
   viewer = access.parent_for(db, user, "record a play")

@@ -1,3 +1,4 @@
+import test_tabs { css }
 import server/scenarios { kill, start }
 import ./family { Parks, Relative, asked_to_join, founder, the_parks }
 import ./games { add_game }
@@ -86,5 +87,45 @@ test "the history goes by date, and its second page starts where the first one e
       == ids[1..].reversed()
     expect ann.client.send(Server.history.page(each(2, 99))).plays.map(it => it.id)
       == [ids[0], late_entry]
+  })
+}
+
+// ## Through the page
+
+test "a parent records a shared win, with someone sitting out" with test_tabs {
+  with_server(() => {
+    Parks { ann, cy, .. } = the_parks()
+    _ = (add_game(ann, "Uno"), add_game(ann, "Codenames"))
+    tab = ann.client.open_tab("/plays")
+    expect tab.is_visible("No plays have been recorded yet.")
+    tab.click("Record a play")
+    expect tab.value("Date") == "2027-03-01"
+    tab.type("Game", "Codenames")
+    for choice in ["Ann won", "Di won", "Bo sat out", "Record it"] { tab.click(choice) }
+    expect tab.texts(css("h1")) == ["Codenames"]
+    expect tab.texts(css(".side-won a")) == ["Ann", "Di"]
+      and tab.texts(css(".side-lost a")) == ["Cy"]
+
+    childs = cy.client.open_tab("/plays")
+    expect childs.texts(css(".seat-chip.won")) == ["Ann", "Di"]
+      and not childs.is_visible("Record a play")
+    childs.visit("/record")
+    expect childs.is_visible("Only a parent can record a play.")
+  })
+}
+
+test "a new game can be added on the way, and a parent is asked if nobody won" with test_tabs {
+  with_server(() => {
+    tab = the_parks().ann.client.open_tab("/record")
+    tab.click("Add a new game")
+    tab.type("Name", "Pandemic")
+    tab.click("Add")
+    expect tab.value("Game") == "Pandemic"
+    tab.click("Record it")
+    tab.click("Pick a winner")
+    expect tab.address() == "/record"
+    tab.click("Record it")
+    tab.click("Nobody won")
+    expect tab.is_visible("Nobody in the family won.") and tab.count(css(".side-lost li")) == 4
   })
 }

@@ -5,7 +5,10 @@ import ./layout { Porch }
 import ./account_screen
 import ./family_screen
 import ./games_screen
+import ./history_screen
 import ./joining_screens { FindFamily }
+import ./play_forms
+import ./play_screen
 import ./reset_screens
 import ./sign_in { SignInForm }
 import ./tonight_screen

@@ -54,6 +54,7 @@ pub view Shell(children: view()) in Layout {
       <a class="brand" href="/"><Icon name={icons.dices}/>{app_name}</a>
       <nav>
         <NavLink href="/" section="" icon={icons.moon_star} label="Tonight"/>
+        <NavLink href="/plays" section="plays" icon={icons.calendar_days} label="Plays"/>
         <NavLink href="/games" section="games" icon={icons.library} label="Games"/>
         <NavLink href="/family" section="family" icon={icons.users} label="Family"/>
       </nav>

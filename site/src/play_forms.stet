@@ -1,0 +1,150 @@
+// The screen on which a parent records a play.
+import avatar { Avatar }
+import editing { Draft }
+import icons { Icon }
+import locale
+import router
+import text_search
+import widgets/combobox
+import widgets/dialog
+import ../../share/marking { Outcome }
+import ../../src/access { Person }
+import ../../src/plays { Choices, Entry }
+import ./game_forms { NewGameDialog }
+import ./layout { Field, Shell }
+
+// `game` is a game's id, and `away` has the ids of those who aren't playing, with commas between.
+view RecordScreen(game: Text = "", away: Text = "") at "/record" in Shell {
+  live choices = await Server.plays.choices()
+  var today = locale.local_date(Clock.now())
+  var is_adding_game = false
+  var draft = Draft<Entry>.blank().preset((edit entry) => {
+    entry.game_id.set(game)
+    entry.outcomes.set(everyone_lost(@choices.people, away))
+    if @today is some(date) { entry.date.set(date) }
+  })
+
+  action record(entry: Entry) {
+    skip if running
+
+    if not await is_meant(entry) { return }
+    id = await Server.plays.record(entry)
+    router.replace("/plays/{id}")
+  }
+
+  <title>"Record a play"</title>
+  <h1>"Record a play"</h1>
+  <form class="card play-form" edits={edit @draft} key={1} on.submit={record(form)}>
+    <EntryFields entry={edit @draft} choices={@choices} on.new_game={@is_adding_game = true}/>
+    <footer>
+      <button class="primary">"Record it"</button>
+      <button type="button" on.click={router.push("/")}>"Cancel"</button>
+    </footer>
+  </form>
+  if @is_adding_game {
+    <NewGameDialog
+      on.add={
+        @draft.game_id.set(value)
+        @is_adding_game = false
+      }
+      on.close={@is_adding_game = false}
+    />
+  }
+}
+
+// Most players lose, so a parent usually has only the winner to pick.
+fn everyone_lost(people: [Person], away: Str) -> Map<Text, Outcome> {
+  players =
+    people.filter(person => person.role.is_inside and not away.split(',').list().has(person.id))
+  Map.of(players, person => (person.id, Outcome.lost))
+}
+
+// A forgotten winner would turn their mark into a losing one, so this asks first.
+fn is_meant(entry: Entry) -> Bool {
+  if entry.outcomes.size == 0 or entry.outcomes.any((_, outcome) => outcome == :won) { return true }
+  await dialog.confirm(
+    "Did nobody win?",
+    detail: "That's right if a guest won, or if the game beat you all.",
+    accept: "Nobody won",
+    decline: "Pick a winner",
+  )
+}
+
+view EntryFields(edit entry: Draft<Entry>, choices: Choices, on.new_game) {
+  var search = ""
+  live options =
+    choices.games.map(game => combobox.Option { value: game.id, label: game.details.name })
+  live outcomes = @entry.outcomes.value() else Map()
+
+  fn choose(person_id: Str, outcome: Outcome?) {
+    var changed = @entry.outcomes.value() else Map()
+    if outcome is some(chosen) {
+      changed[person_id] = chosen
+    } else {
+      _ = changed.swap_remove(person_id)
+    }
+
+    @entry.outcomes.set(changed)
+  }
+
+  <div class="pair">
+    <div>
+      <label>
+        "Game"
+        <combobox.SelectField
+          value={edit @entry.game_id}
+          options={@options.filter(option => text_search.contains(option.label, @search))}
+          saved={@options.first_where(option => option.value == @entry.game_id.text())}
+          on.search={@search = value}
+          not_an_option="Choose a game from your shelf, or add a new one."
+          placeholder="Search the shelf"
+          required
+        />
+      </label>
+      <button type="button" class="link hint" on.click={on.new_game()}>"Add a new game"</button>
+    </div>
+    <Field label="Date" type="date" value={edit @entry.date} required/>
+  </div>
+  <hgroup>
+    <h2>"Who played, and who won?"</h2>
+    <p>"If they shared the win, choose Won for each of them."</p>
+  </hgroup>
+  <ul class="list">
+    for person in choices.people if person.role.is_inside or @outcomes.has(person.id) {
+      <OutcomePicker
+        name={person.name}
+        chosen={@outcomes.get(person.id)}
+        on.choose={choose(person.id, value)}
+      />
+    }
+  </ul>
+}
+
+view OutcomePicker(name: Str, chosen: Outcome?, on.choose: Outcome?) {
+  <li>
+    <Avatar name={name}/>
+    <div>{name}</div>
+    <span class="segmented" role="group" aria-label="How {name} did">
+      <button
+        type="button"
+        aria-label="{name} sat out"
+        aria-pressed={chosen is none}
+        on.click={on.choose(none)}
+      >
+        "Sat out"
+      </button>
+      for outcome in Outcome.all {
+        <button
+          type="button"
+          class="pick-{outcome.name}"
+          aria-label="{name} {outcome.name}"
+          aria-pressed={chosen == outcome}
+          on.click={on.choose(outcome)}
+        >
+          if outcome == :won { <Icon name={icons.crown}/> }
+          {outcome.label}
+        </button>
+      }
+    </span>
+  </li>
+}
