@@ -49,3 +49,5 @@ Who may see and do what:
 - A play needs at least one player. It may have no winner, as when the game itself or a guest won.
 - A play can be recorded late, but not for a date that hasn't begun anywhere yet. Plays go in the
   order of their dates, and then in the order that they were recorded.
+- A player can give, change or take back their mark at any time. The first screen asks for those
+  that they owe from the last 14 days.

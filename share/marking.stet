@@ -1,7 +1,12 @@
-// How a play went for one person.
+// How a play went for one person, and what they thought of it.
 
 // Everyone who shares a win has won.
 pub table Outcome | label: Str {
   lost            | "Lost"
   won             | "Won"
 }
+
+// What a mark is given for. If either part changed, the mark would say something else.
+pub data Result { game_id: Text, outcome: Outcome }
+
+pub type Score = Int where 1 <= it <= 5, "Give a mark from 1 to 5."

@@ -63,3 +63,21 @@ h1 a { font-weight: inherit }
 .plays > li { flex-wrap: wrap }
 .seat-chip { display: inline-flex; align-items: center; gap: .35rem; padding: .2rem .65rem; border-radius: 1rem; font-size: .9rem; color: var(--foreground); background: var(--secondary) }
 .seat-chip.won { color: var(--winning); background: var(--warning-soft); font-weight: 600 }
+
+/* Marks */
+.score-1 { --face: #f7a39a }
+.score-2 { --face: #f9c48f }
+.score-3 { --face: #e3dfd3 }
+.score-4 { --face: #b9e3a0 }
+.score-5 { --face: #74d6a5 }
+.face { flex: none; width: 1.3em; height: 1.3em; border-radius: 50%; color: #33281f; background: var(--face); stroke-width: 1.6 }
+.given { display: inline-flex; align-items: center; gap: .6rem }
+.given .face { font-size: 1.6rem }
+.ballot { display: flex; flex-wrap: wrap; align-items: center; justify-content: space-between; gap: 1rem 2rem; background: var(--selected) }
+.ballot > hgroup { flex: 1 1 16rem; justify-items: start }
+.ballot h2 { font-size: 1.3rem }
+.faces { display: grid; grid-template-columns: repeat(5, minmax(0, 1fr)); gap: .35rem; flex: 0 1 30rem }
+.faces > button { display: grid; justify-items: center; justify-content: center; gap: .3rem; height: auto; padding: .7rem 0; border: 2px solid transparent; border-radius: var(--radius); font-size: clamp(.72rem, 3vw, .9rem); background: var(--card) }
+.faces > button .face { width: 2.5rem; height: 2.5rem; color: #33281f; transition: scale .15s }
+.faces > button:is(:hover, [aria-pressed=true]) .face { scale: 1.15 }
+.faces > button[aria-pressed=true] { color: var(--primary-foreground); background: var(--primary) }

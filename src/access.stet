@@ -4,8 +4,9 @@ import calls
 import extra/text_order
 import server/backend { User }
 import server/private_rows { Reader }
+import ../share/marking { Result }
 import ../share/roles { Role }
-import ./state { Family, Game, Membership, Play, State }
+import ./state { Family, Game, Mark, Membership, Play, State }
 
 // A caller who is in a family. Only this module can make one, so an export can't skip the check, or
 // ask about another family.
@@ -122,4 +123,20 @@ pub fn play(db: State, viewer: Viewer, id: Str) -> Play {
   stored = db.plays.get(viewer.key(id))
     else fail calls.not_found("That play isn't there. A parent may have deleted it.")
   stored.read(viewer.reader) else panic("a play is saved under its own family")
+}
+
+// ## Marks
+// The whole family may read a mark, but only its giver may change it.
+
+pub fn mark(db: State, viewer: Viewer, play_id: Str, person_id: Str) -> Mark? {
+  stored = try db.marks.get((viewer.family_id, play_id, person_id))
+  stored.read(viewer.reader)
+}
+
+pub fn Viewer.own_mark_key(self, play_id: Str) -> (Text, Text, Text) { (@family_id, play_id, @id) }
+
+// Returns what the viewer would be marking, if they may mark this play.
+pub fn result_to_mark(db: State, viewer: Viewer, play_id: Str) -> Result {
+  play(db, viewer, play_id).result_for(viewer.id)
+    else fail calls.forbidden("Only those who played can mark this game.")
 }

@@ -3,6 +3,7 @@ import server/scenarios
 import ./account { joined }
 import ./games { add_game }
 import ./main { with_server }
+import ./marks { give_mark }
 import ./plays { record_play }
 import ./family { asked_to_join, code_of, founder, give_role, listed, relative }
 import ./joining
@@ -23,6 +24,7 @@ const not_for_outsiders = """
 
 const not_for_children = """
   {not_for_outsiders} /_calls/family/overview /_calls/games/shelf /_calls/history/*
+  /_calls/marks/*
   """
 
 fn set_up_family(name: Str) -> Customer {
@@ -36,7 +38,9 @@ fn set_up_family(name: Str) -> Customer {
   (waiting, signed_out) = (asked_to_join(parent, "new-{name}"), joined("old-{name}"))
   expect signed_out.post("/_calls/sign_out", "").status() == 204
 
-  _ = record_play(parent, add_game(parent, "{name} snap"), won: [parent], lost: [child, leaver])
+  play_id =
+    record_play(parent, add_game(parent, "{name} snap"), won: [parent], lost: [child, leaver])
+  for player in [copy parent, copy child, copy leaver] { give_mark(player, play_id, 2) }
 
   removal = Server.family.set_role(calls.Seen.of(listed(parent, leaver.id)), :removed)
   Customer {

@@ -1,11 +1,12 @@
 // The plays that have been recorded, as the family sees them.
 import time
 import server/backend { User }
-import ../share/marking { Outcome }
+import ../share/marking { Outcome, Score }
 import ./access { Viewer }
+import ./marks { Ballot }
 import ./state { Play, State }
 
-pub data Seat { key person_id: Text, name: Text, outcome: Outcome }
+pub data Seat { key person_id: Text, name: Text, outcome: Outcome, score: Score? }
 
 pub data ShownPlay {
   key id: Text,
@@ -18,7 +19,8 @@ pub data ShownPlay {
 pub fn show(db: State, viewer: Viewer, id: Str, play: Play) -> ShownPlay {
   seats = access.people(db, viewer).filter_map(person => {
     outcome = try play.outcomes.get(person.id)
-    some(Seat { person_id: person.id, name: person.name, outcome })
+    score = access.mark(db, viewer, id, person.id)?.score
+    some(Seat { person_id: person.id, name: person.name, outcome, score })
   })
 
   game_name = access.game(db, viewer, play.game_id).name
@@ -44,10 +46,15 @@ export query page(user: User, db: State, number: Int) -> HistoryPage {
   }
 }
 
-pub data PlayDetail { play: ShownPlay, may_correct: Bool }
+// `ballot` is none for someone who didn't play.
+pub data PlayDetail { play: ShownPlay, ballot: Ballot?, may_correct: Bool }
 
 export query detail(user: User, db: State, id: Text) -> PlayDetail {
   viewer = access.viewer_for(db, user)
   play = access.play(db, viewer, id)
-  PlayDetail { play: show(db, viewer, id, play), may_correct: viewer.is_parent() }
+  PlayDetail {
+    play: show(db, viewer, id, play),
+    ballot: marks.ballot(db, viewer, id, play),
+    may_correct: viewer.is_parent(),
+  }
 }

@@ -7,6 +7,7 @@ import ./family
 import ./games
 import ./history
 import ./joining
+import ./marks
 import ./plays
 import ./reset
 import ./state { database }
@@ -25,6 +26,7 @@ pub fn add(edit router: backend.Router) {
   games.add_routes(edit router)
   history.add_routes(edit router)
   joining.add_routes(edit router)
+  marks.add_routes(edit router)
   plays.add_routes(edit router)
   reset.add_routes(edit router)
   backend.add_sign_out(edit router, database)

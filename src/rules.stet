@@ -8,7 +8,7 @@ pub State is saved_state.Stored {
 
   fn rules(before: State, after: State, edit tx: saved_state.Tx) {
     // A new table won't compile until it's listed here.
-    State { names, families, memberships, games, plays } = after
+    State { names, families, memberships, games, plays, marks } = after
 
     only_own_name = names.all_changes(before.names, (id, _, _) => id == tx.user_id)
     tx.guard_rule("only you can change your name", only_own_name)
@@ -35,6 +35,15 @@ pub State is saved_state.Stored {
     parents_keep_plays =
       plays.all_changes(before.plays, (key, _, _) => before.is_parent(tx.user_id, key.0))
     tx.guard_rule("only a family's parents change its plays", parents_keep_plays)
+
+    only_own_marks = marks.all_changes(before.marks, (key, _, _) => key.2 == tx.user_id)
+    tx.guard_rule("nobody gives, changes or removes someone else's mark", only_own_marks)
+
+    only_players = marks.all_changes(before.marks, (key, _, now) => {
+      now is none or result_in(plays.get((key.0, key.1)), key.2) is not none
+    })
+
+    tx.guard_rule("only those who played can mark a play", only_players)
   }
 }
 
@@ -49,4 +58,13 @@ fn State.is_parent(self, person_id: Str, family_id: Str) -> Bool {
   @memberships.get(person_id) is some(membership)
     and membership.family_id == family_id
     and membership.role == :parent
+}
+
+fn result_in(stored: Private<Play>?, person_id: Str) -> Result? {
+  (try opened(try stored)).result_for(person_id)
+}
+
+// The rules judge every family's rows.
+fn opened<T: Copy + Owned>(stored: Private<T>) -> T? {
+  stored.read(private_rows.read_as(stored.owner))
 }

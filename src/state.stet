@@ -7,7 +7,7 @@ import server/members
 import server/private_rows { Private }
 import server/saved_state
 import server/store
-import ../share/marking { Outcome }
+import ../share/marking { Outcome, Result, Score }
 import ../share/roles { Role }
 
 // A form shows the message that follows each `where`.
@@ -44,6 +44,18 @@ pub data Game {
 // One game, played once. `outcomes` has each player's id, so every winner is a player.
 pub data Play { game_id: Text, date: time.Date, outcomes: Map<Text, Outcome> }
 
+// Returns none if they didn't play.
+pub fn Play.result_for(self, person_id: Str) -> Result? {
+  // The rules and the mutations both call this, so only this claim would notice a mistake in it.
+  claim result?.outcome == @outcomes.get(person_id)
+  claim if result is some(found) { found.game_id == @game_id }
+
+  Result { game_id: @game_id, outcome: try @outcomes.get(person_id) }
+}
+
+// Its play says whether it's a winning mark or a losing one.
+pub data Mark { score: Score }
+
 // A private row's owner is its family.
 pub type State {
   pub names: store.Table<Text, Name> = store.Table(),  // by person
@@ -54,6 +66,9 @@ pub type State {
 
   pub games: store.Table<(Text, Text), Game> = store.Table(),           // by family and id
   pub plays: store.Table<(Text, Text), Private<Play>> = store.Table(),  // by family and id
+
+  // By family, play and person, so nobody has two marks for one play.
+  pub marks: store.Table<(Text, Text, Text), Private<Mark>> = store.Table(),
 }
 
 pub State is store.Tables

@@ -1,7 +1,8 @@
 // These tests break each rule on purpose. The mutations never do, so nothing else would notice if
 // one were weakened.
 
-// Ann is a parent of the Parks, and Cy is their child. Zed is a parent of the Zells.
+// Ann is a parent of the Parks, and Cy is their child. Zed is a parent of the Zells. Ann has
+// beaten Cy and Di at Uno, and only Cy has marked that.
 fn sample_state() -> State {
   var sample = State {}
   sample.families.put("parks", Family { name: "The Parks", code: "P" })
@@ -9,7 +10,13 @@ fn sample_state() -> State {
   set_role(edit sample, "ann", :parent)
   set_role(edit sample, "cy", :child)
   set_role(edit sample, "zed", :parent, family_id: "zells")
+  sample.plays.put(("parks", "1"), uno([("ann", :won), ("cy", :lost), ("di", :lost)]))
+  set_mark(edit sample, "cy", 1)
   sample
+}
+
+fn set_mark(edit db: State, person_id: Str, score: Score, play_id: Str = "1") {
+  db.marks.put(("parks", play_id, person_id), Private("parks", Mark { score }))
 }
 
 fn set_role(edit db: State, id: Str, role: Role, family_id: Str = "parks") {
@@ -76,4 +83,17 @@ fn uno(outcomes: [(Text, Outcome)], game_id: Str = "uno") -> Private<Play> {
 test "only a family's parents change its plays" {
   expect is_allowed("ann", db => db.plays.put(("parks", "2"), uno([("cy", :won)])))
   expect not is_allowed(each("cy", "zed"), db => db.plays.put(("parks", "2"), uno([("cy", :won)])))
+}
+
+test "nobody gives, changes or removes someone else's mark" {
+  expect is_allowed("cy", db => set_mark(edit db, "cy", 5))
+  expect is_allowed("cy", db => db.marks.remove(("parks", "1", "cy")))
+  expect not is_allowed("ann", db => set_mark(edit db, each("cy", "di"), 5))
+  expect not is_allowed("ann", db => db.marks.remove(("parks", "1", "cy")))
+}
+
+test "only those who played can mark a play" {
+  expect is_allowed("di", db => set_mark(edit db, "di", 3))
+  expect not is_allowed("bo", db => set_mark(edit db, "bo", 3))
+  expect not is_allowed("di", db => set_mark(edit db, "di", 3, play_id: "no such play"))
 }

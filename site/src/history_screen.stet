@@ -4,6 +4,7 @@ import locale
 import extra/data_table/pagination
 import ../../src/history { ShownPlay }
 import ./layout { Shell }
+import ./mark_views { Face }
 
 view HistoryScreen(edit page: Int = 1) at "/plays" in Shell {
   live found = await Server.history.page(@page)
@@ -41,6 +42,7 @@ pub view PlayList(plays: List<ShownPlay>) {
             <span class="seat-chip {seat.outcome.name}">
               if seat.outcome == :won { <Icon name={icons.crown} role="img" aria-label="Winner"/> }
               {seat.name}
+              if seat.score is some(score) { <Face score={score}/> <b>" {score}"</b> }
             </span>
           }
         </span>

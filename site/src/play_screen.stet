@@ -1,14 +1,16 @@
-// One play: who won and who lost.
+// One play: who won, who lost, and their marks.
 import avatar { Avatar }
 import icons { Icon }
 import locale
 import ../../share/marking { Outcome }
 import ../../src/history { Seat }
 import ./layout { Shell }
+import ./mark_views { BallotCard, Face, score_word }
 
 view PlayScreen(id: Text) at "/plays/{id}" in Shell {
   live detail = await Server.history.detail(id)
   live play = @detail.play
+  live yet_to_mark = @play.seats.filter(seat => seat.score is none).map(seat => seat.name)
 
   <title>{@play.game_name}</title>
   <header>
@@ -17,11 +19,24 @@ view PlayScreen(id: Text) at "/plays/{id}" in Shell {
       <p>{locale.date(@play.date, :full)}</p>
     </hgroup>
   </header>
+  if @detail.ballot is some(ballot) {
+    <BallotCard ballot={ballot}/>
+  } else {
+    <p class="alert">"You didn't play this one, so you can't mark it."</p>
+  }
   <div class="columns">
     for outcome in Outcome.all {
       <Side outcome={outcome} seats={@play.seats.filter(seat => seat.outcome == outcome)}/>
     }
   </div>
+  if not @yet_to_mark.is_empty() {
+    <div class="row muted">
+      <p>"Still to mark it: {locale.list(@yet_to_mark)}. Sharing one device?"</p>
+      <button class="small" on.click={Server.sign_out("/plays/{id}")}>
+        "Sign out and pass it on"
+      </button>
+    </div>
+  }
 }
 
 view Side(outcome: Outcome, seats: List<Seat>) {
@@ -36,6 +51,13 @@ view Side(outcome: Outcome, seats: List<Seat>) {
         <li>
           <Avatar name={seat.name}/>
           <div><a href="/family/{seat.person_id}">{seat.name}</a></div>
+          <span class="given">
+            if seat.score is some(score) {
+              "{score_word(score)} ({score})" <Face score={score}/>
+            } else {
+              <span class="muted">"No mark yet"</span>
+            }
+          </span>
         </li>
       }
     </ul>

@@ -1,0 +1,55 @@
+// A player's own marks. No export here takes a person's id, so none can reach anyone else's.
+import calls { Seen }
+import time
+import server/backend { Now, User }
+import server/private_rows { Private }
+import ../share/marking { Result, Score }
+import ./access { Viewer }
+import ./state { Mark, Play, State }
+
+// A play that the viewer may mark, and the mark that they've given it so far.
+pub data Ballot {
+  key play_id: Text,
+  game_name: Text,
+  date: time.Date,
+  result: Result,
+  score: Score?,
+}
+
+pub fn ballot(db: State, viewer: Viewer, play_id: Str, play: Play) -> Ballot? {
+  Ballot {
+    play_id,
+    game_name: access.game(db, viewer, play.game_id).name,
+    date: play.date,
+    result: try play.result_for(viewer.id),
+    score: access.mark(db, viewer, play_id, viewer.id)?.score,
+  }
+}
+
+// After this long, nobody is reminded to mark a game that they may not remember.
+const reminder_time = 24h * 14
+
+// The recent plays that the user hasn't marked, newest first.
+export query owed(user: User, db: State, now: Now) -> List<Ballot> {
+  viewer = access.viewer_for(db, user)
+  recent =
+    access.plays(db, viewer).filter(((_, play)) => play.date >= time.date(now - reminder_time))
+  recent.filter_map(((id, play)) => ballot(db, viewer, id, play)).filter(it => it.score is none)
+}
+
+// `seen` stops a mark that was meant for a loss from landing on what has since become a win.
+export mutation give(user: User, edit db: State, play_id: Text, seen: Seen<Result>, score: Score) {
+  viewer = access.viewer_for(db, user)
+  current = access.result_to_mark(db, viewer, play_id)
+  seen.check_unchanged(
+    current,
+    message: "A parent has just corrected this play. Check it, and mark it again.",
+  )
+  db.marks.put(viewer.own_mark_key(play_id), Private(viewer.family_id, Mark { score }))
+}
+
+export mutation take_back(user: User, edit db: State, play_id: Text) {
+  viewer = access.viewer_for(db, user)
+  _ = access.result_to_mark(db, viewer, play_id)
+  db.marks.remove(viewer.own_mark_key(play_id))
+}

@@ -1,0 +1,118 @@
+import tasks
+import test_tabs { css }
+import server/scenarios { becomes_true, kill, start, wait }
+import ./account { sign_in_by_form }
+import ./family { Parks, Relative, founder, give_role, the_parks }
+import ./games { add_game }
+import ./history
+import ./main { with_server }
+import ./plays { record_play }
+
+with scenarios
+
+pub fn give_mark(player: Relative, play_id: Str, score: Score) {
+  offered = player.client.send(Server.history.detail(play_id)).ballot else panic("they didn't play")
+  player.client.send(Server.marks.give(play_id, Seen.of(offered.result), score))
+}
+
+// In the order of the players' names, with 0 for no mark.
+pub fn scores_of(viewer: Relative, play_id: Str) -> List<Int> {
+  viewer.client.send(Server.history.detail(play_id)).play.seats
+    .map(seat => if seat.score is some(score) { Int(score) } else { 0 })
+}
+
+test "a child marks a loss from the first screen, and a parent's screen follows" with test_tabs {
+  with_server(() => {
+    Parks { ann, cy, di, .. } = the_parks()
+    id = record_play(ann, add_game(ann, "Uno"), won: [ann], lost: [cy, di])
+    (parents, childs) = (ann.client.open_tab("/plays/{id}"), cy.client.open_tab("/"))
+    expect parents.is_visible("You won at Uno. Did you have fun?")
+    expect childs.is_visible("You lost at Uno. Did you have fun?")
+    childs.set_network(each(:ok, :lost_reply(1)))
+    childs.click("Not fun")
+    expect becomes_true(45s, () => not childs.is_visible("Not fun"))
+    expect becomes_true(
+      15s,
+      () => parents.texts(css(".side-lost .given")) == ["Not fun (2)", "No mark yet"],
+    )
+  })
+}
+
+test "a player changes their mark, and takes it back" with test_tabs {
+  with_server(() => {
+    Parks { ann, cy, .. } = the_parks()
+    id = record_play(ann, add_game(ann, "Uno"), won: [ann], lost: [cy])
+    tab = cy.client.open_tab("/plays/{id}")
+    for i, word in ["Awful", "Not fun", "Okay", "Fun", "Loved it"] {
+      tab.click(word)
+      expect scores_of(ann, id) == [0, i + 1]
+        and tab.texts(css(".faces [aria-pressed=true]")) == [word]
+    }
+
+    tab.click("Take back my mark")
+    expect scores_of(ann, id) == [0, 0]
+  })
+}
+
+test "one device is passed round the table" with test_tabs {
+  with_server(() => {
+    Parks { ann, cy, .. } = the_parks()
+    id = record_play(ann, add_game(ann, "Uno"), won: [ann], lost: [cy])
+    tab = ann.client.open_tab("/plays/{id}")
+    tab.click("Loved it")
+    tab.click("Sign out and pass it on")
+    sign_in_by_form(tab, "cy", "a-password")
+    tab.click("Okay")
+    expect scores_of(cy, id) == [5, 3]
+  })
+}
+
+test "someone who didn't play can't mark it, even the parent who recorded it" with test_tabs {
+  with_server(() => {
+    Parks { ann, cy, di, .. } = the_parks()
+    game_id = add_game(ann, "Uno")
+    id = record_play(ann, game_id, won: [di], lost: [cy])
+    give_mark(cy, id, 1)
+    expect not ann.client.open_tab("/plays/{id}").is_visible("Loved it")
+
+    giving = Server.marks.give(id, Seen.of(Result { game_id, outcome: :lost }), 5)
+    for call in [copy giving, Server.marks.take_back(id)] {
+      expect ann.client.send(call) fails e
+        and e.message == "Only those who played can mark this game."
+    }
+
+    expect founder("Zed", "The Zells").client.send(giving) fails e and e.kind is :not_found
+    give_role(ann, cy, :removed)
+    expect cy.client.send(giving) fails e and e.kind is :forbidden
+    expect scores_of(ann, id) == [1, 0]
+  })
+}
+
+test "everyone marks at once, and their marks last through a restart" {
+  with_server(() => {
+    Parks { ann, bo, cy, di } = the_parks()
+    id = record_play(ann, add_game(ann, "Uno"), won: [ann], lost: [bo, cy, di])
+    players = [ann, bo, cy, di]
+    simulate(only: [], () => {
+      _ = tasks.map_index(4, i => give_mark(players[i], id, i + 1))
+    })
+
+    kill()
+    start([])
+    expect scores_of(players[0], id) == [1, 2, 3, 4]
+  })
+}
+
+test "a player is reminded of the last two weeks' plays, and can still mark an older one" {
+  with_server(() => {
+    Parks { ann, cy, di, .. } = the_parks()
+    uno = add_game(ann, "Uno")
+    ids = ["2027-02-14", "2027-02-15", "2027-03-01"].map(
+      date => record_play(ann, uno, won: [ann], lost: [cy], date: date)
+    )
+    expect cy.client.send(Server.marks.owed()).map(it => it.play_id) == [ids[2], ids[1]]
+    expect di.client.send(Server.marks.owed()).is_empty()
+    give_mark(cy, ids[0], 4)
+    expect scores_of(ann, ids[0]) == [0, 4]
+  })
+}
