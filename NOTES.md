@@ -51,3 +51,4 @@ Who may see and do what:
   order of their dates, and then in the order that they were recorded.
 - A player can give, change or take back their mark at any time. The first screen asks for those
   that they owe from the last 14 days.
+- If a parent's correction changes their own result, their own mark is cleared.

@@ -59,6 +59,8 @@ pub fn check_has_no_family(db: State, user: User) {
 
 // ## People
 
+fn name_of(db: State, id: Str) -> Text { db.names.get(id) else panic("joining saves a name") }
+
 fn family_by_id(db: State, id: Str) -> Family {
   db.families.get(id) else panic("a family is never removed")
 }
@@ -74,11 +76,9 @@ pub data Person { key id: Text, name: Text, role: Role }
 // In the order of their names. This has those who were removed, since they're still in old plays.
 // Only a parent sees who is waiting.
 pub fn people(db: State, viewer: Viewer) -> List<Person> {
-  var everyone = db.memberships.all_with_key(it => it.family, viewer.family_id).map(row => Person {
-    id: row.key(),
-    name: db.names.get(row.key()) else panic("joining saves a name"),
-    role: row.value().role,
-  })
+  var everyone = db.memberships
+    .all_with_key(it => it.family, viewer.family_id)
+    .map(row => Person { id: row.key(), name: name_of(db, row.key()), role: row.value().role })
 
   everyone.retain(person => person.role != :waiting or viewer.is_parent())
   text_order.sort_by(edit everyone, person => person.name)
@@ -139,4 +139,26 @@ pub fn Viewer.own_mark_key(self, play_id: Str) -> (Text, Text, Text) { (@family_
 pub fn result_to_mark(db: State, viewer: Viewer, play_id: Str) -> Result {
   play(db, viewer, play_id).result_for(viewer.id)
     else fail calls.forbidden("Only those who played can mark this game.")
+}
+
+// Refuses a change to a play that would remove someone else's mark, or make it say something that
+// they didn't. `corrected` is none if the play is being deleted.
+pub fn check_others_marks_stand(
+  db: State,
+  viewer: Viewer,
+  play_id: Str,
+  saved: Play,
+  corrected: Play?,
+) {
+  upset = saved.outcomes.keys().first_where(id => {
+    id != viewer.id
+      and db.marks.has((viewer.family_id, play_id, id))
+      and corrected?.result_for(id) != saved.result_for(id)
+  })
+
+  if upset is some(id) {
+    fail calls.forbidden(
+      "That would change {name_of(db, id)}'s mark. They have to take it back first."
+    )
+  }
 }

@@ -4,6 +4,7 @@ import server/backend { User }
 import ../share/marking { Outcome, Score }
 import ./access { Viewer }
 import ./marks { Ballot }
+import ./plays { Entry }
 import ./state { Play, State }
 
 pub data Seat { key person_id: Text, name: Text, outcome: Outcome, score: Score? }
@@ -34,10 +35,10 @@ pub data HistoryPage { plays: List<ShownPlay>, number: Size, page_count: Size, m
 // Newest first. A number that's out of range gets the nearest page.
 export query page(user: User, db: State, number: Int) -> HistoryPage {
   viewer = access.viewer_for(db, user)
-  plays = access.plays(db, viewer)
-  page_count = max(1, plays.size.ceil_div(page_size))
+  recorded = access.plays(db, viewer)
+  page_count = max(1, recorded.size.ceil_div(page_size))
   nearest = number.clamp(1, page_count)
-  on_page = plays[(nearest - 1) * page_size..min(nearest * page_size, plays.size)]
+  on_page = recorded[(nearest - 1) * page_size..min(nearest * page_size, recorded.size)]
   HistoryPage {
     plays: on_page.map(((id, play)) => show(db, viewer, id, play)),
     number: nearest,
@@ -47,13 +48,14 @@ export query page(user: User, db: State, number: Int) -> HistoryPage {
 }
 
 // `ballot` is none for someone who didn't play.
-pub data PlayDetail { play: ShownPlay, ballot: Ballot?, may_correct: Bool }
+pub data PlayDetail { play: ShownPlay, entry: Entry, ballot: Ballot?, may_correct: Bool }
 
 export query detail(user: User, db: State, id: Text) -> PlayDetail {
   viewer = access.viewer_for(db, user)
   play = access.play(db, viewer, id)
   PlayDetail {
     play: show(db, viewer, id, play),
+    entry: Entry(play),
     ballot: marks.ballot(db, viewer, id, play),
     may_correct: viewer.is_parent(),
   }

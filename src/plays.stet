@@ -1,7 +1,7 @@
-// How a parent records who played a game, and who won.
-import calls
+// How a parent records who played a game, and who won, and puts a mistake right.
+import calls { Edit, Seen }
 import time
-import server/backend { Tx, User }
+import server/backend { Now, Tx, User }
 import server/private_rows { Private }
 import ../share/marking { Outcome }
 import ./access { Person, Viewer }
@@ -30,6 +30,38 @@ export mutation record(user: User, edit db: State, edit tx: Tx, entry: Entry) ->
   id = tx.new_id()
   db.plays.insert(viewer.key(id), Private(viewer.family_id, entry.to_play()))
   id
+}
+
+export mutation correct(
+  user: User,
+  edit db: State,
+  now: Now,
+  id: Text,
+  edited: Edit<Entry>,
+) -> Entry {
+  viewer = access.parent_for(db, user, "correct a play")
+  saved = access.play(db, viewer, id)
+  entry = edited.over(Entry(saved))
+  check_entry(db, viewer, entry, now)
+  corrected = entry.to_play()
+  access.check_others_marks_stand(db, viewer, id, saved, corrected)
+
+  // The parent's own mark was for something else, so they're asked for it again.
+  if corrected.result_for(viewer.id) != saved.result_for(viewer.id) {
+    db.marks.remove(viewer.own_mark_key(id))
+  }
+
+  db.plays.put(viewer.key(id), Private(viewer.family_id, corrected))
+  entry
+}
+
+export mutation delete(user: User, edit db: State, id: Text, seen: Seen<Entry>) {
+  viewer = access.parent_for(db, user, "delete a play")
+  saved = access.play(db, viewer, id)
+  seen.check_unchanged(Entry(saved))
+  access.check_others_marks_stand(db, viewer, id, saved, none)
+  db.marks.remove(viewer.own_mark_key(id))
+  db.plays.remove(viewer.key(id))
 }
 
 // The server doesn't know the family's time zone, and the earliest is this far ahead of UTC.

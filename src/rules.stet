@@ -44,6 +44,16 @@ pub State is saved_state.Stored {
     })
 
     tx.guard_rule("only those who played can mark a play", only_players)
+
+    marks_keep_meaning = plays.all_changes(before.plays, (key, was, now) => {
+      players_in(was)
+        .all(id => not marks.has((key.0, key.1, id)) or result_in(now, id) == result_in(was, id))
+    })
+
+    tx.guard_rule(
+      "a mark stays with the game and the outcome that it was given for",
+      marks_keep_meaning,
+    )
   }
 }
 
@@ -58,6 +68,10 @@ fn State.is_parent(self, person_id: Str, family_id: Str) -> Bool {
   @memberships.get(person_id) is some(membership)
     and membership.family_id == family_id
     and membership.role == :parent
+}
+
+fn players_in(stored: Private<Play>?) -> List<Text> {
+  if stored is some(row) and opened(row) is some(play) { play.outcomes.keys() } else { [] }
 }
 
 fn result_in(stored: Private<Play>?, person_id: Str) -> Result? {

@@ -97,3 +97,12 @@ test "only those who played can mark a play" {
   expect not is_allowed("bo", db => set_mark(edit db, "bo", 3))
   expect not is_allowed("di", db => set_mark(edit db, "di", 3, play_id: "no such play"))
 }
+
+test "a mark stays with the game and the outcome that it was given for" {
+  key: (Text, Text) = ("parks", "1")
+  expect is_allowed("ann", db => db.plays.put(key, uno([("di", :won), ("cy", :lost)])))
+  expect not is_allowed("ann", db => db.plays.put(key, uno([("cy", :won)])))
+  expect not is_allowed("ann", db => db.plays.put(key, uno([("ann", :won)])))
+  expect not is_allowed("ann", db => db.plays.put(key, uno([("cy", :lost)], game_id: "risk")))
+  expect not is_allowed("ann", db => db.plays.remove(key))
+}

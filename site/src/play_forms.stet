@@ -1,5 +1,6 @@
-// The screen on which a parent records a play.
+// The screens on which a parent records a play or corrects one.
 import avatar { Avatar }
+import calls
 import editing { Draft }
 import icons { Icon }
 import locale
@@ -9,6 +10,7 @@ import widgets/combobox
 import widgets/dialog
 import ../../share/marking { Outcome }
 import ../../src/access { Person }
+import ../../src/history
 import ../../src/plays { Choices, Entry }
 import ./game_forms { NewGameDialog }
 import ./layout { Field, Shell }
@@ -39,6 +41,58 @@ view RecordScreen(game: Text = "", away: Text = "") at "/record" in Shell {
     <footer>
       <button class="primary">"Record it"</button>
       <button type="button" on.click={router.push("/")}>"Cancel"</button>
+    </footer>
+  </form>
+  if @is_adding_game {
+    <NewGameDialog
+      on.add={
+        @draft.game_id.set(value)
+        @is_adding_game = false
+      }
+      on.close={@is_adding_game = false}
+    />
+  }
+}
+
+view CorrectScreen(id: Text) at "/plays/{id}/correct" in Shell {
+  live choices = await Server.plays.choices()
+  live detail = await Server.history.detail(id)
+  live decision = calls.deciding_on(@detail.entry)
+  var is_adding_game = false
+  var draft = Draft.of(@detail.entry)
+
+  action delete() {
+    skip if running
+
+    if not await dialog.confirm("Delete this play?", accept: "Delete", is_destructive: true) {
+      return
+    }
+
+    await Server.plays.delete(id, @decision.seen)
+    router.replace("/plays")
+  }
+
+  <title>"Correct a play"</title>
+  <hgroup>
+    <h1>"Correct a play"</h1>
+    <p>
+      "Once someone else has marked it, the game and their result stay as they are, unless they take their mark back."
+    </p>
+  </hgroup>
+  <form
+    class="card play-form"
+    edits={edit @draft}
+    key={id}
+    on.submit={
+      await Server.plays.correct(id, form)
+      router.push("/plays/{id}")
+    }
+  >
+    <EntryFields entry={edit @draft} choices={@choices} on.new_game={@is_adding_game = true}/>
+    <footer>
+      <button class="primary">"Save"</button>
+      <button type="button" on.click={router.push("/plays/{id}")}>"Cancel"</button>
+      <button type="button" class="ghost danger end" on.click={delete()}>"Delete this play"</button>
     </footer>
   </form>
   if @is_adding_game {

@@ -18,6 +18,9 @@ view PlayScreen(id: Text) at "/plays/{id}" in Shell {
       <h1><a href="/games/{@play.game_id}">{@play.game_name}</a></h1>
       <p>{locale.date(@play.date, :full)}</p>
     </hgroup>
+    if @detail.may_correct {
+      <a class="button" href="/plays/{id}/correct"><Icon name={icons.pencil}/>"Correct"</a>
+    }
   </header>
   if @detail.ballot is some(ballot) {
     <BallotCard ballot={ballot}/>
