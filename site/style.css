@@ -81,3 +81,36 @@ h1 a { font-weight: inherit }
 .faces > button .face { width: 2.5rem; height: 2.5rem; color: #33281f; transition: scale .15s }
 .faces > button:is(:hover, [aria-pressed=true]) .face { scale: 1.15 }
 .faces > button[aria-pressed=true] { color: var(--primary-foreground); background: var(--primary) }
+
+/* Tonight */
+.lineup { gap: .6rem }
+.lineup > button { height: auto; padding: .35rem .9rem .35rem .4rem; border-radius: 2rem; font-weight: 600 }
+.lineup > button[aria-pressed=true] { border-color: var(--ring); color: var(--primary-text); background: var(--card) }
+.lineup > button[aria-pressed=false] { border-style: dashed; color: var(--muted-foreground); background: none; filter: grayscale(1) }
+.ranking { display: grid; gap: .75rem; margin: 0; padding: 0; list-style: none }
+.ranking > li { display: grid; grid-template-columns: auto minmax(0, 1fr) auto; gap: .6rem 1rem; align-items: start; margin: 0; padding: 1rem 1.25rem }
+.ranking h3 { font-size: 1.2rem }
+.ranking .about > .row { --gap: .2rem .6rem }
+.place { display: grid; place-items: center; width: 2.4rem; height: 2.4rem; border-radius: .7rem; font: 750 1.15rem var(--font-heading); background: var(--secondary); rotate: -6deg }
+.figure { display: grid; justify-items: end; color: var(--muted-foreground) }
+.figure b { font: 750 1.7rem / 1.1 var(--font-heading); color: var(--losing) }
+.voices { grid-column: 2 / -1; justify-content: space-between }
+.seat-chip.unheard { color: var(--muted-foreground); background: none; outline: 1px dashed var(--input); outline-offset: -1px }
+.ranking > .top-pick { padding-block: 1.4rem; border-color: var(--ring); background: linear-gradient(120deg, var(--selected), var(--card) 75%) }
+.top-pick .place { color: var(--primary-foreground); background: var(--primary) }
+.top-pick h3 { font-size: 1.55rem }
+.top-pick .figure b { font-size: 2.2rem }
+@media (max-width: 40rem) {
+  .ranking > li { padding-inline: .9rem; column-gap: .7rem }
+  .voices { grid-column: 1 / -1 }
+}
+
+/* Losing and winning averages */
+.bars { display: grid; gap: .15rem; margin: .3rem 0; font-size: .85rem }
+.bars > div, .bars dd { display: flex; align-items: center; gap: .6rem; flex: 1; margin: 0; color: unset }
+.bars > .lost { color: var(--losing); --bar: var(--chart-1) }
+.bars > .won { color: var(--winning); --bar: #e9b028 }
+.bars dt { width: 4em; color: var(--muted-foreground) }
+.bars b { width: 2.4em; text-align: end; font-variant-numeric: tabular-nums }
+.track { flex: 1; height: .55rem; border-radius: 1rem; background: var(--secondary) }
+.fill { display: block; height: 100%; border-radius: inherit; background: var(--bar) }

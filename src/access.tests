@@ -24,7 +24,7 @@ const not_for_outsiders = """
 
 const not_for_children = """
   {not_for_outsiders} /_calls/family/overview /_calls/games/shelf /_calls/history/*
-  /_calls/marks/*
+  /_calls/marks/* /_calls/reports/*
   """
 
 fn set_up_family(name: Str) -> Customer {

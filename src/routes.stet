@@ -9,6 +9,7 @@ import ./history
 import ./joining
 import ./marks
 import ./plays
+import ./reports
 import ./reset
 import ./state { database }
 
@@ -28,6 +29,7 @@ pub fn add(edit router: backend.Router) {
   joining.add_routes(edit router)
   marks.add_routes(edit router)
   plays.add_routes(edit router)
+  reports.add_routes(edit router)
   reset.add_routes(edit router)
   backend.add_sign_out(edit router, database)
   router.background(() => account_mail.send_codes(database))

@@ -8,6 +8,7 @@ import router
 import text_search
 import widgets/combobox
 import widgets/dialog
+import ../../share/lineup
 import ../../share/marking { Outcome }
 import ../../src/access { Person }
 import ../../src/history
@@ -15,7 +16,7 @@ import ../../src/plays { Choices, Entry }
 import ./game_forms { NewGameDialog }
 import ./layout { Field, Shell }
 
-// `game` is a game's id, and `away` has the ids of those who aren't playing, with commas between.
+// The first screen fills in the game's id, and who is away.
 view RecordScreen(game: Text = "", away: Text = "") at "/record" in Shell {
   live choices = await Server.plays.choices()
   var today = locale.local_date(Clock.now())
@@ -108,8 +109,7 @@ view CorrectScreen(id: Text) at "/plays/{id}/correct" in Shell {
 
 // Most players lose, so a parent usually has only the winner to pick.
 fn everyone_lost(people: [Person], away: Str) -> Map<Text, Outcome> {
-  players =
-    people.filter(person => person.role.is_inside and not away.split(',').list().has(person.id))
+  players = people.filter(person => person.role.is_inside and not lineup.is_away(away, person.id))
   Map.of(players, person => (person.id, Outcome.lost))
 }
 

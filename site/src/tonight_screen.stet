@@ -1,15 +1,179 @@
-// The first screen.
-import ../../src/family
+// The first screen ranks the games for whoever is playing tonight.
+import avatar { Avatar }
+import icons { Icon }
+import ../../share/averages { average_text }
+import ../../share/lineup
 import ../../src/marks
+import ../../src/ranking { GameReport, PlayerRecord }
+import ../../src/reports { Tonight }
 import ./layout { Shell }
-import ./mark_views { BallotCard }
+import ./mark_views { BallotCard, Face }
+import ./report_views { MarkBars, VerdictBadge, game_facts }
 
-view TonightScreen() at "/" in Shell {
-  live overview = await Server.family.overview()
+view TonightScreen(edit away: Text = "") at "/" in Shell {
+  live tonight = await Server.reports.tonight(@away)
   live owed = await Server.marks.owed()
 
   if @owed.first() is some(ballot) {
     <BallotCard ballot={ballot} others={@owed.size - 1} key={ballot.play_id}/>
   }
-  <h1>"Game night with {@overview.name}"</h1>
+  <header>
+    <hgroup>
+      <h1>"What shall we play tonight?"</h1>
+      <p>"Ranked by how much these players have enjoyed losing. Tap anyone who isn't here."</p>
+    </hgroup>
+    if @tonight.is_parent {
+      <a class="button primary" href="/record?away={@away}">
+        <Icon name={icons.plus}/>"Record a play"
+      </a>
+    }
+  </header>
+  <div class="chips lineup" role="group" aria-label="Tonight's players">
+    for person in @tonight.family {
+      is_playing = not lineup.is_away(@away, person.id)
+      <button
+        aria-label="{person.name} is playing"
+        aria-pressed={is_playing}
+        on.click={@away = lineup.toggled(@away, person.id)}
+      >
+        <Avatar name={person.name}/>
+        {person.name}
+        <Icon name={if is_playing { icons.check } else { icons.plus }}/>
+      </button>
+    }
+  </div>
+  if @tonight.games.is_empty() {
+    <FirstSteps is_parent={@tonight.is_parent}/>
+  } else if @tonight.family.all(person => lineup.is_away(@away, person.id)) {
+    <p class="empty">"Choose who is playing, and the games will be ranked for them."</p>
+  } else {
+    <Suggestions tonight={@tonight} away={@away}/>
+  }
+}
+
+view FirstSteps(is_parent: Bool) {
+  <section class="card stack">
+    <h2>"There are no games to rank yet"</h2>
+    if is_parent {
+      <ol class="stack">
+        <li>
+          <a href="/family">"Invite your family"</a> ", so that everyone can give their own marks."
+        </li>
+        <li><a href="/games">"Put your games on the shelf"</a> "."</li>
+        <li>"Play one, and " <a href="/record">"record who won"</a> "."</li>
+      </ol>
+    } else {
+      <p>"Once a parent has recorded a game that you played, you can give it your mark here."</p>
+    }
+  </section>
+}
+
+view Suggestions(tonight: Tonight, away: Str) {
+  live all_reports = tonight.games.map(placed => placed.report)
+
+  <div class="with-aside">
+    <div class="stack">
+      if tonight.games.all(placed => placed.place is none) {
+        <p class="empty">
+          "A game is ranked once one of these players has lost at it and given a mark."
+        </p>
+      }
+      <ol class="ranking">
+        for placed in tonight.games key placed.report.id {
+          place = placed.place else continue
+          <RankedGame place={place} report={placed.report}>
+            if tonight.is_parent {
+              <a
+                class="button small"
+                href="/record?game={placed.report.id}&away={away}"
+                aria-label="We played {placed.report.details.name}"
+              >
+                "We played it"
+              </a>
+            }
+          </RankedGame>
+        }
+      </ol>
+    </div>
+    <aside class="stack">
+      <OnlyForWinners
+        listed={@all_reports.filter(report => report.opinion.verdict == :only_for_winner)}
+      />
+      <Unranked listed={@all_reports.filter(report => report.opinion.verdict == :unknown)}/>
+    </aside>
+  </div>
+}
+
+view RankedGame(place: Int, report: GameReport, children: view()) {
+  live player_count = report.players.size
+
+  <li class="card" class.top-pick={place == 1 and report.opinion.verdict == :fun_to_lose}>
+    <span class="place">{place}</span>
+    <div class="about">
+      <div class="row">
+        <h3><a href="/games/{report.id}">{report.details.name}</a></h3>
+        <VerdictBadge verdict={report.opinion.verdict}/>
+        if report.details.max_players is some(most) and most < @player_count {
+          <span class="badge danger">"Too many of you"</span>
+        }
+      </div>
+      <small class="muted">{game_facts(report.details, report.play_count)}</small>
+    </div>
+    <p class="figure">
+      <b>{average_text(report.opinion.losing)}</b>
+      <small>"from {report.opinion.heard} of {@player_count}"</small>
+    </p>
+    <div class="row voices">
+      <span class="chips">
+        for player in report.players { <LosingChip player={player}/> }
+      </span>
+      children()
+    </div>
+  </li>
+}
+
+view LosingChip(player: PlayerRecord) {
+  live average = player.record.losing.average()
+
+  <span class="seat-chip" class.unheard={@average is none}>
+    if @average is some(hundredths) { <Face score={(hundredths + 50) / 100}/> }
+    "{player.name} "
+    <b>{average_text(@average)}</b>
+  </span>
+}
+
+view OnlyForWinners(listed: List<GameReport>) {
+  <section class="card only-for-winners">
+    <h2><Icon name={icons.crown} class="won"/>"Fun only for the winner"</h2>
+    if listed.is_empty() { <p class="muted">"None so far, for these players."</p> }
+    <ul class="list">
+      for report in listed {
+        <li>
+          <div>
+            <a href="/games/{report.id}">{report.details.name}</a>
+            <MarkBars losing={report.opinion.losing} winning={report.opinion.winning}/>
+          </div>
+        </li>
+      }
+    </ul>
+  </section>
+}
+
+view Unranked(listed: List<GameReport>) {
+  if not listed.is_empty() {
+    <section class="card unranked">
+      <h2><Icon name={icons.sparkles} class="lost"/>"Worth a try"</h2>
+      <p class="muted">"None of these players has marked a loss at these."</p>
+      <ul class="list">
+        for report in listed {
+          <li>
+            <div>
+              <a href="/games/{report.id}">{report.details.name}</a>
+              <small>{game_facts(report.details, report.play_count)}</small>
+            </div>
+          </li>
+        }
+      </ul>
+    </section>
+  }
 }

@@ -1,0 +1,59 @@
+// The pieces that screens use to show what people think of a game.
+import ../../share/averages { Average, average_text }
+import ../../src/games { Details }
+import ../../src/ranking { Verdict }
+
+pub table verdict_label(verdict: Verdict) -> Str {
+  :fun_to_lose     => "Fun even when you lose"
+  :okay_to_lose    => "Okay to lose"
+  :only_for_winner => "Fun only for the winner"
+  :no_fun_to_lose  => "No fun to lose"
+  :unknown         => "No losing marks yet"
+}
+
+table verdict_tone(verdict: Verdict) -> Literal {
+  :fun_to_lose              => "success"
+  :only_for_winner          => "warning"
+  :no_fun_to_lose           => "danger"
+  :okay_to_lose or :unknown => ""
+}
+
+pub view VerdictBadge(verdict: Verdict) {
+  <span class="badge {verdict_tone(verdict)}">{verdict_label(verdict)}</span>
+}
+
+// Such as "Played 3 times · 20 minutes · Up to 4 players".
+pub fn game_facts(details: Details, play_count: Int) -> Text {
+  var facts: List<Text> = [
+    match play_count {
+      0 => "Not played yet"
+      1 => "Played once"
+      else => "Played {play_count} times"
+    },
+  ]
+  if details.minutes is some(minutes) { facts.push(minutes.with_noun("minute", "minutes")) }
+  if details.max_players is some(most) { facts.push("Up to {most.with_noun("player", "players")}") }
+  facts.join(" · ")
+}
+
+// A losing average above a winning one, so that the gap between them shows.
+pub view MarkBars(losing: Average?, winning: Average?) {
+  <dl class="bars">
+    <Bar label="Losing" average={losing} class="lost"/>
+    <Bar label="Winning" average={winning} class="won"/>
+  </dl>
+}
+
+view Bar(label: Str, average: Average?, ...div) {
+  <div ...>
+    <dt>{label}</dt>
+    <dd>
+      <span class="track">
+        if average is some(hundredths) {
+          <span class="fill" style.width="{hundredths / 5}%"></span>
+        }
+      </span>
+      <b>{average_text(average)}</b>
+    </dd>
+  </div>
+}

@@ -1,0 +1,71 @@
+import test_tabs { css }
+import server/scenarios
+import ./family { founder, give_role }
+import ./main { with_server }
+import ./season { Season, add_line, season }
+
+with scenarios
+
+test "the ranking goes by losing marks alone, and each person counts once" with test_tabs {
+  with_server(() => {
+    tab = season().parks.cy.client.open_tab("/")
+    expect tab.texts(css(".ranking h3"))
+      == ["Codenames", "Uno", "Catan", "Snakes and Ladders", "Monopoly"]
+    expect tab.texts(css(".place")) == ["1", "2", "3", "4", "5"]
+    expect tab.texts(css(".figure b")) == ["4.25", "4.13", "3.33", "2.00", "1.64"]
+    expect tab.texts(css(".figure small"))[2..] == ["from 3 of 4", "from 2 of 4", "from 3 of 4"]
+    expect tab.texts(css(".ranking .seat-chip"))[16..] == ["Ann 2.25", "Bo –", "Cy 1.33", "Di 1.33"]
+    expect tab.texts(css(".ranking .badge"))[1..] == [
+      "Fun even when you lose",
+      "Okay to lose",
+      "No fun to lose",
+      "Too many of you",
+      "Fun only for the winner",
+    ]
+    expect tab.texts(css(".only-for-winners a")) == ["Monopoly"]
+    expect tab.texts(css(".only-for-winners b")) == ["1.64", "4.50"]
+    expect tab.texts(css(".unranked a")) == ["Patchwork"]
+    expect not tab.is_visible("Record a play")
+  })
+}
+
+test "the ranking follows who is playing, and so does the form for a play" with test_tabs {
+  with_server(() => {
+    tab = season().parks.ann.client.open_tab("/")
+    tab.click("Bo is playing")
+    expect tab.texts(css(".figure b")) == ["4.33", "4.17", "2.50", "2.00", "1.64"]
+    expect tab.texts(css(".only-for-winners a")) == ["Catan", "Monopoly"]
+
+    tab.click("Ann is playing")
+    tab.reload()
+    expect tab.texts(css(".ranking h3")) == ["Uno", "Codenames", "Catan", "Monopoly"]
+    expect tab.texts(css(".figure b")) == ["4.50", "4.00", "2.50", "1.33"]
+    expect tab.texts(css(".unranked a")) == ["Patchwork", "Snakes and Ladders"]
+
+    tab.click("We played Uno")
+    expect tab.value("Game") == "Uno"
+    expect tab.texts(css("form [aria-pressed=true]")) == ["Sat out", "Sat out", "Lost", "Lost"]
+  })
+}
+
+test "someone who has been removed no longer counts" {
+  with_server(() => {
+    parks = season().parks
+    give_role(parks.ann, parks.bo, :removed)
+    shown = parks.ann.client.send(Server.reports.tonight(""))
+    expect shown.family.size == 3 and shown.games[0].report.opinion.losing == 433
+  })
+}
+
+test "the first screen says what's missing when there's nothing to rank" with test_tabs {
+  with_server(() => {
+    ann = founder("Ann")
+    tab = ann.client.open_tab("/")
+    expect tab.is_visible("There are no games to rank yet")
+    _ = games.add_game(ann, "Uno")
+    tab.reload()
+    expect tab.has_text(css(".empty"), "A game is ranked once")
+    tab.click("Ann is playing")
+    expect tab.has_text(css(".empty"), "Choose who is playing")
+  })
+}
