@@ -48,7 +48,9 @@ fieldset[name=code] { display: contents }
 @media (max-width: 60rem) { .with-aside { grid-template-columns: minmax(0, 1fr) } }
 h2:has(> svg) { display: flex; align-items: center; gap: .5rem }
 .family-code { font: 700 1.8rem ui-monospace, monospace; letter-spacing: .15em; color: var(--primary-text) }
-.pair { display: grid; grid-template-columns: 1fr 1fr; gap: 1rem }
+.pair { display: grid; grid-template-columns: repeat(auto-fit, minmax(10rem, 1fr)); gap: 1rem }
+.list > li { align-items: center }
+.list small { white-space: normal }
 .list a, h1 a, h3 a { color: inherit; font-weight: 650; text-decoration: none }
 :is(.list, h1, h3) a:hover { text-decoration: underline }
 h1 a { font-weight: inherit }
@@ -58,10 +60,12 @@ h1 a { font-weight: inherit }
 
 /* Plays */
 .play-form { max-width: 42rem }
+.play-form label > *, .play-form input { width: 100% }
+.play-form > footer { margin-top: 0 }
 .segmented > .pick-won[aria-pressed=true] { color: #4a3200; background: #ffd36b }
 .segmented > .pick-lost[aria-pressed=true] { color: var(--primary-foreground); background: var(--primary) }
 .plays > li { flex-wrap: wrap }
-.seat-chip { display: inline-flex; align-items: center; gap: .35rem; padding: .2rem .65rem; border-radius: 1rem; font-size: .9rem; color: var(--foreground); background: var(--secondary) }
+.seat-chip { display: inline-flex; align-items: center; gap: .35rem; padding: .2rem .65rem; border-radius: 1rem; font-size: .9rem; color: var(--foreground); background: var(--muted) }
 .seat-chip.won { color: var(--winning); background: var(--warning-soft); font-weight: 600 }
 
 /* Marks */
@@ -84,7 +88,7 @@ h1 a { font-weight: inherit }
 
 /* Tonight */
 .lineup { gap: .6rem }
-.lineup > button { height: auto; padding: .35rem .9rem .35rem .4rem; border-radius: 2rem; font-weight: 600 }
+.lineup > button { height: auto; padding: .35rem .9rem .35rem .4rem; border: 1.5px solid var(--input); border-radius: 2rem; font-weight: 600 }
 .lineup > button[aria-pressed=true] { border-color: var(--ring); color: var(--primary-text); background: var(--card) }
 .lineup > button[aria-pressed=false] { border-style: dashed; color: var(--muted-foreground); background: none; filter: grayscale(1) }
 .ranking { display: grid; gap: .75rem; margin: 0; padding: 0; list-style: none }
@@ -103,6 +107,10 @@ h1 a { font-weight: inherit }
 @media (max-width: 40rem) {
   .ranking > li { padding-inline: .9rem; column-gap: .7rem }
   .voices { grid-column: 1 / -1 }
+  .voices > .chips { display: contents }
+  .row.voices { justify-content: start; gap: .4rem }
+  .voices > a { margin-inline-start: auto }
+  .lineup > button > svg { display: none }
 }
 
 /* Losing and winning averages */

@@ -1,8 +1,6 @@
 // Scenes run the real main on a simulated network, disk and clock.
 import server/scenarios
 
-// These are for `stet eval`.
-
 // Starts the server and runs a scene.
 pub fn with_server(scene: fn()) {
   settings: [Str] = [

@@ -187,11 +187,11 @@ test "a parent corrects the winner, and then deletes the play" with test_tabs {
   with_server(() => {
     Parks { ann, cy, .. } = the_parks()
     id = record_play(ann, add_game(ann, "Uno"), won: [ann], lost: [cy])
-    expect not cy.client.open_tab("/plays/{id}").is_visible("Correct")
+    expect not cy.client.open_tab("/plays/{id}").is_visible("Fix a mistake")
     tab = ann.client.open_tab("/plays/{id}")
-    for step in ["Correct", "Ann lost", "Cy won", "Save"] { tab.click(step) }
+    for step in ["Fix a mistake", "Ann lost", "Cy won", "Save"] { tab.click(step) }
     expect tab.texts(css(".side-won a")) == ["Cy"]
-    for step in ["Fun", "Correct", "Delete this play", "Delete"] { tab.click(step) }
+    for step in ["Fun", "Fix a mistake", "Delete this play", "Delete"] { tab.click(step) }
     expect tab.is_visible("No plays have been recorded yet.")
   })
 }

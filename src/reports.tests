@@ -13,7 +13,8 @@ test "the ranking goes by losing marks alone, and each person counts once" with 
       == ["Codenames", "Uno", "Catan", "Snakes and Ladders", "Monopoly"]
     expect tab.texts(css(".place")) == ["1", "2", "3", "4", "5"]
     expect tab.texts(css(".figure b")) == ["4.25", "4.13", "3.33", "2.00", "1.64"]
-    expect tab.texts(css(".figure small"))[2..] == ["from 3 of 4", "from 2 of 4", "from 3 of 4"]
+    expect tab.texts(css(".figure small"))[2..]
+      == ["3 of 4 counted", "2 of 4 counted", "3 of 4 counted"]
     expect tab.texts(css(".ranking .seat-chip"))[16..] == ["Ann 2.25", "Bo –", "Cy 1.33", "Di 1.33"]
     expect tab.texts(css(".ranking .badge"))[1..] == [
       "Fun even when you lose",

@@ -19,7 +19,7 @@ view PlayScreen(id: Text) at "/plays/{id}" in Shell {
       <p>{locale.date(@play.date, :full)}</p>
     </hgroup>
     if @detail.may_correct {
-      <a class="button" href="/plays/{id}/correct"><Icon name={icons.pencil}/>"Correct"</a>
+      <a class="button" href="/plays/{id}/correct"><Icon name={icons.pencil}/>"Fix a mistake"</a>
     }
   </header>
   if @detail.ballot is some(ballot) {

@@ -121,7 +121,7 @@ view RankedGame(place: Int, report: GameReport, children: view()) {
     </div>
     <p class="figure">
       <b>{average_text(report.opinion.losing)}</b>
-      <small>"from {report.opinion.heard} of {@player_count}"</small>
+      <small>"{report.opinion.heard} of {@player_count} counted"</small>
     </p>
     <div class="row voices">
       <span class="chips">
