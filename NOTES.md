@@ -54,3 +54,5 @@ Who may see and do what:
 - If a parent's correction changes their own result, their own mark is cleared.
 - A game's score is rounded to a hundredth. Games with the same score share a place, and go by how
   many of the players have marked a loss, and then by name. One with no losing marks has no place.
+- The first screen warns of the runs of tonight's players. A play's screen warns of those that it
+  added to.

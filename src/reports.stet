@@ -26,6 +26,16 @@ export query tonight(user: User, db: State, away: Text) -> Tonight {
   }
 }
 
+// Each winner's record at the game, as it stood just after this play.
+export query winners_after(user: User, db: State, play_id: Text) -> List<PlayerRecord> {
+  viewer = access.viewer_for(db, user)
+  play = access.play(db, viewer, play_id)
+  of_game = access.plays(db, viewer).filter(((_, other)) => other.game_id == play.game_id)
+  position = of_game.find_where(((id, _)) => id == play_id) else panic("it was just found")
+  winners = access.people(db, viewer).filter(person => play.outcomes.get(person.id) == :won)
+  winners.map(person => player_record(db, viewer, person, of_game[position..]))
+}
+
 fn current_family(db: State, viewer: Viewer) -> List<Person> {
   access.people(db, viewer).filter(person => person.role.is_inside)
 }

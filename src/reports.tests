@@ -2,7 +2,7 @@ import test_tabs { css }
 import server/scenarios
 import ./family { founder, give_role }
 import ./main { with_server }
-import ./season { Season, add_line, season }
+import ./season { Season, add_line, add_played, season }
 
 with scenarios
 
@@ -22,6 +22,7 @@ test "the ranking goes by losing marks alone, and each person counts once" with 
       "No fun to lose",
       "Too many of you",
       "Fun only for the winner",
+      "Same winner lately",
     ]
     expect tab.texts(css(".only-for-winners a")) == ["Monopoly"]
     expect tab.texts(css(".only-for-winners b")) == ["1.64", "4.50"]
@@ -68,5 +69,43 @@ test "the first screen says what's missing when there's nothing to rank" with te
     expect tab.has_text(css(".empty"), "A game is ranked once")
     tab.click("Ann is playing")
     expect tab.has_text(css(".empty"), "Choose who is playing")
+  })
+}
+
+// ## Runs of wins
+
+test "a run is shown while its winner is playing, and lasts until they lose" with test_tabs {
+  with_server(() => {
+    Season { parks, monopoly, .. } = season()
+    tab = parks.cy.client.open_tab("/")
+    expect tab.texts(css(".run-warning")) == ["Bo has won Monopoly 3 times running."]
+    tab.click("Bo is playing")
+    expect tab.count(css(".run-warning")) == 0
+
+    // A loss that's recorded late, but came before the run, doesn't end it.
+    _ = add_line(parks, monopoly, "2027-02-28 L2 W? -- --")
+    _ = add_line(parks, monopoly, "2027-01-01 W4 L3 -- --")
+    tab.visit("/")
+    expect tab.texts(css(".run-warning")) == ["Bo has won Monopoly 4 times running."]
+
+    _ = add_line(parks, monopoly, "2027-02-28 W5 L? -- --")
+    expect scenarios.becomes_true(15s, () => tab.count(css(".run-warning")) == 0)
+  })
+}
+
+test "shared wins make a run, even at a game that has no marks" with test_tabs {
+  with_server(() => {
+    parks = family.the_parks()
+    whist = add_played(parks, games.Details { name: "Whist" }, ["2027-03-01 W? L? W? L?"])
+    second = add_line(parks, whist, "2027-03-01 W? W? W? L?")
+    _ = add_played(parks, games.Details { name: "Snap" }, ["2027-03-01 L? W? L? L?"])
+    third = add_line(parks, whist, "2027-03-01 W? W? W? L?")
+
+    tab = parks.di.client.open_tab("/plays/{second}")
+    expect tab.count(css(".run-warning")) == 0
+    tab.visit("/plays/{third}")
+    expect tab.texts(css(".run-warning")) == ["Ann and Cy have won Whist 3 times running."]
+    tab.click("Tonight")
+    expect tab.texts(css(".run-warning")) == ["Ann and Cy have won Whist 3 times running."]
   })
 }

@@ -4,11 +4,14 @@ import icons { Icon }
 import locale
 import ../../share/marking { Outcome }
 import ../../src/history { Seat }
+import ../../src/reports
 import ./layout { Shell }
 import ./mark_views { BallotCard, Face, score_word }
+import ./report_views { RunWarnings }
 
 view PlayScreen(id: Text) at "/plays/{id}" in Shell {
   live detail = await Server.history.detail(id)
+  live winners = await Server.reports.winners_after(id)
   live play = @detail.play
   live yet_to_mark = @play.seats.filter(seat => seat.score is none).map(seat => seat.name)
 
@@ -22,6 +25,7 @@ view PlayScreen(id: Text) at "/plays/{id}" in Shell {
       <a class="button" href="/plays/{id}/correct"><Icon name={icons.pencil}/>"Fix a mistake"</a>
     }
   </header>
+  <RunWarnings game_name={@play.game_name} players={@winners}/>
   if @detail.ballot is some(ballot) {
     <BallotCard ballot={ballot}/>
   } else {

@@ -1,7 +1,9 @@
 // The pieces that screens use to show what people think of a game.
+import icons { Icon }
+import locale
 import ../../share/averages { Average, average_text }
 import ../../src/games { Details }
-import ../../src/ranking { Verdict }
+import ../../src/ranking { PlayerRecord, Verdict }
 
 pub table verdict_label(verdict: Verdict) -> Str {
   :fun_to_lose     => "Fun even when you lose"
@@ -56,4 +58,18 @@ view Bar(label: Str, average: Average?, ...div) {
       <b>{average_text(average)}</b>
     </dd>
   </div>
+}
+
+// Draws nothing unless someone has a long run. Those whose runs are equally long share a sentence.
+pub view RunWarnings(game_name: Str, players: List<PlayerRecord>) {
+  live on_a_run = players.filter(player => player.record.has_long_run())
+
+  for length in Set.of(@on_a_run.map(player => player.record.run)) {
+    names = @on_a_run.filter(player => player.record.run == length).map(player => player.name)
+    verb = if names.size == 1 { "has" } else { "have" }
+    <p class="alert warning run-warning">
+      <Icon name={icons.flame}/>
+      <span>"{locale.list(names)} {verb} won {game_name} {length} times running."</span>
+    </p>
+  }
 }

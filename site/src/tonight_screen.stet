@@ -8,7 +8,7 @@ import ../../src/ranking { GameReport, PlayerRecord }
 import ../../src/reports { Tonight }
 import ./layout { Shell }
 import ./mark_views { BallotCard, Face }
-import ./report_views { MarkBars, VerdictBadge, game_facts }
+import ./report_views { MarkBars, RunWarnings, VerdictBadge, game_facts }
 
 view TonightScreen(edit away: Text = "") at "/" in Shell {
   live tonight = await Server.reports.tonight(@away)
@@ -73,6 +73,9 @@ view Suggestions(tonight: Tonight, away: Str) {
 
   <div class="with-aside">
     <div class="stack">
+      for report in @all_reports {
+        <RunWarnings game_name={report.details.name} players={report.players}/>
+      }
       if tonight.games.all(placed => placed.place is none) {
         <p class="empty">
           "A game is ranked once one of these players has lost at it and given a mark."
@@ -113,6 +116,9 @@ view RankedGame(place: Int, report: GameReport, children: view()) {
       <div class="row">
         <h3><a href="/games/{report.id}">{report.details.name}</a></h3>
         <VerdictBadge verdict={report.opinion.verdict}/>
+        if report.players.any(player => player.record.has_long_run()) {
+          <span class="badge warning"><Icon name={icons.flame}/>"Same winner lately"</span>
+        }
         if report.details.max_players is some(most) and most < @player_count {
           <span class="badge danger">"Too many of you"</span>
         }
