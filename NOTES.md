@@ -44,7 +44,7 @@ Who may see and do what:
 ## Other rules
 - An account belongs to one family, for good once it has been let in.
 - People sign in with a username, or with an email address that they confirm by a mailed code.
-- Someone who is removed keeps their place in old plays.
+- Someone who is removed keeps their place in old plays, but their marks no longer count in a score.
 - A family can't have two games with the same name, whatever their case.
 - A play needs at least one player. It may have no winner, as when the game itself or a guest won.
 - A play can be recorded late, but not for a date that hasn't begun anywhere yet. Plays go in the
@@ -56,3 +56,5 @@ Who may see and do what:
   many of the players have marked a loss, and then by name. One with no losing marks has no place.
 - The first screen warns of the runs of tonight's players. A play's screen warns of those that it
   added to.
+- A game is put away rather than deleted. It then keeps its plays, but isn't on the first screen.
+- A game with too few seats for tonight's players is still ranked, with a note.

@@ -114,11 +114,12 @@ h1 a { font-weight: inherit }
 }
 
 /* Losing and winning averages */
-.bars { display: grid; gap: .15rem; margin: .3rem 0; font-size: .85rem }
-.bars > div, .bars dd { display: flex; align-items: center; gap: .6rem; flex: 1; margin: 0; color: unset }
-.bars > .lost { color: var(--losing); --bar: var(--chart-1) }
-.bars > .won { color: var(--winning); --bar: #e9b028 }
-.bars dt { width: 4em; color: var(--muted-foreground) }
-.bars b { width: 2.4em; text-align: end; font-variant-numeric: tabular-nums }
+.bars { display: grid; grid-template-columns: auto 1fr; gap: .15rem .6rem; align-items: center; margin: .3rem 0; font-size: .85rem }
+.bars > * { margin: 0; padding: 0; border: 0; color: var(--muted-foreground) }
+.bar { display: flex; flex: 1; align-items: center; gap: .6rem; min-width: 8rem }
+.bar.lost { --bar: var(--chart-1) }
+.bar.won { --bar: #e9b028 }
+.bar b { width: 2.4em; text-align: end; font-variant-numeric: tabular-nums }
+.records > li > .bars { flex: 0 0 55% }
 .track { flex: 1; height: .55rem; border-radius: 1rem; background: var(--secondary) }
 .fill { display: block; height: 100%; border-radius: inherit; background: var(--bar) }

@@ -28,13 +28,6 @@ pub fn shelf_games(db: State, viewer: Viewer) -> List<ShelfGame> {
   access.games(db, viewer).map(((id, game)) => ShelfGame { id, details: Details(game) })
 }
 
-pub data Shelf { games: List<ShelfGame>, may_edit: Bool }
-
-export query shelf(user: User, db: State) -> Shelf {
-  viewer = access.viewer_for(db, user)
-  Shelf { games: shelf_games(db, viewer), may_edit: viewer.is_parent() }
-}
-
 export mutation add(user: User, edit db: State, edit tx: Tx, details: Details) -> Text {
   viewer = access.parent_for(db, user, "add a game")
   id = tx.new_id()

@@ -38,3 +38,23 @@ test "a child can't add or change a game, and nor can another family" with test_
     expect founder("Zed", "The Zells").client.send(renaming) fails e and e.kind is :not_found
   })
 }
+
+test "a game that's put away stays on the shelf, but isn't suggested" with test_tabs {
+  with_server(() => {
+    ann = founder("Ann")
+    _ = add_game(ann, "Risk")
+    tab = ann.client.open_tab("/games/{add_game(ann, "Onu")}")
+    tab.click("Edit")
+    tab.type("Name", "risk")
+    tab.click("Save")
+    expect tab.is_visible("You already have Risk.")
+    tab.type("Name", "Uno")
+    tab.click("Put it away, so that it isn't suggested")
+    tab.click("Save")
+    expect tab.texts(css("h1")) == ["Uno"] and tab.is_visible("Put away")
+    tab.click("Tonight")
+    expect tab.texts(css(".unranked a")) == ["Risk"]
+    tab.click("Games")
+    expect tab.texts(css("tbody a")) == ["Risk", "Uno"]
+  })
+}

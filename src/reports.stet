@@ -1,9 +1,11 @@
 // What the marks add up to.
+import calls
 import server/backend { User }
 import ../share/lineup
 import ../share/records { Go, record_of }
 import ./access { Person, Viewer }
-import ./games
+import ./games { ShelfGame }
+import ./history { ShownPlay }
 import ./ranking { GameReport, PlayerRecord }
 import ./state { Play, State }
 
@@ -26,11 +28,51 @@ export query tonight(user: User, db: State, away: Text) -> Tonight {
   }
 }
 
+pub data Shelf { games: List<GameReport>, may_edit: Bool }
+
+// What the whole family thinks of each game.
+export query shelf(user: User, db: State) -> Shelf {
+  viewer = access.viewer_for(db, user)
+  Shelf { games: reports_for(db, viewer, current_family(db, viewer)), may_edit: viewer.is_parent() }
+}
+
+const latest_count = 10
+
+pub data AboutGame { report: GameReport, latest: List<ShownPlay>, may_edit: Bool }
+
+export query about_game(user: User, db: State, id: Text) -> AboutGame {
+  viewer = access.viewer_for(db, user)
+  game = ShelfGame { id, details: games.Details(access.game(db, viewer, id)) }
+  plays = plays_of(id, access.plays(db, viewer))
+  AboutGame {
+    report: report_for(db, viewer, game, current_family(db, viewer), plays),
+    latest: plays[..min(latest_count, plays.size)].map(
+      ((play_id, play)) => history.show(db, viewer, play_id, play)
+    ),
+    may_edit: viewer.is_parent(),
+  }
+}
+
+// `games` has those that they've played, with the one that they most enjoy losing first.
+pub data AboutPerson { overall: PlayerRecord, games: List<GameReport> }
+
+export query about_person(user: User, db: State, id: Text) -> AboutPerson {
+  viewer = access.viewer_for(db, user)
+  person = access.people(db, viewer).first_where(it => it.id == id)
+    else fail calls.not_found("They aren't in your family.")
+  played = reports_for(db, viewer, [person])
+    .filter(report => report.players.any(player => player.record.wins + player.record.losses > 0))
+  AboutPerson {
+    overall: player_record(db, viewer, person, access.plays(db, viewer)),
+    games: ranking.ranked(played),
+  }
+}
+
 // Each winner's record at the game, as it stood just after this play.
 export query winners_after(user: User, db: State, play_id: Text) -> List<PlayerRecord> {
   viewer = access.viewer_for(db, user)
   play = access.play(db, viewer, play_id)
-  of_game = access.plays(db, viewer).filter(((_, other)) => other.game_id == play.game_id)
+  of_game = plays_of(play.game_id, access.plays(db, viewer))
   position = of_game.find_where(((id, _)) => id == play_id) else panic("it was just found")
   winners = access.people(db, viewer).filter(person => play.outcomes.get(person.id) == :won)
   winners.map(person => player_record(db, viewer, person, of_game[position..]))
@@ -43,18 +85,30 @@ fn current_family(db: State, viewer: Viewer) -> List<Person> {
 // What these players think of each game, in the order of the games' names.
 fn reports_for(db: State, viewer: Viewer, people: [Person]) -> List<GameReport> {
   all_plays = access.plays(db, viewer)
-  games.shelf_games(db, viewer).map(game => {
-    plays = all_plays.filter(((_, play)) => play.game_id == game.id)
-    players = people.map(person => player_record(db, viewer, person, plays))
-    GameReport {
-      id: game.id,
-      details: game.details,
-      play_count: plays.size,
-      last_played: plays.first()?.1.date,
-      opinion: ranking.opinion_of(players.map(player => player.record)),
-      players,
-    }
-  })
+  games.shelf_games(db, viewer)
+    .map(game => report_for(db, viewer, game, people, plays_of(game.id, all_plays)))
+}
+
+fn plays_of(game_id: Str, plays: [(Text, Play)]) -> List<(Text, Play)> {
+  plays.filter(((_, play)) => play.game_id == game_id)
+}
+
+fn report_for(
+  db: State,
+  viewer: Viewer,
+  game: ShelfGame,
+  people: [Person],
+  newest_first: [(Text, Play)],
+) -> GameReport {
+  players = people.map(person => player_record(db, viewer, person, newest_first))
+  GameReport {
+    id: game.id,
+    details: game.details,
+    play_count: newest_first.size,
+    last_played: newest_first.first()?.1.date,
+    opinion: ranking.opinion_of(players.map(player => player.record)),
+    players,
+  }
 }
 
 // A play that they sat out neither adds to their run nor ends it.

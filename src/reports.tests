@@ -109,3 +109,48 @@ test "shared wins make a run, even at a game that has no marks" with test_tabs {
     expect tab.texts(css(".run-warning")) == ["Ann and Cy have won Whist 3 times running."]
   })
 }
+
+// ## Games and people
+
+test "the shelf has the family's losing and winning averages for each game" with test_tabs {
+  with_server(() => {
+    tab = season().parks.di.client.open_tab("/games")
+    expect tab.texts(css("tbody a"))
+      == ["Catan", "Codenames", "Monopoly", "Patchwork", "Snakes and Ladders", "Uno"]
+    expect tab.texts(css(".bar.lost")) == ["3.33", "4.25", "1.64", "–", "2.00", "4.13"]
+    expect tab.texts(css(".bar.won")) == ["5.00", "4.75", "4.50", "–", "3.00", "4.50"]
+  })
+}
+
+test "a game's screen keeps each person's winning and losing marks apart" with test_tabs {
+  with_server(() => {
+    Season { parks, monopoly, .. } = season()
+    tab = parks.di.client.open_tab("/games/{monopoly}")
+    expect tab.texts(css(".stats dd"))
+      == ["1.64", "3 of 4 counted", "4.50", "Out of 5", "4", "Last on Feb 27, 2027"]
+    expect tab.texts(css(".records small"))
+      == ["Lost 4, won 0", "Lost 0, won 3", "Lost 3, won 1", "Lost 4, won 0"]
+    expect tab.texts(css(".bar.lost")) == ["2.25", "–", "1.33", "1.33"]
+    expect tab.texts(css(".bar.won")) == ["–", "5.00", "4.00", "–"]
+    expect (tab.attribute(css(".records li:first-child .fill"), "style") else "").contains("45%")
+    expect tab.texts(css(".run-warning")) == ["Bo has won Monopoly 3 times running."]
+    expect tab.texts(css(".plays .seat-chip"))[..7]
+      == ["Ann 2", "Bo 5", "Cy 2", "Di 1", "Ann 3", "Cy 4", "Di 1"]
+    expect not tab.is_visible("Edit")
+  })
+}
+
+test "a person's screen ranks the games that they've played by their own losing marks"
+    with test_tabs {
+  with_server(() => {
+    parks = season().parks
+    tab = parks.ann.client.open_tab("/family/{parks.cy.id}")
+
+    // Cy's nine losing marks add up to 31, and the winning ones are a 5 and a 4.
+    expect tab.texts(css(".stats dd"))
+      == ["3.44", "From 9 marks", "4.50", "From 2 marks", "11", "Lost 9, won 2"]
+    expect tab.texts(css(".records a")) == ["Uno", "Codenames", "Catan", "Monopoly"]
+    expect tab.texts(css(".bar.lost")) == ["5.00", "4.00", "3.00", "1.33"]
+    expect tab.texts(css(".bar.won")) == ["–", "5.00", "–", "4.00"]
+  })
+}

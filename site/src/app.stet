@@ -4,9 +4,11 @@ import site
 import ./layout { Porch }
 import ./account_screen
 import ./family_screen
+import ./game_screen
 import ./games_screen
 import ./history_screen
 import ./joining_screens { FindFamily }
+import ./person_screen
 import ./play_forms
 import ./play_screen
 import ./reset_screens

@@ -2,6 +2,8 @@
 import icons { Icon }
 import locale
 import ../../share/averages { Average, average_text }
+import ../../share/marking { Outcome }
+import ../../share/records { Record }
 import ../../src/games { Details }
 import ../../src/ranking { PlayerRecord, Verdict }
 
@@ -41,23 +43,35 @@ pub fn game_facts(details: Details, play_count: Int) -> Text {
 // A losing average above a winning one, so that the gap between them shows.
 pub view MarkBars(losing: Average?, winning: Average?) {
   <dl class="bars">
-    <Bar label="Losing" average={losing} class="lost"/>
-    <Bar label="Winning" average={winning} class="won"/>
+    <dt>"Losing"</dt>
+    <dd><Bar average={losing} side={:lost}/></dd>
+    <dt>"Winning"</dt>
+    <dd><Bar average={winning} side={:won}/></dd>
   </dl>
 }
 
-view Bar(label: Str, average: Average?, ...div) {
-  <div ...>
-    <dt>{label}</dt>
-    <dd>
-      <span class="track">
-        if average is some(hundredths) {
-          <span class="fill" style.width="{hundredths / 5}%"></span>
-        }
-      </span>
-      <b>{average_text(average)}</b>
-    </dd>
-  </div>
+pub view Bar(average: Average?, side: Outcome) {
+  <span class="bar {side.name}">
+    <span class="track">
+      if average is some(hundredths) { <span class="fill" style.width="{hundredths / 5}%"></span> }
+    </span>
+    <b>{average_text(average)}</b>
+  </span>
+}
+
+// One person at one game, as a row of a list. `children` says which.
+pub view RecordRow(record: Record, children: view()) {
+  <li>
+    <div>
+      children()
+      <small>"Lost {record.losses}, won {record.wins}"</small>
+    </div>
+    <MarkBars losing={record.losing.average()} winning={record.winning.average()}/>
+  </li>
+}
+
+pub view Stat(label: Str, figure: Str, note: Str, ...dd) {
+  <div><dt>{label}</dt><dd ...>{figure}</dd><dd>{note}</dd></div>
 }
 
 // Draws nothing unless someone has a long run. Those whose runs are equally long share a sentence.
