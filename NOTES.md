@@ -58,3 +58,5 @@ Who may see and do what:
   added to.
 - A game is put away rather than deleted. It then keeps its plays, but isn't on the first screen.
 - A game with too few seats for tonight's players is still ranked, with a note.
+- A parent can set the password of anyone else in the family who signs in by a username. They have
+  to give their own password to do so.

@@ -10,7 +10,13 @@ import ./state { Family, Game, Mark, Membership, Play, State }
 
 // A caller who is in a family. Only this module can make one, so an export can't skip the check, or
 // ask about another family.
-pub check Viewer { pub readonly id: Text, pub readonly family_id: Text, role: Role, reader: Reader }
+pub check Viewer {
+  pub readonly id: Text,
+  pub readonly family_id: Text,
+  pub readonly password_resets: Int,
+  role: Role,
+  reader: Reader,
+}
 
 pub fn viewer_for(db: State, user: User) -> Viewer {
   claim succeeds == (db.memberships.get(user.id)?.role is some(:child | :parent))
@@ -18,8 +24,15 @@ pub fn viewer_for(db: State, user: User) -> Viewer {
     db.memberships.get(user.id)?.family_id == result.reader.owner
   }
 
-  if db.memberships.get(user.id) is some(Membership { family_id, role, .. }) and role.is_inside {
-    return Viewer { id: user.id, family_id, role, reader: private_rows.read_as(family_id) }
+  if db.memberships.get(user.id) is some(Membership { family_id, role, password_resets })
+      and role.is_inside {
+    return Viewer {
+      id: user.id,
+      family_id,
+      password_resets,
+      role,
+      reader: private_rows.read_as(family_id),
+    }
   }
 
   fail calls.forbidden("You need to be in a family for that.").with_code("no_family")
@@ -130,13 +143,24 @@ pub fn play(db: State, viewer: Viewer, id: Str) -> Play {
 
 pub fn mark(db: State, viewer: Viewer, play_id: Str, person_id: Str) -> Mark? {
   stored = try db.marks.get((viewer.family_id, play_id, person_id))
-  stored.read(viewer.reader)
+  stored.read(viewer.reader) else panic("a mark is saved under its own family")
 }
 
 pub fn Viewer.own_mark_key(self, play_id: Str) -> (Text, Text, Text) { (@family_id, play_id, @id) }
 
+pub fn is_own_mark_sealed(db: State, viewer: Viewer, play_id: Str) -> Bool {
+  mark(db, viewer, play_id, viewer.id) is some(given)
+    and given.password_resets != viewer.password_resets
+}
+
 // Returns what the viewer would be marking, if they may mark this play.
 pub fn result_to_mark(db: State, viewer: Viewer, play_id: Str) -> Result {
+  if is_own_mark_sealed(db, viewer, play_id) {
+    fail calls.forbidden(
+      "This mark was sealed when a parent set your password, so it can't change."
+    )
+  }
+
   play(db, viewer, play_id).result_for(viewer.id)
     else fail calls.forbidden("Only those who played can mark this game.")
 }

@@ -7,6 +7,7 @@ import ./marks { give_mark }
 import ./plays { record_play }
 import ./family { asked_to_join, code_of, founder, give_role, listed, relative }
 import ./joining
+import ./password_help
 
 // This finds each export by itself, and fails if one family can see or change what's another's.
 test "each route keeps families apart" with scenarios {
@@ -41,6 +42,11 @@ fn set_up_family(name: Str) -> Customer {
   play_id =
     record_play(parent, add_game(parent, "{name} snap"), won: [parent], lost: [child, leaver])
   for player in [copy parent, copy child, copy leaver] { give_mark(player, play_id, 2) }
+
+  forgetful = relative(parent, "tot-{name}", :child)
+  parent.client.send(
+    Server.password_help.set_password(forgetful.id, "a-password", "another-password")
+  )
 
   removal = Server.family.set_role(calls.Seen.of(listed(parent, leaver.id)), :removed)
   Customer {

@@ -14,6 +14,7 @@ pub data Ballot {
   date: time.Date,
   result: Result,
   score: Score?,
+  is_sealed: Bool,
 }
 
 pub fn ballot(db: State, viewer: Viewer, play_id: Str, play: Play) -> Ballot? {
@@ -23,6 +24,7 @@ pub fn ballot(db: State, viewer: Viewer, play_id: Str, play: Play) -> Ballot? {
     date: play.date,
     result: try play.result_for(viewer.id),
     score: access.mark(db, viewer, play_id, viewer.id)?.score,
+    is_sealed: access.is_own_mark_sealed(db, viewer, play_id),
   }
 }
 
@@ -45,7 +47,8 @@ export mutation give(user: User, edit db: State, play_id: Text, seen: Seen<Resul
     current,
     message: "A parent has just corrected this play. Check it, and mark it again.",
   )
-  db.marks.put(viewer.own_mark_key(play_id), Private(viewer.family_id, Mark { score }))
+  mark = Mark { score, password_resets: viewer.password_resets }
+  db.marks.put(viewer.own_mark_key(play_id), Private(viewer.family_id, mark))
 }
 
 export mutation take_back(user: User, edit db: State, play_id: Text) {

@@ -8,6 +8,7 @@ import ./games
 import ./history
 import ./joining
 import ./marks
+import ./password_help
 import ./plays
 import ./reports
 import ./reset
@@ -28,6 +29,7 @@ pub fn add(edit router: backend.Router) {
   history.add_routes(edit router)
   joining.add_routes(edit router)
   marks.add_routes(edit router)
+  password_help.add_routes(edit router)
   plays.add_routes(edit router)
   reports.add_routes(edit router)
   reset.add_routes(edit router)

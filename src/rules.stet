@@ -39,6 +39,19 @@ pub State is saved_state.Stored {
     only_own_marks = marks.all_changes(before.marks, (key, _, _) => key.2 == tx.user_id)
     tx.guard_rule("nobody gives, changes or removes someone else's mark", only_own_marks)
 
+    resets_only_grow = memberships.all_changes(
+      before.memberships,
+      (id, _, _) => after.password_resets(id) >= before.password_resets(id),
+    )
+    tx.guard_rule("a count of password resets never goes down", resets_only_grow)
+
+    seals_hold = marks.all_changes(before.marks, (key, was, now) => {
+      is_unsealed(was, after.password_resets(key.2))
+        and is_unsealed(now, after.password_resets(key.2))
+    })
+
+    tx.guard_rule("a mark from before a parent set its giver's password never changes", seals_hold)
+
     only_players = marks.all_changes(before.marks, (key, _, now) => {
       now is none or result_in(plays.get((key.0, key.1)), key.2) is not none
     })
@@ -68,6 +81,15 @@ fn State.is_parent(self, person_id: Str, family_id: Str) -> Bool {
   @memberships.get(person_id) is some(membership)
     and membership.family_id == family_id
     and membership.role == :parent
+}
+
+fn State.password_resets(self, person_id: Str) -> Int {
+  @memberships.get(person_id)?.password_resets else 0
+}
+
+fn is_unsealed(stored: Private<Mark>?, password_resets: Int) -> Bool {
+  row = stored else return true
+  opened(row)?.password_resets == password_resets
 }
 
 fn players_in(stored: Private<Play>?) -> List<Text> {

@@ -23,7 +23,9 @@ pub FamilyIndexes is store.Indexes<Text, Family> {
   fn add_keys(edit self, _id: Text, family: Family) { @code.add_unique(family.code) }
 }
 
-pub data Membership { family_id: Text, role: Role }
+// `password_resets` counts the times that a parent has set this person's password.
+pub data Membership { family_id: Text, role: Role, password_resets: Int = 0 }
+  where role != :waiting or password_resets == 0
 
 pub data MembershipIndexes { family: store.Index<Text> }
 
@@ -53,8 +55,9 @@ pub fn Play.result_for(self, person_id: Str) -> Result? {
   Result { game_id: @game_id, outcome: try @outcomes.get(person_id) }
 }
 
-// Its play says whether it's a winning mark or a losing one.
-pub data Mark { score: Score }
+// Its play says whether it's a winning mark or a losing one. `password_resets` is its giver's
+// count when they gave it, and once theirs has moved on, the mark is sealed.
+pub data Mark { score: Score, password_resets: Int = 0 }
 
 // A private row's owner is its family.
 pub type State {

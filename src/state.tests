@@ -24,7 +24,10 @@ fn set_role(edit db: State, id: Str, role: Role, family_id: Str = "parks") {
 }
 
 fn is_allowed(user_id: Str, make_edit: fn(edit State)) -> Bool {
-  before = sample_state()
+  is_allowed_from(sample_state(), user_id, make_edit)
+}
+
+fn is_allowed_from(before: State, user_id: Str, make_edit: fn(edit State)) -> Bool {
   var after = copy before, tx = saved_state.fake_tx(user_id, Moment.epoch())
   make_edit(edit after)
   saved_state.run_rules(before, after, edit tx)
@@ -105,4 +108,16 @@ test "a mark stays with the game and the outcome that it was given for" {
   expect not is_allowed("ann", db => db.plays.put(key, uno([("ann", :won)])))
   expect not is_allowed("ann", db => db.plays.put(key, uno([("cy", :lost)], game_id: "risk")))
   expect not is_allowed("ann", db => db.plays.remove(key))
+}
+
+test "a mark from before a parent set its giver's password never changes" {
+  var sealed = sample_state()
+  sealed.memberships.put("cy", Membership { family_id: "parks", role: :child, password_resets: 1 })
+  fresh_mark = Private("parks", Mark { score: 5, password_resets: 1 })
+  expect not is_allowed_from(sealed, "cy", db => db.marks.put(("parks", "1", "cy"), fresh_mark))
+  expect not is_allowed_from(sealed, "cy", db => db.marks.remove(("parks", "1", "cy")))
+
+  // Nor can the count be wound back, or a mark be given for a count that's still to come.
+  expect not is_allowed_from(sealed, "ann", db => set_role(edit db, "cy", :child))
+  expect not is_allowed("cy", db => db.marks.put(("parks", "1", "cy"), fresh_mark))
 }

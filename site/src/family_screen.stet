@@ -10,6 +10,7 @@ import ../../share/roles { Role }
 import ../../src/access { Person }
 import ../../src/family
 import ./layout { Shell }
+import ./password_dialog { PasswordDialog }
 
 view FamilyScreen() at "/family" in Shell {
   live overview = await Server.family.overview()
@@ -52,6 +53,7 @@ view FamilyScreen() at "/family" in Shell {
 view ManageMenu(person: Person) {
   live decision = calls.deciding_on(person)
   live other_role = if person.role == :parent { Role.child } else { Role.parent }
+  var is_helping = false
 
   action set_role(role: Role) {
     skip if running
@@ -65,8 +67,12 @@ view ManageMenu(person: Person) {
     <menus.MenuItem on.click={set_role(@other_role)}>
       "Make them a {@other_role.name}"
     </menus.MenuItem>
+    <menus.MenuItem on.click={@is_helping = true}>"Help with their password"</menus.MenuItem>
     <menus.MenuItem on.click={set_role(:removed)}>"Remove from the family"</menus.MenuItem>
   </menus.Menu>
+  if @is_helping {
+    <PasswordDialog person={person} on.close={@is_helping = false}/>
+  }
 }
 
 fn confirm_removal(name: Text) -> Bool {

@@ -34,10 +34,15 @@ pub view BallotCard(ballot: Ballot, others: Int = 0) {
     <hgroup>
       <h2>"You {ballot.result.outcome.name} at {ballot.game_name}. Did you have fun?"</h2>
       <p>
-        "Played on {locale.date(ballot.date, :month_and_day)}. Only you can change your mark."
+        "Played on {locale.date(ballot.date, :month_and_day)}. "
+        if ballot.is_sealed {
+          "Your mark was sealed when a parent set your password."
+        } else {
+          "Only you can change your mark."
+        }
         if others > 0 { " You have {others} more to give." }
       </p>
-      if ballot.score is not none {
+      if ballot.score is not none and not ballot.is_sealed {
         <p>
           <button class="link" on.click={await Server.marks.take_back(ballot.play_id)}>
             "Take back my mark"
@@ -49,6 +54,7 @@ pub view BallotCard(ballot: Ballot, others: Int = 0) {
       for score in 1..=5 {
         <button
           aria-pressed={ballot.score == score}
+          disabled={ballot.is_sealed}
           on.click={
             await Server.marks.give(ballot.play_id, Seen.of(ballot.result), score)
             toasts.show("Saved as a {@kind} mark for {ballot.game_name}.", kind: :success)

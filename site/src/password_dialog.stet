@@ -1,0 +1,43 @@
+// Where a parent helps someone who has forgotten their password.
+import widgets/dialog
+import widgets/toasts
+import ../../src/access { Person }
+import ../../src/password_help
+import ./layout { Field }
+
+pub view PasswordDialog(person: Person, on.close) {
+  <dialog.Dialog aria-label="A new password for {person.name}" on.close={on.close()}>
+    <form
+      on.submit={
+        await Server.password_help.set_password(person.id, form)
+        toasts.show("{person.name} can sign in with the new password now.", kind: :success)
+        await on.close()
+      }
+    >
+      <h2>"A new password for {person.name}"</h2>
+      <p class="muted">
+        "This signs {person.name} out everywhere, and seals the marks that they've given. Those still count, but nobody can change them again."
+      </p>
+      <Field
+        label="Your own password"
+        name="password"
+        type="password"
+        required
+        autocomplete="current-password"
+        autofocus
+      />
+      <Field
+        label="{person.name}'s new password"
+        name="new_password"
+        type="password"
+        required
+        autocomplete="new-password"
+        hint="Let {person.name} type it, while you look away."
+      />
+      <footer>
+        <button class="primary">"Set password"</button>
+        <button type="button" on.click={on.close()}>"Cancel"</button>
+      </footer>
+    </form>
+  </dialog.Dialog>
+}
