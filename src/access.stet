@@ -146,21 +146,22 @@ pub fn mark(db: State, viewer: Viewer, play_id: Str, person_id: Str) -> Mark? {
   stored.read(viewer.reader) else panic("a mark is saved under its own family")
 }
 
-pub fn Viewer.own_mark_key(self, play_id: Str) -> (Text, Text, Text) { (@family_id, play_id, @id) }
-
 pub fn is_own_mark_sealed(db: State, viewer: Viewer, play_id: Str) -> Bool {
   mark(db, viewer, play_id, viewer.id) is some(given)
     and given.password_resets != viewer.password_resets
 }
 
-// Returns what the viewer would be marking, if they may mark this play.
-pub fn result_to_mark(db: State, viewer: Viewer, play_id: Str) -> Result {
+// The key of the only mark that the viewer may change for this play, which is their own.
+pub fn own_mark_key(db: State, viewer: Viewer, play_id: Str) -> (Text, Text, Text) {
   if is_own_mark_sealed(db, viewer, play_id) {
-    fail calls.forbidden(
-      "This mark was sealed when a parent set your password, so it can't change."
-    )
+    fail calls.forbidden("Your mark for this play was sealed when a parent set your password.")
   }
 
+  (viewer.family_id, play_id, viewer.id)
+}
+
+// Returns what the viewer would be marking, if they may mark this play.
+pub fn result_to_mark(db: State, viewer: Viewer, play_id: Str) -> Result {
   play(db, viewer, play_id).result_for(viewer.id)
     else fail calls.forbidden("Only those who played can mark this game.")
 }

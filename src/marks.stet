@@ -48,11 +48,11 @@ export mutation give(user: User, edit db: State, play_id: Text, seen: Seen<Resul
     message: "A parent has just corrected this play. Check it, and mark it again.",
   )
   mark = Mark { score, password_resets: viewer.password_resets }
-  db.marks.put(viewer.own_mark_key(play_id), Private(viewer.family_id, mark))
+  db.marks.put(access.own_mark_key(db, viewer, play_id), Private(viewer.family_id, mark))
 }
 
 export mutation take_back(user: User, edit db: State, play_id: Text) {
   viewer = access.viewer_for(db, user)
   _ = access.result_to_mark(db, viewer, play_id)
-  db.marks.remove(viewer.own_mark_key(play_id))
+  db.marks.remove(access.own_mark_key(db, viewer, play_id))
 }

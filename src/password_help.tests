@@ -6,12 +6,17 @@ import ./games { add_game }
 import ./joining
 import ./main { with_server }
 import ./marks { give_mark, scores_of }
-import ./plays { record_play }
+import ./plays { correct_play, delete_play, entry_for, record_play }
 
 with scenarios
 
 fn help(parent: Relative, other: Relative, password: Str = "a-password") {
   parent.client.send(Server.password_help.set_password(other.id, password, "another-password"))
+}
+
+fn signed_in_again(helped: Relative, username: Str) -> Relative {
+  login = scenarios.anonymous().post_call(Server.account.sign_in(username, "another-password"))
+  Relative { client: scenarios.as_user(username).with_login(login), id: helped.id }
 }
 
 test "a parent who sets a child's password and signs in with it still can't change their marks"
@@ -24,8 +29,7 @@ test "a parent who sets a child's password and signs in with it still can't chan
     help(ann, cy)
     expect cy.client.send(Server.account.my_name()) fails e and e.kind is :signed_out
 
-    login = scenarios.anonymous().post_call(Server.account.sign_in("cy", "another-password"))
-    as_cy = Relative { client: scenarios.as_user("Ann as Cy").with_login(login), id: cy.id }
+    as_cy = signed_in_again(cy, "cy")
     expect give_mark(as_cy, earlier, 5) fails e and e.message.contains("was sealed")
     expect as_cy.client.send(Server.marks.take_back(earlier)) fails e
       and e.message.contains("was sealed")
@@ -72,5 +76,19 @@ test "only a parent can help, and only someone in their family who has no email"
     gran = Relative { client, id: people.first_where(it => it.name == "gran")?.id else never }
     give_role(ann, gran, :parent)
     expect help(ann, gran) fails e and e.message.starts_with("They sign in by email")
+  })
+}
+
+test "a parent's own sealed mark stops them from changing its play, and they're told why" {
+  with_server(() => {
+    Parks { ann, bo, .. } = the_parks()
+    uno = add_game(ann, "Uno")
+    id = record_play(ann, uno, won: [ann], lost: [bo])
+    give_mark(bo, id, 1)
+    help(ann, bo)
+    as_bo = signed_in_again(bo, "bo")
+    expect delete_play(as_bo, id) fails e and e.message.contains("was sealed")
+    expect correct_play(as_bo, id, entry_for(uno, won: [bo], lost: [ann])) fails e
+      and e.message.contains("was sealed")
   })
 }

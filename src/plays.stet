@@ -48,7 +48,7 @@ export mutation correct(
 
   // The parent's own mark was for something else, so they're asked for it again.
   if corrected.result_for(viewer.id) != saved.result_for(viewer.id) {
-    db.marks.remove(viewer.own_mark_key(id))
+    db.marks.remove(access.own_mark_key(db, viewer, id))
   }
 
   db.plays.put(viewer.key(id), Private(viewer.family_id, corrected))
@@ -60,7 +60,7 @@ export mutation delete(user: User, edit db: State, id: Text, seen: Seen<Entry>) 
   saved = access.play(db, viewer, id)
   seen.check_unchanged(Entry(saved))
   access.check_others_marks_stand(db, viewer, id, saved, none)
-  db.marks.remove(viewer.own_mark_key(id))
+  db.marks.remove(access.own_mark_key(db, viewer, id))
   db.plays.remove(viewer.key(id))
 }
 
