@@ -1,6 +1,6 @@
 // How games are scored and put in order for a group of players.
 import time
-import ../share/averages { Average, fair_average }
+import ../share/averages { Average, fair_average, have_same_average }
 import ../share/records { Record }
 import ./games { Details }
 
@@ -16,6 +16,19 @@ pub fn opinion_of(records: [Record]) -> Opinion {
   winning = fair_average(records.map(record => record.winning))
   heard = records.count(record => record.losing.count > 0)
   Opinion { losing, winning, heard, verdict: verdict_for(losing, winning) }
+}
+
+// A game's score depends on nothing but each player's average losing mark. So neither their winning
+// marks nor how often they've played can move it.
+pub proof fn only_losing_averages_count(records: [Record], others: [Record]) {
+  require records.size == others.size
+  require every i in 0..records.size { have_same_average(records[i].losing, others[i].losing) }
+  claim opinion_of(records).losing == opinion_of(others).losing
+
+  averages.only_averages_count(
+    records.map(record => record.losing),
+    others.map(record => record.losing),
+  )
 }
 
 // An average from here up is nearer to "Fun" than to "Okay".

@@ -1,5 +1,5 @@
-// The rules that every change has to follow, whichever mutation makes it. If one is broken, nothing
-// is saved. The mutations refuse first, in friendlier words.
+// The rules that every change has to follow, whichever mutation makes it. Each is checked before a
+// change is saved, and its `proved require` shows that no mutation can break it.
 part of state
 
 pub State is saved_state.Stored {
@@ -7,68 +7,101 @@ pub State is saved_state.Stored {
   keeps_jobs = true
 
   fn rules(before: State, after: State, edit tx: saved_state.Tx) {
-    // A new table won't compile until it's listed here.
-    State { names, families, memberships, games, plays, marks } = after
+    // A new table won't compile until it's listed here, so give it a rule too.
+    State { names: _, families: _, memberships: _, games: _, plays: _, marks: _ } = after
 
-    only_own_name = names.all_changes(before.names, (id, _, _) => id == tx.user_id)
-    tx.guard_rule("only you can change your name", only_own_name)
-
-    families_stay = families.all_old_rows(before.families, _ => false)
-    tx.guard_rule("a family is never replaced", families_stay)
-
-    parents_decide = memberships.all_changes(before.memberships, (id, was, now) => {
-      if id == tx.user_id {
-        before.is_own_choice(was, now)
-      } else {
-        was is some(previous)
-          and before.is_parent(tx.user_id, previous.family_id)
-          and (now is none or now?.family_id == previous.family_id)
-      }
-    })
-
-    tx.guard_rule("only a family's parents decide who is in it", parents_decide)
-
-    parents_keep_games =
-      games.all_changes(before.games, (key, _, _) => before.is_parent(tx.user_id, key.0))
-    tx.guard_rule("only a family's parents change its games", parents_keep_games)
-
-    parents_keep_plays =
-      plays.all_changes(before.plays, (key, _, _) => before.is_parent(tx.user_id, key.0))
-    tx.guard_rule("only a family's parents change its plays", parents_keep_plays)
-
-    only_own_marks = marks.all_changes(before.marks, (key, _, _) => key.2 == tx.user_id)
-    tx.guard_rule("nobody gives, changes or removes someone else's mark", only_own_marks)
-
-    resets_only_grow = memberships.all_changes(
-      before.memberships,
-      (id, _, _) => after.password_resets(id) >= before.password_resets(id),
+    kept_givers = tx.keeps_rule(
+      "only its giver can give, change or remove a mark",
+      only_own_marks(before, after, tx.user_id),
     )
-    tx.guard_rule("a count of password resets never goes down", resets_only_grow)
+    proved require kept_givers
 
-    seals_hold = marks.all_changes(before.marks, (key, was, now) => {
-      is_unsealed(was, after.password_resets(key.2))
-        and is_unsealed(now, after.password_resets(key.2))
-    })
+    kept_players =
+      tx.keeps_rule("only those who played can mark a play", only_players_mark(before, after))
+    proved require kept_players
 
-    tx.guard_rule("a mark from before a parent set its giver's password never changes", seals_hold)
+    kept_results =
+      tx.keeps_rule("a mark keeps its game and its outcome", marked_results_stay(before, after))
+    proved require kept_results
 
-    only_players = marks.all_changes(before.marks, (key, _, now) => {
-      now is none or result_in(plays.get((key.0, key.1)), key.2) is not none
-    })
+    kept_seals = tx.keeps_rule("a sealed mark never changes", seals_hold(before, after))
+    proved require kept_seals
 
-    tx.guard_rule("only those who played can mark a play", only_players)
-
-    marks_keep_meaning = plays.all_changes(before.plays, (key, was, now) => {
-      players_in(was)
-        .all(id => not marks.has((key.0, key.1, id)) or result_in(now, id) == result_in(was, id))
-    })
-
-    tx.guard_rule(
-      "a mark stays with the game and the outcome that it was given for",
-      marks_keep_meaning,
+    kept_plays = tx.keeps_rule(
+      "only parents change games and plays",
+      parents_keep_plays(before, after, tx.user_id),
     )
+    proved require kept_plays
+
+    kept_roles = tx.keeps_rule(
+      "only parents decide who is in a family",
+      parents_give_roles(before, after, tx.user_id),
+    )
+    proved require kept_roles
+
+    kept_families = tx.keeps_rule("a family is never replaced", families_stay(before, after))
+    proved require kept_families
+
+    kept_names =
+      tx.keeps_rule("only you can change your name", only_own_name(before, after, tx.user_id))
+    proved require kept_names
   }
 }
+
+fn only_own_marks(before: State, after: State, user_id: Str) -> Bool {
+  after.marks.all_changes(before.marks, ((_, _, giver), _, _) => giver == user_id)
+}
+
+fn only_players_mark(before: State, after: State) -> Bool {
+  after.marks.all_changes(before.marks, ((family_id, play_id, giver), _, now) => {
+    now is none or result_in(after.plays.get((family_id, play_id)), giver) is not none
+  })
+}
+
+fn marked_results_stay(before: State, after: State) -> Bool {
+  after.plays.all_changes(before.plays, ((family_id, play_id), was, now) => {
+    players_in(was).all(id => {
+      not after.marks.has((family_id, play_id, id)) or result_in(now, id) == result_in(was, id)
+    })
+  })
+}
+
+fn seals_hold(before: State, after: State) -> Bool {
+  resets_only_grow = after.memberships.all_changes(before.memberships, (id, _, _) => {
+    after.password_resets(id) >= before.password_resets(id)
+  })
+
+  only_unsealed_change = after.marks.all_changes(before.marks, ((_, _, giver), was, now) => {
+    resets = after.password_resets(giver)
+    is_unsealed(was, resets) and is_unsealed(now, resets)
+  })
+
+  resets_only_grow and only_unsealed_change
+}
+
+fn parents_keep_plays(before: State, after: State, user_id: Str) -> Bool {
+  after.games.all_changes(before.games, (key, _, _) => before.is_parent(user_id, key.0))
+    and after.plays.all_changes(before.plays, (key, _, _) => before.is_parent(user_id, key.0))
+}
+
+fn parents_give_roles(before: State, after: State, user_id: Str) -> Bool {
+  after.memberships.all_changes(before.memberships, (id, was, now) => {
+    if id == user_id { return before.is_own_choice(was, now) }
+    was is some(previous)
+      and before.is_parent(user_id, previous.family_id)
+      and (now is none or now?.family_id == previous.family_id)
+  })
+}
+
+fn families_stay(before: State, after: State) -> Bool {
+  after.families.all_old_rows(before.families, _ => false)
+}
+
+fn only_own_name(before: State, after: State, user_id: Str) -> Bool {
+  after.names.all_changes(before.names, (id, _, _) => id == user_id)
+}
+
+// ## Helpers
 
 // By themselves, someone can start a family, ask to join one, or stop asking. They can't change
 // their own role, so the parent who makes a change is always still there after it.

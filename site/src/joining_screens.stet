@@ -47,6 +47,7 @@ view Doorstep(standing: Standing, code: Str = "") {
 }
 
 view JoinOrStart(code: Str) {
+  // allow(unchecked-edit): the code comes from the link, and replaces nothing that's saved.
   <form class="card" on.submit={await Server.joining.ask_to_join(form)}>
     <h1>"Join your family"</h1>
     <Field

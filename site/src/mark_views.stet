@@ -1,5 +1,5 @@
 // Marks are drawn as faces, so that a child who can't read yet can give one.
-import calls { Seen }
+import calls
 import icons { Icon }
 import locale
 import widgets/toasts
@@ -28,6 +28,7 @@ pub view Face(score: Score) {
 
 // `others` is how many more plays are waiting for this person's mark.
 pub view BallotCard(ballot: Ballot, others: Int = 0) {
+  live decision = calls.deciding_on(ballot.result)
   live kind = if ballot.result.outcome == :won { "winning" } else { "losing" }
 
   <section class="card ballot">
@@ -56,7 +57,7 @@ pub view BallotCard(ballot: Ballot, others: Int = 0) {
           aria-pressed={ballot.score == score}
           disabled={ballot.is_sealed}
           on.click={
-            await Server.marks.give(ballot.play_id, Seen.of(ballot.result), score)
+            await Server.marks.give(ballot.play_id, @decision.seen, score)
             toasts.show("Saved as a {@kind} mark for {ballot.game_name}.", kind: :success)
           }
         >
