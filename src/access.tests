@@ -1,5 +1,7 @@
 import server/access_test { Customer }
+import server/request_search
 import server/scenarios
+import server/two_worlds
 import ./account { joined }
 import ./games { add_game }
 import ./main { with_server }
@@ -18,13 +20,42 @@ test "each route keeps families apart" with scenarios {
   ])
 }
 
+// This fails if any request gets a 500, which would mean that an export lacks a refusal.
+test "no request breaks a rule" (seed: request_search.Seed) with scenarios {
+  set_time_limit(20m)
+  request_search.run(with_server, seed, set_up_family)
+}
+
+// This plays the scene twice, with a different mark, and compares all that the outsiders are sent.
+test "nobody outside the family can tell what mark a child gave" with scenarios {
+  set_time_limit(5m)
+  two_worlds.run(with_server, worlds => {
+    family.Parks { ann, bo, cy, .. } = family.the_parks()
+    game_id = add_game(ann, "Uno")
+    play_id = record_play(ann, game_id, won: [bo], lost: [cy])
+    give_role(ann, bo, :removed)
+    seen = calls.Seen.of(Result { game_id, outcome: :lost })
+    _ = worlds.secretly_either(
+      owner: cy.client,
+      outsiders: [
+        bo.client,
+        asked_to_join(ann, "Mal").client,
+        founder("Zed", "The Zells").client,
+        scenarios.anonymous(),
+      ],
+      () => cy.client.post_call(Server.marks.give(play_id, seen, 1)),
+      () => cy.client.post_call(Server.marks.give(play_id, seen, 5)),
+    )
+  })
+}
+
 // These list what's allowed, so that an export that's added later has to refuse them too.
 const not_for_outsiders = """
   /_calls/* except /_calls/account/* /_calls/reset/* /_calls/joining/* /_calls/session /_calls/sign_out
   """
 
 const not_for_children = """
-  {not_for_outsiders} /_calls/family/overview /_calls/games/shelf /_calls/history/*
+  {not_for_outsiders} /_calls/family/overview /_calls/history/*
   /_calls/marks/* /_calls/reports/*
   """
 
