@@ -22,11 +22,14 @@ h1, h2, h3 { overflow-wrap: anywhere }
 .porch { display: grid; grid-template-columns: 1fr 1fr; min-height: 100dvh }
 .porch > aside { display: grid; align-content: center; gap: 1.25rem; padding: clamp(1.5rem, 6vw, 6rem); font-size: 1.15rem; color: #f6efff; background: linear-gradient(150deg, #7a3ec8, #3d1a78) }
 .porch > aside > svg { width: 4rem; height: 4rem; color: #ffd36b }
+.porch > aside > p { margin: 0 }
 .porch-title { font: 800 clamp(1.6rem, 4.5vw, 3.6rem) / 1.05 var(--font-heading) }
 .porch ol { display: grid; gap: .5rem; margin: 0; padding-inline-start: 1.4rem }
 .porch li::marker { color: #ffd36b; font-weight: 700 }
 .porch > main { place-self: center; width: 100%; max-width: 28rem; padding: 1.5rem }
-.porch h1 { font-size: 1.5rem }
+.lone { max-width: 28rem; margin: 2rem auto }
+:is(.porch, .lone) .card button { width: 100% }
+:is(.porch, .lone) h1 { font-size: 1.5rem }
 @media (max-width: 48rem) {
   .porch { grid-template: auto 1fr / 1fr }
   .porch > aside { gap: .5rem; font-size: 1rem }
@@ -49,7 +52,9 @@ fieldset[name=code] { display: contents }
 h2:has(> svg) { display: flex; align-items: center; gap: .5rem }
 .family-code { font: 700 1.8rem ui-monospace, monospace; letter-spacing: .15em; color: var(--primary-text) }
 .pair { display: grid; grid-template-columns: repeat(auto-fit, minmax(10rem, 1fr)); gap: 1rem }
-.list > li { align-items: center }
+.list > li { flex-wrap: wrap; align-items: center; column-gap: .75rem }
+.list > li > div { min-width: 4rem }
+.alert { max-width: none }
 .list small { white-space: normal }
 .list a, h1 a, h3 a { color: inherit; font-weight: 650; text-decoration: none }
 :is(.list, h1, h3) a:hover { text-decoration: underline }
@@ -64,7 +69,7 @@ h1 a { font-weight: inherit }
 .play-form > footer { margin-top: 0 }
 .segmented > .pick-won[aria-pressed=true] { color: #4a3200; background: #ffd36b }
 .segmented > .pick-lost[aria-pressed=true] { color: var(--primary-foreground); background: var(--primary) }
-.plays > li { flex-wrap: wrap }
+.plays > li > div { flex: 1 1 14rem }
 .seat-chip { display: inline-flex; align-items: center; gap: .35rem; padding: .2rem .65rem; border-radius: 1rem; font-size: .9rem; color: var(--foreground); background: var(--muted) }
 .seat-chip.won { color: var(--winning); background: var(--warning-soft); font-weight: 600 }
 
@@ -114,12 +119,16 @@ h1 a { font-weight: inherit }
 }
 
 /* Losing and winning averages */
-.bars { display: grid; grid-template-columns: auto 1fr; gap: .15rem .6rem; align-items: center; margin: .3rem 0; font-size: .85rem }
+.bars { display: grid; grid-template-columns: max-content 1fr; gap: .15rem .6rem; align-items: center; margin: .3rem 0; font-size: .85rem }
 .bars > * { margin: 0; padding: 0; border: 0; color: var(--muted-foreground) }
 .bar { display: flex; flex: 1; align-items: center; gap: .6rem; min-width: 8rem }
 .bar.lost { --bar: var(--chart-1) }
 .bar.won { --bar: #e9b028 }
 .bar b { width: 2.4em; text-align: end; font-variant-numeric: tabular-nums }
-.records > li > .bars { flex: 0 0 55% }
+.records > li > div { flex: 1 1 10rem }
+.records > li > .bars { flex: 2 1 16rem }
+.stats { grid-template-columns: repeat(3, 1fr); gap: .75rem }
+.stats > div { padding: clamp(.6rem, 2vw, 1.25rem); border: 1px solid var(--border); border-radius: var(--radius); background: var(--card) }
+.stats dt { font-size: clamp(.8rem, 3.4vw, 1rem) }
 .track { flex: 1; height: .55rem; border-radius: 1rem; background: var(--secondary) }
 .fill { display: block; height: 100%; border-radius: inherit; background: var(--bar) }

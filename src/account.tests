@@ -47,6 +47,7 @@ pub fn sign_in_by_form(tab: BrowserTab, login: Str, password: Str) {
 test "signing in takes the right password, which its owner can change" with scenarios, test_tabs {
   with_server(() => {
     (_, tab) = (joined("ann"), open_tab("/"))
+    expect tab.is_visible("Everyone gives their own mark.")
     sign_in_by_form(tab, "ann", "a-wrong-one")
     expect tab.is_visible("Those details don't match an account.")
     sign_in_by_form(tab, "ann", "a-password")

@@ -16,10 +16,12 @@ view FamilyScreen() at "/family" in Shell {
   live overview = await Server.family.overview()
 
   <title>{@overview.name}</title>
-  <hgroup>
-    <h1>{@overview.name}</h1>
-    <p>"Everyone has their own account, so everyone's marks are their own."</p>
-  </hgroup>
+  <header>
+    <hgroup>
+      <h1>{@overview.name}</h1>
+      <p>"Everyone has their own account, so everyone's marks are their own."</p>
+    </hgroup>
+  </header>
   <div class="with-aside">
     <div class="stack">
       if @overview.is_parent {
@@ -101,24 +103,26 @@ view OutsiderRow(person: Person) {
   <li>
     <Avatar name={person.name}/>
     <div>{person.name}</div>
-    for role in [Role.child, Role.parent] {
-      <button
-        class="small"
-        aria-label="Let {person.name} in as a {role.name}"
-        on.click={await Server.family.set_role(@decision.seen, role)}
-      >
-        "Let in as a {role.name}"
-      </button>
-    }
-    if person.role == :waiting {
-      <button
-        class="small ghost"
-        aria-label="Turn {person.name} away"
-        on.click={await Server.family.set_role(@decision.seen, :removed)}
-      >
-        "Turn away"
-      </button>
-    }
+    <span class="chips">
+      for role in [Role.child, Role.parent] {
+        <button
+          class="small"
+          aria-label="Let {person.name} in as a {role.name}"
+          on.click={await Server.family.set_role(@decision.seen, role)}
+        >
+          "Let in as a {role.name}"
+        </button>
+      }
+      if person.role == :waiting {
+        <button
+          class="small ghost"
+          aria-label="Turn {person.name} away"
+          on.click={await Server.family.set_role(@decision.seen, :removed)}
+        >
+          "Turn away"
+        </button>
+      }
+    </span>
   </li>
 }
 

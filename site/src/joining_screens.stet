@@ -2,13 +2,24 @@
 import router
 import ../../src/access { Standing }
 import ../../src/joining
-import ./layout { Field, Porch }
+import ./layout { Field, Layout, Porch }
 
 // A parent hands out this address, so that nobody has to type the code.
-view Invitation(code: Text) at "/join/{code}" in Porch {
+view Invitation(code: Text) at "/join/{code}" in Layout {
   live standing = await Server.joining.my_standing()
 
-  <Doorstep standing={@standing} code={code}/>
+  task live { await Server.follow_changes() }
+
+  task go_inside {
+    run while @standing is :inside
+
+    router.replace("/")
+  }
+
+  <Porch>
+    <Doorstep standing={@standing} code={code}/>
+    <button class="link" on.click={Server.sign_out("/")}>"Sign out"</button>
+  </Porch>
 }
 
 // This takes the place of any screen that needs a family.
@@ -19,13 +30,6 @@ pub view FindFamily() {
 }
 
 view Doorstep(standing: Standing, code: Str = "") {
-  task live { await Server.follow_changes() }
-
-  task go_inside {
-    run while standing is :inside
-    router.replace("/")
-  }
-
   match standing {
     :unattached => <JoinOrStart code={code}/>
     :waiting(family_name) => {
@@ -43,7 +47,6 @@ view Doorstep(standing: Standing, code: Str = "") {
     }
     :inside => <p>"You're in!"</p>
   }
-  <button class="link" on.click={Server.sign_out("/")}>"Sign out"</button>
 }
 
 view JoinOrStart(code: Str) {
@@ -60,6 +63,10 @@ view JoinOrStart(code: Str) {
     />
     <button class="primary">"Ask to join"</button>
   </form>
+  if code.is_empty() { <StartForm/> }
+}
+
+view StartForm() {
   <form class="card" on.submit={await Server.joining.start_family(form)}>
     <h2>"Are you the first one here?"</h2>
     <Field
@@ -67,7 +74,7 @@ view JoinOrStart(code: Str) {
       name="name"
       placeholder="The Parks"
       required
-      hint="You'll be its first parent, and can invite the others."
+      hint="You'll be its first parent. An account has just one family, so if yours is here already, ask for its code instead."
     />
     <button>"Start our family"</button>
   </form>

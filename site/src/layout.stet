@@ -23,8 +23,9 @@ pub view Layout(children: view()) {
   if Server.session_ended { <title>"Sign in again"</title> }
 }
 
-// Goes around the screens for someone who isn't in a family yet, and says what the app is for.
-pub view Porch(children: view()) in Layout {
+// Tells a visitor what the app is for. It isn't a layout, because the sign-in form is drawn in
+// place of whichever layout was refused.
+pub view Porch(children: view()) {
   <div class="porch">
     <aside>
       <Icon name={icons.dices}/>

@@ -74,12 +74,14 @@ view CorrectScreen(id: Text) at "/plays/{id}/correct" in Shell {
   }
 
   <title>"Correct a play"</title>
-  <hgroup>
-    <h1>"Correct a play"</h1>
-    <p>
-      "Once someone else has marked it, the game and their result stay as they are, unless they take their mark back."
-    </p>
-  </hgroup>
+  <header>
+    <hgroup>
+      <h1>"Correct a play"</h1>
+      <p>
+        "Once someone else has marked it, the game and their result stay as they are, unless they take their mark back."
+      </p>
+    </hgroup>
+  </header>
   <form
     class="card play-form"
     edits={edit @draft}
@@ -176,7 +178,7 @@ view EntryFields(edit entry: Draft<Entry>, choices: Choices, on.new_game) {
 
 view OutcomePicker(name: Str, chosen: Outcome?, on.choose: Outcome?) {
   <li>
-    <Avatar name={name}/>
+    <Avatar name={name} class="wide-only"/>
     <div>{name}</div>
     <span class="segmented" role="group" aria-label="How {name} did">
       <button

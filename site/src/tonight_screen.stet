@@ -169,7 +169,7 @@ view Unranked(listed: List<GameReport>) {
   if not listed.is_empty() {
     <section class="card unranked">
       <h2><Icon name={icons.sparkles} class="lost"/>"Worth a try"</h2>
-      <p class="muted">"None of these players has marked a loss at these."</p>
+      <p class="muted">"Nobody here has marked a loss at these games yet."</p>
       <ul class="list">
         for report in listed {
           <li>
