@@ -6,7 +6,7 @@ import ./account { joined }
 import ./games { add_game }
 import ./main { with_server }
 import ./marks { give_mark }
-import ./plays { record_play }
+import ./plays { correct_play, delete_play, entry_for, record_play }
 import ./family { asked_to_join, code_of, founder, give_role, listed, relative }
 import ./joining
 import ./password_help
@@ -70,9 +70,15 @@ fn set_up_family(name: Str) -> Customer {
   (waiting, signed_out) = (asked_to_join(parent, "new-{name}"), joined("old-{name}"))
   expect signed_out.post("/_calls/sign_out", "").status() == 204
 
-  play_id =
-    record_play(parent, add_game(parent, "{name} snap"), won: [parent], lost: [child, leaver])
+  game_id = add_game(parent, "{name} snap")
+  play_id = record_play(parent, game_id, won: [parent], lost: [child, leaver])
   for player in [copy parent, copy child, copy leaver] { give_mark(player, play_id, 2) }
+
+  mistake = record_play(parent, game_id, won: [parent], lost: [child])
+  give_mark(child, mistake, 4)
+  child.client.send(Server.marks.take_back(mistake))
+  correct_play(parent, mistake, entry_for(game_id, won: [child], lost: [parent]))
+  delete_play(parent, record_play(parent, game_id, won: [child], lost: []))
 
   forgetful = relative(parent, "tot-{name}", :child)
   parent.client.send(

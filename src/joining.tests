@@ -1,7 +1,7 @@
 import test_tabs { css, open_tab }
 import server/scenarios
 import ./account { join_by_form, joined }
-import ./family { asked_to_join, code_of, founder, listed }
+import ./family { asked_to_join, code_of, founder, give_role, listed, relative }
 import ./main { with_server }
 
 with scenarios
@@ -59,5 +59,26 @@ test "someone who has just been let in can't take back their request" {
     ann.client.send(Server.family.set_role(calls.Seen.of(listed(ann, cy.id)), :child))
     expect cy.client.send(Server.joining.stop_asking()) fails e
       and e.message == "A parent has already answered."
+  })
+}
+
+test "someone who waits on the first screen gets in without reloading it" with test_tabs {
+  with_server(() => {
+    ann = founder("Ann")
+    cy = asked_to_join(ann, "Cy")
+    tab = cy.client.open_tab("/")
+    expect tab.is_visible("You've asked to join The Parks")
+    give_role(ann, cy, :child)
+    expect scenarios.becomes_true(15s, () => tab.is_visible("What shall we play tonight?"))
+  })
+}
+
+test "someone who was removed can't get back in by themselves" {
+  with_server(() => {
+    ann = founder("Ann")
+    bo = relative(ann, "Bo", :parent)
+    give_role(ann, bo, :removed)
+    expect bo.client.send(Server.joining.stop_asking()) fails e and e.kind is :invalid
+    expect bo.client.send(Server.joining.ask_to_join(code_of(ann))) fails e and e.kind is :forbidden
   })
 }
