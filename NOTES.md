@@ -60,3 +60,4 @@ Who may see and do what:
 - A game with too few seats for tonight's players is still ranked, with a note.
 - A parent can set the password of anyone else in the family who signs in by a username. They have
   to give their own password to do so.
+- A parent can rename a game, and its plays and marks follow it.

@@ -33,7 +33,13 @@ export mutation join(
 
   trimmed = unicode.trim(login)
   if is_email(trimmed) {
-    account_mail.check_can_send()
+    account_mail.check_can_send() catch _ {
+      fail calls.invalid(
+        "This site can't send email yet, so make up a username instead.",
+        field: "login",
+      )
+    }
+
     backend.sign_up_with_code(edit session, trimmed, password, code, database, (draft, user) => {
       draft.state.names.insert(user.id, name)
     })

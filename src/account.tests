@@ -100,3 +100,11 @@ test "someone changes their name" with scenarios, test_tabs {
     expect cy.send(Server.account.my_name()) == "Cyrus"
   })
 }
+
+test "with no mail relay, someone who gives an email address is told to use a username"
+    with scenarios {
+  main.with_mailless_server(() => {
+    expect post_join("ann", none).contains("make up a username instead")
+    expect joined("Ann").send(Server.account.my_name()) == "Ann"
+  })
+}

@@ -11,3 +11,8 @@ pub fn with_server(scene: fn()) {
 
   scenarios.run(main, settings: settings, scene)
 }
+
+// With no mail settings at all, a test's server would print its mail, as `stet run` does.
+pub fn with_mailless_server(scene: fn()) {
+  scenarios.run(main, settings: ["SITE_URL=https://app.example"], scene)
+}
