@@ -124,3 +124,16 @@ test "a late Turn away doesn't remove someone whom the other parent has let in" 
       and e.code == "changed_elsewhere"
   })
 }
+
+test "a parent makes a child a parent, which another family's parent can't do" with test_tabs {
+  with_server(() => {
+    Parks { ann, cy, .. } = the_parks()
+    promotion = Server.family.set_role(Seen.of(listed(ann, cy.id)), :parent)
+    expect founder("Zed", "The Zells").client.send(promotion) fails e and e.kind is :not_found
+
+    tab = ann.client.open_tab("/family")
+    tab.click("Manage Cy")
+    tab.click("Make them a parent")
+    expect listed(ann, cy.id).role == :parent
+  })
+}

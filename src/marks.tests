@@ -60,6 +60,7 @@ test "one device is passed round the table" with test_tabs {
     id = record_play(ann, add_game(ann, "Uno"), won: [ann], lost: [cy])
     tab = ann.client.open_tab("/plays/{id}")
     tab.click("Loved it")
+    expect tab.is_visible("Still to mark it: Cy. Sharing one device?")
     tab.click("Sign out and pass it on")
     sign_in_by_form(tab, "cy", "a-password")
     tab.click("Okay")
@@ -103,7 +104,8 @@ test "everyone marks at once, and their marks last through a restart" {
   })
 }
 
-test "a player is reminded of the last two weeks' plays, and can still mark an older one" {
+test "a player is reminded of the last two weeks' plays, and can still mark an older one"
+    with test_tabs {
   with_server(() => {
     Parks { ann, cy, di, .. } = the_parks()
     uno = add_game(ann, "Uno")
@@ -112,6 +114,7 @@ test "a player is reminded of the last two weeks' plays, and can still mark an o
     )
     expect cy.client.send(Server.marks.owed()).map(it => it.play_id) == [ids[2], ids[1]]
     expect di.client.send(Server.marks.owed()).is_empty()
+    expect cy.client.open_tab("/").has_text(css(".ballot"), "You have 1 more to give.")
     give_mark(cy, ids[0], 4)
     expect scores_of(ann, ids[0]) == [0, 4]
   })

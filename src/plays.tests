@@ -233,3 +233,15 @@ test "a new game can be added on the way, and a parent is asked if nobody won" w
     expect tab.is_visible("Nobody in the family won.") and tab.count(css(".side-lost li")) == 4
   })
 }
+
+test "the form for a rematch doesn't keep the last winner" with test_tabs {
+  with_server(() => {
+    ann = the_parks().ann
+    tab = ann.client.open_tab("/games/{add_game(ann, "Uno")}")
+    for winner in ["Cy", "Di"] {
+      for step in ["Record a play", "{winner} won", "Record it", "Uno"] { tab.click(step) }
+    }
+
+    expect tab.texts(css(".seat-chip.won")) == ["Di", "Cy"]
+  })
+}

@@ -28,6 +28,9 @@ test "the ranking goes by losing marks alone, and each person counts once" with 
     expect tab.texts(css(".only-for-winners b")) == ["1.64", "4.50"]
     expect tab.texts(css(".unranked a")) == ["Patchwork"]
     expect not tab.is_visible("Record a play")
+
+    // Each face is the nearest to its average, so at Uno, Ann's 3.5 smiles along with the two 4s.
+    expect tab.count(css(".ranking > li:nth-child(2) .score-4")) == 3
   })
 }
 
