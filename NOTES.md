@@ -61,3 +61,5 @@ Who may see and do what:
 - A parent can set the password of anyone else in the family who signs in by a username. They have
   to give their own password to do so.
 - A parent can rename a game, and its plays and marks follow it.
+- A game is "fun even when you lose" from a score of 3.5, and "okay to lose" from 3. Below that it's
+  "no fun to lose", unless it's fun only for the winner.
