@@ -14,6 +14,8 @@
   That would let the parent sign in as the child, so it seals every mark that the child has given.
   A parent who did this could still give a mark that the child hadn't given yet. The child would
   notice, since their own password would have stopped working.
+- **May that child change their name afterwards?** Not here. The app can't tell them from the parent
+  who knows their password, so their name is sealed for good along with their marks.
 
 ## Rules that must always hold
 Who may see and do what:
@@ -39,12 +41,16 @@ Who may see and do what:
 9. Only a family's parents change its games, its plays and who is in it.
 10. Nobody outside a family sees its people, games, plays or marks.
 11. A parent can't step down or remove themselves, so a family always has one.
-12. Only you can change your name, so nobody can pass your marks off as someone else's.
+12. Only you can change your name, so nobody can pass your marks off as someone else's. To that
+    end, a name is sealed once a parent has set its owner's password, and nobody may take the name
+    of someone else in their family, or be let in with it.
 
 ## Other rules
 - An account belongs to one family, for good once it has been let in.
 - People sign in with a username, or with an email address that they confirm by a mailed code.
 - Someone who is removed keeps their place in old plays, but their marks no longer count in a score.
+- Two people's names are the same if they differ only in case, spaces or characters that can't be
+  seen. Someone who was removed keeps their name, and can't change it until they're let back in.
 - A family can't have two games with the same name, whatever their case.
 - A play needs at least one player. It may have no winner, as when the game itself or a guest won.
 - A play can be recorded late, but not for a date that hasn't begun anywhere yet. Plays go in the

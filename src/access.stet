@@ -6,6 +6,7 @@ import server/backend { User }
 import server/private_rows { Reader }
 import ../share/marking { Result }
 import ../share/roles { Role }
+import ./names
 import ./state { Family, Game, Mark, Membership, Play, State }
 
 // A caller who is in a family. Only this module can make one, so an export can't skip the check, or
@@ -108,6 +109,28 @@ pub fn others_membership(db: State, viewer: Viewer, id: Str) -> Membership {
   }
 
   fail calls.not_found("They aren't in your family, or asking to join it.")
+}
+
+// ## Names
+
+// A parent who has set someone's password could sign in as them, and put another name on their
+// marks.
+pub fn check_may_rename(db: State, user: User) {
+  membership = db.memberships.get(user.id) else return
+  if membership.password_resets > 0 {
+    fail calls.forbidden("Your name was sealed with your marks when a parent set your password.")
+  }
+
+  if membership.role == :removed {
+    fail calls.forbidden("A parent has to let you back in before you can change your name.")
+  }
+}
+
+// Someone who is waiting may have any name, since a refusal would tell them who is in the family.
+pub fn check_own_name_differs(db: State, user: User) {
+  if db.memberships.get(user.id)?.role != :waiting and names.has_namesake(db, user.id) {
+    fail calls.invalid("Someone in your family already has that name.")
+  }
 }
 
 // ## Games

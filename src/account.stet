@@ -2,6 +2,7 @@
 import calls
 import unicode
 import server/backend { Password, Session, User }
+import ./access
 import ./account_mail
 import ./state { database, State }
 
@@ -13,7 +14,9 @@ export query my_name(user: User, db: State) -> UserName {
 
 export mutation rename(user: User, edit db: State, name: calls.Edit<UserName>) -> UserName {
   new_name = name.over(my_name(user, db))
+  access.check_may_rename(db, user)
   db.names.put(user.id, new_name)
+  access.check_own_name_differs(db, user)
   new_name
 }
 

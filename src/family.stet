@@ -3,6 +3,7 @@ import calls { Seen }
 import server/backend { User }
 import ../share/roles { Role }
 import ./access { Person }
+import ./names
 import ./state { Membership, State }
 
 pub data Overview { name: Text, code: Text?, people: List<Person>, my_id: Text, is_parent: Bool }
@@ -31,7 +32,11 @@ export mutation set_role(user: User, edit db: State, seen: Seen<Person>, role: R
   // Someone who is turned away was never in the family, so they're free to join another.
   if membership.role == :waiting and role == :removed {
     db.memberships.remove(id)
-  } else {
-    db.memberships.put(id, Membership { ..membership, role })
+    return
+  }
+
+  db.memberships.put(id, Membership { ..membership, role })
+  if membership.role == :waiting and names.has_namesake(db, id) {
+    fail calls.invalid("Someone in the family already has that name. Ask them to change theirs.")
   }
 }

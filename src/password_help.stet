@@ -1,7 +1,7 @@
 // A new password for someone who has forgotten theirs, and has no email address to reset it by.
 //
 // A parent who sets a child's password could sign in as that child. So the same change seals the
-// marks that the child has given, and nobody can change those again.
+// child's name and the marks that they've given, and nobody can change those again.
 import calls
 import error
 import server/backend { After, Password, Request, Tx, User }

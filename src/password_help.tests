@@ -43,6 +43,20 @@ test "a parent who sets a child's password and signs in with it still can't chan
   })
 }
 
+test "nor can that parent put another name on the child's marks" with test_tabs {
+  with_server(() => {
+    Parks { ann, cy, .. } = the_parks()
+    id = record_play(ann, add_game(ann, "Uno"), won: [ann], lost: [cy])
+    give_mark(cy, id, 1)
+    help(ann, cy)
+    tab = signed_in_again(cy, "cy").client.open_tab("/account")
+    tab.type("Name", each("Di", "Nobody"))
+    tab.click("Change name")
+    expect tab.is_visible("Your name was sealed with your marks when a parent set your password.")
+    expect delete_play(ann, id) fails e and e.message.starts_with("That would change Cy's mark.")
+  })
+}
+
 test "a child types a new password on a parent's screen" with test_tabs {
   with_server(() => {
     tab = the_parks().ann.client.open_tab("/family")

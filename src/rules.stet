@@ -45,6 +45,14 @@ pub State is saved_state.Stored {
     kept_names =
       tx.keeps_rule("only you can change your name", only_own_name(before, after, tx.user_id))
     proved require kept_names
+
+    kept_sealed_names =
+      tx.keeps_rule("a sealed name never changes", sealed_names_stay(before, after))
+    proved require kept_sealed_names
+
+    kept_apart =
+      tx.keeps_rule("nobody takes the name of someone in their family", names_differ(before, after))
+    proved require kept_apart
   }
 }
 
@@ -101,6 +109,29 @@ fn only_own_name(before: State, after: State, user_id: Str) -> Bool {
   after.names.all_changes(before.names, (id, _, _) => id == user_id)
 }
 
+// A name is sealed with its owner's marks, and while they're removed.
+fn sealed_names_stay(before: State, after: State) -> Bool {
+  after.names.all_changes(before.names, (id, was, now) => {
+    is_sealed = after.password_resets(id) > 0 or after.role_of(id) == :removed
+    was is none or (now is not none and not is_sealed)
+  })
+}
+
+fn names_differ(before: State, after: State) -> Bool {
+  when_renamed = after.names.all_changes(before.names, (id, was, _) => {
+    was is none or after.role_of(id) == :waiting or not names.has_namesake(after, id)
+  })
+
+  when_let_in = after.memberships.all_changes(before.memberships, (id, was, now) => {
+    was?.role != :waiting
+      or now is none
+      or now?.role == :waiting
+      or not names.has_namesake(after, id)
+  })
+
+  when_renamed and when_let_in
+}
+
 // ## Helpers
 
 // By themselves, someone can start a family, ask to join one, or stop asking. They can't change
@@ -115,6 +146,8 @@ fn State.is_parent(self, person_id: Str, family_id: Str) -> Bool {
     and membership.family_id == family_id
     and membership.role == :parent
 }
+
+fn State.role_of(self, person_id: Str) -> Role? { @memberships.get(person_id)?.role }
 
 fn State.password_resets(self, person_id: Str) -> Int {
   @memberships.get(person_id)?.password_resets else 0

@@ -9,6 +9,7 @@ import server/saved_state
 import server/store
 import ../share/marking { Outcome, Result, Score }
 import ../share/roles { Role }
+import ./names
 
 // A form shows the message that follows each `where`.
 pub type Name = Text

@@ -39,6 +39,35 @@ test "only you can change your name" {
   expect not is_allowed("ann", db => db.names.put("cy", "Cyrus"))
 }
 
+fn named_state() -> State {
+  var sample = sample_state()
+  for (id, name) in [("ann", "Ann"), ("cy", "Cy"), ("zed", "Zed")] { sample.names.put(id, name) }
+  sample
+}
+
+test "a name can't be changed once it's sealed, or be removed" {
+  var sealed = named_state(), removed = named_state()
+  sealed.memberships.put("cy", Membership { family_id: "parks", role: :child, password_resets: 1 })
+  set_role(edit removed, "cy", :removed)
+  expect is_allowed_from(named_state(), "cy", db => db.names.put("cy", "Cyrus"))
+  expect not is_allowed_from(sealed, "cy", db => db.names.put("cy", "Cyrus"))
+  expect not is_allowed_from(removed, "cy", db => db.names.put("cy", "Cyrus"))
+  expect not is_allowed_from(named_state(), "cy", db => db.names.remove("cy"))
+}
+
+test "nobody takes the name of someone in their family, or is let in with it" {
+  var before = named_state()
+  expect is_allowed_from(before, "ann", db => db.names.put("ann", each("Zed", "ANN")))
+  expect not is_allowed_from(before, "ann", db => db.names.put("ann", "Cy"))
+
+  set_role(edit before, "mal", :waiting)
+  before.names.put("mal", "Mal")
+  expect is_allowed_from(before, "mal", db => db.names.put("mal", "Cy"))
+  expect is_allowed_from(before, "ann", db => set_role(edit db, "mal", :child))
+  before.names.put("mal", "Cy")
+  expect not is_allowed_from(before, "ann", db => set_role(edit db, "mal", :child))
+}
+
 test "a family is never replaced" {
   expect not is_allowed(each("ann", "zed"), db => db.families.remove("parks"))
 }

@@ -1,0 +1,97 @@
+import calls { Edit, Seen }
+import tasks
+import test_tabs
+import server/scenarios
+import ./account
+import ./family { Parks, Relative, asked_to_join, founder, give_role, listed, the_parks }
+import ./main { with_server }
+
+test are_alike {
+  "Di", " dI "             => true
+  "Di", "D\u{200b}i\u{a0}" => true
+  "Di", "\u{ff24}\u{ff49}" => true
+  "Zo\u{eb}", "Zoe\u{308}" => true
+  "Mary Ann", "Mary  Ann"  => true
+  "Zo\u{eb}", "Zoe"        => false
+  "Di", "Di P"             => false
+}
+
+pub fn rename(person: Relative, name: Str) {
+  current = person.client.send(Server.account.my_name())
+  _ = person.client.send(Server.account.rename(Edit.of(current, name)))
+}
+
+const taken = "Someone in your family already has that name."
+
+test "a parent can't take a child's name, even one who has been removed" with scenarios {
+  with_server(() => {
+    Parks { ann, cy, di, .. } = the_parks()
+    give_role(ann, di, :removed)
+    for name in ["Cy", "cy\u{200b}", "Di"] {
+      expect rename(ann, name) fails e and e.message == taken
+    }
+
+    expect listed(cy, ann.id).name == "Ann"
+    rename(cy, "CY")
+    expect listed(ann, cy.id).name == "CY"
+  })
+}
+
+test "someone who was removed can't change the name on their old marks" with scenarios {
+  with_server(() => {
+    Parks { ann, bo, .. } = the_parks()
+    give_role(ann, bo, :removed)
+    expect rename(bo, each("Cy", "Rob")) fails e and e.message.contains("let you back in")
+    give_role(ann, bo, :child)
+    rename(bo, "Rob")
+  })
+}
+
+test "a second Cy may ask to join, but needs another name to be let in" with scenarios, test_tabs {
+  with_server(() => {
+    Parks { ann, di, .. } = the_parks()
+    cousin = asked_to_join(ann, "Cousin")
+    rename(cousin, "Cy")
+    tab = ann.client.open_tab("/family")
+    tab.click("Let Cy in as a child")
+    expect tab.screen().contains("Someone in the family already has that name.")
+    expect cousin.client.send(Server.family.overview()) fails e and e.code == "no_family"
+
+    cousins = cousin.client.open_tab("/account")
+    cousins.type("Name", "Big Cy")
+    cousins.click("Change name")
+    give_role(ann, cousin, :child)
+    expect listed(di, cousin.id).name == "Big Cy"
+  })
+}
+
+test "a name isn't taken by someone who is waiting, or in another family" with scenarios {
+  with_server(() => {
+    Parks { ann, cy, .. } = the_parks()
+    _ = (asked_to_join(ann, "Mal"), founder("Zed", "The Zells"))
+    for name in ["Mal", "Zed"] {
+      rename(cy, name)
+      expect listed(ann, cy.id).name == name
+    }
+  })
+}
+
+test "if two people ask for one name at once, only one gets it" with scenarios {
+  with_server(() => {
+    Parks { ann, cy, di, .. } = the_parks()
+    ed = asked_to_join(ann, "Ed")
+    letting_in = Server.family.set_role(Seen.of(listed(ann, ed.id)), :child)
+    simulate(only: [], () => {
+      replies = tasks.map_index(3, i => match i {
+        0 => cy.client.post_call(Server.account.rename(Edit.of("Cy", "Ed")))
+        1 => di.client.post_call(Server.account.rename(Edit.of("Di", "Ed")))
+        else => ann.client.post_call(letting_in)
+      })
+
+      expect replies.map(reply => reply.status()).sorted() == [200, 400, 400]
+    })
+
+    people = ann.client.send(Server.family.overview()).people
+    expect people.count(it => it.name == "Ed" and it.role != :waiting) == 1
+  })
+}
