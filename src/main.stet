@@ -10,14 +10,19 @@ import server/compression
 import server/config
 import server/earlier_pages
 import server/http
+import server/members
 import server/private_rows
 import server/saved_state
 import ./access
+import ./password_help
 import ./routes
 import ./state { database }
 
 // Only a Viewer and the rules can look inside a family's private rows.
 claim never uses private_rows.read_as except [access.viewer_for, state.State.rules]
+
+// The only change that sets a password for someone is the one that's proved to seal their marks.
+claim never uses members.set_password except [password_help.NewPassword.save]
 
 fn main() {
   system.private_file_modes()  // so that this machine's other users can't read what it saves

@@ -27,10 +27,18 @@ export mutation set_password(
   After(NewPassword { person_id, hash })
 }
 
-data NewPassword { person_id: Text, hash: members.PasswordHash }
+pub type NewPassword { person_id: Text, hash: members.PasswordHash }
 
-NewPassword is backend.Change {
+pub NewPassword is backend.Change {
+  // This is the whole change, and main.stet claims that no other code sets a password.
   fn save(self, user: User, edit db: State, edit tx: Tx) {
+    claim before members.set_password(_, id, _, _, _) { id == @person_id }
+    claim if members.set_password called {
+      (old db).memberships.row(@person_id) is some(was)
+        and db.memberships.row(@person_id) is some(now)
+        and now.password_resets > was.password_resets
+    }
+
     membership = membership_to_help(db, user, @person_id)
     if tx.members.get(@person_id) is some(member) and account.is_email(member.name) {
       fail calls.forbidden("They sign in by email, so they can reset their own password.")

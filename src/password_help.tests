@@ -1,5 +1,6 @@
 import test_tabs { css, open_tab }
 import server/scenarios
+import ../share/roles { Role }
 import ./account { joined_by_email, sign_in_by_form }
 import ./family { Parks, Relative, asked_to_join, code_of, founder, give_role, the_parks }
 import ./games { add_game }
@@ -54,6 +55,20 @@ test "nor can that parent put another name on the child's marks" with test_tabs 
     tab.click("Change name")
     expect tab.is_visible("Your name was sealed with your marks when a parent set your password.")
     expect delete_play(ann, id) fails e and e.message.starts_with("That would change Cy's mark.")
+  })
+}
+
+test "each new password seals the marks that were given since the last one" {
+  with_server(() => {
+    Parks { ann, cy, .. } = the_parks()
+    help(ann, cy)
+    id = record_play(ann, add_game(ann, "Uno"), won: [ann], lost: [cy])
+    give_mark(signed_in_again(cy, "cy"), id, 1)
+    help(ann, cy)
+
+    // Being removed and let back in doesn't undo that.
+    for role in [Role.removed, :child] { give_role(ann, cy, role) }
+    expect give_mark(signed_in_again(cy, "cy"), id, 5) fails e and e.message.contains("was sealed")
   })
 }
 

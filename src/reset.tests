@@ -21,3 +21,15 @@ test "a mailed link replaces a forgotten password, and works once" with scenario
     expect anonymous().send(Server.reset.set_password(code, "a-third-password")) fails _
   })
 }
+
+// A mailed reset seals nothing, so it mustn't reach anyone but the owner of that address.
+test "no link is mailed for an account that has a username" with scenarios {
+  with_server(() => {
+    (_, _) = (account.joined("cy"), joined_by_email("ann"))
+    since = checkpoint()
+    expect anonymous().send(Server.reset.send_link("cy")) fails e and e.field == "email"
+    anonymous().send(Server.reset.send_link("cy@example.com"))
+    scenarios.wait(1m)
+    expect since.outgoing_calls("MAIL").is_empty()
+  })
+}
