@@ -24,6 +24,11 @@ pub fn record_of(newest_first: [Go]) -> Record {
   claim result.has_long_run()
     == (newest_first.size >= 3 and every i in 0..3 { newest_first[i].outcome == :won })
 
+  // The run is all of their wins since they last lost.
+  claim result.run <= newest_first.size
+  claim every i in 0..result.run { newest_first[i].outcome == :won }
+  claim result.run == newest_first.size or newest_first[result.run].outcome == :lost
+
   Record {
     losing: tally_of(newest_first, :lost),
     winning: tally_of(newest_first, :won),
@@ -33,11 +38,14 @@ pub fn record_of(newest_first: [Go]) -> Record {
   }
 }
 
-spec fn points(go: Go, side: Outcome) -> Int {
+pub spec fn points(go: Go, side: Outcome) -> Int {
   if go.outcome == side and go.score is some(score) { score } else { 0 }
 }
 
 fn tally_of(goes: [Go], side: Outcome) -> Tally {
+  claim result.count == goes.count(go => go.outcome == side and go.score is not none)
+  claim result.total == goes.sum(go => points(go, side))
+
   var tally = Tally {}
   for go in goes {
     if go.outcome == side and go.score is some(score) { tally = tally.plus(score) }

@@ -6,8 +6,9 @@ import server/backend { User }
 import server/private_rows { Reader }
 import ../share/marking { Result }
 import ../share/roles { Role }
+import ./figures
 import ./names
-import ./state { Family, Game, Mark, Membership, Play, State }
+import ./state { Family, Game, Mark, Membership, Play, Recorded, State }
 
 // A caller who is in a family. Only this module can make one, so an export can't skip the check, or
 // ask about another family.
@@ -148,14 +149,30 @@ pub fn game(db: State, viewer: Viewer, id: Str) -> Game {
 
 // ## Plays
 
-// With their ids, newest first. Those on one date go by when they were recorded.
-pub fn plays(db: State, viewer: Viewer) -> List<(Text, Play)> {
-  oldest_first =
-    db.plays.all().under(viewer.family_id).keys().map(((_, id)) => (id, play(db, viewer, id)))
-  oldest_first.sorted_by(((_, saved)) => saved.date).reversed()
+// Newest first. Those on one date go by when they were recorded.
+pub fn plays(db: State, viewer: Viewer) -> List<Recorded> {
+  claim if succeeds {
+    is_permutation(result, figures.saved_plays(db, viewer.family_id))
+  }
+
+  claim if succeeds { figures.is_newest_first(result) }
+
+  oldest_first = db.plays.all()
+    .under(viewer.family_id)
+    .keys()
+    .map(((_, id)) => Recorded { id, play: play(db, viewer, id) })
+  proof figures.are_the_saved_plays(oldest_first, db, viewer.family_id)
+  spec recorded = oldest_first
+  by_date = oldest_first.sorted_by(it => (it.play.date, it.id[..]))
+  proof figures.turn_round(by_date, recorded)
+  by_date.reversed()
 }
 
 pub fn play(db: State, viewer: Viewer, id: Str) -> Play {
+  claim if succeeds {
+    identical(figures.play_at(db, viewer.family_id, id), some(result))
+  }
+
   stored = db.plays.get(viewer.key(id))
     else fail calls.not_found("That play isn't there. A parent may have deleted it.")
   stored.read(viewer.reader) else panic("a play is saved under its own family")
@@ -165,6 +182,9 @@ pub fn play(db: State, viewer: Viewer, id: Str) -> Play {
 // The whole family may read a mark, but only its giver may change it.
 
 pub fn mark(db: State, viewer: Viewer, play_id: Str, person_id: Str) -> Mark? {
+  claim figures.mark_at(db, viewer.family_id, play_id, person_id)
+    == if result is some(found) { Int(found.score) } else { 0 }
+
   stored = try db.marks.get((viewer.family_id, play_id, person_id))
   stored.read(viewer.reader) else panic("a mark is saved under its own family")
 }

@@ -40,7 +40,7 @@ export query page(user: User, db: State, number: Int) -> HistoryPage {
   nearest = number.clamp(1, page_count)
   on_page = recorded[(nearest - 1) * page_size..min(nearest * page_size, recorded.size)]
   HistoryPage {
-    plays: on_page.map(((id, play)) => show(db, viewer, id, play)),
+    plays: on_page.map(it => show(db, viewer, it.id, it.play)),
     number: nearest,
     page_count,
     may_record: viewer.is_parent(),

@@ -34,9 +34,8 @@ const reminder_time = 24h * 14
 // The recent plays that the user hasn't marked, newest first.
 export query owed(user: User, db: State, now: Now) -> List<Ballot> {
   viewer = access.viewer_for(db, user)
-  recent =
-    access.plays(db, viewer).filter(((_, play)) => play.date >= time.date(now - reminder_time))
-  recent.filter_map(((id, play)) => ballot(db, viewer, id, play)).filter(it => it.score is none)
+  recent = access.plays(db, viewer).filter(it => it.play.date >= time.date(now - reminder_time))
+  recent.filter_map(it => ballot(db, viewer, it.id, it.play)).filter(it => it.score is none)
 }
 
 // `seen` stops a mark that was meant for a loss from landing on what has since become a win.

@@ -4,10 +4,11 @@ import server/backend { User }
 import ../share/lineup
 import ../share/records { Go, record_of }
 import ./access { Person, Viewer }
+import ./figures
 import ./games { ShelfGame }
 import ./history { ShownPlay }
 import ./ranking { GameReport, PlayerRecord }
-import ./state { Play, State }
+import ./state { Recorded, State }
 
 pub data Placed { place: Int?, report: GameReport }
 
@@ -47,7 +48,7 @@ export query about_game(user: User, db: State, id: Text) -> AboutGame {
   AboutGame {
     report: report_for(db, viewer, game, current_family(db, viewer), plays),
     latest: plays[..min(latest_count, plays.size)].map(
-      ((play_id, play)) => history.show(db, viewer, play_id, play)
+      it => history.show(db, viewer, it.id, it.play)
     ),
     may_edit: viewer.is_parent(),
   }
@@ -70,12 +71,45 @@ export query about_person(user: User, db: State, id: Text) -> AboutPerson {
 
 // Each winner's record at the game, as it stood just after this play.
 export query winners_after(user: User, db: State, play_id: Text) -> List<PlayerRecord> {
+  claim if succeeds {
+    figures.family_of(db, user.id) is some(family_id)
+      and figures.play_at(db, family_id, play_id) is some(played)
+      and every winner in result {
+        figures.is_record(
+          winner.record,
+          db,
+          family_id,
+          winner.person_id,
+          figures.up_to(
+            figures.of_game(figures.saved_plays(db, family_id), played.game_id),
+            Recorded { id: play_id, play: played },
+          ),
+        )
+      }
+  }
+
   viewer = access.viewer_for(db, user)
   play = access.play(db, viewer, play_id)
-  of_game = plays_of(play.game_id, access.plays(db, viewer))
-  position = of_game.find_where(((id, _)) => id == play_id) else panic("it was just found")
+  all_plays = access.plays(db, viewer)
+  of_game = plays_of(play.game_id, all_plays)
+  position = of_game.find_where(it => it.id == play_id) else panic("it was just found")
   winners = access.people(db, viewer).filter(person => play.outcomes.get(person.id) == :won)
-  winners.map(person => player_record(db, viewer, person, of_game[position..]))
+  so_far = of_game[position..]
+  spec saved = figures.of_game(figures.saved_plays(db, viewer.family_id), play.game_id)
+  proof figures.keep_one_game(all_plays, db, viewer.family_id, play.game_id)
+  prove identical(of_game[position], Recorded { id: play_id, play })
+  proof figures.rest_are_no_later(of_game, position, saved)
+  spec saved_so_far = figures.up_to(saved, Recorded { id: play_id, play })
+  records = winners.map(person => player_record(db, viewer, person, so_far))
+  prove every winner in records {
+    figures.is_record(winner.record, db, viewer.family_id, winner.person_id, saved_so_far)
+  } by {
+    figures.order_is_ignored(
+      winner.record, db, viewer.family_id, winner.person_id, so_far, saved_so_far,
+    )
+  }
+
+  records
 }
 
 fn current_family(db: State, viewer: Viewer) -> List<Person> {
@@ -89,8 +123,11 @@ fn reports_for(db: State, viewer: Viewer, people: [Person]) -> List<GameReport> 
     .map(game => report_for(db, viewer, game, people, plays_of(game.id, all_plays)))
 }
 
-fn plays_of(game_id: Str, plays: [(Text, Play)]) -> List<(Text, Play)> {
-  plays.filter(((_, play)) => play.game_id == game_id)
+fn plays_of(game_id: Str, plays: [Recorded]) -> List<Recorded> {
+  claim identical(result, figures.of_game(plays, game_id))
+  claim if figures.is_newest_first(plays) { figures.is_newest_first(result) }
+
+  plays.filter(it => it.play.game_id == game_id)
 }
 
 fn report_for(
@@ -98,14 +135,16 @@ fn report_for(
   viewer: Viewer,
   game: ShelfGame,
   people: [Person],
-  newest_first: [(Text, Play)],
+  newest_first: [Recorded],
 ) -> GameReport {
+  proved require figures.is_newest_first(newest_first)
+
   players = people.map(person => player_record(db, viewer, person, newest_first))
   GameReport {
     id: game.id,
     details: game.details,
     play_count: newest_first.size,
-    last_played: newest_first.first()?.1.date,
+    last_played: newest_first.first()?.play.date,
     opinion: ranking.opinion_of(players.map(player => player.record)),
     players,
   }
@@ -116,12 +155,21 @@ fn player_record(
   db: State,
   viewer: Viewer,
   person: Person,
-  newest_first: [(Text, Play)],
+  newest_first: [Recorded],
 ) -> PlayerRecord {
-  goes = newest_first.filter_map(((id, play)) => {
-    outcome = try play.outcomes.get(person.id)
-    some(Go { outcome, score: access.mark(db, viewer, id, person.id)?.score })
+  proved require figures.is_newest_first(newest_first)
+  claim result.person_id == person.id and result.name == person.name
+  claim figures.is_record(result.record, db, viewer.family_id, person.id, newest_first)
+
+  goes = newest_first.filter_map(it => {
+    outcome = try it.play.outcomes.get(person.id)
+    some(Go { outcome, score: access.mark(db, viewer, it.id, person.id)?.score })
   })
 
-  PlayerRecord { person_id: person.id, name: person.name, record: record_of(goes) }
+  record = record_of(goes)
+  prove goes == figures.goes_in(db, viewer.family_id, newest_first, person.id)
+  proof figures.goes_add_up(db, viewer.family_id, newest_first, person.id, :lost)
+  proof figures.goes_add_up(db, viewer.family_id, newest_first, person.id, :won)
+  proof figures.run_is_counted(record.run, db, viewer.family_id, newest_first, person.id)
+  PlayerRecord { person_id: person.id, name: person.name, record }
 }

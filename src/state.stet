@@ -47,6 +47,9 @@ pub data Game {
 // One game, played once. `outcomes` has each player's id, so every winner is a player.
 pub data Play { game_id: Text, date: time.Date, outcomes: Map<Text, Outcome> }
 
+// A play with the id that it's saved under.
+pub data Recorded { id: Text, play: Play }
+
 // Returns none if they didn't play.
 pub fn Play.result_for(self, person_id: Str) -> Result? {
   // The rules and the mutations both call this, so only this claim would notice a mistake in it.
