@@ -17,9 +17,18 @@ pub fn Tally.average(self) -> Average? { fair_average([self]) }
 // they've given. Someone who has given none is left out.
 pub fn fair_average(people: [Tally]) -> Average? {
   claim (result is none) == every tally in people { tally.count == 0 }
+  claim is_fair_average(result, people)
 
   personal = people.map(fine_average)
-  average_of(personal.filter_map(average => average))
+  prove every tally in people {
+    billionths(tally) == if fine_average(tally) is some(fine) { Int(fine) } else { 0 }
+  }
+
+  given = personal.filter_map(average => average)
+  proof skipping_keeps_the_sum(personal)
+  prove given.size == people.count(tally => tally.count > 0)
+  prove given.sum(it => Int(it)) == people.sum(tally => billionths(tally))
+  average_of(given)
 }
 
 // Each person's average is kept to billionths, and only the answer is rounded to hundredths.
@@ -39,10 +48,11 @@ fn fine_average(tally: Tally) -> FineAverage? {
 }
 
 fn average_of(averages: [FineAverage]) -> Average? {
-  // It's within half a hundredth of their plain average.
+  // It's the nearest hundredth to their plain average, and a half goes up.
   claim if result is some(hundredths) {
-    (hundredths * 10_000_000 * averages.size - averages.sum(it => Int(it))).abs()
-      <= 5_000_000 * averages.size
+    -5_000_000 * averages.size
+      <= averages.sum(it => Int(it)) - hundredths * 10_000_000 * averages.size
+      < 5_000_000 * averages.size
   }
 
   if averages.is_empty() { return none }
@@ -57,6 +67,24 @@ pub fn average_text(average: Average?) -> Text {
 }
 
 // ## Proof that each person counts once
+
+// Add up one average for each person who has given a mark, divide by how many of them there are,
+// and take the nearest hundredth. A half goes up.
+pub spec fn is_fair_average(average: Average?, people: [Tally]) -> Bool {
+  heard = people.count(tally => tally.count > 0)
+  hundredths = average else return heard == 0
+  total = people.sum(tally => billionths(tally))
+  heard > 0 and -5_000_000 * heard <= total - hundredths * 10_000_000 * heard < 5_000_000 * heard
+}
+
+// One person's average, rounded up to a billionth.
+spec fn billionths(tally: Tally) -> Int {
+  if tally.count == 0 {
+    0
+  } else {
+    (tally.total * 1_000_000_000 + tally.count - 1) / tally.count
+  }
+}
 
 pub spec fn have_same_average(a: Tally, b: Tally) -> Bool {
   (a.count == 0) == (b.count == 0) and a.total * b.count == b.total * a.count
@@ -84,4 +112,13 @@ proof fn is_no_higher(a: Tally, b: Tally) {
     prove b.total * a.count * 1_000_000_000 <= of_b * b.count * a.count
     prove (of_a - 1) * (a.count * b.count) < of_b * (a.count * b.count)
   }
+}
+
+proof fn skipping_keeps_the_sum(averages: [FineAverage?]) {
+  spec given = averages.filter_map(average => average)
+  claim given.size == averages.count(average => average is not none)
+  claim given.sum(it => Int(it))
+    == averages.sum(average => if average is some(fine) { Int(fine) } else { 0 })
+
+  if averages.size > 0 { skipping_keeps_the_sum(averages[..averages.size - 1]) }
 }

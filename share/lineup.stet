@@ -1,7 +1,11 @@
 // Who is playing tonight. That's kept in the page's address, as the ids of those who are away with
 // commas between, so the plain address means everyone.
 
-pub fn is_away(away: Str, person_id: Str) -> Bool { away.split(',').list().has(person_id) }
+pub fn is_away(away: Str, person_id: Str) -> Bool {
+  claim result == any part in away.parts(',') { part == person_id.bytes }
+
+  away.split(',').list().has(person_id)
+}
 
 pub fn toggled(away: Str, person_id: Str) -> Text {
   var ids = away.split(',').list().filter(id => not id.is_empty() and id != person_id)

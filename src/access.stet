@@ -3,7 +3,7 @@
 import calls
 import extra/text_order
 import server/backend { User }
-import server/private_rows { Reader }
+import server/private_rows { Private, Reader }
 import ../share/marking { Result }
 import ../share/roles { Role }
 import ./figures
@@ -91,12 +91,40 @@ pub data Person { key id: Text, name: Text, role: Role }
 // In the order of their names. This has those who were removed, since they're still in old plays.
 // Only a parent sees who is waiting.
 pub fn people(db: State, viewer: Viewer) -> List<Person> {
+  claim result.all_distinct(person => person.id)
+  claim every person in result {
+    figures.role_in(db, viewer.family_id, person.id) == person.role
+      and db.names.row(person.id) == person.name
+  }
+
+  claim every id: Text {
+    if figures.role_in(db, viewer.family_id, id) is some(role) and role != :waiting {
+      any person in result { person.id == id }
+    }
+  }
+
   var everyone = db.memberships
     .all_with_key(it => it.family, viewer.family_id)
-    .map(row => Person { id: row.key(), name: name_of(db, row.key()), role: row.value().role })
+    .to_list()
+    .map(((id, membership)) => Person { id, name: name_of(db, id), role: membership.role })
+
+  prove everyone.all_distinct(person => person.id)
+  prove every person in everyone {
+    figures.role_in(db, viewer.family_id, person.id) == person.role
+      and db.names.row(person.id) == person.name
+  }
+
+  prove every id: Text {
+    if figures.role_in(db, viewer.family_id, id) is not none {
+      any person in everyone { person.id == id }
+    }
+  }
 
   everyone.retain(person => person.role != :waiting or viewer.is_parent())
+  spec unsorted = everyone
+  prove everyone.all_distinct(person => person.id)
   text_order.sort_by(edit everyone, person => person.name)
+  prove is_permutation(everyone, unsorted)
   everyone
 }
 
@@ -138,8 +166,19 @@ pub fn check_own_name_differs(db: State, user: User) {
 
 // With their ids, in the order of their names.
 pub fn games(db: State, viewer: Viewer) -> List<(Text, Game)> {
-  var shelf = db.games.all().under(viewer.family_id).map(row => (row.key().1, row.value()))
+  claim result.all_distinct(((id, _)) => id)
+  claim every (id, saved) in result { db.games.row((viewer.family_id, id)) == saved }
+  claim every id: Text {
+    if db.games.row((viewer.family_id, id)) is not none {
+      any listed in result { listed.0 == id }
+    }
+  }
+
+  var shelf = db.games.all().under(viewer.family_id).to_list().map(((key, saved)) => (key.1, saved))
+  spec unsorted = shelf
+  prove shelf.all_distinct(((id, _)) => id)
   text_order.sort_by(edit shelf, ((_, saved)) => saved.name)
+  prove is_permutation(shelf, unsorted)
   shelf
 }
 
@@ -151,16 +190,13 @@ pub fn game(db: State, viewer: Viewer, id: Str) -> Game {
 
 // Newest first. Those on one date go by when they were recorded.
 pub fn plays(db: State, viewer: Viewer) -> List<Recorded> {
-  claim if succeeds {
-    is_permutation(result, figures.saved_plays(db, viewer.family_id))
-  }
-
-  claim if succeeds { figures.is_newest_first(result) }
+  claim is_permutation(result, figures.saved_plays(db, viewer.family_id))
+  claim figures.is_newest_first(result)
 
   oldest_first = db.plays.all()
     .under(viewer.family_id)
-    .keys()
-    .map(((_, id)) => Recorded { id, play: play(db, viewer, id) })
+    .to_list()
+    .map(((key, stored)) => Recorded { id: key.1, play: open_play(viewer, stored) })
   proof figures.are_the_saved_plays(oldest_first, db, viewer.family_id)
   spec recorded = oldest_first
   by_date = oldest_first.sorted_by(it => (it.play.date, it.id[..]))
@@ -175,6 +211,10 @@ pub fn play(db: State, viewer: Viewer, id: Str) -> Play {
 
   stored = db.plays.get(viewer.key(id))
     else fail calls.not_found("That play isn't there. A parent may have deleted it.")
+  open_play(viewer, stored)
+}
+
+fn open_play(viewer: Viewer, stored: Private<Play>) -> Play {
   stored.read(viewer.reader) else panic("a play is saved under its own family")
 }
 

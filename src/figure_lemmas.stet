@@ -146,8 +146,12 @@ pub proof fn order_is_ignored(
   plays: [Recorded],
   others: [Recorded],
 ) {
+  about is_record(record, db, family_id, person_id, plays),
+    is_record(record, db, family_id, person_id, others)
+
   require is_permutation(plays, others)
   require is_record(record, db, family_id, person_id, plays)
+
   claim is_record(record, db, family_id, person_id, others)
 
   prove every it in others {

@@ -5,6 +5,9 @@ part figure_lemmas
 import server/private_rows { Private }
 import ../share/marking { Outcome }
 import ../share/records { Go, Record }
+import ../share/roles { Role }
+import ../share/averages { Average, is_fair_average }
+import ./ranking { GameReport, Opinion, PlayerRecord, Verdict }
 import ./state { Play, Recorded, State }
 
 // ## The saved rows
@@ -16,6 +19,11 @@ spec fn opened<T: Copy + Owned>(stored: Private<T>) -> T? {
 pub spec fn family_of(db: State, person_id: Str) -> Text? {
   membership = try db.memberships.row(person_id)
   if membership.role is :child | :parent { membership.family_id } else { none }
+}
+
+pub spec fn role_in(db: State, family_id: Str, person_id: Str) -> Role? {
+  membership = try db.memberships.row(person_id)
+  if membership.family_id == family_id { membership.role } else { none }
 }
 
 pub spec fn play_at(db: State, family_id: Str, id: Str) -> Play? {
@@ -99,4 +107,78 @@ pub spec fn of_game(plays: [Recorded], game_id: Str) -> [Recorded] {
 
 pub spec fn up_to(plays: [Recorded], last: Recorded) -> [Recorded] {
   plays.filter(it => not is_later(it, last))
+}
+
+pub spec fn has_won(db: State, family_id: Str, play_id: Str, person_id: Str) -> Bool {
+  play_at(db, family_id, play_id) is some(play) and play.outcomes.get(person_id) == :won
+}
+
+// Like `is_record`, for that play and those of its game that came before it.
+pub spec fn is_record_after(
+  record: Record,
+  db: State,
+  family_id: Str,
+  person_id: Str,
+  play_id: Str,
+) -> Bool {
+  play = play_at(db, family_id, play_id) else return false
+  so_far = up_to(of_game(saved_plays(db, family_id), play.game_id), Recorded { id: play_id, play })
+  is_record(record, db, family_id, person_id, so_far)
+}
+
+// ## A game's figures
+
+// Whether that person is in the family now, and isn't one of those who are `away`.
+pub spec fn is_playing(db: State, family_id: Str, away: Str, person_id: Str) -> Bool {
+  family_of(db, person_id) == family_id
+    and every part in away.parts(',') { part != person_id.bytes }
+}
+
+// It has each of those who are playing just once, and nobody else.
+pub spec fn is_lineup(ids: [Text], db: State, family_id: Str, away: Str) -> Bool {
+  ids.all_distinct(id => id)
+    and every id: Text { ids.has(id) == is_playing(db, family_id, away, id) }
+}
+
+pub spec fn is_whole_family(ids: [Text], db: State, family_id: Str) -> Bool {
+  ids.all_distinct(id => id) and every id: Text { ids.has(id) == (family_of(db, id) == family_id) }
+}
+
+pub spec fn player_ids(report: GameReport) -> [Text] {
+  report.players.map(player => player.person_id)
+}
+
+// Each player's figures come from that game's saved plays, and the game's from theirs.
+pub spec fn is_report(report: GameReport, db: State, family_id: Str) -> Bool {
+  plays = of_game(saved_plays(db, family_id), report.id)
+  db.games.row((family_id, report.id))?.name == report.details.name
+    and report.play_count == plays.size
+    and is_opinion(report.opinion, report.players.map(player => player.record))
+    and every player in report.players {
+      db.names.row(player.person_id) == player.name
+        and is_record(player.record, db, family_id, player.person_id, plays)
+    }
+}
+
+pub spec fn is_opinion(opinion: Opinion, players: [Record]) -> Bool {
+  is_fair_average(opinion.losing, players.map(record => record.losing))
+    and is_fair_average(opinion.winning, players.map(record => record.winning))
+    and opinion.heard == players.count(record => record.losing.count > 0)
+    and opinion.verdict == verdict(opinion.losing, opinion.winning)
+}
+
+spec fn verdict(losing: Average?, winning: Average?) -> Verdict {
+  match (losing, winning) {
+    (none, _) => :unknown
+    (some(350..=500), _) => :fun_to_lose
+    (some(300..=349), _) => :okay_to_lose
+    (_, some(350..=500)) => :only_for_winner
+    else => :no_fun_to_lose
+  }
+}
+
+// A game that has a score beats one that has none.
+pub spec fn beats(first: GameReport, second: GameReport) -> Bool {
+  first.opinion.losing is some(higher)
+    and if second.opinion.losing is some(lower) { higher > lower }
 }

@@ -2,6 +2,7 @@
 import time
 import ../share/averages { Average, fair_average, have_same_average }
 import ../share/records { Record }
+import ./figures
 import ./games { Details }
 
 pub data PlayerRecord { key person_id: Text, name: Text, record: Record }
@@ -12,6 +13,8 @@ pub type Verdict = fun_to_lose | okay_to_lose | only_for_winner | no_fun_to_lose
 pub data Opinion { losing: Average?, winning: Average?, heard: Size, verdict: Verdict }
 
 pub fn opinion_of(records: [Record]) -> Opinion {
+  claim figures.is_opinion(result, records)
+
   losing = fair_average(records.map(record => record.losing))
   winning = fair_average(records.map(record => record.winning))
   heard = records.count(record => record.losing.count > 0)
@@ -73,11 +76,20 @@ pub fn ranked(reports: [GameReport]) -> List<GameReport> {
     }
   }
 
+  claim every j in 0..result.size {
+    every i in 0..j { not figures.beats(result[j], result[i]) }
+  }
+
   reports.sorted_by(report => (-report.score(), -Int(report.opinion.heard)))
 }
 
 // Games that tie share a place, and one with no losing marks has none.
 pub fn place_of(report: GameReport, among: [GameReport]) -> Int? {
+  claim (result is none) == (report.opinion.losing is none)
+  claim if result is some(place) {
+    place == 1 + among.count(other => figures.beats(other, report))
+  }
+
   if report.opinion.losing is none { return none }
   1 + among.count(other => other.score() > report.score())
 }

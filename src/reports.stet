@@ -16,12 +16,49 @@ pub data Tonight { family: List<Person>, games: List<Placed>, is_parent: Bool }
 
 // Ranks the games for everyone who isn't `away`.
 export query tonight(user: User, db: State, away: Text) -> Tonight {
+  spec family_id = figures.family_of(db, user.id) else ""
+  claim succeeds == (figures.family_of(db, user.id) is not none)
+
+  // Each game's figures come from the marks of tonight's players, who each count once.
+  claim if succeeds {
+    every placed in result.games {
+      figures.is_lineup(figures.player_ids(placed.report), db, family_id, away)
+        and figures.is_report(placed.report, db, family_id)
+    }
+  }
+
+  // Every game that isn't put away is there, once.
+  claim if succeeds { result.games.all_distinct(placed => placed.report.id) }
+  claim if succeeds {
+    every id: Text {
+      (db.games.row((family_id, id))?.is_put_away == false)
+        == any placed in result.games { placed.report.id == id }
+    }
+  }
+
+  // No game comes below one that it beats, and its place is one more than the number that beat it.
+  claim if succeeds {
+    every j, placed in result.games {
+      (every i in 0..j { not figures.beats(placed.report, result.games[i].report) })
+        and (placed.place is none) == (placed.report.opinion.losing is none)
+        and if placed.place is some(place) {
+          place == 1 + result.games.count(other => figures.beats(other.report, placed.report))
+        }
+    }
+  }
+
   viewer = access.viewer_for(db, user)
   family = current_family(db, viewer)
   players = family.filter(person => not lineup.is_away(away, person.id))
-  on_offer = ranking.ranked(
-    reports_for(db, viewer, players).filter(report => not report.details.is_put_away)
-  )
+  spec ids = players.map(person => person.id)
+  prove players.all_distinct(person => person.id)
+  prove figures.is_lineup(ids, db, family_id, away)
+  on_shelf = reports_for(db, viewer, players).filter(report => not report.details.is_put_away)
+  prove on_shelf.all_distinct(report => report.id)
+  on_offer = ranking.ranked(on_shelf)
+  proof permutation_distinct(on_offer, on_shelf, report => report.id)
+  prove every report in on_offer { identical(figures.player_ids(report), ids) }
+
   Tonight {
     family,
     games: on_offer.map(report => Placed { place: ranking.place_of(report, on_offer), report }),
@@ -33,6 +70,14 @@ pub data Shelf { games: List<GameReport>, may_edit: Bool }
 
 // What the whole family thinks of each game.
 export query shelf(user: User, db: State) -> Shelf {
+  spec family_id = figures.family_of(db, user.id) else ""
+  claim if succeeds {
+    every report in result.games {
+      figures.is_whole_family(figures.player_ids(report), db, family_id)
+        and figures.is_report(report, db, family_id)
+    }
+  }
+
   viewer = access.viewer_for(db, user)
   Shelf { games: reports_for(db, viewer, current_family(db, viewer)), may_edit: viewer.is_parent() }
 }
@@ -42,9 +87,18 @@ const latest_count = 10
 pub data AboutGame { report: GameReport, latest: List<ShownPlay>, may_edit: Bool }
 
 export query about_game(user: User, db: State, id: Text) -> AboutGame {
+  spec family_id = figures.family_of(db, user.id) else ""
+  claim if succeeds {
+    result.report.id == id
+      and figures.is_whole_family(figures.player_ids(result.report), db, family_id)
+      and figures.is_report(result.report, db, family_id)
+  }
+
   viewer = access.viewer_for(db, user)
   game = ShelfGame { id, details: games.Details(access.game(db, viewer, id)) }
-  plays = plays_of(id, access.plays(db, viewer))
+  all_plays = access.plays(db, viewer)
+  proof figures.keep_one_game(all_plays, db, viewer.family_id, id)
+  plays = plays_of(id, all_plays)
   AboutGame {
     report: report_for(db, viewer, game, current_family(db, viewer), plays),
     latest: plays[..min(latest_count, plays.size)].map(
@@ -58,6 +112,19 @@ export query about_game(user: User, db: State, id: Text) -> AboutGame {
 pub data AboutPerson { overall: PlayerRecord, games: List<GameReport> }
 
 export query about_person(user: User, db: State, id: Text) -> AboutPerson {
+  spec family_id = figures.family_of(db, user.id) else ""
+  claim if succeeds {
+    every report in result.games {
+      report.players.size == 1
+        and report.players[0].person_id == id
+        and figures.is_report(report, db, family_id)
+    }
+  }
+
+  claim if succeeds {
+    figures.is_record(result.overall.record, db, family_id, id, figures.saved_plays(db, family_id))
+  }
+
   viewer = access.viewer_for(db, user)
   person = access.people(db, viewer).first_where(it => it.id == id)
     else fail calls.not_found("They aren't in your family.")
@@ -71,56 +138,81 @@ export query about_person(user: User, db: State, id: Text) -> AboutPerson {
 
 // Each winner's record at the game, as it stood just after this play.
 export query winners_after(user: User, db: State, play_id: Text) -> List<PlayerRecord> {
+  spec family_id = figures.family_of(db, user.id) else ""
   claim if succeeds {
-    figures.family_of(db, user.id) is some(family_id)
-      and figures.play_at(db, family_id, play_id) is some(played)
-      and every winner in result {
-        figures.is_record(
-          winner.record,
-          db,
-          family_id,
-          winner.person_id,
-          figures.up_to(
-            figures.of_game(figures.saved_plays(db, family_id), played.game_id),
-            Recorded { id: play_id, play: played },
-          ),
-        )
+    every winner in result {
+      figures.has_won(db, family_id, play_id, winner.person_id)
+        and figures.is_record_after(winner.record, db, family_id, winner.person_id, play_id)
+    }
+  }
+
+  claim if succeeds {
+    every id: Text {
+      if figures.has_won(db, family_id, play_id, id)
+          and figures.role_in(db, family_id, id) is some(:child | :parent | :removed) {
+        any winner in result { winner.person_id == id }
       }
+    }
   }
 
   viewer = access.viewer_for(db, user)
   play = access.play(db, viewer, play_id)
-  all_plays = access.plays(db, viewer)
-  of_game = plays_of(play.game_id, all_plays)
-  position = of_game.find_where(it => it.id == play_id) else panic("it was just found")
   winners = access.people(db, viewer).filter(person => play.outcomes.get(person.id) == :won)
-  so_far = of_game[position..]
-  spec saved = figures.of_game(figures.saved_plays(db, viewer.family_id), play.game_id)
-  proof figures.keep_one_game(all_plays, db, viewer.family_id, play.game_id)
-  prove identical(of_game[position], Recorded { id: play_id, play })
-  proof figures.rest_are_no_later(of_game, position, saved)
-  spec saved_so_far = figures.up_to(saved, Recorded { id: play_id, play })
-  records = winners.map(person => player_record(db, viewer, person, so_far))
-  prove every winner in records {
-    figures.is_record(winner.record, db, viewer.family_id, winner.person_id, saved_so_far)
-  } by {
-    figures.order_is_ignored(
-      winner.record, db, viewer.family_id, winner.person_id, so_far, saved_so_far,
-    )
+  prove every person in winners { figures.has_won(db, family_id, play_id, person.id) }
+  records_after(db, viewer, winners, Recorded { id: play_id, play })
+}
+
+fn records_after(
+  db: State,
+  viewer: Viewer,
+  people: [Person],
+  last: Recorded,
+) -> List<PlayerRecord> {
+  proved require identical(figures.play_at(db, viewer.family_id, last.id), some(last.play))
+  claim result.size == people.size
+    and every i, person in people { result[i].person_id == person.id }
+  claim every player in result {
+    figures.is_record_after(player.record, db, viewer.family_id, player.person_id, last.id)
   }
 
-  records
+  all_plays = access.plays(db, viewer)
+  of_game = plays_of(last.play.game_id, all_plays)
+  position = of_game.find_where(it => it.id == last.id) else panic("it was just found")
+  spec saved = figures.of_game(figures.saved_plays(db, viewer.family_id), last.play.game_id)
+  proof figures.keep_one_game(all_plays, db, viewer.family_id, last.play.game_id)
+  prove identical(of_game[position], last)
+  proof figures.rest_are_no_later(of_game, position, saved)
+  people.map(person => player_record(db, viewer, person, of_game[position..]))
 }
 
 fn current_family(db: State, viewer: Viewer) -> List<Person> {
+  claim figures.is_whole_family(result.map(person => person.id), db, viewer.family_id)
+  claim every person in result { db.names.row(person.id) == person.name }
+
   access.people(db, viewer).filter(person => person.role.is_inside)
 }
 
 // What these players think of each game, in the order of the games' names.
 fn reports_for(db: State, viewer: Viewer, people: [Person]) -> List<GameReport> {
+  proved require every person in people { db.names.row(person.id) == person.name }
+  claim result.all_distinct(report => report.id)
+  claim every report in result {
+    figures.is_report(report, db, viewer.family_id)
+      and identical(figures.player_ids(report), people.map(person => person.id))
+      and db.games.row((viewer.family_id, report.id))?.is_put_away == report.details.is_put_away
+  }
+
+  claim every id: Text {
+    if db.games.row((viewer.family_id, id)) is not none {
+      any report in result { report.id == id }
+    }
+  }
+
   all_plays = access.plays(db, viewer)
-  games.shelf_games(db, viewer)
-    .map(game => report_for(db, viewer, game, people, plays_of(game.id, all_plays)))
+  games.shelf_games(db, viewer).map(game => {
+    proof figures.keep_one_game(all_plays, db, viewer.family_id, game.id)
+    report_for(db, viewer, game, people, plays_of(game.id, all_plays))
+  })
 }
 
 fn plays_of(game_id: Str, plays: [Recorded]) -> List<Recorded> {
@@ -137,9 +229,16 @@ fn report_for(
   people: [Person],
   newest_first: [Recorded],
 ) -> GameReport {
-  proved require figures.is_newest_first(newest_first)
+  spec saved = figures.of_game(figures.saved_plays(db, viewer.family_id), game.id)
+  proved require figures.is_newest_first(newest_first) and is_permutation(newest_first, saved)
+  proved require db.games.row((viewer.family_id, game.id))?.name == game.details.name
+  proved require every person in people { db.names.row(person.id) == person.name }
+  claim result.id == game.id and result.details == game.details
+  claim identical(figures.player_ids(result), people.map(person => person.id))
+  claim figures.is_report(result, db, viewer.family_id)
 
   players = people.map(person => player_record(db, viewer, person, newest_first))
+
   GameReport {
     id: game.id,
     details: game.details,
