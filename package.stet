@@ -7,6 +7,9 @@ limits src/main.stet
   may read $BACKUP_SENT
   // `including` lets an operator link a subfolder to another disk, which they name in MORE_DATA.
   may edit ($DATA or data) including $MORE_DATA
+  // An export may write a row, but has to ask src/access.stet for whatever it reads.
+  only src/access, src/names, src/state may use server/store except store.Table.put, store.Table.insert, store.Table.remove
+  only src/access, src/state may use src/names.stet
   // The library's other ways into someone's account, such as changing their login, are opt-outs.
   only src/password_help may use members.set_password, members.allowed_by_app
   only src/account_mail may use mail.Transport.implement

@@ -1,5 +1,8 @@
 // Who may see and do what. Queries and mutations get their rows from these functions, and don't
-// test the caller themselves.
+// test the caller themselves. package.stet lets no export read a table in any other way, and
+// privacy.stet proves that these functions give away nothing of another family.
+part privacy
+
 import calls
 import extra/text_order
 import server/backend { User }
@@ -8,7 +11,7 @@ import ../share/marking { Result }
 import ../share/roles { Role }
 import ./figures
 import ./names
-import ./state { Family, Game, Mark, Membership, Play, Recorded, State }
+import ./state { Family, Game, Mark, Membership, Name, Play, Recorded, State }
 
 // A caller who is in a family. Only this module can make one, so an export can't skip the check, or
 // ask about another family.
@@ -24,6 +27,9 @@ pub fn viewer_for(db: State, user: User) -> Viewer {
   claim succeeds == (db.memberships.get(user.id)?.role is some(:child | :parent))
   claim if succeeds {
     db.memberships.get(user.id)?.family_id == result.reader.owner
+      and result.family_id == result.reader.owner
+      and result.id == user.id
+      and db.memberships.get(user.id)?.role == result.role
   }
 
   if db.memberships.get(user.id) is some(Membership { family_id, role, password_resets })
@@ -72,9 +78,12 @@ pub fn check_has_no_family(db: State, user: User) {
   }
 }
 
+// Whoever has a family's code may ask to join it.
+pub fn family_with_code(db: State, code: Str) -> Text? { db.families.find(it => it.code, code)?.0 }
+
 // ## People
 
-fn name_of(db: State, id: Str) -> Text { db.names.get(id) else panic("joining saves a name") }
+fn name_of(db: State, id: Str) -> Name { db.names.get(id) else panic("joining saves a name") }
 
 fn family_by_id(db: State, id: Str) -> Family {
   db.families.get(id) else panic("a family is never removed")
@@ -103,26 +112,43 @@ pub fn people(db: State, viewer: Viewer) -> List<Person> {
     }
   }
 
-  var everyone = db.memberships
-    .all_with_key(it => it.family, viewer.family_id)
-    .to_list()
-    .map(((id, membership)) => Person { id, name: name_of(db, id), role: membership.role })
+  claim identical(result, listed_for(viewer, members(db, viewer)))
 
-  prove everyone.all_distinct(person => person.id)
-  prove every person in everyone {
+  listed_for(viewer, members(db, viewer))
+}
+
+// In the order of their ids.
+fn members(db: State, viewer: Viewer) -> List<Person> {
+  claim result.strictly_sorted((first, second) => first.id < second.id)
+  claim every person in result {
     figures.role_in(db, viewer.family_id, person.id) == person.role
       and db.names.row(person.id) == person.name
   }
 
-  prove every id: Text {
+  claim every id: Text {
     if figures.role_in(db, viewer.family_id, id) is not none {
-      any person in everyone { person.id == id }
+      any person in result { person.id == id }
     }
   }
 
+  db.memberships
+    .all_with_key(it => it.family, viewer.family_id)
+    .to_list()
+    .map(((id, membership)) => Person { id, name: name_of(db, id), role: membership.role })
+}
+
+fn listed_for(viewer: Viewer, take everyone: List<Person>) -> List<Person> {
+  claim is_permutation(
+    result,
+    (old everyone).filter(person => person.role != :waiting or viewer.role == :parent),
+  )
+
   everyone.retain(person => person.role != :waiting or viewer.is_parent())
   spec unsorted = everyone
-  prove everyone.all_distinct(person => person.id)
+  prove identical(
+    unsorted,
+    (old everyone).filter(person => person.role != :waiting or viewer.role == :parent),
+  )
   text_order.sort_by(edit everyone, person => person.name)
   prove is_permutation(everyone, unsorted)
   everyone
@@ -142,6 +168,8 @@ pub fn others_membership(db: State, viewer: Viewer, id: Str) -> Membership {
 
 // ## Names
 
+pub fn own_name(db: State, user: User) -> Name { name_of(db, user.id) }
+
 // A parent who has set someone's password could sign in as them, and put another name on their
 // marks.
 pub fn check_may_rename(db: State, user: User) {
@@ -157,8 +185,15 @@ pub fn check_may_rename(db: State, user: User) {
 
 // Someone who is waiting may have any name, since a refusal would tell them who is in the family.
 pub fn check_own_name_differs(db: State, user: User) {
-  if db.memberships.get(user.id)?.role != :waiting and names.has_namesake(db, user.id) {
+  if standing(db, user) is :inside and names.has_namesake(db, user.id) {
     fail calls.invalid("Someone in your family already has that name.")
+  }
+}
+
+pub fn check_newcomers_name_differs(db: State, viewer: Viewer, id: Str) {
+  _ = others_membership(db, viewer, id)
+  if names.has_namesake(db, id) {
+    fail calls.invalid("Someone in the family already has that name. Ask them to change theirs.")
   }
 }
 
@@ -174,11 +209,27 @@ pub fn games(db: State, viewer: Viewer) -> List<(Text, Game)> {
     }
   }
 
-  var shelf = db.games.all().under(viewer.family_id).to_list().map(((key, saved)) => (key.1, saved))
-  spec unsorted = shelf
-  prove shelf.all_distinct(((id, _)) => id)
+  claim identical(result, by_name(games_by_id(db, viewer)))
+
+  by_name(games_by_id(db, viewer))
+}
+
+fn games_by_id(db: State, viewer: Viewer) -> List<(Text, Game)> {
+  claim result.strictly_sorted((first, second) => first.0 < second.0)
+  claim every (id, saved) in result { db.games.row((viewer.family_id, id)) == saved }
+  claim every id: Text {
+    if db.games.row((viewer.family_id, id)) is not none {
+      any listed in result { listed.0 == id }
+    }
+  }
+
+  db.games.all().under(viewer.family_id).to_list().map(((key, saved)) => (key.1, saved))
+}
+
+fn by_name(take shelf: List<(Text, Game)>) -> List<(Text, Game)> {
+  claim is_permutation(result, old shelf)
+
   text_order.sort_by(edit shelf, ((_, saved)) => saved.name)
-  prove is_permutation(shelf, unsorted)
   shelf
 }
 
@@ -265,6 +316,7 @@ pub fn check_others_marks_stand(
   })
 
   if upset is some(id) {
+    _ = others_membership(db, viewer, id)
     fail calls.forbidden(
       "That would change {name_of(db, id)}'s mark. They have to take it back first."
     )

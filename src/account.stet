@@ -8,9 +8,7 @@ import ./state { database, State }
 
 pub type UserName = state.Name
 
-export query my_name(user: User, db: State) -> UserName {
-  db.names.get(user.id) else panic("joining saves a name")
-}
+export query my_name(user: User, db: State) -> UserName { access.own_name(db, user) }
 
 export mutation rename(user: User, edit db: State, name: calls.Edit<UserName>) -> UserName {
   new_name = name.over(my_name(user, db))

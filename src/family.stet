@@ -3,7 +3,6 @@ import calls { Seen }
 import server/backend { User }
 import ../share/roles { Role }
 import ./access { Person }
-import ./names
 import ./state { Membership, State }
 
 pub data Overview { name: Text, code: Text?, people: List<Person>, my_id: Text, is_parent: Bool }
@@ -36,7 +35,5 @@ export mutation set_role(user: User, edit db: State, seen: Seen<Person>, role: R
   }
 
   db.memberships.put(id, Membership { ..membership, role })
-  if membership.role == :waiting and names.has_namesake(db, id) {
-    fail calls.invalid("Someone in the family already has that name. Ask them to change theirs.")
-  }
+  if membership.role == :waiting { access.check_newcomers_name_differs(db, viewer, id) }
 }

@@ -20,6 +20,17 @@ pub proof fn are_the_saved_plays(plays: [Recorded], db: State, family_id: Str) {
   same_members_sorted(plays, saved_plays(db, family_id), is_recorded_before)
 }
 
+pub proof fn same_saved_plays(db: State, other: State, family_id: Str) {
+  require every id: Text {
+    identical(db.plays.row((family_id, id)), other.plays.row((family_id, id)))
+  }
+
+  claim identical(saved_plays(db, family_id), saved_plays(other, family_id))
+
+  own_plays_keep_order(db.plays.entries(), family_id)
+  are_the_saved_plays(saved_plays(db, family_id), other, family_id)
+}
+
 proof fn own_plays_keep_order(rows: [((Text, Text), Private<Play>)], family_id: Str) {
   require every j in 0..rows.size {
     every i in 0..j { rows[i].0 < rows[j].0 }

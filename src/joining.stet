@@ -15,7 +15,7 @@ export mutation start_family(user: User, edit db: State, edit tx: Tx, name: Name
 
 export mutation ask_to_join(user: User, edit db: State, code: Text) {
   access.check_has_no_family(db, user)
-  (family_id, _) = db.families.find(it => it.code, code.replace(" ", "").upper_ascii())
+  family_id = access.family_with_code(db, code.replace(" ", "").upper_ascii())
     else fail calls.invalid("No family has that code. Check it with a parent.", field: "code")
   db.memberships.insert(user.id, Membership { family_id, role: :waiting })
 }
