@@ -44,9 +44,11 @@ Who may see and do what:
 12. Only you can change your name, so nobody can pass your marks off as someone else's. To that
     end, a name is sealed once a parent has set its owner's password, and nobody may take the name
     of someone else in their family, or be let in with it.
+13. An account belongs to one family, for good once it has been let in. Someone who has been removed
+    can't change their marks.
+14. A game is never deleted, and a play has only its own family's game and people.
 
 ## Other rules
-- An account belongs to one family, for good once it has been let in.
 - People sign in with a username, or with an email address that they confirm by a mailed code.
 - Someone who is removed keeps their place in old plays, but their marks no longer count in a score.
 - Two people's names are the same if they differ only in case, spaces or characters that can't be

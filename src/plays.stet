@@ -5,6 +5,7 @@ import server/backend { Now, Tx, User }
 import server/private_rows { Private }
 import ../share/marking { Outcome }
 import ./access { Person, Viewer }
+import ./figures
 import ./games { ShelfGame }
 import ./state { Play, State }
 
@@ -68,6 +69,12 @@ export mutation delete(user: User, edit db: State, id: Text, seen: Seen<Entry>) 
 const earliest_zone = 14h
 
 fn check_entry(db: State, viewer: Viewer, entry: Entry, now: Moment) {
+  claim if succeeds {
+    db.games.has((viewer.family_id, entry.game_id)) and every id, _ in entry.outcomes {
+      figures.role_in(db, viewer.family_id, id) is some(:child | :parent | :removed)
+    }
+  }
+
   _ = access.game(db, viewer, entry.game_id)
   if entry.date > time.date(now + earliest_zone) {
     fail calls.invalid("That day hasn't come yet.", field: "date")

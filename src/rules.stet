@@ -39,6 +39,31 @@ pub State is saved_state.Stored {
     )
     proved require kept_roles
 
+    kept_members = tx.keeps_rule(
+      "someone who has been let in belongs to that family for good",
+      members_stay(before, after),
+    )
+    proved require kept_members
+
+    kept_games = tx.keeps_rule("a game is never deleted", games_stay(before, after))
+    proved require kept_games
+
+    kept_rows = tx.keeps_rule(
+      "a play has only its own family's game and people",
+      plays_are_own(before, after),
+    )
+    proved require kept_rows
+
+    kept_markers =
+      tx.keeps_rule("only those who are in a family change its marks", marks_are_own(before, after))
+    proved require kept_markers
+
+    kept_founders = tx.keeps_rule(
+      "a family starts with a parent",
+      founders_are_parents(before, after, tx.user_id),
+    )
+    proved require kept_founders
+
     kept_families = tx.keeps_rule("a family is never replaced", families_stay(before, after))
     proved require kept_families
 
@@ -101,6 +126,44 @@ fn parents_give_roles(before: State, after: State, user_id: Str) -> Bool {
   })
 }
 
+// Deleting a membership or a game would take its marks off every screen.
+fn members_stay(before: State, after: State) -> Bool {
+  after.memberships.all_changes(before.memberships, (_, was, now) => {
+    if was is some(previous) and previous.role != :waiting {
+      return now?.family_id == previous.family_id and now?.role != :waiting
+    }
+
+    true
+  })
+}
+
+fn games_stay(before: State, after: State) -> Bool {
+  after.games.all_changes(before.games, (_, _, now) => now is not none)
+}
+
+fn plays_are_own(before: State, after: State) -> Bool {
+  after.plays.all_changes(before.plays, ((family_id, _), _, now) => {
+    stored = now else return true
+    stored.owner == family_id
+      and opened(stored) is some(play)
+      and after.games.has((family_id, play.game_id))
+      and play.outcomes.all(
+        (id, _) => after.role_in(family_id, id) is some(:child | :parent | :removed)
+      )
+  })
+}
+
+fn marks_are_own(before: State, after: State) -> Bool {
+  after.marks.all_changes(before.marks, ((family_id, _, giver), _, now) => {
+    before.role_in(family_id, giver) is some(:child | :parent)
+      and (now is none or now?.owner == family_id)
+  })
+}
+
+fn founders_are_parents(before: State, after: State, user_id: Str) -> Bool {
+  after.families.all_changes(before.families, (id, _, _) => after.is_parent(user_id, id))
+}
+
 fn families_stay(before: State, after: State) -> Bool {
   after.families.all_old_rows(before.families, _ => false)
 }
@@ -148,6 +211,11 @@ fn State.is_parent(self, person_id: Str, family_id: Str) -> Bool {
 }
 
 fn State.role_of(self, person_id: Str) -> Role? { @memberships.get(person_id)?.role }
+
+fn State.role_in(self, family_id: Str, person_id: Str) -> Role? {
+  membership = try @memberships.get(person_id)
+  if membership.family_id == family_id { membership.role } else { none }
+}
 
 fn State.password_resets(self, person_id: Str) -> Int {
   @memberships.get(person_id)?.password_resets else 0

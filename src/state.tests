@@ -1,14 +1,17 @@
 // These tests break each rule on purpose. The mutations never do, so nothing else would notice if
 // one were weakened.
 
-// Ann is a parent of the Parks, and Cy is their child. Zed is a parent of the Zells. Ann has
-// beaten Cy and Di at Uno, and only Cy has marked that.
+// Ann and Bo are the parents of the Parks, and Cy and Di are their children. Zed is a parent of the
+// Zells. Ann has beaten Cy and Di at Uno, and only Cy has marked that.
 fn sample_state() -> State {
   var sample = State {}
   sample.families.put("parks", Family { name: "The Parks", code: "P" })
   sample.families.put("zells", Family { name: "The Zells", code: "Z" })
   set_role(edit sample, "ann", :parent)
   set_role(edit sample, "cy", :child)
+  set_role(edit sample, "di", :child)
+  set_role(edit sample, "bo", :parent)
+  for id in ["uno", "risk"] { sample.games.put(("parks", id), Game { name: id }) }
   set_role(edit sample, "zed", :parent, family_id: "zells")
   sample.plays.put(("parks", "1"), uno([("ann", :won), ("cy", :lost), ("di", :lost)]))
   set_mark(edit sample, "cy", 1)
@@ -97,6 +100,52 @@ test "a parent can't step down or leave" {
   expect not is_allowed("ann", db => db.memberships.remove("ann"))
 }
 
+test "a family starts with a parent" {
+  expect is_allowed("mal", db => start_family(edit db, :parent))
+  expect not is_allowed("mal", db => start_family(edit db, each(Role.child, Role.waiting)))
+}
+
+fn start_family(edit db: State, role: Role) {
+  db.families.put("new", Family { name: "The Mals", code: "M" })
+  set_role(edit db, "mal", role, family_id: "new")
+}
+
+test "someone who has been let in belongs to that family for good" {
+  expect not is_allowed("ann", db => db.memberships.remove("cy"))
+  expect not is_allowed("ann", db => set_role(edit db, "cy", :waiting))
+
+  var asked = sample_state()
+  set_role(edit asked, "mal", :waiting)
+  expect is_allowed_from(asked, each("ann", "mal"), db => db.memberships.remove("mal"))
+}
+
+test "a game is never deleted" {
+  expect not is_allowed("ann", db => db.games.remove(("parks", "uno")))
+}
+
+test "a play has only its own family's game and people" {
+  var before = sample_state()
+  set_role(edit before, "mal", :waiting)
+  set_role(edit before, "bo", :removed)
+  key: (Text, Text) = ("parks", "2")
+  expect is_allowed_from(before, "ann", db => db.plays.put(key, uno([("bo", :won)])))
+  expect not is_allowed_from(before, "ann", db => db.plays.put(key, uno([
+    (each("zed", "mal", "nobody"), :won),
+  ])))
+  expect not is_allowed("ann", db => db.plays.put(key, uno([("cy", :won)], game_id: "chess")))
+  expect not is_allowed("ann", db => db.plays.put(key, uno([("cy", :won)], owner: "zells")))
+}
+
+test "only those who are in a family change its marks" {
+  var before = sample_state()
+  set_role(edit before, "cy", :removed)
+  expect not is_allowed_from(before, "cy", db => set_mark(edit db, "cy", 5))
+  expect not is_allowed_from(before, "cy", db => db.marks.remove(("parks", "1", "cy")))
+  expect not is_allowed("cy", db => db.marks.put(("parks", "1", "cy"), Private("zells", Mark {
+    score: 5,
+  })))
+}
+
 test "only a family's parents change its games" {
   expect is_allowed("ann", db => db.games.put(("parks", "risk"), Game { name: "Risk" }))
   expect not is_allowed(each("cy", "zed"), db => db.games.put(("parks", "risk"), Game {
@@ -104,8 +153,8 @@ test "only a family's parents change its games" {
   }))
 }
 
-fn uno(outcomes: [(Text, Outcome)], game_id: Str = "uno") -> Private<Play> {
-  Private("parks", Play {
+fn uno(outcomes: [(Text, Outcome)], game_id: Str = "uno", owner: Str = "parks") -> Private<Play> {
+  Private(owner, Play {
     game_id,
     date: time.date(Moment.epoch()),
     outcomes: Map.of(outcomes, it => it),
