@@ -54,6 +54,12 @@ pub spec fn mark_at(db: State, family_id: Str, play_id: Str, person_id: Str) -> 
   }
 }
 
+// Whether a parent has set that person's password since they gave this mark.
+pub spec fn is_sealed(db: State, family_id: Str, play_id: Str, person_id: Str) -> Bool {
+  db.marks.row((family_id, play_id, person_id)) is some(stored)
+    and opened(stored)?.password_resets != db.memberships.row(person_id)?.password_resets
+}
+
 // Plays go by their dates, and then by their ids, which go by when they were recorded.
 pub spec fn is_later(first: Recorded, second: Recorded) -> Bool {
   first.play.date > second.play.date

@@ -3,6 +3,7 @@ import time
 import server/backend { User }
 import ../share/marking { Outcome, Score }
 import ./access { Viewer }
+import ./figures
 import ./marks { Ballot }
 import ./plays { Entry }
 import ./state { Play, State }
@@ -18,6 +19,16 @@ pub data ShownPlay {
 }
 
 pub fn show(db: State, viewer: Viewer, id: Str, play: Play) -> ShownPlay {
+  // A mark is shown beside the name of whoever gave it, and on their side of the play.
+  claim if succeeds {
+    every seat in result.seats {
+      db.names.row(seat.person_id) == seat.name
+        and play.outcomes.get(seat.person_id) == seat.outcome
+        and figures.mark_at(db, viewer.family_id, id, seat.person_id)
+          == if seat.score is some(score) { Int(score) } else { 0 }
+    }
+  }
+
   seats = access.people(db, viewer).filter_map(person => {
     outcome = try play.outcomes.get(person.id)
     score = access.mark(db, viewer, id, person.id)?.score

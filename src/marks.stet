@@ -5,6 +5,7 @@ import server/backend { Now, User }
 import server/private_rows { Private }
 import ../share/marking { Result, Score }
 import ./access { Viewer }
+import ./figures
 import ./state { Mark, Play, State }
 
 // A play that the viewer may mark, and the mark that they've given it so far.
@@ -40,6 +41,14 @@ export query owed(user: User, db: State, now: Now) -> List<Ballot> {
 
 // `seen` stops a mark that was meant for a loss from landing on what has since become a win.
 export mutation give(user: User, edit db: State, play_id: Text, seen: Seen<Result>, score: Score) {
+  // The rules would be kept by refusing everyone, or by saving some other score.
+  spec family_id = figures.family_of(old db, user.id) else ""
+  claim succeeds
+    == (may_mark(old db, user.id, play_id)
+      and figures.play_at(old db, family_id, play_id)?.result_for(user.id) == seen.value)
+  claim if succeeds { figures.mark_at(db, family_id, play_id, user.id) == score }
+  claim db.marks.differs_only_at(old db.marks, (family_id, play_id, user.id))
+
   viewer = access.viewer_for(db, user)
   current = access.result_to_mark(db, viewer, play_id)
   seen.check_unchanged(
@@ -51,7 +60,20 @@ export mutation give(user: User, edit db: State, play_id: Text, seen: Seen<Resul
 }
 
 export mutation take_back(user: User, edit db: State, play_id: Text) {
+  spec family_id = figures.family_of(old db, user.id) else ""
+  claim succeeds == may_mark(old db, user.id, play_id)
+  claim if succeeds { figures.mark_at(db, family_id, play_id, user.id) == 0 }
+  claim db.marks.differs_only_at(old db.marks, (family_id, play_id, user.id))
+
   viewer = access.viewer_for(db, user)
   _ = access.result_to_mark(db, viewer, play_id)
   db.marks.remove(access.own_mark_key(db, viewer, play_id))
+}
+
+// They're in the family, they played, and they have no sealed mark for it.
+spec fn may_mark(db: State, person_id: Str, play_id: Str) -> Bool {
+  family_id = figures.family_of(db, person_id) else return false
+  figures.play_at(db, family_id, play_id) is some(play)
+    and play.outcomes.has(person_id)
+    and not figures.is_sealed(db, family_id, play_id, person_id)
 }

@@ -26,6 +26,8 @@ export query choices(user: User, db: State) -> Choices {
 }
 
 export mutation record(user: User, edit db: State, edit tx: Tx, entry: Entry) -> Text {
+  claim if succeeds { is_saved_as(db, user.id, result, entry) }
+
   viewer = access.parent_for(db, user, "record a play")
   check_entry(db, viewer, entry, tx.now)
   id = tx.new_id()
@@ -40,6 +42,8 @@ export mutation correct(
   id: Text,
   edited: Edit<Entry>,
 ) -> Entry {
+  claim if succeeds { is_saved_as(db, user.id, id, result) }
+
   viewer = access.parent_for(db, user, "correct a play")
   saved = access.play(db, viewer, id)
   entry = edited.over(Entry(saved))
@@ -91,4 +95,13 @@ fn check_entry(db: State, viewer: Viewer, entry: Entry, now: Moment) {
       fail calls.invalid("One of those players isn't in your family.")
     }
   }
+}
+
+// The rules would be kept by saving some other game, date or winner.
+spec fn is_saved_as(db: State, parent_id: Str, play_id: Str, entry: Entry) -> Bool {
+  figures.family_of(db, parent_id) is some(family_id)
+    and figures.play_at(db, family_id, play_id) is some(play)
+    and play.game_id == entry.game_id
+    and play.date == entry.date
+    and identical(play.outcomes, entry.outcomes)
 }
