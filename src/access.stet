@@ -117,6 +117,11 @@ pub fn people(db: State, viewer: Viewer) -> List<Person> {
   listed_for(viewer, members(db, viewer))
 }
 
+pub fn person(db: State, viewer: Viewer, id: Str) -> Person {
+  people(db, viewer).first_where(it => it.id == id)
+    else fail calls.not_found("They aren't in your family.")
+}
+
 // In the order of their ids.
 fn members(db: State, viewer: Viewer) -> List<Person> {
   claim result.strictly_sorted((first, second) => first.id < second.id)
@@ -316,9 +321,7 @@ pub fn check_others_marks_stand(
   })
 
   if upset is some(id) {
-    _ = others_membership(db, viewer, id)
-    fail calls.forbidden(
-      "That would change {name_of(db, id)}'s mark. They have to take it back first."
-    )
+    name = person(db, viewer, id).name
+    fail calls.forbidden("That would change {name}'s mark. They have to take it back first.")
   }
 }

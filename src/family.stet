@@ -23,7 +23,7 @@ export mutation set_role(user: User, edit db: State, seen: Seen<Person>, role: R
   viewer = access.parent_for(db, user, "decide who is in the family")
   id = seen.value.id
   membership = access.others_membership(db, viewer, id)
-  seen.check_unchanged(Person { ..seen.value, role: membership.role })
+  seen.check_unchanged(access.person(db, viewer, id))
   if role == :waiting {
     fail calls.invalid("Make them a child or a parent, or remove them.")
   }

@@ -4,6 +4,7 @@ import server/scenarios { TestClient }
 import ./account { joined }
 import ./joining
 import ./main { with_server }
+import ./names
 
 with scenarios
 
@@ -121,6 +122,17 @@ test "a late Turn away doesn't remove someone whom the other parent has let in" 
     as_bo_saw = Seen.of(listed(bo, ed.id))
     give_role(ann, ed, :child)
     expect bo.client.send(Server.family.set_role(as_bo_saw, :removed)) fails e
+      and e.code == "changed_elsewhere"
+  })
+}
+
+test "a parent doesn't let someone in by a name that they no longer have" {
+  with_server(() => {
+    ann = founder("Ann")
+    ed = asked_to_join(ann, "Ed")
+    as_ann_saw = Seen.of(listed(ann, ed.id))
+    names.rename(ed, "Mal")
+    expect ann.client.send(Server.family.set_role(as_ann_saw, :child)) fails e
       and e.code == "changed_elsewhere"
   })
 }

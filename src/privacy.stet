@@ -87,6 +87,7 @@ pub fn viewers_learn_of_no_other_family(
     is_alike(db, other, it => family_name(it, viewer)),
     is_alike(db, other, it => family_code(it, viewer)),
     is_alike(db, other, it => people(it, viewer)),
+    is_alike(db, other, it => person(it, viewer, id)),
     is_alike(db, other, it => others_membership(it, viewer, id)),
     is_alike(db, other, it => check_newcomers_name_differs(it, viewer, id)),
     is_alike(db, other, it => games(it, viewer)),

@@ -1,5 +1,4 @@
 // What the marks add up to.
-import calls
 import server/backend { User }
 import ../share/lineup
 import ../share/records { Go, record_of }
@@ -126,8 +125,7 @@ export query about_person(user: User, db: State, id: Text) -> AboutPerson {
   }
 
   viewer = access.viewer_for(db, user)
-  person = access.people(db, viewer).first_where(it => it.id == id)
-    else fail calls.not_found("They aren't in your family.")
+  person = access.person(db, viewer, id)
   played = reports_for(db, viewer, [person])
     .filter(report => report.players.any(player => player.record.wins + player.record.losses > 0))
   AboutPerson {
