@@ -1,8 +1,7 @@
 import server/access_test { Customer }
 import server/request_search
 import server/scenarios
-import server/two_worlds
-import ./account { joined }
+import ./account { joined, joined_by_email, mailed_code }
 import ./games { add_game }
 import ./main { with_server }
 import ./marks { give_mark }
@@ -10,6 +9,7 @@ import ./plays { correct_play, delete_play, entry_for, record_play }
 import ./family { asked_to_join, code_of, founder, give_role, listed, relative }
 import ./joining
 import ./password_help
+import ./reset
 
 // This finds each export by itself, and fails if one family can see or change what's another's.
 test "each route keeps families apart" with scenarios {
@@ -17,6 +17,7 @@ test "each route keeps families apart" with scenarios {
   access_test.run(with_server, set_up_family, [
     :shared("/_calls/account/join"),
     :shared("/_calls/reset/*"),
+    :shared_input("/_calls/joining/ask_to_join", "code"),  // Whoever has the code may ask.
   ])
 }
 
@@ -24,29 +25,6 @@ test "each route keeps families apart" with scenarios {
 test "no request breaks a rule" (seed: request_search.Seed) with scenarios {
   set_time_limit(20m)
   request_search.run(with_server, seed, set_up_family)
-}
-
-// This plays the scene twice, with a different mark, and compares all that the outsiders are sent.
-test "nobody outside the family can tell what mark a child gave" with scenarios {
-  set_time_limit(5m)
-  two_worlds.run(with_server, worlds => {
-    family.Parks { ann, bo, cy, .. } = family.the_parks()
-    game_id = add_game(ann, "Uno")
-    play_id = record_play(ann, game_id, won: [bo], lost: [cy])
-    give_role(ann, bo, :removed)
-    seen = calls.Seen.of(Result { game_id, outcome: :lost })
-    _ = worlds.secretly_either(
-      owner: cy.client,
-      outsiders: [
-        bo.client,
-        asked_to_join(ann, "Mal").client,
-        founder("Zed", "The Zells").client,
-        scenarios.anonymous(),
-      ],
-      () => cy.client.post_call(Server.marks.give(play_id, seen, 1)),
-      () => cy.client.post_call(Server.marks.give(play_id, seen, 5)),
-    )
-  })
 }
 
 // These list what's allowed, so that an export that's added later has to refuse them too.
@@ -59,16 +37,24 @@ const not_for_children = """
   /_calls/marks/* /_calls/reports/*
   """
 
+// The tests copy these requests, and one that only works once has to come after everyone has
+// joined.
 fn set_up_family(name: Str) -> Customer {
   parent = founder(name, "The {name}s")
+  undecided = asked_to_join(parent, "maybe-{name}")
+  undecided.client.send(Server.joining.stop_asking())
+  (asking, waiting) = (asked_to_join(parent, "ask-{name}"), asked_to_join(parent, "new-{name}"))
+
   child = asked_to_join(parent, "kid-{name}")
   child.client.send(Server.joining.stop_asking())
   child.client.send(Server.joining.ask_to_join(code_of(parent)))
   give_role(parent, child, :child)
 
-  leaver = relative(parent, "left-{name}", :parent)
-  (waiting, signed_out) = (asked_to_join(parent, "new-{name}"), joined("old-{name}"))
+  (leaver, forgetful) =
+    (relative(parent, "left-{name}", :parent), relative(parent, "tot-{name}", :child))
+  signed_out = joined("old-{name}")
   expect signed_out.post("/_calls/sign_out", "").status() == 204
+  reset_by_mail("gran-{name}")
 
   game_id = add_game(parent, "{name} snap")
   play_id = record_play(parent, game_id, won: [parent], lost: [child, leaver])
@@ -77,17 +63,17 @@ fn set_up_family(name: Str) -> Customer {
   mistake = record_play(parent, game_id, won: [parent], lost: [child])
   give_mark(child, mistake, 4)
   child.client.send(Server.marks.take_back(mistake))
-  correct_play(parent, mistake, entry_for(game_id, won: [child], lost: [parent]))
   delete_play(parent, record_play(parent, game_id, won: [child], lost: []))
 
-  forgetful = relative(parent, "tot-{name}", :child)
   parent.client.send(
     Server.password_help.set_password(forgetful.id, "a-password", "another-password")
   )
-
   removal = Server.family.set_role(calls.Seen.of(listed(parent, leaver.id)), :removed)
+  for role in [Role.removed, :parent, :child, :child] { give_role(parent, forgetful, role) }
+
+  correct_play(parent, mistake, entry_for(game_id, won: [child], lost: [parent]))
   Customer {
-    people: [copy parent.client, copy child.client],
+    people: [copy parent.client, copy child.client, undecided.client, asking.client],
     refused: [
       (signed_out, "/_calls/account/my_name"),
       (waiting.client, not_for_outsiders),
@@ -95,4 +81,10 @@ fn set_up_family(name: Str) -> Customer {
     ],
     leavers: [(leaver.client, parent.client.new_call(removal))],
   }
+}
+
+fn reset_by_mail(name: Str) {
+  (_, since) = (joined_by_email(name), scenarios.checkpoint())
+  scenarios.anonymous().send(Server.reset.send_link("{name}@example.com"))
+  scenarios.anonymous().send(Server.reset.set_password(mailed_code(name, since), "a-password"))
 }

@@ -1,0 +1,94 @@
+import calls { Edit, Seen }
+import server/scenarios
+import server/two_worlds
+import ../share/marking { Result }
+import ./account
+import ./family { Parks, asked_to_join, code_of, founder, give_role, listed, the_parks }
+import ./games { Details, add_game }
+import ./joining
+import ./reset
+import ./main { with_server }
+import ./marks
+import ./plays { entry_for, record_play }
+
+type Secret = mark | any_mark | name | game | play | winner | role | newcomer
+
+// The proof stops at access.stet, and this doesn't. It plays the scene twice, with and without the
+// secret, and compares all that the outsiders are sent.
+test "nobody outside the family can tell what goes on in it" with scenarios {
+  set_time_limit(10m)
+  secret = each(Secret.all)
+  two_worlds.run(with_server, worlds => {
+    Parks { ann, bo, cy, di } = the_parks()
+    game_id = add_game(ann, "Uno")
+    play_id = record_play(ann, game_id, won: [bo], lost: [cy])
+    give_role(ann, bo, :removed)
+    (mal, ed, zed) =
+      (asked_to_join(ann, "Mal"), asked_to_join(ann, "Ed"), founder("Zed", "The Zells"))
+    (owner, outsiders) =
+      (copy ann.client, [copy bo.client, copy mal.client, copy zed.client, scenarios.anonymous()])
+
+    (code, entry) = (code_of(ann), entry_for(game_id, won: [bo], lost: [cy]))
+    seen = Seen.of(Result { game_id, outcome: :lost })
+    (as_child, as_waiting) = (Seen.of(listed(ann, di.id)), Seen.of(listed(ann, ed.id)))
+    _ = match secret {
+      :mark => worlds.secretly_either(
+        owner: cy.client,
+        outsiders: outsiders,
+        () => cy.client.post_call(Server.marks.give(play_id, seen, 1)),
+        () => cy.client.post_call(Server.marks.give(play_id, seen, 5)),
+      )
+      :any_mark => worlds.secretly(
+        owner,
+        outsiders,
+        () => cy.client.post_call(Server.marks.give(play_id, seen, 1)),
+      )
+      :name => worlds.secretly(
+        owner,
+        outsiders,
+        () => cy.client.post_call(Server.account.rename(Edit.of("Cy", "Cyrus"))),
+      )
+      :game => worlds.secretly(owner, outsiders, () => owner.post_call(Server.games.add(Details {
+        name: "Risk",
+      })))
+      :play => worlds.secretly(
+        owner,
+        outsiders,
+        () => owner.post_call(Server.plays.record(entry_for(game_id, won: [di], lost: [bo]))),
+      )
+      :winner => worlds.secretly_either(
+        owner,
+        outsiders,
+        () => owner.post_call(Server.plays.record(entry_for(game_id, won: [di], lost: [bo]))),
+        () => owner.post_call(Server.plays.record(entry_for(game_id, won: [bo], lost: [di]))),
+      )
+      :role => worlds.secretly(
+        owner,
+        outsiders,
+        () => owner.post_call(Server.family.set_role(as_child, :parent)),
+      )
+      :newcomer => worlds.secretly(
+        owner,
+        outsiders,
+        () => owner.post_call(Server.family.set_role(as_waiting, :child)),
+      )
+    }
+
+    // These are the writes that two_worlds can't make up by itself.
+    mal.client.send(Server.joining.stop_asking())
+    mal.client.send(Server.joining.ask_to_join(code))
+    for outsider in outsiders {
+      _ = outsider.post_call(Server.plays.correct(play_id, Edit.of(entry, entry)))
+      _ = outsider.post_call(Server.reset.set_password("a guess", "another-password"))
+    }
+
+    // A name that's refused as taken would give it away, so they guess right.
+    _ = zed.client.post_call(Server.games.add(Details { name: "Risk" }))
+    for outsider in [bo, mal, zed] {
+      for guess in ["Cyrus", "Ed"] {
+        current = outsider.client.send(Server.account.my_name())
+        _ = outsider.client.post_call(Server.account.rename(Edit.of(current, guess)))
+      }
+    }
+  })
+}
