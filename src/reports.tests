@@ -2,6 +2,7 @@ import test_tabs { css }
 import server/scenarios
 import ./family { founder, give_role }
 import ./main { with_server }
+import ./plays
 import ./season { Season, add_line, add_played, season }
 
 with scenarios
@@ -110,6 +111,24 @@ test "shared wins make a run, even at a game that has no marks" with test_tabs {
     expect tab.texts(css(".run-warning")) == ["Ann and Cy have won Whist 3 times running."]
     tab.click("Tonight")
     expect tab.texts(css(".run-warning")) == ["Ann and Cy have won Whist 3 times running."]
+  })
+}
+
+test "each warning has that person's own number of wins, and follows a correction" with test_tabs {
+  with_server(() => {
+    parks = family.the_parks()
+    whist = add_played(parks, games.Details { name: "Whist" }, ["2027-02-01 W? L? W? W?"])
+    mistake = add_line(parks, whist, "2027-02-02 W? L? L? W?")
+    for _ in 0..3 { _ = add_line(parks, whist, "2027-02-03 W? L? W? --") }
+    tab = parks.di.client.open_tab("/")
+    expect tab.texts(css(".run-warning"))
+      == ["Ann has won Whist 5 times running.", "Cy has won Whist 3 times running."]
+
+    // It was really played last, and Ann lost it.
+    corrected = plays.entry_for(whist, won: [parks.cy], lost: [parks.ann], date: "2027-02-04")
+    plays.correct_play(parks.ann, mistake, corrected)
+    tab.reload()
+    expect tab.texts(css(".run-warning")) == ["Cy has won Whist 5 times running."]
   })
 }
 

@@ -6,6 +6,7 @@ import ../../share/marking { Outcome }
 import ../../share/records { Record }
 import ../../src/games { Details }
 import ../../src/ranking { PlayerRecord, Verdict }
+import ./warnings { warnings_for }
 
 pub table verdict_label(verdict: Verdict) -> Str {
   :fun_to_lose     => "Fun even when you lose"
@@ -74,16 +75,15 @@ pub view Stat(label: Str, figure: Str, note: Str, ...dd) {
   <div><dt>{label}</dt><dd ...>{figure}</dd><dd>{note}</dd></div>
 }
 
-// Draws nothing unless someone has a long run. Those whose runs are equally long share a sentence.
+// Draws nothing unless someone has a long run.
 pub view RunWarnings(game_name: Str, players: List<PlayerRecord>) {
-  live on_a_run = players.filter(player => player.record.has_long_run())
-
-  for length in Set.of(@on_a_run.map(player => player.record.run)) {
-    names = @on_a_run.filter(player => player.record.run == length).map(player => player.name)
-    verb = if names.size == 1 { "has" } else { "have" }
+  for warning in warnings_for(players) {
+    verb = if warning.names.size == 1 { "has" } else { "have" }
     <p class="alert warning run-warning">
       <Icon name={icons.flame}/>
-      <span>"{locale.list(names)} {verb} won {game_name} {length} times running."</span>
+      <span>
+        "{locale.list(warning.names)} {verb} won {game_name} {warning.wins} times running."
+      </span>
     </p>
   }
 }
