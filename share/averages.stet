@@ -95,6 +95,7 @@ pub proof fn only_averages_count(people: [Tally], others: [Tally]) {
   require every i in 0..people.size { have_same_average(people[i], others[i]) }
   claim fair_average(people) == fair_average(others)
 
+  // Neither is higher than the other, so they're equal.
   prove every i in 0..people.size { fine_average(people[i]) == fine_average(others[i]) } by {
     is_no_higher(people[i], others[i])
     is_no_higher(others[i], people[i])

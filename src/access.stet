@@ -150,10 +150,6 @@ fn listed_for(viewer: Viewer, take everyone: List<Person>) -> List<Person> {
 
   everyone.retain(person => person.role != :waiting or viewer.is_parent())
   spec unsorted = everyone
-  prove identical(
-    unsorted,
-    (old everyone).filter(person => person.role != :waiting or viewer.role == :parent),
-  )
   text_order.sort_by(edit everyone, person => person.name)
   prove is_permutation(everyone, unsorted)
   everyone
@@ -254,10 +250,7 @@ pub fn plays(db: State, viewer: Viewer) -> List<Recorded> {
     .to_list()
     .map(((key, stored)) => Recorded { id: key.1, play: open_play(viewer, stored) })
   proof figures.are_the_saved_plays(oldest_first, db, viewer.family_id)
-  spec recorded = oldest_first
-  by_date = oldest_first.sorted_by(it => (it.play.date, it.id[..]))
-  proof figures.turn_round(by_date, recorded)
-  by_date.reversed()
+  oldest_first.sorted_by(it => (it.play.date, it.id[..])).reversed()
 }
 
 pub fn play(db: State, viewer: Viewer, id: Str) -> Play {

@@ -46,24 +46,6 @@ proof fn own_plays_keep_order(rows: [((Text, Text), Private<Play>)], family_id: 
   }
 }
 
-pub proof fn turn_round(by_date: [Recorded], recorded: [Recorded]) {
-  require is_permutation(by_date, recorded) and recorded.strictly_sorted(is_recorded_before)
-  require every j in 0..by_date.size {
-    every i in 0..j { not is_later(by_date[i], by_date[j]) }
-  }
-
-  claim is_permutation(by_date.reversed(), recorded)
-  claim is_newest_first(by_date.reversed())
-
-  permutation_distinct(by_date, recorded, it => it.id)
-  prove every j in 0..by_date.size {
-    every i in 0..j { is_later(by_date[j], by_date[i]) }
-  }
-
-  prove is_permutation(by_date.reversed(), by_date)
-  permutation_transitive(by_date.reversed(), by_date, recorded)
-}
-
 // ## Their goes add up to their record
 
 pub spec fn go_in(db: State, family_id: Str, it: Recorded, person_id: Str) -> Go? {
@@ -127,6 +109,7 @@ pub proof fn run_is_counted(
 
   claim run == plays.count(it => is_in_run(it, plays, person_id))
 
+  // Split the plays at their latest loss. The run is all of their wins on the newer side.
   last_loss = plays.find_where(it => went(it, person_id, :lost)) else plays.size
   (since, earlier) = (plays[..last_loss], plays[last_loss..])
   wins = goes_in(db, family_id, since, person_id)
@@ -135,18 +118,15 @@ pub proof fn run_is_counted(
   prove every go in wins { go.outcome == :won }
   if earlier.size > 0 {
     prove identical(earlier, earlier[..1] + earlier[1..])
-    goes_join(db, family_id, earlier[..1], earlier[1..], person_id)
     prove goes[wins.size].outcome == :lost
   }
 
   prove run == wins.size
   goes_add_up(db, family_id, since, person_id, :won)
   prove run == since.count(it => went(it, person_id, :won))
-  prove every it in since { is_in_run(it, plays, person_id) == went(it, person_id, :won) }
 
   count_same(since, it => is_in_run(it, plays, person_id), it => went(it, person_id, :won))
   prove every it in earlier { not is_in_run(it, plays, person_id) }
-  count_join(since, earlier, it => is_in_run(it, plays, person_id))
 }
 
 pub proof fn order_is_ignored(
@@ -164,10 +144,6 @@ pub proof fn order_is_ignored(
   require is_record(record, db, family_id, person_id, plays)
 
   claim is_record(record, db, family_id, person_id, others)
-
-  prove every it in others {
-    is_in_run(it, plays, person_id) == is_in_run(it, others, person_id)
-  }
 
   count_same(others, it => is_in_run(it, plays, person_id), it => is_in_run(it, others, person_id))
 }

@@ -40,7 +40,7 @@ inline fn is_alike<T, E>(db: State, other: State, ask: fn(State) -> T fails E) -
 
 // Someone who isn't in a family is told nothing but their own name and standing, and while they're
 // waiting, the family's name.
-pub fn outsiders_learn_nothing(
+pub fn users_learn_only_their_own(
   db: State,
   other: State,
   user: User,
@@ -70,6 +70,7 @@ pub fn outsiders_learn_nothing(
   ]
 }
 
+// Someone who is in a family is told nothing that depends on any other, whatever ids they try.
 pub fn viewers_learn_of_no_other_family(
   db: State,
   other: State,
@@ -126,7 +127,6 @@ proof fn same_lists(db: State, other: State, viewer: Viewer) {
 
   if plays(db, viewer) returns these and plays(other, viewer) returns those {
     figures.same_saved_plays(db, other, viewer.family_id)
-    prove is_permutation(these, those)
     same_members_sorted(these, those, figures.is_later)
   }
 }

@@ -95,9 +95,7 @@ export query about_game(user: User, db: State, id: Text) -> AboutGame {
 
   viewer = access.viewer_for(db, user)
   game = ShelfGame { id, details: games.Details(access.game(db, viewer, id)) }
-  all_plays = access.plays(db, viewer)
-  proof figures.keep_one_game(all_plays, db, viewer.family_id, id)
-  plays = plays_of(id, all_plays)
+  plays = plays_of(id, access.plays(db, viewer))
   AboutGame {
     report: report_for(db, viewer, game, current_family(db, viewer), plays),
     latest: plays[..min(latest_count, plays.size)].map(
@@ -156,7 +154,6 @@ export query winners_after(user: User, db: State, play_id: Text) -> List<PlayerR
   viewer = access.viewer_for(db, user)
   play = access.play(db, viewer, play_id)
   winners = access.people(db, viewer).filter(person => play.outcomes.get(person.id) == :won)
-  prove every person in winners { figures.has_won(db, family_id, play_id, person.id) }
   records_after(db, viewer, winners, Recorded { id: play_id, play })
 }
 
