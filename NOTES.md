@@ -16,6 +16,9 @@
   notice, since their own password would have stopped working.
 - **May that child change their name afterwards?** Not here. The app can't tell them from the parent
   who knows their password, so their name is sealed for good along with their marks.
+- **How alike may two names be?** Rule 12 is kept by refusing the same name, which means that a second
+  Cy has to pick another. It doesn't catch a look-alike, such as "Dl" for "Di", or a name that someone
+  has given up. Two people who shared a name before this rule keep it until one of them changes.
 
 ## Rules that must always hold
 Who may see and do what:

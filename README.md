@@ -13,40 +13,81 @@ your Family screen. Children join with a username, and need no email address. On
 many families. NOTES.md says who may do what, and has the open questions.
 
 ## What's proved
-For every mutation, including any that's added later (src/rules.stet):
-- Only those who played can mark a play.
-- A mark can be given, changed or removed only from its giver's own account.
-- While someone's mark is there, its play can't be deleted or moved to another game, and they can't
-  be dropped from it or switched between winning and losing.
-- A sealed mark never changes. That setting someone's password seals their marks is only tested.
-- Only a family's parents change its games and plays, let people in or change their roles. Nobody
-  changes their own role or anyone else's name.
+The proofs are about calls that return. They take Stet's store and accounts on trust, including who
+is signed in, and that a newer id sorts after an older one.
 
-For the figures (share/records.stet, share/averages.stet and src/ranking.stet):
-- Given someone's plays of a game, each of their marks is counted as winning or losing by how that
-  play went for them, and a warning is due exactly when they won the last three.
-- A game's score depends on nothing but each player's average losing mark, so neither winning marks
-  nor playing more often can move it. That it's the plain average of those averages is only tested.
-- Sorting puts the games in the order of their scores, and loses none.
-- Given its two averages, a game is "fun only for the winner" exactly when the winning one is 3.5 or
-  more and the losing one is under 3.
+**For every mutation,** including any that's added later (src/rules.stet). These are also checked at
+each save. They're about changes, so they say nothing of rows that were saved before a rule existed.
+- Only those who played can mark a play.
+- A mark can be given, changed or removed only from its giver's own account, while they're in the
+  family. A sealed mark never changes.
+- While someone's mark is there, its play can't be deleted or moved to another game, and they can't
+  be dropped from it or switched between winning and losing. No game is ever deleted, and nobody who
+  has been let in leaves the family's records.
+- Only a family's parents change its games and plays, let people in or change their roles. A play has
+  only that family's game and people. A family starts with a parent, and nobody changes their own role.
+- A name can be changed only from its owner's account, and not once it's sealed or while they're
+  removed. Nobody takes the name of someone in their family, or is let in with it. Which spellings
+  count as the same name is only tested.
+
+**Passwords** (src/password_help.stet, src/main.stet and package.stet).
+- The change that sets someone's password also seals their name and the marks that they've given.
+- Code that sets a password for someone anywhere else, or changes their login, doesn't compile. Two
+  ways remain that seal nothing: giving the old password, and a link that's mailed to the account's own
+  address. That they need those is only tested.
+
+**The figures,** from the saved rows to what the server returns (src/reports.stet, against
+src/figures.stet).
+- The first screen's query answers everyone in the family. It has each game that isn't put away once,
+  and for each game, each of tonight's players once and nobody else.
+- A player's losing and winning marks are just those that they gave to that game's plays, by how each
+  play went for them.
+- A game's score is the plain average of those players' losing averages, to the nearest hundredth, so
+  neither winning marks, nor anyone else's, nor playing more often can move it. Each player's average
+  is first rounded up to a billionth. The winning average is worked out in the same way.
+- Each verdict follows from those two averages, the games are in the order of their scores, and a
+  game's place is one more than the number that beat it. The order among games that tie is only tested.
+- A run is the number of times that someone has won that game since they last lost it, in the order of
+  the plays' dates and then of their recording. A play's own screen gets each winner's run as it stood
+  after that play.
+- From those runs, the page's warnings name everyone on three or more with their own number of wins,
+  and nobody else (site/src/warnings.stet).
+- The figures on the shelf, a game's screen and a person's screen are right in the same way. Which games
+  the shelf and a person's screen list, and in what order, is only tested.
+
+**Marks and plays** (src/marks.stet, src/plays.stet and src/history.stet).
+- A player in the family can always give or take back their mark, unless it's sealed or they're
+  giving it for a result that has since been corrected. It's saved as it was given, and a play's
+  reply never has a mark beside the wrong name.
+- A play that's accepted is saved as it was entered. That a valid one is accepted is only tested.
+
+**Privacy** (src/privacy.stet and package.stet).
+- No answer or refusal from src/access.stet depends on the rows of a family that the caller isn't in.
+  Someone who is waiting learns just that family's name, and a code finds its family.
+- An export that reads a table in any other way doesn't compile.
+- The proof names each function in src/access.stet, so a new one has to be added to it. It doesn't
+  cover how long a reply takes, new ids, or logins: anyone can find out that a username is taken.
 
 ## What's only tested
-- Finding the players, plays and marks that go into those figures, and putting the plays in order.
-- That nobody outside a family sees its data. Plays and marks are also private rows, which can only
-  be opened for someone in that family, or by the rules.
-- Accounts, and everything on the page. The figures there are compared with answers that were worked
-  out by hand (src/season.tests).
+- That whole replies keep a family's marks, names, games, plays and roles from outsiders
+  (src/privacy.tests), and that each route refuses those who may not use it (src/access.tests).
+- Joining, roles, names and passwords, against a plain model (src/routes.tests). That covers the two
+  things which the generated access tests say that they can't try: `set_role` from a child or someone
+  who is waiting, and replaying a mailed reset.
+- Accounts, the history's pages, reminders, and all that the page draws. The figures there are compared
+  with answers that were worked out by hand (src/season.tests).
 - Screens that are out of date, people acting at once, lost replies and restarts.
-- Twenty years of plays on the built server, against exact fractions (test/twenty_years.py).
+- Twenty years of plays on the built server, with late entries, corrections and marks taken back. Every
+  line-up's ranking and runs are compared with exact fractions (test/twenty_years.py).
 
 The app can't tell who is holding a device. Anyone who knows a child's password, or finds them still
-signed in, can act as that child.
+signed in, can act as that child. Nor can it stop someone from taking a name that only looks like
+another, such as "Dl" for "Di", or one that its owner has given up.
 
 ## Finding your way
 Start at src/state.stet, which has the saved data, then src/rules.stet, and src/access.stet, which
-says who may see what. The other files in src/ export what the screens in site/src/ call, and share/
-has what both sides use.
+says who may see what. src/figures.stet says what the figures have to be. Most other files in src/
+export what the screens in site/src/ call, and share/ has what both sides use.
 
 The page uses Stet's look, icons, avatars, data table, pagination, combobox, dialogs, menus and
 toasts. The ranking and the history aren't data tables, since each has one fixed order and rows that
