@@ -32,9 +32,9 @@ each save. They're about changes, so they say nothing of rows that were saved be
 
 **Passwords** (src/password_help.stet, src/main.stet and package.stet).
 - The change that sets someone's password also seals their name and the marks that they've given.
-- Code that sets a password for someone anywhere else, or changes their login, doesn't compile. Two
-  ways remain that seal nothing: giving the old password, and a link that's mailed to the account's own
-  address. That they need those is only tested.
+- Code that sets someone else's password anywhere else, or changes their login, doesn't compile. Two
+  ways to change your own remain, and seal nothing: by giving the old one, and by a link that's mailed
+  to the account's own address. That they need those is only tested.
 
 **The figures,** from the saved rows to what the server returns (src/reports.stet, against
 src/figures.stet).
