@@ -95,3 +95,18 @@ test "if two people ask for one name at once, only one gets it" with scenarios {
     expect people.count(it => it.name == "Ed" and it.role != :waiting) == 1
   })
 }
+
+const illegible = "That name has characters that can't be shown. Type it again."
+
+test "nobody passes for Di by adding a blank, or by writing iD from right to left" with scenarios {
+  with_server(() => {
+    ann = the_parks().ann
+    (name, refusal) = each(
+      ("Di\u{2800}", taken),
+      ("Di\u{7f}", taken),
+      ("\u{202e}iD", illegible),
+      ("\u{3164}", illegible),
+    )
+    expect rename(ann, name) fails e and e.message == refusal
+  })
+}
