@@ -1,19 +1,6 @@
 // The screens show whose mark is whose by name alone, so a family's names have to differ.
-import unicode
+import ./spelling { are_alike }
 import ./state { State }
-
-// What's left of a name without its case, its spaces and anything else that can't be seen.
-fn visible_part(name: Str) -> Text {
-  var visible = ""
-  for letter in unicode.nfkc(name).chars {
-    is_unseen = unicode.is_default_ignorable(letter) or unicode.trim("{letter}").is_empty()
-    if not is_unseen { visible.push_char(letter) }
-  }
-
-  unicode.name_key(visible)
-}
-
-fn are_alike(first: Str, second: Str) -> Bool { visible_part(first) == visible_part(second) }
 
 // Whether someone else who has been let in to this person's family has a name like theirs. Those
 // who were removed count, since they're still in old plays.

@@ -6,16 +6,6 @@ import ./account
 import ./family { Parks, Relative, asked_to_join, founder, give_role, listed, the_parks }
 import ./main { with_server }
 
-test are_alike {
-  "Di", " dI "             => true
-  "Di", "D\u{200b}i\u{a0}" => true
-  "Di", "\u{ff24}\u{ff49}" => true
-  "Zo\u{eb}", "Zoe\u{308}" => true
-  "Mary Ann", "Mary  Ann"  => true
-  "Zo\u{eb}", "Zoe"        => false
-  "Di", "Di P"             => false
-}
-
 pub fn rename(person: Relative, name: Str) {
   current = person.client.send(Server.account.my_name())
   _ = person.client.send(Server.account.rename(Edit.of(current, name)))

@@ -78,6 +78,9 @@ pub State is saved_state.Stored {
     kept_apart =
       tx.keeps_rule("nobody takes the name of someone in their family", names_differ(before, after))
     proved require kept_apart
+
+    kept_legible = tx.keeps_rule("a new name can be read", names_are_legible(before, after))
+    proved require kept_legible
   }
 }
 
@@ -193,6 +196,13 @@ fn names_differ(before: State, after: State) -> Bool {
   })
 
   when_renamed and when_let_in
+}
+
+fn names_are_legible(before: State, after: State) -> Bool {
+  after.names.all_changes(before.names, (_, _, now) => {
+    name = now else return true
+    spelling.is_legible(name)
+  })
 }
 
 // ## Helpers

@@ -10,6 +10,7 @@ import server/store
 import ../share/marking { Outcome, Result, Score }
 import ../share/roles { Role }
 import ./names
+import ./spelling
 
 // A form shows the message that follows each `where`.
 pub type Name = Text

@@ -71,6 +71,10 @@ test "nobody takes the name of someone in their family, or is let in with it" {
   expect not is_allowed_from(before, "ann", db => set_role(edit db, "mal", :child))
 }
 
+test "a new name can be read" {
+  expect not is_allowed("cy", db => db.names.put("cy", each("\u{202e}iD", "\u{3164}")))
+}
+
 test "a family is never replaced" {
   expect not is_allowed(each("ann", "zed"), db => db.families.remove("parks"))
 }
