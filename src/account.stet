@@ -4,6 +4,7 @@ import unicode
 import server/backend { Password, Session, User }
 import ./access
 import ./account_mail
+import ./spelling
 import ./state { database, State }
 
 pub type UserName = state.Name
@@ -13,6 +14,7 @@ export query my_name(user: User, db: State) -> UserName { access.own_name(db, us
 export mutation rename(user: User, edit db: State, name: calls.Edit<UserName>) -> UserName {
   new_name = name.over(my_name(user, db))
   access.check_may_rename(db, user)
+  spelling.check_legible(new_name)
   db.names.put(user.id, new_name)
   access.check_own_name_differs(db, user)
   new_name
@@ -32,6 +34,7 @@ export mutation join(
 ) by anyone {
   safe to repeat
 
+  spelling.check_legible(name)
   trimmed = unicode.trim(login)
   if is_email(trimmed) {
     account_mail.check_can_send() catch _ {

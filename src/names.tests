@@ -100,3 +100,18 @@ test "nobody passes for Di by adding a blank, or by writing iD from right to lef
     expect rename(ann, name) fails e and e.message == refusal
   })
 }
+
+test "a name that can't be read is explained, on joining and on renaming"
+    with scenarios, test_tabs {
+  with_server(() => {
+    tab = test_tabs.open_tab("/")
+    account.join_by_form(tab, "\u{202e}iD", "mal")
+    expect tab.is_visible(illegible)
+    tab.type("Name", "Mal")
+    tab.click("Join")
+    tab.visit("/account")
+    tab.type("Name", "\u{3164}")
+    tab.click("Change name")
+    expect tab.screen().contains(illegible)
+  })
+}

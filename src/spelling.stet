@@ -1,12 +1,21 @@
 // How a name looks on a screen, which is all that people have to tell it from another.
+import calls
 import unicode
+
+fn is_unseen(letter: Char) -> Bool {
+  // Unicode calls these symbols: a blank braille cell, a stand-in for an object and a null note.
+  is_blank_symbol = letter is '\u{2800}' | '\u{fffc}' | '\u{1d159}'
+  is_blank_symbol
+    or letter.is_space()
+    or unicode.is_default_ignorable(letter)
+    or unicode.category(letter) is :control | :format
+}
 
 // What's left of a name without its case, its spaces and anything else that can't be seen.
 fn visible_part(name: Str) -> Text {
   var visible = ""
   for letter in unicode.nfkc(name).chars {
-    is_unseen = unicode.is_default_ignorable(letter) or unicode.trim("{letter}").is_empty()
-    if not is_unseen { visible.push_char(letter) }
+    if not is_unseen(letter) { visible.push_char(letter) }
   }
 
   unicode.name_key(visible)
@@ -26,4 +35,14 @@ pub fn is_legible(name: Str) -> Bool {
   }
 
   not visible_part(name).is_empty()
+}
+
+// This isn't a `where` on Name, since names that were saved without it still have to be read.
+pub fn check_legible(name: Str) {
+  if not is_legible(name) {
+    fail calls.invalid(
+      "That name has characters that can't be shown. Type it again.",
+      field: "name",
+    )
+  }
 }
