@@ -58,3 +58,12 @@ test "a game that's put away stays on the shelf, but isn't suggested" with test_
     expect tab.texts(css("tbody a")) == ["Risk", "Uno"]
   })
 }
+
+test "a second space doesn't make a second Ticket to Ride" {
+  with_server(() => {
+    ann = founder("Ann")
+    _ = add_game(ann, "Ticket to Ride")
+    expect add_game(ann, "Ticket  to Ride") fails e
+      and e.message == "You already have Ticket to Ride."
+  })
+}
