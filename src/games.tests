@@ -2,11 +2,17 @@ import test_tabs { css }
 import server/scenarios
 import ./family { Parks, Relative, founder, the_parks }
 import ./main { with_server }
+import ./reports
 
 with scenarios
 
 pub fn add_game(parent: Relative, name: Str) -> Text {
   parent.client.send(Server.games.add(Details { name }))
+}
+
+pub fn rename_game(parent: Relative, id: Str, name: Str) {
+  saved = parent.client.send(Server.reports.about_game(id)).report.details
+  _ = parent.client.send(Server.games.change(id, Edit.of(saved, Details { ..saved, name })))
 }
 
 test "a parent adds games, but not the same one twice" with test_tabs {
@@ -65,5 +71,51 @@ test "a second space doesn't make a second Ticket to Ride" {
     _ = add_game(ann, "Ticket to Ride")
     expect add_game(ann, "Ticket  to Ride") fails e
       and e.message == "You already have Ticket to Ride."
+  })
+}
+
+// ## However a name is typed
+
+type Title = ticket_to_ride | sushi_go | go_fish
+type Gap = space | two_spaces | hard_space | tab | space_and_hidden
+data Typed { title: Title, gap: Gap, is_shouted: Bool, is_reversed: Bool }
+
+fn Typed.text(self) -> Text {
+  gap = match @gap {
+    :space => " "
+    :two_spaces => "  "
+    :hard_space => "\u{a0}"
+    :tab => "\t"
+    :space_and_hidden => " \u{200b}"
+  }
+
+  words = @title.name.replace("_", gap)
+  cased = if @is_shouted { words.upper_ascii() } else { words }
+  if @is_reversed { "\u{202e}{cased}" } else { cased }
+}
+
+type Namings = List<(Typed, Bool)> where it.size <= 8
+
+test "the shelf takes each title once, whether it's added or renamed" (namings: Namings) {
+  with_server(() => {
+    ann = founder("Ann")
+    spare = add_game(ann, "Spare")
+    var added = Set<Title>(), spares_title: Title? = none
+    for (typed, is_new) in namings {
+      is_free = not added.has(typed.title) and not (is_new and spares_title == typed.title)
+      if not is_free or typed.is_reversed {
+        if is_new {
+          expect add_game(ann, typed.text()) fails e and e.field == "name"
+        } else {
+          expect rename_game(ann, spare, typed.text()) fails e and e.field == "name"
+        }
+      } else if is_new {
+        _ = add_game(ann, typed.text())
+        _ = added.add(typed.title)
+      } else {
+        rename_game(ann, spare, typed.text())
+        spares_title = typed.title
+      }
+    }
   })
 }
