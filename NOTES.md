@@ -57,7 +57,7 @@ Who may see and do what:
 - Two people's names are the same if they differ only in case, spaces or characters that can't be
   seen. Someone who was removed keeps their name, and can't change it until they're let back in.
 - A new name needs something that can be seen, and may not have the hidden characters that reverse text.
-- A family can't have two games with the same name, whatever their case.
+- A family can't have two games with the same name. They're compared as people's names are.
 - A play needs at least one player. It may have no winner, as when the game itself or a guest won.
 - A play can be recorded late, but not for a date that hasn't begun anywhere yet. Plays go in the
   order of their dates, and then in the order that they were recorded.

@@ -1,8 +1,8 @@
 // The family's shelf of games.
 import calls { Edit }
-import unicode
 import server/backend { Tx, User }
 import ./access { Viewer }
+import ./spelling
 import ./state { Count, Game, Name, State }
 
 pub data Details {
@@ -31,23 +31,32 @@ pub fn shelf_games(db: State, viewer: Viewer) -> List<ShelfGame> {
 export mutation add(user: User, edit db: State, edit tx: Tx, details: Details) -> Text {
   viewer = access.parent_for(db, user, "add a game")
   id = tx.new_id()
-  check_name_is_free(db, viewer, id, details.name)
+  spelling.check_legible(details.name)
+  check_name_is_free(db, viewer, details.name)
   db.games.insert(viewer.key(id), details.to_game())
   id
 }
 
 export mutation change(user: User, edit db: State, id: Text, edited: Edit<Details>) -> Details {
   viewer = access.parent_for(db, user, "change a game")
-  details = edited.over(Details(access.game(db, viewer, id)))
-  check_name_is_free(db, viewer, id, details.name)
+  saved = access.game(db, viewer, id)
+  details = edited.over(Details(saved))
+
+  // Only a new name is checked, so a game whose saved name would be refused can still be put away.
+  if details.name != saved.name { spelling.check_legible(details.name) }
+  if not spelling.are_alike(details.name, saved.name) {
+    check_name_is_free(db, viewer, details.name)
+  }
+
   db.games.put(viewer.key(id), details.to_game())
   details
 }
 
 // A second "Uno" would split that game's marks and runs in two.
-fn check_name_is_free(db: State, viewer: Viewer, id: Str, name: Str) {
+fn check_name_is_free(db: State, viewer: Viewer, name: Str) {
+  wanted = spelling.visible_part(name)
   for other in shelf_games(db, viewer) {
-    if other.id != id and unicode.name_key(other.details.name) == unicode.name_key(name) {
+    if spelling.visible_part(other.details.name) == wanted {
       fail calls.invalid("You already have {other.details.name}.", field: "name")
     }
   }

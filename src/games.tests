@@ -119,3 +119,13 @@ test "the shelf takes each title once, whether it's added or renamed" (namings: 
     }
   })
 }
+
+test "a game that was saved with a name that would now be refused can still be put away" {
+  name = each("Go  Fish", "\u{202e}hsiF oG")
+  var db = State {}
+  db.memberships.put("ann", state.Membership { family_id: "parks", role: :parent })
+  db.games.put(("parks", "1"), Game { name: "Go Fish" })
+  db.games.put(("parks", "2"), Game { name })
+  put_away = Edit.of(Details { name }, Details { name, is_put_away: true })
+  expect change(backend.fake_user("ann"), edit db, "2", put_away).is_put_away
+}

@@ -12,7 +12,7 @@ fn is_unseen(letter: Char) -> Bool {
 }
 
 // What's left of a name without its case, its spaces and anything else that can't be seen.
-fn visible_part(name: Str) -> Text {
+pub fn visible_part(name: Str) -> Text {
   var visible = ""
   for letter in unicode.nfkc(name).chars {
     if not is_unseen(letter) { visible.push_char(letter) }
