@@ -2,6 +2,8 @@ import test_tabs { css }
 import server/scenarios
 import ./family { Parks, Relative, founder, the_parks }
 import ./main { with_server }
+import ./marks { give_mark }
+import ./plays { record_play }
 import ./reports
 
 with scenarios
@@ -128,4 +130,24 @@ test "a game that was saved with a name that would now be refused can still be p
   db.games.put(("parks", "2"), Game { name })
   put_away = Edit.of(Details { name }, Details { name, is_put_away: true })
   expect change(backend.fake_user("ann"), edit db, "2", put_away).is_put_away
+}
+
+// ## A marked game's name
+
+const keeps_name = "This game has marks, so it keeps its name. For another game, add a new one."
+
+test "a parent can't move a child's marks to another game by swapping two names" {
+  with_server(() => {
+    Parks { ann, cy, .. } = the_parks()
+    (monopoly, uno) = (add_game(ann, "Monopoly"), add_game(ann, "Uno"))
+    give_mark(cy, record_play(ann, monopoly, won: [ann], lost: [cy]), 1)
+    give_mark(cy, record_play(ann, uno, won: [ann], lost: [cy]), 5)
+    for (id, name) in [(copy monopoly, "Spare"), (uno, "Monopoly"), (monopoly, "Uno")] {
+      rename_game(ann, id, name) catch refusal { expect refusal.message == keeps_name }
+    }
+
+    ranked = cy.client.send(Server.reports.tonight("")).games
+    expect ranked.map(it => "{it.report.details.name} {it.report.opinion.losing else 0}")
+      == ["Uno 500", "Monopoly 100"]
+  })
 }
