@@ -24,6 +24,10 @@ pub State is saved_state.Stored {
       tx.keeps_rule("a mark keeps its game and its outcome", marked_results_stay(before, after))
     proved require kept_results
 
+    kept_titles =
+      tx.keeps_rule("a game that has marks keeps its name", marked_games_keep_names(before, after))
+    proved require kept_titles
+
     kept_seals = tx.keeps_rule("a sealed mark never changes", seals_hold(before, after))
     proved require kept_seals
 
@@ -99,6 +103,17 @@ fn marked_results_stay(before: State, after: State) -> Bool {
     players_in(was).all(id => {
       not after.marks.has((family_id, play_id, id)) or result_in(now, id) == result_in(was, id)
     })
+  })
+}
+
+// People know a game only by its name, so another name would move its marks to another game.
+fn marked_games_keep_names(before: State, after: State) -> Bool {
+  after.games.all_changes(before.games, ((family_id, game_id), was, now) => {
+    if was is some(previous) and now is some(game) {
+      return spelling.are_alike(game.name, previous.name) or not after.is_marked(family_id, game_id)
+    }
+
+    true
   })
 }
 
@@ -229,6 +244,12 @@ fn State.role_in(self, family_id: Str, person_id: Str) -> Role? {
 
 fn State.password_resets(self, person_id: Str) -> Int {
   @memberships.get(person_id)?.password_resets else 0
+}
+
+fn State.is_marked(self, family_id: Str, game_id: Str) -> Bool {
+  @marks.all().under(family_id).keys().any(((_, play_id, giver)) => {
+    result_in(@plays.get((family_id, play_id)), giver)?.game_id == game_id
+  })
 }
 
 fn is_unsealed(stored: Private<Mark>?, password_resets: Int) -> Bool {

@@ -192,6 +192,12 @@ test "a mark stays with the game and the outcome that it was given for" {
   expect not is_allowed("ann", db => db.plays.remove(key))
 }
 
+test "a game that has marks keeps its name, apart from its case and spaces" {
+  expect not is_allowed("ann", db => db.games.put(("parks", "uno"), Game { name: "Monopoly" }))
+  expect is_allowed("ann", db => db.games.put(("parks", "uno"), Game { name: "UNO", minutes: 20 }))
+  expect is_allowed("ann", db => db.games.put(("parks", "risk"), Game { name: "Monopoly" }))
+}
+
 test "a mark from before a parent set its giver's password never changes" {
   var sealed = sample_state()
   sealed.memberships.put("cy", Membership { family_id: "parks", role: :child, password_resets: 1 })
