@@ -36,6 +36,7 @@ Who may see and do what:
 2. Nobody can give, change or remove someone else's mark. That includes a parent.
 3. Nor can a parent do so sideways. A play that someone else has marked can't be deleted or moved to
    another game, and that person can't be dropped from it or switched between winning and losing.
+   A game that has marks keeps its name.
 4. Once a parent has set someone's password, the marks that they had given never change again.
 5. A mark is a winning mark if its giver won, alone or with others. Otherwise it's a losing mark.
 6. The ranking uses only the losing marks of tonight's players.
@@ -72,6 +73,7 @@ Who may see and do what:
 - A game with too few seats for tonight's players is still ranked, with a note.
 - A parent can set the password of anyone else in the family who signs in by a username. They have
   to give their own password to do so.
-- A parent can rename a game, and its plays and marks follow it.
+- A parent can rename a game that has no marks, and its plays follow it. Once it has any, only the
+  name's case and spaces can change.
 - A game is "fun even when you lose" from a score of 3.5, and "okay to lose" from 3. Below that it's
   "no fun to lose", unless it's fun only for the winner.

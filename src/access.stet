@@ -278,6 +278,16 @@ pub fn mark(db: State, viewer: Viewer, play_id: Str, person_id: Str) -> Mark? {
   stored.read(viewer.reader) else panic("a mark is saved under its own family")
 }
 
+// Whether anyone has marked a play of this game.
+pub fn has_marks(db: State, viewer: Viewer, game_id: Str) -> Bool {
+  claim result == figures.is_marked(db, viewer.family_id, game_id)
+
+  db.marks.all().under(viewer.family_id).keys().any(((_, play_id, giver)) => {
+    db.plays.get(viewer.key(play_id)) is some(stored)
+      and open_play(viewer, stored).result_for(giver)?.game_id == game_id
+  })
+}
+
 pub fn is_own_mark_sealed(db: State, viewer: Viewer, play_id: Str) -> Bool {
   mark(db, viewer, play_id, viewer.id) is some(given)
     and given.password_resets != viewer.password_resets

@@ -54,6 +54,18 @@ pub spec fn mark_at(db: State, family_id: Str, play_id: Str, person_id: Str) -> 
   }
 }
 
+// Whether anyone who played that game has marked their play of it.
+pub spec fn is_marked(db: State, family_id: Str, game_id: Str) -> Bool {
+  any play_id: Text {
+    any giver: Text {
+      db.marks.row((family_id, play_id, giver)) is not none
+        and play_at(db, family_id, play_id) is some(play)
+        and play.game_id == game_id
+        and play.outcomes.has(giver)
+    }
+  }
+}
+
 // Whether a parent has set that person's password since they gave this mark.
 pub spec fn is_sealed(db: State, family_id: Str, play_id: Str, person_id: Str) -> Bool {
   db.marks.row((family_id, play_id, person_id)) is some(stored)

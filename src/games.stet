@@ -45,11 +45,21 @@ export mutation change(user: User, edit db: State, id: Text, edited: Edit<Detail
   // Only a new name is checked, so a game whose saved name would be refused can still be put away.
   if details.name != saved.name { spelling.check_legible(details.name) }
   if not spelling.are_alike(details.name, saved.name) {
+    check_has_no_marks(db, viewer, id)
     check_name_is_free(db, viewer, details.name)
   }
 
   db.games.put(viewer.key(id), details.to_game())
   details
+}
+
+fn check_has_no_marks(db: State, viewer: Viewer, id: Str) {
+  if access.has_marks(db, viewer, id) {
+    fail calls.invalid(
+      "This game has marks, so it keeps its name. For another game, add a new one.",
+      field: "name",
+    )
+  }
 }
 
 // A second "Uno" would split that game's marks and runs in two.

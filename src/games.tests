@@ -151,3 +151,27 @@ test "a parent can't move a child's marks to another game by swapping two names"
       == ["Uno 500", "Monopoly 100"]
   })
 }
+
+test "a marked game's other details can change, and so can its name once the marks are taken back"
+    with test_tabs {
+  with_server(() => {
+    Parks { ann, cy, .. } = the_parks()
+    id = add_game(ann, "monoply")
+    play_id = record_play(ann, id, won: [ann], lost: [cy])
+    give_mark(cy, play_id, 1)
+    give_mark(cy, record_play(ann, add_game(ann, "Uno"), won: [ann], lost: [cy]), 5)
+
+    tab = ann.client.open_tab("/games/{id}")
+    tab.click("Edit")
+    tab.type("Name", "Monopoly")
+    tab.type("Minutes to play", "120")
+    tab.click("Save")
+    expect tab.is_visible(keeps_name)
+    tab.type("Name", "Monoply")
+    tab.click("Save")
+    expect tab.texts(css("h1")) == ["Monoply"] and tab.screen().contains("120 minutes")
+
+    cy.client.send(Server.marks.take_back(play_id))
+    rename_game(ann, id, "Monopoly")
+  })
+}

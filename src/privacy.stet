@@ -96,6 +96,7 @@ pub fn viewers_learn_of_no_other_family(
     is_alike(db, other, it => plays(it, viewer)),
     is_alike(db, other, it => play(it, viewer, id)),
     is_alike(db, other, it => mark(it, viewer, id, person_id)),
+    is_alike(db, other, it => has_marks(it, viewer, id)),
     is_alike(db, other, it => is_own_mark_sealed(it, viewer, id)),
     is_alike(db, other, it => own_mark_key(it, viewer, id)),
     is_alike(db, other, it => result_to_mark(it, viewer, id)),

@@ -247,6 +247,8 @@ fn State.password_resets(self, person_id: Str) -> Int {
 }
 
 fn State.is_marked(self, family_id: Str, game_id: Str) -> Bool {
+  claim result == figures.is_marked(self, family_id, game_id)
+
   @marks.all().under(family_id).keys().any(((_, play_id, giver)) => {
     result_in(@plays.get((family_id, play_id)), giver)?.game_id == game_id
   })

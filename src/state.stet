@@ -9,6 +9,7 @@ import server/saved_state
 import server/store
 import ../share/marking { Outcome, Result, Score }
 import ../share/roles { Role }
+import ./figures
 import ./names
 import ./spelling
 
