@@ -119,3 +119,18 @@ test "a player is reminded of the last two weeks' plays, and can still mark an o
     expect scores_of(ann, ids[0]) == [0, 4]
   })
 }
+
+// ## A card that changes under a finger
+
+test "a tap that was meant for a loss at Uno doesn't mark the win that has just replaced it"
+    with test_tabs {
+  with_server(() => {
+    Parks { ann, cy, .. } = the_parks()
+    _ = record_play(ann, add_game(ann, "Uno"), won: [ann], lost: [cy])
+    tab = cy.client.open_tab("/")
+    later = record_play(ann, add_game(ann, "Risk"), won: [cy], lost: [ann])
+    expect becomes_true(15s, () => tab.is_visible("You won at Risk. Did you have fun?"))
+    tab.click("Awful")
+    expect scores_of(ann, later) == [0, 0]
+  })
+}
