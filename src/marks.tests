@@ -3,10 +3,10 @@ import test_tabs { css }
 import server/scenarios { becomes_true, kill, start, wait }
 import ./account { sign_in_by_form }
 import ./family { Parks, Relative, founder, give_role, the_parks }
-import ./games { add_game }
+import ./games { add_game, rename_game }
 import ./history
 import ./main { with_server }
-import ./plays { record_play }
+import ./plays { correct_play, delete_play, entry_for, record_play }
 
 with scenarios
 
@@ -133,4 +133,35 @@ test "a tap that was meant for a loss at Uno doesn't mark the win that has just 
     tab.click("Awful")
     expect scores_of(ann, later) == [0, 0]
   })
+}
+
+type Interruption = rematch | deletion | other_result | other_game | other_name
+
+test "whatever a parent does to the card's question, the next tap is stopped, and the one after counts"
+    with test_tabs {
+  with_server(() => {
+    Parks { ann, cy, .. } = the_parks()
+    (uno, risk) = (add_game(ann, "Uno"), add_game(ann, "Risk"))
+    _ = record_play(ann, uno, won: [ann], lost: [cy])
+    shown = record_play(ann, uno, won: [ann], lost: [cy])
+    tab = cy.client.open_tab("/")
+    match each(Interruption.all) {
+      :rematch => { _ = record_play(ann, uno, won: [ann], lost: [cy]) }
+      :deletion => delete_play(ann, shown)
+      :other_result => correct_play(ann, shown, entry_for(uno, won: [cy], lost: [ann]))
+      :other_game => correct_play(ann, shown, entry_for(risk, won: [ann], lost: [cy]))
+      :other_name => rename_game(ann, uno, "Monopoly")
+    }
+
+    wait(15s)
+    tab.click("Awful")
+    expect marks_in_history(ann) == []
+    tab.click("Fun")
+    expect marks_in_history(ann) == [4]
+  })
+}
+
+fn marks_in_history(viewer: Relative) -> List<Int> {
+  seats = viewer.client.send(Server.history.page(1)).plays.flat_map(play => play.seats)
+  seats.filter_map(seat => seat.score.map(score => Int(score)))
 }
