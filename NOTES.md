@@ -63,7 +63,7 @@ Who may see and do what:
 - A play can be recorded late, but not for a date that hasn't begun anywhere yet. Plays go in the
   order of their dates, and then in the order that they were recorded.
 - A player can give, change or take back their mark at any time. The first screen asks for those
-  that they owe from the last 14 days.
+  that they owe from the last 14 days. If a parent changes what it's asking, their next tap is stopped.
 - If a parent's correction changes their own result, their own mark is cleared.
 - A game's score is rounded to a hundredth. Games with the same score share a place, and go by how
   many of the players have marked a loss, and then by name. One with no losing marks has no place.

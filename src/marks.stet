@@ -8,22 +8,20 @@ import ./access { Viewer }
 import ./figures
 import ./state { Mark, Play, State }
 
-// A play that the viewer may mark, and the mark that they've given it so far.
-pub data Ballot {
-  key play_id: Text,
-  game_name: Text,
-  date: time.Date,
-  result: Result,
-  score: Score?,
-  is_sealed: Bool,
+// All that a player has to have seen for their mark to mean what they intended.
+pub data Question { play_id: Text, game_name: Text, result: Result }
+
+fn question_for(db: State, viewer: Viewer, play_id: Str, result: Result) -> Question {
+  Question { play_id, game_name: access.game(db, viewer, result.game_id).name, result }
 }
+
+// A play that the viewer may mark, and the mark that they've given it so far.
+pub data Ballot { question: Question, date: time.Date, score: Score?, is_sealed: Bool }
 
 pub fn ballot(db: State, viewer: Viewer, play_id: Str, play: Play) -> Ballot? {
   Ballot {
-    play_id,
-    game_name: access.game(db, viewer, play.game_id).name,
+    question: question_for(db, viewer, play_id, try play.result_for(viewer.id)),
     date: play.date,
-    result: try play.result_for(viewer.id),
     score: access.mark(db, viewer, play_id, viewer.id)?.score,
     is_sealed: access.is_own_mark_sealed(db, viewer, play_id),
   }
@@ -40,17 +38,23 @@ export query owed(user: User, db: State, now: Now) -> List<Ballot> {
 }
 
 // `seen` stops a mark that was meant for a loss from landing on what has since become a win.
-export mutation give(user: User, edit db: State, play_id: Text, seen: Seen<Result>, score: Score) {
+export mutation give(user: User, edit db: State, seen: Seen<Question>, score: Score) {
   // The rules would be kept by refusing everyone, or by saving some other score.
   spec family_id = figures.family_of(old db, user.id) else ""
+  spec asked = seen.value
   claim succeeds
-    == (may_mark(old db, user.id, play_id)
-      and figures.play_at(old db, family_id, play_id)?.result_for(user.id) == seen.value)
-  claim if succeeds { figures.mark_at(db, family_id, play_id, user.id) == score }
-  claim db.marks.differs_only_at(old db.marks, (family_id, play_id, user.id))
+    == (may_mark(old db, user.id, asked.play_id)
+      and figures.play_at(old db, family_id, asked.play_id)?.result_for(user.id) == asked.result
+      and (old db).games.row((family_id, asked.result.game_id))?.name == asked.game_name)
+  claim if succeeds {
+    figures.mark_at(db, family_id, asked.play_id, user.id) == score
+  }
+
+  claim db.marks.differs_only_at(old db.marks, (family_id, asked.play_id, user.id))
 
   viewer = access.viewer_for(db, user)
-  current = access.result_to_mark(db, viewer, play_id)
+  play_id = seen.value.play_id
+  current = question_for(db, viewer, play_id, access.result_to_mark(db, viewer, play_id))
   seen.check_unchanged(
     current,
     message: "A parent has just corrected this play. Check it, and mark it again.",

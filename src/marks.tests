@@ -12,7 +12,11 @@ with scenarios
 
 pub fn give_mark(player: Relative, play_id: Str, score: Score) {
   offered = player.client.send(Server.history.detail(play_id)).ballot else panic("they didn't play")
-  player.client.send(Server.marks.give(play_id, Seen.of(offered.result), score))
+  player.client.send(Server.marks.give(Seen.of(offered.question), score))
+}
+
+pub fn seen_loss(play_id: Str, game_id: Str, game_name: Str) -> Seen<Question> {
+  Seen.of(Question { play_id, game_name, result: Result { game_id, outcome: :lost } })
 }
 
 // In the order of the players' names, with 0 for no mark.
@@ -76,7 +80,7 @@ test "someone who didn't play can't mark it, even the parent who recorded it" wi
     give_mark(cy, id, 1)
     expect not ann.client.open_tab("/plays/{id}").is_visible("Loved it")
 
-    giving = Server.marks.give(id, Seen.of(Result { game_id, outcome: :lost }), 5)
+    giving = Server.marks.give(seen_loss(id, game_id, "Uno"), 5)
     for call in [copy giving, Server.marks.take_back(id)] {
       expect ann.client.send(call) fails e
         and e.message == "Only those who played can mark this game."
@@ -112,7 +116,7 @@ test "a player is reminded of the last two weeks' plays, and can still mark an o
     ids = ["2027-02-14", "2027-02-15", "2027-03-01"].map(
       date => record_play(ann, uno, won: [ann], lost: [cy], date: date)
     )
-    expect cy.client.send(Server.marks.owed()).map(it => it.play_id) == [ids[2], ids[1]]
+    expect cy.client.send(Server.marks.owed()).map(it => it.question.play_id) == [ids[2], ids[1]]
     expect di.client.send(Server.marks.owed()).is_empty()
     expect cy.client.open_tab("/").has_text(css(".ballot"), "You have 1 more to give.")
     give_mark(cy, ids[0], 4)
@@ -164,4 +168,29 @@ test "whatever a parent does to the card's question, the next tap is stopped, an
 fn marks_in_history(viewer: Relative) -> List<Int> {
   seats = viewer.client.send(Server.history.page(1)).plays.flat_map(play => play.seats)
   seats.filter_map(seat => seat.score.map(score => Int(score)))
+}
+
+test "a mark isn't saved for a game that was renamed while it was on its way" {
+  with_server(() => {
+    Parks { ann, cy, .. } = the_parks()
+    uno = add_game(ann, "Uno")
+    seen = seen_loss(record_play(ann, uno, won: [ann], lost: [cy]), uno, "Uno")
+    rename_game(ann, uno, "Monopoly")
+    expect cy.client.send(Server.marks.give(seen, 5)) fails e and e.code == "changed_elsewhere"
+  })
+}
+
+test "a double click marks one play, and a player's own mark doesn't stop their next"
+    with test_tabs {
+  with_server(() => {
+    Parks { ann, cy, .. } = the_parks()
+    _ = record_play(ann, add_game(ann, "Uno"), won: [ann], lost: [cy])
+    _ = record_play(ann, add_game(ann, "Risk"), won: [cy], lost: [ann])
+    tab = cy.client.open_tab("/")
+    tab.double_click("Loved it")
+    wait(1s)
+    expect marks_in_history(ann) == [5] and tab.is_visible("Saved as a winning mark for Risk.")
+    tab.click("Awful")
+    expect marks_in_history(ann) == [5, 1]
+  })
 }

@@ -155,7 +155,7 @@ test "nothing that was decided before a correction is saved after it" {
     earlier = cy.client.send(Server.history.detail(id))
     correct_play(ann, id, entry_for(uno, won: [cy], lost: [ann]))
 
-    losing_mark = Server.marks.give(id, Seen.of(earlier.ballot?.result else never), 1)
+    losing_mark = Server.marks.give(Seen.of(earlier.ballot?.question else never), 1)
     expect cy.client.send(losing_mark) fails e and e.message.contains("just corrected this play")
     bos_edit = Edit.of(earlier.entry, entry_for(uno, won: [bo], lost: [cy]))
     expect bo.client.send(Server.plays.correct(id, bos_edit)) fails e
@@ -171,7 +171,7 @@ test "if a child marks a play just as a parent deletes it, only one of them succ
     id = record_play(ann, add_game(ann, "Uno"), won: [ann], lost: [cy])
     shown = cy.client.send(Server.history.detail(id))
     attempts = [
-      (cy.client, Server.marks.give(id, Seen.of(shown.ballot?.result else never), 1)),
+      (cy.client, Server.marks.give(Seen.of(shown.ballot?.question else never), 1)),
       (ann.client, Server.plays.delete(id, Seen.of(shown.entry))),
     ]
     simulate(only: [], () => {

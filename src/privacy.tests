@@ -1,7 +1,6 @@
 import calls { Edit, Seen }
 import server/scenarios
 import server/two_worlds
-import ../share/marking { Result }
 import ./account
 import ./family { Parks, asked_to_join, code_of, founder, give_role, listed, the_parks }
 import ./games { Details, add_game }
@@ -29,20 +28,17 @@ test "nobody outside the family can tell what goes on in it" with scenarios {
       (copy ann.client, [copy bo.client, copy mal.client, copy zed.client, scenarios.anonymous()])
 
     (code, entry) = (code_of(ann), entry_for(game_id, won: [bo], lost: [cy]))
-    seen = Seen.of(Result { game_id, outcome: :lost })
+    seen = marks.seen_loss(play_id, game_id, "Uno")
     (as_child, as_waiting) = (Seen.of(listed(ann, di.id)), Seen.of(listed(ann, ed.id)))
     _ = match secret {
       :mark => worlds.secretly_either(
         owner: cy.client,
         outsiders: outsiders,
-        () => cy.client.post_call(Server.marks.give(play_id, seen, 1)),
-        () => cy.client.post_call(Server.marks.give(play_id, seen, 5)),
+        () => cy.client.post_call(Server.marks.give(seen, 1)),
+        () => cy.client.post_call(Server.marks.give(seen, 5)),
       )
-      :any_mark => worlds.secretly(
-        owner,
-        outsiders,
-        () => cy.client.post_call(Server.marks.give(play_id, seen, 1)),
-      )
+      :any_mark =>
+        worlds.secretly(owner, outsiders, () => cy.client.post_call(Server.marks.give(seen, 1)))
       :name => worlds.secretly(
         owner,
         outsiders,
@@ -79,6 +75,7 @@ test "nobody outside the family can tell what goes on in it" with scenarios {
     mal.client.send(Server.joining.ask_to_join(code))
     for outsider in outsiders {
       _ = outsider.post_call(Server.plays.correct(play_id, Edit.of(entry, entry)))
+      _ = outsider.post_call(Server.marks.give(seen, 3))
       _ = outsider.post_call(Server.reset.set_password("a guess", "another-password"))
     }
 

@@ -101,7 +101,9 @@ class Years:
                 outcome = play.outcomes[player.id]
                 lowest = 2 if outcome == "won" else 1 + self.games[play.game] % 3
                 play.marks[player.id] = score = self.chance.randint(lowest, 5)
-                player.call("marks/give", play_id=play.id, seen=dict(game_id=play.game, outcome=outcome), score=score)
+                result = dict(game_id=play.game, outcome=outcome)
+                seen = dict(play_id=play.id, game_name=f"Game {self.games[play.game]:02}", result=result)
+                player.call("marks/give", seen=seen, score=score)
 
     def take_back(self, play, players):
         for player in players:

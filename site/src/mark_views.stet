@@ -28,12 +28,13 @@ pub view Face(score: Score) {
 
 // `others` is how many more plays are waiting for this person's mark.
 pub view BallotCard(ballot: Ballot, others: Int = 0) {
-  live decision = calls.deciding_on(ballot.result)
-  live kind = if ballot.result.outcome == :won { "winning" } else { "losing" }
+  live question = ballot.question
+  live decision = calls.deciding_on(@question)
+  live kind = if @question.result.outcome == :won { "winning" } else { "losing" }
 
   <section class="card ballot">
     <hgroup>
-      <h2>"You {ballot.result.outcome.name} at {ballot.game_name}. Did you have fun?"</h2>
+      <h2>"You {@question.result.outcome.name} at {@question.game_name}. Did you have fun?"</h2>
       <p>
         "Played on {locale.date(ballot.date, :month_and_day)}. "
         if ballot.is_sealed {
@@ -45,7 +46,7 @@ pub view BallotCard(ballot: Ballot, others: Int = 0) {
       </p>
       if ballot.score is not none and not ballot.is_sealed {
         <p>
-          <button class="link" on.click={await Server.marks.take_back(ballot.play_id)}>
+          <button class="link" on.click={await Server.marks.take_back(@question.play_id)}>
             "Take back my mark"
           </button>
         </p>
@@ -57,8 +58,10 @@ pub view BallotCard(ballot: Ballot, others: Int = 0) {
           aria-pressed={ballot.score == score}
           disabled={ballot.is_sealed}
           on.click={
-            await Server.marks.give(ballot.play_id, @decision.seen, score)
-            toasts.show("Saved as a {@kind} mark for {ballot.game_name}.", kind: :success)
+            // The card may have gone on to the next play by the time that this is saved.
+            saved: Text = "Saved as a {@kind} mark for {@question.game_name}."
+            await Server.marks.give(@decision.seen, score)
+            toasts.show(saved, kind: :success)
           }
         >
           <Face score={score}/>

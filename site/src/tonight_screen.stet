@@ -14,8 +14,9 @@ view TonightScreen(edit away: Text = "") at "/" in Shell {
   live tonight = await Server.reports.tonight(@away)
   live owed = await Server.marks.owed()
 
+  // The card has no key, so that it notices when another play takes its place.
   if @owed.first() is some(ballot) {
-    <BallotCard ballot={ballot} others={@owed.size - 1} key={ballot.play_id}/>
+    <BallotCard ballot={ballot} others={@owed.size - 1}/>
   }
   <header>
     <hgroup>
