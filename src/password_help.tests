@@ -121,3 +121,20 @@ test "a parent's own sealed mark stops them from changing its play, and they're 
       and e.message.contains("was sealed")
   })
 }
+
+test "a parent isn't told to have a mark taken back when a sealed one would still stop them" {
+  with_server(() => {
+    Parks { ann, cy, di, .. } = the_parks()
+    uno = add_game(ann, "Uno")
+    id = record_play(ann, uno, won: [ann], lost: [cy, di])
+    for child in [copy cy, copy di] { give_mark(child, id, 1) }
+    help(ann, di)
+
+    refusal = "That would change Di's mark. It was sealed when a parent set their password."
+    expect delete_play(ann, id) fails e and e.message == refusal
+    expect correct_play(ann, id, entry_for(uno, won: [di], lost: [ann, cy])) fails e
+      and e.message == refusal
+    expect correct_play(ann, id, entry_for(uno, won: [cy], lost: [ann, di])) fails e
+      and e.message == "That would change Cy's mark. They have to take it back first."
+  })
+}
