@@ -317,14 +317,31 @@ pub fn check_others_marks_stand(
   saved: Play,
   corrected: Play?,
 ) {
-  upset = saved.outcomes.keys().first_where(id => {
-    id != viewer.id
-      and db.marks.has((viewer.family_id, play_id, id))
-      and corrected?.result_for(id) != saved.result_for(id)
+  upset = saved.outcomes.keys().filter(id => {
+    id != viewer.id and corrected?.result_for(id) != saved.result_for(id)
   })
 
-  if upset is some(id) {
+  // A sealed mark comes first, since it would be no use for the others to take theirs back.
+  if upset.first_where(id => has_sealed_mark(db, viewer, play_id, id)) is some(id) {
+    name = person(db, viewer, id).name
+    fail calls.forbidden(
+      "That would change {name}'s mark. It was sealed when a parent set their password."
+    )
+  }
+
+  if upset.first_where(id => db.marks.has((viewer.family_id, play_id, id))) is some(id) {
     name = person(db, viewer, id).name
     fail calls.forbidden("That would change {name}'s mark. They have to take it back first.")
   }
+}
+
+fn has_sealed_mark(db: State, viewer: Viewer, play_id: Str, person_id: Str) -> Bool {
+  claim result
+    == (figures.role_in(db, viewer.family_id, person_id) is not none
+      and figures.is_sealed(db, viewer.family_id, play_id, person_id))
+
+  mark(db, viewer, play_id, person_id) is some(given)
+    and db.memberships.get(person_id) is some(giver)
+    and giver.family_id == viewer.family_id
+    and given.password_resets != giver.password_resets
 }

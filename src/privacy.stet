@@ -77,8 +77,6 @@ pub fn viewers_learn_of_no_other_family(
   viewer: Viewer,
   id: Str,
   person_id: Str,
-  saved: Play,
-  corrected: Play?,
 ) -> List<ProofOnly<Bool>> fails nothing {
   proved require agree_on(db, other, viewer.family_id)
   claim every is_same in result { is_same }
@@ -100,8 +98,23 @@ pub fn viewers_learn_of_no_other_family(
     is_alike(db, other, it => is_own_mark_sealed(it, viewer, id)),
     is_alike(db, other, it => own_mark_key(it, viewer, id)),
     is_alike(db, other, it => result_to_mark(it, viewer, id)),
-    is_alike(db, other, it => check_others_marks_stand(it, viewer, id, saved, corrected)),
   ]
+}
+
+// Nor does the refusal of a correction, whoever is said to have played.
+pub fn corrections_tell_of_no_other_family(
+  db: State,
+  other: State,
+  viewer: Viewer,
+  id: Str,
+  saved: Play,
+  corrected: Play?,
+) -> ProofOnly<Bool> fails nothing {
+  proved require agree_on(db, other, viewer.family_id)
+  claim result
+
+  proof same_lists(db, other, viewer)
+  is_alike(db, other, it => check_others_marks_stand(it, viewer, id, saved, corrected))
 }
 
 proof fn same_lists(db: State, other: State, viewer: Viewer) {
