@@ -244,6 +244,9 @@ pub fn game(db: State, viewer: Viewer, id: Str) -> Game {
 pub fn plays(db: State, viewer: Viewer) -> List<Recorded> {
   claim is_permutation(result, figures.saved_plays(db, viewer.family_id))
   claim figures.is_newest_first(result)
+  claim every it in result {
+    identical(figures.play_at(db, viewer.family_id, it.id), some(it.play))
+  }
 
   oldest_first = db.plays.all()
     .under(viewer.family_id)

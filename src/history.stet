@@ -19,6 +19,11 @@ pub data ShownPlay {
 }
 
 pub fn show(db: State, viewer: Viewer, id: Str, play: Play) -> ShownPlay {
+  proved require identical(figures.play_at(db, viewer.family_id, id), some(play))
+  claim if succeeds {
+    result.id == id and db.games.row((viewer.family_id, play.game_id))?.name == result.game_name
+  }
+
   // A mark is shown beside the name of whoever gave it, and on their side of the play.
   claim if succeeds {
     every seat in result.seats {

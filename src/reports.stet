@@ -119,7 +119,14 @@ export query about_person(user: User, db: State, id: Text) -> AboutPerson {
   }
 
   claim if succeeds {
-    figures.is_record(result.overall.record, db, family_id, id, figures.saved_plays(db, family_id))
+    db.names.row(id) == result.overall.name
+      and figures.is_record(
+        result.overall.record,
+        db,
+        family_id,
+        id,
+        figures.saved_plays(db, family_id),
+      )
   }
 
   viewer = access.viewer_for(db, user)
@@ -138,6 +145,7 @@ export query winners_after(user: User, db: State, play_id: Text) -> List<PlayerR
   claim if succeeds {
     every winner in result {
       figures.has_won(db, family_id, play_id, winner.person_id)
+        and db.names.row(winner.person_id) == winner.name
         and figures.is_record_after(winner.record, db, family_id, winner.person_id, play_id)
     }
   }
@@ -164,8 +172,10 @@ fn records_after(
   last: Recorded,
 ) -> List<PlayerRecord> {
   proved require identical(figures.play_at(db, viewer.family_id, last.id), some(last.play))
-  claim result.size == people.size
-    and every i, person in people { result[i].person_id == person.id }
+  claim result.size == people.size and every i, person in people {
+    result[i].person_id == person.id and result[i].name == person.name
+  }
+
   claim every player in result {
     figures.is_record_after(player.record, db, viewer.family_id, player.person_id, last.id)
   }
