@@ -1,6 +1,25 @@
 # Notes
 
 ## Open questions about the spec
+Settle the first two before the app goes on the open internet, or is trusted to stop a parent.
+- **Who may start a family, and how much may it save?** Anyone, with no limit. So a stranger can fill
+  the server's memory with plays, and then no family can save anything. A huge shelf also slows
+  everyone's saves, and nothing deletes a family. A quota wouldn't be enough, since accounts are free.
+  The alternative is that a new family needs the operator's invitation.
+- **What if a child forgets their password?** They may have no email, so a parent can set a new one.
+  That would let the parent sign in as the child, so it seals every mark that the child has given.
+  It doesn't protect the rest. That parent can give the marks that the child still owes, and seal
+  those for good by setting the password again. They can also change the child's later marks, until
+  the child picks a password of their own. The alternatives are a recovery code that only the child
+  keeps, or no help with passwords at all.
+- **May that child change their name afterwards?** Not here. The app can't tell them from the parent
+  who knows their password, so their name is sealed for good along with their marks.
+- **May a game that has marks be renamed?** Not here, since that would move a child's marks to another
+  game. So a typo can be mended only if everyone takes their marks back, and never if one is sealed.
+  The alternative is to allow it, and show the game's earlier names beside its marks.
+- **May a parent change the figures without touching a mark?** Here they may. Removing a child takes
+  that child's marks out of every score, and redating a marked play can end a run and its warning.
+  The alternative is to need the child's agreement, or to show the family what was changed.
 - **Does sitting out end a run of wins?** Here it doesn't. A run is someone's own latest plays of
   one game, and only a loss ends it.
 - **What if one of tonight's players has never marked a loss at a game?** They're left out of its
@@ -10,15 +29,9 @@
   win one and lose the next. The app calls the spec's session a *play*.
 - **When is a game "fun only for the winner"?** When its winners average 3.5 or more out of 5, and
   its losers less than 3.
-- **What if a child forgets their password?** They may have no email, so a parent can set a new one.
-  That would let the parent sign in as the child, so it seals every mark that the child has given.
-  A parent who did this could still give a mark that the child hadn't given yet. The child would
-  notice, since their own password would have stopped working.
-- **May that child change their name afterwards?** Not here. The app can't tell them from the parent
-  who knows their password, so their name is sealed for good along with their marks.
 - **How alike may two names be?** Rule 12 is kept by refusing the same name, which means that a second
   Cy has to pick another. It doesn't catch a look-alike, such as "Dl" for "Di", or a name that someone
-  has given up. Two people who shared a name before this rule keep it until one of them changes.
+  has given up. Names that were saved before a rule, of people or of games, stay until they're changed.
 
 ## Rules that must always hold
 Who may see and do what:
@@ -64,6 +77,7 @@ Who may see and do what:
   order of their dates, and then in the order that they were recorded.
 - A player can give, change or take back their mark at any time. The first screen asks for those
   that they owe from the last 14 days. If a parent changes what it's asking, their next tap is stopped.
+- The forms for a play offer someone who was removed only while they're already in it.
 - If a parent's correction changes their own result, their own mark is cleared.
 - A game's score is rounded to a hundredth. Games with the same score share a place, and go by how
   many of the players have marked a loss, and then by name. One with no losing marks has no place.

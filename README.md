@@ -22,13 +22,13 @@ each save. They're about changes, so they say nothing of rows that were saved be
 - A mark can be given, changed or removed only from its giver's own account, while they're in the
   family. A sealed mark never changes.
 - While someone's mark is there, its play can't be deleted or moved to another game, and they can't
-  be dropped from it or switched between winning and losing. No game is ever deleted, and nobody who
-  has been let in leaves the family's records.
+  be dropped from it or switched between winning and losing. Its game keeps its name, though the play's
+  date can change. No game is ever deleted, and nobody who has been let in leaves the family's records.
 - Only a family's parents change its games and plays, let people in or change their roles. A play has
   only that family's game and people. A family starts with a parent, and nobody changes their own role.
 - A name can be changed only from its owner's account, and not once it's sealed or while they're
-  removed. Nobody takes the name of someone in their family, or is let in with it. Which spellings
-  count as the same name is only tested.
+  removed. Nobody takes the name of someone in their family, or is let in with it, and a person's new name
+  can be read. Which spellings count as the same name, or as readable, is only tested.
 
 **Passwords** (src/password_help.stet, src/main.stet and package.stet).
 - The change that sets someone's password also seals their name and the marks that they've given.
@@ -53,12 +53,13 @@ src/figures.stet).
 - From those runs, the page's warnings name everyone on three or more with their own number of wins,
   and nobody else (site/src/warnings.stet).
 - The figures on the shelf, a game's screen and a person's screen are right in the same way. Which games
-  the shelf and a person's screen list, and in what order, is only tested.
+  the shelf and a person's screen list, and in what order, is only tested. So are a game's seats, its
+  minutes and the day that it was last played.
 
 **Marks and plays** (src/marks.stet, src/plays.stet and src/history.stet).
-- A player in the family can always give or take back their mark, unless it's sealed or they're
-  giving it for a result that has since been corrected. It's saved as it was given, and a play's
-  reply never has a mark beside the wrong name.
+- A player in the family can always give or take back their mark, unless it's sealed, or their result
+  or the game's name has changed since they saw it. It's saved as it was given, and a play's reply never
+  has a mark beside the wrong name or game. That the reply has every player is only tested.
 - A play that's accepted is saved as it was entered. That a valid one is accepted is only tested.
 
 **Privacy** (src/privacy.stet and package.stet).
@@ -76,13 +77,15 @@ src/figures.stet).
   who is waiting, and replaying a mailed reset.
 - Accounts, the history's pages, reminders, and all that the page draws. The figures there are compared
   with answers that were worked out by hand (src/season.tests).
+- That a family's games have different names, which can be read (src/games.tests).
 - Screens that are out of date, people acting at once, lost replies and restarts.
 - Twenty years of plays on the built server, with late entries, corrections and marks taken back. Every
   line-up's ranking and runs are compared with exact fractions (test/twenty_years.py).
 
 The app can't tell who is holding a device. Anyone who knows a child's password, or finds them still
-signed in, can act as that child. Nor can it stop someone from taking a name that only looks like
-another, such as "Dl" for "Di", or one that its owner has given up.
+signed in, can act as that child. That includes a parent who has set it, for any mark that isn't sealed.
+Nor can the app stop someone from taking a name that only looks like another, such as "Dl" for "Di", or
+one that its owner has given up.
 
 ## Finding your way
 Start at src/state.stet, which has the saved data, then src/rules.stet, and src/access.stet, which
@@ -95,7 +98,7 @@ aren't columns. Tonight's players are toggles and not a MultiSelect, so that a c
 whole family and pick with one tap.
 
 ## Putting it online
-Stet's pages are experimental. Anyone who can reach the server can create an account and start a family.
+Stet's pages are experimental. Anyone who can reach the server can create an account and start a family, and nothing limits how much they save. So a stranger could fill it, and stop everyone else from saving (NOTES.md).
 
 For a hosting service, run `stet release --verify --target x86_64-linux-gnu` and then `stet deploy docker`, which adds a Dockerfile and out/backup. Ship everything in out/, and give it these settings. `stet doc DEPLOY BACKUPS` has the rest.
 - HOST=0.0.0.0 serves other machines, and PORT is 8080 by default. HOSTS lists the names that people call it by, separated by commas, such as notes.example.com or a router's nas.lan or nas.fritz.box. The server refuses any other, apart from an address or a local name such as localhost.
