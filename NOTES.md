@@ -1,7 +1,7 @@
 # Notes
 
 ## Open questions about the spec
-Settle the first two before the app goes on the open internet, or is trusted to stop a parent.
+Settle these before the app goes on the open internet, or is trusted to stop a parent.
 - **Who may start a family, and how much may it save?** Anyone, with no limit. So a stranger can fill
   the server's memory with plays, and then no family can save anything. A huge shelf also slows
   everyone's saves, and nothing deletes a family. A quota wouldn't be enough, since accounts are free.
@@ -12,26 +12,6 @@ Settle the first two before the app goes on the open internet, or is trusted to 
   those for good by setting the password again. They can also change the child's later marks, until
   the child picks a password of their own. The alternatives are a recovery code that only the child
   keeps, or no help with passwords at all.
-- **May that child change their name afterwards?** Not here. The app can't tell them from the parent
-  who knows their password, so their name is sealed for good along with their marks.
-- **May a game that has marks be renamed?** Not here, since that would move a child's marks to another
-  game. So a typo can be mended only if everyone takes their marks back, and never if one is sealed.
-  The alternative is to allow it, and show the game's earlier names beside its marks.
-- **May a parent change the figures without touching a mark?** Here they may. Removing a child takes
-  that child's marks out of every score, and redating a marked play can end a run and its warning.
-  The alternative is to need the child's agreement, or to show the family what was changed.
-- **Does sitting out end a run of wins?** Here it doesn't. A run is someone's own latest plays of
-  one game, and only a loss ends it.
-- **What if one of tonight's players has never marked a loss at a game?** They're left out of its
-  score, and the ranking says how many were counted. No mark is made up for them, so one person's
-  opinion can put a game first.
-- **Is "the evening" one game or several?** Each game gets its own marks, since the same person may
-  win one and lose the next. The app calls the spec's session a *play*.
-- **When is a game "fun only for the winner"?** When its winners average 3.5 or more out of 5, and
-  its losers less than 3.
-- **How alike may two names be?** Rule 12 is kept by refusing the same name, which means that a second
-  Cy has to pick another. It doesn't catch a look-alike, such as "Dl" for "Di", or a name that someone
-  has given up. Names that were saved before a rule, of people or of games, stay until they're changed.
 
 ## Rules that must always hold
 Who may see and do what:
@@ -54,22 +34,27 @@ Who may see and do what:
 5. A mark is a winning mark if its giver won, alone or with others. Otherwise it's a losing mark.
 6. The ranking uses only the losing marks of tonight's players.
 7. Each person counts once in a game's score, however often they've played it.
-8. There's a warning whenever someone has won a game three or more times running.
+8. There's a warning whenever someone has won a game three or more times running. A run is their own
+   latest plays of that game, so only a loss ends it, and sitting out doesn't.
 9. Only a family's parents change its games, its plays and who is in it.
 10. Nobody outside a family sees its people, games, plays or marks.
 11. A parent can't step down or remove themselves, so a family always has one.
 12. Only you can change your name, so nobody can pass your marks off as someone else's. To that
-    end, a name is sealed once a parent has set its owner's password, and nobody may take the name
-    of someone else in their family, or be let in with it.
+    end, a name is sealed for good once a parent has set its owner's password, and nobody may take
+    the name of someone else in their family, or be let in with it.
 13. An account belongs to one family, for good once it has been let in. Someone who has been removed
     can't change their marks.
 14. A game is never deleted, and a play has only its own family's game and people.
 
 ## Other rules
 - People sign in with a username, or with an email address that they confirm by a mailed code.
+- Each game of an evening gets its own marks. The app calls the spec's session a *play*.
 - Someone who is removed keeps their place in old plays, but their marks no longer count in a score.
+- Removing someone, or redating a play, may move the scores and end a run. Nobody else has to agree.
 - Two people's names are the same if they differ only in case, spaces or characters that can't be
   seen. Someone who was removed keeps their name, and can't change it until they're let back in.
+- A look-alike name, such as "Dl" for "Di", isn't caught, and nor is one that someone has given up.
+  Names that were saved before a rule, of people or of games, stay until they're changed.
 - A new name needs something that can be seen, and may not have the hidden characters that reverse text.
 - A family can't have two games with the same name. They're compared as people's names are.
 - A play needs at least one player. It may have no winner, as when the game itself or a guest won.
@@ -79,6 +64,8 @@ Who may see and do what:
   that they owe from the last 14 days. If a parent changes what it's asking, their next tap is stopped.
 - The forms for a play offer someone who was removed only while they're already in it.
 - If a parent's correction changes their own result, their own mark is cleared.
+- Someone with no losing mark for a game is left out of its score, and the ranking says how many
+  were counted. So one person's mark can put a game first.
 - A game's score is rounded to a hundredth. Games with the same score share a place, and go by how
   many of the players have marked a loss, and then by name. One with no losing marks has no place.
 - The first screen warns of the runs of tonight's players. A play's screen warns of those that it
@@ -90,4 +77,4 @@ Who may see and do what:
 - A parent can rename a game that has no marks, and its plays follow it. Once it has any, only the
   name's case and spaces can change.
 - A game is "fun even when you lose" from a score of 3.5, and "okay to lose" from 3. Below that it's
-  "no fun to lose", unless it's fun only for the winner.
+  "no fun to lose", unless its winners average 3.5 or more, which makes it "fun only for the winner".
