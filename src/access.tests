@@ -1,7 +1,7 @@
 import server/access_test { Customer }
 import server/request_search
 import server/scenarios
-import ./account { joined, joined_by_email, mailed_code }
+import ./account { joined, joined_by_email }
 import ./games { add_game }
 import ./main { with_server }
 import ./marks { give_mark }
@@ -54,7 +54,8 @@ fn set_up_family(name: Str) -> Customer {
     (relative(parent, "left-{name}", :parent), relative(parent, "tot-{name}", :child))
   signed_out = joined("old-{name}")
   expect signed_out.post("/_calls/sign_out", "").status() == 204
-  reset_by_mail("gran-{name}")
+  _ = joined_by_email("gran-{name}")
+  reset.reset_by_mail("gran-{name}")
 
   game_id = add_game(parent, "{name} snap")
   play_id = record_play(parent, game_id, won: [parent], lost: [child, leaver])
@@ -81,10 +82,4 @@ fn set_up_family(name: Str) -> Customer {
     ],
     leavers: [(leaver.client, parent.client.new_call(removal))],
   }
-}
-
-fn reset_by_mail(name: Str) {
-  (_, since) = (joined_by_email(name), scenarios.checkpoint())
-  scenarios.anonymous().send(Server.reset.send_link("{name}@example.com"))
-  scenarios.anonymous().send(Server.reset.set_password(mailed_code(name, since), "a-password"))
 }

@@ -11,6 +11,10 @@ pub fn joined(name: Str) -> TestClient {
     .with_login(anonymous().post_call(Server.account.join(name, name, "a-password", none)))
 }
 
+pub fn signed_in(username: Str, password: Str) -> TestClient {
+  as_user(username).with_login(anonymous().post_call(Server.account.sign_in(username, password)))
+}
+
 pub fn joined_by_email(name: Str) -> TestClient {
   since = checkpoint()
   _ = post_join(name, none)

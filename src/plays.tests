@@ -6,6 +6,8 @@ import ./games { add_game }
 import ./history
 import ./main { with_server }
 import ./marks { give_mark, scores_of }
+import ./account
+import ./reset
 
 with scenarios
 
@@ -62,6 +64,18 @@ test "a play needs a player, and a day that has come" {
     // By noon in London, it's tomorrow in New Zealand.
     scenarios.wait(3h)
     _ = record_play(ann, uno, won: [], lost: [ann], date: "2027-03-02")
+  })
+}
+
+test "no play is recorded on a day before 1900, or corrected to one" {
+  with_server(() => {
+    ann = founder("Ann")
+    uno = add_game(ann, "Uno")
+    id = record_play(ann, uno, won: [ann], lost: [], date: "1900-01-01")
+    too_early = entry_for(uno, won: [ann], lost: [], date: each("0027-01-08", "1899-12-31"))
+    expect ann.client.send(Server.plays.record(too_early)) fails e and e.field == "date"
+    expect correct_play(ann, id, too_early) fails e and e.field == "date"
+    expect ann.client.send(Server.history.page(1)).plays.map(it => "{it.date}") == ["1900-01-01"]
   })
 }
 
@@ -243,5 +257,34 @@ test "the form for a rematch doesn't keep the last winner" with test_tabs {
     }
 
     expect tab.texts(css(".seat-chip.won")) == ["Di", "Cy"]
+  })
+}
+
+test "a day before 1900 is refused at the date, on both forms" with test_tabs {
+  with_server(() => {
+    ann = founder("Ann")
+    uno = add_game(ann, "Uno")
+    id = record_play(ann, uno, won: [ann], lost: [])
+    (address, button) = each(("/record?game={uno}", "Record it"), ("/plays/{id}/correct", "Save"))
+    tab = ann.client.open_tab("{address}")
+    tab.type("Date", "1899-12-31")
+    for step in ["Ann won", button] { tab.click(step) }
+    expect tab.texts(css(".pair .field-error")) == ["Enter a date in 1900 or later."]
+    expect tab.attribute("Date", "aria-invalid") == "true"
+  })
+}
+
+test "a play that was saved with such a day still opens, and can be given a proper one"
+    with test_tabs {
+  main.with_first_releases_data(() => {
+    reset.reset_by_mail("ann")  // A scene can't check a password that the real server hashed.
+    ann = account.signed_in("ann@example.com", "a-password")
+    id = ann.send(Server.history.page(1)).plays[1].id
+    tab = ann.open_tab("/plays/{id}")
+    tab.click("Fix a mistake")
+    expect tab.value("Date") == "0027-01-08"
+    tab.type("Date", "2027-01-07")
+    tab.click("Save")
+    expect tab.is_visible("Thursday, January 7, 2027") and tab.is_visible("Not fun (2)")
   })
 }

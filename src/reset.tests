@@ -3,6 +3,13 @@ import server/scenarios { anonymous, checkpoint }
 import ./account { joined_by_email, mailed_code, sign_in_by_form }
 import ./main { with_server }
 
+// Gives their account the password "a-password".
+pub fn reset_by_mail(name: Str) {
+  since = checkpoint()
+  anonymous().send(Server.reset.send_link("{name}@example.com"))
+  anonymous().send(Server.reset.set_password(mailed_code(name, since), "a-password"))
+}
+
 test "a mailed link replaces a forgotten password, and works once" with scenarios, test_tabs {
   with_server(() => {
     (old_session, tab, since) = (joined_by_email("ann"), open_tab("/"), checkpoint())
