@@ -58,6 +58,9 @@ pub State is saved_state.Stored {
     )
     proved require kept_rows
 
+    kept_dates = tx.keeps_rule("a play is dated 1900 or later", dates_are_modern(before, after))
+    proved require kept_dates
+
     kept_markers =
       tx.keeps_rule("only those who are in a family change its marks", marks_are_own(before, after))
     proved require kept_markers
@@ -168,6 +171,14 @@ fn plays_are_own(before: State, after: State) -> Bool {
       and play.outcomes.all(
         (id, _) => after.role_in(family_id, id) is some(:child | :parent | :removed)
       )
+  })
+}
+
+// This can't be a `where` on Play, since some earlier dates have been saved.
+fn dates_are_modern(before: State, after: State) -> Bool {
+  after.plays.all_changes(before.plays, (_, _, now) => {
+    stored = now else return true
+    opened(stored) is some(play) and play.date.year >= 1900
   })
 }
 

@@ -157,10 +157,15 @@ test "only a family's parents change its games" {
   }))
 }
 
-fn uno(outcomes: [(Text, Outcome)], game_id: Str = "uno", owner: Str = "parks") -> Private<Play> {
+fn uno(
+  outcomes: [(Text, Outcome)],
+  game_id: Str = "uno",
+  owner: Str = "parks",
+  date: Str = "2027-03-01",
+) -> Private<Play> {
   Private(owner, Play {
     game_id,
-    date: time.date(Moment.epoch()),
+    date: time.Date.parse(date) else panic("not a date"),
     outcomes: Map.of(outcomes, it => it),
   })
 }
@@ -168,6 +173,18 @@ fn uno(outcomes: [(Text, Outcome)], game_id: Str = "uno", owner: Str = "parks") 
 test "only a family's parents change its plays" {
   expect is_allowed("ann", db => db.plays.put(("parks", "2"), uno([("cy", :won)])))
   expect not is_allowed(each("cy", "zed"), db => db.plays.put(("parks", "2"), uno([("cy", :won)])))
+}
+
+test "a play is dated 1900 or later, though an earlier one can be put right or deleted" {
+  key: (Text, Text) = ("parks", "2")
+  too_early = uno([("cy", :won)], date: "1899-12-31")
+  expect not is_allowed("ann", db => db.plays.put(key, too_early))
+
+  var before = sample_state()
+  before.plays.put(key, too_early)
+  proper = uno([("cy", :won)], date: "1900-01-01")
+  expect is_allowed_from(before, "ann", db => db.plays.put(key, proper))
+  expect is_allowed_from(before, "ann", db => db.plays.remove(key))
 }
 
 test "nobody gives, changes or removes someone else's mark" {
