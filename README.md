@@ -25,7 +25,8 @@ each save. They're about changes, so they say nothing of rows that were saved be
   be dropped from it or switched between winning and losing. Its game keeps its name, though the play's
   date can change. No game is ever deleted, and nobody who has been let in leaves the family's records.
 - Only a family's parents change its games and plays, let people in or change their roles. A play has
-  only that family's game and people. A family starts with a parent, and nobody changes their own role.
+  only that family's game and people, and a date in 1900 or later. A family starts with a parent, and
+  nobody changes their own role.
 - A name can be changed only from its owner's account, and not once it's sealed or while they're
   removed. Nobody takes the name of someone in their family, or is let in with it, and a person's new name
   can be read. Which spellings count as the same name, or as readable, is only tested.

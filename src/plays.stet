@@ -80,6 +80,10 @@ fn check_entry(db: State, viewer: Viewer, entry: Entry, now: Moment) {
   }
 
   _ = access.game(db, viewer, entry.game_id)
+  if entry.date.year < 1900 {
+    fail calls.invalid("Enter a date in 1900 or later.", field: "date")
+  }
+
   if entry.date > time.date(now + earliest_zone) {
     fail calls.invalid("That day hasn't come yet.", field: "date")
   }
