@@ -248,6 +248,25 @@ test "a new game can be added on the way, and a parent is asked if nobody won" w
   })
 }
 
+test "a parent is asked if a correction takes away the last winner, but not again" with test_tabs {
+  with_server(() => {
+    Parks { ann, cy, .. } = the_parks()
+    id = record_play(ann, add_game(ann, "Uno"), won: [ann], lost: [cy])
+    tab = ann.client.open_tab("/plays/{id}/correct")
+    for step in ["Ann lost", "Save"] { tab.click(step) }
+    expect tab.is_visible("Did nobody win?")
+    tab.click("Pick a winner")
+    expect saved_entry(ann, id).outcomes.get(ann.id) == :won
+    for step in ["Save", "Nobody won"] { tab.click(step) }
+    expect tab.texts(css(".side-lost a")) == ["Ann", "Cy"]
+
+    tab.click("Fix a mistake")
+    tab.type("Date", "2027-02-28")
+    tab.click("Save")
+    expect tab.is_visible("Sunday, February 28, 2027")
+  })
+}
+
 test "the form for a rematch doesn't keep the last winner" with test_tabs {
   with_server(() => {
     ann = the_parks().ann
