@@ -267,6 +267,31 @@ test "a parent is asked if a correction takes away the last winner, but not agai
   })
 }
 
+test "a correction asks just when the play had a winner and would have none" with test_tabs {
+  set_time_limit(2m)
+  with_server(() => {
+    ann = founder("Ann")
+    cy = family.relative(ann, "Cy", :child)
+    winner_count = each(0..=2)
+    players = [copy ann, cy]
+    id = record_play(ann, add_game(ann, "Uno"), players[..winner_count], players[winner_count..])
+    before = saved_entry(ann, id)
+
+    (anns, cys) = (each("won", "lost", "sat out"), each("won", "lost"))
+    tab = ann.client.open_tab("/plays/{id}/correct")
+    for step in ["Ann {anns}", "Cy {cys}", "Save"] { tab.click(step) }
+    is_asked = winner_count > 0 and anns != "won" and cys != "won"
+    expect tab.is_visible("Did nobody win?") == is_asked
+    if is_asked {
+      expect saved_entry(ann, id) == before
+      tab.click("Nobody won")
+    }
+
+    outcomes = saved_entry(ann, id).outcomes
+    expect players.map(player => outcomes.get(player.id)?.name else "sat out") == [anns, cys]
+  })
+}
+
 test "the form for a rematch doesn't keep the last winner" with test_tabs {
   with_server(() => {
     ann = the_parks().ann
