@@ -58,6 +58,7 @@ Who may see and do what:
 - A new name needs something that can be seen, and may not have the hidden characters that reverse text.
 - A family can't have two games with the same name. They're compared as people's names are.
 - A play needs at least one player. It may have no winner, as when the game itself or a guest won.
+  The forms ask before they record such a play, or take away a play's last winner.
 - A play can be recorded late, but not for a date that hasn't begun anywhere yet, or one before 1900.
   If it was saved with such a date, it still opens, and any correction has to give it a proper one.
 - Plays go in the order of their dates, and then in the order that they were recorded.

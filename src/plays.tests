@@ -292,6 +292,22 @@ test "a correction asks just when the play had a winner and would have none" wit
   })
 }
 
+test "an answer to that question doesn't undo what the other parent saved meanwhile"
+    with test_tabs {
+  with_server(() => {
+    Parks { ann, bo, cy, .. } = the_parks()
+    uno = add_game(ann, "Uno")
+    id = record_play(ann, uno, won: [ann], lost: [cy])
+    tab = ann.client.open_tab("/plays/{id}/correct")
+    for step in ["Ann lost", "Save"] { tab.click(step) }
+    bos_entry = entry_for(uno, won: [cy], lost: [ann])
+    correct_play(bo, id, bos_entry)
+    scenarios.wait(each(0s, 15s))
+    tab.click("Nobody won")
+    expect saved_entry(ann, id) == bos_entry and tab.address() == "/plays/{id}/correct"
+  })
+}
+
 test "the form for a rematch doesn't keep the last winner" with test_tabs {
   with_server(() => {
     ann = the_parks().ann

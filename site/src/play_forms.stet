@@ -2,6 +2,7 @@
 import avatar { Avatar }
 import calls
 import editing { Draft }
+import form_state
 import icons { Icon }
 import locale
 import router
@@ -62,6 +63,14 @@ view CorrectScreen(id: Text) at "/plays/{id}/correct" in Shell {
   var is_adding_game = false
   var draft = Draft.of(@detail.entry)
 
+  action correct(edited: calls.Edit<Entry>) {
+    skip if running
+
+    if has_winner(@detail.entry) and not await is_meant(form_state.typed(edited)) { return }
+    await Server.plays.correct(id, edited)
+    router.push("/plays/{id}")
+  }
+
   action delete() {
     skip if running
 
@@ -82,15 +91,7 @@ view CorrectScreen(id: Text) at "/plays/{id}/correct" in Shell {
       </p>
     </hgroup>
   </header>
-  <form
-    class="card play-form"
-    edits={edit @draft}
-    key={id}
-    on.submit={
-      await Server.plays.correct(id, form)
-      router.push("/plays/{id}")
-    }
-  >
+  <form class="card play-form" edits={edit @draft} key={id} on.submit={correct(form)}>
     <EntryFields entry={edit @draft} choices={@choices} on.new_game={@is_adding_game = true}/>
     <footer>
       <button class="primary">"Save"</button>
@@ -115,9 +116,11 @@ fn everyone_lost(people: [Person], away: Str) -> Map<Text, Outcome> {
   Map.of(players, person => (person.id, Outcome.lost))
 }
 
+fn has_winner(entry: Entry) -> Bool { entry.outcomes.any((_, outcome) => outcome == :won) }
+
 // A forgotten winner would turn their mark into a losing one, so this asks first.
 fn is_meant(entry: Entry) -> Bool {
-  if entry.outcomes.size == 0 or entry.outcomes.any((_, outcome) => outcome == :won) { return true }
+  if entry.outcomes.size == 0 or has_winner(entry) { return true }
   await dialog.confirm(
     "Did nobody win?",
     detail: "That's right if a guest won, or if the game beat you all.",
