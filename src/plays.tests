@@ -1,7 +1,7 @@
 import tasks
 import test_tabs { css }
 import server/scenarios { kill, start }
-import ./family { Parks, Relative, asked_to_join, founder, the_parks }
+import ./family { Parks, Relative, asked_to_join, founder, give_role, relative, the_parks }
 import ./games { add_game }
 import ./history
 import ./main { with_server }
@@ -271,7 +271,7 @@ test "a correction asks just when the play had a winner and would have none" wit
   set_time_limit(2m)
   with_server(() => {
     ann = founder("Ann")
-    cy = family.relative(ann, "Cy", :child)
+    cy = relative(ann, "Cy", :child)
     winner_count = each(0..=2)
     players = [copy ann, cy]
     id = record_play(ann, add_game(ann, "Uno"), players[..winner_count], players[winner_count..])
@@ -305,6 +305,17 @@ test "an answer to that question doesn't undo what the other parent saved meanwh
     scenarios.wait(each(0s, 15s))
     tab.click("Nobody won")
     expect saved_entry(ann, id) == bos_entry and tab.address() == "/plays/{id}/correct"
+  })
+}
+
+test "a tap on Sat out can be undone for someone who has been removed" with test_tabs {
+  with_server(() => {
+    Parks { ann, di, .. } = the_parks()
+    id = record_play(ann, add_game(ann, "Uno"), won: [ann], lost: [di])
+    give_role(ann, di, :removed)
+    tab = ann.client.open_tab("/plays/{id}/correct")
+    for step in ["Di sat out", "Di lost", "Save"] { tab.click(step) }
+    expect tab.texts(css(".side-lost a")) == ["Di"]
   })
 }
 
