@@ -319,6 +319,27 @@ test "a tap on Sat out can be undone for someone who has been removed" with test
   })
 }
 
+test "whatever is tapped, a correction offers the family and the saved play's players"
+    with test_tabs {
+  set_time_limit(2m)
+  with_server(() => {
+    Parks { ann, bo, cy, di } = the_parks()
+    id = record_play(ann, add_game(ann, "Uno"), won: [ann, bo], lost: [di])
+    for leaver in [bo, cy, di] { give_role(ann, leaver, :removed) }
+    tab = ann.client.open_tab("/plays/{id}/correct")
+    rows = css(".play-form li > div")
+    for outcome in ["sat out", "won", "sat out", "lost", "sat out"] {
+      for name in ["Ann", "Bo", "Di"] {
+        tab.click("{name} {outcome}")
+        expect tab.texts(rows) == ["Ann", "Bo", "Di"]
+      }
+    }
+
+    for step in ["Ann won", "Bo lost", "Save", "Fix a mistake"] { tab.click(step) }
+    expect tab.texts(rows) == ["Ann", "Bo"]
+  })
+}
+
 test "the form for a rematch doesn't keep the last winner" with test_tabs {
   with_server(() => {
     ann = the_parks().ann
