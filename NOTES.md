@@ -64,7 +64,7 @@ Who may see and do what:
 - Plays go in the order of their dates, and then in the order that they were recorded.
 - A player can give, change or take back their mark at any time. The first screen asks for those
   that they owe from the last 14 days. If a parent changes what it's asking, their next tap is stopped.
-- The forms for a play offer someone who was removed only while they're already in it.
+- The forms for a play offer someone who was removed only while the saved play or the form has them.
 - If a parent's correction changes their own result, their own mark is cleared.
 - Someone with no losing mark for a game is left out of its score, and the ranking says how many
   were counted. So one person's mark can put a game first.

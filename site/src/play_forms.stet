@@ -92,7 +92,12 @@ view CorrectScreen(id: Text) at "/plays/{id}/correct" in Shell {
     </hgroup>
   </header>
   <form class="card play-form" edits={edit @draft} key={id} on.submit={correct(form)}>
-    <EntryFields entry={edit @draft} choices={@choices} on.new_game={@is_adding_game = true}/>
+    <EntryFields
+      entry={edit @draft}
+      choices={@choices}
+      saved_players={@detail.entry.outcomes.keys()}
+      on.new_game={@is_adding_game = true}
+    />
     <footer>
       <button class="primary">"Save"</button>
       <button type="button" on.click={router.push("/plays/{id}")}>"Cancel"</button>
@@ -129,7 +134,12 @@ fn is_meant(entry: Entry) -> Bool {
   )
 }
 
-view EntryFields(edit entry: Draft<Entry>, choices: Choices, on.new_game) {
+view EntryFields(
+  edit entry: Draft<Entry>,
+  choices: Choices,
+  saved_players: List<Text> = [],
+  on.new_game,
+) {
   var search = ""
   live options =
     choices.games.map(game => combobox.Option { value: game.id, label: game.details.name })
@@ -169,7 +179,9 @@ view EntryFields(edit entry: Draft<Entry>, choices: Choices, on.new_game) {
     <p>"If they shared the win, choose Won for each of them."</p>
   </hgroup>
   <ul class="list">
-    for person in choices.people if person.role.is_inside or @outcomes.has(person.id) {
+    for person in choices.people {
+      is_in_play = saved_players.has(person.id) or @outcomes.has(person.id)
+      if not person.role.is_inside and not is_in_play { continue }
       <OutcomePicker
         name={person.name}
         chosen={@outcomes.get(person.id)}
