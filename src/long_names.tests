@@ -1,9 +1,12 @@
 // A name may be 60 of the widest letters, with no space to break it at.
 import test_tabs { BrowserTab, css }
 import server/scenarios
-import ./family { founder }
+import ../share/roles { Role }
+import ./family { Relative, asked_to_join, founder, give_role }
 import ./games { add_game }
 import ./main { with_server }
+import ./marks { give_mark }
+import ./names
 import ./plays { record_play }
 
 with scenarios
@@ -23,5 +26,72 @@ test "a warning shows the whole of a long name inside its box" with test_tabs {
     expect not tab.overflows_horizontally(warning)
     box = tab.bounding_box(warning)
     expect box.x >= 0.0 and box.x + box.width <= F64(phone_width)
+  })
+}
+
+fn long(ending: Str) -> Text { "W".repeat(60 - ending.size) + ending }
+
+// A username can't be that long, so they take the name afterward.
+fn long_named(parent: Relative, ending: Str, roles: [Role]) -> Relative {
+  person = asked_to_join(parent, ending)
+  names.rename(person, long(ending))
+  for role in roles { give_role(parent, person, role) }
+  person
+}
+
+// Nothing is wider than its box, apart from a field's text and what only a screen reader gets.
+fn expect_fits(tab: BrowserTab, width: Int) {
+  expect not tab.overflows_horizontally(css("html"))
+  expect not tab.overflows_horizontally(
+    css("body :not(input, .sr-only, .sr-only *, thead, thead *)")
+  )
+  for box in tab.bounding_boxes(css("main, dialog, [role=menu], [role=listbox]")) {
+    expect box.x >= 0.0 and box.x + box.width <= F64(width)
+  }
+}
+
+test "long names fit on every screen, and in what opens over them" with test_tabs {
+  set_time_limit(5m)
+  width = each(phone_width, 800, 1280)
+  with_server(() => {
+    ann = founder("Ann", long("Parks"))
+    names.rename(ann, long("Ann"))
+    cy = long_named(ann, "Cy", [:child])
+    removed = long_named(ann, "Di", [:child, :removed])
+    waiting = long_named(ann, "Ed", [])
+    (uno, _) = (add_game(ann, long("Uno")), add_game(ann, long("Risk")))
+    ids = List.filled_by(3, _ => record_play(ann, uno, won: [ann], lost: [cy, removed]))
+    give_mark(ann, ids[0], 5)
+    give_mark(cy, ids[0], 1)
+
+    // Each has an address, and then what to press there.
+    tours: List<List<Text>> = [
+      ["/", "Fun"],
+      ["/plays"],
+      ["/plays/{ids[2]}"],
+      ["/plays/{ids[0]}/correct", "{long("Cy")} sat out", "Save"],
+      ["/record", "Game"],
+      ["/games"],
+      ["/games/{uno}", "Edit"],
+      ["/family", "Manage {long("Cy")}", "Help with their password"],
+      ["/family", "Manage {long("Cy")}", "Remove from the family"],
+      ["/family/{ann.id}"],
+      ["/account"],
+    ]
+
+    tab = ann.client.open_tab("/")
+    tab.resize(width, 800)
+    for tour in tours {
+      tab.visit("{tour[0]}")
+      expect_fits(tab, width)
+      for step in tour[1..] {
+        tab.click(step)
+        expect_fits(tab, width)
+      }
+    }
+
+    waiting_tab = waiting.client.open_tab("/")
+    waiting_tab.resize(width, 800)
+    expect_fits(waiting_tab, width)
   })
 }
