@@ -12,8 +12,16 @@
 }
 
 body { background: light-dark(#fdfaf5, var(--background)) }
+/* A name may be one long word, and nearly any text may have a name in it. */
+body { overflow-wrap: anywhere }
+.lineup > button, .person, [role=option] { white-space: normal }
+.seat-chip > b, .bar b, .figure, .brand { overflow-wrap: normal }
+@media (min-width: 48rem) {
+  .shell > header { flex-wrap: wrap; row-gap: .25rem; height: auto; min-height: 3.25rem; padding-block: .1rem }
+  .shell > header > .brand { flex: 100 1 9rem; max-width: max-content }
+  .shell > header > .row { max-width: 100% }
+}
 h1 { font-size: 1.9rem; font-weight: 750 }
-h1, h2, h3 { overflow-wrap: anywhere }
 .shell > main { max-width: 72rem }
 .hint { display: block; margin-top: .3rem; color: var(--muted-foreground) }
 .person { display: inline-flex; align-items: center; gap: .5rem; color: inherit; font-weight: 600; text-decoration: none }
@@ -93,7 +101,7 @@ h1 a { font-weight: inherit }
 
 /* Tonight */
 .lineup { gap: .6rem }
-.lineup > button { height: auto; padding: .35rem .9rem .35rem .4rem; border: 1.5px solid var(--input); border-radius: 2rem; font-weight: 600 }
+.lineup > button { max-width: 100%; height: auto; padding: .35rem .9rem .35rem .4rem; border: 1.5px solid var(--input); border-radius: 2rem; font-weight: 600 }
 .lineup > button[aria-pressed=true] { border-color: var(--ring); color: var(--primary-text); background: var(--card) }
 .lineup > button[aria-pressed=false] { border-style: dashed; color: var(--muted-foreground); background: none; filter: grayscale(1) }
 .ranking { display: grid; gap: .75rem; margin: 0; padding: 0; list-style: none }

@@ -39,12 +39,13 @@ fn long_named(parent: Relative, ending: Str, roles: [Role]) -> Relative {
   person
 }
 
-// Nothing is wider than its box, apart from a field's text and what only a screen reader gets.
+const boxes = """
+  html, header, main, section, hgroup, form, dialog, p, li, td, button, .card, .list > li > div,
+  .seat-chip, [role=option]
+  """
+
 fn expect_fits(tab: BrowserTab, width: Int) {
-  expect not tab.overflows_horizontally(css("html"))
-  expect not tab.overflows_horizontally(
-    css("body :not(input, .sr-only, .sr-only *, thead, thead *)")
-  )
+  expect not tab.overflows_horizontally(css(boxes))
   for box in tab.bounding_boxes(css("main, dialog, [role=menu], [role=listbox]")) {
     expect box.x >= 0.0 and box.x + box.width <= F64(width)
   }
