@@ -44,6 +44,18 @@ test "a parent who sets a child's password and signs in with it still can't chan
   })
 }
 
+test "a password that a parent has set doesn't give a mark" {
+  with_server(() => {
+    Parks { ann, cy, .. } = the_parks()
+    uno = add_game(ann, "Uno")
+    id = record_play(ann, uno, won: [ann], lost: [cy])
+    help(ann, cy)
+    giving = Server.marks.give(marks.seen_loss(id, uno, "Uno"), 5)
+    expect signed_in_again(cy, "cy").client.send(giving) fails e and e.kind is :forbidden
+    expect scores_of(ann, id) == [0, 0]
+  })
+}
+
 test "nor can that parent put another name on the child's marks" with test_tabs {
   with_server(() => {
     Parks { ann, cy, .. } = the_parks()
