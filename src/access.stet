@@ -32,7 +32,7 @@ pub fn viewer_for(db: State, user: User) -> Viewer {
       and db.memberships.get(user.id)?.role == result.role
   }
 
-  if db.memberships.get(user.id) is some(Membership { family_id, role, password_resets })
+  if db.memberships.get(user.id) is some(Membership { family_id, role, password_resets, .. })
       and role.is_inside {
     return Viewer {
       id: user.id,

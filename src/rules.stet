@@ -31,6 +31,18 @@ pub State is saved_state.Stored {
     kept_seals = tx.keeps_rule("a sealed mark never changes", seals_hold(before, after))
     proved require kept_seals
 
+    kept_locks = tx.keeps_rule(
+      "only its owner replaces a password that a parent has set",
+      owners_choose_passwords(before, after, tx.user_id),
+    )
+    proved require kept_locks
+
+    kept_out = tx.keeps_rule(
+      "a password that a parent has set changes nothing in the family",
+      not before.must_choose_password(tx.user_id) or only_own_account(before, after, tx.user_id),
+    )
+    proved require kept_out
+
     kept_plays = tx.keeps_rule(
       "only parents change games and plays",
       parents_keep_plays(before, after, tx.user_id),
@@ -131,6 +143,28 @@ fn seals_hold(before: State, after: State) -> Bool {
   })
 
   resets_only_grow and only_unsealed_change
+}
+
+fn owners_choose_passwords(before: State, after: State, user_id: Str) -> Bool {
+  after.memberships.all_changes(before.memberships, (id, was, now) => {
+    if was is some(previous) and now is some(membership) and not membership.must_choose_password {
+      return membership.password_resets == previous.password_resets
+        and (id == user_id or not previous.must_choose_password)
+    }
+
+    true
+  })
+}
+
+// `parents_give_roles` says what someone may change in their own membership.
+fn only_own_account(before: State, after: State, user_id: Str) -> Bool {
+  State { names: known_names, families, memberships, games, plays, marks } = after
+  memberships.all_changes(before.memberships, (id, _, _) => id == user_id)
+    and known_names.all_old_rows(before.names, _ => false)
+    and families.all_changes(before.families, (_, _, _) => false)
+    and games.all_changes(before.games, (_, _, _) => false)
+    and plays.all_changes(before.plays, (_, _, _) => false)
+    and marks.all_changes(before.marks, (_, _, _) => false)
 }
 
 fn parents_keep_plays(before: State, after: State, user_id: Str) -> Bool {
@@ -255,6 +289,10 @@ fn State.role_in(self, family_id: Str, person_id: Str) -> Role? {
 
 fn State.password_resets(self, person_id: Str) -> Int {
   @memberships.get(person_id)?.password_resets else 0
+}
+
+fn State.must_choose_password(self, person_id: Str) -> Bool {
+  @memberships.get(person_id)?.must_choose_password == true
 }
 
 fn State.is_marked(self, family_id: Str, game_id: Str) -> Bool {

@@ -26,9 +26,14 @@ pub FamilyIndexes is store.Indexes<Text, Family> {
   fn add_keys(edit self, _id: Text, family: Family) { @code.add_unique(family.code) }
 }
 
-// `password_resets` counts the times that a parent has set this person's password.
-pub data Membership { family_id: Text, role: Role, password_resets: Int = 0 }
-  where role != :waiting or password_resets == 0
+// `password_resets` counts the times that a parent has set this person's password. Each time, they
+// `must_choose_password` before they can do anything else.
+pub data Membership {
+  family_id: Text,
+  role: Role,
+  password_resets: Int = 0,
+  must_choose_password: Bool = false,
+} where role != :waiting or password_resets == 0
 
 pub data MembershipIndexes { family: store.Index<Text> }
 

@@ -215,6 +215,38 @@ test "a game that has marks keeps its name, apart from its case and spaces" {
   expect is_allowed("ann", db => db.games.put(("parks", "risk"), Game { name: "Monopoly" }))
 }
 
+// A parent has just set the passwords of Bo and Di.
+fn locked_state() -> State {
+  var sample = named_state()
+  for (id, role) in [("bo", Role.parent), ("di", Role.child)] {
+    sample.memberships.put(id, Membership { family_id: "parks", role, must_choose_password: true })
+  }
+
+  sample
+}
+
+test "a password that a parent has set changes nothing in the family" {
+  var before = locked_state()
+  before.names.put("bo", "Bo")
+  expect not is_allowed_from(before, "di", db => set_mark(edit db, "di", 5))
+  expect not is_allowed_from(before, "bo", db => db.names.put("bo", "Bob"))
+  expect not is_allowed_from(before, "bo", db => set_role(edit db, "cy", :removed))
+  expect not is_allowed_from(before, "bo", db => db.games.put(("parks", "go"), Game { name: "Go" }))
+  expect not is_allowed_from(before, "bo", db => db.plays.put(("parks", "2"), uno([("cy", :won)])))
+
+  set_mark(edit before, "di", 1)
+  expect not is_allowed_from(before, "di", db => db.marks.remove(("parks", "1", "di")))
+}
+
+test "only its owner replaces a password that a parent has set" {
+  expect not is_allowed_from(locked_state(), "ann", db => set_role(edit db, "di", :child))
+  expect not is_allowed("ann", db => db.memberships.put("cy", Membership {
+    family_id: "parks",
+    role: :child,
+    password_resets: 1,
+  }))
+}
+
 test "a mark from before a parent set its giver's password never changes" {
   var sealed = sample_state()
   sealed.memberships.put("cy", Membership { family_id: "parks", role: :child, password_resets: 1 })
