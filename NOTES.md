@@ -6,12 +6,6 @@ Settle these before the app goes on the open internet, or is trusted to stop a p
   the server's memory with plays, and then no family can save anything. A huge shelf also slows
   everyone's saves, and nothing deletes a family. A quota wouldn't be enough, since accounts are free.
   The alternative is that a new family needs the operator's invitation.
-- **What if a child forgets their password?** They may have no email, so a parent can set a new one.
-  That would let the parent sign in as the child, so it seals every mark that the child has given.
-  It doesn't protect the rest. That parent can give the marks that the child still owes, and seal
-  those for good by setting the password again. They can also change the child's later marks, until
-  the child picks a password of their own. The alternatives are a recovery code that only the child
-  keeps, or no help with passwords at all.
 
 ## Rules that must always hold
 Who may see and do what:
@@ -21,6 +15,7 @@ Who may see and do what:
 | A visitor | Nothing | Creates an account, or signs in |
 | Someone with no family | Their own name | Starts a family, as its first parent, or asks to join one by its code |
 | Someone waiting to be let in | That, and the family's name | Takes back their request |
+| Someone whose password a parent has set | Nothing, whatever their role | Chooses their own password, or signs out |
 | A child | The family's people, games, plays and marks | Gives, changes and takes back their own marks |
 | A parent | That, the family's code, and who is waiting | That, and keeps the games, records and corrects plays, lets people in, changes others' roles and removes them |
 | Someone who was removed | Their own name | Nothing, until a parent lets them back in |
@@ -30,7 +25,8 @@ Who may see and do what:
 3. Nor can a parent do so sideways. A play that someone else has marked can't be deleted or moved to
    another game, and that person can't be dropped from it or switched between winning and losing.
    A game that has marks keeps its name.
-4. Once a parent has set someone's password, the marks that they had given never change again.
+4. Once a parent has set someone's password, the marks that they had given never change again. Nobody
+   can give, change or take back a mark by that password, which is good only for choosing another.
 5. A mark is a winning mark if its giver won, alone or with others. Otherwise it's a losing mark.
 6. The ranking uses only the losing marks of tonight's players.
 7. Each person counts once in a game's score, however often they've played it.
@@ -75,7 +71,8 @@ Who may see and do what:
 - A game is put away rather than deleted. It then keeps its plays, but isn't on the first screen.
 - A game with too few seats for tonight's players is still ranked, with a note.
 - A parent can set the password of anyone else in the family who signs in by a username. They have
-  to give their own password to do so.
+  to give their own password to do so. That person's next password has to differ from it, and choosing
+  it signs them out everywhere else. One that was set before this rule existed is an ordinary password.
 - A parent can rename a game that has no marks, and its plays follow it. Once it has any, only the
   name's case and spaces can change.
 - A game is "fun even when you lose" from a score of 3.5, and "okay to lose" from 3. Below that it's

@@ -24,7 +24,7 @@ pub check Viewer {
 }
 
 pub fn viewer_for(db: State, user: User) -> Viewer {
-  claim succeeds == (db.memberships.get(user.id)?.role is some(:child | :parent))
+  claim succeeds == figures.is_admitted(db, user.id)
   claim if succeeds {
     db.memberships.get(user.id)?.family_id == result.reader.owner
       and result.family_id == result.reader.owner
@@ -32,6 +32,7 @@ pub fn viewer_for(db: State, user: User) -> Viewer {
       and db.memberships.get(user.id)?.role == result.role
   }
 
+  check_password_is_own(db, user)
   if db.memberships.get(user.id) is some(Membership { family_id, role, password_resets, .. })
       and role.is_inside {
     return Viewer {
@@ -58,12 +59,31 @@ pub fn parent_for(db: State, user: User, action: Str) -> Viewer {
   viewer
 }
 
+// ## A password that a parent has set
+
+// Whoever signed in with it may be that parent, so it's good only for choosing a new one.
+pub fn check_password_is_own(db: State, user: User) {
+  if db.memberships.get(user.id)?.must_choose_password == true {
+    fail calls.forbidden("A parent set this password. Choose your own first.")
+      .with_code("parents_password")
+  }
+}
+
+pub fn membership_to_unlock(db: State, user: User) -> Membership {
+  if db.memberships.get(user.id) is some(membership) and membership.must_choose_password {
+    return membership
+  }
+
+  fail calls.forbidden("You already have your own password. Change it from your account.")
+}
+
 // ## Before someone is let in
 
 // This is all that someone who isn't in a family may know of it.
 pub data Standing = unattached | waiting(family_name: Text) | inside | removed
 
 pub fn standing(db: State, user: User) -> Standing {
+  check_password_is_own(db, user)
   membership = db.memberships.get(user.id) else return :unattached
   match membership.role {
     :waiting => :waiting(family_by_id(db, membership.family_id).name)
@@ -169,7 +189,10 @@ pub fn others_membership(db: State, viewer: Viewer, id: Str) -> Membership {
 
 // ## Names
 
-pub fn own_name(db: State, user: User) -> Name { name_of(db, user.id) }
+pub fn own_name(db: State, user: User) -> Name {
+  check_password_is_own(db, user)
+  name_of(db, user.id)
+}
 
 // A parent who has set someone's password could sign in as them, and put another name on their
 // marks.

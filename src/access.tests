@@ -37,6 +37,12 @@ const not_for_children = """
   /_calls/marks/* /_calls/reports/*
   """
 
+// A visitor may call the rest of these too.
+const not_by_parents_password = """
+  /_calls/* except /_calls/password_help/choose_password /_calls/session /_calls/sign_out
+  /_calls/account/join /_calls/account/sign_in /_calls/reset/*
+  """
+
 // The tests copy these requests, and one that only works once has to come after everyone has
 // joined.
 fn set_up_family(name: Str) -> Customer {
@@ -52,13 +58,14 @@ fn set_up_family(name: Str) -> Customer {
 
   (leaver, forgetful) =
     (relative(parent, "left-{name}", :parent), relative(parent, "tot-{name}", :child))
+  helped = relative(parent, "help-{name}", :parent)
   signed_out = joined("old-{name}")
   expect signed_out.post("/_calls/sign_out", "").status() == 204
   _ = joined_by_email("gran-{name}")
   reset.reset_by_mail("gran-{name}")
 
   game_id = add_game(parent, "{name} snap")
-  play_id = record_play(parent, game_id, won: [parent], lost: [child, leaver])
+  play_id = record_play(parent, game_id, won: [parent], lost: [child, leaver, helped])
   for player in [copy parent, copy child, copy leaver] { give_mark(player, play_id, 2) }
 
   mistake = record_play(parent, game_id, won: [parent], lost: [child])
@@ -66,19 +73,20 @@ fn set_up_family(name: Str) -> Customer {
   child.client.send(Server.marks.take_back(mistake))
   delete_play(parent, record_play(parent, game_id, won: [child], lost: []))
 
-  parent.client.send(
-    Server.password_help.set_password(forgetful.id, "a-password", "another-password")
-  )
+  for other in [copy forgetful, copy helped] { password_help.help(parent, other) }
+  locked = password_help.by_parents_password(helped, "help-{name}")
   removal = Server.family.set_role(calls.Seen.of(listed(parent, leaver.id)), :removed)
   for role in [Role.removed, :parent, :child, :child] { give_role(parent, forgetful, role) }
 
   correct_play(parent, mistake, entry_for(game_id, won: [child], lost: [parent]))
+  _ = password_help.signed_in_again(forgetful, "tot-{name}")
   Customer {
     people: [copy parent.client, copy child.client, undecided.client, asking.client],
     refused: [
       (signed_out, "/_calls/account/my_name"),
       (waiting.client, not_for_outsiders),
       (child.client, not_for_children),
+      (locked.client, not_by_parents_password),
     ],
     leavers: [(leaver.client, parent.client.new_call(removal))],
   }

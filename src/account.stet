@@ -73,5 +73,6 @@ export mutation change_password(
   old_password: Password,
   new_password: Password,
 ) {
+  access.check_password_is_own(database.state(), user)
   backend.change_password(edit session, user, old_password, new_password, database, (_, _) => {})
 }

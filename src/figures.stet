@@ -21,6 +21,12 @@ pub spec fn family_of(db: State, person_id: Str) -> Text? {
   if membership.role is :child | :parent { membership.family_id } else { none }
 }
 
+// They're in a family, and their password isn't one that a parent has set.
+pub spec fn is_admitted(db: State, person_id: Str) -> Bool {
+  family_of(db, person_id) is not none
+    and db.memberships.row(person_id)?.must_choose_password == false
+}
+
 pub spec fn role_in(db: State, family_id: Str, person_id: Str) -> Role? {
   membership = try db.memberships.row(person_id)
   if membership.family_id == family_id { membership.role } else { none }

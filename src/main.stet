@@ -22,7 +22,11 @@ import ./state { database }
 claim never uses private_rows.read_as except [access.viewer_for, state.State.rules]
 
 // The only change that sets a password for someone is the one that's proved to seal their marks.
-claim never uses members.set_password except [password_help.NewPassword.save]
+// The other is proved to replace only the caller's, and only if a parent set it.
+claim never uses members.set_password except [
+  password_help.NewPassword.save,
+  password_help.save_chosen,
+]
 
 fn main() {
   system.private_file_modes()  // so that this machine's other users can't read what it saves

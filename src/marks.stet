@@ -74,10 +74,12 @@ export mutation take_back(user: User, edit db: State, play_id: Text) {
   db.marks.remove(access.own_mark_key(db, viewer, play_id))
 }
 
-// They're in the family, they played, and they have no sealed mark for it.
+// They're in the family by a password of their own, they played, and they have no sealed mark for
+// it.
 spec fn may_mark(db: State, person_id: Str, play_id: Str) -> Bool {
   family_id = figures.family_of(db, person_id) else return false
-  figures.play_at(db, family_id, play_id) is some(play)
+  figures.is_admitted(db, person_id)
+    and figures.play_at(db, family_id, play_id) is some(play)
     and play.outcomes.has(person_id)
     and not figures.is_sealed(db, family_id, play_id, person_id)
 }

@@ -1,10 +1,11 @@
 // A new password for someone who has forgotten theirs, and has no email address to reset it by.
 //
 // A parent who sets a child's password could sign in as that child. So the same change seals the
-// child's name and the marks that they've given, and nobody can change those again.
+// child's name and the marks that they've given, and the password is good only for choosing
+// another.
 import calls
 import error
-import server/backend { After, Password, Request, Tx, User }
+import server/backend { After, Password, Request, Session, Tx, User }
 import server/members
 import ./access
 import ./account
@@ -20,23 +21,20 @@ export mutation set_password(
 ) -> After<NewPassword, ()> {
   _ = membership_to_help(database.state(), user, person_id)
   backend.confirm_password(request, user, password, database)
-  hash = backend.hash_password(new_password, database) catch refusal {
-    fail error.with_field(refusal, "new_password")
-  }
-
-  After(NewPassword { person_id, hash })
+  After(NewPassword { person_id, hash: hash_new(new_password) })
 }
 
 pub type NewPassword { person_id: Text, hash: members.PasswordHash }
 
 pub NewPassword is backend.Change {
-  // This is the whole change, and main.stet claims that no other code sets a password.
+  // This is the whole change, and main.stet claims that no other code sets someone else's password.
   fn save(self, user: User, edit db: State, edit tx: Tx) {
     claim before members.set_password(_, id, _, _, _) { id == @person_id }
     claim if members.set_password called {
       (old db).memberships.row(@person_id) is some(was)
         and db.memberships.row(@person_id) is some(now)
         and now.password_resets > was.password_resets
+        and now.must_choose_password
     }
 
     membership = membership_to_help(db, user, @person_id)
@@ -47,6 +45,7 @@ pub NewPassword is backend.Change {
     db.memberships.put(@person_id, Membership {
       ..membership,
       password_resets: membership.password_resets + 1,
+      must_choose_password: true,
     })
 
     members.set_password(edit tx, @person_id, @hash, members.allowed_by_app(), database)
@@ -58,4 +57,51 @@ fn membership_to_help(db: State, user: User, person_id: Str) -> Membership {
   membership = access.others_membership(db, viewer, person_id)
   if not membership.role.is_inside { fail calls.forbidden("They have to be let in first.") }
   membership
+}
+
+// Replaces the password that a parent set. This signs the account out everywhere else.
+//
+// It doesn't ask for that password again. They've signed in with it, and checking the new one has
+// already used up one of the few wrong tries that an account gets.
+export mutation choose_password(edit session: Session, user: User, new_password: Password) {
+  _ = access.membership_to_unlock(database.state(), user)
+  hash = hash_new(new_password)
+  if is_current_password(session.request, user, new_password) {
+    fail calls.invalid("Choose one that your parent doesn't know.", field: "new_password")
+  }
+
+  login = database.change(user, (db, tx) => save_chosen(user, edit db, edit tx, hash))
+  backend.sign_in(edit session, login, new_password, database)
+}
+
+// Two passwords can't be compared, so this tries one as the user's.
+fn is_current_password(request: Request, user: User, password: Password) -> Bool {
+  members.confirm_password(request, user.http_caller(), password, database) catch refusal {
+    if refusal.reason == "bad_password" { return false }
+    fail refusal
+  }
+
+  true
+}
+
+// Returns their login, since this ends all of their sessions.
+pub fn save_chosen(user: User, edit db: State, edit tx: Tx, hash: members.PasswordHash) -> Text {
+  require tx.user_id == user.id
+  claim before members.set_password(_, id, _, _, _) { id == user.id }
+  claim if members.set_password called {
+    (old db).memberships.row(user.id)?.must_choose_password == true
+  }
+
+  claim if succeeds { members.set_password returned _ }
+
+  membership = access.membership_to_unlock(db, user)
+  db.memberships.put(user.id, Membership { ..membership, must_choose_password: false })
+  members.set_password(edit tx, user.id, hash, members.allowed_by_app(), database)
+  tx.members.get(user.id)?.name else panic("they're signed in")
+}
+
+fn hash_new(new_password: Password) -> members.PasswordHash {
+  backend.hash_password(new_password, database) catch refusal {
+    fail error.with_field(refusal, "new_password")
+  }
 }

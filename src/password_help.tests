@@ -1,26 +1,37 @@
+import tasks
 import test_tabs { css, open_tab }
-import server/scenarios
+import server/scenarios { anonymous }
 import ../share/roles { Role }
-import ./account { joined_by_email, sign_in_by_form }
+import ./account { joined_by_email, sign_in_by_form, signed_in }
 import ./family { Parks, Relative, asked_to_join, code_of, founder, give_role, the_parks }
 import ./games { add_game }
 import ./joining
 import ./main { with_server }
 import ./marks { give_mark, scores_of }
 import ./plays { correct_play, delete_play, entry_for, record_play }
+import ./reports
 
 with scenarios
 
-fn help(parent: Relative, other: Relative, password: Str = "a-password") {
-  parent.client.send(Server.password_help.set_password(other.id, password, "another-password"))
+pub const parents_password = "first-try-123"
+const own_password = "my-own-secret"
+
+pub fn help(parent: Relative, other: Relative, password: Str = "a-password") {
+  parent.client.send(Server.password_help.set_password(other.id, password, parents_password))
 }
 
-fn signed_in_again(helped: Relative, username: Str) -> Relative {
-  login = scenarios.anonymous().post_call(Server.account.sign_in(username, "another-password"))
-  Relative { client: scenarios.as_user(username).with_login(login), id: helped.id }
+pub fn by_parents_password(helped: Relative, username: Str) -> Relative {
+  Relative { client: signed_in(username, parents_password), id: helped.id }
 }
 
-test "a parent who sets a child's password and signs in with it still can't change their marks"
+// Signs in with the password that a parent set, and chooses another.
+pub fn signed_in_again(helped: Relative, username: Str) -> Relative {
+  client = signed_in(username, parents_password)
+  reply = client.post_call(Server.password_help.choose_password(own_password))
+  Relative { client: client.with_login(reply), id: helped.id }
+}
+
+test "a parent who chooses the next password in a child's place still can't change their marks"
     with test_tabs {
   with_server(() => {
     Parks { ann, cy, .. } = the_parks()
@@ -41,18 +52,6 @@ test "a parent who sets a child's password and signs in with it still can't chan
     later = record_play(ann, uno, won: [ann], lost: [cy])
     for score in [2, 3] { give_mark(as_cy, later, score) }
     expect scores_of(ann, later) == [0, 3]
-  })
-}
-
-test "a password that a parent has set doesn't give a mark" {
-  with_server(() => {
-    Parks { ann, cy, .. } = the_parks()
-    uno = add_game(ann, "Uno")
-    id = record_play(ann, uno, won: [ann], lost: [cy])
-    help(ann, cy)
-    giving = Server.marks.give(marks.seen_loss(id, uno, "Uno"), 5)
-    expect signed_in_again(cy, "cy").client.send(giving) fails e and e.kind is :forbidden
-    expect scores_of(ann, id) == [0, 0]
   })
 }
 
@@ -84,7 +83,7 @@ test "each new password seals the marks that were given since the last one" {
   })
 }
 
-test "a child types a new password on a parent's screen" with test_tabs {
+test "a parent sets a password from the Family screen, and the child replaces it" with test_tabs {
   with_server(() => {
     tab = the_parks().ann.client.open_tab("/family")
     tab.click("Manage Cy")
@@ -93,11 +92,13 @@ test "a child types a new password on a parent's screen" with test_tabs {
     tab.type("Cy's new password", "short")
     tab.click("Set password")
     expect tab.count(css(".field-error")) == 1
-    tab.type("Cy's new password", "another-password")
+    tab.type("Cy's new password", parents_password)
     tab.click("Set password")
 
     childs = open_tab("/", browser: "tablet")
-    sign_in_by_form(childs, "Cy", "another-password")
+    sign_in_by_form(childs, "Cy", parents_password)
+    childs.type("New password", own_password)
+    childs.click("Save my password")
     expect childs.is_visible("What shall we play tonight?")
   })
 }
@@ -148,5 +149,162 @@ test "a parent isn't told to have a mark taken back when a sealed one would stil
       and e.message == refusal
     expect correct_play(ann, id, entry_for(uno, won: [cy], lost: [ann, di])) fails e
       and e.message == "That would change Cy's mark. They have to take it back first."
+  })
+}
+
+// ## Until they've chosen their own
+
+test "a password that a parent has set doesn't give a mark" {
+  with_server(() => {
+    Parks { ann, cy, .. } = the_parks()
+    uno = add_game(ann, "Uno")
+    id = record_play(ann, uno, won: [ann], lost: [cy])
+    help(ann, cy)
+    giving = Server.marks.give(marks.seen_loss(id, uno, "Uno"), 5)
+    expect by_parents_password(cy, "cy").client.send(giving) fails e and e.kind is :forbidden
+    expect scores_of(ann, id) == [0, 0]
+  })
+}
+
+test "the child sees only a form for their own password, and then gives the mark that they owe"
+    with test_tabs {
+  with_server(() => {
+    Parks { ann, cy, .. } = the_parks()
+    uno = add_game(ann, "Uno")
+    ids = List.filled_by(2, _ => record_play(ann, uno, won: [ann], lost: [cy]))
+    give_mark(cy, ids[0], 2)
+    help(ann, cy)
+    client = by_parents_password(cy, "cy").client
+    expect client.send(Server.reports.tonight("")) fails e and e.code == "parents_password"
+
+    tab = client.open_tab("/")
+    addresses: List<Text> = ["/account", "/family", "/plays/{ids[1]}", "/join/{code_of(ann)}", "/"]
+    for address in addresses {
+      tab.visit("{address}")
+      expect tab.texts(css("a, button, label")) == ["New password", "Save my password", "Sign out"]
+    }
+
+    tab.type("New password", parents_password)
+    tab.click("Save my password")
+    expect tab.is_visible("Choose one that your parent doesn't know.")
+    tab.type("New password", own_password)
+    for step in ["Save my password", "Awful"] { tab.click(step) }
+    for away in ["Ann", "Bo", "Di"] { tab.click("{away} is playing") }
+    expect tab.texts(css(".figure b")) == ["1.50"]
+    tab.visit("/plays/{ids[0]}")
+    expect tab.is_disabled("Loved it") and scores_of(ann, ids[0]) == [0, 2]
+  })
+}
+
+test "a screen that was open gives way to that form, which can be left by signing out"
+    with test_tabs {
+  with_server(() => {
+    Parks { ann, cy, .. } = the_parks()
+    tab = cy.client.open_tab("/family")
+    help(ann, cy)
+    expect scenarios.becomes_true(2m, () => tab.is_visible("Your session has ended."))
+    sign_in_by_form(tab, "cy", parents_password)
+    expect tab.texts(css("a, button, label")) == ["New password", "Save my password", "Sign out"]
+    tab.click("Sign out")
+    expect tab.is_visible("Create an account")
+  })
+}
+
+test "a parent whose password was set can do nothing as one" {
+  with_server(() => {
+    Parks { ann, bo, cy, .. } = the_parks()
+    uno = add_game(ann, "Uno")
+    help(ann, bo)
+    locked = by_parents_password(bo, "bo")
+    expect record_play(locked, uno, won: [bo], lost: []) fails e and e.code == "parents_password"
+    expect code_of(locked) fails e and e.code == "parents_password"
+    expect help(locked, cy, parents_password) fails e and e.code == "parents_password"
+    expect code_of(signed_in_again(bo, "bo")) == code_of(ann)
+  })
+}
+
+test "choosing a password signs out the parent's phone, and ends the one that they set" {
+  with_server(() => {
+    Parks { ann, cy, .. } = the_parks()
+    help(ann, cy)
+    phone = by_parents_password(cy, "cy").client
+    for role in [Role.removed, :child] { give_role(ann, cy, role) }
+    scenarios.kill()
+    scenarios.start([])
+    expect phone.send(Server.family.overview()) fails e and e.code == "parents_password"
+
+    expect signed_in_again(cy, "cy").client.send(Server.family.overview()).my_id == cy.id
+    expect phone.send(Server.family.overview()) fails e and e.kind is :signed_out
+    expect anonymous().send(Server.account.sign_in("cy", parents_password)) fails _
+    expect signed_in("cy", own_password).send(Server.account.my_name()) == "Cy"
+  })
+}
+
+test "the parent's password can't be kept, by either route or by another spelling" {
+  with_server(() => {
+    Parks { ann, cy, .. } = the_parks()
+    (composed, decomposed) = ("caf\u{e9}-au-lait", "cafe\u{301}-au-lait")
+    ann.client.send(Server.password_help.set_password(cy.id, "a-password", composed))
+    client = signed_in("cy", decomposed)
+    for same in [composed, decomposed] {
+      expect client.send(Server.password_help.choose_password(same)) fails e
+        and e.field == "new_password"
+    }
+
+    // Otherwise they could change it here, and then choose it again.
+    expect client.send(Server.account.change_password(composed, own_password)) fails e
+      and e.code == "parents_password"
+    expect client.send(Server.account.my_name()) fails e and e.code == "parents_password"
+  })
+}
+
+test "a child who makes many mistakes can still choose a password" {
+  with_server(() => {
+    Parks { ann, cy, .. } = the_parks()
+    help(ann, cy)
+    client = by_parents_password(cy, "cy").client
+    mistake = each("short", parents_password)
+    for _ in 0..15 {
+      expect client.send(Server.password_help.choose_password(mistake)) fails e
+        and e.field == "new_password"
+    }
+
+    expect signed_in_again(cy, "cy").client.send(Server.account.my_name()) == "Cy"
+  })
+}
+
+test "if two phones choose at once, just one of them gets the account" {
+  with_server(() => {
+    Parks { ann, cy, .. } = the_parks()
+    help(ann, cy)
+    phones = List.filled_by(2, _ => by_parents_password(cy, "cy").client)
+    simulate(only: [], () => {
+      replies = tasks.map_index(2, i => {
+        phones[i].post_call(Server.password_help.choose_password("{own_password}-{i}"))
+      })
+
+      expect replies.count(reply => reply.status() == 200) == 1
+      for i, reply in replies {
+        signing_in = Server.account.sign_in("cy", "{own_password}-{i}")
+        expect (anonymous().post_call(signing_in).status() == 200) == (reply.status() == 200)
+      }
+    })
+  })
+}
+
+test "if a parent sets a password just as the child chooses one, the parent's opens nothing" {
+  with_server(() => {
+    Parks { ann, cy, .. } = the_parks()
+    help(ann, cy)
+    attempts = [
+      (by_parents_password(cy, "cy").client, Server.password_help.choose_password(own_password)),
+      (ann.client, Server.password_help.set_password(cy.id, "a-password", own_password)),
+    ]
+    simulate(only: [], () => {
+      replies = tasks.map_index(2, i => attempts[i].0.post_call(attempts[i].1))
+      expect replies[1].status() == 200
+      expect signed_in("cy", own_password).send(Server.account.my_name()) fails e
+        and e.code == "parents_password"
+    })
   })
 }

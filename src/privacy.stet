@@ -62,6 +62,8 @@ pub fn users_learn_only_their_own(
   [
     is_alike(db, other, it => viewer_for(it, user)),
     is_alike(db, other, it => parent_for(it, user, action)),
+    is_alike(db, other, it => check_password_is_own(it, user)),
+    is_alike(db, other, it => membership_to_unlock(it, user)),
     is_alike(db, other, it => standing(it, user)),
     is_alike(db, other, it => check_has_no_family(it, user)),
     is_alike(db, other, it => own_name(it, user)),

@@ -16,7 +16,7 @@ pub data Tonight { family: List<Person>, games: List<Placed>, is_parent: Bool }
 // Ranks the games for everyone who isn't `away`.
 export query tonight(user: User, db: State, away: Text) -> Tonight {
   spec family_id = figures.family_of(db, user.id) else ""
-  claim succeeds == (figures.family_of(db, user.id) is not none)
+  claim succeeds == figures.is_admitted(db, user.id)
 
   // Each game's figures come from the marks of tonight's players, who each count once.
   claim if succeeds {

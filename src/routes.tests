@@ -7,6 +7,7 @@ import ./access { Person, Standing }
 import ./account { joined_by_email, mailed_code }
 import ./family { Relative, asked_to_join, code_of, founder, relative }
 import ./main { with_server }
+import ./password_help { parents_password }
 
 // Ann starts as a parent of Cy, with Di waiting. Gran signs in by email and has no family, and Zed
 // has his own.
@@ -21,11 +22,19 @@ type Step =
   | ann_sets_role(whom: Who, role: Role)  // Most other changes of role are refused.
   | rename(Who, Nickname)
   | set_password(Who, whom: Who)
+  | ann_sets_password(whom: Who)
+  | choose_password(Who, is_new: Bool)
   | reset_by_mail
   | restart
 
 // A family goes by its founder.
-data Member { name: Text, family: Who? = none, role: Role = :waiting, is_sealed: Bool = false }
+data Member {
+  name: Text,
+  family: Who? = none,
+  role: Role = :waiting,
+  is_sealed: Bool = false,
+  has_parents_password: Bool = false,
+}
 
 fn is_inside(member: Member) -> Bool {
   member.family is not none and member.role is :child | :parent
@@ -33,7 +42,11 @@ fn is_inside(member: Member) -> Bool {
 
 fn may_manage(model: [Member], who: Who, whom: Who) -> Bool {
   (parent, other) = (model[Int(who)], model[Int(whom)])
-  who != whom and is_inside(parent) and parent.role == :parent and other.family == parent.family
+  who != whom
+    and is_inside(parent)
+    and parent.role == :parent
+    and not parent.has_parents_password
+    and other.family == parent.family
 }
 
 fn is_taken(model: [Member], who: Who, name: Str) -> Bool {
@@ -84,6 +97,12 @@ fn take_in_model(edit model: List<Member>, step: Step) -> Bool {
       }
 
       model[Int(whom)].is_sealed = true
+      model[Int(whom)].has_parents_password = true
+    }
+    :ann_sets_password(whom) => return take_in_model(edit model, :set_password(:ann, whom))
+    :choose_password(who, is_new) => {
+      if not model[Int(who)].has_parents_password or not is_new { return false }
+      model[Int(who)].has_parents_password = false
     }
     :reset_by_mail | :restart => {}
   }
@@ -114,9 +133,17 @@ fn Household.take_step(edit self, model: [Member], step: Step) -> Int {
       .post_call(Server.account.rename(Edit.of(model[Int(who)].name, nickname.name)))
       .status()
     :set_password(who, whom) => {
-      helping = Server.password_help.set_password(@people[Int(whom)].id, "a-password", "a-password")
+      password = if model[Int(who)].has_parents_password { parents_password } else { "a-password" }
+      helping = Server.password_help.set_password(@people[Int(whom)].id, password, parents_password)
       status = @client(who).post_call(helping).status()
-      if status == 200 { @sign_in_again(whom, whom.name) }
+      if status == 200 { @sign_in_again(whom, whom.name, parents_password) }
+      status
+    }
+    :ann_sets_password(whom) => @take_step(model, :set_password(:ann, whom))
+    :choose_password(who, is_new) => {
+      password = if is_new { "a-password" } else { parents_password }
+      status = @client(who).post_call(Server.password_help.choose_password(password)).status()
+      if status == 200 { @sign_in_again(who, who.name) }
       status
     }
     :reset_by_mail => {
@@ -138,14 +165,21 @@ fn Household.take_step(edit self, model: [Member], step: Step) -> Int {
 
 fn Household.client(self, who: Who) -> TestClient { @people[Int(who)].client }
 
-fn Household.sign_in_again(edit self, who: Who, login: Str) {
+fn Household.sign_in_again(edit self, who: Who, login: Str, password: Str = "a-password") {
   expect @client(who).send(Server.account.my_name()) fails e and e.kind is :signed_out
-  reply = anonymous().post_call(Server.account.sign_in(login, "a-password"))
+  reply = anonymous().post_call(Server.account.sign_in(login, password))
   @people[Int(who)].client = scenarios.as_user(who.name).with_login(reply)
 }
 
 fn Household.check_view(self, model: [Member], who: Who) {
   (client, member) = (@client(who), model[Int(who)])
+  if member.has_parents_password {
+    expect client.send(Server.account.my_name()) fails e and e.code == "parents_password"
+    expect client.send(Server.joining.my_standing()) fails e and e.code == "parents_password"
+    expect client.send(Server.family.overview()) fails e and e.code == "parents_password"
+    return
+  }
+
   expect client.send(Server.account.my_name()) == member.name
   expect client.send(Server.joining.my_standing()) == match (member.family, member.role) {
     (none, _) => Standing.unattached

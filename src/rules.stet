@@ -267,10 +267,15 @@ fn names_are_legible(before: State, after: State) -> Bool {
 
 // ## Helpers
 
-// By themselves, someone can start a family, ask to join one, or stop asking. They can't change
-// their own role, so the parent who makes a change is always still there after it.
+// By themselves, someone can start a family, ask to join one, stop asking or choose a password.
+// They can't change their own role, so the parent who makes a change is always still there after
+// it.
 fn State.is_own_choice(self, was: Membership?, now: Membership?) -> Bool {
-  if was is some(previous) { return previous.role == :waiting and now is none }
+  if was is some(previous) {
+    if now is none { return previous.role == :waiting }
+    return now == Membership { ..previous, must_choose_password: false }
+  }
+
   now is some(first) and (first.role == :waiting or not @families.has(first.family_id))
 }
 

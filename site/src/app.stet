@@ -8,6 +8,7 @@ import ./game_screen
 import ./games_screen
 import ./history_screen
 import ./joining_screens { FindFamily }
+import ./own_password_form { OwnPasswordForm }
 import ./person_screen
 import ./play_forms
 import ./play_screen
@@ -23,6 +24,8 @@ view ErrorPage(error: CallError) at else in Layout {
   // If a session has just ended, the layout is already offering a sign-in.
   if error.kind is :signed_out and not Server.session_ended {
     <Porch><SignInForm/></Porch>
+  } else if error.code == "parents_password" {
+    <Porch><OwnPasswordForm/></Porch>
   } else if error.code == "no_family" {
     <div class="stack lone"><FindFamily/></div>
   } else {

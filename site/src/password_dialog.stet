@@ -10,7 +10,7 @@ pub view PasswordDialog(person: Person, on.close) {
     <form
       on.submit={
         await Server.password_help.set_password(person.id, form)
-        toasts.show("{person.name} can sign in with the new password now.", kind: :success)
+        toasts.show("{person.name} can sign in now, and choose their own password.", kind: :success)
         await on.close()
       }
     >
@@ -32,7 +32,7 @@ pub view PasswordDialog(person: Person, on.close) {
         type="password"
         required
         autocomplete="new-password"
-        hint="Let {person.name} type it, while you look away."
+        hint="It only lets {person.name} sign in and choose their own."
       />
       <footer>
         <button class="primary">"Set password"</button>
