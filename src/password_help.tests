@@ -308,3 +308,38 @@ test "if a parent sets a password just as the child chooses one, the parent's op
     })
   })
 }
+
+// ## What the family sees
+
+fn shown_to(viewer: Relative) -> List<Text> {
+  viewer.client.open_tab("/family").texts(css(".password-help li :is(span, small)"))
+}
+
+test "the family sees each time that a parent has set a password, for good" with test_tabs {
+  with_server(() => {
+    Parks { ann, bo, cy, di } = the_parks()
+    expect shown_to(di).is_empty()
+    help(ann, cy)
+    scenarios.wait(24h)
+    help(bo, cy)
+    expect help(ann, di, password: "a-wrong-one") fails _
+    both: List<Text> = [
+      "Bo set Cy's password",
+      "Mar 2, 2027",
+      "Ann set Cy's password",
+      "Mar 1, 2027",
+    ]
+    expect shown_to(di) == both
+
+    as_cy = signed_in_again(cy, "cy")
+    for role in [Role.removed, :child] {
+      give_role(ann, cy, role)
+      expect shown_to(di) == both
+    }
+
+    scenarios.kill()
+    scenarios.start([])
+    expect [ann, as_cy, di].all(viewer => shown_to(viewer) == both)
+    expect shown_to(founder("Zed", "The Zells")).is_empty()
+  })
+}
