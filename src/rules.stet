@@ -8,7 +8,7 @@ pub State is saved_state.Stored {
 
   fn rules(before: State, after: State, edit tx: saved_state.Tx) {
     // A new table won't compile until it's listed here, so give it a rule too.
-    State { names: _, families: _, memberships: _, games: _, plays: _, marks: _ } = after
+    State { names: _, families: _, memberships: _, resets: _, games: _, plays: _, marks: _ } = after
 
     kept_givers = tx.keeps_rule(
       "only its giver can give, change or remove a mark",
@@ -42,6 +42,12 @@ pub State is saved_state.Stored {
       not before.must_choose_password(tx.user_id) or only_own_account(before, after, tx.user_id),
     )
     proved require kept_out
+
+    kept_resets = tx.keeps_rule(
+      "each password that a parent sets is on record for good",
+      resets_are_recorded(before, after, Reset { parent_id: tx.user_id, at: tx.now }),
+    )
+    proved require kept_resets
 
     kept_plays = tx.keeps_rule(
       "only parents change games and plays",
@@ -158,13 +164,31 @@ fn owners_choose_passwords(before: State, after: State, user_id: Str) -> Bool {
 
 // `parents_give_roles` says what someone may change in their own membership.
 fn only_own_account(before: State, after: State, user_id: Str) -> Bool {
-  State { names: known_names, families, memberships, games, plays, marks } = after
+  State { names: known_names, families, memberships, resets, games, plays, marks } = after
   memberships.all_changes(before.memberships, (id, _, _) => id == user_id)
     and known_names.all_old_rows(before.names, _ => false)
     and families.all_changes(before.families, (_, _, _) => false)
+    and resets.all_changes(before.resets, (_, _, _) => false)
     and games.all_changes(before.games, (_, _, _) => false)
     and plays.all_changes(before.plays, (_, _, _) => false)
     and marks.all_changes(before.marks, (_, _, _) => false)
+}
+
+fn resets_are_recorded(before: State, after: State, this_change: Reset) -> Bool {
+  none_is_missing = after.memberships.all_changes(before.memberships, (id, _, now) => {
+    membership = now else return true
+    membership.password_resets == before.password_resets(id)
+      or after.resets.get((membership.family_id, id, membership.password_resets)) == this_change
+  })
+
+  each_is_true = after.resets.all_changes(before.resets, ((family_id, id, number), was, _) => {
+    was is none
+      and after.role_in(family_id, id) is not none
+      and before.password_resets(id) < number
+      and after.password_resets(id) == number
+  })
+
+  none_is_missing and each_is_true
 }
 
 fn parents_keep_plays(before: State, after: State, user_id: Str) -> Bool {

@@ -41,6 +41,9 @@ pub MembershipIndexes is store.Indexes<Text, Membership> {
   fn add_keys(edit self, _id: Text, membership: Membership) { @family.add(membership.family_id) }
 }
 
+// One time that a parent set someone's password.
+pub data Reset { parent_id: Text, at: Moment }
+
 pub type Count = Int where it >= 1, "Enter a number from 1 up, or leave it blank."
 
 // A game that's put away isn't suggested, but keeps its plays.
@@ -77,6 +80,9 @@ pub type State {
 
   // By person, since each has just one family.
   pub memberships: store.Table<Text, Membership, store.InMemory, MembershipIndexes> = store.Table(),
+
+  // By family, by whose password it was, and by what that made their `password_resets`.
+  pub resets: store.Table<(Text, Text, Int), Reset> = store.Table(),
 
   pub games: store.Table<(Text, Text), Game> = store.Table(),           // by family and id
   pub plays: store.Table<(Text, Text), Private<Play>> = store.Table(),  // by family and id

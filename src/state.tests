@@ -240,11 +240,34 @@ test "a password that a parent has set changes nothing in the family" {
 
 test "only its owner replaces a password that a parent has set" {
   expect not is_allowed_from(locked_state(), "ann", db => set_role(edit db, "di", :child))
-  expect not is_allowed("ann", db => db.memberships.put("cy", Membership {
+  expect not is_allowed("ann", db => set_cys_password(edit db, must_choose_password: false))
+}
+
+const by_ann = Reset { parent_id: "ann", at: Moment.epoch() }
+
+fn set_cys_password(edit db: State, must_choose_password: Bool = true, record: Reset? = by_ann) {
+  db.memberships.put("cy", Membership {
     family_id: "parks",
     role: :child,
     password_resets: 1,
-  }))
+    must_choose_password,
+  })
+
+  if record is some(reset) { db.resets.put(("parks", "cy", 1), reset) }
+}
+
+test "each password that a parent sets is on record for good, and no other" {
+  expect is_allowed("ann", db => set_cys_password(edit db))
+  expect not is_allowed("ann", db => set_cys_password(edit db, record: none))
+  expect not is_allowed("bo", db => set_cys_password(edit db))
+  misdated = Reset { ..by_ann, at: Moment.epoch() + 24h }
+  expect not is_allowed("ann", db => set_cys_password(edit db, record: misdated))
+  expect not is_allowed("ann", db => db.resets.put(("parks", "cy", 1), by_ann))
+
+  var before = sample_state()
+  set_cys_password(edit before)
+  expect not is_allowed_from(before, "ann", db => db.resets.remove(("parks", "cy", 1)))
+  expect not is_allowed_from(before, "ann", db => db.resets.put(("parks", "cy", 1), misdated))
 }
 
 test "a mark from before a parent set its giver's password never changes" {
