@@ -16,7 +16,7 @@ Who may see and do what:
 | Someone with no family | Their own name | Starts a family, as its first parent, or asks to join one by its code |
 | Someone waiting to be let in | That, and the family's name | Takes back their request |
 | Someone whose password a parent has set | Nothing, whatever their role | Chooses their own password, or signs out |
-| A child | The family's people, games, plays and marks | Gives, changes and takes back their own marks |
+| A child | The family's people, games, plays and marks, and each time that a parent has set a password | Gives, changes and takes back their own marks |
 | A parent | That, the family's code, and who is waiting | That, and keeps the games, records and corrects plays, lets people in, changes others' roles and removes them |
 | Someone who was removed | Their own name | Nothing, until a parent lets them back in |
 
@@ -41,6 +41,7 @@ Who may see and do what:
 13. An account belongs to one family, for good once it has been let in. Someone who has been removed
     can't change their marks.
 14. A game is never deleted, and a play has only its own family's game and people.
+15. Whenever a parent sets a password, the family can see it for good, and nobody outside can.
 
 ## Other rules
 - People sign in with a username, or with an email address that they confirm by a mailed code.
@@ -73,6 +74,8 @@ Who may see and do what:
 - A parent can set the password of anyone else in the family who signs in by a username. They have
   to give their own password to do so. That person's next password has to differ from it, and choosing
   it signs them out everywhere else. One that was set before this rule existed is an ordinary password.
+- The Family screen lists those times, newest first, by people's present names and the reader's own
+  calendar. Those from before there was a list aren't on it, since no parent or day was saved.
 - A parent can rename a game that has no marks, and its plays follow it. Once it has any, only the
   name's case and spaces can change.
 - A game is "fun even when you lose" from a score of 3.5, and "okay to lose" from 3. Below that it's

@@ -11,7 +11,7 @@ import ../share/marking { Result }
 import ../share/roles { Role }
 import ./figures
 import ./names
-import ./state { Family, Game, Mark, Membership, Name, Play, Recorded, State }
+import ./state { Family, Game, Mark, Membership, Name, Play, Recorded, Reset, State }
 
 // A caller who is in a family. Only this module can make one, so an export can't skip the check, or
 // ask about another family.
@@ -75,6 +75,21 @@ pub fn membership_to_unlock(db: State, user: User) -> Membership {
   }
 
   fail calls.forbidden("You already have your own password. Change it from your account.")
+}
+
+// The whole family may see these. They come with their keys, and in that order.
+pub fn resets(db: State, viewer: Viewer) -> List<((Text, Text, Int), Reset)> {
+  claim result.strictly_sorted((first, second) => first.0 < second.0)
+  claim every (key, reset) in result { key.0 == viewer.family_id and db.resets.row(key) == reset }
+  claim every id: Text {
+    every number: Int {
+      if db.resets.row((viewer.family_id, id, number)) is not none {
+        any listed in result { listed.0 == (viewer.family_id, id, number) }
+      }
+    }
+  }
+
+  db.resets.all().under(viewer.family_id).to_list()
 }
 
 // ## Before someone is let in

@@ -3,19 +3,59 @@ import calls { Seen }
 import server/backend { User }
 import ../share/roles { Role }
 import ./access { Person }
+import ./figures
 import ./state { Membership, State }
 
-pub data Overview { name: Text, code: Text?, people: List<Person>, my_id: Text, is_parent: Bool }
+// One time that a parent set someone's password.
+pub data ShownReset { parent_name: Text, person_name: Text, at: Moment }
+
+pub data Overview {
+  name: Text,
+  code: Text?,
+  people: List<Person>,
+  resets: List<ShownReset>,
+  my_id: Text,
+  is_parent: Bool,
+}
 
 export query overview(user: User, db: State) -> Overview {
+  // Everyone in the family is shown each of its resets, with the right names and time.
+  spec family_id = figures.family_of(db, user.id) else ""
+  claim succeeds == figures.is_admitted(db, user.id)
+  claim if succeeds {
+    every id: Text {
+      every number: Int {
+        if db.resets.row((family_id, id, number)) is some(reset) {
+          any shown in result.resets {
+            db.names.row(reset.parent_id) == shown.parent_name
+              and db.names.row(id) == shown.person_name
+              and reset.at == shown.at
+          }
+        }
+      }
+    }
+  }
+
   viewer = access.viewer_for(db, user)
+  people = access.people(db, viewer)
+  resets = access.resets(db, viewer).map(((key, reset)) => ShownReset {
+    parent_name: name_in(people, reset.parent_id),
+    person_name: name_in(people, key.1),
+    at: reset.at,
+  })
+
   Overview {
     name: access.family_name(db, viewer),
     code: access.family_code(db, viewer),
-    people: access.people(db, viewer),
+    people,
+    resets: resets.sorted_by(it => it.at).reversed(),
     my_id: viewer.id,
     is_parent: viewer.is_parent(),
   }
+}
+
+fn name_in(people: [Person], id: Str) -> Text {
+  people.first_where(person => person.id == id)?.name else panic("nobody leaves a family's records")
 }
 
 // This lets someone in, changes their role or removes them.

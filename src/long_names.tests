@@ -7,6 +7,7 @@ import ./games { add_game }
 import ./main { with_server }
 import ./marks { give_mark }
 import ./names
+import ./password_help
 import ./plays { record_play }
 
 with scenarios
@@ -64,6 +65,7 @@ test "long names fit on every screen, and in what opens over them" with test_tab
     ids = List.filled_by(3, _ => record_play(ann, uno, won: [ann], lost: [cy, removed]))
     give_mark(ann, ids[0], 5)
     give_mark(cy, ids[0], 1)
+    password_help.help(ann, cy)
 
     // Each has an address, and then what to press there.
     tours: List<List<Text>> = [

@@ -1,15 +1,15 @@
 // A new password for someone who has forgotten theirs, and has no email address to reset it by.
 //
 // A parent who sets a child's password could sign in as that child. So the same change seals the
-// child's name and the marks that they've given, and the password is good only for choosing
-// another.
+// child's name and the marks that they've given, and leaves a record for the family to see. The
+// password is good only for choosing another.
 import calls
 import error
 import server/backend { After, Password, Request, Session, Tx, User }
 import server/members
 import ./access
 import ./account
-import ./state { Membership, State, database }
+import ./state { Membership, Reset, State, database }
 
 // This asks for the parent's password too, since their phone gets passed round the table.
 export mutation set_password(
@@ -42,10 +42,16 @@ pub NewPassword is backend.Change {
       fail calls.forbidden("They sign in by email, so they can reset their own password.")
     }
 
+    password_resets = membership.password_resets + 1
     db.memberships.put(@person_id, Membership {
       ..membership,
-      password_resets: membership.password_resets + 1,
+      password_resets,
       must_choose_password: true,
+    })
+
+    db.resets.insert((membership.family_id, @person_id, password_resets), Reset {
+      parent_id: user.id,
+      at: tx.now,
     })
 
     members.set_password(edit tx, @person_id, @hash, members.allowed_by_app(), database)

@@ -315,6 +315,18 @@ fn shown_to(viewer: Relative) -> List<Text> {
   viewer.client.open_tab("/family").texts(css(".password-help li :is(span, small)"))
 }
 
+test "the day is the reader's own" with test_tabs {
+  with_server(() => {
+    Parks { ann, cy, .. } = the_parks()
+    help(ann, cy)
+    tab = test_tabs.open_blank_tab()
+    tab.set_time_zone("Pacific/Honolulu")
+    tab.visit("/family")
+    sign_in_by_form(tab, "di", "a-password")
+    expect tab.texts(css(".password-help small")) == ["Feb 28, 2027"]
+  })
+}
+
 test "the family sees each time that a parent has set a password, for good" with test_tabs {
   with_server(() => {
     Parks { ann, bo, cy, di } = the_parks()

@@ -14,6 +14,11 @@ spec fn agree_on(db: State, other: State, family_id: Str) -> Bool {
       }
     })
     and (every id: Text {
+      every number: Int {
+        db.resets.row((family_id, id, number)) == other.resets.row((family_id, id, number))
+      }
+    })
+    and (every id: Text {
       db.games.row((family_id, id)) == other.games.row((family_id, id))
     })
     and (every id: Text {
@@ -103,6 +108,16 @@ pub fn viewers_learn_of_no_other_family(
   ]
 }
 
+// Nor does the record of the passwords that parents have set.
+pub fn resets_tell_of_no_other_family(db: State, other: State, viewer: Viewer) -> ProofOnly<Bool>
+    fails nothing {
+  proved require agree_on(db, other, viewer.family_id)
+  claim result
+
+  proof same_resets(db, other, viewer)
+  is_alike(db, other, it => resets(it, viewer))
+}
+
 // Nor does the refusal of a correction, whoever is said to have played.
 pub fn corrections_tell_of_no_other_family(
   db: State,
@@ -144,5 +159,16 @@ proof fn same_lists(db: State, other: State, viewer: Viewer) {
   if plays(db, viewer) returns these and plays(other, viewer) returns those {
     figures.same_saved_plays(db, other, viewer.family_id)
     same_members_sorted(these, those, figures.is_later)
+  }
+}
+
+proof fn same_resets(db: State, other: State, viewer: Viewer) {
+  require agree_on(db, other, viewer.family_id)
+  claim if resets(db, viewer) returns these and resets(other, viewer) returns those {
+    identical(these, those)
+  }
+
+  if resets(db, viewer) returns these and resets(other, viewer) returns those {
+    same_members_sorted(these, those, (first, second) => first.0 < second.0)
   }
 }

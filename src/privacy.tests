@@ -8,9 +8,10 @@ import ./joining
 import ./reset
 import ./main { with_server }
 import ./marks
+import ./password_help
 import ./plays { entry_for, record_play }
 
-type Secret = mark | any_mark | name | game | play | winner | role | newcomer
+type Secret = mark | any_mark | name | game | play | winner | role | newcomer | password
 
 // The proof stops at access.stet, and this doesn't. It plays the scene twice, with and without the
 // secret, and compares all that the outsiders are sent.
@@ -63,6 +64,11 @@ test "nobody outside the family can tell what goes on in it" with scenarios {
         outsiders,
         () => owner.post_call(Server.family.set_role(as_child, :parent)),
       )
+      :password => {
+        // Anyone who knows a password can tell when it stops working, so this sets it to itself.
+        again = Server.password_help.set_password(di.id, "a-password", "a-password")
+        worlds.secretly(owner, outsiders, () => owner.post_call(again))
+      }
       :newcomer => worlds.secretly(
         owner,
         outsiders,

@@ -32,7 +32,7 @@ data Member {
   name: Text,
   family: Who? = none,
   role: Role = :waiting,
-  is_sealed: Bool = false,
+  helped_by: List<Who> = [],
   has_parents_password: Bool = false,
 }
 
@@ -87,7 +87,7 @@ fn take_in_model(edit model: List<Member>, step: Step) -> Bool {
     }
     :rename(who, nickname) => {
       member = model[Int(who)]
-      if member.is_sealed or member.role == :removed { return false }
+      if not member.helped_by.is_empty() or member.role == :removed { return false }
       if is_inside(member) and is_taken(model, who, nickname.name) { return false }
       model[Int(who)].name = nickname.name
     }
@@ -96,7 +96,7 @@ fn take_in_model(edit model: List<Member>, step: Step) -> Bool {
         return false
       }
 
-      model[Int(whom)].is_sealed = true
+      model[Int(whom)].helped_by.push(who)
       model[Int(whom)].has_parents_password = true
     }
     :ann_sets_password(whom) => return take_in_model(edit model, :set_password(:ann, whom))
@@ -204,6 +204,11 @@ fn Household.check_view(self, model: [Member], who: Who) {
 
   expect shown.people.sorted_by(person => person.id[..])
     == expected.sorted_by(person => person.id[..])
+
+  resets = model
+    .filter(them => them.family == member.family)
+    .flat_map(them => them.helped_by.map(parent => "{model[Int(parent)].name} for {them.name}"))
+  expect shown.resets.map(it => "{it.parent_name} for {it.person_name}").sorted() == resets.sorted()
 }
 
 fn starting_household() -> Household {

@@ -3,12 +3,13 @@ import avatar { Avatar }
 import browser
 import calls
 import icons { Icon }
+import locale
 import widgets/dialog
 import widgets/menus
 import widgets/toasts
 import ../../share/roles { Role }
 import ../../src/access { Person }
-import ../../src/family
+import ../../src/family { ShownReset }
 import ./layout { Shell }
 import ./password_dialog { PasswordDialog }
 
@@ -47,6 +48,7 @@ view FamilyScreen() at "/family" in Shell {
       if @overview.is_parent {
         <Outsiders title="Removed" role={:removed} people={@overview.people}/>
       }
+      if not @overview.resets.is_empty() { <Resets resets={@overview.resets}/> }
     </div>
     if @overview.code is some(code) { <InviteCard code={code}/> }
   </div>
@@ -124,6 +126,22 @@ view OutsiderRow(person: Person) {
       }
     </span>
   </li>
+}
+
+view Resets(resets: List<ShownReset>) {
+  <section class="card password-help">
+    <h2>"Passwords that parents have set"</h2>
+    <ul class="list">
+      for i, reset in resets key i {
+        <li>
+          <div>
+            <span>"{reset.parent_name} set {reset.person_name}'s password"</span>
+            <small>{locale.moment_date(reset.at)}</small>
+          </div>
+        </li>
+      }
+    </ul>
+  </section>
 }
 
 view InviteCard(code: Text) {

@@ -16,7 +16,7 @@ pub view PasswordDialog(person: Person, on.close) {
     >
       <h2>"A new password for {person.name}"</h2>
       <p class="muted">
-        "This signs {person.name} out everywhere, and seals their name and the marks that they've given. The marks still count, but nobody can change either again."
+        "This signs {person.name} out everywhere, and seals their name and the marks that they've given. The marks still count, but nobody can change either again. The whole family will see that you did this."
       </p>
       <Field
         label="Your own password"
