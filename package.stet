@@ -12,6 +12,7 @@ limits src/main.stet
   only src/access, src/state may use src/names.stet
   // The library's other ways into someone's account, such as changing their login, are opt-outs.
   only src/password_help may use members.set_password, members.allowed_by_app
+  only src/invitation may use settings.Secret.expose
   only src/account_mail may use mail.Transport.implement
   nobody may use other opt-outs
   // Either of these would let a change past the proofs of the rules.

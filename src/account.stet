@@ -4,6 +4,7 @@ import unicode
 import server/backend { Password, Session, User }
 import ./access
 import ./account_mail
+import ./invitation { Invitation }
 import ./spelling
 import ./state { database, State }
 
@@ -33,6 +34,9 @@ export mutation join(
   code: Text?,
 ) by anyone {
   safe to repeat
+
+  claim before backend.sign_up { Invitation.check_new_account returned _ }
+  claim before backend.sign_up_with_code { Invitation.check_new_account returned _ }
 
   spelling.check_legible(name)
   trimmed = unicode.trim(login)

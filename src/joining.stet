@@ -2,11 +2,14 @@
 import calls
 import server/backend { Tx, User }
 import ./access { Standing }
+import ./invitation { Invitation }
 import ./state { Family, Membership, Name, State }
 
 export query my_standing(user: User, db: State) -> Standing { access.standing(db, user) }
 
 export mutation start_family(user: User, edit db: State, edit tx: Tx, name: Name) {
+  claim if succeeds { Invitation.check_new_family returned _ }
+
   access.check_has_no_family(db, user)
   family_id = tx.new_id()
   db.families.insert(family_id, Family { name, code: new_code() })

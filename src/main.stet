@@ -14,6 +14,7 @@ import server/members
 import server/private_rows
 import server/saved_state
 import ./access
+import ./account
 import ./password_help
 import ./routes
 import ./state { database }
@@ -27,6 +28,13 @@ claim never uses members.set_password except [
   password_help.NewPassword.save,
   password_help.save_chosen,
 ]
+
+// The only way to get an account is the one that's proved to ask for an invitation.
+claim never uses backend.sign_up except [account.join]
+claim never uses backend.sign_up_with_code except [account.join]
+claim never uses members.sign_up_and_log_in except [account.join]
+claim never uses members.sign_up
+claim never uses members.add_account
 
 fn main() {
   system.private_file_modes()  // so that this machine's other users can't read what it saves
