@@ -1,11 +1,13 @@
 # Notes
 
 ## Open questions about the spec
-Settle these before the app goes on the open internet, or is trusted to stop a parent.
-- **Who may start a family, and how much may it save?** Anyone, with no limit. So a stranger can fill
-  the server's memory with plays, and then no family can save anything. A huge shelf also slows
-  everyone's saves, and nothing deletes a family. A quota wouldn't be enough, since accounts are free.
-  The alternative is that a new family needs the operator's invitation.
+- **May someone go back to a password that a parent once set?** Here they may. The one that they choose
+  has to differ from the latest, but earlier ones aren't kept, and a later change of their own isn't
+  compared with any. The parent could then sign in as them. The alternative is to keep those hashes.
+- **What about a password that a parent set under the first release?** It goes on working, as the
+  owner asked, so it's an exception to rules 4 and 15. Setting it again brings it under both.
+- **What if a family's code gets out?** It makes any number of accounts, even with INVITATION set, and
+  it can't be changed. They can't start a family, or get into one without a parent.
 
 ## Rules that must always hold
 Who may see and do what:
@@ -42,9 +44,14 @@ Who may see and do what:
     can't change their marks.
 14. A game is never deleted, and a play has only its own family's game and people.
 15. Whenever a parent sets a password, the family can see it for good, and nobody outside can.
+16. With INVITATION set, someone who has neither its phrase nor a family's code can't get an account,
+    and nobody starts a family without the phrase. No reply or log has the phrase.
 
 ## Other rules
 - People sign in with a username, or with an email address that they confirm by a mailed code.
+- The invitation phrase has to match exactly, apart from spaces at its ends. A refusal saves nothing,
+  mails nothing and says what's needed. If INVITATION is unset or blank, the forms don't mention it.
+- A parent's link fills in the family's code, both to create an account and to ask to join.
 - Each game of an evening gets its own marks. The app calls the spec's session a *play*.
 - Someone who is removed keeps their place in old plays, but their marks no longer count in a score.
 - Removing someone, or redating a play, may move the scores and end a run. Nobody else has to agree.
@@ -73,7 +80,7 @@ Who may see and do what:
 - A game with too few seats for tonight's players is still ranked, with a note.
 - A parent can set the password of anyone else in the family who signs in by a username. They have
   to give their own password to do so. That person's next password has to differ from it, and choosing
-  it signs them out everywhere else. One that was set before this rule existed is an ordinary password.
+  it signs them out everywhere else.
 - The Family screen lists those times, newest first, by people's present names and the reader's own
   calendar. Those from before there was a list aren't on it, since no parent or day was saved.
 - A parent can rename a game that has no marks, and its plays follow it. Once it has any, only the

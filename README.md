@@ -99,7 +99,9 @@ aren't columns. Tonight's players are toggles and not a MultiSelect, so that a c
 whole family and pick with one tap.
 
 ## Putting it online
-Stet's pages are experimental. Anyone who can reach the server can create an account and start a family, and nothing limits how much they save. So a stranger could fill it, and stop everyone else from saving (NOTES.md).
+Stet's pages are experimental.
+
+**Set INVITATION to a long phrase before you go online,** such as six random words. Creating an account then takes that phrase or a family's code, and starting a family takes the phrase. Accounts and families that are already there carry on. Without it, any stranger can start a family and fill the server, and then nobody can save. Give it only to people you trust, since nothing limits how much a family saves. The app doesn't count wrong guesses, so a short phrase could be found.
 
 For a hosting service, run `stet release --verify --target x86_64-linux-gnu` and then `stet deploy docker`, which adds a Dockerfile and out/backup. Ship everything in out/, and give it these settings. `stet doc DEPLOY BACKUPS` has the rest.
 - HOST=0.0.0.0 serves other machines, and PORT is 8080 by default. HOSTS lists the names that people call it by, separated by commas, such as notes.example.com or a router's nas.lan or nas.fritz.box. The server refuses any other, apart from an address or a local name such as localhost.

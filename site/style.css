@@ -50,7 +50,7 @@ h1 { font-size: 1.9rem; font-weight: 750 }
 .sign-in-again[open] { display: grid; gap: 1rem }
 .sign-in-again > .row { order: -1 }
 .sign-in-again::backdrop { background: var(--background) }
-fieldset[name=code] { display: contents }
+fieldset:is([name=code], [name=invitation]) { display: contents }
 
 /* Parts that several screens share */
 .shell > main section { border-top: 0; padding-top: 0 }

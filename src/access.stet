@@ -113,8 +113,10 @@ pub fn check_has_no_family(db: State, user: User) {
   }
 }
 
-// Whoever has a family's code may ask to join it.
-pub fn family_with_code(db: State, code: Str) -> Text? { db.families.find(it => it.code, code)?.0 }
+// Whoever has a family's code may create an account, and ask to join it.
+pub fn family_with_code(db: State, code: Str) -> Text? {
+  db.families.find(it => it.code, code.replace(" ", "").upper_ascii())?.0
+}
 
 // ## People
 

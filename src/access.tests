@@ -40,7 +40,7 @@ const not_for_children = """
 // A visitor may call the rest of these too.
 const not_by_parents_password = """
   /_calls/* except /_calls/password_help/choose_password /_calls/session /_calls/sign_out
-  /_calls/account/join /_calls/account/sign_in /_calls/reset/*
+  /_calls/account/join /_calls/account/sign_in /_calls/reset/* /_calls/joining/needs_invitation
   """
 
 // The tests copy these requests, and one that only works once has to come after everyone has

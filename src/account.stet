@@ -32,12 +32,15 @@ export mutation join(
   login: Text,
   password: Password,
   code: Text?,
+  invitation: Text = "",
 ) by anyone {
   safe to repeat
 
   claim before backend.sign_up { Invitation.check_new_account returned _ }
   claim before backend.sign_up_with_code { Invitation.check_new_account returned _ }
 
+  // This comes first, so that a stranger is sent no mail and can't tell which logins are taken.
+  Invitation.current().check_new_account(database.state(), invitation)
   spelling.check_legible(name)
   trimmed = unicode.trim(login)
   if is_email(trimmed) {

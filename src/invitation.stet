@@ -10,12 +10,12 @@ import ./state { State }
 // none.
 pub type Invitation { phrase: Text }
 
-pub fn from_settings() -> Invitation {
+pub fn Invitation.from_settings() -> Invitation {
   setting = settings.secret("INVITATION") else return Invitation { phrase: "" }
   Invitation { phrase: unicode.trim(setting.expose()) }
 }
 
-pub fn current() -> Frozen<Invitation> { Given<Invitation>.get() }
+pub fn Invitation.current() -> Frozen<Invitation> { Given<Invitation>.get() }
 
 pub fn Invitation.is_needed(self) -> Bool { not @phrase.is_empty() }
 

@@ -7,10 +7,19 @@ import ./state { Family, Membership, Name, State }
 
 export query my_standing(user: User, db: State) -> Standing { access.standing(db, user) }
 
-export mutation start_family(user: User, edit db: State, edit tx: Tx, name: Name) {
+export query needs_invitation() -> Bool by anyone { Invitation.current().is_needed() }
+
+export mutation start_family(
+  user: User,
+  edit db: State,
+  edit tx: Tx,
+  name: Name,
+  invitation: Text = "",
+) {
   claim if succeeds { Invitation.check_new_family returned _ }
 
   access.check_has_no_family(db, user)
+  Invitation.current().check_new_family(invitation)
   family_id = tx.new_id()
   db.families.insert(family_id, Family { name, code: new_code() })
   db.memberships.insert(user.id, Membership { family_id, role: :parent })
@@ -18,7 +27,7 @@ export mutation start_family(user: User, edit db: State, edit tx: Tx, name: Name
 
 export mutation ask_to_join(user: User, edit db: State, code: Text) {
   access.check_has_no_family(db, user)
-  family_id = access.family_with_code(db, code.replace(" ", "").upper_ascii())
+  family_id = access.family_with_code(db, code)
     else fail calls.invalid("No family has that code. Check it with a parent.", field: "code")
   db.memberships.insert(user.id, Membership { family_id, role: :waiting })
 }

@@ -1,8 +1,8 @@
 // Starts the server, which embeds the built page. Its settings are HOST, PORT, HOSTS, DATA,
-// STET_BEHIND_PROXY and those in mail_settings.stet.
+// STET_BEHIND_PROXY, INVITATION and those in mail_settings.stet.
 
 import cores
-import settings
+import settings { Given }
 import system
 import server/backend
 import server/built_page
@@ -15,6 +15,7 @@ import server/private_rows
 import server/saved_state
 import ./access
 import ./account
+import ./invitation { Invitation }
 import ./password_help
 import ./routes
 import ./state { database }
@@ -42,7 +43,8 @@ fn main() {
   port = settings.port("PORT") else 8080
   routes.config().validate(host)  // so that a bad setting stops it before it upgrades the data
   var page = built_page.load()
-  with saved_state.Store = database.open(state.store_options) {
+  with Given = settings.give(Invitation.from_settings()),
+      saved_state.Store = database.open(state.store_options) {
     // After a deploy, a returning visitor then downloads only what has changed in the scripts.
     earlier_pages.remember(edit page, database.upload_folder().path)
 

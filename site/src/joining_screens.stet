@@ -67,6 +67,8 @@ view JoinOrStart(code: Str) {
 }
 
 view StartForm() {
+  live needs_invitation = Server.joining.needs_invitation()
+
   <form class="card" on.submit={await Server.joining.start_family(form)}>
     <h2>"Are you the first one here?"</h2>
     <Field
@@ -76,6 +78,16 @@ view StartForm() {
       required
       hint="You'll be its first parent. An account has just one family, so if yours is here already, ask for its code instead."
     />
+    if @needs_invitation == true {
+      <Field
+        label="Invitation phrase"
+        name="invitation"
+        autocomplete="off"
+        autocapitalize="none"
+        data-never-store=""
+        hint="Whoever runs this site can give it to you."
+      />
+    }
     <button>"Start our family"</button>
   </form>
 }

@@ -1,6 +1,8 @@
 // Signing in and joining. Either one loads the page afresh, at the same address.
 import calls
+import router
 import ../../src/account
+import ../../src/joining
 import ./layout { Field }
 
 pub view SignInForm() {
@@ -39,13 +41,20 @@ pub view SignInForm() {
 
 // The server first answers by mailing a code. The form is then sent again with that.
 view JoinForm() {
+  live needs_invitation = Server.joining.needs_invitation()
   var needs_code = false
 
-  action join(name: account.UserName, login: Text, password: Text, code: Text?) {
+  action join(
+    name: account.UserName,
+    login: Text,
+    password: Text,
+    code: Text?,
+    invitation: Text = "",
+  ) {
     skip if running
 
     is_asking_for_code = login.has('@') and code is none
-    await Server.account.join(name, login, password, code) catch error {
+    await Server.account.join(name, login, password, code, invitation) catch error {
       if error.kind is :uncertain and not is_asking_for_code {
         fail calls.invalid("Your account may have been created. If you can't sign in, try again.")
       }
@@ -82,6 +91,19 @@ view JoinForm() {
       autocomplete="new-password"
       hint="At least 8 characters. Keep it to yourself, and your marks stay yours."
     />
+    <fieldset name="invitation">
+      if @needs_invitation == true {
+        <Field
+          label="Family code or invitation phrase"
+          name="invitation"
+          value={code_in_link()}
+          autocomplete="off"
+          autocapitalize="none"
+          data-never-store=""
+          hint="A parent has your family's code. If you're the first, ask whoever runs this site for the phrase."
+        />
+      }
+    </fieldset>
     <fieldset name="code">
       if @needs_code {
         <p role="status">"We've emailed you a code."</p>
@@ -90,6 +112,11 @@ view JoinForm() {
     </fieldset>
     <button class="primary">"Join"</button>
   </form>
+}
+
+// A visitor who opens a parent's link gets this form at the link's address.
+fn code_in_link() -> Text {
+  if router.segments() is ["join", code] { code } else { "" }
 }
 
 // For a session that ends while a screen is open. The same member signs in with no reload.
