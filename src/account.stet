@@ -36,8 +36,10 @@ export mutation join(
 ) by anyone {
   safe to repeat
 
-  claim before backend.sign_up { Invitation.check_new_account returned _ }
-  claim before backend.sign_up_with_code { Invitation.check_new_account returned _ }
+  claim before backend.sign_up { Invitation.check_new_account(offered: invitation) returned _ }
+  claim before backend.sign_up_with_code {
+    Invitation.check_new_account(offered: invitation) returned _
+  }
 
   // This comes first, so that a stranger is sent no mail and can't tell which logins are taken.
   Invitation.current().check_new_account(database.state(), invitation)

@@ -42,7 +42,7 @@ pub fn Invitation.check_new_family(self, offered: Str) {
 
   if not @admits(offered) {
     fail calls.invalid(
-      "To start a family, you need the invitation phrase. Ask whoever runs this site.",
+      "To start a family, you need this site's invitation phrase.",
       field: "invitation",
     )
   }

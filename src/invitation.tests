@@ -149,9 +149,7 @@ test "a parent's link gets a child an account, but doesn't start a family" with 
     ed.visit("/")
     ed.type("Family name", "The Eds")
     ed.click("Start our family")
-    expect ed.is_visible(
-      "To start a family, you need the invitation phrase. Ask whoever runs this site."
-    )
+    expect ed.is_visible("To start a family, you need this site's invitation phrase.")
   })
 }
 

@@ -16,7 +16,7 @@ export mutation start_family(
   name: Name,
   invitation: Text = "",
 ) {
-  claim if succeeds { Invitation.check_new_family returned _ }
+  claim if succeeds { Invitation.check_new_family(offered: invitation) returned _ }
 
   access.check_has_no_family(db, user)
   Invitation.current().check_new_family(invitation)

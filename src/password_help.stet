@@ -7,6 +7,7 @@ import calls
 import error
 import server/backend { After, Password, Request, Session, Tx, User }
 import server/members
+import server/saved_state
 import ./access
 import ./account
 import ./state { Membership, Reset, State, database }
@@ -70,6 +71,8 @@ fn membership_to_help(db: State, user: User, person_id: Str) -> Membership {
 // It doesn't ask for that password again. They've signed in with it, and checking the new one has
 // already used up one of the few wrong tries that an account gets.
 export mutation choose_password(edit session: Session, user: User, new_password: Password) {
+  claim before saved_state.Database.change { is_current_password returned false }
+
   _ = access.membership_to_unlock(database.state(), user)
   hash = hash_new(new_password)
   if is_current_password(session.request, user, new_password) {
