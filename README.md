@@ -8,9 +8,9 @@ losing, shows which are fun only for the winner, and warns when someone has won 
     stet test           # runs the tests
     stet prove          # checks the proofs
 
-It needs no settings. Create an account and start a family, and then give the others the code on
-your Family screen. Children join with a username, and need no email address. One server can hold
-many families. NOTES.md says who may do what, and has the open questions.
+On your own machine it needs no settings. Create an account and start a family, and then give the
+others the code on your Family screen. Children join with a username, and need no email address. One
+server can hold many families. NOTES.md says who may do what, and has the open questions.
 
 ## What's proved
 The proofs are about calls that return. They take Stet's store and accounts on trust, including who
@@ -27,20 +27,36 @@ each save. They're about changes, so they say nothing of rows that were saved be
 - Only a family's parents change its games and plays, let people in or change their roles. A play has
   only that family's game and people, and a date in 1900 or later. A family starts with a parent, and
   nobody changes their own role.
+- Once a parent has set someone's password, their account changes no mark, play, game, name or role
+  until it has chosen another. No other account can lift that.
+- Each time that a parent sets a password, that parent and the time are recorded. No record is ever
+  made up, changed or removed.
 - A name can be changed only from its owner's account, and not once it's sealed or while they're
   removed. Nobody takes the name of someone in their family, or is let in with it, and a person's new name
   can be read. Which spellings count as the same name, or as readable, is only tested.
 
 **Passwords** (src/password_help.stet, src/main.stet and package.stet).
-- The change that sets someone's password also seals their name and the marks that they've given.
+- The change that sets someone's password also seals their name and the marks that they've given, and
+  makes them choose another. Until they have, they're refused the family's people, games, plays and marks.
+- Choosing replaces only the caller's password, and only one that a parent set. That the new one differs,
+  that it signs them out elsewhere, and that no other route lifts the refusal are only tested.
+- The Family screen's query gives everyone in the family each of its records, with the right names and
+  time (src/family.stet). Their order, and that it has no others, are only tested.
 - Code that sets someone else's password anywhere else, or changes their login, doesn't compile. Two
-  ways to change your own remain, and seal nothing: by giving the old one, and by a link that's mailed
-  to the account's own address. That they need those is only tested.
+  other ways to change your own remain, and seal nothing: by giving the old one, and by a link that's
+  mailed to the account's own address. That they need those is only tested.
+
+**Invitations** (src/invitation.stet, src/account.stet and src/joining.stet).
+- If there's a phrase, the check for an account passes just that phrase or a code that finds a family,
+  and the check for a family passes just the phrase. Reading the setting, and finding a family by its
+  code, are only tested.
+- Nobody is signed up, or mailed a code to join, until what they sent has passed the first. The mutation
+  that starts a family needs the second, and a new one would need the same claim.
 
 **The figures,** from the saved rows to what the server returns (src/reports.stet, against
 src/figures.stet).
-- The first screen's query answers everyone in the family. It has each game that isn't put away once,
-  and for each game, each of tonight's players once and nobody else.
+- The first screen's query answers everyone in the family who hasn't a password to choose. It has each
+  game that isn't put away once, and for each game, each of tonight's players once and nobody else.
 - A player's losing and winning marks are just those that they gave to that game's plays, by how each
   play went for them.
 - A game's score is the plain average of those players' losing averages, to the nearest hundredth, so
@@ -58,9 +74,10 @@ src/figures.stet).
   minutes and the day that it was last played.
 
 **Marks and plays** (src/marks.stet, src/plays.stet and src/history.stet).
-- A player in the family can always give or take back their mark, unless it's sealed, or their result
-  or the game's name has changed since they saw it. It's saved as it was given, and a play's reply never
-  has a mark beside the wrong name or game. That the reply has every player is only tested.
+- A player in the family can always give or take back their mark, unless it's sealed, they have a
+  password to choose, or their result or the game's name has changed since they saw it. It's saved as it
+  was given, and a play's reply never has a mark beside the wrong name or game. That the reply has every
+  player is only tested.
 - A play that's accepted is saved as it was entered. That a valid one is accepted is only tested.
 
 **Privacy** (src/privacy.stet and package.stet).
@@ -71,22 +88,31 @@ src/figures.stet).
   cover how long a reply takes, new ids, or logins: anyone can find out that a username is taken.
 
 ## What's only tested
-- That whole replies keep a family's marks, names, games, plays and roles from outsiders
-  (src/privacy.tests), and that each route refuses those who may not use it (src/access.tests).
-- Joining, roles, names and passwords, against a plain model (src/routes.tests). That covers the two
-  things which the generated access tests say that they can't try: `set_role` from a child or someone
-  who is waiting, and replaying a mailed reset.
+- That whole replies keep a family's marks, names, games, plays, roles and record of passwords from
+  outsiders (src/privacy.tests), and that each route refuses those who may not use it (src/access.tests).
+- Joining, roles, names and passwords, against a plain model (src/routes.tests). That covers what
+  the generated access tests say that they can't try: `set_role` from those who may not use it, and
+  replaying a mailed reset or the choice of a password.
+- That a refused invitation makes no account or family, and that the phrase reaches no reply, log, mail
+  or file (src/invitation.tests).
 - Accounts, the history's pages, reminders, and all that the page draws. The figures there are compared
   with answers that were worked out by hand (src/season.tests).
+- That names of 60 wide letters fit on every screen, in Chromium (src/long_names.tests).
+- That what the first release saved still opens, and its passwords work (test/first_release.py).
 - That a family's games have different names, which can be read (src/games.tests).
 - Screens that are out of date, people acting at once, lost replies and restarts.
 - Twenty years of plays on the built server, with late entries, corrections and marks taken back. Every
   line-up's ranking and runs are compared with exact fractions (test/twenty_years.py).
 
-The app can't tell who is holding a device. Anyone who knows a child's password, or finds them still
-signed in, can act as that child. That includes a parent who has set it, for any mark that isn't sealed.
-Nor can the app stop someone from taking a name that only looks like another, such as "Dl" for "Di", or
-one that its owner has given up.
+## What it can't stop
+**A parent who sets a child's password could choose the new one in the child's place,** and then give a
+mark that the child owes. The app can't tell. The family would see that the password was set, and the
+marks that the child had already given stay sealed.
+
+Nor can it tell who is holding a device. Anyone who knows a child's password, or finds them still signed
+in, can act as that child. That includes a parent who set it under the first release, since such a
+password goes on working. And someone can take a name that only looks like another, such as "Dl" for
+"Di", or one that its owner has given up.
 
 ## Finding your way
 Start at src/state.stet, which has the saved data, then src/rules.stet, and src/access.stet, which
