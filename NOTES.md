@@ -1,13 +1,7 @@
 # Notes
 
 ## Open questions about the spec
-- **May someone go back to a password that a parent once set?** Here they may. The one that they choose
-  has to differ from the latest, but earlier ones aren't kept, and a later change of their own isn't
-  compared with any. The parent could then sign in as them. The alternative is to keep those hashes.
-- **What about a password that a parent set under the first release?** It goes on working, as the
-  owner asked, so it's an exception to rules 4 and 15. Setting it again brings it under both.
-- **What if a family's code gets out?** It makes any number of accounts, even with INVITATION set, and
-  it can't be changed. They can't start a family, or get into one without a parent.
+None.
 
 ## Rules that must always hold
 Who may see and do what:
@@ -18,17 +12,20 @@ Who may see and do what:
 | Someone with no family | Their own name | Starts a family, as its first parent, or asks to join one by its code |
 | Someone waiting to be let in | That, and the family's name | Takes back their request |
 | Someone whose password a parent has set | Nothing, whatever their role | Chooses their own password, or signs out |
-| A child | The family's people, games, plays and marks, and each time that a parent has set a password | Gives, changes and takes back their own marks |
+| A child | The family's people, games, plays and marks, and each time that a parent has set a password | Gives, changes and takes back their own marks, keeps their own picture code, and passes their device round |
 | A parent | That, the family's code, and who is waiting | That, and keeps the games, records and corrects plays, lets people in, changes others' roles and removes them |
 | Someone who was removed | Their own name | Nothing, until a parent lets them back in |
+| A browser that's being passed round | Its play's game and results, who has marked it, and whose code works | Gives that play's missing marks by their givers' codes, ends the round, or signs out |
 
 1. Only those who played can mark a play, and each has one mark, from 1 to 5.
-2. Nobody can give, change or remove someone else's mark. That includes a parent.
+2. Nobody can give someone else's mark without that person's picture code, and a mark that has been
+   given changes only from its giver's own account. That includes a parent.
 3. Nor can a parent do so sideways. A play that someone else has marked can't be deleted or moved to
    another game, and that person can't be dropped from it or switched between winning and losing.
    A game that has marks keeps its name.
 4. Once a parent has set someone's password, the marks that they had given never change again. Nobody
    can give, change or take back a mark by that password, which is good only for choosing another.
+   Their picture code is erased too.
 5. A mark is a winning mark if its giver won, alone or with others. Otherwise it's a losing mark.
 6. The ranking uses only the losing marks of tonight's players.
 7. Each person counts once in a game's score, however often they've played it.
@@ -41,17 +38,25 @@ Who may see and do what:
     end, a name is sealed for good once a parent has set its owner's password, and nobody may take
     the name of someone else in their family, or be let in with it.
 13. An account belongs to one family, for good once it has been let in. Someone who has been removed
-    can't change their marks.
+    can't change their marks, and their picture code does nothing.
 14. A game is never deleted, and a play has only its own family's game and people.
 15. Whenever a parent sets a password, the family can see it for good, and nobody outside can.
 16. With INVITATION set, someone who has neither its phrase nor a family's code can't get an account,
     and nobody starts a family without the phrase. No reply or log has the phrase.
+17. Only you can choose, replace or remove your picture code, by giving your password. No reply or log
+    has it.
+18. After five wrong tries in a row, no picture code works for that person until they choose one again.
+    A try that would be refused even with the right code isn't counted, and doesn't tell if it was right.
+19. A browser that's being passed round can see and do nothing else in its owner's name. Ending the
+    round takes the owner's picture code or password.
 
 ## Other rules
 - People sign in with a username, or with an email address that they confirm by a mailed code.
 - The invitation phrase has to match exactly, apart from spaces at its ends. A refusal saves nothing,
   mails nothing and says what's needed. If INVITATION is unset or blank, the forms don't mention it.
 - A parent's link fills in the family's code, both to create an account and to ask to join.
+- A family's code never changes, and makes any number of accounts, even with INVITATION set. They can't
+  start a family, or get into one without a parent.
 - Each game of an evening gets its own marks. The app calls the spec's session a *play*.
 - Someone who is removed keeps their place in old plays, but their marks no longer count in a score.
 - Removing someone, or redating a play, may move the scores and end a run. Nobody else has to agree.
@@ -81,9 +86,24 @@ Who may see and do what:
 - A parent can set the password of anyone else in the family who signs in by a username. They have
   to give their own password to do so. That person's next password has to differ from it, and choosing
   it signs them out everywhere else.
+- Someone may go back to a password that a parent once set. Only the latest is compared, and only when
+  they first choose their own.
+- A password that a parent set under the first release goes on working, as an exception to rules 4
+  and 15. Setting it again brings it under both.
 - The Family screen lists those times, newest first, by people's present names and the reader's own
   calendar. Those from before there was a list aren't on it, since no parent or day was saved.
 - A parent can rename a game that has no marks, and its plays follow it. Once it has any, only the
   name's case and spaces can change.
 - A game is "fun even when you lose" from a score of 3.5, and "okay to lose" from 3. Below that it's
   "no fun to lose", unless its winners average 3.5 or more, which makes it "fun only for the winner".
+- A picture code is four taps in order among nine pictures, with repeats allowed, and is entered twice.
+  Nobody has to have one, and two people may have the same. Changing your own password keeps it.
+- While a play lacks a mark, anyone in the family can pass it round, even if they sat out or have no code.
+- A code works only in a round, and only for a missing mark of that round's play. That goes for the
+  owner's own mark too. Otherwise such a mark is like any other.
+- The play's screen says whose device such a mark was given on, unless it's the owner's own, until its
+  giver taps a face for it from their own account. The same face will do.
+- Wrong tries are counted for the person, across plays and devices, and include tries to end their own
+  round. A right code clears the count, but a password doesn't. Their first screen tells them of a lock.
+- A round belongs to one sign-in on one browser, and lasts until it's ended or that sign-in ends. It
+  outlasts its play. If its owner is removed, it shows nothing and gives no mark, and their password ends it.
