@@ -10,7 +10,7 @@ losing, shows which are fun only for the winner, and warns when someone has won 
 
 On your own machine it needs no settings. Create an account and start a family, and then give the
 others the code on your Family screen. Children join with a username, and need no email address. One
-server can hold many families. NOTES.md says who may do what, and has the open questions.
+server can hold many families. NOTES.md says who may do what.
 
 ## What's proved
 The proofs are about calls that return. They take Stet's store and accounts on trust, including who
@@ -110,9 +110,18 @@ mark that the child owes. The app can't tell. The family would see that the pass
 marks that the child had already given stay sealed.
 
 Nor can it tell who is holding a device. Anyone who knows a child's password, or finds them still signed
-in, can act as that child. That includes a parent who set it under the first release, since such a
-password goes on working. And someone can take a name that only looks like another, such as "Dl" for
+in, can act as that child. And someone can take a name that only looks like another, such as "Dl" for
 "Di", or one that its owner has given up.
+
+**A child can go back to a password that a parent once set,** and that parent could then sign in as them.
+The one that they choose has to differ from the latest, but earlier ones aren't kept, and a later change
+of their own isn't compared with any.
+
+**A password that a parent set under the first release goes on working,** so that parent can still mark
+as the child, and it isn't on the Family screen's list. Setting it again puts both right.
+
+**A family's code can't be changed.** If it gets out, it makes any number of accounts, even with
+INVITATION set. They can't start a family, or get into one without a parent.
 
 ## Finding your way
 Start at src/state.stet, which has the saved data, then src/rules.stet, and src/access.stet, which
