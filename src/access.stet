@@ -8,9 +8,11 @@ import extra/text_order
 import server/backend { User }
 import server/private_rows { Private, Reader }
 import ../share/marking { Result }
+import ../share/pictures { CodeStatus }
 import ../share/roles { Role }
 import ./figures
 import ./names
+import ./picture_code { PictureCode }
 import ./state { Family, Game, Mark, Membership, Name, Play, Recorded, Reset, State }
 
 // A caller who is in a family. Only this module can make one, so an export can't skip the check, or
@@ -236,6 +238,26 @@ pub fn check_newcomers_name_differs(db: State, viewer: Viewer, id: Str) {
   if names.has_namesake(db, id) {
     fail calls.invalid("Someone in the family already has that name. Ask them to change theirs.")
   }
+}
+
+// ## Picture codes
+
+// Someone who has been removed keeps their code, but it does nothing until they're let back in.
+fn picture_code_of(db: State, viewer: Viewer, person_id: Str) -> PictureCode? {
+  membership = try db.memberships.get(person_id)
+  if membership.family_id != viewer.family_id or not membership.role.is_inside { return none }
+  db.codes.get(person_id)
+}
+
+pub fn code_status(db: State, viewer: Viewer, person_id: Str) -> CodeStatus {
+  code = picture_code_of(db, viewer, person_id) else return :missing
+  if code.is_locked() { :locked } else { :working }
+}
+
+// Returns none if they aren't in a family, and so can't have a code.
+pub fn own_code_status(db: State, user: User) -> CodeStatus? {
+  if standing(db, user) is not :inside { return none }
+  code_status(db, viewer_for(db, user), user.id)
 }
 
 // ## Games

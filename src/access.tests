@@ -2,6 +2,7 @@ import server/access_test { Customer }
 import server/request_search
 import server/scenarios
 import ./account { joined, joined_by_email }
+import ./codes { choose_code }
 import ./games { add_game }
 import ./main { with_server }
 import ./marks { give_mark }
@@ -34,7 +35,7 @@ const not_for_outsiders = """
 
 const not_for_children = """
   {not_for_outsiders} /_calls/family/overview /_calls/history/*
-  /_calls/marks/* /_calls/reports/*
+  /_calls/marks/* /_calls/reports/* /_calls/codes/*
   """
 
 // A visitor may call the rest of these too.
@@ -67,6 +68,10 @@ fn set_up_family(name: Str) -> Customer {
   game_id = add_game(parent, "{name} snap")
   play_id = record_play(parent, game_id, won: [parent], lost: [child, leaver, helped])
   for player in [copy parent, copy child, copy leaver] { give_mark(player, play_id, 2) }
+
+  child.client.send(Server.codes.remove("a-password"))
+  for digits in ["1356", "8999", "4247"] { choose_code(parent, digits) }
+  choose_code(child, "4247")
 
   mistake = record_play(parent, game_id, won: [parent], lost: [child])
   give_mark(child, mistake, 4)

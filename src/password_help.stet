@@ -1,8 +1,8 @@
 // A new password for someone who has forgotten theirs, and has no email address to reset it by.
 //
 // A parent who sets a child's password could sign in as that child. So the same change seals the
-// child's name and the marks that they've given, and leaves a record for the family to see. The
-// password is good only for choosing another.
+// child's name and the marks that they've given, erases their picture code, and leaves a record for
+// the family to see. The password is good only for choosing another.
 import calls
 import error
 import server/backend { After, Password, Request, Session, Tx, User }
@@ -55,6 +55,7 @@ pub NewPassword is backend.Change {
       at: tx.now,
     })
 
+    db.codes.remove(@person_id)
     members.set_password(edit tx, @person_id, @hash, members.allowed_by_app(), database)
   }
 }

@@ -11,6 +11,7 @@ spec fn agree_on(db: State, other: State, family_id: Str) -> Bool {
           or other.memberships.row(id)?.family_id == family_id {
         db.memberships.row(id) == other.memberships.row(id)
           and db.names.row(id) == other.names.row(id)
+          and identical(db.codes.row(id), other.codes.row(id))
       }
     })
     and (every id: Text {
@@ -74,6 +75,7 @@ pub fn users_learn_only_their_own(
     is_alike(db, other, it => own_name(it, user)),
     is_alike(db, other, it => check_may_rename(it, user)),
     is_alike(db, other, it => check_own_name_differs(it, user)),
+    is_alike(db, other, it => own_code_status(it, user)),
   ]
 }
 
@@ -96,6 +98,7 @@ pub fn viewers_learn_of_no_other_family(
     is_alike(db, other, it => person(it, viewer, id)),
     is_alike(db, other, it => others_membership(it, viewer, id)),
     is_alike(db, other, it => check_newcomers_name_differs(it, viewer, id)),
+    is_alike(db, other, it => code_status(it, viewer, id)),
     is_alike(db, other, it => games(it, viewer)),
     is_alike(db, other, it => game(it, viewer, id)),
     is_alike(db, other, it => plays(it, viewer)),

@@ -3,6 +3,7 @@ import server/backend
 import server/http
 import ./account
 import ./account_mail
+import ./codes
 import ./family
 import ./games
 import ./history
@@ -24,6 +25,7 @@ pub fn config() -> http.Config {
 // A file's add_routes serves its queries and mutations.
 pub fn add(edit router: backend.Router) {
   account.add_routes(edit router)
+  codes.add_routes(edit router)
   family.add_routes(edit router)
   games.add_routes(edit router)
   history.add_routes(edit router)

@@ -8,7 +8,16 @@ pub State is saved_state.Stored {
 
   fn rules(before: State, after: State, edit tx: saved_state.Tx) {
     // A new table won't compile until it's listed here, so give it a rule too.
-    State { names: _, families: _, memberships: _, resets: _, games: _, plays: _, marks: _ } = after
+    State {
+      names: _,
+      families: _,
+      memberships: _,
+      resets: _,
+      codes: _,
+      games: _,
+      plays: _,
+      marks: _,
+    } = after
 
     kept_givers = tx.keeps_rule(
       "only its giver can give, change or remove a mark",
@@ -48,6 +57,18 @@ pub State is saved_state.Stored {
       resets_are_recorded(before, after, Reset { parent_id: tx.user_id, at: tx.now }),
     )
     proved require kept_resets
+
+    kept_codes = tx.keeps_rule(
+      "only you choose your picture code, or end its lock",
+      only_own_code(before, after, tx.user_id),
+    )
+    proved require kept_codes
+
+    kept_erasures = tx.keeps_rule(
+      "a password that a parent sets erases the picture code",
+      resets_erase_codes(before, after),
+    )
+    proved require kept_erasures
 
     kept_plays = tx.keeps_rule(
       "only parents change games and plays",
@@ -164,11 +185,12 @@ fn owners_choose_passwords(before: State, after: State, user_id: Str) -> Bool {
 
 // `parents_give_roles` says what someone may change in their own membership.
 fn only_own_account(before: State, after: State, user_id: Str) -> Bool {
-  State { names: known_names, families, memberships, resets, games, plays, marks } = after
+  State { names: known_names, families, memberships, resets, codes, games, plays, marks } = after
   memberships.all_changes(before.memberships, (id, _, _) => id == user_id)
     and known_names.all_old_rows(before.names, _ => false)
     and families.all_changes(before.families, (_, _, _) => false)
     and resets.all_changes(before.resets, (_, _, _) => false)
+    and codes.all_changes(before.codes, (_, _, _) => false)
     and games.all_changes(before.games, (_, _, _) => false)
     and plays.all_changes(before.plays, (_, _, _) => false)
     and marks.all_changes(before.marks, (_, _, _) => false)
@@ -189,6 +211,18 @@ fn resets_are_recorded(before: State, after: State, this_change: Reset) -> Bool 
   })
 
   none_is_missing and each_is_true
+}
+
+fn only_own_code(before: State, after: State, user_id: Str) -> Bool {
+  after.codes.all_changes(before.codes, (id, _, now) => {
+    id == user_id or (now is none and after.password_resets(id) > before.password_resets(id))
+  })
+}
+
+fn resets_erase_codes(before: State, after: State) -> Bool {
+  after.memberships.all_changes(before.memberships, (id, _, _) => {
+    after.password_resets(id) == before.password_resets(id) or not after.codes.has(id)
+  })
 }
 
 fn parents_keep_plays(before: State, after: State, user_id: Str) -> Bool {

@@ -11,6 +11,7 @@ import ../share/marking { Outcome, Result, Score }
 import ../share/roles { Role }
 import ./figures
 import ./names
+import ./picture_code { PictureCode }
 import ./spelling
 
 // A form shows the message that follows each `where`.
@@ -83,6 +84,8 @@ pub type State {
 
   // By family, by whose password it was, and by what that made their `password_resets`.
   pub resets: store.Table<(Text, Text, Int), Reset> = store.Table(),
+
+  pub codes: store.Table<Text, PictureCode> = store.Table(),  // by person
 
   pub games: store.Table<(Text, Text), Game> = store.Table(),           // by family and id
   pub plays: store.Table<(Text, Text), Private<Play>> = store.Table(),  // by family and id

@@ -281,3 +281,34 @@ test "a mark from before a parent set its giver's password never changes" {
   expect not is_allowed_from(sealed, "ann", db => set_role(edit db, "cy", :child))
   expect not is_allowed("cy", db => db.marks.put(("parks", "1", "cy"), fresh_mark))
 }
+
+fn set_code(edit db: State, person_id: Str, digits: Str) {
+  db.codes.put(person_id, PictureCode("salt", picture_code.numbered(digits)))
+}
+
+// Cy's code and Di's are 4247.
+fn coded_state() -> State {
+  var sample = sample_state()
+  for id in ["cy", "di"] { set_code(edit sample, id, "4247") }
+  sample
+}
+
+test "only you choose or remove your picture code, and not by a parent's password" {
+  expect is_allowed_from(coded_state(), "cy", db => set_code(edit db, "cy", "1111"))
+  expect is_allowed_from(coded_state(), "cy", db => db.codes.remove("cy"))
+  expect not is_allowed_from(
+    coded_state(),
+    "ann",
+    db => set_code(edit db, each("bo", "cy"), "1111"),
+  )
+  expect not is_allowed_from(coded_state(), "ann", db => db.codes.remove("cy"))
+  expect not is_allowed_from(locked_state(), "di", db => set_code(edit db, "di", "1111"))
+}
+
+test "a password that a parent sets erases the picture code" {
+  expect not is_allowed_from(coded_state(), "ann", db => set_cys_password(edit db))
+  expect is_allowed_from(coded_state(), "ann", db => {
+    set_cys_password(edit db)
+    db.codes.remove("cy")
+  })
+}

@@ -1,0 +1,85 @@
+import server/scenarios
+import ../share/pictures { CodeStatus }
+import ./account
+import ./family { Parks, Relative, asked_to_join, give_role, the_parks }
+import ./main { with_server }
+import ./password_help
+import ./picture_code { numbered }
+
+with scenarios
+
+pub fn choose_code(person: Relative, digits: Str, password: Str = "a-password") {
+  person.client.send(Server.codes.choose(numbered(digits), numbered(digits), password))
+}
+
+pub fn code_status(person: Relative) -> CodeStatus? {
+  person.client.send(Server.account.my_code_status())
+}
+
+// Ann's code is 1123, Bo's is 9876 and Cy's is 4247. Di has none.
+pub fn parks_with_codes() -> Parks {
+  parks = the_parks()
+  choose_code(parks.ann, "1123")
+  choose_code(parks.bo, "9876")
+  choose_code(parks.cy, "4247")
+  parks
+}
+
+fn post_choice(person: Relative, names: [Str]) -> scenarios.Reply {
+  list = names.map(name => "\"{name}\"").join(",")
+  person.client.post(
+    "/_calls/codes/choose",
+    "\{\"pictures\":[{list}],\"again\":[{list}],\"password\":\"a-password\"}",
+  )
+}
+
+test "a choice takes the password, and the same four of the nine pictures twice" {
+  with_server(() => {
+    di = parks_with_codes().di
+    expect choose_code(di, "4247", password: "a-wrong-one") fails e and e.field == "password"
+    expect di.client.send(
+      Server.codes.choose(numbered("4247"), numbered("4274"), "a-password")
+    ) fails e and e.message == "Those two codes weren't the same."
+    expect post_choice(di, ["apple", "sun", "apple"]).status() == 400
+    expect post_choice(di, ["apple", "sun", "apple", "rocket", "cat"]).status() == 400
+    expect post_choice(di, ["apple", "sun", "apple", "dragon"]).status() == 400
+    expect code_status(di) == :missing
+
+    // It's Cy's too.
+    expect post_choice(di, ["apple", "sun", "apple", "rocket"]).status() == 200
+    expect code_status(di) == :working
+  })
+}
+
+test "removing a code takes the password, and leaves everyone else's" {
+  with_server(() => {
+    Parks { bo, cy, .. } = parks_with_codes()
+    expect cy.client.send(Server.codes.remove("a-wrong-one")) fails e and e.field == "password"
+    expect code_status(cy) == :working
+    cy.client.send(Server.codes.remove("a-password"))
+    expect code_status(cy) == :missing and code_status(bo) == :working
+  })
+}
+
+test "only someone who is in a family keeps a code" {
+  with_server(() => {
+    Parks { ann, cy, .. } = parks_with_codes()
+    give_role(ann, cy, :removed)
+    for outsider in [asked_to_join(ann, "Mal"), cy] {
+      expect code_status(outsider) is none
+      expect choose_code(outsider, "1111") fails e and e.code == "no_family"
+    }
+  })
+}
+
+test "a parent's setting a password erases the code, and that password can't choose another" {
+  with_server(() => {
+    Parks { ann, cy, .. } = parks_with_codes()
+    password_help.help(ann, cy)
+    as_cy = password_help.by_parents_password(cy, "cy")
+    expect choose_code(as_cy, "1111", password: password_help.parents_password) fails e
+      and e.code == "parents_password"
+    expect code_status(password_help.signed_in_again(cy, "cy")) == :missing
+    expect code_status(ann) == :working
+  })
+}
