@@ -99,6 +99,24 @@ h1 a { font-weight: inherit }
 .faces > button:is(:hover, [aria-pressed=true]) .face { scale: 1.15 }
 .faces > button[aria-pressed=true] { color: var(--primary-foreground); background: var(--primary) }
 
+/* Picture codes. A picture doesn't change when it's tapped, or those nearby could read the code. */
+.pad { display: grid; gap: .9rem; width: 100%; max-width: 22rem; margin-inline: auto }
+.dots { display: flex; justify-content: center; gap: .9rem; margin: 0 }
+.dot { width: 1.2rem; height: 1.2rem; border: 2px solid var(--primary-text); border-radius: 50% }
+.dot.filled { background: var(--primary-text) }
+.pictures { display: grid; grid-template-columns: repeat(3, minmax(0, 1fr)); gap: .6rem }
+.pictures > button { display: grid; place-items: center; place-content: stretch; height: auto; aspect-ratio: 1; padding: 0; border-radius: var(--radius); color: #33281f; background: var(--tile); opacity: 1; scale: 1; filter: none; touch-action: manipulation; -webkit-tap-highlight-color: transparent }
+.pictures svg { width: 68%; height: 68%; color: inherit; fill: var(--paint); stroke-width: 1.3 }
+.picture-cat { --tile: #ffe6c7; --paint: #f5a04a }
+.picture-sun { --tile: #fff6c2; --paint: #ffd21f }
+.picture-fish { --tile: #cdeeff; --paint: #4db8f0 }
+.picture-apple { --tile: #e9f8c8; --paint: #a5d93b }
+.picture-car { --tile: #ffd9d4; --paint: #f0564a }
+.picture-tree { --tile: #cdf0df; --paint: #27a468 }
+.picture-rocket { --tile: #e4dbff; --paint: #a287f5 }
+.picture-heart { --tile: #ffdff0; --paint: #f770b5 }
+.picture-house { --tile: #ebe3d8; --paint: #c0946a }
+
 /* Tonight */
 .lineup { gap: .6rem }
 .lineup > button { max-width: 100%; height: auto; padding: .35rem .9rem .35rem .4rem; border: 1.5px solid var(--input); border-radius: 2rem; font-weight: 600 }

@@ -1,3 +1,4 @@
+import test_tabs { BrowserTab, css }
 import server/scenarios
 import ../share/pictures { CodeStatus }
 import ./account
@@ -81,5 +82,65 @@ test "a parent's setting a password erases the code, and that password can't cho
       and e.code == "parents_password"
     expect code_status(password_help.signed_in_again(cy, "cy")) == :missing
     expect code_status(ann) == :working
+  })
+}
+
+// ## The account screen
+
+pub fn tap_code(tab: BrowserTab, digits: Str) {
+  for picture in numbered(digits) { tab.click(picture.label) }
+}
+
+// On a screen of 390 by 800 pixels.
+pub fn expect_pictures_in_reach(tab: BrowserTab) {
+  boxes = tab.bounding_boxes(css(".pictures button"))
+  expect boxes.size == 9
+  for box in boxes {
+    expect box.width >= 80.0 and box.height >= 80.0
+    expect box.x >= 0.0
+      and box.y >= 0.0
+      and box.x + box.width <= 390.0
+      and box.y + box.height <= 800.0
+  }
+}
+
+test "a code is tapped twice, shows only as dots, and can be removed again" with test_tabs {
+  with_server(() => {
+    di = the_parks().di
+    tab = di.client.open_tab("/account")
+    expect tab.is_visible("You have no picture code.")
+    tab.click("Choose a code")
+    tap_code(tab, "4247")
+    tap_code(tab, "4274")
+    expect tab.is_visible("Those weren't the same. Start again.")
+
+    // Two quick taps on one picture both count.
+    tab.double_click("Cat")
+    expect tab.count(css(".dot.filled")) == 2
+    for name in ["Sun", "Fish"] { tab.click(name) }
+    expect tab.is_visible("Tap the same four again") and tab.count(css(".dot.filled")) == 0
+    tap_code(tab, "1123")
+    tab.type("Your password", "a-wrong-one")
+    tab.click("Save my code")
+    expect tab.count(css(".field-error")) == 1 and code_status(di) == :missing
+    tab.type("Your password", "a-password")
+    tab.click("Save my code")
+    expect tab.is_visible("You have a picture code.")
+
+    tab.click("Remove my code")
+    tab.type("Your password", "a-password")
+    tab.click("Remove it")
+    expect tab.is_visible("You have no picture code.")
+  })
+}
+
+test "on a phone, the nine pictures are all in reach, and each has its own name" with test_tabs {
+  with_server(() => {
+    tab = the_parks().di.client.open_tab("/account")
+    tab.resize(390, 800)
+    tab.click("Choose a code")
+    expect_pictures_in_reach(tab)
+    expect List.filled_by(9, i => tab.name_of(css(".pictures button:nth-child({i + 1})")))
+      == ["Cat", "Sun", "Fish", "Apple", "Car", "Tree", "Rocket", "Heart", "House"]
   })
 }

@@ -79,7 +79,7 @@ test "long names fit on every screen, and in what opens over them" with test_tab
       ["/family", "Manage {long("Cy")}", "Help with their password"],
       ["/family", "Manage {long("Cy")}", "Remove from the family"],
       ["/family/{ann.id}"],
-      ["/account"],
+      ["/account", "Choose a code"],
     ]
 
     tab = ann.client.open_tab("/")

@@ -39,6 +39,7 @@ try:
     cy = sign_in("cy", "set-by-ann")
     (owed, marked) = [cy("history/detail", id=play["id"])["ballot"] for play in cy("history/page", number=1)["plays"]]
     assert marked["is_sealed"] and marked["score"] == 2, marked
+    assert cy("account/my_code_status") == "missing"
     cy("marks/give", seen=owed["question"], score=1)
     assert cy("reports/tonight", away="")["games"][0]["report"]["opinion"]["losing"] == 150
 finally:

@@ -2,16 +2,19 @@
 import editing { Draft }
 import widgets/toasts
 import ../../src/account
+import ./code_forms { CodeCard }
 import ./layout { Field, Shell }
 
 view AccountScreen() at "/account" in Shell {
   live name = await Server.account.my_name()
+  live code_status = await Server.account.my_code_status()
 
   <title>"Your account"</title>
   <h1>"Your account"</h1>
   <div class="columns">
     <NameForm name={@name}/>
     <PasswordForm/>
+    if @code_status is some(status) { <CodeCard status={status}/> }
   </div>
 }
 
