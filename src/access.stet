@@ -13,7 +13,7 @@ import ../share/roles { Role }
 import ./figures
 import ./names
 import ./picture_code { PictureCode }
-import ./state { Family, Game, Mark, Membership, Name, Play, Recorded, Reset, State }
+import ./state { Family, Game, Mark, Membership, Name, Play, Recorded, Reset, Round, State }
 
 // A caller who is in a family. Only this module can make one, so an export can't skip the check, or
 // ask about another family.
@@ -258,6 +258,34 @@ pub fn code_status(db: State, viewer: Viewer, person_id: Str) -> CodeStatus {
 pub fn own_code_status(db: State, user: User) -> CodeStatus? {
   if standing(db, user) is not :inside { return none }
   code_status(db, viewer_for(db, user), user.id)
+}
+
+// ## A browser that's being passed round
+
+// All that it may call. The page itself is served too, but asks for each query separately.
+const open_in_round: List<Text> = [
+  "/_calls/round/show",
+  "/_calls/round/end_by_password",
+  "/_calls/live",
+  "/_calls/session",
+  "/_calls/sign_out",
+]
+
+// `routes.identify` asks this of every request from someone who is signed in.
+pub fn may_reach(db: State, person_id: Str, browser: Str, path: Str) -> Bool {
+  not db.rounds.has((person_id, browser))
+    or open_in_round.has(path)
+    or not path.starts_with("/_calls/")
+}
+
+pub fn round_of(db: State, user: User, browser: Str) -> Round? {
+  check_password_is_own(db, user)
+  db.rounds.get((user.id, browser))
+}
+
+pub fn open_round(db: State, user: User, browser: Str) -> Round {
+  round_of(db, user, browser)
+    else fail calls.forbidden("This device isn't being passed round.").with_code("no_round")
 }
 
 // ## Games

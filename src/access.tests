@@ -11,6 +11,7 @@ import ./family { asked_to_join, code_of, founder, give_role, listed, relative }
 import ./joining
 import ./password_help
 import ./reset
+import ./round { phone_in_round }
 
 // This finds each export by itself, and fails if one family can see or change what's another's.
 test "each route keeps families apart" with scenarios {
@@ -19,13 +20,16 @@ test "each route keeps families apart" with scenarios {
     :shared("/_calls/account/join"),
     :shared("/_calls/reset/*"),
     :shared_input("/_calls/joining/ask_to_join", "code"),  // Whoever has the code may ask.
+
+    // Whoever sent this would then be refused everything else, so round.tests tries it instead.
+    :untested("/_calls/round/start"),
   ])
 }
 
 // This fails if any request gets a 500, which would mean that an export lacks a refusal.
 test "no request breaks a rule" (seed: request_search.Seed) with scenarios {
   set_time_limit(20m)
-  request_search.run(with_server, seed, set_up_family)
+  request_search.run(with_server, seed, set_up_family, except: ["POST /_calls/round/start"])
 }
 
 // These list what's allowed, so that an export that's added later has to refuse them too.
@@ -35,13 +39,18 @@ const not_for_outsiders = """
 
 const not_for_children = """
   {not_for_outsiders} /_calls/family/overview /_calls/history/*
-  /_calls/marks/* /_calls/reports/* /_calls/codes/*
+  /_calls/marks/* /_calls/reports/* /_calls/codes/* /_calls/round/*
   """
 
 // A visitor may call the rest of these too.
 const not_by_parents_password = """
   /_calls/* except /_calls/password_help/choose_password /_calls/session /_calls/sign_out
   /_calls/account/join /_calls/account/sign_in /_calls/reset/* /_calls/joining/needs_invitation
+  """
+
+const not_in_a_round = """
+  /_calls/* except /_calls/round/* /_calls/session /_calls/sign_out
+  /_calls/account/join /_calls/account/sign_in /_calls/reset/*
   """
 
 // The tests copy these requests, and one that only works once has to come after everyone has
@@ -85,13 +94,23 @@ fn set_up_family(name: Str) -> Customer {
 
   correct_play(parent, mistake, entry_for(game_id, won: [child], lost: [parent]))
   _ = password_help.signed_in_again(forgetful, "tot-{name}")
+  phone = phone_in_round(parent, name, mistake)
+  phone.client.send(Server.round.end_by_password("a-password"))
+  phone.client.send(Server.round.start(mistake))
   Customer {
-    people: [copy parent.client, copy child.client, undecided.client, asking.client],
+    people: [
+      copy parent.client,
+      copy child.client,
+      undecided.client,
+      asking.client,
+      copy phone.client,
+    ],
     refused: [
       (signed_out, "/_calls/account/my_name"),
       (waiting.client, not_for_outsiders),
       (child.client, not_for_children),
       (locked.client, not_by_parents_password),
+      (phone.client, not_in_a_round),
     ],
     leavers: [(leaver.client, parent.client.new_call(removal))],
   }

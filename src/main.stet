@@ -56,7 +56,7 @@ fn main() {
         port,
         routes.config(),
         routes.identify,
-        backend.error_response,
+        routes.error_response,
         store: database.upkeep(),
         router => {
           routes.add(edit router)

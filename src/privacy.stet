@@ -44,17 +44,20 @@ inline fn is_alike<T, E>(db: State, other: State, ask: fn(State) -> T fails E) -
   proof_only(identical(first, second))
 }
 
-// Someone who isn't in a family is told nothing but their own name and standing, and while they're
-// waiting, the family's name.
+// Someone who isn't in a family is told nothing but their own name, standing and rounds, and while
+// they're waiting, the family's name.
 pub fn users_learn_only_their_own(
   db: State,
   other: State,
   user: User,
   action: Str,
+  browser: Str,
+  path: Str,
 ) -> List<ProofOnly<Bool>> fails nothing {
   spec own = db.memberships.row(user.id)
   proved require own == other.memberships.row(user.id)
     and db.names.row(user.id) == other.names.row(user.id)
+    and db.rounds.row((user.id, browser)) == other.rounds.row((user.id, browser))
   proved require if own is some(asked) and asked.role == :waiting {
     db.families.row(asked.family_id)?.name == other.families.row(asked.family_id)?.name
   }
@@ -76,6 +79,9 @@ pub fn users_learn_only_their_own(
     is_alike(db, other, it => check_may_rename(it, user)),
     is_alike(db, other, it => check_own_name_differs(it, user)),
     is_alike(db, other, it => own_code_status(it, user)),
+    is_alike(db, other, it => may_reach(it, user.id, browser, path)),
+    is_alike(db, other, it => round_of(it, user, browser)),
+    is_alike(db, other, it => open_round(it, user, browser)),
   ]
 }
 

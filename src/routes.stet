@@ -1,8 +1,12 @@
 // The server's routes.
+import error
+import server/auth
 import server/backend
 import server/http
+import ./access
 import ./account
 import ./account_mail
+import ./browsers
 import ./codes
 import ./family
 import ./games
@@ -13,6 +17,7 @@ import ./password_help
 import ./plays
 import ./reports
 import ./reset
+import ./round
 import ./state { database }
 
 // To keep one user from filling the server, add `calls_per_tenant` (`stet doc OVERLOAD`).
@@ -35,12 +40,34 @@ pub fn add(edit router: backend.Router) {
   plays.add_routes(edit router)
   reports.add_routes(edit router)
   reset.add_routes(edit router)
+  round.add_routes(edit router)
   backend.add_sign_out(edit router, database)
   router.background(() => account_mail.send_codes(database))
   router.background(() => account_mail.send_links(database))
 }
 
-// Says who sent each request.
+// Says who sent each request. A browser that's being passed round is stopped here, so an export
+// that's added later refuses it too.
 pub fn identify(request: backend.Credentials) -> backend.Identity {
-  backend.identify(request, database.members())
+  identity = backend.identify(request, database.members())
+  if identity is :known(caller) {
+    (ids, path) = (browsers.ids_in(request), request.without_body().path)
+    if not ids.all(id => access.may_reach(database.state(), caller.caller_id, id, path)) {
+      return auth.bad_with_reason("passed_round")
+    }
+
+    browsers.note(ids.first() else return :unknown)
+  }
+
+  identity
+}
+
+// The page would take the usual 401 to mean that its session had ended.
+pub fn error_response(request: backend.Request, failure: error.Error) -> http.Response {
+  if failure.cause is :sign_in_refused(reason) and reason == "passed_round" {
+    refusal = error.forbidden("This device is being passed round.", code: "passed_round")
+    return backend.error_response(request, refusal)
+  }
+
+  backend.error_response(request, failure)
 }

@@ -14,6 +14,7 @@ pub State is saved_state.Stored {
       memberships: _,
       resets: _,
       codes: _,
+      rounds: _,
       games: _,
       plays: _,
       marks: _,
@@ -69,6 +70,12 @@ pub State is saved_state.Stored {
       resets_erase_codes(before, after),
     )
     proved require kept_erasures
+
+    kept_rounds = tx.keeps_rule(
+      "only its owner's account starts or ends a round, and it keeps its play",
+      only_own_rounds(before, after, tx.user_id),
+    )
+    proved require kept_rounds
 
     kept_plays = tx.keeps_rule(
       "only parents change games and plays",
@@ -185,12 +192,14 @@ fn owners_choose_passwords(before: State, after: State, user_id: Str) -> Bool {
 
 // `parents_give_roles` says what someone may change in their own membership.
 fn only_own_account(before: State, after: State, user_id: Str) -> Bool {
-  State { names: known_names, families, memberships, resets, codes, games, plays, marks } = after
+  State { names: known_names, families, memberships, resets, codes, rounds, games, plays, marks } =
+    after
   memberships.all_changes(before.memberships, (id, _, _) => id == user_id)
     and known_names.all_old_rows(before.names, _ => false)
     and families.all_changes(before.families, (_, _, _) => false)
     and resets.all_changes(before.resets, (_, _, _) => false)
     and codes.all_changes(before.codes, (_, _, _) => false)
+    and rounds.all_changes(before.rounds, (_, _, _) => false)
     and games.all_changes(before.games, (_, _, _) => false)
     and plays.all_changes(before.plays, (_, _, _) => false)
     and marks.all_changes(before.marks, (_, _, _) => false)
@@ -222,6 +231,12 @@ fn only_own_code(before: State, after: State, user_id: Str) -> Bool {
 fn resets_erase_codes(before: State, after: State) -> Bool {
   after.memberships.all_changes(before.memberships, (id, _, _) => {
     after.password_resets(id) == before.password_resets(id) or not after.codes.has(id)
+  })
+}
+
+fn only_own_rounds(before: State, after: State, user_id: Str) -> Bool {
+  after.rounds.all_changes(before.rounds, ((owner_id, _), was, now) => {
+    owner_id == user_id and (was is none or now is none)
   })
 }
 

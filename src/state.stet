@@ -74,6 +74,9 @@ pub fn Play.result_for(self, person_id: Str) -> Result? {
 // count when they gave it, and once theirs has moved on, the mark is sealed.
 pub data Mark { score: Score, password_resets: Int = 0 }
 
+// A browser that's being passed round, for the marks of this play.
+pub data Round { play_id: Text }
+
 // A private row's owner is its family.
 pub type State {
   pub names: store.Table<Text, Name> = store.Table(),  // by person
@@ -86,6 +89,9 @@ pub type State {
   pub resets: store.Table<(Text, Text, Int), Reset> = store.Table(),
 
   pub codes: store.Table<Text, PictureCode> = store.Table(),  // by person
+
+  // By the browser's owner and its id. If it signs out, its row stays, but never matches again.
+  pub rounds: store.Table<(Text, Text), Round> = store.Table(),
 
   pub games: store.Table<(Text, Text), Game> = store.Table(),           // by family and id
   pub plays: store.Table<(Text, Text), Private<Play>> = store.Table(),  // by family and id

@@ -312,3 +312,14 @@ test "a password that a parent sets erases the picture code" {
     db.codes.remove("cy")
   })
 }
+
+test "only its owner's account starts or ends a round, and it keeps its play" {
+  phone: (Text, Text) = ("ann", "phone")
+  var passing = sample_state()
+  passing.rounds.put(phone, Round { play_id: "1" })
+  expect is_allowed("ann", db => db.rounds.put(phone, Round { play_id: "1" }))
+  expect not is_allowed("cy", db => db.rounds.put(phone, Round { play_id: "1" }))
+  expect is_allowed_from(passing, "ann", db => db.rounds.remove(phone))
+  expect not is_allowed_from(passing, each("bo", "cy"), db => db.rounds.remove(phone))
+  expect not is_allowed_from(passing, "ann", db => db.rounds.put(phone, Round { play_id: "2" }))
+}
