@@ -254,6 +254,17 @@ pub fn code_status(db: State, viewer: Viewer, person_id: Str) -> CodeStatus {
   if code.is_locked() { :locked } else { :working }
 }
 
+pub fn code_to_try(db: State, viewer: Viewer, person_id: Str) -> PictureCode {
+  code = picture_code_of(db, viewer, person_id)
+    else fail calls.forbidden("There's no picture code to try.").with_code("no_code")
+  if code.is_locked() {
+    fail calls.forbidden("That picture code is locked, after five wrong tries.")
+      .with_code("code_locked")
+  }
+
+  code
+}
+
 // Returns none if they aren't in a family, and so can't have a code.
 pub fn own_code_status(db: State, user: User) -> CodeStatus? {
   if standing(db, user) is not :inside { return none }
@@ -265,6 +276,8 @@ pub fn own_code_status(db: State, user: User) -> CodeStatus? {
 // All that it may call. The page itself is served too, but asks for each query separately.
 const open_in_round: List<Text> = [
   "/_calls/round/show",
+  "/_calls/round/give",
+  "/_calls/round/end_by_code",
   "/_calls/round/end_by_password",
   "/_calls/live",
   "/_calls/session",
@@ -361,7 +374,7 @@ fn open_play(viewer: Viewer, stored: Private<Play>) -> Play {
 }
 
 // ## Marks
-// The whole family may read a mark, but only its giver may change it.
+// The whole family may read a mark, but only its giver may change it. Their code can only give it.
 
 pub fn mark(db: State, viewer: Viewer, play_id: Str, person_id: Str) -> Mark? {
   claim figures.mark_at(db, viewer.family_id, play_id, person_id)
@@ -399,6 +412,25 @@ pub fn own_mark_key(db: State, viewer: Viewer, play_id: Str) -> (Text, Text, Tex
 pub fn result_to_mark(db: State, viewer: Viewer, play_id: Str) -> Result {
   play(db, viewer, play_id).result_for(viewer.id)
     else fail calls.forbidden("Only those who played can mark this game.")
+}
+
+// What a mark that's given by this person's picture code would be for, and would be sealed by.
+pub data MissingMark { result: Result, password_resets: Int }
+
+pub fn missing_mark(db: State, viewer: Viewer, play_id: Str, person_id: Str) -> MissingMark {
+  result = play(db, viewer, play_id).result_for(person_id)
+    else fail calls.forbidden("Only those who played can mark this game.")
+  if db.marks.has((viewer.family_id, play_id, person_id)) {
+    fail calls.forbidden("That mark has been given. Only its giver's own account can change it.")
+  }
+
+  if db.memberships.get(person_id) is some(giver)
+      and giver.family_id == viewer.family_id
+      and giver.role.is_inside {
+    return MissingMark { result, password_resets: giver.password_resets }
+  }
+
+  fail calls.forbidden("They've been removed from the family.")
 }
 
 // Refuses a change to a play that would remove someone else's mark, or make it say something that

@@ -11,7 +11,7 @@ import ./family { asked_to_join, code_of, founder, give_role, listed, relative }
 import ./joining
 import ./password_help
 import ./reset
-import ./round { phone_in_round }
+import ./round { end_with, give_by_code, phone_in_round }
 
 // This finds each export by itself, and fails if one family can see or change what's another's.
 test "each route keeps families apart" with scenarios {
@@ -87,6 +87,15 @@ fn set_up_family(name: Str) -> Customer {
   child.client.send(Server.marks.take_back(mistake))
   delete_play(parent, record_play(parent, game_id, won: [child], lost: []))
 
+  phone = phone_in_round(parent, name, mistake)
+  phone.client.send(Server.round.end_by_password("a-password"))
+  phone.client.send(Server.round.start(mistake))
+  expect end_with(phone, "1111") == :wrong and end_with(phone, "4247") == :right
+  phone.client.send(Server.round.start(mistake))
+  expect give_by_code(phone, child, 3, "1111") == :wrong
+  expect give_by_code(phone, child, 3, "4247") == :right
+  child.client.send(Server.marks.take_back(mistake))
+
   for other in [copy forgetful, copy helped] { password_help.help(parent, other) }
   locked = password_help.by_parents_password(helped, "help-{name}")
   removal = Server.family.set_role(calls.Seen.of(listed(parent, leaver.id)), :removed)
@@ -94,9 +103,6 @@ fn set_up_family(name: Str) -> Customer {
 
   correct_play(parent, mistake, entry_for(game_id, won: [child], lost: [parent]))
   _ = password_help.signed_in_again(forgetful, "tot-{name}")
-  phone = phone_in_round(parent, name, mistake)
-  phone.client.send(Server.round.end_by_password("a-password"))
-  phone.client.send(Server.round.start(mistake))
   Customer {
     people: [
       copy parent.client,

@@ -11,7 +11,7 @@ import ./state { Mark, Play, State }
 // All that a player has to have seen for their mark to mean what they intended.
 pub data Question { play_id: Text, game_name: Text, result: Result }
 
-fn question_for(db: State, viewer: Viewer, play_id: Str, result: Result) -> Question {
+pub fn question_for(db: State, viewer: Viewer, play_id: Str, result: Result) -> Question {
   Question { play_id, game_name: access.game(db, viewer, result.game_id).name, result }
 }
 

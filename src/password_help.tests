@@ -14,7 +14,7 @@ import ./reports
 with scenarios
 
 pub const parents_password = "first-try-123"
-const own_password = "my-own-secret"
+pub const own_password = "my-own-secret"
 
 pub fn help(parent: Relative, other: Relative, password: Str = "a-password") {
   parent.client.send(Server.password_help.set_password(other.id, password, parents_password))

@@ -105,6 +105,7 @@ pub fn viewers_learn_of_no_other_family(
     is_alike(db, other, it => others_membership(it, viewer, id)),
     is_alike(db, other, it => check_newcomers_name_differs(it, viewer, id)),
     is_alike(db, other, it => code_status(it, viewer, id)),
+    is_alike(db, other, it => code_to_try(it, viewer, id)),
     is_alike(db, other, it => games(it, viewer)),
     is_alike(db, other, it => game(it, viewer, id)),
     is_alike(db, other, it => plays(it, viewer)),
@@ -114,6 +115,7 @@ pub fn viewers_learn_of_no_other_family(
     is_alike(db, other, it => is_own_mark_sealed(it, viewer, id)),
     is_alike(db, other, it => own_mark_key(it, viewer, id)),
     is_alike(db, other, it => result_to_mark(it, viewer, id)),
+    is_alike(db, other, it => missing_mark(it, viewer, id, person_id)),
   ]
 }
 

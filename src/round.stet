@@ -1,12 +1,14 @@
 // Passing one browser round the table. Meanwhile `routes.identify` keeps it from every other file's
 // exports. Anyone may be holding it, so nothing here may show a mark, or trust it to be its owner.
-import calls
+import calls { Seen }
 import server/backend { After, Password, Request, Tx, User }
-import ../share/pictures { CodeStatus }
+import server/private_rows { Private }
+import ../share/marking { Score }
+import ../share/pictures { CodeStatus, Pictures }
 import ./access { Viewer }
 import ./browsers
 import ./marks { Question }
-import ./state { Round, State, database }
+import ./state { Mark, Round, State, database }
 
 export mutation start(_user: User, play_id: Text) -> After<Start, ()> {
   After(Start { browser: browsers.current(), play_id })
@@ -65,7 +67,74 @@ fn round_play(db: State, viewer: Viewer, round: Round) -> RoundPlay {
   :open(game_name, players)
 }
 
+// ## Giving a mark
+
+// A wrong try has to be saved, so it's an answer and not a refusal.
+pub type Answer = right | wrong
+
+// Whatever else could refuse the call has to come before this, or it would give the code away.
+fn try_code(edit db: State, viewer: Viewer, person_id: Str, pictures: Pictures) -> Answer {
+  var code = access.code_to_try(db, viewer, person_id)
+  is_right = code.attempt(pictures)
+  db.codes.put(person_id, code)
+  if is_right { :right } else { :wrong }
+}
+
+export mutation give(
+  _user: User,
+  person_id: Text,
+  seen: Seen<Question>,
+  score: Score,
+  pictures: Pictures,
+) -> After<Turn, Answer> {
+  After(Turn { browser: browsers.current(), person_id, seen, score, pictures })
+}
+
+pub type Turn {
+  browser: Text,
+  person_id: Text,
+  seen: Seen<Question>,
+  score: Score,
+  pictures: Pictures,
+}
+
+pub Turn is backend.Change {
+  fn save(self, user: User, edit db: State, edit _tx: Tx) -> Answer {
+    play_id = access.open_round(db, user, @browser).play_id
+    viewer = access.viewer_for(db, user)
+    missing = access.missing_mark(db, viewer, play_id, @person_id)
+    @seen.check_unchanged(
+      marks.question_for(db, viewer, play_id, missing.result),
+      message: "A parent has just corrected this play. Check it, and mark it again.",
+    )
+
+    if try_code(edit db, viewer, @person_id, @pictures) == :wrong { return :wrong }
+    db.marks.insert((viewer.family_id, play_id, @person_id), Private(viewer.family_id, Mark {
+      score: @score,
+      password_resets: missing.password_resets,
+      given_on: if @person_id == viewer.id { none } else { viewer.id },
+    }))
+
+    :right
+  }
+}
+
 // ## Ending it
+
+export mutation end_by_code(_user: User, pictures: Pictures) -> After<EndByCode, Answer> {
+  After(EndByCode { browser: browsers.current(), pictures })
+}
+
+pub type EndByCode { browser: Text, pictures: Pictures }
+
+pub EndByCode is backend.Change {
+  fn save(self, user: User, edit db: State, edit _tx: Tx) -> Answer {
+    _ = access.open_round(db, user, @browser)
+    answer = try_code(edit db, access.viewer_for(db, user), user.id, @pictures)
+    if answer == :right { db.rounds.remove((user.id, @browser)) }
+    answer
+  }
+}
 
 // This works for an owner who has no code, or who has been removed since the round began.
 export mutation end_by_password(

@@ -1,13 +1,16 @@
-import calls { Seen }
+import calls { ExportCall, Seen }
+import tasks
 import server/scenarios { anonymous, kill, start }
 import ./account { signed_in }
-import ./codes { parks_with_codes }
+import ./codes { choose_code, code_status, parks_with_codes }
 import ./family { Parks, Relative, founder, give_role, listed }
 import ./games { add_game }
 import ./history
 import ./main { with_server }
 import ./marks { give_mark, scores_of }
-import ./plays { delete_play, record_play }
+import ./password_help
+import ./picture_code { numbered }
+import ./plays { correct_play, delete_play, entry_for, record_play }
 import ./reports
 
 with scenarios
@@ -39,7 +42,21 @@ pub fn players_on(phone: Relative) -> List<Player> {
   if round_on(phone).play is :open(_, players) { players } else { panic("no open round") }
 }
 
-fn is_held(phone: Relative) -> Bool {
+// The call that the phone would send for this player.
+pub fn turn(phone: Relative, player: Relative, score: Score, digits: Str) -> ExportCall<Answer> {
+  shown = players_on(phone).first_where(it => it.id == player.id) else panic("they didn't play")
+  Server.round.give(player.id, Seen.of(shown.question), score, numbered(digits))
+}
+
+pub fn give_by_code(phone: Relative, player: Relative, score: Score, digits: Str) -> Answer {
+  phone.client.send(turn(phone, player, score, digits))
+}
+
+pub fn end_with(phone: Relative, digits: Str) -> Answer {
+  phone.client.send(Server.round.end_by_code(numbered(digits)))
+}
+
+pub fn is_held(phone: Relative) -> Bool {
   _ = phone.client.send(Server.account.my_name()) catch e {
     expect e.code == "passed_round"
     return true
@@ -52,6 +69,8 @@ fn is_held(phone: Relative) -> Bool {
 
 const for_a_round: List<Text> = [
   "/_calls/round/show",
+  "/_calls/round/give",
+  "/_calls/round/end_by_code",
   "/_calls/round/end_by_password",
   "/_calls/session",
   "/_calls/sign_out",
@@ -166,5 +185,219 @@ test "anyone in the family can start a round of its plays, and nobody else can" 
     zed = founder("Zed", "The Zells")
     expect zed.client.send(Server.round.start(play_id)) fails e and e.kind is :not_found
     expect not is_held(zed)
+  })
+}
+
+test "only the owner's code ends the round, and five others lock it" {
+  with_server(() => {
+    Evening { parks: Parks { ann, cy, .. }, play_id, .. } = evening()
+    phone = phone_in_round(ann, "ann", play_id)
+    expect end_with(phone, "1123") == :right and not is_held(phone)
+    expect end_with(phone, "1123") fails e and e.code == "no_round"
+
+    phone.client.send(Server.round.start(play_id))
+    for _ in 0..5 { expect end_with(phone, "4247") == :wrong }
+    expect code_status(ann) == :locked and code_status(cy) == :working
+    expect end_with(phone, "1123") fails e and e.code == "code_locked"
+    expect is_held(phone)
+    phone.client.send(Server.round.end_by_password("a-password"))
+    expect not is_held(phone) and code_status(ann) == :locked
+  })
+}
+
+// ## Giving a mark
+
+// The call gets this refusal, whether or not it has Cy's code, and however often it's sent.
+fn expect_refused(client: scenarios.TestClient, cy: Relative, seen: Seen<Question>, why: Str) {
+  codes_before = scenarios.stored_rows("codes")
+  right = client.post_call(Server.round.give(cy.id, seen, 5, numbered("4247")))
+  expect right.status() is 400..=409 and right.contains(why)
+  for _ in 0..10 {
+    wrong = client.post_call(Server.round.give(cy.id, seen, 5, numbered("1111")))
+    expect wrong.status() == right.status() and wrong.body == right.body
+  }
+
+  expect scenarios.stored_rows("codes") == codes_before
+}
+
+test "a code gives a mark that's missing, and only its giver's account changes it" {
+  with_server(() => {
+    Evening { parks: Parks { ann, bo, cy, di }, uno, play_id } = evening()
+    phone = phone_in_round(ann, "ann", play_id)
+    expect give_by_code(phone, cy, 1, "4247") == :right
+    expect give_by_code(phone, ann, 5, "4247") == :wrong
+    expect give_by_code(phone, di, 3, "4247") fails e and e.code == "no_code"
+    expect scores_of(ann, play_id) == [0, 0, 1, 0]
+
+    seen = marks.seen_loss(play_id, uno, "Uno")
+    expect_refused(phone_in_round(bo, "bo", play_id).client, cy, seen, "That mark has been given")
+    expect delete_play(ann, play_id) fails e
+      and e.message.starts_with("That would change Cy's mark")
+    give_mark(cy, play_id, 2)
+    expect scores_of(ann, play_id) == [0, 0, 2, 0]
+
+    cy.client.send(Server.marks.take_back(play_id))
+    expect give_by_code(phone, cy, 3, "4247") == :right
+    expect give_by_code(phone, ann, 5, "1123") == :right
+    expect scores_of(ann, play_id) == [5, 0, 3, 0]
+  })
+}
+
+type Obstacle =
+  | sat_out
+  | removed
+  | corrected
+  | renamed
+  | deleted
+  | other_play
+  | no_round
+  | visitor
+  | other_family
+  | owner_removed
+
+test "a try that the right code wouldn't pass isn't counted, and doesn't tell if it was right" {
+  with_server(() => {
+    Evening { parks, uno, play_id } = evening()
+    Parks { ann, bo, cy, di } = parks
+    var client = phone_in_round(ann, "ann", play_id).client, asked = play_id
+    why = match each(Obstacle.all) {
+      :sat_out => {
+        correct_play(bo, play_id, entry_for(uno, won: [ann], lost: [bo, di]))
+        "Only those who played"
+      }
+      :removed => {
+        give_role(bo, cy, :removed)
+        "been removed"
+      }
+      :corrected => {
+        correct_play(bo, play_id, entry_for(uno, won: [ann, cy], lost: [bo, di]))
+        "changed_elsewhere"
+      }
+      :renamed => {
+        games.rename_game(bo, uno, "Risk")
+        "changed_elsewhere"
+      }
+      :deleted => {
+        delete_play(bo, play_id)
+        "not_found"
+      }
+      :other_play => {
+        asked = another_play(parks, uno)
+        "changed_elsewhere"
+      }
+      :no_round => {
+        client = ann.client
+        "no_round"
+      }
+      :visitor => {
+        client = anonymous()
+        "sign"
+      }
+      :other_family => {
+        zed = founder("Zed", "The Zells")
+        own_play = record_play(zed, add_game(zed, "Uno"), won: [zed], lost: [])
+        client = phone_in_round(zed, "zed", own_play).client
+        "Only those who played"
+      }
+      :owner_removed => {
+        give_role(bo, ann, :removed)
+        "no_family"
+      }
+    }
+
+    expect_refused(client, cy, marks.seen_loss(asked, uno, "Uno"), why)
+    expect not scenarios.stored_rows().any(row => row.table == "marks")
+  })
+}
+
+test "a code works again once its owner is let back in" {
+  with_server(() => {
+    Evening { parks: Parks { ann, cy, .. }, play_id, .. } = evening()
+    phone = phone_in_round(ann, "ann", play_id)
+    give_role(ann, cy, :removed)
+    expect players_on(phone).map(it => it.code) == [:working, :working, :missing, :missing]
+    give_role(ann, cy, :child)
+    expect give_by_code(phone, cy, 2, "4247") == :right
+  })
+}
+
+test "a parent's setting a password seals a mark that a code gave, and ends that code" {
+  with_server(() => {
+    Evening { parks, uno, play_id } = evening()
+    Parks { ann, bo, cy, .. } = parks
+    expect give_by_code(phone_in_round(ann, "ann", play_id), cy, 2, "4247") == :right
+    password_help.help(bo, cy)
+
+    second = another_play(parks, uno)
+    phone = phone_in_round(ann, "ann", second)
+    expect give_by_code(phone, cy, 5, "4247") fails e and e.code == "no_code"
+    as_cy = password_help.signed_in_again(cy, "cy")
+    expect give_by_code(phone, cy, 5, "4247") fails e and e.code == "no_code"
+    expect give_mark(as_cy, play_id, 5) fails e and e.message.contains("was sealed")
+
+    choose_code(as_cy, "5566", password: password_help.own_password)
+    expect give_by_code(phone, cy, 5, "4247") == :wrong
+    expect give_by_code(phone, cy, 3, "5566") == :right
+    give_mark(as_cy, second, 4)  // The new mark isn't sealed.
+    expect scores_of(ann, play_id)[2] == 2 and scores_of(ann, second)[2] == 4
+  })
+}
+
+// ## Wrong codes
+
+test "five wrong tries in a row lock a code, across plays, phones and restarts" {
+  with_server(() => {
+    Evening { parks, uno, play_id } = evening()
+    Parks { ann, bo, cy, .. } = parks
+    first = phone_in_round(ann, "ann", play_id)
+    for digits in ["7424", "1123", "4248", "2447"] {
+      expect give_by_code(first, cy, 1, digits) == :wrong
+    }
+
+    expect give_by_code(first, cy, 1, "4247") == :right and scores_of(ann, play_id)[2] == 1
+
+    second = another_play(parks, uno)
+    (anns, bos) = (phone_in_round(ann, "ann", second), phone_in_round(bo, "bo", second))
+    for _ in 0..3 { expect give_by_code(anns, cy, 1, "1111") == :wrong }
+    kill()
+    start([])
+    for _ in 0..2 { expect give_by_code(bos, cy, 1, "1111") == :wrong }
+    expect code_status(cy) == :locked
+    expect_refused(bos.client, cy, marks.seen_loss(second, uno, "Uno"), "code_locked")
+
+    // His password and his marks aren't affected.
+    give_mark(Relative { client: signed_in("cy", "a-password"), id: cy.id }, second, 4)
+    expect scores_of(ann, play_id)[2] == 1 and code_status(cy) == :locked
+    choose_code(cy, "4247")
+    expect give_by_code(phone_in_round(ann, "ann", another_play(parks, uno)), cy, 2, "4247")
+      == :right
+  })
+}
+
+test "of twenty wrong codes that are sent at once, five are answered as wrong" {
+  with_server(() => {
+    Evening { parks: Parks { ann, bo, cy, .. }, play_id, .. } = evening()
+    phones = [phone_in_round(ann, "ann", play_id), phone_in_round(cy, "cy", play_id)]
+    guess = turn(phones[0], bo, 1, "1111")
+    simulate(only: [], () => {
+      replies = tasks.map_index(20, i => phones[i % 2].client.post_call(guess))
+      expect replies.count(reply => reply.body == `"wrong"`) == 5
+      expect replies.count(reply => reply.contains("code_locked")) == 15
+    })
+  })
+}
+
+test "if a code and its owner's account give a mark at once, the account's is the one that stays" {
+  with_server(() => {
+    Evening { parks: Parks { ann, cy, .. }, play_id, .. } = evening()
+    phone = phone_in_round(ann, "ann", play_id)
+    by_code = turn(phone, cy, 1, "4247")
+    simulate(only: [], () => {
+      _ = tasks.map_index(2, i => {
+        if i == 0 { _ = phone.client.post_call(by_code) } else { give_mark(cy, play_id, 5) }
+      })
+
+      expect scores_of(ann, play_id)[2] == 5
+    })
   })
 }

@@ -40,7 +40,9 @@ pub fn add(edit router: backend.Router) {
   plays.add_routes(edit router)
   reports.add_routes(edit router)
   reset.add_routes(edit router)
-  round.add_routes(edit router)
+
+  // Otherwise a hash of each try would be saved, and a code could be found from that.
+  router.with(http.Options { sensitive: true }, group => round.add_routes(edit group))
   backend.add_sign_out(edit router, database)
   router.background(() => account_mail.send_codes(database))
   router.background(() => account_mail.send_links(database))

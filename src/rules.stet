@@ -21,7 +21,7 @@ pub State is saved_state.Stored {
     } = after
 
     kept_givers = tx.keeps_rule(
-      "only its giver can give, change or remove a mark",
+      "only its giver changes a mark, and giving someone else's takes their picture code",
       only_own_marks(before, after, tx.user_id),
     )
     proved require kept_givers
@@ -138,7 +138,13 @@ pub State is saved_state.Stored {
 }
 
 fn only_own_marks(before: State, after: State, user_id: Str) -> Bool {
-  after.marks.all_changes(before.marks, ((_, _, giver), _, _) => giver == user_id)
+  after.marks.all_changes(before.marks, ((family_id, _, giver), was, now) => {
+    if giver == user_id { return device_owner(now) is none }
+    was is none
+      and device_owner(now) == user_id
+      and before.role_in(family_id, user_id) is some(:child | :parent)
+      and is_right_try(before.codes.get(giver), after.codes.get(giver))
+  })
 }
 
 fn only_players_mark(before: State, after: State) -> Bool {
@@ -223,8 +229,13 @@ fn resets_are_recorded(before: State, after: State, this_change: Reset) -> Bool 
 }
 
 fn only_own_code(before: State, after: State, user_id: Str) -> Bool {
-  after.codes.all_changes(before.codes, (id, _, now) => {
-    id == user_id or (now is none and after.password_resets(id) > before.password_resets(id))
+  after.codes.all_changes(before.codes, (id, was, now) => {
+    if id == user_id { return true }
+    if now is none {
+      return after.password_resets(id) > before.password_resets(id)
+    }
+
+    before.are_in_one_family(id, user_id) and (is_right_try(was, now) or is_wrong_try(was, now))
   })
 }
 
@@ -358,6 +369,12 @@ fn State.is_parent(self, person_id: Str, family_id: Str) -> Bool {
     and membership.role == :parent
 }
 
+fn State.are_in_one_family(self, first_id: Str, second_id: Str) -> Bool {
+  @memberships.get(first_id) is some(first)
+    and first.role is :child | :parent
+    and @role_in(first.family_id, second_id) is some(:child | :parent)
+}
+
 fn State.role_of(self, person_id: Str) -> Role? { @memberships.get(person_id)?.role }
 
 fn State.role_in(self, family_id: Str, person_id: Str) -> Role? {
@@ -384,6 +401,21 @@ fn State.is_marked(self, family_id: Str, game_id: Str) -> Bool {
 fn is_unsealed(stored: Private<Mark>?, password_resets: Int) -> Bool {
   row = stored else return true
   opened(row)?.password_resets == password_resets
+}
+
+fn device_owner(stored: Private<Mark>?) -> Text? { (try opened(try stored)).given_on }
+
+// Only `PictureCode.attempt` can add to `right_tries`, and only if it's given the right pictures.
+fn is_right_try(was: PictureCode?, now: PictureCode?) -> Bool {
+  (some(previous), some(code)) = (was, now) else return false
+  previous.wrong_tries < 5
+    and code.is_same_choice(previous)
+    and code.right_tries > previous.right_tries
+}
+
+fn is_wrong_try(was: PictureCode?, now: PictureCode?) -> Bool {
+  (some(previous), some(code)) = (was, now) else return false
+  code.is_same_choice(previous) and code.wrong_tries > previous.wrong_tries
 }
 
 fn players_in(stored: Private<Play>?) -> List<Text> {

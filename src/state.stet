@@ -71,8 +71,9 @@ pub fn Play.result_for(self, person_id: Str) -> Result? {
 }
 
 // Its play says whether it's a winning mark or a losing one. `password_resets` is its giver's
-// count when they gave it, and once theirs has moved on, the mark is sealed.
-pub data Mark { score: Score, password_resets: Int = 0 }
+// count when they gave it, and once theirs has moved on, the mark is sealed. If they gave it by
+// their picture code on someone else's device, `given_on` is that person's id.
+pub data Mark { score: Score, password_resets: Int = 0, given_on: Text? = none }
 
 // A browser that's being passed round, for the marks of this play.
 pub data Round { play_id: Text }

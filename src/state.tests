@@ -323,3 +323,41 @@ test "only its owner's account starts or ends a round, and it keeps its play" {
   expect not is_allowed_from(passing, each("bo", "cy"), db => db.rounds.remove(phone))
   expect not is_allowed_from(passing, "ann", db => db.rounds.put(phone, Round { play_id: "2" }))
 }
+
+fn try_code(edit db: State, person_id: Str, digits: Str) {
+  var code = db.codes.get(person_id) else panic("they have no code")
+  _ = code.attempt(picture_code.numbered(digits))
+  db.codes.put(person_id, code)
+}
+
+fn give_by_code(edit db: State, person_id: Str, digits: Str, given_on: Text? = "ann") {
+  try_code(edit db, person_id, digits)
+  db.marks.put(("parks", "1", person_id), Private("parks", Mark { score: 5, given_on }))
+}
+
+fn locked_code_state() -> State {
+  var sample = coded_state()
+  for _ in 0..5 { try_code(edit sample, "di", "1111") }
+  sample
+}
+
+test "someone else's mark takes their code, has to be missing, and says whose device it was" {
+  before = coded_state()
+  expect is_allowed_from(before, "ann", db => give_by_code(edit db, "di", "4247"))
+  expect not is_allowed_from(before, "ann", db => give_by_code(edit db, "di", "7424"))
+  expect not is_allowed_from(before, "ann", db => give_by_code(edit db, "cy", "4247"))
+  expect not is_allowed_from(locked_code_state(), "ann", db => give_by_code(edit db, "di", "4247"))
+  expect not is_allowed_from(before, "zed", db => give_by_code(edit db, "di", "4247", "zed"))
+  expect not is_allowed_from(before, "ann", db => give_by_code(edit db, "di", "4247", none))
+  expect not is_allowed_from(before, each("bo", "di"), db => give_by_code(edit db, "di", "4247"))
+}
+
+test "only the family can count a try, and only its owner ends a lock" {
+  expect is_allowed_from(coded_state(), "ann", db => try_code(edit db, "di", "1111"))
+  expect not is_allowed_from(coded_state(), "zed", db => try_code(edit db, "di", "1111"))
+  expect is_allowed_from(locked_code_state(), "di", db => set_code(edit db, "di", "4247"))
+  expect not is_allowed_from(locked_code_state(), "ann", db => {
+    set_code(edit db, "di", "4247")
+    if each(false, true) { try_code(edit db, "di", "4247") }
+  })
+}
