@@ -117,6 +117,18 @@ h1 a { font-weight: inherit }
 .picture-heart { --tile: #ffdff0; --paint: #f770b5 }
 .picture-house { --tile: #ebe3d8; --paint: #c0946a }
 
+/* A round */
+.round { max-width: 28rem; margin-inline: auto; padding: 1.25rem 1rem }
+.round h1 { font-size: 1.4rem }
+.round .faces { flex: none }
+.round > button:not(.player, .link) { height: 2.75rem }
+.player { display: flex; align-items: center; gap: .75rem; width: 100%; height: auto; padding: 1rem; border: 1px solid var(--border); border-radius: var(--radius); font-size: 1.25rem; white-space: normal; background: var(--card) }
+.player:disabled { opacity: 1; background: none }
+.player > b { flex: 1; text-align: start }
+.player > span { flex: none }
+.wrong-code { display: flex; align-items: center; justify-content: center; gap: .5rem; min-height: 2rem; margin: 0 }
+.wrong-code > svg { width: 2rem; height: 2rem }
+
 /* Tonight */
 .lineup { gap: .6rem }
 .lineup > button { max-width: 100%; height: auto; padding: .35rem .9rem .35rem .4rem; border: 1.5px solid var(--input); border-radius: 2rem; font-weight: 600 }

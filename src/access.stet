@@ -275,6 +275,7 @@ pub fn own_code_status(db: State, user: User) -> CodeStatus? {
 
 // All that it may call. The page itself is served too, but asks for each query separately.
 const open_in_round: List<Text> = [
+  "/_calls/round/start",  // so that a repeat is answered, if its reply was lost
   "/_calls/round/show",
   "/_calls/round/give",
   "/_calls/round/end_by_code",

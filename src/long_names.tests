@@ -9,6 +9,7 @@ import ./marks { give_mark }
 import ./names
 import ./password_help
 import ./plays { record_play }
+import ./codes
 
 with scenarios
 
@@ -45,6 +46,8 @@ const boxes = """
   .seat-chip, [role=option]
   """
 
+fn player(name: Str) -> Text { css(".player b", text: name) }
+
 fn expect_fits(tab: BrowserTab, width: Int) {
   expect not tab.overflows_horizontally(css(boxes))
   for box in tab.bounding_boxes(css("main, dialog, [role=menu], [role=listbox]")) {
@@ -66,6 +69,7 @@ test "long names fit on every screen, and in what opens over them" with test_tab
     give_mark(ann, ids[0], 5)
     give_mark(cy, ids[0], 1)
     password_help.help(ann, cy)
+    codes.choose_code(ann, "1123")
 
     // Each has an address, and then what to press there.
     tours: List<List<Text>> = [
@@ -79,7 +83,11 @@ test "long names fit on every screen, and in what opens over them" with test_tab
       ["/family", "Manage {long("Cy")}", "Help with their password"],
       ["/family", "Manage {long("Cy")}", "Remove from the family"],
       ["/family/{ann.id}"],
-      ["/account", "Choose a code"],
+      ["/account", "Choose a new code"],
+
+      // This comes last, since every address then shows the round.
+      ["/plays/{ids[1]}", "Pass it round", player(long("Ann")), "Fun"],
+      ["/", player(long("Cy")), "Back", "End the round", "Use my password"],
     ]
 
     tab = ann.client.open_tab("/")
@@ -89,6 +97,7 @@ test "long names fit on every screen, and in what opens over them" with test_tab
       expect_fits(tab, width)
       for step in tour[1..] {
         tab.click(step)
+        scenarios.wait(1s)
         expect_fits(tab, width)
       }
     }

@@ -18,12 +18,11 @@ pub type Start { browser: Text, play_id: Text }
 
 pub Start is backend.Change {
   fn save(self, user: User, edit db: State, edit _tx: Tx) {
-    viewer = access.viewer_for(db, user)
-    _ = access.play(db, viewer, @play_id)
     if access.round_of(db, user, @browser) is not none {
       fail calls.forbidden("This device is already being passed round.")
     }
 
+    _ = access.play(db, access.viewer_for(db, user), @play_id)
     db.rounds.insert((user.id, @browser), Round { play_id: @play_id })
   }
 }

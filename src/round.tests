@@ -68,6 +68,7 @@ pub fn is_held(phone: Relative) -> Bool {
 // ## Whose phone it is
 
 const for_a_round: List<Text> = [
+  "/_calls/round/start",
   "/_calls/round/show",
   "/_calls/round/give",
   "/_calls/round/end_by_code",
@@ -101,6 +102,10 @@ test "a phone in a round is refused every other route, even after a restart" {
     expect phone.client.send(own_mark) fails e and e.code == "passed_round"
     expect phone.client.send(Server.reports.tonight("")) fails e and e.code == "passed_round"
     expect phone.client.send(removal) fails e and e.code == "passed_round"
+    for id in [copy play_id, record_play(ann, uno, won: [di], lost: []), "no such play"] {
+      expect phone.client.send(Server.round.start(id)) fails e
+        and e.message == "This device is already being passed round."
+    }
 
     // This finds any route that's added later.
     refused = scenarios.served_routes().filter(((method, path)) => {

@@ -13,6 +13,7 @@ import ./person_screen
 import ./play_forms
 import ./play_screen
 import ./reset_screens
+import ./round_screen { RoundScreen }
 import ./sign_in { SignInForm }
 import ./tonight_screen
 
@@ -26,6 +27,8 @@ view ErrorPage(error: CallError) at else in Layout {
     <Porch><SignInForm/></Porch>
   } else if error.code == "parents_password" {
     <Porch><OwnPasswordForm/></Porch>
+  } else if error.code == "passed_round" {
+    <RoundScreen/>
   } else if error.code == "no_family" {
     <div class="stack lone"><FindFamily/></div>
   } else {

@@ -5,6 +5,7 @@ import router
 import widgets/dialog
 import widgets/toasts
 import ../../src/account
+import ./round_screen { RoundScreen }
 import ./sign_in { SignInAgain }
 
 const app_name = "Fun Even When You Lose"
@@ -49,6 +50,11 @@ pub view Shell(children: view()) in Layout {
 
   // Shows what the rest of the family does, as they do it.
   task live { await Server.follow_changes() }
+
+  if round_screen.passing.value {
+    <RoundScreen/>
+    return
+  }
 
   <div class="shell">
     <header>

@@ -1,17 +1,21 @@
 // Where a picture code is tapped. Others are watching, so a tap shows only as a dot.
+import calls
 import icons { Icon }
 import ../../share/pictures { Picture, Pictures, code_size }
 
 pub view PicturePad(on.finish: Pictures) {
   var tapped: List<Picture> = []
 
-  fn tap(picture: Picture) {
-    if @tapped.size == code_size { return }  // The code is on its way.
-    @tapped.push(picture)
-    code = Pictures.of(@tapped) else return
-    await on.finish(code) catch error {
+  // If the fourth tap's handler did this, the page would name that picture in any notice about it.
+  task finish {
+    run while @tapped.size == code_size
+
+    await on.finish(Pictures.of(@tapped) else panic("that's a whole code")) catch error {
       @tapped = []
-      fail error
+      if error.kind is not :uncertain { fail error }
+
+      // The usual message would say "That was saved", even of a wrong try.
+      fail calls.invalid("The answer was lost. If you're still being asked, try again.")
     }
 
     @tapped = []
@@ -28,13 +32,20 @@ pub view PicturePad(on.finish: Pictures) {
           type="button"
           class="plain picture-{picture.name}"
           aria-label={picture.label}
-          on.click={await tap(picture)}
+          on.click={if @tapped.size < code_size { @tapped.push(picture) }}
         >
           <Icon name={drawing_of(picture)}/>
         </button>
       }
     </div>
   </div>
+}
+
+// This keeps its room while it's empty, so that the pictures stay where they are.
+pub view WrongCode(is_shown: Bool) {
+  <p class="wrong-code danger" role="alert">
+    if is_shown { <Icon name={icons.circle_x}/> "Those weren't your pictures. Try again." }
+  </p>
 }
 
 fn drawing_of(picture: Picture) -> icons.Drawing {

@@ -5,6 +5,7 @@ import locale
 import ../../share/marking { Outcome }
 import ../../src/history { Seat }
 import ../../src/reports
+import ../../src/round
 import ./layout { Shell }
 import ./mark_views { BallotCard, Face, score_word }
 import ./report_views { RunWarnings }
@@ -31,19 +32,20 @@ view PlayScreen(id: Text) at "/plays/{id}" in Shell {
   } else {
     <p class="alert">"You didn't play this one, so you can't mark it."</p>
   }
-  <div class="columns">
-    for outcome in Outcome.all {
-      <Side outcome={outcome} seats={@play.seats.filter(seat => seat.outcome == outcome)}/>
-    }
-  </div>
   if not @yet_to_mark.is_empty() {
     <div class="row muted">
       <p>"Still to mark it: {locale.list(@yet_to_mark)}. Sharing one device?"</p>
+      <button class="primary" on.click={await Server.round.start(id)}>"Pass it round"</button>
       <button class="small" on.click={Server.sign_out("/plays/{id}")}>
         "Sign out and pass it on"
       </button>
     </div>
   }
+  <div class="columns">
+    for outcome in Outcome.all {
+      <Side outcome={outcome} seats={@play.seats.filter(seat => seat.outcome == outcome)}/>
+    }
+  </div>
 }
 
 view Side(outcome: Outcome, seats: List<Seat>) {
