@@ -54,7 +54,7 @@ export query overview(user: User, db: State) -> Overview {
   }
 }
 
-fn name_in(people: [Person], id: Str) -> Text {
+pub fn name_in(people: [Person], id: Str) -> Text {
   people.first_where(person => person.id == id)?.name else panic("nobody leaves a family's records")
 }
 

@@ -3,12 +3,14 @@ import time
 import server/backend { User }
 import ../share/marking { Outcome, Score }
 import ./access { Viewer }
+import ./family
 import ./figures
 import ./marks { Ballot }
 import ./plays { Entry }
 import ./state { Play, State }
 
-pub data Seat { key person_id: Text, name: Text, outcome: Outcome, score: Score? }
+// `given_on` names the owner of the device, if the mark was given on someone else's.
+pub data Seat { key person_id: Text, name: Text, outcome: Outcome, score: Score?, given_on: Text? }
 
 pub data ShownPlay {
   key id: Text,
@@ -34,10 +36,12 @@ pub fn show(db: State, viewer: Viewer, id: Str, play: Play) -> ShownPlay {
     }
   }
 
-  seats = access.people(db, viewer).filter_map(person => {
+  people = access.people(db, viewer)
+  seats = people.filter_map(person => {
     outcome = try play.outcomes.get(person.id)
-    score = access.mark(db, viewer, id, person.id)?.score
-    some(Seat { person_id: person.id, name: person.name, outcome, score })
+    mark = access.mark(db, viewer, id, person.id)
+    given_on = mark?.given_on.map(owner_id => family.name_in(people, owner_id))
+    some(Seat { person_id: person.id, name: person.name, outcome, score: mark?.score, given_on })
   })
 
   game_name = access.game(db, viewer, play.game_id).name

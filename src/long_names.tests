@@ -10,6 +10,7 @@ import ./names
 import ./password_help
 import ./plays { record_play }
 import ./codes
+import ./round
 
 with scenarios
 
@@ -68,8 +69,9 @@ test "long names fit on every screen, and in what opens over them" with test_tab
     ids = List.filled_by(3, _ => record_play(ann, uno, won: [ann], lost: [cy, removed]))
     give_mark(ann, ids[0], 5)
     give_mark(cy, ids[0], 1)
+    for player in [copy ann, copy cy] { codes.choose_code(player, "1123") }
+    _ = round.give_by_code(round.phone_in_round(ann, "ann", ids[2]), cy, 2, "1123")
     password_help.help(ann, cy)
-    codes.choose_code(ann, "1123")
 
     // Each has an address, and then what to press there.
     tours: List<List<Text>> = [

@@ -6,7 +6,7 @@ import ./family { Parks }
 import ./main { with_server }
 import ./marks { scores_of }
 import ./plays { correct_play, delete_play, entry_for }
-import ./round { Evening, evening }
+import ./round { Evening, evening, give_by_code, phone_in_round }
 
 with scenarios, test_tabs
 
@@ -63,9 +63,58 @@ test "one phone goes round the table, with no typing" {
     tap_code(tab, "1123")
     expect tab.is_visible("You won at Uno. Did you have fun?")
     expect scores_of(ann, play_id) == [5, 4, 1, 0]
+    expect tab.texts(css(".list li:has(small) a")) == ["Bo", "Cy"]
+    expect tab.texts(css(".list small")) == ["Given on Ann's device", "Given on Ann's device"]
     tab.visit("/")
     expect tab.texts(css(".figure > *")) == ["2.50", "2 of 4 counted"]
     expect tab.texts(css(".ranking .badge")) == ["Fun only for the winner"]
+  })
+}
+
+test "a mark says whose device it was given on, unless it's the owner's, until its giver changes it" {
+  with_server(() => {
+    Evening { parks: Parks { ann, bo, cy, .. }, play_id, .. } = evening()
+    phone = phone_in_round(ann, "ann", play_id)
+    for (player, score, digits) in [(ann, 5, "1123"), (bo, 4, "9876"), (copy cy, 1, "4247")] {
+      expect give_by_code(phone, player, score, digits) == :right
+    }
+
+    tab = cy.client.open_tab("/plays/{play_id}")
+    expect tab.texts(css(".list li:has(small) a")) == ["Bo", "Cy"]
+    tab.click("Not fun")
+    expect tab.texts(css(".list li:has(small) a")) == ["Bo"]
+    tab.visit("/")
+    expect tab.texts(css(".figure b")) == ["3.00"]
+  })
+}
+
+test "a play is offered to the whole family, but only while it lacks a mark" {
+  with_server(() => {
+    Evening { parks: Parks { ann, cy, di, .. }, uno, .. } = evening()
+    play_id = plays.record_play(ann, uno, won: [], lost: [cy])
+    tab = di.client.open_tab("/plays/{play_id}")
+    expect tab.is_visible("Pass it round")
+    marks.give_mark(cy, play_id, 3)
+    expect becomes_true(5s, () => not tab.is_visible("Pass it round"))
+  })
+}
+
+test "the first screen tells someone of their own lock, until they choose a code again" {
+  with_server(() => {
+    Evening { parks: Parks { ann, cy, .. }, play_id, .. } = evening()
+    tab = passed_round(play_id)
+    tap_name(tab, "Cy")
+    tab.click("Fun")
+    for _ in 0..5 { tap_code(tab, "1111") }
+    expect tab.is_visible("Cy, use your own account")
+
+    expect not ann.client.open_tab("/").is_visible("Choose it again")
+    own = cy.client.open_tab("/")
+    expect own.has_text(css(".alert"), "Your picture code is locked, after five wrong tries.")
+    own.click("Fun")
+    expect scores_of(ann, play_id) == [0, 0, 4, 0]
+    codes.choose_code(cy, "4247")
+    expect becomes_true(5s, () => not own.is_visible("Choose it again"))
   })
 }
 

@@ -59,7 +59,10 @@ view Side(outcome: Outcome, seats: List<Seat>) {
       for seat in seats {
         <li>
           <Avatar name={seat.name}/>
-          <div><a href="/family/{seat.person_id}">{seat.name}</a></div>
+          <div>
+            <a href="/family/{seat.person_id}">{seat.name}</a>
+            if seat.given_on is some(owner) { <small>"Given on {owner}'s device"</small> }
+          </div>
           <span class="given">
             if seat.score is some(score) {
               "{score_word(score)} ({score})" <Face score={score}/>

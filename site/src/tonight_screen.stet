@@ -3,6 +3,7 @@ import avatar { Avatar }
 import icons { Icon }
 import ../../share/averages { average_text }
 import ../../share/lineup
+import ../../src/account
 import ../../src/marks
 import ../../src/ranking { GameReport, PlayerRecord }
 import ../../src/reports { Tonight }
@@ -13,6 +14,17 @@ import ./report_views { MarkBars, RunWarnings, VerdictBadge, game_facts }
 view TonightScreen(edit away: Text = "") at "/" in Shell {
   live tonight = await Server.reports.tonight(@away)
   live owed = await Server.marks.owed()
+  live code_status = await Server.account.my_code_status()
+
+  if @code_status == :locked {
+    <p class="alert warning">
+      <span>
+        "Your picture code is locked, after five wrong tries. "
+        <a href="/account">"Choose it again"</a>
+        " to use it."
+      </span>
+    </p>
+  }
 
   // The card has no key, so that it notices when another play takes its place.
   if @owed.first() is some(ballot) {
