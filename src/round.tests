@@ -1,6 +1,7 @@
 import calls { ExportCall, Seen }
 import tasks
-import server/scenarios { anonymous, kill, start }
+import server/scenarios { anonymous, kill, start, wait }
+import server/two_worlds
 import ./account { signed_in }
 import ./codes { choose_code, code_status, parks_with_codes }
 import ./family { Parks, Relative, founder, give_role, listed }
@@ -404,5 +405,52 @@ test "if a code and its owner's account give a mark at once, the account's is th
 
       expect scores_of(ann, play_id)[2] == 5
     })
+  })
+}
+
+// ## What it keeps to itself
+
+test "a phone in a round can't tell which mark anyone has given" {
+  set_time_limit(5m)
+  two_worlds.run(
+    with_server,
+    worlds => {
+      Evening { parks: Parks { ann, cy, .. }, play_id, .. } = evening()
+      phone = phone_in_round(ann, "ann", play_id)
+      (low, high) = (turn(phone, cy, 1, "4247"), turn(phone, cy, 5, "4247"))
+      _ = worlds.secretly_either(
+        owner: cy.client,
+        outsiders: [phone.client],
+        () => phone.client.post_call(low),
+        () => phone.client.post_call(high),
+      )
+    },
+    except: ["POST /_calls/round/end_by_code", "POST /_calls/round/end_by_password"],
+  )
+}
+
+test "no reply, log or file has a code, whether it's chosen, right, wrong or malformed" {
+  with_server(() => {
+    since = scenarios.checkpoint()
+    Evening { parks: Parks { ann, cy, .. }, play_id, .. } = evening()
+    phone = phone_in_round(ann, "ann", play_id)
+    cys_code = numbered("4247")
+    replies = [
+      cy.client.post_call(Server.codes.choose(cys_code, numbered("4274"), "a-password")),
+      cy.client.post_call(Server.codes.choose(cys_code, cys_code, "a-wrong-one")),
+      cy.client.post_call(Server.codes.choose(cys_code, cys_code, "a-password")),
+      cy.client.post_call(Server.account.my_code_status()),
+      phone.client.post_call(turn(phone, cy, 1, "7424")),
+      phone.client.post_call(turn(phone, cy, 1, "4247")),
+      phone.client.post_call(Server.round.end_by_code(cys_code)),
+      phone.client.post("/_calls/round/end_by_code", `{"pictures":["apple","sun","rocket"]}`),
+      phone.client.post_call(Server.round.show()),
+    ]
+
+    wait(2m)  // Some lines are only logged once a minute.
+    for name in ["apple", "rocket"] {
+      expect replies.all(reply => not reply.contains(name))
+      expect since.places_reached(name).is_empty() and scenarios.count_writes_containing(name) == 0
+    }
   })
 }
