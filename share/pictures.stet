@@ -2,15 +2,15 @@
 
 // In the order that they're drawn. A saved code depends on their names, so don't change those.
 pub table Picture | label: Str {
-  cat    | "Cat"
-  sun    | "Sun"
-  fish   | "Fish"
-  apple  | "Apple"
-  car    | "Car"
-  tree   | "Tree"
-  rocket | "Rocket"
-  heart  | "Heart"
-  house  | "House"
+  cat             | "Cat"
+  sun             | "Sun"
+  fish            | "Fish"
+  apple           | "Apple"
+  car             | "Car"
+  tree            | "Tree"
+  rocket          | "Rocket"
+  heart           | "Heart"
+  house           | "House"
 }
 
 pub const code_size = 4

@@ -286,8 +286,15 @@ const open_in_round: List<Text> = [
 ]
 
 // `routes.identify` asks this of every request from someone who is signed in.
-pub fn may_reach(db: State, person_id: Str, browser: Str, path: Str) -> Bool {
-  not db.rounds.has((person_id, browser))
+pub fn may_reach(db: State, person_id: Str, browsers: [Text], path: Str) -> Bool {
+  spec is_in_round = any browser in browsers { db.rounds.row((person_id, browser)) is not none }
+  claim is_in_round or result
+  claim if is_in_round and result and path.starts_with("/_calls/") {
+    path.starts_with("/_calls/round/")
+      or path is "/_calls/live" | "/_calls/session" | "/_calls/sign_out"
+  }
+
+  not browsers.any(browser => db.rounds.has((person_id, browser)))
     or open_in_round.has(path)
     or not path.starts_with("/_calls/")
 }

@@ -13,7 +13,9 @@ pub type UserName = state.Name
 
 export query my_name(user: User, db: State) -> UserName { access.own_name(db, user) }
 
-export query my_code_status(user: User, db: State) -> CodeStatus? { access.own_code_status(db, user) }
+export query my_code_status(user: User, db: State) -> CodeStatus? {
+  access.own_code_status(db, user)
+}
 
 export mutation rename(user: User, edit db: State, name: calls.Edit<UserName>) -> UserName {
   new_name = name.over(my_name(user, db))

@@ -72,6 +72,18 @@ pub spec fn is_marked(db: State, family_id: Str, game_id: Str) -> Bool {
   }
 }
 
+// The id of the device's owner, if that mark was given on someone else's.
+pub spec fn given_on(db: State, family_id: Str, play_id: Str, person_id: Str) -> Text? {
+  (try opened(try db.marks.row((family_id, play_id, person_id)))).given_on
+}
+
+// They're in that family, and have a picture code that hasn't had five wrong tries in a row.
+pub spec fn has_working_code(db: State, family_id: Str, person_id: Str) -> Bool {
+  family_of(db, person_id) == family_id
+    and db.codes.row(person_id) is some(code)
+    and code.wrong_tries < 5
+}
+
 // Whether a parent has set that person's password since they gave this mark.
 pub spec fn is_sealed(db: State, family_id: Str, play_id: Str, person_id: Str) -> Bool {
   db.marks.row((family_id, play_id, person_id)) is some(stored)

@@ -36,6 +36,17 @@ pub fn show(db: State, viewer: Viewer, id: Str, play: Play) -> ShownPlay {
     }
   }
 
+  claim if succeeds {
+    every seat in result.seats {
+      seat.given_on
+        == if figures.given_on(db, viewer.family_id, id, seat.person_id) is some(owner_id) {
+          db.names.row(owner_id)
+        } else {
+          none
+        }
+    }
+  }
+
   people = access.people(db, viewer)
   seats = people.filter_map(person => {
     outcome = try play.outcomes.get(person.id)

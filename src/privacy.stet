@@ -51,7 +51,7 @@ pub fn users_learn_only_their_own(
   other: State,
   user: User,
   action: Str,
-  browser: Str,
+  browser: Text,
   path: Str,
 ) -> List<ProofOnly<Bool>> fails nothing {
   spec own = db.memberships.row(user.id)
@@ -79,7 +79,7 @@ pub fn users_learn_only_their_own(
     is_alike(db, other, it => check_may_rename(it, user)),
     is_alike(db, other, it => check_own_name_differs(it, user)),
     is_alike(db, other, it => own_code_status(it, user)),
-    is_alike(db, other, it => may_reach(it, user.id, browser, path)),
+    is_alike(db, other, it => may_reach(it, user.id, [browser], path)),
     is_alike(db, other, it => round_of(it, user, browser)),
     is_alike(db, other, it => open_round(it, user, browser)),
   ]

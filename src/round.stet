@@ -7,6 +7,7 @@ import ../share/marking { Score }
 import ../share/pictures { CodeStatus, Pictures }
 import ./access { Viewer }
 import ./browsers
+import ./figures
 import ./marks { Question }
 import ./state { Mark, Round, State, database }
 
@@ -18,6 +19,8 @@ pub type Start { browser: Text, play_id: Text }
 
 pub Start is backend.Change {
   fn save(self, user: User, edit db: State, edit _tx: Tx) {
+    claim if succeeds { db.rounds.row((user.id, @browser))?.play_id == @play_id }
+
     if access.round_of(db, user, @browser) is not none {
       fail calls.forbidden("This device is already being passed round.")
     }
@@ -79,6 +82,22 @@ fn try_code(edit db: State, viewer: Viewer, person_id: Str, pictures: Pictures) 
   if is_right { :right } else { :wrong }
 }
 
+// The answer is true, and that person's count is cleared or goes up by one. No other code changes.
+spec fn is_counted(
+  before: State,
+  after: State,
+  person_id: Str,
+  pictures: Pictures,
+  answer: Answer,
+) -> Bool {
+  before.codes.row(person_id) is some(was)
+    and after.codes.row(person_id) is some(now)
+    and (answer == :right) == was.matches(pictures)
+    and now.is_same_choice(was)
+    and now.wrong_tries == (if answer == :right { 0 } else { was.wrong_tries + 1 })
+    and after.codes.differs_only_at(before.codes, person_id)
+}
+
 export mutation give(
   _user: User,
   person_id: Text,
@@ -99,6 +118,27 @@ pub type Turn {
 
 pub Turn is backend.Change {
   fn save(self, user: User, edit db: State, edit _tx: Tx) -> Answer {
+    spec family_id = figures.family_of(old db, user.id) else ""
+    spec asked = @seen.value
+
+    // The pictures have no part in whether it's refused.
+    claim succeeds
+      == ((old db).rounds.row((user.id, @browser))?.play_id == asked.play_id
+        and figures.is_admitted(old db, user.id)
+        and figures.play_at(old db, family_id, asked.play_id)?.result_for(@person_id)
+          == asked.result
+        and (old db).games.row((family_id, asked.result.game_id))?.name == asked.game_name
+        and (old db).marks.row((family_id, asked.play_id, @person_id)) is none
+        and figures.has_working_code(old db, family_id, @person_id))
+    claim if succeeds { is_counted(old db, db, @person_id, @pictures, result) }
+    claim if succeeds {
+      figures.mark_at(db, family_id, asked.play_id, @person_id)
+        == if result == :right { Int(@score) } else { 0 }
+    }
+
+    claim db.marks.differs_only_at(old db.marks, (family_id, asked.play_id, @person_id))
+    claim identical(db.rounds, old db.rounds)
+
     play_id = access.open_round(db, user, @browser).play_id
     viewer = access.viewer_for(db, user)
     missing = access.missing_mark(db, viewer, play_id, @person_id)
@@ -128,6 +168,18 @@ pub type EndByCode { browser: Text, pictures: Pictures }
 
 pub EndByCode is backend.Change {
   fn save(self, user: User, edit db: State, edit _tx: Tx) -> Answer {
+    spec family_id = figures.family_of(old db, user.id) else ""
+    claim succeeds
+      == ((old db).rounds.row((user.id, @browser)) is not none
+        and figures.is_admitted(old db, user.id)
+        and figures.has_working_code(old db, family_id, user.id))
+    claim if succeeds { is_counted(old db, db, user.id, @pictures, result) }
+    claim if succeeds {
+      (db.rounds.row((user.id, @browser)) is none) == (result == :right)
+    }
+
+    claim db.rounds.differs_only_at(old db.rounds, (user.id, @browser))
+
     _ = access.open_round(db, user, @browser)
     answer = try_code(edit db, access.viewer_for(db, user), user.id, @pictures)
     if answer == :right { db.rounds.remove((user.id, @browser)) }

@@ -6,7 +6,6 @@ import ./account { signed_in }
 import ./codes { choose_code, code_status, parks_with_codes }
 import ./family { Parks, Relative, founder, give_role, listed }
 import ./games { add_game }
-import ./history
 import ./main { with_server }
 import ./marks { give_mark, scores_of }
 import ./password_help

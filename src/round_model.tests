@@ -4,7 +4,6 @@ import calls { Seen }
 import server/scenarios
 import ../share/marking { Score }
 import ../share/pictures { CodeStatus }
-import ./account { signed_in }
 import ./codes { choose_code, code_status }
 import ./family { Relative, founder, give_role, relative }
 import ./games { add_game }

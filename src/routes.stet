@@ -51,10 +51,12 @@ pub fn add(edit router: backend.Router) {
 // Says who sent each request. A browser that's being passed round is stopped here, so an export
 // that's added later refuses it too.
 pub fn identify(request: backend.Credentials) -> backend.Identity {
+  claim if result is :known(caller) { access.may_reach(person_id: caller.caller_id) returned true }
+
   identity = backend.identify(request, database.members())
   if identity is :known(caller) {
     (ids, path) = (browsers.ids_in(request), request.without_body().path)
-    if not ids.all(id => access.may_reach(database.state(), caller.caller_id, id, path)) {
+    if not access.may_reach(database.state(), caller.caller_id, ids, path) {
       return auth.bad_with_reason("passed_round")
     }
 

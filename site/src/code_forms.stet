@@ -24,7 +24,9 @@ pub view CodeCard(status: CodeStatus) {
       <button on.click={@is_choosing = true}>
         if status == :missing { "Choose a code" } else { "Choose a new code" }
       </button>
-      if status != :missing { <button on.click={@is_removing = true}>"Remove my code"</button> }
+      if status != :missing {
+        <button on.click={@is_removing = true}>"Remove my code"</button>
+      }
     </div>
   </section>
   if @is_choosing { <ChoiceDialog on.close={@is_choosing = false}/> }
@@ -63,7 +65,11 @@ view ChoiceDialog(on.close) {
           if @entries.is_empty() { "Tap four pictures" } else { "Tap the same four again" }
         </h2>
         <p class={if @did_differ { "danger" } else { "muted" }} role="status">
-          if @did_differ { "Those weren't the same. Start again." } else { "Don't let anyone watch." }
+          if @did_differ {
+            "Those weren't the same. Start again."
+          } else {
+            "Don't let anyone watch."
+          }
         </p>
         <PicturePad on.finish={enter(value)}/>
         <button on.click={on.close()}>"Cancel"</button>

@@ -44,7 +44,9 @@ pub view PicturePad(on.finish: Pictures) {
 // This keeps its room while it's empty, so that the pictures stay where they are.
 pub view WrongCode(is_shown: Bool) {
   <p class="wrong-code danger" role="alert">
-    if is_shown { <Icon name={icons.circle_x}/> "Those weren't your pictures. Try again." }
+    if is_shown {
+      <Icon name={icons.circle_x}/> "Those weren't your pictures. Try again."
+    }
   </p>
 }
 

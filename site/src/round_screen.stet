@@ -57,7 +57,9 @@ view Round(shown: ShownRound) {
             if @players.any(it => not it.has_marked) { " Tap your name." }
           </p>
         }
-        :deleted => { <h1>"This play is gone"</h1> <p>"A parent has deleted it."</p> }
+        :deleted => {
+          <h1>"This play is gone"</h1> <p>"A parent has deleted it."</p>
+        }
         :owner_removed => <h1>"{shown.owner_name} has been removed from the family"</h1>
       }
     </hgroup>
@@ -76,7 +78,9 @@ view Name(player: Player, ...button) {
       if @outcome == :won { <Icon name={icons.crown}/> }
       {@outcome.label}
     </span>
-    if player.has_marked { <span class="badge success"><Icon name={icons.check}/>"Marked"</span> }
+    if player.has_marked {
+      <span class="badge success"><Icon name={icons.check}/>"Marked"</span>
+    }
   </button>
 }
 
@@ -90,7 +94,9 @@ view Ending(name: Str, code: CodeStatus, on.back) {
     <PicturePad on.finish={@was_wrong = (await Server.round.end_by_code(value)) == :wrong}/>
     <button on.click={@wants_password = true}>"Use my password"</button>
   } else {
-    if code == :locked { <p class="alert warning">"Your picture code is locked, after five wrong tries."</p> }
+    if code == :locked {
+      <p class="alert warning">"Your picture code is locked, after five wrong tries."</p>
+    }
     <form on.submit={await Server.round.end_by_password(form)}>
       <Field
         label="Your password"

@@ -36,6 +36,7 @@ pub view Turn(player: Player, on.close) {
   }
 
   fn give(score: Score, pictures: Pictures) {
+    // allow(unchecked-edit): `asked` is what they tapped a face for, and no refresh changes it.
     answer = await Server.round.give(player.id, Seen.of(@asked), score, pictures) catch error {
       if error.code != "changed_elsewhere" { fail error }
       return ask_again()
