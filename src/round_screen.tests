@@ -7,6 +7,7 @@ import ./main { with_server }
 import ./marks { scores_of }
 import ./plays { correct_play, delete_play, entry_for }
 import ./round { Evening, evening, give_by_code, phone_in_round }
+import ./games
 
 with scenarios, test_tabs
 
@@ -178,6 +179,20 @@ test "Back, a reload and other tabs all show the round, until it's ended" {
   })
 }
 
+test "a change that the owner's laptop is following isn't sent to her phone in a round" {
+  with_server(() => {
+    Evening { parks: Parks { ann, .. }, play_id, .. } = evening()
+    phone = phone_in_round(ann, "ann", play_id)
+    (laptop, tab) =
+      (ann.client.open_tab("/games"), phone.client.open_tab("/games", browser: "phone"))
+    _ = games.add_game(ann, "Zebra")
+    expect becomes_true(5s, () => laptop.is_visible("Zebra") and shows_round(tab))
+    wait(5s)
+    expect not tab.received_text().contains("Zebra")
+    expect laptop.received_text().contains("Zebra")
+  })
+}
+
 test "a tab that was already open puts its screen away, even with the network off" {
   with_server(() => {
     tab = anns_phone(evening().play_id)
@@ -217,6 +232,8 @@ test "a correction stops the fourth picture, and a deleted play leaves a round t
     expect tab.is_visible("Cy, you won at Uno. Did you have fun?")
     expect scores_of(ann, play_id) == [0, 0, 0, 0]
       and scenarios.stored_rows("codes") == codes_before
+    tab.click("Fun")
+    expect tab.is_visible("Cy, tap your four pictures")
 
     delete_play(bo, play_id)
     expect becomes_true(5s, () => tab.is_visible("This play is gone"))
