@@ -12,6 +12,9 @@ On your own machine it needs no settings. Create an account and start a family, 
 others the code on your Family screen. Children join with a username, and need no email address. One
 server can hold many families. NOTES.md says who may do what.
 
+With one phone, each person first chooses a picture code on their account screen. "Pass it round" on a
+play's screen then lets everyone give their own mark by tapping their name, a face and four pictures.
+
 ## What's proved
 The proofs are about calls that return. They take Stet's store and accounts on trust, including who
 is signed in, and that a newer id sorts after an older one.
@@ -19,15 +22,19 @@ is signed in, and that a newer id sorts after an older one.
 **For every mutation,** including any that's added later (src/rules.stet). These are also checked at
 each save. They're about changes, so they say nothing of rows that were saved before a rule existed.
 - Only those who played can mark a play.
-- A mark can be given, changed or removed only from its giver's own account, while they're in the
-  family. A sealed mark never changes.
+- A mark can be changed or removed only from its giver's own account, while they're in the family. A
+  sealed mark never changes.
+- Any other account can only give one that's missing. It has to be in the same family, and have the
+  giver's picture code while that isn't locked. The mark then records whose device it was.
+- Only your own account chooses or removes your code, or ends its lock. The exception is that a parent's
+  setting your password always erases it. Only your family can count a try against it.
 - While someone's mark is there, its play can't be deleted or moved to another game, and they can't
   be dropped from it or switched between winning and losing. Its game keeps its name, though the play's
   date can change. No game is ever deleted, and nobody who has been let in leaves the family's records.
 - Only a family's parents change its games and plays, let people in or change their roles. A play has
   only that family's game and people, and a date in 1900 or later. A family starts with a parent, and
   nobody changes their own role.
-- Once a parent has set someone's password, their account changes no mark, play, game, name or role
+- Once a parent has set someone's password, their account changes no mark, play, game, name, code or role
   until it has chosen another. No other account can lift that.
 - Each time that a parent sets a password, that parent and the time are recorded. No record is ever
   made up, changed or removed.
@@ -45,6 +52,22 @@ each save. They're about changes, so they say nothing of rows that were saved be
 - Code that sets someone else's password anywhere else, or changes their login, doesn't compile. Two
   other ways to change your own remain, and seal nothing: by giving the old one, and by a link that's
   mailed to the account's own address. That they need those is only tested.
+
+**Picture codes and rounds** (src/picture_code.stet, src/codes.stet, src/round.stet and src/routes.stet).
+A right code here is one with the saved hash. That no other of the 6,561 has it is only tested.
+- Choosing a code takes the password and two equal entries, and saves that code, unlocked. Removing one
+  takes the password.
+- A try for a mark is answered just when it's for that round's play, the player saw their present result
+  and the game's name, their mark is missing, both they and the owner are in the family, and they have a
+  code with under five wrong tries in a row. The pictures have no part in that. That the refusal's words
+  don't depend on them either is only tested.
+- A right try saves the face that was sent and clears the count. A wrong one saves no mark and adds one.
+  Neither touches another mark or code, or ends the round.
+- Of the two mutations that end a round, one takes the owner's password. The other takes the owner's
+  working code, and counts tries in the same way. A new one would need the same claims.
+- No request is taken as signed in until it has passed a check, which keeps a browser that's in a round
+  from every export but the round's own. Telling browsers apart by their cookies, and giving that check
+  the right ones and the right path, are only tested. The proofs below are about calls that pass it.
 
 **Invitations** (src/invitation.stet, src/account.stet and src/joining.stet).
 - If there's a phrase, the check for an account passes just that phrase or a code that finds a family,
@@ -76,7 +99,7 @@ src/figures.stet).
 **Marks and plays** (src/marks.stet, src/plays.stet and src/history.stet).
 - A player in the family can always give or take back their mark, unless it's sealed, they have a
   password to choose, or their result or the game's name has changed since they saw it. It's saved as it
-  was given, and a play's reply never has a mark beside the wrong name or game. That the reply has every
+  was given, and a play's reply never has a mark beside the wrong name, game or device. That the reply has every
   player is only tested.
 - A play that's accepted is saved as it was entered. That a valid one is accepted is only tested.
 
@@ -93,6 +116,9 @@ src/figures.stet).
 - Joining, roles, names and passwords, against a plain model (src/routes.tests). That covers what
   the generated access tests say that they can't try: `set_role` from those who may not use it, and
   replaying a mailed reset or the choice of a password.
+- Codes, locks and rounds, against a plain model (src/round_model.tests). That a round shows the right
+  players and no mark, that no code reaches a reply or a log, and that each other route refuses a browser
+  that's in a round (src/round.tests, and test/drawn_in_round.py for the pages that the server draws).
 - That a refused invitation makes no account or family, and that the phrase reaches no reply, log, mail
   or file (src/invitation.tests).
 - Accounts, the history's pages, reminders, and all that the page draws. The figures there are compared
@@ -112,6 +138,17 @@ marks that the child had already given stay sealed.
 Nor can it tell who is holding a device. Anyone who knows a child's password, or finds them still signed
 in, can act as that child. And someone can take a name that only looks like another, such as "Dl" for
 "Di", or one that its owner has given up.
+
+**Someone who watches the taps can learn a picture code.** In a round, which anyone in the family can
+start, they could then give any mark that its owner still owes. The play's screen would say whose device
+it was given on, and its owner could change it until it's sealed. They couldn't change a mark that has
+been given, or sign in. But **if it's the code of the phone's owner, they could end the round, and use that
+account** for all that doesn't ask for its password. So end a round out of sight, or by your password, and
+choose a new code if yours has been seen.
+
+Anyone in the family can lock someone's code with five wrong tries, or take four guesses after each time
+that it's used. Whoever has the server's data could work a code out from its hash. And a round guards only
+this app in this browser, and not the phone's mail or a password that the browser offers to fill in.
 
 **A child can go back to a password that a parent once set,** and that parent could then sign in as them.
 The one that they choose has to differ from the latest, but earlier ones aren't kept, and a later change

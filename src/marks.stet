@@ -1,4 +1,5 @@
 // A player's own marks. No export here takes a person's id, so none can reach anyone else's.
+// round.stet has the only other way to give one.
 import calls { Seen }
 import time
 import server/backend { Now, User }
