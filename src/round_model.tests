@@ -131,6 +131,9 @@ fn Table.take_step(edit self, model: Model, step: Step) -> Text {
       password_help.help(@people[0], @people[1])
       @people[1] = password_help.signed_in_again(@people[1], "cy")
       @passwords[1] = password_help.own_password
+
+      // Checking that his new password differs counts as a wrong try, and those have to be spaced.
+      scenarios.wait(1m)
     }
     :restart => {
       scenarios.kill()
@@ -170,6 +173,16 @@ type Steps = List<Step> where it.size <= 30
 
 test "codes, locks and rounds agree with a plain model" (steps: Steps) with scenarios {
   set_time_limit(5m)
+  compare_with_model(steps)
+}
+
+test "a code can be chosen and removed after many new passwords" with scenarios {
+  compare_with_model(
+    List.filled(12, Step.set_cys_password) + [:choose(:cy, :second), :remove_code(:cy)]
+  )
+}
+
+fn compare_with_model(steps: [Step]) {
   with_server(() => {
     var real = starting_table(), model = Model {}
     for step in steps {
