@@ -1,17 +1,7 @@
 // What a picture code is made of.
 
-// In the order that they're drawn. A saved code depends on their names, so don't change those.
-pub table Picture | label: Str {
-  cat             | "Cat"
-  sun             | "Sun"
-  fish            | "Fish"
-  apple           | "Apple"
-  car             | "Car"
-  tree            | "Tree"
-  rocket          | "Rocket"
-  heart           | "Heart"
-  house           | "House"
-}
+// They're numbered in the order that they're drawn.
+pub type Picture = Int where 1 <= it <= 9, "Tap one of the nine pictures."
 
 pub const code_size = 4
 

@@ -107,15 +107,15 @@ h1 a { font-weight: inherit }
 .pictures { display: grid; grid-template-columns: repeat(3, minmax(0, 1fr)); gap: .6rem }
 .pictures > button { display: grid; place-items: center; place-content: stretch; height: auto; aspect-ratio: 1; padding: 0; border-radius: var(--radius); color: #33281f; background: var(--tile); opacity: 1; scale: 1; filter: none; touch-action: manipulation; -webkit-tap-highlight-color: transparent }
 .pictures svg { width: 68%; height: 68%; color: inherit; fill: var(--paint); stroke-width: 1.3 }
-.picture-cat { --tile: #ffe6c7; --paint: #f5a04a }
-.picture-sun { --tile: #fff6c2; --paint: #ffd21f }
-.picture-fish { --tile: #cdeeff; --paint: #4db8f0 }
-.picture-apple { --tile: #e9f8c8; --paint: #a5d93b }
-.picture-car { --tile: #ffd9d4; --paint: #f0564a }
-.picture-tree { --tile: #cdf0df; --paint: #27a468 }
-.picture-rocket { --tile: #e4dbff; --paint: #a287f5 }
-.picture-heart { --tile: #ffdff0; --paint: #f770b5 }
-.picture-house { --tile: #ebe3d8; --paint: #c0946a }
+.picture-1 { --tile: #ffe6c7; --paint: #f5a04a }
+.picture-2 { --tile: #fff6c2; --paint: #ffd21f }
+.picture-3 { --tile: #cdeeff; --paint: #4db8f0 }
+.picture-4 { --tile: #e9f8c8; --paint: #a5d93b }
+.picture-5 { --tile: #ffd9d4; --paint: #f0564a }
+.picture-6 { --tile: #cdf0df; --paint: #27a468 }
+.picture-7 { --tile: #e4dbff; --paint: #a287f5 }
+.picture-8 { --tile: #ffdff0; --paint: #f770b5 }
+.picture-9 { --tile: #ebe3d8; --paint: #c0946a }
 
 /* A round */
 .round { max-width: 28rem; margin-inline: auto; padding: 1.25rem 1rem }

@@ -79,8 +79,7 @@ fn set_up_family(name: Str) -> Customer {
   for player in [copy parent, copy child, copy leaver] { give_mark(player, play_id, 2) }
 
   child.client.send(Server.codes.remove("a-password"))
-  for digits in ["1356", "8999", "4247"] { choose_code(parent, digits) }
-  choose_code(child, "4247")
+  for player in [copy parent, copy child] { choose_code(player, "4247") }
 
   mistake = record_play(parent, game_id, won: [parent], lost: [child])
   give_mark(child, mistake, 4)

@@ -26,8 +26,7 @@ pub fn parks_with_codes() -> Parks {
   parks
 }
 
-fn post_choice(person: Relative, names: [Str]) -> scenarios.Reply {
-  list = names.map(name => "\"{name}\"").join(",")
+fn post_choice(person: Relative, list: Str) -> scenarios.Reply {
   person.client.post(
     "/_calls/codes/choose",
     "\{\"pictures\":[{list}],\"again\":[{list}],\"password\":\"a-password\"}",
@@ -41,13 +40,13 @@ test "a choice takes the password, and the same four of the nine pictures twice"
     expect di.client.send(
       Server.codes.choose(numbered("4247"), numbered("4274"), "a-password")
     ) fails e and e.message == "Those two codes weren't the same."
-    expect post_choice(di, ["apple", "sun", "apple"]).status() == 400
-    expect post_choice(di, ["apple", "sun", "apple", "rocket", "cat"]).status() == 400
-    expect post_choice(di, ["apple", "sun", "apple", "dragon"]).status() == 400
+    expect post_choice(di, "4,2,4").status() == 400
+    expect post_choice(di, "4,2,4,7,1").status() == 400
+    for other in [0, 10] { expect post_choice(di, "4,2,4,{other}").status() == 400 }
     expect code_status(di) == :missing
 
     // It's Cy's too.
-    expect post_choice(di, ["apple", "sun", "apple", "rocket"]).status() == 200
+    expect post_choice(di, "4,2,4,7").status() == 200
     expect code_status(di) == :working
   })
 }
@@ -87,8 +86,12 @@ test "a parent's setting a password erases the code, and that password can't cho
 
 // ## The account screen
 
+const picture_names: List<Text> = [
+  "Cat", "Sun", "Fish", "Apple", "Car", "Tree", "Rocket", "Heart", "House",
+]
+
 pub fn tap_code(tab: BrowserTab, digits: Str) {
-  for picture in numbered(digits) { tab.click(picture.label) }
+  for picture in numbered(digits) { tab.click(picture_names[picture - 1]) }
 }
 
 // On a screen of 390 by 800 pixels.
@@ -141,6 +144,6 @@ test "on a phone, the nine pictures are all in reach, and each has its own name"
     tab.click("Choose a code")
     expect_pictures_in_reach(tab)
     expect List.filled_by(9, i => tab.name_of(css(".pictures button:nth-child({i + 1})")))
-      == ["Cat", "Sun", "Fish", "Apple", "Car", "Tree", "Rocket", "Heart", "House"]
+      == picture_names
   })
 }

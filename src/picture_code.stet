@@ -24,9 +24,7 @@ pub fn PictureCode.new(salt: Str, pictures: Pictures) -> PictureCode {
 }
 
 fn digest_of(salt: Str, pictures: Pictures) -> [u8; 32] {
-  sha256.sha256(
-    "{salt} {pictures[0].name} {pictures[1].name} {pictures[2].name} {pictures[3].name}"
-  )
+  sha256.sha256("{salt} {pictures[0]} {pictures[1]} {pictures[2]} {pictures[3]}")
 }
 
 pub spec fn PictureCode.matches(self, pictures: Pictures) -> Bool {

@@ -1,8 +1,7 @@
 import ../share/pictures { Picture }
 
-// "4247" is the fourth picture, the second, the fourth and the seventh.
 pub fn numbered(digits: Str) -> Pictures {
-  Pictures.of(digits.bytes.map(digit => Picture.all[digit - '1'])) else panic("not four pictures")
+  Pictures.of(digits.bytes.filter_map(digit => Picture.of(digit - '0'))) else panic("not a code")
 }
 
 // The proofs stop at the digest, so this checks that no other code has the same one.

@@ -442,14 +442,14 @@ test "no reply, log or file has a code, whether it's chosen, right, wrong or mal
       phone.client.post_call(turn(phone, cy, 1, "7424")),
       phone.client.post_call(turn(phone, cy, 1, "4247")),
       phone.client.post_call(Server.round.end_by_code(cys_code)),
-      phone.client.post("/_calls/round/end_by_code", `{"pictures":["apple","sun","rocket"]}`),
+      phone.client.post("/_calls/round/end_by_code", `{"pictures":[4,2,4,7,1]}`),
       phone.client.post_call(Server.round.show()),
     ]
 
     wait(2m)  // Some lines are only logged once a minute.
-    for name in ["apple", "rocket"] {
-      expect replies.all(reply => not reply.contains(name))
-      expect since.places_reached(name).is_empty() and scenarios.count_writes_containing(name) == 0
+    for code in ["4,2,4,7", "4, 2, 4, 7", "4 2 4 7", "7,4,2,4", "7, 4, 2, 4", "7 4 2 4"] {
+      expect replies.all(reply => not reply.contains(code))
+      expect since.places_reached(code).is_empty() and scenarios.count_writes_containing(code) == 0
     }
   })
 }

@@ -27,11 +27,11 @@ pub view PicturePad(on.finish: Pictures) {
       <span class="sr-only">"{@tapped.size} of {code_size} tapped"</span>
     </p>
     <div class="pictures" role="group" aria-label="Pictures">
-      for picture in Picture.all {
+      for picture in 1..=9 {
         <button
           type="button"
-          class="plain picture-{picture.name}"
-          aria-label={picture.label}
+          class="plain picture-{picture}"
+          aria-label={name_of(picture)}
           on.click={if @tapped.size < code_size { @tapped.push(picture) }}
         >
           <Icon name={drawing_of(picture)}/>
@@ -50,16 +50,29 @@ pub view WrongCode(is_shown: Bool) {
   </p>
 }
 
+// People remember their codes by these, so each has to keep its number.
+table name_of(picture: Picture) -> Str {
+  1    => "Cat"
+  2    => "Sun"
+  3    => "Fish"
+  4    => "Apple"
+  5    => "Car"
+  6    => "Tree"
+  7    => "Rocket"
+  8    => "Heart"
+  else => "House"
+}
+
 fn drawing_of(picture: Picture) -> icons.Drawing {
   match picture {
-    :cat => icons.cat
-    :sun => icons.sun
-    :fish => icons.fish
-    :apple => icons.apple
-    :car => icons.car
-    :tree => icons.tree_pine
-    :rocket => icons.rocket
-    :heart => icons.heart
-    :house => icons.house
+    1 => icons.cat
+    2 => icons.sun
+    3 => icons.fish
+    4 => icons.apple
+    5 => icons.car
+    6 => icons.tree_pine
+    7 => icons.rocket
+    8 => icons.heart
+    else => icons.house
   }
 }
