@@ -29,7 +29,7 @@ test "each route keeps families apart" with scenarios {
 // This fails if any request gets a 500, which would mean that an export lacks a refusal.
 test "no request breaks a rule" (seed: request_search.Seed) with scenarios {
   set_time_limit(20m)
-  request_search.run(with_server, seed, set_up_family, except: ["POST /_calls/round/start"])
+  request_search.run(with_server, seed, set_up_family)
 }
 
 // These list what's allowed, so that an export that's added later has to refuse them too.
@@ -86,14 +86,15 @@ fn set_up_family(name: Str) -> Customer {
   child.client.send(Server.marks.take_back(mistake))
   delete_play(parent, record_play(parent, game_id, won: [child], lost: []))
 
-  phone = phone_in_round(parent, name, mistake)
+  unmarked = record_play(parent, game_id, won: [parent], lost: [child])
+  phone = phone_in_round(parent, name, unmarked)
   phone.client.send(Server.round.end_by_password("a-password"))
-  phone.client.send(Server.round.start(mistake))
+  phone.client.send(Server.round.start(unmarked))
   expect end_with(phone, "1111") == :wrong and end_with(phone, "4247") == :right
-  phone.client.send(Server.round.start(mistake))
+  phone.client.send(Server.round.start(unmarked))
   expect give_by_code(phone, child, 3, "1111") == :wrong
   expect give_by_code(phone, child, 3, "4247") == :right
-  child.client.send(Server.marks.take_back(mistake))
+  child.client.send(Server.marks.take_back(unmarked))
 
   for other in [copy forgetful, copy helped] { password_help.help(parent, other) }
   locked = password_help.by_parents_password(helped, "help-{name}")
