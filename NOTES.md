@@ -1,7 +1,9 @@
 # Notes
 
 ## Open questions about the spec
-None.
+- Should "Last 12 months" shorten a run of wins? The ticket leaves out "every older play", but doesn't
+  name the warnings, and rule 8 says that only a loss ends a run. So for now a run counts older plays too,
+  and both choices show the same warnings.
 
 ## Rules that must always hold
 Who may see and do what:
@@ -49,6 +51,8 @@ Who may see and do what:
     A try that would be refused even with the right code isn't counted, and doesn't tell if it was right.
 19. A browser that's being passed round can see and do nothing else in its owner's name. Ending the
     round takes the owner's picture code or password.
+20. With "Last 12 months", no mark from an older play can move a score, a place or a verdict.
+21. Switching between "All time" and "Last 12 months" saves nothing.
 
 ## Other rules
 - People sign in with a username, or with an email address that they confirm by a mailed code.
@@ -79,6 +83,14 @@ Who may see and do what:
   were counted. So one person's mark can put a game first.
 - A game's score is rounded to a hundredth. Games with the same score share a place, and go by how
   many of the players have marked a loss, and then by name. One with no losing marks has no place.
+- The first screen goes by "All time", unless its address says "Last 12 months". Anyone can switch, and
+  that lasts through a reload and a change of players. The other screens always go by all time.
+- With "Last 12 months", its figures and "Played 2 times" come from the plays that are dated on or after
+  today's date a year ago, in UTC. On 29 February that's 28 February. When a play was recorded or marked
+  makes no difference.
+- A game with no recent losing mark from tonight's players is then under "Worth a try". Wherever the screen
+  says that something hasn't happened, it says that this is about the last 12 months.
+- On a phone, that choice doesn't push the ranking down, since the heading above it is shorter there.
 - The first screen warns of the runs of tonight's players. A play's screen warns of those that it
   added to.
 - A game is put away rather than deleted. It then keeps its plays, but isn't on the first screen.
