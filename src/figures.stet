@@ -2,8 +2,10 @@
 // it shares no helper with the code that it judges.
 part figure_lemmas
 
+import time
 import server/private_rows { Private }
 import ../share/marking { Outcome }
+import ../share/period { Period }
 import ../share/records { Go, Record }
 import ../share/roles { Role }
 import ../share/averages { Average, is_fair_average }
@@ -102,6 +104,22 @@ pub spec fn is_newest_first(plays: [Recorded]) -> Bool {
   }
 }
 
+// ## Which plays count
+
+// The last 12 months begin on today's date a year ago, and all time has no start.
+pub spec fn start_of(period: Period, today: time.Date) -> time.Date? {
+  day = if today.month == 2 and today.day == 29 { 28 } else { today.day }
+  if period == :all_time { none } else { time.Date.of(today.year - 1, today.month, day) }
+}
+
+pub spec fn is_older(play: Play, since: time.Date?) -> Bool {
+  since is some(start) and play.date < start
+}
+
+pub spec fn dated_from(plays: [Recorded], since: time.Date?) -> [Recorded] {
+  plays.filter(it => not is_older(it.play, since))
+}
+
 // ## One person's record
 
 pub spec fn went(it: Recorded, person_id: Str, side: Outcome) -> Bool {
@@ -128,13 +146,26 @@ pub spec fn is_record(
   person_id: Str,
   plays: [Recorded],
 ) -> Bool {
+  has_totals(record, db, family_id, person_id, plays) and has_run(record, person_id, plays)
+}
+
+pub spec fn has_totals(
+  record: Record,
+  db: State,
+  family_id: Str,
+  person_id: Str,
+  plays: [Recorded],
+) -> Bool {
   record.losing.total == plays.sum(it => points(db, family_id, it, person_id, :lost))
     and record.losing.count == plays.count(it => points(db, family_id, it, person_id, :lost) > 0)
     and record.winning.total == plays.sum(it => points(db, family_id, it, person_id, :won))
     and record.winning.count == plays.count(it => points(db, family_id, it, person_id, :won) > 0)
     and record.losses == plays.count(it => went(it, person_id, :lost))
     and record.wins == plays.count(it => went(it, person_id, :won))
-    and record.run == plays.count(it => is_in_run(it, plays, person_id))
+}
+
+pub spec fn has_run(record: Record, person_id: Str, plays: [Recorded]) -> Bool {
+  record.run == plays.count(it => is_in_run(it, plays, person_id))
 }
 
 pub spec fn of_game(plays: [Recorded], game_id: Str) -> [Recorded] {
@@ -184,15 +215,18 @@ pub spec fn player_ids(report: GameReport) -> [Text] {
   report.players.map(player => player.person_id)
 }
 
-// Each player's figures come from that game's saved plays, and the game's from theirs.
-pub spec fn is_report(report: GameReport, db: State, family_id: Str) -> Bool {
+// Each player's figures come from that game's saved plays, and the game's from theirs. A play
+// from before `since` counts in a run, and in nothing else.
+pub spec fn is_report(report: GameReport, db: State, family_id: Str, since: time.Date?) -> Bool {
   plays = of_game(saved_plays(db, family_id), report.id)
+  counted = dated_from(plays, since)
   db.games.row((family_id, report.id))?.name == report.details.name
-    and report.play_count == plays.size
+    and report.play_count == counted.size
     and is_opinion(report.opinion, report.players.map(player => player.record))
     and every player in report.players {
       db.names.row(player.person_id) == player.name
-        and is_record(player.record, db, family_id, player.person_id, plays)
+        and has_totals(player.record, db, family_id, player.person_id, counted)
+        and has_run(player.record, player.person_id, plays)
     }
 }
 

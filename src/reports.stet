@@ -1,6 +1,8 @@
 // What the marks add up to.
-import server/backend { User }
+import time
+import server/backend { Now, User }
 import ../share/lineup
+import ../share/period { Period }
 import ../share/records { Go, record_of }
 import ./access { Person, Viewer }
 import ./figures
@@ -11,18 +13,26 @@ import ./state { Recorded, State }
 
 pub data Placed { place: Int?, report: GameReport }
 
-pub data Tonight { family: List<Person>, games: List<Placed>, is_parent: Bool }
+pub data Tonight { family: List<Person>, games: List<Placed>, period: Period, is_parent: Bool }
 
-// Ranks the games for everyone who isn't `away`.
-export query tonight(user: User, db: State, away: Text) -> Tonight {
+// Ranks the games for everyone who isn't `away`, by the plays in that period.
+export query tonight(
+  user: User,
+  db: State,
+  now: Now,
+  away: Text,
+  period: Period = :all_time,
+) -> Tonight {
   spec family_id = figures.family_of(db, user.id) else ""
+  spec start = figures.start_of(period, time.date(now))
   claim succeeds == figures.is_admitted(db, user.id)
+  claim if succeeds { result.period == period }
 
-  // Each game's figures come from the marks of tonight's players, who each count once.
+  // Each game's figures come from the period's marks by tonight's players, who each count once.
   claim if succeeds {
     every placed in result.games {
       figures.is_lineup(figures.player_ids(placed.report), db, family_id, away)
-        and figures.is_report(placed.report, db, family_id)
+        and figures.is_report(placed.report, db, family_id, start)
     }
   }
 
@@ -52,7 +62,9 @@ export query tonight(user: User, db: State, away: Text) -> Tonight {
   spec ids = players.map(person => person.id)
   prove players.all_distinct(person => person.id)
   prove figures.is_lineup(ids, db, family_id, away)
-  on_shelf = reports_for(db, viewer, players).filter(report => not report.details.is_put_away)
+  since = period.first_day(time.date(now))
+  on_shelf =
+    reports_for(db, viewer, players, since).filter(report => not report.details.is_put_away)
   prove on_shelf.all_distinct(report => report.id)
   on_offer = ranking.ranked(on_shelf)
   proof permutation_distinct(on_offer, on_shelf, report => report.id)
@@ -61,6 +73,7 @@ export query tonight(user: User, db: State, away: Text) -> Tonight {
   Tonight {
     family,
     games: on_offer.map(report => Placed { place: ranking.place_of(report, on_offer), report }),
+    period,
     is_parent: viewer.is_parent(),
   }
 }
@@ -73,12 +86,15 @@ export query shelf(user: User, db: State) -> Shelf {
   claim if succeeds {
     every report in result.games {
       figures.is_whole_family(figures.player_ids(report), db, family_id)
-        and figures.is_report(report, db, family_id)
+        and figures.is_report(report, db, family_id, since: none)
     }
   }
 
   viewer = access.viewer_for(db, user)
-  Shelf { games: reports_for(db, viewer, current_family(db, viewer)), may_edit: viewer.is_parent() }
+  Shelf {
+    games: reports_for(db, viewer, current_family(db, viewer), since: none),
+    may_edit: viewer.is_parent(),
+  }
 }
 
 const latest_count = 10
@@ -90,14 +106,14 @@ export query about_game(user: User, db: State, id: Text) -> AboutGame {
   claim if succeeds {
     result.report.id == id
       and figures.is_whole_family(figures.player_ids(result.report), db, family_id)
-      and figures.is_report(result.report, db, family_id)
+      and figures.is_report(result.report, db, family_id, since: none)
   }
 
   viewer = access.viewer_for(db, user)
   game = ShelfGame { id, details: games.Details(access.game(db, viewer, id)) }
   plays = plays_of(id, access.plays(db, viewer))
   AboutGame {
-    report: report_for(db, viewer, game, current_family(db, viewer), plays),
+    report: report_for(db, viewer, game, current_family(db, viewer), plays, since: none),
     latest: plays[..min(latest_count, plays.size)].map(
       it => history.show(db, viewer, it.id, it.play)
     ),
@@ -114,7 +130,7 @@ export query about_person(user: User, db: State, id: Text) -> AboutPerson {
     every report in result.games {
       report.players.size == 1
         and report.players[0].person_id == id
-        and figures.is_report(report, db, family_id)
+        and figures.is_report(report, db, family_id, since: none)
     }
   }
 
@@ -131,7 +147,7 @@ export query about_person(user: User, db: State, id: Text) -> AboutPerson {
 
   viewer = access.viewer_for(db, user)
   person = access.person(db, viewer, id)
-  played = reports_for(db, viewer, [person])
+  played = reports_for(db, viewer, [person], since: none)
     .filter(report => report.players.any(player => player.record.wins + player.record.losses > 0))
   AboutPerson {
     overall: player_record(db, viewer, person, access.plays(db, viewer)),
@@ -198,11 +214,11 @@ fn current_family(db: State, viewer: Viewer) -> List<Person> {
 }
 
 // What these players think of each game, in the order of the games' names.
-fn reports_for(db: State, viewer: Viewer, people: [Person]) -> List<GameReport> {
+fn reports_for(db: State, viewer: Viewer, people: [Person], since: time.Date?) -> List<GameReport> {
   proved require every person in people { db.names.row(person.id) == person.name }
   claim result.all_distinct(report => report.id)
   claim every report in result {
-    figures.is_report(report, db, viewer.family_id)
+    figures.is_report(report, db, viewer.family_id, since)
       and identical(figures.player_ids(report), people.map(person => person.id))
       and db.games.row((viewer.family_id, report.id))?.is_put_away == report.details.is_put_away
   }
@@ -216,7 +232,7 @@ fn reports_for(db: State, viewer: Viewer, people: [Person]) -> List<GameReport> 
   all_plays = access.plays(db, viewer)
   games.shelf_games(db, viewer).map(game => {
     proof figures.keep_one_game(all_plays, db, viewer.family_id, game.id)
-    report_for(db, viewer, game, people, plays_of(game.id, all_plays))
+    report_for(db, viewer, game, people, plays_of(game.id, all_plays), since)
   })
 }
 
@@ -227,12 +243,20 @@ fn plays_of(game_id: Str, plays: [Recorded]) -> List<Recorded> {
   plays.filter(it => it.play.game_id == game_id)
 }
 
+fn plays_since(since: time.Date?, plays: [Recorded]) -> List<Recorded> {
+  claim identical(result, figures.dated_from(plays, since))
+  claim if figures.is_newest_first(plays) { figures.is_newest_first(result) }
+
+  plays.filter(it => if since is some(first_day) { it.play.date >= first_day } else { true })
+}
+
 fn report_for(
   db: State,
   viewer: Viewer,
   game: ShelfGame,
   people: [Person],
   newest_first: [Recorded],
+  since: time.Date?,
 ) -> GameReport {
   spec saved = figures.of_game(figures.saved_plays(db, viewer.family_id), game.id)
   proved require figures.is_newest_first(newest_first) and is_permutation(newest_first, saved)
@@ -240,15 +264,25 @@ fn report_for(
   proved require every person in people { db.names.row(person.id) == person.name }
   claim result.id == game.id and result.details == game.details
   claim identical(figures.player_ids(result), people.map(person => person.id))
-  claim figures.is_report(result, db, viewer.family_id)
+  claim figures.is_report(result, db, viewer.family_id, since)
 
-  players = people.map(person => player_record(db, viewer, person, newest_first))
+  counted = plays_since(since, newest_first)
+  players = people.map(person => {
+    var player = player_record(db, viewer, person, counted)
+
+    // Only a loss ends a run, so it may go back further than the plays that count.
+    if counted.size < newest_first.size {
+      player.record.run = player_record(db, viewer, person, newest_first).record.run
+    }
+
+    player
+  })
 
   GameReport {
     id: game.id,
     details: game.details,
-    play_count: newest_first.size,
-    last_played: newest_first.first()?.play.date,
+    play_count: counted.size,
+    last_played: counted.first()?.play.date,
     opinion: ranking.opinion_of(players.map(player => player.record)),
     players,
   }

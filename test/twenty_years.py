@@ -18,6 +18,11 @@ from fractions import Fraction
 
 PORT = int(os.environ["PORT"])
 WEEKS, GAMES = 1000, 60
+PERIODS = ["all_time", "last_12_months"]
+
+
+def today():
+    return datetime.datetime.now(datetime.timezone.utc).date()
 
 
 def start_server():
@@ -80,6 +85,7 @@ class Years:
 
     def __init__(self, family):
         self.chance, self.family, self.parent, self.plays = random.Random(1), family, family[0], []
+        self.began = today() - datetime.timedelta(weeks=WEEKS)
         self.games = {self.parent.call("games/add", details={"name": f"Game {n:02}"}): n for n in range(GAMES)}
 
     def new_play(self, week):
@@ -87,7 +93,7 @@ class Years:
         game = list(self.games)[int(self.chance.random() ** 3 * (GAMES - 1))]
         players = self.chance.sample(self.family, self.chance.randint(2, 4))
         outcomes = {player.id: self.chance.choice(["won", "lost"]) for player in players}
-        return Play(game, str(datetime.date(2000, 1, 1) + datetime.timedelta(weeks=week)), outcomes)
+        return Play(game, str(self.began + datetime.timedelta(weeks=week)), outcomes)
 
     def record(self, play):
         play.id = self.parent.call("plays/record", entry=play.entry())
@@ -179,31 +185,40 @@ def expected_opinion(players):
     return dict(losing=losing, winning=winning, heard=heard, verdict=verdict)
 
 
-def check_tonight(years, present, away):
+def check_tonight(years, present, away, period):
     """Returns the reply's reports."""
-    expected = []
+    day = today()
+    shown = years.family[2].call("reports/tonight", away=",".join(person.id for person in away), period=period)["games"]
+    if today() != day:  # Midnight came, so there's no telling which day the server went by.
+        return check_tonight(years, present, away, period)
+
+    start = "" if period == "all_time" else f"{day.year - 1}-{day:%m-%d}".replace("-02-29", "-02-28")
+    expected, counted = [], {}
     for game in years.games:
-        players = [expected_record(years.oldest_first(game), person) for person in present]
+        plays = years.oldest_first(game)
+        counted[game] = [play for play in plays if play.date >= start]
+        players = [expected_record(counted[game], person) for person in present]
+        for player, person in zip(players, present):
+            player["record"]["run"] = expected_record(plays, person)["record"]["run"]
         expected.append((game, players, expected_opinion(players)))
     expected.sort(key=lambda it: (-(it[2]["losing"] or 0), -it[2]["heard"]))
     scores = [opinion["losing"] for _, _, opinion in expected]
 
-    shown = years.family[2].call("reports/tonight", away=",".join(person.id for person in away))["games"]
     assert [placed["report"]["id"] for placed in shown] == [game for game, _, _ in expected]
     for placed, (game, players, opinion) in zip(shown, expected):
         report = placed["report"]
         assert report["players"] == players, (report["players"], players)
         assert {key: report["opinion"].get(key) for key in opinion} == opinion, (report["opinion"], opinion)
         assert placed.get("place") == (opinion["losing"] and scores.index(opinion["losing"]) + 1), placed
-        assert report["play_count"] == len(years.oldest_first(game))
+        assert report["play_count"] == len(counted[game])
     return shown
 
 
-def check_every_lineup(years):
+def check_every_lineup(years, period):
     reached = Counter()
     for size in range(len(years.family) + 1):
         for away in itertools.combinations(years.family, size):
-            shown = check_tonight(years, [person for person in years.family if person not in away], away)
+            shown = check_tonight(years, [person for person in years.family if person not in away], away, period)
             places = [placed["place"] for placed in shown if placed.get("place")]
             reached["tie"] += len(places) - len(set(places))
             reached.update(placed["report"]["opinion"]["verdict"] for placed in shown)
@@ -234,15 +249,17 @@ try:
             server = start_server()
             years.rematch(years.plays[-1])  # It has to come after those from before the restart.
 
-    began = time.monotonic()
-    years.parent.call("reports/tonight", away="")
-    print(f"Ranked {GAMES} games from {len(years.plays)} plays in {(time.monotonic() - began) * 1000:.0f} ms.")
-    check_every_lineup(years)
+    for period in PERIODS:
+        began = time.monotonic()
+        years.parent.call("reports/tonight", away="", period=period)
+        print(f"{period}: ranked {GAMES} games from {len(years.plays)} plays in {(time.monotonic() - began) * 1000:.0f} ms.")
+        check_every_lineup(years, period)
     check_runs_after_each_play(years)
 
     leaver = years.family[-1]
     years.parent.call("family/set_role", seen=dict(id=leaver.id, name=leaver.name, role="child"), role="removed")
-    check_tonight(years, years.family[:-1], away=[])
+    for period in PERIODS:
+        check_tonight(years, years.family[:-1], away=[], period=period)
 finally:
     server.kill()
     server.wait()
