@@ -75,7 +75,7 @@ test "long names fit on every screen, and in what opens over them" with test_tab
 
     // Each has an address, and then what to press there.
     tours: List<List<Text>> = [
-      ["/", "Fun"],
+      ["/", "Fun", "Last 12 months"],
       ["/plays"],
       ["/plays/{ids[2]}"],
       ["/plays/{ids[0]}/correct", "{long("Cy")} sat out", "Save"],

@@ -1,4 +1,5 @@
 // The first screen's choice between "All time" and "Last 12 months". A scene starts on 2027-03-01.
+import test_tabs { BrowserTab, css }
 import server/scenarios
 import ../share/averages { average_text }
 import ../share/period { Period }
@@ -93,5 +94,141 @@ test "a play that's dated tomorrow in UTC is recent" {
     play_id = record_play(ann, add_game(ann, "Uno"), won: [], lost: [ann], date: "2027-03-02")
     give_mark(ann, play_id, 4)
     expect places(ann, :last_12_months) == ["1 Uno 4.00"]
+  })
+}
+
+// ## The screen
+
+fn chosen(tab: BrowserTab) -> List<Text> { tab.texts(css(".segmented [aria-pressed=true]")) }
+
+// Like `places`, as the screen shows them.
+fn shown(tab: BrowserTab) -> List<Text> {
+  (names, scores) = (tab.texts(css(".ranking h3")), tab.texts(css(".figure b")))
+  numbers = tab.texts(css(".place"))
+  List.filled_by(names.size, i => "{numbers[i]} {names[i]} {scores[i]}")
+}
+
+test "the first screen opens on all time, even if its address has an unknown choice"
+    with test_tabs {
+  with_server(() => {
+    cy = five_plays().cy
+    for address in ["/", "/?period=last_week", "/?period=", "/?period=1", "/?period=%FF"] {
+      tab = cy.client.open_tab("{address}")
+      expect chosen(tab) == ["All time"]
+      expect shown(tab) == ["1 Ludo 3.50", "2 Catan 3.33", "3 Uno 3.17"]
+      expect tab.texts(css(".only-for-winners p")) == ["None so far, for these players."]
+      tab.click("Last 12 months")
+      expect shown(tab) == ["1 Catan 4.50", "2 Uno 2.00"]
+      tab.close()
+    }
+  })
+}
+
+test "a child chooses the last 12 months, which saves nothing, and can switch back" with test_tabs {
+  with_server(() => {
+    tab = five_plays().cy.client.open_tab("/")
+    (all_time, saved) = (tab.screen(), scenarios.stored_rows())
+    tab.click("Last 12 months")
+    expect chosen(tab) == ["Last 12 months"]
+    expect shown(tab) == ["1 Catan 4.50", "2 Uno 2.00"]
+    expect tab.texts(css(".figure small")) == ["2 of 3 counted", "2 of 3 counted"]
+    expect tab.texts(css(".about small")) == ["Played once", "Played once"]
+    expect tab.texts(css(".seat-chip"))
+      == ["Ann 4.00", "Bo –", "Cy 5.00", "Ann –", "Bo 2.00", "Cy 2.00"]
+    expect tab.texts(css(".ranking .badge"))
+      == ["Fun even when you lose", "Fun only for the winner"]
+    expect tab.texts(css(".only-for-winners a")) == ["Uno"]
+    expect tab.texts(css(".only-for-winners b")) == ["2.00", "5.00"]
+    expect tab.texts(css(".unranked :is(p, a, small)")) == [
+      "Nobody here has a losing mark for these games from a play in the last 12 months.",
+      "Ludo",
+      "Not played in the last 12 months",
+    ]
+
+    tab.click("All time")
+    expect tab.screen() == all_time and tab.address() == "/"
+    expect scenarios.stored_rows() == saved
+  })
+}
+
+test "the choice lasts through a change of players and a reload, on that phone alone"
+    with test_tabs {
+  with_server(() => {
+    Years { ann, bo, .. } = five_plays()
+    tab = ann.client.open_tab("/")
+    tab.click("Last 12 months")
+    tab.click("Cy is playing")
+    tab.reload()
+    expect chosen(tab) == ["Last 12 months"]
+    expect tab.attribute("Cy is playing", "aria-pressed") == "false"
+    expect shown(tab) == ["1 Catan 4.00", "2 Uno 2.00"]
+    expect tab.texts(css(".figure small")) == ["1 of 2 counted", "1 of 2 counted"]
+    expect chosen(bo.client.open_tab("/")) == ["All time"]
+
+    tab.click("All time")
+    expect shown(tab) == ["1 Uno 3.75", "2 Catan 3.50", "3 Ludo 3.00"]
+  })
+}
+
+test "the other screens go by all time" with test_tabs {
+  with_server(() => {
+    tab = five_plays().cy.client.open_tab("/")
+    tab.click("Last 12 months")
+    tab.click("Catan")
+    expect tab.texts(css(".stats dd"))[..2] == ["3.33", "3 of 3 counted"]
+    tab.back()
+    expect chosen(tab) == ["Last 12 months"]
+    tab.click("Games")
+    expect tab.texts(css(".bar.lost")) == ["3.33", "3.50", "3.17"]
+    tab.click(css("nav a", text: "Plays"))
+    expect tab.count(css(".plays > li")) == 5
+  })
+}
+
+test "a play stops being recent at midnight in UTC, even on a screen that's left open"
+    with test_tabs {
+  with_server(() => {
+    cy = five_plays().cy
+    scenarios.wait(14h + 55m)
+    tab = cy.client.open_tab("/?period=last_12_months")
+    expect shown(tab) == ["1 Catan 4.50", "2 Uno 2.00"]
+    scenarios.wait(6m)
+    expect shown(tab) == ["1 Uno 2.00"]
+    expect tab.texts(css(".unranked a")) == ["Catan", "Ludo"]
+  })
+}
+
+test "a run still counts older plays, and the words stay true when nothing is ranked"
+    with test_tabs {
+  with_server(() => {
+    ann = founder("Ann")
+    cy = relative(ann, "Cy", :child)
+    (risk, uno) = (add_game(ann, "Risk"), add_game(ann, "Uno"))
+    for date in ["2024-01-01", "2025-01-01", "2026-02-28"] {
+      for game_id in [copy risk, copy uno] {
+        play_id = record_play(ann, game_id, won: [ann], lost: [cy], date)
+        give_mark(ann, play_id, 5)
+        give_mark(cy, play_id, 1)
+      }
+    }
+
+    _ = record_play(ann, uno, won: [ann], lost: [cy], date: "2027-01-01")
+    tab = cy.client.open_tab("/?period=last_12_months")
+    expect tab.texts(css(".run-warning"))
+      == ["Ann has won Risk 3 times running.", "Ann has won Uno 4 times running."]
+    expect tab.has_text(css(".empty"), "has lost at it in the last 12 months")
+    expect tab.texts(css(".only-for-winners p"))
+      == ["None in the last 12 months, for these players."]
+    expect tab.texts(css(".unranked small")) == ["Not played in the last 12 months", "Played once"]
+  })
+}
+
+test "until the other choice's figures come, the words are those for the ones that show"
+    with test_tabs {
+  with_server(() => {
+    tab = five_plays().cy.client.open_tab("/?period=last_12_months")
+    tab.set_network(:offline)
+    tab.click("All time")
+    expect tab.texts(css(".unranked small")) == ["Not played in the last 12 months"]
   })
 }

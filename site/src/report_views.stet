@@ -3,6 +3,7 @@ import icons { Icon }
 import locale
 import ../../share/averages { Average, average_text }
 import ../../share/marking { Outcome }
+import ../../share/period { Period }
 import ../../share/records { Record }
 import ../../src/games { Details }
 import ../../src/ranking { PlayerRecord, Verdict }
@@ -28,9 +29,10 @@ pub view VerdictBadge(verdict: Verdict) {
 }
 
 // Such as "Played 3 times · 20 minutes · Up to 4 players".
-pub fn game_facts(details: Details, play_count: Int) -> Text {
+pub fn game_facts(details: Details, play_count: Int, period: Period = :all_time) -> Text {
   var facts: List<Text> = [
     match play_count {
+      0 if period == :last_12_months => "Not played in the last 12 months"
       0 => "Not played yet"
       1 => "Played once"
       else => "Played {play_count} times"

@@ -3,6 +3,7 @@ import avatar { Avatar }
 import icons { Icon }
 import ../../share/averages { average_text }
 import ../../share/lineup
+import ../../share/period { Period }
 import ../../src/account
 import ../../src/marks
 import ../../src/ranking { GameReport, PlayerRecord }
@@ -11,8 +12,8 @@ import ./layout { Shell }
 import ./mark_views { BallotCard, Face }
 import ./report_views { MarkBars, RunWarnings, VerdictBadge, game_facts }
 
-view TonightScreen(edit away: Text = "") at "/" in Shell {
-  live tonight = await Server.reports.tonight(@away)
+view TonightScreen(edit away: Text = "", edit period: Period = :all_time) at "/" in Shell {
+  live tonight = await Server.reports.tonight(@away, @period)
   live owed = await Server.marks.owed()
   live code_status = await Server.account.my_code_status()
 
@@ -55,6 +56,11 @@ view TonightScreen(edit away: Text = "") at "/" in Shell {
       </button>
     }
   </div>
+  <div class="segmented" role="group" aria-label="Which plays count">
+    for choice in Period.all {
+      <button aria-pressed={choice == @period} on.click={@period = choice}>{choice.label}</button>
+    }
+  </div>
   if @tonight.games.is_empty() {
     <FirstSteps is_parent={@tonight.is_parent}/>
   } else if @tonight.family.all(person => lineup.is_away(@away, person.id)) {
@@ -81,6 +87,8 @@ view FirstSteps(is_parent: Bool) {
   </section>
 }
 
+// Its words go by the reply's period, since the old reply stays on the screen until the next one
+// comes.
 view Suggestions(tonight: Tonight, away: Str) {
   live all_reports = tonight.games.map(placed => placed.report)
 
@@ -91,7 +99,10 @@ view Suggestions(tonight: Tonight, away: Str) {
       }
       if tonight.games.all(placed => placed.place is none) {
         <p class="empty">
-          "A game is ranked once one of these players has lost at it and given a mark."
+          match tonight.period {
+            :all_time => "A game is ranked once one of these players has lost at it and given a mark."
+            :last_12_months => "A game is ranked once one of these players has lost at it in the last 12 months, and given a mark."
+          }
         </p>
       }
       <ol class="ranking">
@@ -114,8 +125,12 @@ view Suggestions(tonight: Tonight, away: Str) {
     <aside class="stack">
       <OnlyForWinners
         listed={@all_reports.filter(report => report.opinion.verdict == :only_for_winner)}
+        period={tonight.period}
       />
-      <Unranked listed={@all_reports.filter(report => report.opinion.verdict == :unknown)}/>
+      <Unranked
+        listed={@all_reports.filter(report => report.opinion.verdict == :unknown)}
+        period={tonight.period}
+      />
     </aside>
   </div>
 }
@@ -161,10 +176,17 @@ view LosingChip(player: PlayerRecord) {
   </span>
 }
 
-view OnlyForWinners(listed: List<GameReport>) {
+view OnlyForWinners(listed: List<GameReport>, period: Period) {
   <section class="card only-for-winners">
     <h2><Icon name={icons.crown} class="won"/>"Fun only for the winner"</h2>
-    if listed.is_empty() { <p class="muted">"None so far, for these players."</p> }
+    if listed.is_empty() {
+      <p class="muted">
+        match period {
+          :all_time => "None so far, for these players."
+          :last_12_months => "None in the last 12 months, for these players."
+        }
+      </p>
+    }
     <ul class="list">
       for report in listed {
         <li>
@@ -178,17 +200,22 @@ view OnlyForWinners(listed: List<GameReport>) {
   </section>
 }
 
-view Unranked(listed: List<GameReport>) {
+view Unranked(listed: List<GameReport>, period: Period) {
   if not listed.is_empty() {
     <section class="card unranked">
       <h2><Icon name={icons.sparkles} class="lost"/>"Worth a try"</h2>
-      <p class="muted">"Nobody here has marked a loss at these games yet."</p>
+      <p class="muted">
+        match period {
+          :all_time => "Nobody here has marked a loss at these games yet."
+          :last_12_months => "Nobody here has a losing mark for these games from a play in the last 12 months."
+        }
+      </p>
       <ul class="list">
         for report in listed {
           <li>
             <div>
               <a href="/games/{report.id}">{report.details.name}</a>
-              <small>{game_facts(report.details, report.play_count)}</small>
+              <small>{game_facts(report.details, report.play_count, period)}</small>
             </div>
           </li>
         }
