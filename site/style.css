@@ -130,6 +130,19 @@ h1 a { font-weight: inherit }
 .wrong-code > svg { width: 2rem; height: 2rem }
 
 /* Tonight */
+.row.choices { justify-content: space-between; gap: .5rem 1rem }
+/* On a phone, held either way, these make up for the row that the choice of period may take. */
+@media (max-width: 48rem), (max-height: 30rem) {
+  .shell > main:has(> .tonight) { padding-top: .75rem }
+  .shell > main > .tonight { margin-bottom: 0 }
+  .shell > main > .choices { margin-block: .6rem .75rem }
+  .tonight hgroup { display: flex; flex: 1 1 20rem; flex-wrap: wrap; align-items: baseline; column-gap: .75rem }
+  .tonight h1 { font-size: 1.4rem }
+  .tonight p { font-size: .875rem }
+  .tonight .wide-only { display: none }
+  .tonight .narrow-only { display: inline }
+  .choices .lineup > button { padding-block: .2rem; padding-inline-start: .25rem }
+}
 .lineup { gap: .6rem }
 .lineup > button { max-width: 100%; height: auto; padding: .35rem .9rem .35rem .4rem; border: 1.5px solid var(--input); border-radius: 2rem; font-weight: 600 }
 .lineup > button[aria-pressed=true] { border-color: var(--ring); color: var(--primary-text); background: var(--card) }

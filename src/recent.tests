@@ -232,3 +232,37 @@ test "until the other choice's figures come, the words are those for the ones th
     expect tab.texts(css(".unranked small")) == ["Not played in the last 12 months"]
   })
 }
+
+// Each has a screen's width and height, and how far down a parent's and a child's ranking began
+// there before there was a choice.
+const phones: List<(Int, Int, F64, F64)> = [
+  (320, 568, 417.0, 357.0),
+  (360, 740, 336.0, 276.0),
+  (390, 844, 336.0, 276.0),
+  (430, 932, 302.0, 242.0),
+  (667, 375, 279.0, 219.0),
+  (844, 390, 240.0, 240.0),
+]
+
+test "on a phone, the choice doesn't push the ranking down" with test_tabs {
+  set_time_limit(2m)
+  with_server(() => {
+    Years { ann, cy, .. } = five_plays()
+    for person in [copy ann, cy] {
+      // A touch screen has taller buttons, and has to be added before the page loads.
+      person.client.open_tab("/", browser: person.id).close()
+      tab = test_tabs.open_blank_tab(person.id)
+      tab.add_touch_screen()
+      tab.visit("/")
+      for period in Period.all {
+        tab.click(period.label)
+        for (width, height, for_parent, for_child) in phones {
+          tab.resize(width, height)
+          top = tab.bounding_box(css(".ranking")).y
+          expect 0.0 < top <= if person.id == ann.id { for_parent } else { for_child }
+          expect tab.bounding_box(period.label).y < top
+        }
+      }
+    }
+  })
+}

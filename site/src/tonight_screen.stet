@@ -31,10 +31,14 @@ view TonightScreen(edit away: Text = "", edit period: Period = :all_time) at "/"
   if @owed.first() is some(ballot) {
     <BallotCard ballot={ballot} others={@owed.size - 1}/>
   }
-  <header>
+  <header class="tonight">
     <hgroup>
       <h1>"What shall we play tonight?"</h1>
-      <p>"Ranked by how much these players have enjoyed losing. Tap anyone who isn't here."</p>
+      <p>
+        <span class="wide-only">"Ranked by how much these players have enjoyed losing."</span>
+        <span class="narrow-only">"Ranked by the losers."</span>
+        " Tap anyone who isn't here."
+      </p>
     </hgroup>
     if @tonight.is_parent {
       <a class="button primary" href="/record?away={@away}">
@@ -42,24 +46,26 @@ view TonightScreen(edit away: Text = "", edit period: Period = :all_time) at "/"
       </a>
     }
   </header>
-  <div class="chips lineup" role="group" aria-label="Tonight's players">
-    for person in @tonight.family {
-      is_playing = not lineup.is_away(@away, person.id)
-      <button
-        aria-label="{person.name} is playing"
-        aria-pressed={is_playing}
-        on.click={@away = lineup.toggled(@away, person.id)}
-      >
-        <Avatar name={person.name}/>
-        {person.name}
-        <Icon name={if is_playing { icons.check } else { icons.plus }}/>
-      </button>
-    }
-  </div>
-  <div class="segmented" role="group" aria-label="Which plays count">
-    for choice in Period.all {
-      <button aria-pressed={choice == @period} on.click={@period = choice}>{choice.label}</button>
-    }
+  <div class="row choices">
+    <div class="chips lineup" role="group" aria-label="Tonight's players">
+      for person in @tonight.family {
+        is_playing = not lineup.is_away(@away, person.id)
+        <button
+          aria-label="{person.name} is playing"
+          aria-pressed={is_playing}
+          on.click={@away = lineup.toggled(@away, person.id)}
+        >
+          <Avatar name={person.name}/>
+          {person.name}
+          <Icon name={if is_playing { icons.check } else { icons.plus }}/>
+        </button>
+      }
+    </div>
+    <div class="segmented" role="group" aria-label="Which plays count">
+      for choice in Period.all {
+        <button aria-pressed={choice == @period} on.click={@period = choice}>{choice.label}</button>
+      }
+    </div>
   </div>
   if @tonight.games.is_empty() {
     <FirstSteps is_parent={@tonight.is_parent}/>
