@@ -131,19 +131,16 @@ pub proof fn run_is_counted(
 
 pub proof fn order_is_ignored(
   record: Record,
-  db: State,
-  family_id: Str,
   person_id: Str,
   plays: [Recorded],
   others: [Recorded],
 ) {
-  about is_record(record, db, family_id, person_id, plays),
-    is_record(record, db, family_id, person_id, others)
+  about has_run(record, person_id, plays), has_run(record, person_id, others)
 
   require is_permutation(plays, others)
-  require is_record(record, db, family_id, person_id, plays)
+  require has_run(record, person_id, plays)
 
-  claim is_record(record, db, family_id, person_id, others)
+  claim has_run(record, person_id, others)
 
   count_same(others, it => is_in_run(it, plays, person_id), it => is_in_run(it, others, person_id))
 }
@@ -168,4 +165,34 @@ pub proof fn keep_one_game(plays: [Recorded], db: State, family_id: Str, game_id
   }
 
   permutation_filter(plays, saved_plays(db, family_id), it => it.play.game_id == game_id)
+}
+
+// ## The same marks make the same figures
+
+pub proof fn same_totals(
+  record: Record,
+  db: State,
+  other: State,
+  family_id: Str,
+  person_id: Str,
+  plays: [Recorded],
+) {
+  require every it in plays {
+    mark_at(db, family_id, it.id, person_id) == mark_at(other, family_id, it.id, person_id)
+  }
+
+  claim has_totals(record, db, family_id, person_id, plays)
+    == has_totals(record, other, family_id, person_id, plays)
+}
+
+pub proof fn same_opinion(opinion: Opinion, players: [Record], other: Opinion, others: [Record]) {
+  require is_opinion(opinion, players) and is_opinion(other, others)
+  require players.size == others.size and every i in 0..players.size {
+    players[i].losing == others[i].losing and players[i].winning == others[i].winning
+  }
+
+  claim opinion == other
+
+  prove identical(players.map(record => record.losing), others.map(record => record.losing))
+  prove identical(players.map(record => record.winning), others.map(record => record.winning))
 }

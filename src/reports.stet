@@ -3,7 +3,7 @@ import time
 import server/backend { Now, User }
 import ../share/lineup
 import ../share/period { Period }
-import ../share/records { Go, record_of }
+import ../share/records { Go, Record, record_of }
 import ./access { Person, Viewer }
 import ./figures
 import ./games { ShelfGame }
@@ -76,6 +76,49 @@ export query tonight(
     period,
     is_parent: viewer.is_parent(),
   }
+}
+
+// However the marks of older plays differ between two servers, a game gets the same score and
+// verdict from both. Its place goes by the scores alone.
+pub proof fn older_marks_move_nothing(
+  report: GameReport,
+  db: State,
+  other_report: GameReport,
+  other: State,
+  family_id: Str,
+  since: time.Date,
+) {
+  spec plays = figures.saved_plays(db, family_id)
+
+  require identical(plays, figures.saved_plays(other, family_id))
+  require every it in plays {
+    it.play.date < since or every id: Text {
+      identical(db.marks.row((family_id, it.id, id)), other.marks.row((family_id, it.id, id)))
+    }
+  }
+
+  require report.id == other_report.id
+    and identical(figures.player_ids(report), figures.player_ids(other_report))
+  require figures.is_report(report, db, family_id, some(since))
+    and figures.is_report(other_report, other, family_id, some(since))
+
+  claim report.opinion == other_report.opinion
+
+  (ours, theirs) = (report.players, other_report.players)
+  counted = figures.dated_from(figures.of_game(plays, report.id), some(since))
+  prove every i in 0..ours.size {
+    ours[i].record.losing == theirs[i].record.losing
+      and ours[i].record.winning == theirs[i].record.winning
+  } by {
+    figures.same_totals(ours[i].record, db, other, family_id, ours[i].person_id, counted)
+  }
+
+  figures.same_opinion(
+    report.opinion,
+    ours.map(player => player.record),
+    other_report.opinion,
+    theirs.map(player => player.record),
+  )
 }
 
 pub data Shelf { games: List<GameReport>, may_edit: Bool }
@@ -267,16 +310,8 @@ fn report_for(
   claim figures.is_report(result, db, viewer.family_id, since)
 
   counted = plays_since(since, newest_first)
-  players = people.map(person => {
-    var player = player_record(db, viewer, person, counted)
-
-    // Only a loss ends a run, so it may go back further than the plays that count.
-    if counted.size < newest_first.size {
-      player.record.run = player_record(db, viewer, person, newest_first).record.run
-    }
-
-    player
-  })
+  proof permutation_filter(newest_first, saved, it => not figures.is_older(it.play, since))
+  players = people.map(person => record_since(db, viewer, person, newest_first, since))
 
   GameReport {
     id: game.id,
@@ -286,6 +321,31 @@ fn report_for(
     opinion: ranking.opinion_of(players.map(player => player.record)),
     players,
   }
+}
+
+// Only a loss ends a run, so it may go back further than the plays that count.
+fn record_since(
+  db: State,
+  viewer: Viewer,
+  person: Person,
+  newest_first: [Recorded],
+  since: time.Date?,
+) -> PlayerRecord {
+  proved require figures.is_newest_first(newest_first)
+  claim result.person_id == person.id and result.name == person.name
+  claim figures.has_totals(
+    result.record,
+    db,
+    viewer.family_id,
+    person.id,
+    figures.dated_from(newest_first, since),
+  )
+  claim figures.has_run(result.record, person.id, newest_first)
+
+  all_time = player_record(db, viewer, person, newest_first)
+  if since is none { return all_time }
+  recent = player_record(db, viewer, person, plays_since(since, newest_first))
+  PlayerRecord { ..recent, record: Record { ..recent.record, run: all_time.record.run } }
 }
 
 // A play that they sat out neither adds to their run nor ends it.
