@@ -3,6 +3,7 @@
 A family's game night ratings. A parent records who played and who won, and each player gives their
 own mark from 1 to 5. For tonight's players, the app ranks the games by how much they've enjoyed
 losing, shows which are fun only for the winner, and warns when someone has won three times running.
+That ranking goes by "All time", or by the "Last 12 months" if they'd rather.
 
     stet run --watch    # serves it at http://127.0.0.1:8081, and needs Node 22.15 or later
     stet test           # runs the tests
@@ -82,6 +83,10 @@ src/figures.stet).
   game that isn't put away once, and for each game, each of tonight's players once and nobody else.
 - A player's losing and winning marks are just those that they gave to that game's plays, by how each
   play went for them.
+- With "Last 12 months", those marks and the number of plays come from just the plays that are dated on or
+  after today's date a year ago, by the server's clock in UTC. So an older play's marks can't move a score
+  or a verdict, and places go by the scores alone. A run counts every play with either choice. That the
+  page asks for the period that was chosen is only tested.
 - A game's score is the plain average of those players' losing averages, to the nearest hundredth, so
   neither winning marks, nor anyone else's, nor playing more often can move it. Each player's average
   is first rounded up to a billionth. The winning average is worked out in the same way.
@@ -92,9 +97,9 @@ src/figures.stet).
   after that play.
 - From those runs, the page's warnings name everyone on three or more with their own number of wins,
   and nobody else (site/src/warnings.stet).
-- The figures on the shelf, a game's screen and a person's screen are right in the same way. Which games
-  the shelf and a person's screen list, and in what order, is only tested. So are a game's seats, its
-  minutes and the day that it was last played.
+- The figures on the shelf, a game's screen and a person's screen are right in the same way, for all time.
+  Which games the shelf and a person's screen list, and in what order, is only tested. So are a game's
+  seats, its minutes and the day that it was last played.
 
 **Marks and plays** (src/marks.stet, src/plays.stet and src/history.stet).
 - A player in the family can always give or take back their mark, unless it's sealed, they have a
@@ -123,12 +128,14 @@ src/figures.stet).
   or file (src/invitation.tests).
 - Accounts, the history's pages, reminders, and all that the page draws. The figures there are compared
   with answers that were worked out by hand (src/season.tests).
+- That the choice of period is kept in the address and saves nothing, the words that go with it, and that
+  it doesn't push the ranking down on six sizes of phone, in Chromium (src/recent.tests).
 - That names of 60 wide letters fit on every screen, in Chromium (src/long_names.tests).
 - That what the first release saved still opens, and its passwords work (test/first_release.py).
 - That a family's games have different names, which can be read (src/games.tests).
 - Screens that are out of date, people acting at once, lost replies and restarts.
 - Twenty years of plays on the built server, with late entries, corrections and marks taken back. Every
-  line-up's ranking and runs are compared with exact fractions (test/twenty_years.py).
+  line-up's ranking and runs, for both periods, are compared with exact fractions (test/twenty_years.py).
 
 ## What it can't stop
 **A parent who sets a child's password could choose the new one in the child's place,** and then give a
@@ -168,7 +175,8 @@ export what the screens in site/src/ call, and share/ has what both sides use.
 The page uses Stet's look, icons, avatars, data table, pagination, combobox, dialogs, menus and
 toasts. The ranking and the history aren't data tables, since each has one fixed order and rows that
 aren't columns. Tonight's players are toggles and not a MultiSelect, so that a child can see the
-whole family and pick with one tap.
+whole family and pick with one tap. The period is the look's segmented buttons and not tabs, since it
+filters one ranking, as the players do, and has no panels of its own.
 
 ## Putting it online
 Stet's pages are experimental.
