@@ -18,20 +18,25 @@ play's screen then lets everyone give their own mark by tapping their name, a fa
 
 ## What's proved
 The proofs are about calls that return. They take Stet's store and accounts on trust, including who
-is signed in, and that a newer id sorts after an older one.
+is signed in, and that a newer id sorts after an older one. What the page sends and draws is only
+tested.
 
-**For every mutation,** including any that's added later (src/rules.stet). These are also checked at
-each save. They're about changes, so they say nothing of rows that were saved before a rule existed.
+A *play* is one game, played once. A *round* is one phone being passed round for a play's marks. When a
+parent sets someone's password, their name and the marks that they've given so far are *sealed*.
+
+**For every change that the server saves,** including any that's added later (src/rules.stet). These are
+also checked at each save. They say nothing of what was saved before a rule existed.
 - Only those who played can mark a play.
 - A mark can be changed or removed only from its giver's own account, while they're in the family. A
   sealed mark never changes.
-- Any other account can only give one that's missing. It has to be in the same family, and have the
-  giver's picture code while that isn't locked. The mark then records whose device it was.
+- Someone else's account can give your mark only if it's missing, they're in your family, and your picture
+  code is entered while it isn't locked. The mark then records whose device it was.
 - Only your own account chooses or removes your code, or ends its lock. The exception is that a parent's
   setting your password always erases it. Only your family can count a try against it.
 - While someone's mark is there, its play can't be deleted or moved to another game, and they can't
-  be dropped from it or switched between winning and losing. Its game keeps its name, though the play's
-  date can change. No game is ever deleted, and nobody who has been let in leaves the family's records.
+  be dropped from it or switched between winning and losing. Its game keeps its name. The play's date can
+  still change, which can move the mark into or out of the last 12 months.
+- No game is ever deleted, and nobody who has been let in leaves the family's records.
 - Only a family's parents change its games and plays, let people in or change their roles. A play has
   only that family's game and people, and a date in 1900 or later. A family starts with a parent, and
   nobody changes their own role.
@@ -46,36 +51,36 @@ each save. They're about changes, so they say nothing of rows that were saved be
 **Passwords** (src/password_help.stet, src/main.stet and package.stet).
 - The change that sets someone's password also seals their name and the marks that they've given, and
   makes them choose another. Until they have, they're refused the family's people, games, plays and marks.
-- Choosing replaces only the caller's password, and only one that a parent set. That the new one differs,
-  that it signs them out elsewhere, and that no other route lifts the refusal are only tested.
-- The Family screen's query gives everyone in the family each of its records, with the right names and
-  time (src/family.stet). Their order, and that it has no others, are only tested.
+- Choosing another replaces only your own password, and only one that a parent set. That the new one
+  differs, that it signs you out elsewhere, and that there's no other way back in are only tested.
+- The Family screen's list has every time that a parent has set a password, with the right names and time,
+  for everyone in the family (src/family.stet). Its order, and that it has nothing else, are only tested.
 - Code that sets someone else's password anywhere else, or changes their login, doesn't compile. Two
   other ways to change your own remain, and seal nothing: by giving the old one, and by a link that's
   mailed to the account's own address. That they need those is only tested.
 
 **Picture codes and rounds** (src/picture_code.stet, src/codes.stet, src/round.stet and src/routes.stet).
-A right code here is one with the saved hash. That no other of the 6,561 has it is only tested.
+Two things here are only tested: that the server hands on the pictures and the face that it was sent to the
+proved code, and that just one of the 6,561 possible codes matches a saved one.
 - Choosing a code takes the password and two equal entries, and saves that code, unlocked. Removing one
   takes the password.
-- A try for a mark is answered just when it's for that round's play, the player saw their present result
-  and the game's name, their mark is missing, both they and the owner are in the family, and they have a
-  code with under five wrong tries in a row. The pictures have no part in that. That the refusal's words
-  don't depend on them either is only tested.
-- A right try saves the face that was sent and clears the count. A wrong one saves no mark and adds one.
-  Neither touches another mark or code, or ends the round.
-- Of the two mutations that end a round, one takes the owner's password. The other takes the owner's
-  working code, and counts tries in the same way. A new one would need the same claims.
-- No request is taken as signed in until it has passed a check, which keeps a browser that's in a round
-  from every export but the round's own. Telling browsers apart by their cookies, and giving that check
-  the right ones and the right path, are only tested. The proofs below are about calls that pass it.
+- A player can try their code for a mark just when all of these hold. The mark is missing, and is for that
+  round's play. They saw their present result and the game's name. They and the phone's owner are in the
+  family. Their code has had under five wrong tries in a row.
+- So whether a try is refused doesn't tell if its pictures were right. That the refusal's words don't tell
+  either is only tested.
+- A right try saves the face and clears the count of wrong tries. A wrong one saves no mark, and adds one to
+  the count. Neither touches another mark or code, or ends the round.
+- Ending a round takes its owner's password, or their working code, whose tries count in the same way. A new
+  way to end one would need its own proof.
+- A browser that's in a round is refused every call but the round's own, and signing out. Working out which
+  browser sent a call, and which call it is, is only tested. The proofs below are about browsers that
+  aren't in a round.
 
 **Invitations** (src/invitation.stet, src/account.stet and src/joining.stet).
-- If there's a phrase, the check for an account passes just that phrase or a code that finds a family,
-  and the check for a family passes just the phrase. Reading the setting, and finding a family by its
-  code, are only tested.
-- Nobody is signed up, or mailed a code to join, until what they sent has passed the first. The mutation
-  that starts a family needs the second, and a new one would need the same claim.
+- If there's an invitation phrase, nobody gets an account, or is mailed a code to join, without that phrase
+  or a family's code. Reading the setting, and finding a family by its code, are only tested.
+- Starting a family then takes the phrase. A new way to start one would need its own proof.
 
 **The figures,** from the saved rows to what the server returns (src/reports.stet, against
 src/figures.stet).
@@ -85,8 +90,7 @@ src/figures.stet).
   play went for them.
 - With "Last 12 months", those marks and the number of plays come from just the plays that are dated on or
   after today's date a year ago, by the server's clock in UTC. So an older play's marks can't move a score
-  or a verdict, and places go by the scores alone. A run counts every play with either choice. That the
-  page asks for the period that was chosen is only tested.
+  or a verdict, and places go by the scores alone. A run of wins counts every play, with either choice.
 - A game's score is the plain average of those players' losing averages, to the nearest hundredth, so
   neither winning marks, nor anyone else's, nor playing more often can move it. Each player's average
   is first rounded up to a billionth. The winning average is worked out in the same way.
@@ -95,8 +99,9 @@ src/figures.stet).
 - A run is the number of times that someone has won that game since they last lost it, in the order of
   the plays' dates and then of their recording. A play's own screen gets each winner's run as it stood
   after that play.
-- From those runs, the page's warnings name everyone on three or more with their own number of wins,
-  and nobody else (site/src/warnings.stet).
+- Of the runs that a screen is given, its warnings name each one of three or more, with its own number of
+  wins, and no other (site/src/warnings.stet). The first screen leaves out those who are away, and games
+  that are put away.
 - The figures on the shelf, a game's screen and a person's screen are right in the same way, for all time.
   Which games the shelf and a person's screen list, and in what order, is only tested. So are a game's
   seats, its minutes and the day that it was last played.
@@ -104,14 +109,17 @@ src/figures.stet).
 **Marks and plays** (src/marks.stet, src/plays.stet and src/history.stet).
 - A player in the family can always give or take back their mark, unless it's sealed, they have a
   password to choose, or their result or the game's name has changed since they saw it. It's saved as it
-  was given, and a play's reply never has a mark beside the wrong name, game or device. That the reply has every
+  was given.
+- A play's list of players never has a mark beside the wrong name, game or device. That it lists every
   player is only tested.
-- A play that's accepted is saved as it was entered. That a valid one is accepted is only tested.
+- A new play that's accepted is saved as it was entered. That a valid one is accepted, and that a correction
+  saves what the parent entered, are only tested.
 
 **Privacy** (src/privacy.stet and package.stet).
-- No answer or refusal from src/access.stet depends on the rows of a family that the caller isn't in.
-  Someone who is waiting learns just that family's name, and a code finds its family.
-- An export that reads a table in any other way doesn't compile.
+- Saved data is read for you by src/access.stet, and none of its answers or refusals depends on a family
+  that you aren't in. The exceptions are that a code finds its family, and that someone who is waiting
+  learns the family's name.
+- Code that answers a request by reading that data in any other way doesn't compile.
 - The proof names each function in src/access.stet, so a new one has to be added to it. It doesn't
   cover how long a reply takes, new ids, or logins: anyone can find out that a username is taken.
 
