@@ -72,3 +72,72 @@ In a scratch copy, `stet prove` still passed src/plays.stet, src/round.stet and 
 planted slips: a correction that ignores the new date, a round that saves 6 minus the face, and a choice of
 code that removes the code instead. The committed code has none of them. README.md now says that those
 steps are only tested.
+
+## 9 January 2027, a second review, at ccb924e
+I looked where the first review didn't, and found three more small bugs, all on the page. I found no wrong
+score, lost mark or leak. The code hasn't changed since that review, so its three bugs are still open.
+
+### Bugs, worst first
+1. **A space after a game's name hides the game, and the play is refused.** A phone's keyboard adds one
+   when a suggested word is tapped. With Uno on the shelf, open "Record a play", type "Uno " in Game, choose
+   a winner and tap "Record it".
+   - Right: Uno is offered, and the play is recorded, as it is for "Uno". NOTES.md says that names which
+     differ only in spaces are the same, and the shelf's own search finds Uno by "Uno ".
+   - Seen: no game is offered, and the form says "Choose a game from your shelf, or add a new one."
+     "Fix a mistake" offers none either.
+   - A name that was saved with such a space goes wrong too. For a game that was added as "Ludo ", typing
+     "Ludo" or "Ludo " is refused in the same way until it's picked from the list. The screens say "You won
+     at Ludo . Did you have fun?" and, for "Ann ", "Given on Ann 's device". " Yahtzee" comes before Catan
+     on the shelf.
+2. **"Next page" in the history lands at the foot of that page.** Record 60 plays, open "Plays" at 390 by
+   844, scroll down and tap "Next page".
+   - Right: it shows the 21st play, which is the one after the last that was read.
+   - Seen: it shows the 35th to the 40th, so someone who is paging back for a play passes over 14 of each
+     20 unless they scroll up. At 1280 by 800 it shows the 31st to the 40th.
+3. **"Rows per page" takes itself away.** With 41 games, open "Games" and set it to 50.
+   - Right: the choice stays on the screen, so that it can be changed back.
+   - Seen: all 41 games show, and the choice is gone. Loading the page again brings it back.
+
+### For the owner to decide
+I tried each of these, and each could hurt someone.
+- **A child who forgets their username can't be helped.** No screen shows it, to them or to a parent, so a
+  new password is no use. Starting again doesn't work either: after Cy was removed, his new account was
+  refused the name "Cy", and the old one's marks no longer count. A sign-in ends after 30 days even while
+  it's in use, which neither README.md nor NOTES.md says. Should a parent see the family's usernames?
+- **Someone who joined by email has no way back in if mail stops.** With the mail settings taken away, the
+  reset form's call said "This site can't send email yet", and a parent was told "They sign in by email, so
+  they can reset their own password". The parent gets that answer whether or not the mailbox still works.
+- **Two kinds of apostrophe make two games.** "Liar's Dice" and "Liar’s Dice" were both accepted, and
+  keyboards differ in which they type. Bo won three times running, across the two, and got no warning. Both
+  were ranked. Once they have marks, they can't be merged.
+- **Tonight's players and the period are forgotten after each game.** I tapped Di as not here, chose "Last
+  12 months", recorded a play by "We played it" and tapped "Tonight". It ranked for all four, and for all
+  time. "Cancel" on that form does the same. The ticket asks only that they last through a reload and a
+  change of players.
+- **A parent can't tell apart two people who ask to join by one name.** Two accounts called "Ed" made two
+  identical rows. By NOTES.md, whichever is let in keeps that name even after being removed.
+- **Anyone in a round can block its owner's password for a while.** After 14 wrong tries at "End the round",
+  the right one was refused. Such tries also stopped the owner from confirming it on another device. Signing
+  in still worked, so an owner with no picture code can sign out and in again.
+
+### What I tried
+It was on the built server, by HTTP and in Chromium, apart from the 30 days, which were in a scene.
+- **Mail,** through a relay on this machine: joining, with INVITATION set too. A wrong code, another
+  address's code, one code sent four times at once, and an address that's taken. A reset link that was used
+  twice, or after a change of password. Malformed addresses. Refused, deferred and hanging mail among good
+  mail, and a restart while the relay was down.
+- **Hosting:** behind an https proxy, and by plain http at a name such as nas.lan. Live changes through a
+  proxy and across a restart. A proxy that answers 502, or loses the reply to a new play. Calls from
+  another site.
+- **One device, several people:** an old tab after someone else has signed in, and signing out while the
+  server can't be reached. A round whose owner's password is changed or set meanwhile, and one that's left
+  for 29 and 31 days. Double taps on a face in a round, at five widths.
+- **Changes under an open screen:** being removed or made a child, and a correction while "Delete this play?"
+  is showing. Two faces in quick succession on a slow network, and taps before the scripts have loaded.
+- **The rest of the page:** the shelf's sorting, search and pages, odd addresses, dark mode, and Thai,
+  Persian, Arabic and German browsers.
+- **Size:** with 12 people, 300 games and 5,000 plays, the queries for the shelf, a game, a person and the
+  history each take at most 40 ms.
+
+I couldn't try the Dockerfile or backups, since `stet deploy docker` needs a tool that this copy of Stet
+lacks. Nor did I try a server whose clock goes back, or a mail relay that needs TLS or a login.
