@@ -34,6 +34,12 @@ pub State is saved_state.Stored {
       tx.keeps_rule("a mark keeps its game and its outcome", marked_results_stay(before, after))
     proved require kept_results
 
+    kept_days = tx.keeps_rule(
+      "a mark keeps its date",
+      marked_dates_stay(before, after, tx.user_id, latest_day: time.date(tx.now + 14h)),
+    )
+    proved require kept_days
+
     kept_titles =
       tx.keeps_rule("a game that has marks keeps its name", marked_games_keep_names(before, after))
     proved require kept_titles
@@ -157,6 +163,20 @@ fn marked_results_stay(before: State, after: State) -> Bool {
   after.plays.all_changes(before.plays, ((family_id, play_id), was, now) => {
     players_in(was).all(id => {
       not after.marks.has((family_id, play_id, id)) or result_in(now, id) == result_in(was, id)
+    })
+  })
+}
+
+// Another date could move a mark into or out of the last 12 months. Only its giver may do that, and
+// not once it's sealed. But a date from before 1900, or after the `latest_day` that has begun
+// anywhere, has to be mended.
+fn marked_dates_stay(before: State, after: State, user_id: Str, latest_day: time.Date) -> Bool {
+  after.plays.all_changes(before.plays, ((family_id, play_id), was, now) => {
+    date = date_in(was) else return true
+    if date_in(now) == date or date.year < 1900 or date > latest_day { return true }
+    players_in(was).all(id => {
+      mark = before.marks.get((family_id, play_id, id))
+      mark is none or (id == user_id and is_unsealed(mark, before.password_resets(id)))
     })
   })
 }
@@ -421,6 +441,8 @@ fn is_wrong_try(was: PictureCode?, now: PictureCode?) -> Bool {
 fn players_in(stored: Private<Play>?) -> List<Text> {
   if stored is some(row) and opened(row) is some(play) { play.outcomes.keys() } else { [] }
 }
+
+fn date_in(stored: Private<Play>?) -> time.Date? { opened(try stored)?.date }
 
 fn result_in(stored: Private<Play>?, person_id: Str) -> Result? {
   (try opened(try stored)).result_for(person_id)

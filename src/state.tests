@@ -26,12 +26,15 @@ fn set_role(edit db: State, id: Str, role: Role, family_id: Str = "parks") {
   db.memberships.put(id, Membership { family_id, role })
 }
 
+// By then it's 2 March in New Zealand.
+const noon = time.parse("2027-03-01T12:00:00Z") else panic("not a time")
+
 fn is_allowed(user_id: Str, make_edit: fn(edit State)) -> Bool {
   is_allowed_from(sample_state(), user_id, make_edit)
 }
 
 fn is_allowed_from(before: State, user_id: Str, make_edit: fn(edit State)) -> Bool {
-  var after = copy before, tx = saved_state.fake_tx(user_id, Moment.epoch())
+  var after = copy before, tx = saved_state.fake_tx(user_id, noon)
   make_edit(edit after)
   saved_state.run_rules(before, after, edit tx)
   tx.broken_rule is none
@@ -209,6 +212,36 @@ test "a mark stays with the game and the outcome that it was given for" {
   expect not is_allowed("ann", db => db.plays.remove(key))
 }
 
+fn set_date(edit db: State, date: Str) {
+  db.plays.put(("parks", "1"), uno([("ann", :won), ("cy", :lost), ("di", :lost)], date: date))
+}
+
+test "a mark keeps its date, unless it's the parent's own and isn't sealed" {
+  expect not is_allowed("ann", db => set_date(edit db, each("2025-03-01", "2027-02-28")))
+
+  var before = sample_state()
+  before.marks.remove(("parks", "1", "cy"))
+  set_mark(edit before, "ann", 5)
+  expect is_allowed_from(before, "ann", db => set_date(edit db, "2025-03-01"))
+  expect not is_allowed_from(before, "bo", db => set_date(edit db, "2025-03-01"))
+
+  before.memberships.put("ann", Membership {
+    family_id: "parks",
+    role: :parent,
+    password_resets: 1,
+  })
+
+  expect not is_allowed_from(before, "ann", db => set_date(edit db, "2025-03-01"))
+}
+
+test "a marked play's date can be mended just if it would now be refused" {
+  (date, is_refused) =
+    each(("1899-12-31", true), ("1900-01-01", false), ("2027-03-02", false), ("2027-03-03", true))
+  var before = sample_state()
+  set_date(edit before, date)
+  expect is_allowed_from(before, "ann", db => set_date(edit db, "2027-02-28")) == is_refused
+}
+
 test "a game that has marks keeps its name, apart from its case and spaces" {
   expect not is_allowed("ann", db => db.games.put(("parks", "uno"), Game { name: "Monopoly" }))
   expect is_allowed("ann", db => db.games.put(("parks", "uno"), Game { name: "UNO", minutes: 20 }))
@@ -243,7 +276,7 @@ test "only its owner replaces a password that a parent has set" {
   expect not is_allowed("ann", db => set_cys_password(edit db, must_choose_password: false))
 }
 
-const by_ann = Reset { parent_id: "ann", at: Moment.epoch() }
+const by_ann = Reset { parent_id: "ann", at: noon }
 
 fn set_cys_password(edit db: State, must_choose_password: Bool = true, record: Reset? = by_ann) {
   db.memberships.put("cy", Membership {
@@ -260,7 +293,7 @@ test "each password that a parent sets is on record for good, and no other" {
   expect is_allowed("ann", db => set_cys_password(edit db))
   expect not is_allowed("ann", db => set_cys_password(edit db, record: none))
   expect not is_allowed("bo", db => set_cys_password(edit db))
-  misdated = Reset { ..by_ann, at: Moment.epoch() + 24h }
+  misdated = Reset { ..by_ann, at: noon + 24h }
   expect not is_allowed("ann", db => set_cys_password(edit db, record: misdated))
   expect not is_allowed("ann", db => db.resets.put(("parks", "cy", 1), by_ann))
 
