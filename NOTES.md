@@ -1,9 +1,9 @@
 # Notes
 
 ## Open questions about the spec
-- Should "Last 12 months" shorten a run of wins? The ticket leaves out "every older play", but doesn't
-  name the warnings, and rule 8 says that only a loss ends a run. So for now a run counts older plays too,
-  and both choices show the same warnings.
+- May a parent redate a play whose only mark is their own, if that mark is sealed? The ticket lets them
+  redate one that has "no mark but their own", but also says that a sealed mark fixes the date for good. For
+  now the date stays, as the game does, since whoever set their password could be using their account.
 
 ## Rules that must always hold
 Who may see and do what:
@@ -24,7 +24,8 @@ Who may see and do what:
    given changes only from its giver's own account. That includes a parent.
 3. Nor can a parent do so sideways. A play that someone else has marked can't be deleted or moved to
    another game, and that person can't be dropped from it or switched between winning and losing.
-   A game that has marks keeps its name.
+   A game that has marks keeps its name. Such a play keeps its date too, unless that date is now refused,
+   so no other correction moves someone else's mark into or out of the last 12 months.
 4. Once a parent has set someone's password, the marks that they had given never change again. Nobody
    can give, change or take back a mark by that password, which is good only for choosing another.
    Their picture code is erased too.
@@ -32,7 +33,8 @@ Who may see and do what:
 6. The ranking uses only the losing marks of tonight's players.
 7. Each person counts once in a game's score, however often they've played it.
 8. There's a warning whenever someone has won a game three or more times running. A run is their own
-   latest plays of that game, so only a loss ends it, and sitting out doesn't.
+   latest plays of that game, so only a loss ends it, and sitting out doesn't. "All time" and "Last 12
+   months" show the same warnings.
 9. Only a family's parents change its games, its plays and who is in it.
 10. Nobody outside a family sees its people, games, plays or marks.
 11. A parent can't step down or remove themselves, so a family always has one.
@@ -63,7 +65,8 @@ Who may see and do what:
   start a family, or get into one without a parent.
 - Each game of an evening gets its own marks. The app calls the spec's session a *play*.
 - Someone who is removed keeps their place in old plays, but their marks no longer count in a score.
-- Removing someone, or redating a play, may move the scores and end a run. Nobody else has to agree.
+- Removing someone, or redating a play that nobody else has marked, may move the scores and end a run.
+  Nobody else has to agree.
 - Two people's names are the same if they differ only in case, spaces or characters that can't be
   seen. Someone who was removed keeps their name, and can't change it until they're let back in.
 - A look-alike name, such as "Dl" for "Di", isn't caught, and nor is one that someone has given up.
@@ -73,12 +76,15 @@ Who may see and do what:
 - A play needs at least one player. It may have no winner, as when the game itself or a guest won.
   The forms ask before they record such a play, or take away a play's last winner.
 - A play can be recorded late, but not for a date that hasn't begun anywhere yet, or one before 1900.
-  If it was saved with such a date, it still opens, and any correction has to give it a proper one.
+  If it was saved with such a date, it still opens, and any correction has to give it a proper one,
+  whoever has marked it.
 - Plays go in the order of their dates, and then in the order that they were recorded.
 - A player can give, change or take back their mark at any time. The first screen asks for those
   that they owe from the last 14 days. If a parent changes what it's asking, their next tap is stopped.
 - The forms for a play offer someone who was removed only while the saved play or the form has them.
-- If a parent's correction changes their own result, their own mark is cleared.
+- If a parent's correction changes their own result, their own mark is cleared. A new date keeps it.
+- A correction that a mark stops saves nothing. It names one person whose mark is in the way, and one whose
+  mark is sealed if there is any.
 - Someone with no losing mark for a game is left out of its score, and the ranking says how many
   were counted. So one person's mark can put a game first.
 - A game's score is rounded to a hundredth. Games with the same score share a place, and go by how

@@ -34,8 +34,10 @@ also checked at each save. They say nothing of what was saved before a rule exis
 - Only your own account chooses or removes your code, or ends its lock. The exception is that a parent's
   setting your password always erases it. Only your family can count a try against it.
 - While someone's mark is there, its play can't be deleted or moved to another game, and they can't
-  be dropped from it or switched between winning and losing. Its game keeps its name. The play's date can
-  still change, which can move the mark into or out of the last 12 months.
+  be dropped from it or switched between winning and losing. Its game keeps its name.
+- Nor can anyone else change that play's date, so they can't move the mark into or out of the last 12
+  months. If the mark is sealed, nobody can. The exception is a date that's now refused, since it's before
+  1900 or hasn't begun anywhere. That the date can be changed in the other cases is only tested.
 - No game is ever deleted, and nobody who has been let in leaves the family's records.
 - Only a family's parents change its games and plays, let people in or change their roles. A play has
   only that family's game and people, and a date in 1900 or later. A family starts with a parent, and
@@ -171,6 +173,10 @@ of their own isn't compared with any.
 
 **A password that a parent set under the first release goes on working,** so that parent can still mark
 as the child, and it isn't on the Family screen's list. Setting it again puts both right.
+
+**A sealed mark fixes its play's date for good,** even if that date is wrong, since the mark can't be taken
+back. So put a date right before you set the password of anyone who has marked that play. Only a date that's
+now refused, such as one before 1900, can still be given a proper one.
 
 **A family's code can't be changed.** If it gets out, it makes any number of accounts, even with
 INVITATION set. They can't start a family, or get into one without a parent.

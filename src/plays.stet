@@ -1,7 +1,7 @@
 // How a parent records who played a game, and who won, and puts a mistake right.
 import calls { Edit, Seen }
 import time
-import server/backend { Now, Tx, User }
+import server/backend { Tx, User }
 import server/private_rows { Private }
 import ../share/marking { Outcome }
 import ./access { Person, Viewer }
@@ -38,7 +38,7 @@ export mutation record(user: User, edit db: State, edit tx: Tx, entry: Entry) ->
 export mutation correct(
   user: User,
   edit db: State,
-  now: Now,
+  edit tx: Tx,
   id: Text,
   edited: Edit<Entry>,
 ) -> Entry {
@@ -47,8 +47,16 @@ export mutation correct(
   viewer = access.parent_for(db, user, "correct a play")
   saved = access.play(db, viewer, id)
   entry = edited.over(Entry(saved))
-  check_entry(db, viewer, entry, now)
+  check_entry(db, viewer, entry, tx.now)
   corrected = entry.to_play()
+
+  // Another date could take every mark out of the last 12 months, so it's refused whenever deleting
+  // the play would be. But a date that's now refused has to be mended.
+  if corrected.date != saved.date and objection_to(saved.date, tx.now) is none {
+    _ = access.own_mark_key(db, viewer, id)
+    access.check_others_marks_stand(db, viewer, id, saved, none)
+  }
+
   access.check_others_marks_stand(db, viewer, id, saved, corrected)
 
   // The parent's own mark was for something else, so they're asked for it again.
@@ -72,6 +80,12 @@ export mutation delete(user: User, edit db: State, id: Text, seen: Seen<Entry>) 
 // The server doesn't know the family's time zone, and the earliest is this far ahead of UTC.
 const earliest_zone = 14h
 
+fn objection_to(date: time.Date, now: Moment) -> Text? {
+  if date.year < 1900 { return "Enter a date in 1900 or later." }
+  if date > time.date(now + earliest_zone) { return "That day hasn't come yet." }
+  none
+}
+
 fn check_entry(db: State, viewer: Viewer, entry: Entry, now: Moment) {
   claim if succeeds {
     db.games.has((viewer.family_id, entry.game_id)) and every id, _ in entry.outcomes {
@@ -80,12 +94,8 @@ fn check_entry(db: State, viewer: Viewer, entry: Entry, now: Moment) {
   }
 
   _ = access.game(db, viewer, entry.game_id)
-  if entry.date.year < 1900 {
-    fail calls.invalid("Enter a date in 1900 or later.", field: "date")
-  }
-
-  if entry.date > time.date(now + earliest_zone) {
-    fail calls.invalid("That day hasn't come yet.", field: "date")
+  if objection_to(entry.date, now) is some(objection) {
+    fail calls.invalid(objection, field: "date")
   }
 
   if entry.outcomes.size == 0 {

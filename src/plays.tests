@@ -154,7 +154,7 @@ test "a correction keeps the parent's own mark only if their result is the same"
     id = record_play(ann, uno, won: [ann], lost: [cy])
     give_mark(ann, id, 5)
     give_mark(cy, id, 2)
-    correct_play(ann, id, entry_for(uno, won: [ann], lost: [cy, di], date: "2027-02-28"))
+    correct_play(ann, id, entry_for(uno, won: [ann], lost: [cy, di]))
     expect scores_of(ann, id) == [5, 2, 0]
     correct_play(ann, id, entry_for(uno, won: [di], lost: [ann, cy]))
     expect scores_of(ann, id) == [0, 2, 0]

@@ -65,7 +65,10 @@ test "an older play's mark moves the ranking for all time, and not for the last 
 test "a play is recent or not by its corrected date" {
   with_server(() => {
     Years { ann, bo, cy, catan, old_catan, .. } = five_plays()
+    for loser in [copy bo, copy cy] { loser.client.send(Server.marks.take_back(old_catan)) }
     correct_play(ann, old_catan, entry_for(catan, won: [ann], lost: [bo, cy], date: "2026-06-01"))
+    give_mark(bo, old_catan, 3)
+    give_mark(cy, old_catan, 1)
     report = ann.client.send(Server.reports.tonight("", :last_12_months)).games[0].report
     expect report.id == catan and report.opinion.losing == 333
     expect report.opinion.heard == 3 and report.play_count == 2

@@ -98,10 +98,10 @@ class Years:
     def record(self, play):
         play.id = self.parent.call("plays/record", entry=play.entry())
         self.plays.append(play)
-        self.mark(play)
+        self.mark(play, self.family)
 
-    def mark(self, play):
-        for player in self.family:
+    def mark(self, play, players):
+        for player in players:
             if player.id in play.outcomes and self.chance.random() < 0.8:
                 # Winners are happier, and some games are less fun to lose than others.
                 outcome = play.outcomes[player.id]
@@ -131,11 +131,13 @@ class Years:
             case 1 | 2:
                 self.rematch(self.chance.choice([earlier, self.plays[-1]]))
             case 3:
-                self.mark(earlier)
+                self.mark(earlier, self.family)
             case 4:
                 self.take_back(earlier, self.chance.sample(self.family, 2))
-            case 5:  # Another date leaves the marks as they are.
+            case 5:  # Another date leaves the parent's own mark as it is, and the others give theirs again.
+                self.take_back(earlier, self.family[1:])
                 self.correct(earlier, Play(earlier.game, other.date, earlier.outcomes))
+                self.mark(earlier, self.family[1:])
             case 6:
                 self.take_back(earlier, self.family[1:])
                 self.correct(earlier, other)

@@ -87,7 +87,7 @@ view CorrectScreen(id: Text) at "/plays/{id}/correct" in Shell {
     <hgroup>
       <h1>"Correct a play"</h1>
       <p>
-        "Once someone else has marked it, the game and their result stay as they are, unless they take their mark back."
+        "Once someone else has marked it, the game, the date and their result stay as they are, unless they take their mark back."
       </p>
     </hgroup>
   </header>
