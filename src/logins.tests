@@ -1,11 +1,15 @@
 // Who is shown the username or email address that someone signs in with.
 import test_tabs { open_tab }
 import server/scenarios
-import ./account { sign_in_by_form }
-import ./family { founder, relative }
+import ../share/roles { Role }
+import ./account { joined, joined_by_email, sign_in_by_form }
+import ./family { Relative, code_of, founder, give_role, relative }
+import ./games { add_game }
+import ./joining
 import ./main { with_server }
 import ./names { rename }
 import ./password_help
+import ./plays { record_play }
 
 with scenarios
 
@@ -23,5 +27,76 @@ test "a parent can tell a child who is signed out the username that goes with th
     tab.type("New password", password_help.own_password)
     tab.click("Save my password")
     expect tab.is_visible("You sign in as cy_2019")
+  })
+}
+
+// `roles` are those that Ann gives them in turn, after they've asked to join the Parks.
+data Account { name: Text, login: Text, roles: List<Role> }
+
+const others_in_the_parks: List<Account> = [
+  Account { name: "Bo", login: "bo@example.com", roles: [:parent] },
+  Account { name: "Cy", login: "cy_2019", roles: [:child] },
+  Account { name: "Di", login: "Di_2021", roles: [:child] },
+  Account { name: "Ed", login: "ed_waits", roles: [] },
+  Account { name: "Flo", login: "flo@example.com", roles: [] },
+  Account { name: "Gus", login: "gus_left", roles: [:parent, :removed] },
+  Account { name: "Hal", login: "hal_again", roles: [:parent, :child] },
+]
+
+fn brought_in(ann: Relative, it: Account) -> Relative {
+  (handle, domain) = it.login.cut('@')
+  client = if domain is none { joined(handle) } else { joined_by_email(handle) }
+  client.send(Server.joining.ask_to_join(code_of(ann)))
+  people = ann.client.send(Server.family.overview()).people
+  person = Relative {
+    client,
+    id: people.first_where(listed => listed.name == handle)?.id else never,
+  }
+
+  rename(person, it.name)
+  for role in it.roles { give_role(ann, person, role) }
+  person
+}
+
+test "everyone is shown their own login, parents their family's usernames, and nobody any other"
+    with test_tabs {
+  set_time_limit(3m)
+  with_server(() => {
+    (ann, zed) = (founder("ann_1985"), founder("zed_1980", "The Zells"))
+    rename(ann, "Ann")
+    rename(zed, "Zed")
+    others = others_in_the_parks.map(it => brought_in(ann, it))
+    uno = add_game(ann, "Uno")
+    cy = copy others[1]
+    play_id = record_play(ann, uno, won: [ann], lost: others[..3])
+
+    parks_logins = others_in_the_parks.map(it => it.login) + ["ann_1985"]
+    logins = parks_logins + ["zed_1980"]
+    for i, viewer in others + [copy ann, copy zed] {
+      is_their_parent = logins[i] is "ann_1985" | "bo@example.com"
+      expected = logins.filter(login => {
+        login == logins[i] or (is_their_parent and parks_logins.has(login) and not login.has('@'))
+      })
+
+      tab = viewer.client.open_tab("/account", browser: viewer.id)
+      expect tab.is_visible("You sign in as {logins[i]}")
+      var shown = tab.screen()
+      for address in [
+        "/",
+        "/family",
+        "/family/{cy.id}",
+        "/games/{uno}",
+        "/plays",
+        "/plays/{play_id}",
+        "/plays/{play_id}/correct",
+      ] {
+        tab.visit("{address}")
+        shown.add(tab.screen())
+      }
+
+      expect logins.filter(login => shown.contains(login)) == expected
+      expect logins.filter(login => tab.received_text().contains(login)) == expected
+      tab.close()
+    }
   })
 }
