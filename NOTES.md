@@ -11,12 +11,12 @@ Who may see and do what:
 | Who | Sees | Does |
 |-|-|-|
 | A visitor | Nothing | Creates an account, or signs in |
-| Someone with no family | Their own name | Starts a family, as its first parent, or asks to join one by its code |
+| Someone with no family | Their own name and login | Starts a family, as its first parent, or asks to join one by its code |
 | Someone waiting to be let in | That, and the family's name | Takes back their request |
 | Someone whose password a parent has set | Nothing, whatever their role | Chooses their own password, or signs out |
-| A child | The family's people, games, plays and marks, and each time that a parent has set a password | Gives, changes and takes back their own marks, keeps their own picture code, and passes their device round |
-| A parent | That, the family's code, and who is waiting | That, and keeps the games, records and corrects plays, lets people in, changes others' roles and removes them |
-| Someone who was removed | Their own name | Nothing, until a parent lets them back in |
+| A child | Their own login, the family's people, games, plays and marks, and each time that a parent has set a password | Gives, changes and takes back their own marks, keeps their own picture code, and passes their device round |
+| A parent | That, the family's code, who is waiting, and everyone's username | That, and keeps the games, records and corrects plays, lets people in, changes others' roles and removes them |
+| Someone who was removed | Their own name and login | Nothing, until a parent lets them back in |
 | A browser that's being passed round | Its play's game and results, who has marked it, and whose code works | Gives that play's missing marks by their givers' codes, ends the round, or signs out |
 
 1. Only those who played can mark a play, and each has one mark, from 1 to 5.
@@ -55,9 +55,13 @@ Who may see and do what:
     round takes the owner's picture code or password.
 20. With "Last 12 months", no mark from an older play can move a score, a place or a verdict.
 21. Switching between "All time" and "Last 12 months" saves nothing.
+22. Only you and your family's parents are shown your username, and only you your email address.
 
 ## Other rules
-- People sign in with a username, or with an email address that they confirm by a mailed code.
+- People sign in with a username, or with an email address that they confirm by a mailed code. Either is
+  their *login*, and their account screen shows it.
+- The Family screen shows a parent each person's username, including those who are waiting or removed. So
+  asking to join a family shows its parents yours. Of someone who signs in by email, it says only that.
 - The invitation phrase has to match exactly, apart from spaces at its ends. A refusal saves nothing,
   mails nothing and says what's needed. If INVITATION is unset or blank, the forms don't mention it.
 - A parent's link fills in the family's code, both to create an account and to ask to join.

@@ -13,6 +13,9 @@ On your own machine it needs no settings. Create an account and start a family, 
 others the code on your Family screen. Children join with a username, and need no email address. One
 server can hold many families. NOTES.md says who may do what.
 
+A sign-in lasts 30 days, even while it's in use. Your account screen shows the username or email address
+that you sign in with. If a child has forgotten their username, a parent can read it on the Family screen.
+
 With one phone, each person first chooses a picture code on their account screen. "Pass it round" on a
 play's screen then lets everyone give their own mark by tapping their name, a face and four pictures.
 
@@ -123,7 +126,12 @@ src/figures.stet).
   learns the family's name.
 - Code that answers a request by reading that data in any other way doesn't compile.
 - The proof names each function in src/access.stet, so a new one has to be added to it. It doesn't
-  cover how long a reply takes, new ids, or logins: anyone can find out that a username is taken.
+  cover how long a reply takes, new ids, or other people's accounts: anyone can find out that a username or
+  an address is taken.
+- The Family screen's list of usernames has everyone in a parent's family, including those who are waiting
+  or removed, and nobody else. Each has their own username, or no more than that they sign in by email. A
+  child's list is empty. The account screen's query gives your own username or address.
+  That no other reply has a username or an address is only tested (src/logins.tests).
 
 ## What's only tested
 - That whole replies keep a family's marks, names, games, plays, roles and record of passwords from

@@ -10,6 +10,8 @@ limits src/main.stet
   // An export may write a row, but has to ask src/access.stet for whatever it reads.
   only src/access, src/names, src/state may use server/store except store.Table.put, store.Table.insert, store.Table.remove
   only src/access, src/state may use src/names.stet
+  // An account has its owner's login, so the exports about a family have to ask src/access.stet.
+  only src/access, src/account, src/password_help, src/reset, src/routes may use members.Members.get, members.Members.list
   // The library's other ways into someone's account, such as changing their login, are opt-outs.
   only src/password_help may use members.set_password, members.allowed_by_app
   only src/invitation may use settings.Secret.expose

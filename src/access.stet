@@ -6,6 +6,7 @@ part privacy
 import calls
 import extra/text_order
 import server/backend { User }
+import server/members { Members }
 import server/private_rows { Private, Reader }
 import ../share/marking { Result }
 import ../share/pictures { CodeStatus }
@@ -238,6 +239,46 @@ pub fn check_newcomers_name_differs(db: State, viewer: Viewer, id: Str) {
   if names.has_namesake(db, id) {
     fail calls.invalid("Someone in the family already has that name. Ask them to change theirs.")
   }
+}
+
+// ## Logins
+// A login is an email address or, since most children have none, a username.
+
+pub fn is_email(login: Str) -> Bool { login.has('@') }
+
+fn login_of(accounts: Members, id: Str) -> Text {
+  accounts.get(id)?.name else panic("an account is never removed")
+}
+
+pub fn own_login(db: State, accounts: Members, user: User) -> Text {
+  claim if succeeds { accounts.get(user.id)?.name == result }
+
+  check_password_is_own(db, user)
+  login_of(accounts, user.id)
+}
+
+// What a parent is told of someone's login.
+pub type ShownLogin = username(Text) | email
+
+// By person, with those who are waiting or removed. A child gets none.
+pub fn family_logins(db: State, accounts: Members, viewer: Viewer) -> Map<Text, ShownLogin> {
+  claim every id: Text {
+    result.has(id)
+      == (viewer.role == :parent and figures.role_in(db, viewer.family_id, id) is not none)
+  }
+
+  claim every id, shown in result {
+    accounts.get(id) is some(account) and match shown {
+      :username(name) => name == account.name and not name.has('@')
+      :email => account.name.has('@')
+    }
+  }
+
+  if not viewer.is_parent() { return Map() }
+  Map.of(members(db, viewer), person => {
+    login = login_of(accounts, person.id)
+    (person.id, if is_email(login) { ShownLogin.email } else { ShownLogin.username(login) })
+  })
 }
 
 // ## Picture codes

@@ -38,7 +38,7 @@ const not_for_outsiders = """
   """
 
 const not_for_children = """
-  {not_for_outsiders} /_calls/family/overview /_calls/history/*
+  {not_for_outsiders} /_calls/family/overview /_calls/family/logins /_calls/history/*
   /_calls/marks/* /_calls/reports/* /_calls/codes/* /_calls/round/*
   """
 

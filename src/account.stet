@@ -13,6 +13,10 @@ pub type UserName = state.Name
 
 export query my_name(user: User, db: State) -> UserName { access.own_name(db, user) }
 
+export query my_login(user: User) -> Text {
+  access.own_login(database.state(), database.members(), user)
+}
+
 export query my_code_status(user: User, db: State) -> CodeStatus? {
   access.own_code_status(db, user)
 }
@@ -25,9 +29,6 @@ export mutation rename(user: User, edit db: State, name: calls.Edit<UserName>) -
   access.check_own_name_differs(db, user)
   new_name
 }
-
-// A login is an email address or, since most children have none, a username.
-pub fn is_email(login: Str) -> Bool { login.has('@') }
 
 // For an email address the page calls this twice: the first call mails a code, and the second
 // brings it. Without that, a stranger could take someone's address.
@@ -50,7 +51,7 @@ export mutation join(
   Invitation.current().check_new_account(database.state(), invitation)
   spelling.check_legible(name)
   trimmed = unicode.trim(login)
-  if is_email(trimmed) {
+  if access.is_email(trimmed) {
     account_mail.check_can_send() catch _ {
       fail calls.invalid(
         "This site can't send email yet, so make up a username instead.",

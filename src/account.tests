@@ -63,6 +63,19 @@ test "signing in takes the right password, which its owner can change" with scen
   })
 }
 
+test "a sign-in lasts 30 days, even while it's in use" with scenarios {
+  with_server(() => {
+    cy = joined("Cy")
+    for time in [24h * 15, 24h * 15 - 1h] {
+      scenarios.wait(time)
+      expect cy.send(Server.account.my_login()) == "Cy"
+    }
+
+    scenarios.wait(2h)
+    expect cy.send(Server.account.my_login()) fails e and e.kind is :signed_out
+  })
+}
+
 test "nobody takes an email address without the code that was mailed to it" with scenarios {
   with_server(() => {
     since = checkpoint()

@@ -2,9 +2,9 @@
 import calls { Seen }
 import server/backend { User }
 import ../share/roles { Role }
-import ./access { Person }
+import ./access { Person, ShownLogin }
 import ./figures
-import ./state { Membership, State }
+import ./state { Membership, State, database }
 
 // One time that a parent set someone's password.
 pub data ShownReset { parent_name: Text, person_name: Text, at: Moment }
@@ -52,6 +52,12 @@ export query overview(user: User, db: State) -> Overview {
     my_id: viewer.id,
     is_parent: viewer.is_parent(),
   }
+}
+
+// This isn't part of the overview, since a query that takes `db` can't read the accounts.
+export query logins(user: User) -> Map<Text, ShownLogin> {
+  db = database.state()  // This comes first, so that everyone in it is among the accounts.
+  access.family_logins(db, database.members(), access.viewer_for(db, user))
 }
 
 pub fn name_in(people: [Person], id: Str) -> Text {

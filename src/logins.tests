@@ -1,5 +1,5 @@
 // Who is shown the username or email address that someone signs in with.
-import test_tabs { open_tab }
+import test_tabs { css, open_tab }
 import server/scenarios
 import ../share/roles { Role }
 import ./account { joined, joined_by_email, sign_in_by_form }
@@ -10,6 +10,7 @@ import ./main { with_server }
 import ./names { rename }
 import ./password_help
 import ./plays { record_play }
+import ./reset
 
 with scenarios
 
@@ -98,5 +99,36 @@ test "everyone is shown their own login, parents their family's usernames, and n
       expect logins.filter(login => tab.received_text().contains(login)) == expected
       tab.close()
     }
+  })
+}
+
+test "each login is beside its owner's name, and comes to a Family screen that's already open"
+    with test_tabs {
+  with_server(() => {
+    ann = founder("Ann")
+    tab = ann.client.open_tab("/family")
+    others = others_in_the_parks.map(it => brought_in(ann, it))
+    give_role(ann, others[1], :removed)
+    scenarios.wait(15s)
+    expect tab.texts(css(".list > li > div")) == [
+      "Ed Username: ed_waits",
+      "Flo Signs in by email",
+      "Ann Parent (you) Username: Ann",
+      "Bo Parent Signs in by email",
+      "Di Child Username: Di_2021",
+      "Hal Child Username: hal_again",
+      "Cy Username: cy_2019",
+      "Gus Username: gus_left",
+    ]
+  })
+}
+
+test "accounts from the first release have their logins shown too" with test_tabs {
+  main.with_first_releases_data(() => {
+    reset.reset_by_mail("ann")  // A scene can't check a password that the real server hashed.
+    tab = account.signed_in("ann@example.com", "a-password").open_tab("/family")
+    expect tab.texts(css(".login")) == ["Signs in by email", "Username: cy"]
+    tab.click("Your account")
+    expect tab.is_visible("You sign in as ann@example.com")
   })
 }

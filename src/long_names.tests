@@ -34,9 +34,11 @@ test "a warning shows the whole of a long name inside its box" with test_tabs {
 
 fn long(ending: Str) -> Text { "W".repeat(60 - ending.size) + ending }
 
-// A username can't be that long, so they take the name afterward.
+fn username(ending: Str) -> Text { "W".repeat(30 - ending.size) + ending }
+
+// A username can't be as long as a name, so they take the name afterward.
 fn long_named(parent: Relative, ending: Str, roles: [Role]) -> Relative {
-  person = asked_to_join(parent, ending)
+  person = asked_to_join(parent, username(ending))
   names.rename(person, long(ending))
   for role in roles { give_role(parent, person, role) }
   person
@@ -60,7 +62,7 @@ test "long names fit on every screen, and in what opens over them" with test_tab
   set_time_limit(5m)
   width = each(phone_width, 800, 1280)
   with_server(() => {
-    ann = founder("Ann", long("Parks"))
+    ann = founder(username("Ann"), long("Parks"))
     names.rename(ann, long("Ann"))
     cy = long_named(ann, "Cy", [:child])
     removed = long_named(ann, "Di", [:child, :removed])
@@ -70,7 +72,7 @@ test "long names fit on every screen, and in what opens over them" with test_tab
     give_mark(ann, ids[0], 5)
     give_mark(cy, ids[0], 1)
     for player in [copy ann, copy cy] { codes.choose_code(player, "1123") }
-    _ = round.give_by_code(round.phone_in_round(ann, "ann", ids[2]), cy, 2, "1123")
+    _ = round.give_by_code(round.phone_in_round(ann, username("Ann"), ids[2]), cy, 2, "1123")
     password_help.help(ann, cy)
 
     // Each has an address, and then what to press there.

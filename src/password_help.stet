@@ -9,7 +9,6 @@ import server/backend { After, Password, Request, Session, Tx, User }
 import server/members
 import server/saved_state
 import ./access
-import ./account
 import ./state { Membership, Reset, State, database }
 
 // This asks for the parent's password too, since their phone gets passed round the table.
@@ -39,7 +38,7 @@ pub NewPassword is backend.Change {
     }
 
     membership = membership_to_help(db, user, @person_id)
-    if tx.members.get(@person_id) is some(member) and account.is_email(member.name) {
+    if tx.members.get(@person_id) is some(member) and access.is_email(member.name) {
       fail calls.forbidden("They sign in by email, so they can reset their own password.")
     }
 

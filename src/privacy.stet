@@ -44,11 +44,12 @@ inline fn is_alike<T, E>(db: State, other: State, ask: fn(State) -> T fails E) -
   proof_only(identical(first, second))
 }
 
-// Someone who isn't in a family is told nothing but their own name, standing and rounds, and while
-// they're waiting, the family's name.
+// Someone who isn't in a family is told nothing but their own name, login, standing and rounds, and
+// while they're waiting, the family's name.
 pub fn users_learn_only_their_own(
   db: State,
   other: State,
+  accounts: Members,
   user: User,
   action: Str,
   browser: Text,
@@ -76,6 +77,7 @@ pub fn users_learn_only_their_own(
     is_alike(db, other, it => standing(it, user)),
     is_alike(db, other, it => check_has_no_family(it, user)),
     is_alike(db, other, it => own_name(it, user)),
+    is_alike(db, other, it => own_login(it, accounts, user)),
     is_alike(db, other, it => check_may_rename(it, user)),
     is_alike(db, other, it => check_own_name_differs(it, user)),
     is_alike(db, other, it => own_code_status(it, user)),
@@ -89,6 +91,7 @@ pub fn users_learn_only_their_own(
 pub fn viewers_learn_of_no_other_family(
   db: State,
   other: State,
+  accounts: Members,
   viewer: Viewer,
   id: Str,
   person_id: Str,
@@ -102,6 +105,7 @@ pub fn viewers_learn_of_no_other_family(
     is_alike(db, other, it => family_code(it, viewer)),
     is_alike(db, other, it => people(it, viewer)),
     is_alike(db, other, it => person(it, viewer, id)),
+    is_alike(db, other, it => family_logins(it, accounts, viewer)),
     is_alike(db, other, it => others_membership(it, viewer, id)),
     is_alike(db, other, it => check_newcomers_name_differs(it, viewer, id)),
     is_alike(db, other, it => code_status(it, viewer, id)),

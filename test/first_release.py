@@ -40,6 +40,7 @@ try:
     (owed, marked) = [cy("history/detail", id=play["id"])["ballot"] for play in cy("history/page", number=1)["plays"]]
     assert marked["is_sealed"] and marked["score"] == 2, marked
     assert cy("account/my_code_status") == "missing"
+    assert cy("account/my_login") == "cy" and cy("family/logins") == {}
     cy("marks/give", seen=owed["question"], score=1)
     assert cy("reports/tonight", away="")["games"][0]["report"]["opinion"]["losing"] == 150
 finally:

@@ -7,10 +7,16 @@ import ./layout { Field, Shell }
 
 view AccountScreen() at "/account" in Shell {
   live name = await Server.account.my_name()
+  live login = await Server.account.my_login()
   live code_status = await Server.account.my_code_status()
 
   <title>"Your account"</title>
-  <h1>"Your account"</h1>
+  <header>
+    <hgroup>
+      <h1>"Your account"</h1>
+      <p>"You sign in as " <b>{@login}</b></p>
+    </hgroup>
+  </header>
   <div class="columns">
     <NameForm name={@name}/>
     <PasswordForm/>

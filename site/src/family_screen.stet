@@ -8,13 +8,14 @@ import widgets/dialog
 import widgets/menus
 import widgets/toasts
 import ../../share/roles { Role }
-import ../../src/access { Person }
+import ../../src/access { Person, ShownLogin }
 import ../../src/family { ShownReset }
 import ./layout { Shell }
 import ./password_dialog { PasswordDialog }
 
 view FamilyScreen() at "/family" in Shell {
   live overview = await Server.family.overview()
+  live logins = await Server.family.logins()
 
   <title>{@overview.name}</title>
   <header>
@@ -26,7 +27,7 @@ view FamilyScreen() at "/family" in Shell {
   <div class="with-aside">
     <div class="stack">
       if @overview.is_parent {
-        <Outsiders title="Asking to join" role={:waiting} people={@overview.people}/>
+        <Outsiders title="Asking to join" role={:waiting} people={@overview.people} logins={@logins}/>
       }
       <section class="card">
         <ul class="list">
@@ -39,6 +40,7 @@ view FamilyScreen() at "/family" in Shell {
                 <small>
                   {person.role.label} if is_me { " (you)" }
                 </small>
+                <LoginNote login={@logins.get(person.id)}/>
               </div>
               if @overview.is_parent and not is_me { <ManageMenu person={person}/> }
             </li>
@@ -46,12 +48,20 @@ view FamilyScreen() at "/family" in Shell {
         </ul>
       </section>
       if @overview.is_parent {
-        <Outsiders title="Removed" role={:removed} people={@overview.people}/>
+        <Outsiders title="Removed" role={:removed} people={@overview.people} logins={@logins}/>
       }
       if not @overview.resets.is_empty() { <Resets resets={@overview.resets}/> }
     </div>
     if @overview.code is some(code) { <InviteCard code={code}/> }
   </div>
+}
+
+view LoginNote(login: ShownLogin?) {
+  match login {
+    some(:username(username)) => <small class="login">"Username: {username}"</small>
+    some(:email) => <small class="login">"Signs in by email"</small>
+    none => {}
+  }
 }
 
 view ManageMenu(person: Person) {
@@ -88,23 +98,23 @@ fn confirm_removal(name: Text) -> Bool {
   )
 }
 
-view Outsiders(title: Str, role: Role, people: List<Person>) {
+view Outsiders(title: Str, role: Role, people: List<Person>, logins: Map<Text, ShownLogin>) {
   if people.any(person => person.role == role) {
     <section class="card">
       <h2>{title}</h2>
       <ul class="list">
-        for person in people if person.role == role { <OutsiderRow person={person}/> }
+        for person in people if person.role == role { <OutsiderRow person={person} login={logins.get(person.id)}/> }
       </ul>
     </section>
   }
 }
 
-view OutsiderRow(person: Person) {
+view OutsiderRow(person: Person, login: ShownLogin?) {
   live decision = calls.deciding_on(person)
 
   <li>
     <Avatar name={person.name}/>
-    <div>{person.name}</div>
+    <div>{person.name} <LoginNote login={login}/></div>
     <span class="chips">
       for role in [Role.child, Role.parent] {
         <button
