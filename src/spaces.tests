@@ -7,6 +7,8 @@ import ./games { add_game }
 import ./history
 import ./main { with_server }
 import ./names { rename }
+import ./marks { give_mark }
+import ./password_help
 import ./plays { record_play }
 import ./round
 
@@ -58,5 +60,104 @@ test "names that were saved with spaces are sorted, chosen and shown without the
     expect round.give_by_code(round.phone_in_round(ann, "ann", id), cy, 2, "4247") == :right
     tab.reload()
     expect tab.is_visible("Given on Ann's device")
+  })
+}
+
+// ## Whatever the spaces are
+
+// What comes before a name, and what comes after it.
+const paddings: List<(Text, Text)> = [
+  ("", " "),
+  (" ", ""),
+  ("  ", "\t "),
+  ("\u{a0}", "\u{a0}"),
+  ("\u{3000}", "\u{2009}"),
+]
+
+fn padded(name: Str, padding: (Text, Text)) -> Text { "{padding.0}{name}{padding.1}" }
+
+// Makes a family, and returns what each screen shows its parent. Ann, Cy and Uno have the padding,
+// which would sort them before Bo and Catan.
+fn screens_with(padding: (Text, Text), username: Str) -> List<Text> {
+  ann = founder(username)
+  (bo, cy) = (relative(ann, "bo-{username}", :parent), relative(ann, "cy-{username}", :child))
+  rename(ann, padded("Ann", padding))
+  rename(bo, "Bo")
+  rename(cy, padded("Cy", padding))
+  (catan, uno) = (add_game(ann, "Catan"), add_game(ann, padded("Uno", padding)))
+  give_mark(bo, record_play(ann, catan, won: [cy], lost: [bo]), 4)
+  ids = List.filled_by(3, _ => record_play(ann, uno, won: [cy], lost: [ann, bo]))
+  give_mark(bo, ids[2], 4)
+  choose_code(cy, "4247")
+  _ = round.give_by_code(round.phone_in_round(ann, username, ids[2]), cy, 2, "4247")
+  password_help.help(ann, cy)
+
+  // Each has an address, and then what to press there.
+  tours: List<List<Text>> = [
+    ["/"],
+    ["/plays"],
+    ["/plays/{ids[2]}", "Fix a mistake", "Cy lost", "Bo won", "Save"],
+    ["/record", "Game"],
+    ["/games"],
+    ["/games/{uno}"],
+    ["/family"],
+    ["/family/{cy.id}"],
+    ["/account"],
+    ["/plays/{ids[0]}", "Pass it round"],
+  ]
+
+  tab = ann.client.open_tab("/", browser: username)
+  var screens = List<Text>()
+  for tour in tours {
+    tab.visit("{tour[0]}")
+    screens.push(tab.screen())
+    for step in tour[1..] {
+      tab.click(step)
+      screens.push(tab.screen())
+    }
+  }
+
+  // A screen may hide a space, so this looks in the replies too.
+  replies = tab.received_text()
+  for name in ["Ann", "Cy", "Uno"] {
+    (has_plain, has_padded) =
+      (replies.contains("\"{name}\""), replies.contains("\"{padded(name, padding)}\""))
+    expect has_plain and (padding == ("", "") or not has_padded)
+  }
+
+  tab.close()
+  code = family.code_of(bo)
+  screens.map(screen => screen.replace(username, "").replace(code, ""))
+}
+
+test "every screen is the same, whatever spaces the names were saved with" with test_tabs {
+  set_time_limit(3m)
+  with_server(() => {
+    expect screens_with(each(paddings), "second") == screens_with(("", ""), "first")
+  })
+}
+
+test "a game is found and chosen, whatever spaces it's typed or was saved with" with test_tabs {
+  set_time_limit(3m)
+  with_server(() => {
+    ann = founder("Ann")
+    _ = (add_game(ann, "Catan"), add_game(ann, "Uno Flip"))
+    uno = add_game(ann, padded("Uno", each(paddings)))
+    tab = ann.client.open_tab("/")
+    for padding in paddings + [("", "")] {
+      tab.visit("/games")
+      tab.type(css("input[type=search]"), padded("uno", padding))
+      scenarios.wait(1s)
+      expect tab.texts(css("tbody a")) == ["Uno", "Uno Flip"]
+
+      tab.visit("/record")
+      tab.click("Ann won")
+      tab.type("Game", padded("uno", padding))
+      expect tab.texts(css("[role=option]")) == ["Uno", "Uno Flip"]
+      tab.click("Record it")
+    }
+
+    plays = ann.client.send(Server.history.page(1)).plays
+    expect plays.map(play => play.game_id) == List.filled(paddings.size + 1, uno)
   })
 }
