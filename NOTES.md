@@ -75,6 +75,8 @@ Who may see and do what:
   seen. Someone who was removed keeps their name, and can't change it until they're let back in.
 - A look-alike name, such as "Dl" for "Di", isn't caught, and nor is one that someone has given up.
   Names that were saved before a rule, of people or of games, stay until they're changed.
+- Spaces at the ends of a game's or a person's name, or of a search for a game, make no difference to how
+  it's found, chosen, shown or sorted. That goes for names that were already saved too.
 - A new name needs something that can be seen, and may not have the hidden characters that reverse text.
 - A family can't have two games with the same name. They're compared as people's names are.
 - A play needs at least one player. It may have no winner, as when the game itself or a guest won.

@@ -151,6 +151,8 @@ src/figures.stet).
 - That names of 60 wide letters fit on every screen, in Chromium (src/long_names.tests).
 - That what the first release saved still opens, and its passwords work (test/first_release.py).
 - That a family's games have different names, which can be read (src/games.tests).
+- That spaces at the ends of a name or a search change no screen, order or choice (src/spaces.tests). Where
+  a proof above speaks of a name in a reply, it's the saved one without those spaces.
 - Screens that are out of date, people acting at once, lost replies and restarts.
 - Twenty years of plays on the built server, with late entries, corrections and marks taken back. Every
   line-up's ranking and runs, for both periods, are compared with exact fractions (test/twenty_years.py).

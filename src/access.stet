@@ -4,6 +4,7 @@
 part privacy
 
 import calls
+import unicode
 import extra/text_order
 import server/backend { User }
 import server/members { Members }
@@ -123,7 +124,13 @@ pub fn family_with_code(db: State, code: Str) -> Text? {
 
 // ## People
 
-fn name_of(db: State, id: Str) -> Name { db.names.get(id) else panic("joining saves a name") }
+// A person's or a game's name is saved as it was typed, and a phone's keyboard adds a space. Every
+// export gets its names from this file, so none of them sees that.
+fn trimmed(name: Name) -> Name { Name.of(unicode.trim(name)) else panic("a name isn't blank") }
+
+fn name_of(db: State, id: Str) -> Name {
+  trimmed(db.names.get(id) else panic("joining saves a name"))
+}
 
 fn family_by_id(db: State, id: Str) -> Family {
   db.families.get(id) else panic("a family is never removed")
@@ -143,7 +150,7 @@ pub fn people(db: State, viewer: Viewer) -> List<Person> {
   claim result.all_distinct(person => person.id)
   claim every person in result {
     figures.role_in(db, viewer.family_id, person.id) == person.role
-      and db.names.row(person.id) == person.name
+      and figures.name_of(db, person.id) == person.name
   }
 
   claim every id: Text {
@@ -167,7 +174,7 @@ fn members(db: State, viewer: Viewer) -> List<Person> {
   claim result.strictly_sorted((first, second) => first.id < second.id)
   claim every person in result {
     figures.role_in(db, viewer.family_id, person.id) == person.role
-      and db.names.row(person.id) == person.name
+      and figures.name_of(db, person.id) == person.name
   }
 
   claim every id: Text {
@@ -355,7 +362,7 @@ pub fn open_round(db: State, user: User, browser: Str) -> Round {
 // With their ids, in the order of their names.
 pub fn games(db: State, viewer: Viewer) -> List<(Text, Game)> {
   claim result.all_distinct(((id, _)) => id)
-  claim every (id, saved) in result { db.games.row((viewer.family_id, id)) == saved }
+  claim every (id, listed) in result { is_saved_game(db, viewer, id, listed) }
   claim every id: Text {
     if db.games.row((viewer.family_id, id)) is not none {
       any listed in result { listed.0 == id }
@@ -369,14 +376,22 @@ pub fn games(db: State, viewer: Viewer) -> List<(Text, Game)> {
 
 fn games_by_id(db: State, viewer: Viewer) -> List<(Text, Game)> {
   claim result.strictly_sorted((first, second) => first.0 < second.0)
-  claim every (id, saved) in result { db.games.row((viewer.family_id, id)) == saved }
+  claim every (id, listed) in result { is_saved_game(db, viewer, id, listed) }
   claim every id: Text {
     if db.games.row((viewer.family_id, id)) is not none {
       any listed in result { listed.0 == id }
     }
   }
 
-  db.games.all().under(viewer.family_id).to_list().map(((key, saved)) => (key.1, saved))
+  db.games.all().under(viewer.family_id).to_list().map(((key, saved)) => (key.1, as_shown(saved)))
+}
+
+fn as_shown(saved: Game) -> Game { Game { ..saved, name: trimmed(saved.name) } }
+
+spec fn is_saved_game(db: State, viewer: Viewer, id: Str, listed: Game) -> Bool {
+  db.games.row((viewer.family_id, id)) is some(saved)
+    and listed == Game { ..saved, name: listed.name }
+    and listed.name == unicode.trim(saved.name)
 }
 
 fn by_name(take shelf: List<(Text, Game)>) -> List<(Text, Game)> {
@@ -387,7 +402,7 @@ fn by_name(take shelf: List<(Text, Game)>) -> List<(Text, Game)> {
 }
 
 pub fn game(db: State, viewer: Viewer, id: Str) -> Game {
-  db.games.get(viewer.key(id)) else fail calls.not_found("That game isn't on your shelf.")
+  as_shown(db.games.get(viewer.key(id)) else fail calls.not_found("That game isn't on your shelf."))
 }
 
 // ## Plays

@@ -27,7 +27,7 @@ export mutation rename(user: User, edit db: State, name: calls.Edit<UserName>) -
   spelling.check_legible(new_name)
   db.names.put(user.id, new_name)
   access.check_own_name_differs(db, user)
-  new_name
+  my_name(user, db)
 }
 
 // For an email address the page calls this twice: the first call mails a code, and the second

@@ -27,8 +27,8 @@ export query overview(user: User, db: State) -> Overview {
       every number: Int {
         if db.resets.row((family_id, id, number)) is some(reset) {
           any shown in result.resets {
-            db.names.row(reset.parent_id) == shown.parent_name
-              and db.names.row(id) == shown.person_name
+            figures.name_of(db, reset.parent_id) == shown.parent_name
+              and figures.name_of(db, id) == shown.person_name
               and reset.at == shown.at
           }
         }

@@ -3,6 +3,7 @@
 part figure_lemmas
 
 import time
+import unicode
 import server/private_rows { Private }
 import ../share/marking { Outcome }
 import ../share/period { Period }
@@ -32,6 +33,15 @@ pub spec fn is_admitted(db: State, person_id: Str) -> Bool {
 pub spec fn role_in(db: State, family_id: Str, person_id: Str) -> Role? {
   membership = try db.memberships.row(person_id)
   if membership.family_id == family_id { membership.role } else { none }
+}
+
+// A name is shown without the spaces at its ends.
+pub spec fn name_of(db: State, person_id: Str) -> Text? {
+  Text(unicode.trim(try db.names.row(person_id)))
+}
+
+pub spec fn game_name(db: State, family_id: Str, game_id: Str) -> Text? {
+  Text(unicode.trim((try db.games.row((family_id, game_id))).name))
 }
 
 pub spec fn play_at(db: State, family_id: Str, id: Str) -> Play? {
@@ -220,11 +230,11 @@ pub spec fn player_ids(report: GameReport) -> [Text] {
 pub spec fn is_report(report: GameReport, db: State, family_id: Str, since: time.Date?) -> Bool {
   plays = of_game(saved_plays(db, family_id), report.id)
   counted = dated_from(plays, since)
-  db.games.row((family_id, report.id))?.name == report.details.name
+  game_name(db, family_id, report.id) == report.details.name
     and report.play_count == counted.size
     and is_opinion(report.opinion, report.players.map(player => player.record))
     and every player in report.players {
-      db.names.row(player.person_id) == player.name
+      name_of(db, player.person_id) == player.name
         and has_totals(player.record, db, family_id, player.person_id, counted)
         and has_run(player.record, player.person_id, plays)
     }

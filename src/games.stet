@@ -50,7 +50,7 @@ export mutation change(user: User, edit db: State, id: Text, edited: Edit<Detail
   }
 
   db.games.put(viewer.key(id), details.to_game())
-  details
+  Details(access.game(db, viewer, id))
 }
 
 fn check_has_no_marks(db: State, viewer: Viewer, id: Str) {

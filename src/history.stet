@@ -23,13 +23,13 @@ pub data ShownPlay {
 pub fn show(db: State, viewer: Viewer, id: Str, play: Play) -> ShownPlay {
   proved require identical(figures.play_at(db, viewer.family_id, id), some(play))
   claim if succeeds {
-    result.id == id and db.games.row((viewer.family_id, play.game_id))?.name == result.game_name
+    result.id == id and figures.game_name(db, viewer.family_id, play.game_id) == result.game_name
   }
 
   // A mark is shown beside the name of whoever gave it, and on their side of the play.
   claim if succeeds {
     every seat in result.seats {
-      db.names.row(seat.person_id) == seat.name
+      figures.name_of(db, seat.person_id) == seat.name
         and play.outcomes.get(seat.person_id) == seat.outcome
         and figures.mark_at(db, viewer.family_id, id, seat.person_id)
           == if seat.score is some(score) { Int(score) } else { 0 }
@@ -40,7 +40,7 @@ pub fn show(db: State, viewer: Viewer, id: Str, play: Play) -> ShownPlay {
     every seat in result.seats {
       seat.given_on
         == if figures.given_on(db, viewer.family_id, id, seat.person_id) is some(owner_id) {
-          db.names.row(owner_id)
+          figures.name_of(db, owner_id)
         } else {
           none
         }

@@ -46,7 +46,7 @@ export mutation give(user: User, edit db: State, seen: Seen<Question>, score: Sc
   claim succeeds
     == (may_mark(old db, user.id, asked.play_id)
       and figures.play_at(old db, family_id, asked.play_id)?.result_for(user.id) == asked.result
-      and (old db).games.row((family_id, asked.result.game_id))?.name == asked.game_name)
+      and figures.game_name(old db, family_id, asked.result.game_id) == asked.game_name)
   claim if succeeds {
     figures.mark_at(db, family_id, asked.play_id, user.id) == score
   }

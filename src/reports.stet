@@ -178,7 +178,7 @@ export query about_person(user: User, db: State, id: Text) -> AboutPerson {
   }
 
   claim if succeeds {
-    db.names.row(id) == result.overall.name
+    figures.name_of(db, id) == result.overall.name
       and figures.is_record(
         result.overall.record,
         db,
@@ -204,7 +204,7 @@ export query winners_after(user: User, db: State, play_id: Text) -> List<PlayerR
   claim if succeeds {
     every winner in result {
       figures.has_won(db, family_id, play_id, winner.person_id)
-        and db.names.row(winner.person_id) == winner.name
+        and figures.name_of(db, winner.person_id) == winner.name
         and figures.is_record_after(winner.record, db, family_id, winner.person_id, play_id)
     }
   }
@@ -251,14 +251,14 @@ fn records_after(
 
 fn current_family(db: State, viewer: Viewer) -> List<Person> {
   claim figures.is_whole_family(result.map(person => person.id), db, viewer.family_id)
-  claim every person in result { db.names.row(person.id) == person.name }
+  claim every person in result { figures.name_of(db, person.id) == person.name }
 
   access.people(db, viewer).filter(person => person.role.is_inside)
 }
 
 // What these players think of each game, in the order of the games' names.
 fn reports_for(db: State, viewer: Viewer, people: [Person], since: time.Date?) -> List<GameReport> {
-  proved require every person in people { db.names.row(person.id) == person.name }
+  proved require every person in people { figures.name_of(db, person.id) == person.name }
   claim result.all_distinct(report => report.id)
   claim every report in result {
     figures.is_report(report, db, viewer.family_id, since)
@@ -303,8 +303,8 @@ fn report_for(
 ) -> GameReport {
   spec saved = figures.of_game(figures.saved_plays(db, viewer.family_id), game.id)
   proved require figures.is_newest_first(newest_first) and is_permutation(newest_first, saved)
-  proved require db.games.row((viewer.family_id, game.id))?.name == game.details.name
-  proved require every person in people { db.names.row(person.id) == person.name }
+  proved require figures.game_name(db, viewer.family_id, game.id) == game.details.name
+  proved require every person in people { figures.name_of(db, person.id) == person.name }
   claim result.id == game.id and result.details == game.details
   claim identical(figures.player_ids(result), people.map(person => person.id))
   claim figures.is_report(result, db, viewer.family_id, since)

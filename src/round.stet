@@ -127,7 +127,7 @@ pub Turn is backend.Change {
         and figures.is_admitted(old db, user.id)
         and figures.play_at(old db, family_id, asked.play_id)?.result_for(@person_id)
           == asked.result
-        and (old db).games.row((family_id, asked.result.game_id))?.name == asked.game_name
+        and figures.game_name(old db, family_id, asked.result.game_id) == asked.game_name
         and (old db).marks.row((family_id, asked.play_id, @person_id)) is none
         and figures.has_working_code(old db, family_id, @person_id))
     claim if succeeds { is_counted(old db, db, @person_id, @pictures, result) }

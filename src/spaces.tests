@@ -1,5 +1,6 @@
 // A phone's keyboard adds a space after a word. Spaces at the ends of a name make no difference.
 import test_tabs { css }
+import unicode
 import server/scenarios
 import ./codes { choose_code }
 import ./family { founder, relative }
@@ -11,6 +12,7 @@ import ./marks { give_mark }
 import ./password_help
 import ./plays { record_play }
 import ./round
+import ./account
 
 with scenarios
 
@@ -60,6 +62,28 @@ test "names that were saved with spaces are sorted, chosen and shown without the
     expect round.give_by_code(round.phone_in_round(ann, "ann", id), cy, 2, "4247") == :right
     tab.reload()
     expect tab.is_visible("Given on Ann's device")
+  })
+}
+
+test "a name that has such a space can be edited, even a marked game's" with test_tabs {
+  with_server(() => {
+    ann = founder("Ann")
+    ludo = add_game(ann, "Ludo ")
+    give_mark(ann, record_play(ann, ludo, won: [ann], lost: []), 5)
+    tab = ann.client.open_tab("/games/{ludo}")
+    for (shown, typed) in [("Ludo", " LUDO "), ("LUDO", "Ludo")] {
+      tab.click("Edit")
+      expect tab.value("Name") == shown
+      tab.type("Name", typed)
+      tab.click("Save")
+    }
+
+    tab.click("Your account")
+    for name in ["Annie", "Anna"] {
+      tab.type("Name", "{name} ")
+      tab.click("Change name")
+      expect ann.client.send(Server.account.my_name()) == name
+    }
   })
 }
 
@@ -126,8 +150,10 @@ fn screens_with(padding: (Text, Text), username: Str) -> List<Text> {
   }
 
   tab.close()
+
+  // Two families have different addresses, which come first, and different usernames and codes.
   code = family.code_of(bo)
-  screens.map(screen => screen.replace(username, "").replace(code, ""))
+  screens.map(screen => screen.lines()[1..].join("\n").replace(username, "").replace(code, ""))
 }
 
 test "every screen is the same, whatever spaces the names were saved with" with test_tabs {
@@ -153,7 +179,7 @@ test "a game is found and chosen, whatever spaces it's typed or was saved with" 
       tab.visit("/record")
       tab.click("Ann won")
       tab.type("Game", padded("uno", padding))
-      expect tab.texts(css("[role=option]")) == ["Uno", "Uno Flip"]
+      expect tab.texts(css("[role=option]")).map(it => unicode.name_key(it)) == ["uno", "uno flip"]
       tab.click("Record it")
     }
 

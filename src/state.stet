@@ -3,6 +3,7 @@
 part rules
 
 import time
+import unicode
 import server/members
 import server/private_rows { Private }
 import server/saved_state

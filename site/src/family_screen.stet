@@ -27,7 +27,12 @@ view FamilyScreen() at "/family" in Shell {
   <div class="with-aside">
     <div class="stack">
       if @overview.is_parent {
-        <Outsiders title="Asking to join" role={:waiting} people={@overview.people} logins={@logins}/>
+        <Outsiders
+          title="Asking to join"
+          role={:waiting}
+          people={@overview.people}
+          logins={@logins}
+        />
       }
       <section class="card">
         <ul class="list">
@@ -103,7 +108,9 @@ view Outsiders(title: Str, role: Role, people: List<Person>, logins: Map<Text, S
     <section class="card">
       <h2>{title}</h2>
       <ul class="list">
-        for person in people if person.role == role { <OutsiderRow person={person} login={logins.get(person.id)}/> }
+        for person in people if person.role == role {
+          <OutsiderRow person={person} login={logins.get(person.id)}/>
+        }
       </ul>
     </section>
   }

@@ -53,7 +53,18 @@ view GamesScreen() at "/games" in Shell {
   }
 }
 
+// The table's search overlooks a plain space, but not every other kind.
+fn with_plain_spaces(typed: Str) -> Text {
+  var plain = ""
+  for letter in typed.chars {
+    plain.push_char(if letter.is_space() { ' ' } else { letter })
+  }
+
+  plain
+}
+
 view GameTable(rows: List<GameRow>) {
+  var query = data_table.Query {}
   live columns = [
     data_table.column("name", "Game", cell_class: "wrap"),
     data_table.column("verdict", "Verdict", searchable: false),
@@ -61,7 +72,14 @@ view GameTable(rows: List<GameRow>) {
     data_table.column("winning", "When winning", searchable: false),
     data_table.column("plays", "Plays", searchable: false),
   ]
-  live table = data_table.table(rows, row => row.id, @columns, default_sort: "name")
+  live table = data_table.table(
+    rows,
+    row => row.id,
+    @columns,
+    @query,
+    default_sort: "name",
+    on.query: @query = data_table.Query { ..value, search: with_plain_spaces(value.search) },
+  )
 
   <section class="card stack">
     <data_table.Search table={@table}/>

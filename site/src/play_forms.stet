@@ -7,6 +7,7 @@ import icons { Icon }
 import locale
 import router
 import text_search
+import unicode
 import widgets/combobox
 import widgets/dialog
 import ../../share/lineup
@@ -134,6 +135,16 @@ fn is_meant(entry: Entry) -> Bool {
   )
 }
 
+// The field chooses the option whose label has been typed, but only overlooks plain spaces. Some
+// keyboards type others, so a game that's named with those is offered just as it was typed.
+fn found_by(typed: Str, options: [combobox.Option]) -> List<combobox.Option> {
+  words = unicode.trim(typed)
+  options.filter(option => text_search.contains(option.label, words)).map(option => {
+    has_other_spaces = typed.trim() != words and text_search.equals_no_case(option.label, words)
+    if has_other_spaces { combobox.Option { ..option, label: typed.trim() } } else { option }
+  })
+}
+
 view EntryFields(
   edit entry: Draft<Entry>,
   choices: Choices,
@@ -162,7 +173,7 @@ view EntryFields(
         "Game"
         <combobox.SelectField
           value={edit @entry.game_id}
-          options={@options.filter(option => text_search.contains(option.label, @search))}
+          options={found_by(@search, @options)}
           saved={@options.first_where(option => option.value == @entry.game_id.text())}
           on.search={@search = value}
           not_an_option="Choose a game from your shelf, or add a new one."
