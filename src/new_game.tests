@@ -1,0 +1,57 @@
+// Adding a game from a play's form. A scene starts on 2027-03-01.
+import test_tabs { BrowserTab, css }
+import server/scenarios
+import ./family { Parks, the_parks }
+import ./games { add_game }
+import ./main { with_server }
+import ./plays { record_play }
+
+with scenarios
+
+fn add_by_form(tab: BrowserTab, name: Str) {
+  tab.click("Add a new game")
+  tab.type("Name", name)
+  tab.click("Add")
+}
+
+test "a game that's added after a search is chosen, and the date and results stay" with test_tabs {
+  with_server(() => {
+    tab = the_parks().ann.client.open_tab("/record")
+    tab.type("Date", "2027-02-28")
+    tab.click("Cy won")
+    tab.type("Game", "ticket")
+    tab.focus("Date")
+    add_by_form(tab, "Ticket to Ride")
+    expect tab.value("Game") == "Ticket to Ride"
+    tab.click("Record it")
+    expect tab.texts(css("h1")) == ["Ticket to Ride"] and tab.texts(css(".side-won a")) == ["Cy"]
+    expect tab.is_visible("Sunday, February 28, 2027")
+  })
+}
+
+test "a correction moves a play to a game that's added after a search" with test_tabs {
+  with_server(() => {
+    Parks { ann, cy, .. } = the_parks()
+    id = record_play(ann, add_game(ann, "Uno"), won: [ann], lost: [cy])
+    tab = ann.client.open_tab("/plays/{id}/correct")
+    tab.type("Game", "Jen")
+    tab.focus("Date")
+    add_by_form(tab, "Jenga")
+    tab.click("Save")
+    expect tab.texts(css("h1")) == ["Jenga"]
+  })
+}
+
+test "the first tap on Add a new game opens it, after a search that found nothing" with test_tabs {
+  with_server(() => {
+    ann = the_parks().ann
+    ann.client.open_tab("/", browser: "phone").close()
+    tab = test_tabs.open_blank_tab("phone")
+    tab.add_touch_screen()
+    tab.resize(390, 844)
+    tab.visit("/record")
+    tab.type("Game", "ticket")
+    tab.tap("Add a new game")
+    expect tab.is_visible("New game")
+  })
+}
