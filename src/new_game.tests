@@ -55,3 +55,49 @@ test "the first tap on Add a new game opens it, after a search that found nothin
     expect tab.is_visible("New game")
   })
 }
+
+// What a parent may have done with the Game field first.
+type Before = nothing | no_match | part_of_another | another | picked | its_name | refused | added
+
+test "whatever was in the field, the game that was just added is the one that's saved"
+    with test_tabs {
+  set_time_limit(3m)
+  with_server(() => {
+    Parks { ann, cy, .. } = the_parks()
+    (uno, _) = (add_game(ann, "Uno"), add_game(ann, "Catan"))
+    is_correction = each(false, true)
+    button = if is_correction { "Save" } else { "Record it" }
+    tab = ann.client.open_tab("/")
+    for before in Before.all {
+      if is_correction {
+        tab.visit("/plays/{record_play(ann, uno, won: [], lost: [ann, cy])}/correct")
+      } else {
+        tab.visit("/record")
+      }
+
+      name = "Game {before.name}"
+      tab.click("Cy won")
+      match before {
+        :nothing => {}
+        :no_match | :refused | :added => tab.type("Game", "zzz")
+        :part_of_another | :picked => tab.type("Game", "cat")
+        :another => tab.type("Game", "Catan")
+        :its_name => tab.type("Game", name)
+      }
+
+      if before == :picked { tab.click(css("[role=option]")) }
+      tab.focus("Date")
+      if before == :refused { tab.click(button) }
+      if before == :added {
+        add_by_form(tab, "A mistake")
+        tab.type("Game", "zzz")
+        tab.focus("Date")
+      }
+
+      add_by_form(tab, "{name} ")
+      expect tab.value("Game") == name and tab.count(css(".field-error")) == 0
+      tab.click(button)
+      expect tab.texts(css("h1")) == [name] and tab.texts(css(".side-won a")) == ["Cy"]
+    }
+  })
+}
