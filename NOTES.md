@@ -87,6 +87,7 @@ Who may see and do what:
 - Plays go in the order of their dates, and then in the order that they were recorded.
 - A player can give, change or take back their mark at any time. The first screen asks for those
   that they owe from the last 14 days. If a parent changes what it's asking, their next tap is stopped.
+- A game that's added from a play's form becomes its game, whatever was typed. The date and results stay.
 - The forms for a play offer someone who was removed only while the saved play or the form has them.
 - If a parent's correction changes their own result, their own mark is cleared. A new date keeps it.
 - A correction that a mark stops saves nothing. It names one person whose mark is in the way, and one whose

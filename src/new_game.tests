@@ -20,7 +20,6 @@ test "a game that's added after a search is chosen, and the date and results sta
     tab.type("Date", "2027-02-28")
     tab.click("Cy won")
     tab.type("Game", "ticket")
-    tab.focus("Date")
     add_by_form(tab, "Ticket to Ride")
     expect tab.value("Game") == "Ticket to Ride"
     tab.click("Record it")
@@ -35,7 +34,6 @@ test "a correction moves a play to a game that's added after a search" with test
     id = record_play(ann, add_game(ann, "Uno"), won: [ann], lost: [cy])
     tab = ann.client.open_tab("/plays/{id}/correct")
     tab.type("Game", "Jen")
-    tab.focus("Date")
     add_by_form(tab, "Jenga")
     tab.click("Save")
     expect tab.texts(css("h1")) == ["Jenga"]

@@ -13,6 +13,7 @@ import widgets/dialog
 import ../../share/lineup
 import ../../share/marking { Outcome }
 import ../../src/access { Person }
+import ../../src/games { ShelfGame }
 import ../../src/history
 import ../../src/plays { Choices, Entry }
 import ./game_forms { NewGameDialog }
@@ -23,6 +24,7 @@ view RecordScreen(game: Text = "", away: Text = "") at "/record" in Shell {
   live choices = await Server.plays.choices()
   var today = locale.local_date(Clock.now())
   var is_adding_game = false
+  var added_game = ""
   var draft = Draft<Entry>.blank().preset((edit entry) => {
     entry.game_id.set(game)
     entry.outcomes.set(everyone_lost(@choices.people, away))
@@ -40,7 +42,7 @@ view RecordScreen(game: Text = "", away: Text = "") at "/record" in Shell {
   <title>"Record a play"</title>
   <h1>"Record a play"</h1>
   <form class="card play-form" edits={edit @draft} key={1} on.submit={record(form)}>
-    <EntryFields entry={edit @draft} choices={@choices} on.new_game={@is_adding_game = true}/>
+    <EntryFields entry={edit @draft} choices={@choices} added_game={@added_game} on.new_game={@is_adding_game = true}/>
     <footer>
       <button class="primary">"Record it"</button>
       <button type="button" on.click={router.push("/")}>"Cancel"</button>
@@ -50,6 +52,7 @@ view RecordScreen(game: Text = "", away: Text = "") at "/record" in Shell {
     <NewGameDialog
       on.add={
         @draft.game_id.set(value)
+        @added_game = value
         @is_adding_game = false
       }
       on.close={@is_adding_game = false}
@@ -62,6 +65,7 @@ view CorrectScreen(id: Text) at "/plays/{id}/correct" in Shell {
   live detail = await Server.history.detail(id)
   live decision = calls.deciding_on(@detail.entry)
   var is_adding_game = false
+  var added_game = ""
   var draft = Draft.of(@detail.entry)
 
   action correct(edited: calls.Edit<Entry>) {
@@ -96,6 +100,7 @@ view CorrectScreen(id: Text) at "/plays/{id}/correct" in Shell {
     <EntryFields
       entry={edit @draft}
       choices={@choices}
+      added_game={@added_game}
       saved_players={@detail.entry.outcomes.keys()}
       on.new_game={@is_adding_game = true}
     />
@@ -109,6 +114,7 @@ view CorrectScreen(id: Text) at "/plays/{id}/correct" in Shell {
     <NewGameDialog
       on.add={
         @draft.game_id.set(value)
+        @added_game = value
         @is_adding_game = false
       }
       on.close={@is_adding_game = false}
@@ -135,25 +141,13 @@ fn is_meant(entry: Entry) -> Bool {
   )
 }
 
-// The field chooses the option whose label has been typed, but only overlooks plain spaces. Some
-// keyboards type others, so a game that's named with those is offered just as it was typed.
-fn found_by(typed: Str, options: [combobox.Option]) -> List<combobox.Option> {
-  words = unicode.trim(typed)
-  options.filter(option => text_search.contains(option.label, words)).map(option => {
-    has_other_spaces = typed.trim() != words and text_search.equals_no_case(option.label, words)
-    if has_other_spaces { combobox.Option { ..option, label: typed.trim() } } else { option }
-  })
-}
-
 view EntryFields(
   edit entry: Draft<Entry>,
   choices: Choices,
+  added_game: Str,
   saved_players: List<Text> = [],
   on.new_game,
 ) {
-  var search = ""
-  live options =
-    choices.games.map(game => combobox.Option { value: game.id, label: game.details.name })
   live outcomes = @entry.outcomes.value() else Map()
 
   fn choose(person_id: Str, outcome: Outcome?) {
@@ -169,18 +163,8 @@ view EntryFields(
 
   <div class="pair">
     <div>
-      <label>
-        "Game"
-        <combobox.SelectField
-          value={edit @entry.game_id}
-          options={found_by(@search, @options)}
-          saved={@options.first_where(option => option.value == @entry.game_id.text())}
-          on.search={@search = value}
-          not_an_option="Choose a game from your shelf, or add a new one."
-          placeholder="Search the shelf"
-          required
-        />
-      </label>
+      // The field keeps what was typed when its game is set, so it starts over for each new one.
+      <GameField key={added_game} game_id={edit @entry.game_id} shelf={choices.games}/>
       <button type="button" class="link hint" on.click={on.new_game()}>"Add a new game"</button>
     </div>
     <Field label="Date" type="date" value={edit @entry.date} required/>
@@ -200,6 +184,36 @@ view EntryFields(
       />
     }
   </ul>
+}
+
+view GameField(edit game_id: Draft<Text>, shelf: List<ShelfGame>) {
+  var search = ""
+  live options = shelf.map(game => combobox.Option { value: game.id, label: game.details.name })
+
+  <label>
+    "Game"
+    // "No matches" would cover "Add a new game", just when that's wanted.
+    <combobox.SelectField
+      value={edit @game_id}
+      options={found_by(@search, @options)}
+      saved={@options.first_where(option => option.value == @game_id.text())}
+      on.search={@search = value}
+      no_options=""
+      not_an_option="Choose a game from your shelf, or add a new one."
+      placeholder="Search the shelf"
+      required
+    />
+  </label>
+}
+
+// The field chooses the option whose label has been typed, but only overlooks plain spaces. Some
+// keyboards type others, so a game that's named with those is offered just as it was typed.
+fn found_by(typed: Str, options: [combobox.Option]) -> List<combobox.Option> {
+  words = unicode.trim(typed)
+  options.filter(option => text_search.contains(option.label, words)).map(option => {
+    has_other_spaces = typed.trim() != words and text_search.equals_no_case(option.label, words)
+    if has_other_spaces { combobox.Option { ..option, label: typed.trim() } } else { option }
+  })
 }
 
 view OutcomePicker(name: Str, chosen: Outcome?, on.choose: Outcome?) {
