@@ -104,6 +104,8 @@ Who may see and do what:
 - A game with no recent losing mark from tonight's players is then under "Worth a try". Wherever the screen
   says that something hasn't happened, it says that this is about the last 12 months.
 - On a phone, that choice doesn't push the ranking down, since the heading above it is shorter there.
+- From 320 px wide, nothing on a ranked game's card is drawn over anything else. On the narrowest phones its
+  score goes below its verdict.
 - The first screen warns of the runs of tonight's players. A play's screen warns of those that it
   added to.
 - A game is put away rather than deleted. It then keeps its plays, but isn't on the first screen.

@@ -149,6 +149,7 @@ src/figures.stet).
 - That the choice of period is kept in the address and saves nothing, the words that go with it, and that
   it doesn't push the ranking down on six sizes of phone, in Chromium (src/recent.tests).
 - That names of 60 wide letters fit on every screen, in Chromium (src/long_names.tests).
+- That no part of a ranked game's card covers another, from 320 px wide, in Chromium (src/narrow.tests).
 - That what the first release saved still opens, and its passwords work (test/first_release.py).
 - That a family's games have different names, which can be read (src/games.tests).
 - That spaces at the ends of a name or a search change no screen, order or choice (src/spaces.tests). Where

@@ -151,6 +151,7 @@ h1 a { font-weight: inherit }
 .ranking > li { display: grid; grid-template-columns: auto minmax(0, 1fr) auto; gap: .6rem 1rem; align-items: start; margin: 0; padding: 1rem 1.25rem }
 .ranking h3 { font-size: 1.2rem }
 .ranking .about > .row { --gap: .2rem .6rem }
+.ranking .badge { max-width: 100%; height: auto; white-space: normal }
 .place { display: grid; place-items: center; width: 2.4rem; height: 2.4rem; border-radius: .7rem; font: 750 1.15rem var(--font-heading); background: var(--secondary); rotate: -6deg }
 .figure { display: grid; justify-items: end; color: var(--muted-foreground) }
 .figure b { font: 750 1.7rem / 1.1 var(--font-heading); color: var(--losing) }
@@ -161,12 +162,17 @@ h1 a { font-weight: inherit }
 .top-pick h3 { font-size: 1.55rem }
 .top-pick .figure b { font-size: 2.2rem }
 @media (max-width: 40rem) {
-  .ranking > li { padding-inline: .9rem; column-gap: .7rem }
+  .ranking > li { padding-inline: .8rem; column-gap: .5rem }
   .voices { grid-column: 1 / -1 }
   .voices > .chips { display: contents }
   .row.voices { justify-content: start; gap: .4rem }
   .voices > a { margin-inline-start: auto }
   .lineup > button > svg { display: none }
+}
+/* There's no room for a verdict beside the score, so the score goes below it. */
+@media (max-width: 24rem) {
+  .ranking .about, .ranking .figure { grid-column: 2 / -1 }
+  .ranking .figure { display: flex; flex-wrap: wrap; align-items: baseline; column-gap: .6rem }
 }
 
 /* Losing and winning averages */

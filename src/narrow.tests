@@ -4,6 +4,7 @@ import server/scenarios
 import ./family { the_parks }
 import ./games { Details }
 import ./main { with_server }
+import ./names
 import ./season { add_played }
 
 with scenarios
@@ -29,6 +30,7 @@ test "from 320 px up, each part of a card is whole, and clear of every other" wi
   set_time_limit(2m)
   with_server(() => {
     parks = the_parks()
+    names.rename(parks.di, "W".repeat(60))
     shelf = [
       (Details { name: "Codenames", minutes: 15, max_players: 2 }, "W5 L5 L5 L5"),
       (Details { name: "Uno" }, "L4 L4 L4 L4"),
@@ -42,7 +44,7 @@ test "from 320 px up, each part of a card is whole, and clear of every other" wi
 
     tab = parks.ann.client.open_tab("/")
     expect Set.of(tab.texts(css(".ranking .badge"))).size == 6  // four verdicts and two notes
-    for width in [320, 340, 360, 368, 369, 375, 390, 430, 640, 641, 800, 961, 1280] {
+    for width in [320, 340, 360, 375, 384, 385, 390, 430, 640, 641, 800, 961, 1280] {
       tab.resize(width, 800)
       boxes = tab.bounding_boxes(css(".ranking :is({parts})"))
       for i, box in boxes { expect boxes[..i].filter(other => other.overlaps(box)) == [] }
