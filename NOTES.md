@@ -24,8 +24,8 @@ Who may see and do what:
    given changes only from its giver's own account. That includes a parent.
 3. Nor can a parent do so sideways. A play that someone else has marked can't be deleted or moved to
    another game, and that person can't be dropped from it or switched between winning and losing.
-   A game that has marks keeps its name. Such a play keeps its date too, unless that date is now refused,
-   so no other correction moves someone else's mark into or out of the last 12 months.
+   Its date stays too, so no correction moves their mark into or out of the last 12 months, apart from
+   mending a date that's now refused. A game that has marks keeps its name.
 4. Once a parent has set someone's password, the marks that they had given never change again. Nobody
    can give, change or take back a mark by that password, which is good only for choosing another.
    Their picture code is erased too.
@@ -90,8 +90,8 @@ Who may see and do what:
 - A game that's added from a play's form becomes its game, whatever was typed. The date and results stay.
 - The forms for a play offer someone who was removed only while the saved play or the form has them.
 - If a parent's correction changes their own result, their own mark is cleared. A new date keeps it.
-- A correction that a mark stops saves nothing. It names one person whose mark is in the way, and one whose
-  mark is sealed if there is any.
+- A correction that a mark stops saves nothing. It names one person whose mark is in the way, and puts a
+  sealed mark first.
 - Someone with no losing mark for a game is left out of its score, and the ranking says how many
   were counted. So one person's mark can put a game first.
 - A game's score is rounded to a hundredth. Games with the same score share a place, and go by how

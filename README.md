@@ -117,6 +117,8 @@ src/figures.stet).
   was given.
 - A play's list of players never has a mark beside the wrong name, game or device. That it lists every
   player is only tested.
+- After a correction, everyone else's marks for that play are the same, for the same game and results, and
+  are in the last 12 months just if they were before. That leaves out a play whose date is now refused.
 - A new play that's accepted is saved as it was entered. That a valid one is accepted, and that a correction
   saves what the parent entered, are only tested.
 
@@ -128,10 +130,10 @@ src/figures.stet).
 - The proof names each function in src/access.stet, so a new one has to be added to it. It doesn't
   cover how long a reply takes, new ids, or other people's accounts: anyone can find out that a username or
   an address is taken.
-- The Family screen's list of usernames has everyone in a parent's family, including those who are waiting
-  or removed, and nobody else. Each has their own username, or no more than that they sign in by email. A
-  child's list is empty. The account screen's query gives your own username or address.
-  That no other reply has a username or an address is only tested (src/logins.tests).
+- That file gives you your own username or email address. It gives a parent the username of everyone in their
+  family, including those who are waiting or removed, and of nobody else. Of someone who signs in by email,
+  it says only that, and a child's list is empty. That the screens get those answers, and that no other reply
+  has a username or an address, are only tested (src/logins.tests).
 
 ## What's only tested
 - That whole replies keep a family's marks, names, games, plays, roles and record of passwords from
@@ -144,8 +146,8 @@ src/figures.stet).
   that's in a round (src/round.tests, and test/drawn_in_round.py for the pages that the server draws).
 - That a refused invitation makes no account or family, and that the phrase reaches no reply, log, mail
   or file (src/invitation.tests).
-- Accounts, the history's pages, reminders, and all that the page draws. The figures there are compared
-  with answers that were worked out by hand (src/season.tests).
+- Accounts, how long a sign-in lasts, the history's pages, reminders, and all that the page draws. The
+  figures there are compared with answers that were worked out by hand (src/season.tests).
 - That the choice of period is kept in the address and saves nothing, the words that go with it, and that
   it doesn't push the ranking down on six sizes of phone, in Chromium (src/recent.tests).
 - That names of 60 wide letters fit on every screen, in Chromium (src/long_names.tests).

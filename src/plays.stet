@@ -43,6 +43,9 @@ export mutation correct(
   edited: Edit<Entry>,
 ) -> Entry {
   claim if succeeds { is_saved_as(db, user.id, id, result) }
+  claim if succeeds {
+    others_marks_count_as_before(old db, db, user.id, id, (old tx).now)
+  }
 
   viewer = access.parent_for(db, user, "correct a play")
   saved = access.play(db, viewer, id)
@@ -118,4 +121,29 @@ spec fn is_saved_as(db: State, parent_id: Str, play_id: Str, entry: Entry) -> Bo
     and play.game_id == entry.game_id
     and play.date == entry.date
     and identical(play.outcomes, entry.outcomes)
+}
+
+// Each mark that someone else gave that play is still there, for the same game and result, and is
+// in the last 12 months just if it was. This says nothing of a play whose date would now be
+// refused.
+spec fn others_marks_count_as_before(
+  before: State,
+  after: State,
+  parent_id: Str,
+  play_id: Str,
+  now: Moment,
+) -> Bool {
+  family_id = figures.family_of(before, parent_id) else return false
+  was = figures.play_at(before, family_id, play_id) else return false
+  play = figures.play_at(after, family_id, play_id) else return false
+  start = figures.start_of(:last_12_months, time.date(now))
+  was.date.year < 1900 or was.date > time.date(now + 14h) or every giver, outcome in was.outcomes {
+    score = figures.mark_at(before, family_id, play_id, giver)
+    if giver != parent_id and score > 0 {
+      figures.mark_at(after, family_id, play_id, giver) == score
+        and play.game_id == was.game_id
+        and play.outcomes.get(giver) == outcome
+        and figures.is_older(play, start) == figures.is_older(was, start)
+    }
+  }
 }

@@ -42,7 +42,12 @@ view RecordScreen(game: Text = "", away: Text = "") at "/record" in Shell {
   <title>"Record a play"</title>
   <h1>"Record a play"</h1>
   <form class="card play-form" edits={edit @draft} key={1} on.submit={record(form)}>
-    <EntryFields entry={edit @draft} choices={@choices} added_game={@added_game} on.new_game={@is_adding_game = true}/>
+    <EntryFields
+      entry={edit @draft}
+      choices={@choices}
+      added_game={@added_game}
+      on.new_game={@is_adding_game = true}
+    />
     <footer>
       <button class="primary">"Record it"</button>
       <button type="button" on.click={router.push("/")}>"Cancel"</button>
