@@ -108,6 +108,17 @@ test "a username that's taken, or has a space, is explained" with scenarios, tes
   })
 }
 
+test "a username has up to 30 characters" with scenarios, test_tabs {
+  with_server(() => {
+    tab = open_tab("/")
+    join_by_form(tab, "Cy", "c".repeat(31))
+    expect tab.is_visible("Choose a username of up to 30 characters, with no spaces.")
+    tab.type("Username or email", "c".repeat(30))
+    tab.click("Join")
+    expect tab.is_visible("Start our family")
+  })
+}
+
 test "someone changes their name" with scenarios, test_tabs {
   with_server(() => {
     cy = joined("Cy")

@@ -67,6 +67,56 @@ test "a game that's put away stays on the shelf, but isn't suggested" with test_
   })
 }
 
+test "a game that's put away is still played and marked, and is ranked once it's back"
+    with test_tabs {
+  with_server(() => {
+    Parks { ann, cy, .. } = the_parks()
+    uno = add_game(ann, "Uno")
+    give_mark(cy, record_play(ann, uno, won: [ann], lost: [cy]), 4)
+    tab = ann.client.open_tab("/games/{uno}")
+    put_away_or_back = ["Edit", "Put it away, so that it isn't suggested", "Save"]
+    for step in put_away_or_back { tab.click(step) }
+    tab.click("Games")
+    expect tab.texts(css("tbody td:first-child")) == ["Uno (put away)"]
+    expect tab.texts(css(".bar.lost")) == ["4.00"]
+
+    tab.visit("/record")
+    tab.type("Game", "Uno")
+    for step in ["Ann won", "Record it"] { tab.click(step) }
+    childs = cy.client.open_tab("/")
+    expect childs.is_visible("You lost at Uno. Did you have fun?")
+    childs.click("Not fun")
+
+    tab.visit("/games/{uno}")
+    for step in put_away_or_back { tab.click(step) }
+    tab.click("Tonight")
+    expect tab.texts(css(".ranking :is(h3, .badge, .about > small, .figure > *)"))
+      == ["Uno", "Okay to lose", "Played 2 times", "3.00", "1 of 4 counted"]
+  })
+}
+
+test "a game's name has up to 60 characters, and its numbers start at 1" with test_tabs {
+  with_server(() => {
+    tab = founder("Ann").client.open_tab("/games")
+    tab.click("Add a game")
+    fine = [("Name", "Solitaire"), ("Most players", "1"), ("Minutes to play", "1")]
+    (field, mistake, refusal) = each(
+      ("Name", "a".repeat(61), "Enter a name of up to 60 characters."),
+      ("Most players", "0", "Enter a number from 1 up, or leave it blank."),
+      ("Minutes to play", "0", "Enter a number from 1 up, or leave it blank."),
+    )
+    for (label, text) in fine { tab.type(label, text) }
+    tab.type(field, mistake)
+    tab.click("Add")
+    expect tab.texts(css(".field-error")) == [refusal]
+
+    for (label, text) in fine { tab.type(label, text) }
+    for step in ["Add", "Solitaire"] { tab.click(step) }
+    expect tab.has_text(css("hgroup p"), "Not played yet · 1 minute · Up to 1 player")
+    expect not tab.screen().contains("players")
+  })
+}
+
 test "a second space doesn't make a second Ticket to Ride" {
   with_server(() => {
     ann = founder("Ann")

@@ -54,6 +54,30 @@ test "the first tap on Add a new game opens it, after a search that found nothin
   })
 }
 
+test "a new game that's refused and canceled leaves the form as it was, and doesn't send it"
+    with test_tabs {
+  with_server(() => {
+    Parks { ann, cy, .. } = the_parks()
+    _ = add_game(ann, "Uno")
+    id = record_play(ann, add_game(ann, "Catan"), won: [], lost: [ann, cy])
+    (address, button, games_played) =
+      each(("/record", "Record it", "Uno Catan"), ("/plays/{id}/correct", "Save", "Uno"))
+    tab = ann.client.open_tab("{address}")
+    saved = scenarios.stored_rows("plays")
+    tab.type("Game", "Uno")
+    tab.click("Cy won")
+    add_by_form(tab, "uno")
+    expect tab.is_visible("You already have Uno.")
+    tab.click(css("dialog button", text: "Cancel"))
+    expect tab.value("Game") == "Uno" and scenarios.stored_rows("plays") == saved
+
+    tab.click(button)
+    expect tab.texts(css("h1")) == ["Uno"] and tab.texts(css(".side-won a")) == ["Cy"]
+    tab.visit("/plays")
+    expect tab.texts(css(".plays a")).join(" ") == games_played
+  })
+}
+
 // What a parent may have done with the Game field first.
 type Before = nothing | no_match | part_of_another | another | picked | its_name | refused | added
 

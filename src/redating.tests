@@ -95,6 +95,31 @@ test "a sealed mark fixes the date, even if it's the parent's own" {
   })
 }
 
+test "a refusal names the first mark in the way, and a new date puts every mark in the way" {
+  with_server(() => {
+    parks = the_parks()
+    Parks { ann, bo, cy, .. } = parks
+    uno = add_game(ann, "Uno")
+    id = add_line(parks, uno, "2027-02-26 W? L3 L1 --")
+    (cys_mark, bos_mark) = (
+      "That would change Cy's mark. They have to take it back first.",
+      "That would change Bo's mark. They have to take it back first.",
+    )
+    for (date, refusal) in [("2027-02-26", cys_mark), ("2027-02-25", bos_mark)] {
+      expect correct_play(ann, id, entry_for(uno, won: [ann, cy], lost: [bo], date)) fails e
+        and e.message == refusal
+    }
+
+    help(ann, bo)
+    as_bo = signed_in_again(bo, "bo")
+    expect redate(as_bo, id, "2027-02-25") fails e
+      and e.message == "Your mark for this play was sealed when a parent set your password."
+    expect plays.delete_play(as_bo, id) fails e and e.message == cys_mark
+    expect correct_play(as_bo, id, entry_for(uno, won: [bo, cy], lost: [ann], "2027-02-26")) fails e
+      and e.message == cys_mark
+  })
+}
+
 // plays.tests mends a date from before 1900.
 test "a marked play that's dated ahead of the server's clock can be given a proper date, once" {
   with_server(() => {

@@ -1,6 +1,6 @@
 import test_tabs { css }
 import server/scenarios
-import ./family { founder, give_role }
+import ./family { Parks, founder, give_role }
 import ./main { with_server }
 import ./plays
 import ./season { Season, add_line, add_played, season }
@@ -174,5 +174,41 @@ test "a person's screen ranks the games that they've played by their own losing 
     expect tab.texts(css(".records a")) == ["Uno", "Codenames", "Catan", "Monopoly"]
     expect tab.texts(css(".bar.lost")) == ["5.00", "4.00", "3.00", "1.33"]
     expect tab.texts(css(".bar.won")) == ["–", "5.00", "–", "4.00"]
+  })
+}
+
+// Ann beat Cy on each of 1 to 12 February. He marked the first two 1, and the rest 4.
+fn twelve_plays_of_uno(parks: Parks) -> Text {
+  uno = games.add_game(parks.ann, "Uno")
+  for day in 1..=12 {
+    _ = add_line(parks, uno, "2027-02-{day.zero_pad(2)} W? -- L{if day <= 2 { 1 } else { 4 }} --")
+  }
+
+  uno
+}
+
+test "a game's screen lists its latest ten plays, and counts them all" with test_tabs {
+  with_server(() => {
+    parks = family.the_parks()
+    tab = parks.ann.client.open_tab("/games/{twelve_plays_of_uno(parks)}")
+    expect tab.texts(css(".plays small")) == List.filled_by(10, i => Text("Feb {12 - i}, 2027"))
+    expect tab.texts(css(".stats dd"))
+      == ["3.50", "1 of 4 counted", "–", "Out of 5", "12", "Last on Feb 12, 2027"]
+    expect tab.texts(css(".run-warning")) == ["Ann has won Uno 12 times running."]
+    tab.visit("/family/{parks.di.id}")
+    expect tab.is_visible("Di hasn't played anything yet.")
+  })
+}
+
+test "someone who was removed keeps their own figures, but leaves a game's" with test_tabs {
+  with_server(() => {
+    parks = family.the_parks()
+    uno = twelve_plays_of_uno(parks)
+    give_role(parks.ann, parks.cy, :removed)
+    tab = parks.ann.client.open_tab("/family/{parks.cy.id}")
+    expect tab.texts(css(".stats dd"))[..2] == ["3.50", "From 12 marks"]
+    tab.visit("/games/{uno}")
+    expect tab.texts(css(".stats dd"))[..5] == ["–", "0 of 3 counted", "–", "Out of 5", "12"]
+    expect tab.texts(css("header .badge")) == ["No losing marks yet"]
   })
 }

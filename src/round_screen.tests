@@ -259,6 +259,23 @@ test "a correction stops the next face too, and the one after counts" {
   })
 }
 
+test "if the phone's owner is removed, it lists no players, and only their password ends the round" {
+  with_server(() => {
+    Evening { parks: Parks { ann, bo, .. }, play_id, .. } = evening()
+    tab = passed_round(play_id)
+    family.give_role(bo, ann, :removed)
+    expect becomes_true(5s, () => tab.is_visible("Ann has been removed from the family"))
+    expect tab.count(css(".player")) == 0
+
+    wait(1s)
+    tab.click("End the round")
+    expect tab.count(css(".pictures")) == 0
+    tab.type("Your password", "a-password")
+    tab.click("End the round")
+    expect tab.is_visible("You've been removed from the family")
+  })
+}
+
 test "a lost reply doesn't count a try twice, or leave the round stuck" {
   with_server(() => {
     Evening { parks: Parks { ann, .. }, play_id, .. } = evening()
