@@ -463,12 +463,15 @@ pub fn is_own_mark_sealed(db: State, viewer: Viewer, play_id: Str) -> Bool {
     and given.password_resets != viewer.password_resets
 }
 
-// The key of the only mark that the viewer may change for this play, which is their own.
-pub fn own_mark_key(db: State, viewer: Viewer, play_id: Str) -> (Text, Text, Text) {
+pub fn check_own_mark_is_unsealed(db: State, viewer: Viewer, play_id: Str) {
   if is_own_mark_sealed(db, viewer, play_id) {
     fail calls.forbidden("Your mark for this play was sealed when a parent set your password.")
   }
+}
 
+// The key of the only mark that the viewer may change for this play, which is their own.
+pub fn own_mark_key(db: State, viewer: Viewer, play_id: Str) -> (Text, Text, Text) {
+  check_own_mark_is_unsealed(db, viewer, play_id)
   (viewer.family_id, play_id, viewer.id)
 }
 
@@ -497,28 +500,20 @@ pub fn missing_mark(db: State, viewer: Viewer, play_id: Str, person_id: Str) -> 
   fail calls.forbidden("They've been removed from the family.")
 }
 
-// Refuses a change to a play that would remove someone else's mark, or make it say something that
-// they didn't. `corrected` is none if the play is being deleted.
-pub fn check_others_marks_stand(
-  db: State,
-  viewer: Viewer,
-  play_id: Str,
-  saved: Play,
-  corrected: Play?,
-) {
-  upset = saved.outcomes.keys().filter(id => {
-    id != viewer.id and corrected?.result_for(id) != saved.result_for(id)
-  })
+// Refuses a change to a play if any of the players that it affects has marked it, apart from the
+// viewer. The refusal names one of them.
+pub fn check_others_have_not_marked(db: State, viewer: Viewer, play_id: Str, affected: [Text]) {
+  others = affected.filter(id => id != viewer.id)
 
   // A sealed mark comes first, since it would be no use for the others to take theirs back.
-  if upset.first_where(id => has_sealed_mark(db, viewer, play_id, id)) is some(id) {
+  if others.first_where(id => has_sealed_mark(db, viewer, play_id, id)) is some(id) {
     name = person(db, viewer, id).name
     fail calls.forbidden(
       "That would change {name}'s mark. It was sealed when a parent set their password."
     )
   }
 
-  if upset.first_where(id => db.marks.has((viewer.family_id, play_id, id))) is some(id) {
+  if others.first_where(id => db.marks.has((viewer.family_id, play_id, id))) is some(id) {
     name = person(db, viewer, id).name
     fail calls.forbidden("That would change {name}'s mark. They have to take it back first.")
   }

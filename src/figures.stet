@@ -114,6 +114,14 @@ pub spec fn is_newest_first(plays: [Recorded]) -> Bool {
   }
 }
 
+// A day begins first in Kiribati, which is this far ahead of UTC.
+const kiribati_offset = 14h
+
+// It's before 1900, or hasn't begun anywhere yet.
+pub spec fn is_refused_date(date: time.Date, now: Moment) -> Bool {
+  date.year < 1900 or date > time.date(now + kiribati_offset)
+}
+
 // ## Which plays count
 
 // The last 12 months begin on today's date a year ago, and all time has no start.

@@ -53,14 +53,16 @@ export mutation correct(
   check_entry(db, viewer, entry, tx.now)
   corrected = entry.to_play()
 
-  // Another date could take every mark out of the last 12 months, so it's refused whenever deleting
-  // the play would be. But a date that's now refused has to be mended.
-  if corrected.date != saved.date and objection_to(saved.date, tx.now) is none {
-    _ = access.own_mark_key(db, viewer, id)
-    access.check_others_marks_stand(db, viewer, id, saved, none)
-  }
+  // A mark protects its giver's result, which includes the game. It also protects the date, since
+  // another could take it out of the last 12 months, unless that date is now refused.
+  is_redated = corrected.date != saved.date and objection_to(saved.date, tx.now) is none
+  affected = saved.outcomes.keys().filter(player_id => {
+    is_redated or corrected.result_for(player_id) != saved.result_for(player_id)
+  })
 
-  access.check_others_marks_stand(db, viewer, id, saved, corrected)
+  // The parent's own sealed mark is the first refusal of a new date, and the last of a new result.
+  if is_redated { access.check_own_mark_is_unsealed(db, viewer, id) }
+  access.check_others_have_not_marked(db, viewer, id, affected)
 
   // The parent's own mark was for something else, so they're asked for it again.
   if corrected.result_for(viewer.id) != saved.result_for(viewer.id) {
@@ -75,12 +77,13 @@ export mutation delete(user: User, edit db: State, id: Text, seen: Seen<Entry>) 
   viewer = access.parent_for(db, user, "delete a play")
   saved = access.play(db, viewer, id)
   seen.check_unchanged(Entry(saved))
-  access.check_others_marks_stand(db, viewer, id, saved, none)
+  access.check_others_have_not_marked(db, viewer, id, saved.outcomes.keys())
   db.marks.remove(access.own_mark_key(db, viewer, id))
   db.plays.remove(viewer.key(id))
 }
 
-// The server doesn't know the family's time zone, and the earliest is this far ahead of UTC.
+// The server doesn't know the family's time zone, and the earliest is this far ahead of UTC. The
+// rules and the claims each have their own copy, so that they'd notice a slip in this one.
 const earliest_zone = 14h
 
 fn objection_to(date: time.Date, now: Moment) -> Text? {
@@ -137,7 +140,7 @@ spec fn others_marks_count_as_before(
   was = figures.play_at(before, family_id, play_id) else return false
   play = figures.play_at(after, family_id, play_id) else return false
   start = figures.start_of(:last_12_months, time.date(now))
-  was.date.year < 1900 or was.date > time.date(now + 14h) or every giver, outcome in was.outcomes {
+  figures.is_refused_date(was.date, now) or every giver, outcome in was.outcomes {
     score = figures.mark_at(before, family_id, play_id, giver)
     if giver != parent_id and score > 0 {
       figures.mark_at(after, family_id, play_id, giver) == score

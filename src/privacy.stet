@@ -117,6 +117,7 @@ pub fn viewers_learn_of_no_other_family(
     is_alike(db, other, it => mark(it, viewer, id, person_id)),
     is_alike(db, other, it => has_marks(it, viewer, id)),
     is_alike(db, other, it => is_own_mark_sealed(it, viewer, id)),
+    is_alike(db, other, it => check_own_mark_is_unsealed(it, viewer, id)),
     is_alike(db, other, it => own_mark_key(it, viewer, id)),
     is_alike(db, other, it => result_to_mark(it, viewer, id)),
     is_alike(db, other, it => missing_mark(it, viewer, id, person_id)),
@@ -139,14 +140,13 @@ pub fn corrections_tell_of_no_other_family(
   other: State,
   viewer: Viewer,
   id: Str,
-  saved: Play,
-  corrected: Play?,
+  affected: [Text],
 ) -> ProofOnly<Bool> fails nothing {
   proved require agree_on(db, other, viewer.family_id)
   claim result
 
   proof same_lists(db, other, viewer)
-  is_alike(db, other, it => check_others_marks_stand(it, viewer, id, saved, corrected))
+  is_alike(db, other, it => check_others_have_not_marked(it, viewer, id, affected))
 }
 
 proof fn same_lists(db: State, other: State, viewer: Viewer) {

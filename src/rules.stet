@@ -36,7 +36,7 @@ pub State is saved_state.Stored {
 
     kept_days = tx.keeps_rule(
       "a mark keeps its date",
-      marked_dates_stay(before, after, tx.user_id, latest_day: time.date(tx.now + 14h)),
+      marked_dates_stay(before, after, tx.user_id, latest_day_anywhere(tx.now)),
     )
     proved require kept_days
 
@@ -418,6 +418,11 @@ fn State.is_marked(self, family_id: Str, game_id: Str) -> Bool {
     result_in(@plays.get((family_id, play_id)), giver)?.game_id == game_id
   })
 }
+
+// No time zone is further ahead of UTC.
+const greatest_zone_offset = 14h
+
+fn latest_day_anywhere(now: Moment) -> time.Date { time.date(now + greatest_zone_offset) }
 
 fn is_unsealed(stored: Private<Mark>?, password_resets: Int) -> Bool {
   row = stored else return true
