@@ -458,13 +458,20 @@ pub fn has_marks(db: State, viewer: Viewer, game_id: Str) -> Bool {
   })
 }
 
-pub fn is_own_mark_sealed(db: State, viewer: Viewer, play_id: Str) -> Bool {
-  mark(db, viewer, play_id, viewer.id) is some(given)
-    and given.password_resets != viewer.password_resets
+// Whether that person has marked this play, and a parent has set their password since.
+pub fn has_sealed_mark(db: State, viewer: Viewer, play_id: Str, person_id: Str) -> Bool {
+  claim result
+    == (figures.role_in(db, viewer.family_id, person_id) is not none
+      and figures.is_sealed(db, viewer.family_id, play_id, person_id))
+
+  mark(db, viewer, play_id, person_id) is some(given)
+    and db.memberships.get(person_id) is some(giver)
+    and giver.family_id == viewer.family_id
+    and given.password_resets != giver.password_resets
 }
 
 pub fn check_own_mark_is_unsealed(db: State, viewer: Viewer, play_id: Str) {
-  if is_own_mark_sealed(db, viewer, play_id) {
+  if has_sealed_mark(db, viewer, play_id, viewer.id) {
     fail calls.forbidden("Your mark for this play was sealed when a parent set your password.")
   }
 }
@@ -475,9 +482,9 @@ pub fn own_mark_key(db: State, viewer: Viewer, play_id: Str) -> (Text, Text, Tex
   (viewer.family_id, play_id, viewer.id)
 }
 
-// Returns what the viewer would be marking, if they may mark this play.
-pub fn result_to_mark(db: State, viewer: Viewer, play_id: Str) -> Result {
-  play(db, viewer, play_id).result_for(viewer.id)
+// Returns what that person would be marking, and refuses someone who didn't play.
+pub fn result_to_mark(db: State, viewer: Viewer, play_id: Str, person_id: Str) -> Result {
+  play(db, viewer, play_id).result_for(person_id)
     else fail calls.forbidden("Only those who played can mark this game.")
 }
 
@@ -485,8 +492,7 @@ pub fn result_to_mark(db: State, viewer: Viewer, play_id: Str) -> Result {
 pub data MissingMark { result: Result, password_resets: Int }
 
 pub fn missing_mark(db: State, viewer: Viewer, play_id: Str, person_id: Str) -> MissingMark {
-  result = play(db, viewer, play_id).result_for(person_id)
-    else fail calls.forbidden("Only those who played can mark this game.")
+  result = result_to_mark(db, viewer, play_id, person_id)
   if db.marks.has((viewer.family_id, play_id, person_id)) {
     fail calls.forbidden("That mark has been given. Only its giver's own account can change it.")
   }
@@ -517,15 +523,4 @@ pub fn check_others_have_not_marked(db: State, viewer: Viewer, play_id: Str, aff
     name = person(db, viewer, id).name
     fail calls.forbidden("That would change {name}'s mark. They have to take it back first.")
   }
-}
-
-fn has_sealed_mark(db: State, viewer: Viewer, play_id: Str, person_id: Str) -> Bool {
-  claim result
-    == (figures.role_in(db, viewer.family_id, person_id) is not none
-      and figures.is_sealed(db, viewer.family_id, play_id, person_id))
-
-  mark(db, viewer, play_id, person_id) is some(given)
-    and db.memberships.get(person_id) is some(giver)
-    and giver.family_id == viewer.family_id
-    and given.password_resets != giver.password_resets
 }

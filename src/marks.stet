@@ -24,7 +24,7 @@ pub fn ballot(db: State, viewer: Viewer, play_id: Str, play: Play) -> Ballot? {
     question: question_for(db, viewer, play_id, try play.result_for(viewer.id)),
     date: play.date,
     score: access.mark(db, viewer, play_id, viewer.id)?.score,
-    is_sealed: access.is_own_mark_sealed(db, viewer, play_id),
+    is_sealed: access.has_sealed_mark(db, viewer, play_id, viewer.id),
   }
 }
 
@@ -55,7 +55,7 @@ export mutation give(user: User, edit db: State, seen: Seen<Question>, score: Sc
 
   viewer = access.viewer_for(db, user)
   play_id = seen.value.play_id
-  current = question_for(db, viewer, play_id, access.result_to_mark(db, viewer, play_id))
+  current = question_for(db, viewer, play_id, access.result_to_mark(db, viewer, play_id, viewer.id))
   seen.check_unchanged(
     current,
     message: "A parent has just corrected this play. Check it, and mark it again.",
@@ -71,7 +71,7 @@ export mutation take_back(user: User, edit db: State, play_id: Text) {
   claim db.marks.differs_only_at(old db.marks, (family_id, play_id, user.id))
 
   viewer = access.viewer_for(db, user)
-  _ = access.result_to_mark(db, viewer, play_id)
+  _ = access.result_to_mark(db, viewer, play_id, viewer.id)
   db.marks.remove(access.own_mark_key(db, viewer, play_id))
 }
 

@@ -116,10 +116,10 @@ pub fn viewers_learn_of_no_other_family(
     is_alike(db, other, it => play(it, viewer, id)),
     is_alike(db, other, it => mark(it, viewer, id, person_id)),
     is_alike(db, other, it => has_marks(it, viewer, id)),
-    is_alike(db, other, it => is_own_mark_sealed(it, viewer, id)),
+    is_alike(db, other, it => has_sealed_mark(it, viewer, id, person_id)),
     is_alike(db, other, it => check_own_mark_is_unsealed(it, viewer, id)),
     is_alike(db, other, it => own_mark_key(it, viewer, id)),
-    is_alike(db, other, it => result_to_mark(it, viewer, id)),
+    is_alike(db, other, it => result_to_mark(it, viewer, id, person_id)),
     is_alike(db, other, it => missing_mark(it, viewer, id, person_id)),
   ]
 }
