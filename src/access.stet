@@ -5,16 +5,17 @@ part privacy
 
 import calls
 import unicode
-import extra/text_order
 import server/backend { User }
 import server/members { Members }
 import server/private_rows { Private, Reader }
+import ../share/logins { is_email }
 import ../share/marking { Result }
 import ../share/pictures { CodeStatus }
 import ../share/roles { Role }
 import ./figures
 import ./names
 import ./picture_code { PictureCode }
+import ./shown_names { sorted_games, sorted_people, trimmed, trimmed_game }
 import ./state { Family, Game, Mark, Membership, Name, Play, Recorded, Reset, Round, State }
 
 // A caller who is in a family. Only this module can make one, so an export can't skip the check, or
@@ -124,10 +125,6 @@ pub fn family_with_code(db: State, code: Str) -> Text? {
 
 // ## People
 
-// A person's or a game's name is saved as it was typed, and a phone's keyboard adds a space. Every
-// export gets its names from this file, so none of them sees that.
-fn trimmed(name: Name) -> Name { Name.of(unicode.trim(name)) else panic("a name isn't blank") }
-
 fn name_of(db: State, id: Str) -> Name {
   trimmed(db.names.get(id) else panic("joining saves a name"))
 }
@@ -196,10 +193,7 @@ fn listed_for(viewer: Viewer, take everyone: List<Person>) -> List<Person> {
   )
 
   everyone.retain(person => person.role != :waiting or viewer.is_parent())
-  spec unsorted = everyone
-  text_order.sort_by(edit everyone, person => person.name)
-  prove is_permutation(everyone, unsorted)
-  everyone
+  sorted_people(everyone)
 }
 
 pub fn others_membership(db: State, viewer: Viewer, id: Str) -> Membership {
@@ -249,9 +243,6 @@ pub fn check_newcomers_name_differs(db: State, viewer: Viewer, id: Str) {
 }
 
 // ## Logins
-// A login is an email address or, since most children have none, a username.
-
-pub fn is_email(login: Str) -> Bool { login.has('@') }
 
 fn login_of(accounts: Members, id: Str) -> Text {
   accounts.get(id)?.name else panic("an account is never removed")
@@ -369,9 +360,9 @@ pub fn games(db: State, viewer: Viewer) -> List<(Text, Game)> {
     }
   }
 
-  claim identical(result, by_name(games_by_id(db, viewer)))
+  claim identical(result, sorted_games(games_by_id(db, viewer)))
 
-  by_name(games_by_id(db, viewer))
+  sorted_games(games_by_id(db, viewer))
 }
 
 fn games_by_id(db: State, viewer: Viewer) -> List<(Text, Game)> {
@@ -383,10 +374,8 @@ fn games_by_id(db: State, viewer: Viewer) -> List<(Text, Game)> {
     }
   }
 
-  db.games.all().under(viewer.family_id).to_list().map(((key, saved)) => (key.1, as_shown(saved)))
+  db.games.all().under(viewer.family_id).to_list().map(((key, saved)) => (key.1, trimmed_game(saved)))
 }
-
-fn as_shown(saved: Game) -> Game { Game { ..saved, name: trimmed(saved.name) } }
 
 spec fn is_saved_game(db: State, viewer: Viewer, id: Str, listed: Game) -> Bool {
   db.games.row((viewer.family_id, id)) is some(saved)
@@ -394,15 +383,8 @@ spec fn is_saved_game(db: State, viewer: Viewer, id: Str, listed: Game) -> Bool 
     and listed.name == unicode.trim(saved.name)
 }
 
-fn by_name(take shelf: List<(Text, Game)>) -> List<(Text, Game)> {
-  claim is_permutation(result, old shelf)
-
-  text_order.sort_by(edit shelf, ((_, saved)) => saved.name)
-  shelf
-}
-
 pub fn game(db: State, viewer: Viewer, id: Str) -> Game {
-  as_shown(db.games.get(viewer.key(id)) else fail calls.not_found("That game isn't on your shelf."))
+  trimmed_game(db.games.get(viewer.key(id)) else fail calls.not_found("That game isn't on your shelf."))
 }
 
 // ## Plays

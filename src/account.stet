@@ -2,6 +2,7 @@
 import calls
 import unicode
 import server/backend { Password, Session, User }
+import ../share/logins { is_email }
 import ../share/pictures { CodeStatus }
 import ./access
 import ./account_mail
@@ -51,7 +52,7 @@ export mutation join(
   Invitation.current().check_new_account(database.state(), invitation)
   spelling.check_legible(name)
   trimmed = unicode.trim(login)
-  if access.is_email(trimmed) {
+  if is_email(trimmed) {
     account_mail.check_can_send() catch _ {
       fail calls.invalid(
         "This site can't send email yet, so make up a username instead.",

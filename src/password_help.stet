@@ -8,6 +8,7 @@ import error
 import server/backend { After, Password, Request, Session, Tx, User }
 import server/members
 import server/saved_state
+import ../share/logins { is_email }
 import ./access
 import ./state { Membership, Reset, State, database }
 
@@ -38,7 +39,7 @@ pub NewPassword is backend.Change {
     }
 
     membership = membership_to_help(db, user, @person_id)
-    if tx.members.get(@person_id) is some(member) and access.is_email(member.name) {
+    if tx.members.get(@person_id) is some(member) and is_email(member.name) {
       fail calls.forbidden("They sign in by email, so they can reset their own password.")
     }
 

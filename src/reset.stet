@@ -2,13 +2,13 @@
 import calls
 import server/backend { Password, Session }
 import server/backend_password_reset
-import ./access
+import ../share/logins { is_email }
 import ./account_mail
 import ./state { database }
 
 // This succeeds whether or not the address has an account, so it can't be used to look for members.
 export mutation send_link(edit session: Session, email: Text) by anyone {
-  if not access.is_email(email) {
+  if not is_email(email) {
     fail calls.invalid("Enter an email address.", field: "email")
   }
 

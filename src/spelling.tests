@@ -25,7 +25,7 @@ test "no character that has no shape of its own makes a name, or tells two names
   }
 }
 
-// access.stet relies on this when it trims a name that was saved before any rule but Name's own.
+// shown_names.stet relies on this when it trims a name that was saved before any rule but Name's own.
 test "a name that isn't blank isn't blank once it's trimmed" {
   for space in characters_in("White_Space") + ['\u{feff}'] { expect "{space}".is_blank() }
 }

@@ -1,6 +1,7 @@
 // Signing in and joining. Either one loads the page afresh, at the same address.
 import calls
 import router
+import ../../share/logins { is_email }
 import ../../src/account
 import ../../src/joining
 import ./layout { Field }
@@ -53,7 +54,7 @@ view JoinForm() {
   ) {
     skip if running
 
-    is_asking_for_code = login.has('@') and code is none
+    is_asking_for_code = is_email(login) and code is none
     await Server.account.join(name, login, password, code, invitation) catch error {
       if error.kind is :uncertain and not is_asking_for_code {
         fail calls.invalid("Your account may have been created. If you can't sign in, try again.")
