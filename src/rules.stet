@@ -185,6 +185,8 @@ fn marked_dates_stay(before: State, after: State, user_id: Str, latest_day: time
 fn marked_games_keep_names(before: State, after: State) -> Bool {
   after.games.all_changes(before.games, ((family_id, game_id), was, now) => {
     if was is some(previous) and now is some(game) {
+      // `are_alike` ignores spaces, so trimming changes no answer. But `games.change` compares with
+      // the trimmed name, and the prover can't tell that the two come to the same.
       known_as = unicode.trim(previous.name)
       return spelling.are_alike(game.name, known_as) or not after.is_marked(family_id, game_id)
     }

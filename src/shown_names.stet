@@ -1,11 +1,13 @@
 // How the names of people and games are trimmed and sorted. access.stet does this to each one that
 // it gives out, so no export sees the spaces that a name was saved with.
-import unicode
 import extra/text_order
+import ../share/spaces
 import ./access { Person }
 import ./state { Game, Name }
 
-pub fn trimmed(name: Name) -> Name { Name.of(unicode.trim(name)) else panic("a name isn't blank") }
+pub fn trimmed(name: Name) -> Name {
+  Name.of(spaces.trimmed(name)) else panic("a name isn't blank")
+}
 
 pub fn trimmed_game(saved: Game) -> Game { Game { ..saved, name: trimmed(saved.name) } }
 

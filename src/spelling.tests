@@ -25,9 +25,18 @@ test "no character that has no shape of its own makes a name, or tells two names
   }
 }
 
-// shown_names.stet relies on this when it trims a name that was saved before any rule but Name's own.
+// shown_names.stet relies on this when it trims a name that was saved before any rule but Name's
+// own.
 test "a name that isn't blank isn't blank once it's trimmed" {
   for space in characters_in("White_Space") + ['\u{feff}'] { expect "{space}".is_blank() }
+}
+
+// The rule about a marked game's name relies on this.
+test "a name is like itself once it's trimmed" (middle: Text) {
+  for space in characters_in("White_Space") + ['\u{feff}'] {
+    name: Text = "{space}{middle}{space}"
+    expect are_alike(name, unicode.trim(name))
+  }
 }
 
 test "nothing that sets the direction of what follows it is legible" {

@@ -3,6 +3,7 @@ import fields
 import icons { Icon }
 import extra/data_table
 import ../../share/averages { Average }
+import ../../share/spaces
 import ../../src/ranking { GameReport, Verdict }
 import ../../src/reports
 import ./game_forms { NewGameDialog }
@@ -53,16 +54,6 @@ view GamesScreen() at "/games" in Shell {
   }
 }
 
-// The table's search overlooks a plain space, but not every other kind.
-fn with_plain_spaces(typed: Str) -> Text {
-  var plain = ""
-  for letter in typed.chars {
-    plain.push_char(if letter.is_space() { ' ' } else { letter })
-  }
-
-  plain
-}
-
 view GameTable(rows: List<GameRow>) {
   var query = data_table.Query {}
   live columns = [
@@ -78,7 +69,7 @@ view GameTable(rows: List<GameRow>) {
     @columns,
     @query,
     default_sort: "name",
-    on.query: @query = data_table.Query { ..value, search: with_plain_spaces(value.search) },
+    on.query: @query = data_table.Query { ..value, search: spaces.made_plain(value.search) },
   )
 
   <section class="card stack">

@@ -7,11 +7,11 @@ import icons { Icon }
 import locale
 import router
 import text_search
-import unicode
 import widgets/combobox
 import widgets/dialog
 import ../../share/lineup
 import ../../share/marking { Outcome }
+import ../../share/spaces
 import ../../src/access { Person }
 import ../../src/games { ShelfGame }
 import ../../src/history
@@ -211,14 +211,11 @@ view GameField(edit game_id: Draft<Text>, shelf: List<ShelfGame>) {
   </label>
 }
 
-// The field chooses the option whose label has been typed, but only overlooks plain spaces. Some
-// keyboards type others, so a game that's named with those is offered just as it was typed.
-fn found_by(typed: Str, options: [combobox.Option]) -> List<combobox.Option> {
-  words = unicode.trim(typed)
-  options.filter(option => text_search.contains(option.label, words)).map(option => {
-    has_other_spaces = typed.trim() != words and text_search.equals_no_case(option.label, words)
-    if has_other_spaces { combobox.Option { ..option, label: typed.trim() } } else { option }
-  })
+fn found_by(search: Str, options: [combobox.Option]) -> List<combobox.Option> {
+  words = spaces.trimmed(search)
+  options
+    .filter(option => text_search.contains(option.label, words))
+    .map(option => combobox.Option { ..option, label: spaces.label_to_offer(option.label, search) })
 }
 
 view OutcomePicker(name: Str, chosen: Outcome?, on.choose: Outcome?) {
