@@ -1,5 +1,6 @@
 // Proves that nothing which access.stet tells someone depends on the rows of a family that they
-// aren't in. Nothing calls this code. When you add a function there that reads a row, list it here.
+// aren't in. Nothing calls this code. When you add a function that reads a row, there or in
+// access/, list it here.
 part of access
 
 // Two servers have the same rows for this family. Everything else may differ, including who else
