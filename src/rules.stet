@@ -20,102 +20,92 @@ pub State is saved_state.Stored {
       marks: _,
     } = after
 
-    kept_givers = tx.keeps_rule(
+    // ## Marks
+
+    kept_own_marks = tx.keeps_rule(
       "only its giver changes a mark, and giving someone else's takes their picture code",
       only_own_marks(before, after, tx.user_id),
     )
-    proved require kept_givers
+    proved require kept_own_marks
 
-    kept_players =
+    kept_players_marks =
       tx.keeps_rule("only those who played can mark a play", only_players_mark(before, after))
-    proved require kept_players
+    proved require kept_players_marks
 
-    kept_results =
+    kept_members_marks =
+      tx.keeps_rule("only those who are in a family change its marks", marks_are_own(before, after))
+    proved require kept_members_marks
+
+    kept_marked_results =
       tx.keeps_rule("a mark keeps its game and its outcome", marked_results_stay(before, after))
-    proved require kept_results
+    proved require kept_marked_results
 
-    kept_days = tx.keeps_rule(
+    kept_sealed_marks = tx.keeps_rule("a sealed mark never changes", seals_hold(before, after))
+    proved require kept_sealed_marks
+
+    // ## Dates
+
+    kept_marked_dates = tx.keeps_rule(
       "a mark keeps its date",
       marked_dates_stay(before, after, tx.user_id, latest_day_anywhere(tx.now)),
     )
-    proved require kept_days
+    proved require kept_marked_dates
 
-    kept_titles =
+    kept_modern_dates =
+      tx.keeps_rule("a play is dated 1900 or later", dates_are_modern(before, after))
+    proved require kept_modern_dates
+
+    // ## Names
+
+    kept_marked_game_names =
       tx.keeps_rule("a game that has marks keeps its name", marked_games_keep_names(before, after))
-    proved require kept_titles
+    proved require kept_marked_game_names
 
-    kept_seals = tx.keeps_rule("a sealed mark never changes", seals_hold(before, after))
-    proved require kept_seals
+    kept_own_names =
+      tx.keeps_rule("only you can change your name", only_own_name(before, after, tx.user_id))
+    proved require kept_own_names
 
-    kept_locks = tx.keeps_rule(
-      "only its owner replaces a password that a parent has set",
-      owners_choose_passwords(before, after, tx.user_id),
-    )
-    proved require kept_locks
+    kept_sealed_names =
+      tx.keeps_rule("a sealed name never changes", sealed_names_stay(before, after))
+    proved require kept_sealed_names
 
-    kept_out = tx.keeps_rule(
-      "a password that a parent has set changes nothing in the family",
-      not before.must_choose_password(tx.user_id) or only_own_account(before, after, tx.user_id),
-    )
-    proved require kept_out
+    kept_distinct_names =
+      tx.keeps_rule("nobody takes the name of someone in their family", names_differ(before, after))
+    proved require kept_distinct_names
 
-    kept_resets = tx.keeps_rule(
-      "each password that a parent sets is on record for good",
-      resets_are_recorded(before, after, Reset { parent_id: tx.user_id, at: tx.now }),
-    )
-    proved require kept_resets
+    kept_legible_names = tx.keeps_rule("a new name can be read", names_are_legible(before, after))
+    proved require kept_legible_names
 
-    kept_codes = tx.keeps_rule(
-      "only you choose your picture code, or end its lock",
-      only_own_code(before, after, tx.user_id),
-    )
-    proved require kept_codes
+    // ## Games and plays
 
-    kept_erasures = tx.keeps_rule(
-      "a password that a parent sets erases the picture code",
-      resets_erase_codes(before, after),
-    )
-    proved require kept_erasures
-
-    kept_rounds = tx.keeps_rule(
-      "only its owner's account starts or ends a round, and it keeps its play",
-      only_own_rounds(before, after, tx.user_id),
-    )
-    proved require kept_rounds
-
-    kept_plays = tx.keeps_rule(
+    kept_parents_plays = tx.keeps_rule(
       "only parents change games and plays",
       parents_keep_plays(before, after, tx.user_id),
     )
-    proved require kept_plays
+    proved require kept_parents_plays
 
-    kept_roles = tx.keeps_rule(
+    kept_games = tx.keeps_rule("a game is never deleted", games_stay(before, after))
+    proved require kept_games
+
+    kept_own_plays = tx.keeps_rule(
+      "a play has only its own family's game and people",
+      plays_are_own(before, after),
+    )
+    proved require kept_own_plays
+
+    // ## Families
+
+    kept_parents_roles = tx.keeps_rule(
       "only parents decide who is in a family",
       parents_give_roles(before, after, tx.user_id),
     )
-    proved require kept_roles
+    proved require kept_parents_roles
 
     kept_members = tx.keeps_rule(
       "someone who has been let in belongs to that family for good",
       members_stay(before, after),
     )
     proved require kept_members
-
-    kept_games = tx.keeps_rule("a game is never deleted", games_stay(before, after))
-    proved require kept_games
-
-    kept_rows = tx.keeps_rule(
-      "a play has only its own family's game and people",
-      plays_are_own(before, after),
-    )
-    proved require kept_rows
-
-    kept_dates = tx.keeps_rule("a play is dated 1900 or later", dates_are_modern(before, after))
-    proved require kept_dates
-
-    kept_markers =
-      tx.keeps_rule("only those who are in a family change its marks", marks_are_own(before, after))
-    proved require kept_markers
 
     kept_founders = tx.keeps_rule(
       "a family starts with a parent",
@@ -126,22 +116,49 @@ pub State is saved_state.Stored {
     kept_families = tx.keeps_rule("a family is never replaced", families_stay(before, after))
     proved require kept_families
 
-    kept_names =
-      tx.keeps_rule("only you can change your name", only_own_name(before, after, tx.user_id))
-    proved require kept_names
+    // ## A password that a parent has set
 
-    kept_sealed_names =
-      tx.keeps_rule("a sealed name never changes", sealed_names_stay(before, after))
-    proved require kept_sealed_names
+    kept_own_passwords = tx.keeps_rule(
+      "only its owner replaces a password that a parent has set",
+      owners_choose_passwords(before, after, tx.user_id),
+    )
+    proved require kept_own_passwords
 
-    kept_apart =
-      tx.keeps_rule("nobody takes the name of someone in their family", names_differ(before, after))
-    proved require kept_apart
+    kept_family_untouched = tx.keeps_rule(
+      "a password that a parent has set changes nothing in the family",
+      not before.must_choose_password(tx.user_id) or only_own_account(before, after, tx.user_id),
+    )
+    proved require kept_family_untouched
 
-    kept_legible = tx.keeps_rule("a new name can be read", names_are_legible(before, after))
-    proved require kept_legible
+    kept_password_records = tx.keeps_rule(
+      "each password that a parent sets is on record for good",
+      resets_are_recorded(before, after, Reset { parent_id: tx.user_id, at: tx.now }),
+    )
+    proved require kept_password_records
+
+    kept_codes_erased = tx.keeps_rule(
+      "a password that a parent sets erases the picture code",
+      resets_erase_codes(before, after),
+    )
+    proved require kept_codes_erased
+
+    // ## Picture codes and rounds
+
+    kept_own_codes = tx.keeps_rule(
+      "only you choose your picture code, or end its lock",
+      only_own_code(before, after, tx.user_id),
+    )
+    proved require kept_own_codes
+
+    kept_own_rounds = tx.keeps_rule(
+      "only its owner's account starts or ends a round, and it keeps its play",
+      only_own_rounds(before, after, tx.user_id),
+    )
+    proved require kept_own_rounds
   }
 }
+
+// ## Marks
 
 fn only_own_marks(before: State, after: State, user_id: Str) -> Bool {
   after.marks.all_changes(before.marks, ((family_id, _, giver), was, now) => {
@@ -159,39 +176,18 @@ fn only_players_mark(before: State, after: State) -> Bool {
   })
 }
 
+fn marks_are_own(before: State, after: State) -> Bool {
+  after.marks.all_changes(before.marks, ((family_id, _, giver), _, now) => {
+    before.role_in(family_id, giver) is some(:child | :parent)
+      and (now is none or now?.owner == family_id)
+  })
+}
+
 fn marked_results_stay(before: State, after: State) -> Bool {
   after.plays.all_changes(before.plays, ((family_id, play_id), was, now) => {
     players_in(was).all(id => {
       not after.marks.has((family_id, play_id, id)) or result_in(now, id) == result_in(was, id)
     })
-  })
-}
-
-// Another date could move a mark into or out of the last 12 months. Only its giver may do that, and
-// not once it's sealed. But a date from before 1900, or after the `latest_day` that has begun
-// anywhere, has to be mended.
-fn marked_dates_stay(before: State, after: State, user_id: Str, latest_day: time.Date) -> Bool {
-  after.plays.all_changes(before.plays, ((family_id, play_id), was, now) => {
-    date = date_in(was) else return true
-    if date_in(now) == date or date.year < 1900 or date > latest_day { return true }
-    players_in(was).all(id => {
-      mark = before.marks.get((family_id, play_id, id))
-      mark is none or (id == user_id and is_unsealed(mark, before.password_resets(id)))
-    })
-  })
-}
-
-// People know a game only by its name, so another name would move its marks to another game.
-fn marked_games_keep_names(before: State, after: State) -> Bool {
-  after.games.all_changes(before.games, ((family_id, game_id), was, now) => {
-    if was is some(previous) and now is some(game) {
-      // `are_alike` ignores spaces, so trimming changes no answer. But `games.change` compares with
-      // the trimmed name, and the prover can't tell that the two come to the same.
-      known_as = unicode.trim(previous.name)
-      return spelling.are_alike(game.name, known_as) or not after.is_marked(family_id, game_id)
-    }
-
-    true
   })
 }
 
@@ -207,6 +203,135 @@ fn seals_hold(before: State, after: State) -> Bool {
 
   resets_only_grow and only_unsealed_change
 }
+
+// ## Dates
+
+// Another date could move a mark into or out of the last 12 months. Only its giver may do that, and
+// not once it's sealed. But a date from before 1900, or after the `latest_day` that has begun
+// anywhere, has to be mended.
+fn marked_dates_stay(before: State, after: State, user_id: Str, latest_day: time.Date) -> Bool {
+  after.plays.all_changes(before.plays, ((family_id, play_id), was, now) => {
+    date = date_in(was) else return true
+    if date_in(now) == date or date.year < 1900 or date > latest_day { return true }
+    players_in(was).all(id => {
+      mark = before.marks.get((family_id, play_id, id))
+      mark is none or (id == user_id and is_unsealed(mark, before.password_resets(id)))
+    })
+  })
+}
+
+// This can't be a `where` on Play, since some earlier dates have been saved.
+fn dates_are_modern(before: State, after: State) -> Bool {
+  after.plays.all_changes(before.plays, (_, _, now) => {
+    stored = now else return true
+    opened(stored) is some(play) and play.date.year >= 1900
+  })
+}
+
+// ## Names
+
+// People know a game only by its name, so another name would move its marks to another game.
+fn marked_games_keep_names(before: State, after: State) -> Bool {
+  after.games.all_changes(before.games, ((family_id, game_id), was, now) => {
+    if was is some(previous) and now is some(game) {
+      // `are_alike` ignores spaces, so trimming changes no answer. But `games.change` compares with
+      // the trimmed name, and the prover can't tell that the two come to the same.
+      known_as = unicode.trim(previous.name)
+      return spelling.are_alike(game.name, known_as) or not after.is_marked(family_id, game_id)
+    }
+
+    true
+  })
+}
+
+fn only_own_name(before: State, after: State, user_id: Str) -> Bool {
+  after.names.all_changes(before.names, (id, _, _) => id == user_id)
+}
+
+// A name is sealed with its owner's marks, and while they're removed.
+fn sealed_names_stay(before: State, after: State) -> Bool {
+  after.names.all_changes(before.names, (id, was, now) => {
+    is_sealed = after.password_resets(id) > 0 or after.role_of(id) == :removed
+    was is none or (now is not none and not is_sealed)
+  })
+}
+
+fn names_differ(before: State, after: State) -> Bool {
+  when_renamed = after.names.all_changes(before.names, (id, was, _) => {
+    was is none or after.role_of(id) == :waiting or not names.has_namesake(after, id)
+  })
+
+  when_let_in = after.memberships.all_changes(before.memberships, (id, was, now) => {
+    was?.role != :waiting
+      or now is none
+      or now?.role == :waiting
+      or not names.has_namesake(after, id)
+  })
+
+  when_renamed and when_let_in
+}
+
+fn names_are_legible(before: State, after: State) -> Bool {
+  after.names.all_changes(before.names, (_, _, now) => {
+    name = now else return true
+    spelling.is_legible(name)
+  })
+}
+
+// ## Games and plays
+
+fn parents_keep_plays(before: State, after: State, user_id: Str) -> Bool {
+  after.games.all_changes(before.games, (key, _, _) => before.is_parent(user_id, key.0))
+    and after.plays.all_changes(before.plays, (key, _, _) => before.is_parent(user_id, key.0))
+}
+
+fn games_stay(before: State, after: State) -> Bool {
+  after.games.all_changes(before.games, (_, _, now) => now is not none)
+}
+
+fn plays_are_own(before: State, after: State) -> Bool {
+  after.plays.all_changes(before.plays, ((family_id, _), _, now) => {
+    stored = now else return true
+    stored.owner == family_id
+      and opened(stored) is some(play)
+      and after.games.has((family_id, play.game_id))
+      and play.outcomes.all(
+        (id, _) => after.role_in(family_id, id) is some(:child | :parent | :removed)
+      )
+  })
+}
+
+// ## Families
+
+fn parents_give_roles(before: State, after: State, user_id: Str) -> Bool {
+  after.memberships.all_changes(before.memberships, (id, was, now) => {
+    if id == user_id { return before.is_own_choice(was, now) }
+    was is some(previous)
+      and before.is_parent(user_id, previous.family_id)
+      and (now is none or now?.family_id == previous.family_id)
+  })
+}
+
+// Deleting a membership or a game would take its marks off every screen.
+fn members_stay(before: State, after: State) -> Bool {
+  after.memberships.all_changes(before.memberships, (_, was, now) => {
+    if was is some(previous) and previous.role != :waiting {
+      return now?.family_id == previous.family_id and now?.role != :waiting
+    }
+
+    true
+  })
+}
+
+fn founders_are_parents(before: State, after: State, user_id: Str) -> Bool {
+  after.families.all_changes(before.families, (id, _, _) => after.is_parent(user_id, id))
+}
+
+fn families_stay(before: State, after: State) -> Bool {
+  after.families.all_old_rows(before.families, _ => false)
+}
+
+// ## A password that a parent has set
 
 fn owners_choose_passwords(before: State, after: State, user_id: Str) -> Bool {
   after.memberships.all_changes(before.memberships, (id, was, now) => {
@@ -251,6 +376,14 @@ fn resets_are_recorded(before: State, after: State, this_change: Reset) -> Bool 
   none_is_missing and each_is_true
 }
 
+fn resets_erase_codes(before: State, after: State) -> Bool {
+  after.memberships.all_changes(before.memberships, (id, _, _) => {
+    after.password_resets(id) == before.password_resets(id) or not after.codes.has(id)
+  })
+}
+
+// ## Picture codes and rounds
+
 fn only_own_code(before: State, after: State, user_id: Str) -> Bool {
   after.codes.all_changes(before.codes, (id, was, now) => {
     if id == user_id { return true }
@@ -262,113 +395,9 @@ fn only_own_code(before: State, after: State, user_id: Str) -> Bool {
   })
 }
 
-fn resets_erase_codes(before: State, after: State) -> Bool {
-  after.memberships.all_changes(before.memberships, (id, _, _) => {
-    after.password_resets(id) == before.password_resets(id) or not after.codes.has(id)
-  })
-}
-
 fn only_own_rounds(before: State, after: State, user_id: Str) -> Bool {
   after.rounds.all_changes(before.rounds, ((owner_id, _), was, now) => {
     owner_id == user_id and (was is none or now is none)
-  })
-}
-
-fn parents_keep_plays(before: State, after: State, user_id: Str) -> Bool {
-  after.games.all_changes(before.games, (key, _, _) => before.is_parent(user_id, key.0))
-    and after.plays.all_changes(before.plays, (key, _, _) => before.is_parent(user_id, key.0))
-}
-
-fn parents_give_roles(before: State, after: State, user_id: Str) -> Bool {
-  after.memberships.all_changes(before.memberships, (id, was, now) => {
-    if id == user_id { return before.is_own_choice(was, now) }
-    was is some(previous)
-      and before.is_parent(user_id, previous.family_id)
-      and (now is none or now?.family_id == previous.family_id)
-  })
-}
-
-// Deleting a membership or a game would take its marks off every screen.
-fn members_stay(before: State, after: State) -> Bool {
-  after.memberships.all_changes(before.memberships, (_, was, now) => {
-    if was is some(previous) and previous.role != :waiting {
-      return now?.family_id == previous.family_id and now?.role != :waiting
-    }
-
-    true
-  })
-}
-
-fn games_stay(before: State, after: State) -> Bool {
-  after.games.all_changes(before.games, (_, _, now) => now is not none)
-}
-
-fn plays_are_own(before: State, after: State) -> Bool {
-  after.plays.all_changes(before.plays, ((family_id, _), _, now) => {
-    stored = now else return true
-    stored.owner == family_id
-      and opened(stored) is some(play)
-      and after.games.has((family_id, play.game_id))
-      and play.outcomes.all(
-        (id, _) => after.role_in(family_id, id) is some(:child | :parent | :removed)
-      )
-  })
-}
-
-// This can't be a `where` on Play, since some earlier dates have been saved.
-fn dates_are_modern(before: State, after: State) -> Bool {
-  after.plays.all_changes(before.plays, (_, _, now) => {
-    stored = now else return true
-    opened(stored) is some(play) and play.date.year >= 1900
-  })
-}
-
-fn marks_are_own(before: State, after: State) -> Bool {
-  after.marks.all_changes(before.marks, ((family_id, _, giver), _, now) => {
-    before.role_in(family_id, giver) is some(:child | :parent)
-      and (now is none or now?.owner == family_id)
-  })
-}
-
-fn founders_are_parents(before: State, after: State, user_id: Str) -> Bool {
-  after.families.all_changes(before.families, (id, _, _) => after.is_parent(user_id, id))
-}
-
-fn families_stay(before: State, after: State) -> Bool {
-  after.families.all_old_rows(before.families, _ => false)
-}
-
-fn only_own_name(before: State, after: State, user_id: Str) -> Bool {
-  after.names.all_changes(before.names, (id, _, _) => id == user_id)
-}
-
-// A name is sealed with its owner's marks, and while they're removed.
-fn sealed_names_stay(before: State, after: State) -> Bool {
-  after.names.all_changes(before.names, (id, was, now) => {
-    is_sealed = after.password_resets(id) > 0 or after.role_of(id) == :removed
-    was is none or (now is not none and not is_sealed)
-  })
-}
-
-fn names_differ(before: State, after: State) -> Bool {
-  when_renamed = after.names.all_changes(before.names, (id, was, _) => {
-    was is none or after.role_of(id) == :waiting or not names.has_namesake(after, id)
-  })
-
-  when_let_in = after.memberships.all_changes(before.memberships, (id, was, now) => {
-    was?.role != :waiting
-      or now is none
-      or now?.role == :waiting
-      or not names.has_namesake(after, id)
-  })
-
-  when_renamed and when_let_in
-}
-
-fn names_are_legible(before: State, after: State) -> Bool {
-  after.names.all_changes(before.names, (_, _, now) => {
-    name = now else return true
-    spelling.is_legible(name)
   })
 }
 
