@@ -76,7 +76,7 @@ pub fn check_password_is_own(db: State, user: User) {
   }
 }
 
-pub fn membership_to_unlock(db: State, user: User) -> Membership {
+pub fn membership_with_parents_password(db: State, user: User) -> Membership {
   if db.memberships.get(user.id) is some(membership) and membership.must_choose_password {
     return membership
   }

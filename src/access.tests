@@ -97,7 +97,7 @@ fn set_up_family(name: Str) -> Customer {
   child.client.send(Server.marks.take_back(unmarked))
 
   for other in [copy forgetful, copy helped] { password_help.help(parent, other) }
-  locked = password_help.by_parents_password(helped, "help-{name}")
+  as_helped = password_help.by_parents_password(helped, "help-{name}")
   removal = Server.family.set_role(calls.Seen.of(listed(parent, leaver.id)), :removed)
   for role in [Role.removed, :parent, :child, :child] { give_role(parent, forgetful, role) }
 
@@ -115,7 +115,7 @@ fn set_up_family(name: Str) -> Customer {
       (signed_out, "/_calls/account/my_name"),
       (waiting.client, not_for_outsiders),
       (child.client, not_for_children),
-      (locked.client, not_by_parents_password),
+      (as_helped.client, not_by_parents_password),
       (phone.client, not_in_a_round),
     ],
     leavers: [(leaver.client, parent.client.new_call(removal))],

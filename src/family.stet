@@ -7,13 +7,13 @@ import ./figures
 import ./state { Membership, State, database }
 
 // One time that a parent set someone's password.
-pub data ShownReset { parent_name: Text, person_name: Text, at: Moment }
+pub data ShownParentReset { parent_name: Text, person_name: Text, at: Moment }
 
 pub data Overview {
   name: Text,
   code: Text?,
   people: List<Person>,
-  resets: List<ShownReset>,
+  resets: List<ShownParentReset>,
   my_id: Text,
   is_parent: Bool,
 }
@@ -38,7 +38,7 @@ export query overview(user: User, db: State) -> Overview {
 
   viewer = access.viewer_for(db, user)
   people = access.people(db, viewer)
-  resets = access.resets(db, viewer).map(((key, reset)) => ShownReset {
+  resets = access.parent_resets(db, viewer).map(((key, reset)) => ShownParentReset {
     parent_name: name_in(people, reset.parent_id),
     person_name: name_in(people, key.1),
     at: reset.at,

@@ -74,7 +74,7 @@ fn membership_to_help(db: State, user: User, person_id: Str) -> Membership {
 export mutation choose_password(edit session: Session, user: User, new_password: Password) {
   claim before saved_state.Database.change { is_current_password returned false }
 
-  _ = access.membership_to_unlock(database.state(), user)
+  _ = access.membership_with_parents_password(database.state(), user)
   hash = hash_new(new_password)
   if is_current_password(session.request, user, new_password) {
     fail calls.invalid("Choose one that your parent doesn't know.", field: "new_password")
@@ -104,7 +104,7 @@ pub fn save_chosen(user: User, edit db: State, edit tx: Tx, hash: members.Passwo
 
   claim if succeeds { members.set_password returned _ }
 
-  membership = access.membership_to_unlock(db, user)
+  membership = access.membership_with_parents_password(db, user)
   db.memberships.put(user.id, Membership { ..membership, must_choose_password: false })
   members.set_password(edit tx, user.id, hash, members.allowed_by_app(), database)
   tx.members.get(user.id)?.name else panic("they're signed in")

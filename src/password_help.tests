@@ -215,10 +215,10 @@ test "a parent whose password was set can do nothing as one" {
     Parks { ann, bo, cy, .. } = the_parks()
     uno = add_game(ann, "Uno")
     help(ann, bo)
-    locked = by_parents_password(bo, "bo")
-    expect record_play(locked, uno, won: [bo], lost: []) fails e and e.code == "parents_password"
-    expect code_of(locked) fails e and e.code == "parents_password"
-    expect help(locked, cy, parents_password) fails e and e.code == "parents_password"
+    as_bo = by_parents_password(bo, "bo")
+    expect record_play(as_bo, uno, won: [bo], lost: []) fails e and e.code == "parents_password"
+    expect code_of(as_bo) fails e and e.code == "parents_password"
+    expect help(as_bo, cy, parents_password) fails e and e.code == "parents_password"
     expect code_of(signed_in_again(bo, "bo")) == code_of(ann)
   })
 }

@@ -74,7 +74,7 @@ pub fn users_learn_only_their_own(
     is_alike(db, other, it => viewer_for(it, user)),
     is_alike(db, other, it => parent_for(it, user, action)),
     is_alike(db, other, it => check_password_is_own(it, user)),
-    is_alike(db, other, it => membership_to_unlock(it, user)),
+    is_alike(db, other, it => membership_with_parents_password(it, user)),
     is_alike(db, other, it => standing(it, user)),
     is_alike(db, other, it => check_has_no_family(it, user)),
     is_alike(db, other, it => own_name(it, user)),
@@ -126,13 +126,16 @@ pub fn viewers_learn_of_no_other_family(
 }
 
 // Nor does the record of the passwords that parents have set.
-pub fn resets_tell_of_no_other_family(db: State, other: State, viewer: Viewer) -> ProofOnly<Bool>
-    fails nothing {
+pub fn parent_resets_tell_of_no_other_family(
+  db: State,
+  other: State,
+  viewer: Viewer,
+) -> ProofOnly<Bool> fails nothing {
   proved require agree_on(db, other, viewer.family_id)
   claim result
 
-  proof same_resets(db, other, viewer)
-  is_alike(db, other, it => resets(it, viewer))
+  proof same_parent_resets(db, other, viewer)
+  is_alike(db, other, it => parent_resets(it, viewer))
 }
 
 // Nor does the refusal of a correction, whoever is said to have played.
@@ -178,13 +181,13 @@ proof fn same_lists(db: State, other: State, viewer: Viewer) {
   }
 }
 
-proof fn same_resets(db: State, other: State, viewer: Viewer) {
+proof fn same_parent_resets(db: State, other: State, viewer: Viewer) {
   require agree_on(db, other, viewer.family_id)
-  claim if resets(db, viewer) returns these and resets(other, viewer) returns those {
+  claim if parent_resets(db, viewer) returns these and parent_resets(other, viewer) returns those {
     identical(these, those)
   }
 
-  if resets(db, viewer) returns these and resets(other, viewer) returns those {
+  if parent_resets(db, viewer) returns these and parent_resets(other, viewer) returns those {
     same_members_sorted(these, those, (first, second) => first.0 < second.0)
   }
 }

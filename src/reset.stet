@@ -1,4 +1,7 @@
-// Choosing a password by a mailed link, for someone who has forgotten theirs.
+// A mailed reset: choosing a password by a link, for someone who has forgotten theirs. It seals
+// nothing, and has nothing to do with `state.Reset`, which is a parent's (password_help.stet).
+//
+// This file keeps its name because the calls' addresses, /_calls/reset/…, are made from it.
 import calls
 import server/backend { Password, Session }
 import server/backend_password_reset

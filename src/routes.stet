@@ -16,7 +16,7 @@ import ./marks
 import ./password_help
 import ./plays
 import ./reports
-import ./reset
+import ./reset as mailed_reset
 import ./round
 import ./state { database }
 
@@ -35,11 +35,11 @@ pub fn add(edit router: backend.Router) {
   games.add_routes(edit router)
   history.add_routes(edit router)
   joining.add_routes(edit router)
+  mailed_reset.add_routes(edit router)
   marks.add_routes(edit router)
   password_help.add_routes(edit router)
   plays.add_routes(edit router)
   reports.add_routes(edit router)
-  reset.add_routes(edit router)
 
   // Otherwise a hash of each try would be saved, and a code could be found from that.
   router.with(http.Options { sensitive: true }, group => round.add_routes(edit group))

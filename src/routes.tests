@@ -8,6 +8,7 @@ import ./account { joined_by_email, mailed_code }
 import ./family { Relative, asked_to_join, code_of, founder, relative }
 import ./main { with_server }
 import ./password_help { parents_password }
+import ./reset
 
 // Ann starts as a parent of Cy, with Di waiting. Gran signs in by email and has no family, and Zed
 // has his own.

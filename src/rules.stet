@@ -132,13 +132,13 @@ pub State is saved_state.Stored {
 
     kept_password_records = tx.keeps_rule(
       "each password that a parent sets is on record for good",
-      resets_are_recorded(before, after, Reset { parent_id: tx.user_id, at: tx.now }),
+      parent_resets_are_recorded(before, after, Reset { parent_id: tx.user_id, at: tx.now }),
     )
     proved require kept_password_records
 
     kept_codes_erased = tx.keeps_rule(
       "a password that a parent sets erases the picture code",
-      resets_erase_codes(before, after),
+      parent_resets_erase_codes(before, after),
     )
     proved require kept_codes_erased
 
@@ -359,7 +359,7 @@ fn only_own_account(before: State, after: State, user_id: Str) -> Bool {
     and marks.all_changes(before.marks, (_, _, _) => false)
 }
 
-fn resets_are_recorded(before: State, after: State, this_change: Reset) -> Bool {
+fn parent_resets_are_recorded(before: State, after: State, this_change: Reset) -> Bool {
   none_is_missing = after.memberships.all_changes(before.memberships, (id, _, now) => {
     membership = now else return true
     membership.password_resets == before.password_resets(id)
@@ -376,7 +376,7 @@ fn resets_are_recorded(before: State, after: State, this_change: Reset) -> Bool 
   none_is_missing and each_is_true
 }
 
-fn resets_erase_codes(before: State, after: State) -> Bool {
+fn parent_resets_erase_codes(before: State, after: State) -> Bool {
   after.memberships.all_changes(before.memberships, (id, _, _) => {
     after.password_resets(id) == before.password_resets(id) or not after.codes.has(id)
   })

@@ -43,7 +43,8 @@ pub MembershipIndexes is store.Indexes<Text, Membership> {
   fn add_keys(edit self, _id: Text, membership: Membership) { @family.add(membership.family_id) }
 }
 
-// One time that a parent set someone's password.
+// A parent's reset: one time that a parent set someone's password. The mailed resets of reset.stet
+// leave no such record, and aren't among the `password_resets`.
 pub data Reset { parent_id: Text, at: Moment }
 
 pub type Count = Int where it >= 1, "Enter a number from 1 up, or leave it blank."

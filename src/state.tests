@@ -249,7 +249,7 @@ test "a game that has marks keeps its name, apart from its case and spaces" {
 }
 
 // A parent has just set the passwords of Bo and Di.
-fn locked_state() -> State {
+fn parents_password_state() -> State {
   var sample = named_state()
   for (id, role) in [("bo", Role.parent), ("di", Role.child)] {
     sample.memberships.put(id, Membership { family_id: "parks", role, must_choose_password: true })
@@ -259,7 +259,7 @@ fn locked_state() -> State {
 }
 
 test "a password that a parent has set changes nothing in the family" {
-  var before = locked_state()
+  var before = parents_password_state()
   before.names.put("bo", "Bo")
   expect not is_allowed_from(before, "di", db => set_mark(edit db, "di", 5))
   expect not is_allowed_from(before, "bo", db => db.names.put("bo", "Bob"))
@@ -272,7 +272,7 @@ test "a password that a parent has set changes nothing in the family" {
 }
 
 test "only its owner replaces a password that a parent has set" {
-  expect not is_allowed_from(locked_state(), "ann", db => set_role(edit db, "di", :child))
+  expect not is_allowed_from(parents_password_state(), "ann", db => set_role(edit db, "di", :child))
   expect not is_allowed("ann", db => set_cys_password(edit db, must_choose_password: false))
 }
 
@@ -335,7 +335,7 @@ test "only you choose or remove your picture code, and not by a parent's passwor
     db => set_code(edit db, each("bo", "cy"), "1111"),
   )
   expect not is_allowed_from(coded_state(), "ann", db => db.codes.remove("cy"))
-  expect not is_allowed_from(locked_state(), "di", db => set_code(edit db, "di", "1111"))
+  expect not is_allowed_from(parents_password_state(), "di", db => set_code(edit db, "di", "1111"))
 }
 
 test "a password that a parent sets erases the picture code" {

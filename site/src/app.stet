@@ -8,11 +8,11 @@ import ./game_screen
 import ./games_screen
 import ./history_screen
 import ./joining_screens { FindFamily }
+import ./mailed_reset_screens
 import ./own_password_form { OwnPasswordForm }
 import ./person_screen
 import ./play_forms
 import ./play_screen
-import ./reset_screens
 import ./round_screen { RoundScreen }
 import ./sign_in { SignInForm }
 import ./tonight_screen

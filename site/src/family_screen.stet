@@ -9,7 +9,7 @@ import widgets/menus
 import widgets/toasts
 import ../../share/roles { Role }
 import ../../src/access { Person, ShownLogin }
-import ../../src/family { ShownReset }
+import ../../src/family { ShownParentReset }
 import ./layout { Shell }
 import ./password_dialog { PasswordDialog }
 
@@ -55,7 +55,7 @@ view FamilyScreen() at "/family" in Shell {
       if @overview.is_parent {
         <Outsiders title="Removed" role={:removed} people={@overview.people} logins={@logins}/>
       }
-      if not @overview.resets.is_empty() { <Resets resets={@overview.resets}/> }
+      if not @overview.resets.is_empty() { <ParentResets resets={@overview.resets}/> }
     </div>
     if @overview.code is some(code) { <InviteCard code={code}/> }
   </div>
@@ -145,7 +145,7 @@ view OutsiderRow(person: Person, login: ShownLogin?) {
   </li>
 }
 
-view Resets(resets: List<ShownReset>) {
+view ParentResets(resets: List<ShownParentReset>) {
   <section class="card password-help">
     <h2>"Passwords that parents have set"</h2>
     <ul class="list">

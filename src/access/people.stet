@@ -158,7 +158,7 @@ pub fn family_logins(db: State, accounts: Members, viewer: Viewer) -> Map<Text, 
 // ## The passwords that parents have set
 
 // The whole family may see these. They come with their keys, and in that order.
-pub fn resets(db: State, viewer: Viewer) -> List<((Text, Text, Int), Reset)> {
+pub fn parent_resets(db: State, viewer: Viewer) -> List<((Text, Text, Int), Reset)> {
   claim result.strictly_sorted((first, second) => first.0 < second.0)
   claim every (key, reset) in result { key.0 == viewer.family_id and db.resets.row(key) == reset }
   claim every id: Text {

@@ -27,7 +27,10 @@ fn games_by_id(db: State, viewer: Viewer) -> List<(Text, Game)> {
     }
   }
 
-  db.games.all().under(viewer.family_id).to_list().map(((key, saved)) => (key.1, trimmed_game(saved)))
+  db.games.all()
+    .under(viewer.family_id)
+    .to_list()
+    .map(((key, saved)) => (key.1, trimmed_game(saved)))
 }
 
 spec fn is_saved_game(db: State, viewer: Viewer, id: Str, listed: Game) -> Bool {
@@ -37,7 +40,9 @@ spec fn is_saved_game(db: State, viewer: Viewer, id: Str, listed: Game) -> Bool 
 }
 
 pub fn game(db: State, viewer: Viewer, id: Str) -> Game {
-  trimmed_game(db.games.get(viewer.key(id)) else fail calls.not_found("That game isn't on your shelf."))
+  trimmed_game(
+    db.games.get(viewer.key(id)) else fail calls.not_found("That game isn't on your shelf.")
+  )
 }
 
 // ## Plays

@@ -3,9 +3,9 @@ import router
 import ../../src/reset
 import ./layout { Field, Layout, Porch }
 
-view ResetLayout(children: view()) in Layout { <Porch>children()</Porch> }
+view MailedResetLayout(children: view()) in Layout { <Porch>children()</Porch> }
 
-view ForgotPassword() at "/forgot-password" in ResetLayout {
+view ForgotPassword() at "/forgot-password" in MailedResetLayout {
   var is_sent = false
 
   <title>"Forgot your password?"</title>
@@ -33,7 +33,7 @@ view ForgotPassword() at "/forgot-password" in ResetLayout {
 }
 
 // The mailed link is /reset#CODE. Opening a second one in the same tab changes only the code.
-view ChoosePassword() at "/reset" in ResetLayout {
+view ChoosePassword() at "/reset" in MailedResetLayout {
   var is_set = false
 
   <title>"Choose a password"</title>
