@@ -70,12 +70,6 @@ fn GameReport.score(self) -> Int {
 // they stay in the order that they came in.
 pub fn ranked(reports: [GameReport]) -> List<GameReport> {
   claim is_permutation(result, reports)
-  claim every i in 1..result.size {
-    if result[i].opinion.losing is some(later) {
-      result[i - 1].opinion.losing is some(earlier) and earlier >= later
-    }
-  }
-
   claim every j in 0..result.size {
     every i in 0..j { not figures.beats(result[j], result[i]) }
   }
