@@ -23,13 +23,12 @@ import ./layout { Field, Shell }
 view RecordScreen(game: Text = "", away: Text = "") at "/record" in Shell {
   live choices = await Server.plays.choices()
   var today = locale.local_date(Clock.now())
-  var is_adding_game = false
-  var added_game = ""
   var draft = Draft<Entry>.blank().preset((edit entry) => {
     entry.game_id.set(game)
     entry.outcomes.set(everyone_lost(@choices.people, away))
     if @today is some(date) { entry.date.set(date) }
   })
+  live adder = game_adder(on.add: @draft.game_id.set(value))
 
   action record(entry: Entry) {
     skip if running
@@ -42,36 +41,21 @@ view RecordScreen(game: Text = "", away: Text = "") at "/record" in Shell {
   <title>"Record a play"</title>
   <h1>"Record a play"</h1>
   <form class="card play-form" edits={edit @draft} key={1} on.submit={record(form)}>
-    <EntryFields
-      entry={edit @draft}
-      choices={@choices}
-      added_game={@added_game}
-      on.new_game={@is_adding_game = true}
-    />
+    <EntryFields entry={edit @draft} choices={@choices} adder={@adder}/>
     <footer>
       <button class="primary">"Record it"</button>
       <button type="button" on.click={router.push("/")}>"Cancel"</button>
     </footer>
   </form>
-  if @is_adding_game {
-    <NewGameDialog
-      on.add={
-        @draft.game_id.set(value)
-        @added_game = value
-        @is_adding_game = false
-      }
-      on.close={@is_adding_game = false}
-    />
-  }
+  <GameAdderDialog adder={@adder}/>
 }
 
 view CorrectScreen(id: Text) at "/plays/{id}/correct" in Shell {
   live choices = await Server.plays.choices()
   live detail = await Server.history.detail(id)
   live decision = calls.deciding_on(@detail.entry)
-  var is_adding_game = false
-  var added_game = ""
   var draft = Draft.of(@detail.entry)
+  live adder = game_adder(on.add: @draft.game_id.set(value))
 
   action correct(edited: calls.Edit<Entry>) {
     skip if running
@@ -105,9 +89,8 @@ view CorrectScreen(id: Text) at "/plays/{id}/correct" in Shell {
     <EntryFields
       entry={edit @draft}
       choices={@choices}
-      added_game={@added_game}
+      adder={@adder}
       saved_players={@detail.entry.outcomes.keys()}
-      on.new_game={@is_adding_game = true}
     />
     <footer>
       <button class="primary">"Save"</button>
@@ -115,16 +98,7 @@ view CorrectScreen(id: Text) at "/plays/{id}/correct" in Shell {
       <button type="button" class="ghost danger end" on.click={delete()}>"Delete this play"</button>
     </footer>
   </form>
-  if @is_adding_game {
-    <NewGameDialog
-      on.add={
-        @draft.game_id.set(value)
-        @added_game = value
-        @is_adding_game = false
-      }
-      on.close={@is_adding_game = false}
-    />
-  }
+  <GameAdderDialog adder={@adder}/>
 }
 
 // Most players lose, so a parent usually has only the winner to pick.
@@ -146,12 +120,32 @@ fn is_meant(entry: Entry) -> Bool {
   )
 }
 
+// Adds a game to the shelf from a play's form, and tells that form its id.
+helper game_adder(on.add: Text) {
+  pub var is_open = false
+  pub var last_added = ""
+
+  pub fn open() { @is_open = true }
+
+  pub fn close() { @is_open = false }
+
+  pub fn finish(game_id: Text) {
+    on.add(game_id)
+    @last_added = game_id
+    @is_open = false
+  }
+}
+
+// This has a form of its own, so it's drawn after the play's form, and not among its fields.
+view GameAdderDialog(adder: game_adder) {
+  if adder.is_open { <NewGameDialog on.add={adder.finish(value)} on.close={adder.close()}/> }
+}
+
 view EntryFields(
   edit entry: Draft<Entry>,
   choices: Choices,
-  added_game: Str,
+  adder: game_adder,
   saved_players: List<Text> = [],
-  on.new_game,
 ) {
   live outcomes = @entry.outcomes.value() else Map()
 
@@ -169,8 +163,8 @@ view EntryFields(
   <div class="pair">
     <div>
       // The field keeps what was typed when its game is set, so it starts over for each new one.
-      <GameField key={added_game} game_id={edit @entry.game_id} shelf={choices.games}/>
-      <button type="button" class="link hint" on.click={on.new_game()}>"Add a new game"</button>
+      <GameField key={adder.last_added} game_id={edit @entry.game_id} shelf={choices.games}/>
+      <button type="button" class="link hint" on.click={adder.open()}>"Add a new game"</button>
     </div>
     <Field label="Date" type="date" value={edit @entry.date} required/>
   </div>
