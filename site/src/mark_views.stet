@@ -26,6 +26,22 @@ pub view Face(score: Score) {
   <Icon name={@icon} class="face score-{score}"/>
 }
 
+// The five faces. Given a ballot, they also show its mark, and can't be pressed if that's sealed.
+pub view FacePicker(ballot: Ballot? = none, on.choose: Score) {
+  <div class="faces" role="group" aria-label="Your mark">
+    for score in 1..=5 {
+      <button
+        aria-pressed={ballot.map(it => it.score == score)}
+        disabled={ballot?.is_sealed == true}
+        on.click={await on.choose(score)}
+      >
+        <Face score={score}/>
+        {score_word(score)}
+      </button>
+    }
+  </div>
+}
+
 // `others` is how many more plays are waiting for this person's mark.
 pub view BallotCard(ballot: Ballot, others: Int = 0) {
   live question = ballot.question
@@ -52,22 +68,14 @@ pub view BallotCard(ballot: Ballot, others: Int = 0) {
         </p>
       }
     </hgroup>
-    <div class="faces" role="group" aria-label="Your mark">
-      for score in 1..=5 {
-        <button
-          aria-pressed={ballot.score == score}
-          disabled={ballot.is_sealed}
-          on.click={
-            // The card may have gone on to the next play by the time that this is saved.
-            saved: Text = "Saved as a {@kind} mark for {@question.game_name}."
-            await Server.marks.give(@decision.seen, score)
-            toasts.show(saved, kind: :success)
-          }
-        >
-          <Face score={score}/>
-          {score_word(score)}
-        </button>
+    <FacePicker
+      ballot={ballot}
+      on.choose={
+        // The card may have gone on to the next play by the time that this is saved.
+        saved: Text = "Saved as a {@kind} mark for {@question.game_name}."
+        await Server.marks.give(@decision.seen, value)
+        toasts.show(saved, kind: :success)
       }
-    </div>
+    />
   </section>
 }

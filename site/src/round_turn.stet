@@ -4,7 +4,7 @@ import icons { Icon }
 import ../../share/marking { Score }
 import ../../share/pictures { Pictures }
 import ../../src/round { Player }
-import ./mark_views { Face, score_word }
+import ./mark_views { FacePicker }
 import ./picture_pad { PicturePad, WrongCode }
 
 pub view Turn(player: Player, on.close) {
@@ -79,14 +79,7 @@ pub view Turn(player: Player, on.close) {
         "A parent has just corrected this play. Check it, and mark it again."
       </p>
     }
-    <div class="faces" role="group" aria-label="Your mark">
-      for score in 1..=5 {
-        <button on.click={choose(score)}>
-          <Face score={score}/>
-          {score_word(score)}
-        </button>
-      }
-    </div>
+    <FacePicker on.choose={choose(value)}/>
   }
   <button on.click={go_back()}><Icon name={icons.arrow_left}/>"Back"</button>
 }
