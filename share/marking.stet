@@ -10,3 +10,6 @@ pub table Outcome | label: Str {
 pub data Result { game_id: Text, outcome: Outcome }
 
 pub type Score = Int where 1 <= it <= 5, "Give a mark from 1 to 5."
+
+// What a player is told if the question changed between their seeing it and their mark.
+pub const corrected_notice = "A parent has just corrected this play. Check it, and mark it again."

@@ -9,3 +9,5 @@ pub type Pictures = List<Picture> where it.size == code_size, "Tap four pictures
 
 // All that anyone is told of a saved code.
 pub type CodeStatus = missing | working | locked
+
+pub const locked_notice = "Your picture code is locked, after five wrong tries."

@@ -4,7 +4,7 @@ import calls { Seen }
 import time
 import server/backend { Now, User }
 import server/private_rows { Private }
-import ../share/marking { Result, Score }
+import ../share/marking { Result, Score, corrected_notice }
 import ./access { Viewer }
 import ./figures
 import ./state { Mark, Play, State }
@@ -56,10 +56,7 @@ export mutation give(user: User, edit db: State, seen: Seen<Question>, score: Sc
   viewer = access.viewer_for(db, user)
   play_id = seen.value.play_id
   current = question_for(db, viewer, play_id, access.result_to_mark(db, viewer, play_id, viewer.id))
-  seen.check_unchanged(
-    current,
-    message: "A parent has just corrected this play. Check it, and mark it again.",
-  )
+  seen.check_unchanged(current, message: corrected_notice)
   mark = Mark { score, password_resets: viewer.password_resets }
   db.marks.put(access.own_mark_key(db, viewer, play_id), Private(viewer.family_id, mark))
 }

@@ -3,7 +3,7 @@
 import calls { Seen }
 import server/backend { After, Password, Request, Tx, User }
 import server/private_rows { Private }
-import ../share/marking { Score }
+import ../share/marking { Score, corrected_notice }
 import ../share/pictures { CodeStatus, Pictures }
 import ./access { Viewer }
 import ./browsers
@@ -144,7 +144,7 @@ pub Turn is backend.Change {
     missing = access.missing_mark(db, viewer, play_id, @person_id)
     @seen.check_unchanged(
       marks.question_for(db, viewer, play_id, missing.result),
-      message: "A parent has just corrected this play. Check it, and mark it again.",
+      message: corrected_notice,
     )
 
     if try_code(edit db, viewer, @person_id, @pictures) == :wrong { return :wrong }

@@ -108,10 +108,13 @@ test "the first screen tells someone of their own lock, until they choose a code
     tab.click("Fun")
     for _ in 0..5 { tap_code(tab, "1111") }
     expect tab.is_visible("Cy, use your own account")
+    notice = "Your picture code is locked, after five wrong tries."
+    expect tab.has_text(css("main"), "{notice} Sign in as yourself")
+    expect cy.client.open_tab("/account").is_visible(notice)
 
     expect not ann.client.open_tab("/").is_visible("Choose it again")
     own = cy.client.open_tab("/")
-    expect own.has_text(css(".alert"), "Your picture code is locked, after five wrong tries.")
+    expect own.has_text(css(".alert"), "{notice} Choose it again")
     own.click("Fun")
     expect scores_of(ann, play_id) == [0, 0, 4, 0]
     codes.choose_code(cy, "4247")
@@ -253,6 +256,7 @@ test "a correction stops the next face too, and the one after counts" {
     correct_play(bo, play_id, entry_for(uno, won: [ann, cy], lost: [bo, di]))
     wait(10s)
     tab.click("Awful")
+    expect tab.is_visible("A parent has just corrected this play. Check it, and mark it again.")
     tab.click("Fun")
     tap_code(tab, "4247")
     expect scores_of(ann, play_id) == [0, 0, 4, 0]

@@ -1,7 +1,7 @@
 // Where someone chooses, replaces or removes their picture code.
 import widgets/dialog
 import widgets/toasts
-import ../../share/pictures { CodeStatus, Pictures }
+import ../../share/pictures { CodeStatus, Pictures, locked_notice }
 import ../../src/codes
 import ./layout { Field }
 import ./picture_pad { PicturePad }
@@ -16,7 +16,7 @@ pub view CodeCard(status: CodeStatus) {
       match status {
         :missing => "You have no picture code."
         :working => "You have a picture code."
-        :locked => "Your picture code is locked, after five wrong tries."
+        :locked => "{locked_notice}"
       }
     </p>
     <p class="muted">"It lets you give your own mark when a phone is passed round the table."</p>

@@ -2,7 +2,7 @@
 import avatar { Avatar }
 import icons { Icon }
 import storage
-import ../../share/pictures { CodeStatus }
+import ../../share/pictures { CodeStatus, locked_notice }
 import ../../src/round { Player, ShownRound }
 import ./layout { Field }
 import ./picture_pad { PicturePad, WrongCode }
@@ -95,7 +95,7 @@ view Ending(name: Str, code: CodeStatus, on.back) {
     <button on.click={@wants_password = true}>"Use my password"</button>
   } else {
     if code == :locked {
-      <p class="alert warning">"Your picture code is locked, after five wrong tries."</p>
+      <p class="alert warning">{locked_notice}</p>
     }
     <form on.submit={await Server.round.end_by_password(form)}>
       <Field

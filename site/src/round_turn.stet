@@ -1,8 +1,8 @@
 // One player's turn in a round: a face, and then their pictures.
 import calls { Seen }
 import icons { Icon }
-import ../../share/marking { Score }
-import ../../share/pictures { Pictures }
+import ../../share/marking { Score, corrected_notice }
+import ../../share/pictures { Pictures, locked_notice }
 import ../../src/round { Player }
 import ./mark_views { FacePicker }
 import ./picture_pad { PicturePad, WrongCode }
@@ -62,7 +62,7 @@ pub view Turn(player: Player, on.close) {
     <h1>"{player.name}, use your own account"</h1>
     <p>
       if player.code == :locked {
-        "Your picture code is locked, after five wrong tries."
+        "{locked_notice}"
       } else {
         "You have no picture code that works."
       }
@@ -75,9 +75,7 @@ pub view Turn(player: Player, on.close) {
   } else {
     <h1>"{player.name}, you {@outcome.name} at {player.question.game_name}. Did you have fun?"</h1>
     if @was_corrected {
-      <p class="alert warning" role="alert">
-        "A parent has just corrected this play. Check it, and mark it again."
-      </p>
+      <p class="alert warning" role="alert">{corrected_notice}</p>
     }
     <FacePicker on.choose={choose(value)}/>
   }

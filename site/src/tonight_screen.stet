@@ -4,6 +4,7 @@ import icons { Icon }
 import ../../share/averages { average_text }
 import ../../share/lineup
 import ../../share/period { Period }
+import ../../share/pictures { locked_notice }
 import ../../src/account
 import ../../src/marks
 import ../../src/ranking { GameReport, PlayerRecord }
@@ -20,7 +21,7 @@ view TonightScreen(edit away: Text = "", edit period: Period = :all_time) at "/"
   if @code_status == :locked {
     <p class="alert warning">
       <span>
-        "Your picture code is locked, after five wrong tries. "
+        "{locked_notice} "
         <a href="/account">"Choose it again"</a>
         " to use it."
       </span>
