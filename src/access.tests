@@ -1,17 +1,19 @@
 import server/access_test { Customer }
 import server/request_search
 import server/scenarios
-import ./account { joined, joined_by_email }
 import ./codes { choose_code }
+import ./family
 import ./games { add_game }
+import ./joining
 import ./main { with_server }
 import ./marks { give_mark }
 import ./plays { correct_play, delete_play, entry_for, record_play }
-import ./family { asked_to_join, code_of, founder, give_role, listed, relative }
-import ./joining
-import ./password_help
-import ./reset
 import ./round { end_with, give_by_code, phone_in_round }
+import ./helpers/accounts { joined, joined_by_email, reset_by_mail }
+import ./helpers/families {
+  asked_to_join, by_parents_password, code_of, founder, give_role, help, listed, relative,
+  signed_in_again,
+}
 
 // This finds each export by itself, and fails if one family can see or change what's another's.
 test "each route keeps families apart" with scenarios {
@@ -72,7 +74,7 @@ fn set_up_family(name: Str) -> Customer {
   signed_out = joined("old-{name}")
   expect signed_out.post("/_calls/sign_out", "").status() == 204
   _ = joined_by_email("gran-{name}")
-  reset.reset_by_mail("gran-{name}")
+  reset_by_mail("gran-{name}")
 
   game_id = add_game(parent, "{name} snap")
   play_id = record_play(parent, game_id, won: [parent], lost: [child, leaver, helped])
@@ -96,13 +98,13 @@ fn set_up_family(name: Str) -> Customer {
   expect give_by_code(phone, child, 3, "4247") == :right
   child.client.send(Server.marks.take_back(unmarked))
 
-  for other in [copy forgetful, copy helped] { password_help.help(parent, other) }
-  as_helped = password_help.by_parents_password(helped, "help-{name}")
+  for other in [copy forgetful, copy helped] { help(parent, other) }
+  as_helped = by_parents_password(helped, "help-{name}")
   removal = Server.family.set_role(calls.Seen.of(listed(parent, leaver.id)), :removed)
   for role in [Role.removed, :parent, :child, :child] { give_role(parent, forgetful, role) }
 
   correct_play(parent, mistake, entry_for(game_id, won: [child], lost: [parent]))
-  _ = password_help.signed_in_again(forgetful, "tot-{name}")
+  _ = signed_in_again(forgetful, "tot-{name}")
   Customer {
     people: [
       copy parent.client,

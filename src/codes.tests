@@ -2,10 +2,12 @@ import test_tabs { BrowserTab, css }
 import server/scenarios
 import ../share/pictures { CodeStatus }
 import ./account
-import ./family { Parks, Relative, asked_to_join, give_role, the_parks }
 import ./main { with_server }
-import ./password_help
 import ./picture_code { numbered }
+import ./helpers/families {
+  Parks, Relative, asked_to_join, by_parents_password, give_role, help, parents_password,
+  signed_in_again, the_parks,
+}
 
 with scenarios
 
@@ -75,11 +77,11 @@ test "only someone who is in a family keeps a code" {
 test "a parent's setting a password erases the code, and that password can't choose another" {
   with_server(() => {
     Parks { ann, cy, .. } = parks_with_codes()
-    password_help.help(ann, cy)
-    as_cy = password_help.by_parents_password(cy, "cy")
-    expect choose_code(as_cy, "1111", password: password_help.parents_password) fails e
+    help(ann, cy)
+    as_cy = by_parents_password(cy, "cy")
+    expect choose_code(as_cy, "1111", password: parents_password) fails e
       and e.code == "parents_password"
-    expect code_status(password_help.signed_in_again(cy, "cy")) == :missing
+    expect code_status(signed_in_again(cy, "cy")) == :missing
     expect code_status(ann) == :working
   })
 }

@@ -1,63 +1,11 @@
 import tasks
 import test_tabs { css }
 import server/scenarios { TestClient }
-import ./account { joined }
 import ./joining
 import ./main { with_server }
-import ./names
+import ./helpers/families { Parks, asked_to_join, founder, give_role, listed, rename, the_parks }
 
 with scenarios
-
-// ## Helpers for every scene
-
-pub data Relative { client: TestClient, id: Text }
-
-// Ann and Bo are the parents, and Cy and Di are the children.
-pub data Parks { ann: Relative, bo: Relative, cy: Relative, di: Relative }
-
-pub fn the_parks() -> Parks {
-  ann = founder("Ann")
-  Parks {
-    bo: relative(ann, "Bo", :parent),
-    cy: relative(ann, "Cy", :child),
-    di: relative(ann, "Di", :child),
-    ann,
-  }
-}
-
-pub fn founder(name: Str, family_name: Str = "The Parks") -> Relative {
-  client = joined(name)
-  client.send(Server.joining.start_family(family_name))
-  Relative { id: client.send(Server.family.overview()).my_id, client }
-}
-
-pub fn code_of(parent: Relative) -> Text {
-  parent.client.send(Server.family.overview()).code else panic("they aren't a parent")
-}
-
-pub fn asked_to_join(parent: Relative, name: Str) -> Relative {
-  client = joined(name)
-  client.send(Server.joining.ask_to_join(code_of(parent)))
-  people = parent.client.send(Server.family.overview()).people
-  Relative { client, id: people.first_where(it => it.name == name)?.id else panic("not listed") }
-}
-
-pub fn relative(parent: Relative, name: Str, role: Role) -> Relative {
-  newcomer = asked_to_join(parent, name)
-  give_role(parent, newcomer, role)
-  newcomer
-}
-
-pub fn give_role(parent: Relative, other: Relative, role: Role) {
-  parent.client.send(Server.family.set_role(Seen.of(listed(parent, other.id)), role))
-}
-
-pub fn listed(viewer: Relative, id: Str) -> Person {
-  people = viewer.client.send(Server.family.overview()).people
-  people.first_where(it => it.id == id) else panic("not listed")
-}
-
-// ## Scenes
 
 test "a child sees the family, but not its code, who is waiting, or a parent's buttons"
     with test_tabs {
@@ -131,7 +79,7 @@ test "a parent doesn't let someone in by a name that they no longer have" {
     ann = founder("Ann")
     ed = asked_to_join(ann, "Ed")
     as_ann_saw = Seen.of(listed(ann, ed.id))
-    names.rename(ed, "Mal")
+    rename(ed, "Mal")
     expect ann.client.send(Server.family.set_role(as_ann_saw, :child)) fails e
       and e.code == "changed_elsewhere"
   })

@@ -1,10 +1,10 @@
 import test_tabs { css }
 import server/scenarios
-import ./family { Parks, Relative, founder, the_parks }
 import ./main { with_server }
 import ./marks { give_mark }
 import ./plays { record_play }
 import ./reports
+import ./helpers/families { Parks, Relative, founder, the_parks }
 
 with scenarios
 

@@ -1,11 +1,12 @@
 import test_tabs { css, open_tab }
 import server/scenarios { Reply, anonymous, checkpoint, stored_rows }
-import ./account { join_by_form, joined, mailed_code }
-import ./family { Parks, code_of, founder, the_parks }
+import ./account
+import ./family
 import ./games { add_game }
 import ./joining
 import ./main { with_server }
-import ./password_help
+import ./helpers/accounts { join_by_form, joined, mailed_code, signed_in }
+import ./helpers/families { Parks, code_of, founder, help, the_parks }
 
 with scenarios
 
@@ -105,7 +106,7 @@ test "the accounts and families that were there carry on" {
     (ann, ed) = (the_parks().ann, joined("Ed"))
     restart_with(phrase)
     expect add_game(ann, "Uno") succeeds
-    expect account.signed_in("cy", "a-password").send(Server.family.overview()).name == "The Parks"
+    expect signed_in("cy", "a-password").send(Server.family.overview()).name == "The Parks"
     expect ed.send(Server.joining.ask_to_join(code_of(ann))) succeeds
   })
 }
@@ -158,7 +159,7 @@ test "someone whose session has ended can hand over to a newcomer" with test_tab
     Parks { ann, cy, .. } = the_parks()
     restart_with(phrase)
     tab = cy.client.open_tab("/")
-    password_help.help(ann, cy)
+    help(ann, cy)
     expect scenarios.becomes_true(2m, () => tab.is_visible("Your session has ended."))
     tab.click("Create an account")
     expect tab.is_visible(account_field)

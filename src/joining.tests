@@ -1,8 +1,9 @@
 import test_tabs { css, open_tab }
 import server/scenarios
-import ./account { join_by_form, joined }
-import ./family { asked_to_join, code_of, founder, give_role, listed, relative }
+import ./family
 import ./main { with_server }
+import ./helpers/accounts { join_by_form, joined }
+import ./helpers/families { asked_to_join, code_of, founder, give_role, listed, relative }
 
 with scenarios
 

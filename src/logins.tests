@@ -2,15 +2,15 @@
 import test_tabs { css, open_tab }
 import server/scenarios
 import ../share/roles { Role }
-import ./account { joined, joined_by_email, sign_in_by_form }
-import ./family { Relative, code_of, founder, give_role, relative }
+import ./family
 import ./games { add_game }
 import ./joining
 import ./main { with_server }
-import ./names { rename }
-import ./password_help
 import ./plays { record_play }
-import ./reset
+import ./helpers/accounts { joined, joined_by_email, reset_by_mail, sign_in_by_form, signed_in }
+import ./helpers/families {
+  Relative, code_of, founder, give_role, help, own_password, parents_password, relative, rename,
+}
 
 with scenarios
 
@@ -20,12 +20,12 @@ test "a parent can tell a child who is signed out the username that goes with th
     ann = founder("Ann")
     cy = relative(ann, "cy_2019", :child)
     rename(cy, "Cy")
-    password_help.help(ann, cy)
+    help(ann, cy)
     expect ann.client.open_tab("/family").is_visible("Username: cy_2019")
 
     tab = open_tab("/account", browser: "tablet")
-    sign_in_by_form(tab, "cy_2019", password_help.parents_password)
-    tab.type("New password", password_help.own_password)
+    sign_in_by_form(tab, "cy_2019", parents_password)
+    tab.type("New password", own_password)
     tab.click("Save my password")
     expect tab.is_visible("You sign in as cy_2019")
   })
@@ -125,8 +125,8 @@ test "each login is beside its owner's name, and comes to a Family screen that's
 
 test "accounts from the first release have their logins shown too" with test_tabs {
   main.with_first_releases_data(() => {
-    reset.reset_by_mail("ann")  // A scene can't check a password that the real server hashed.
-    tab = account.signed_in("ann@example.com", "a-password").open_tab("/family")
+    reset_by_mail("ann")  // A scene can't check a password that the real server hashed.
+    tab = signed_in("ann@example.com", "a-password").open_tab("/family")
     expect tab.texts(css(".login")) == ["Signs in by email", "Username: cy"]
     tab.click("Your account")
     expect tab.is_visible("You sign in as ann@example.com")

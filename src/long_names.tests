@@ -2,15 +2,13 @@
 import test_tabs { BrowserTab, css }
 import server/scenarios
 import ../share/roles { Role }
-import ./family { Relative, asked_to_join, founder, give_role }
+import ./codes
 import ./games { add_game }
 import ./main { with_server }
 import ./marks { give_mark }
-import ./names
-import ./password_help
 import ./plays { record_play }
-import ./codes
 import ./round
+import ./helpers/families { Relative, asked_to_join, founder, give_role, help, rename }
 
 with scenarios
 
@@ -39,7 +37,7 @@ fn username(ending: Str) -> Text { "W".repeat(30 - ending.size) + ending }
 // A username can't be as long as a name, so they take the name afterward.
 fn long_named(parent: Relative, ending: Str, roles: [Role]) -> Relative {
   person = asked_to_join(parent, username(ending))
-  names.rename(person, long(ending))
+  rename(person, long(ending))
   for role in roles { give_role(parent, person, role) }
   person
 }
@@ -63,7 +61,7 @@ test "long names fit on every screen, and in what opens over them" with test_tab
   width = each(phone_width, 800, 1280)
   with_server(() => {
     ann = founder(username("Ann"), long("Parks"))
-    names.rename(ann, long("Ann"))
+    rename(ann, long("Ann"))
     cy = long_named(ann, "Cy", [:child])
     removed = long_named(ann, "Di", [:child, :removed])
     waiting = long_named(ann, "Ed", [])
@@ -73,7 +71,7 @@ test "long names fit on every screen, and in what opens over them" with test_tab
     give_mark(cy, ids[0], 1)
     for player in [copy ann, copy cy] { codes.choose_code(player, "1123") }
     _ = round.give_by_code(round.phone_in_round(ann, username("Ann"), ids[2]), cy, 2, "1123")
-    password_help.help(ann, cy)
+    help(ann, cy)
 
     // Each has an address, and then what to press there.
     tours: List<List<Text>> = [

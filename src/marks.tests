@@ -1,12 +1,12 @@
 import tasks
 import test_tabs { css }
 import server/scenarios { becomes_true, kill, start, wait }
-import ./account { sign_in_by_form }
-import ./family { Parks, Relative, founder, give_role, the_parks }
 import ./games { add_game, rename_game }
 import ./history
 import ./main { with_server }
 import ./plays { correct_play, delete_play, entry_for, record_play }
+import ./helpers/accounts { sign_in_by_form }
+import ./helpers/families { Parks, Relative, founder, give_role, the_parks }
 
 with scenarios
 

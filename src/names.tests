@@ -3,13 +3,10 @@ import tasks
 import test_tabs
 import server/scenarios
 import ./account
-import ./family { Parks, Relative, asked_to_join, founder, give_role, listed, the_parks }
+import ./family
 import ./main { with_server }
-
-pub fn rename(person: Relative, name: Str) {
-  current = person.client.send(Server.account.my_name())
-  _ = person.client.send(Server.account.rename(Edit.of(current, name)))
-}
+import ./helpers/accounts { join_by_form }
+import ./helpers/families { Parks, asked_to_join, founder, give_role, listed, rename, the_parks }
 
 const taken = "Someone in your family already has that name."
 
@@ -105,7 +102,7 @@ test "a name that can't be read is explained, on joining and on renaming"
     with scenarios, test_tabs {
   with_server(() => {
     tab = test_tabs.open_tab("/")
-    account.join_by_form(tab, "\u{202e}iD", "mal")
+    join_by_form(tab, "\u{202e}iD", "mal")
     expect tab.is_visible(illegible)
     tab.type("Name", "Mal")
     tab.click("Join")

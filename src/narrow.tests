@@ -1,11 +1,10 @@
 // The ranked games' cards on a narrow phone.
 import test_tabs { css }
 import server/scenarios
-import ./family { the_parks }
 import ./games { Details }
 import ./main { with_server }
-import ./names
 import ./season { add_played }
+import ./helpers/families { rename, the_parks }
 
 with scenarios
 
@@ -30,7 +29,7 @@ test "from 320 px up, each part of a card is whole, and clear of every other" wi
   set_time_limit(2m)
   with_server(() => {
     parks = the_parks()
-    names.rename(parks.di, "W".repeat(60))
+    rename(parks.di, "W".repeat(60))
     shelf = [
       (Details { name: "Codenames", minutes: 15, max_players: 2 }, "W5 L5 L5 L5"),
       (Details { name: "Uno" }, "L4 L4 L4 L4"),

@@ -2,34 +2,21 @@ import tasks
 import test_tabs { css, open_tab }
 import server/scenarios { anonymous }
 import ../share/roles { Role }
-import ./account { joined_by_email, sign_in_by_form, signed_in }
-import ./family { Parks, Relative, asked_to_join, code_of, founder, give_role, the_parks }
+import ./account
+import ./family
 import ./games { add_game }
 import ./joining
 import ./main { with_server }
 import ./marks { give_mark, scores_of }
 import ./plays { correct_play, delete_play, entry_for, record_play }
 import ./reports
+import ./helpers/accounts { joined_by_email, sign_in_by_form, signed_in }
+import ./helpers/families {
+  Parks, Relative, asked_to_join, by_parents_password, code_of, founder, give_role, help,
+  own_password, parents_password, signed_in_again, the_parks,
+}
 
 with scenarios
-
-pub const parents_password = "first-try-123"
-pub const own_password = "my-own-secret"
-
-pub fn help(parent: Relative, other: Relative, password: Str = "a-password") {
-  parent.client.send(Server.password_help.set_password(other.id, password, parents_password))
-}
-
-pub fn by_parents_password(helped: Relative, username: Str) -> Relative {
-  Relative { client: signed_in(username, parents_password), id: helped.id }
-}
-
-// Signs in with the password that a parent set, and chooses another.
-pub fn signed_in_again(helped: Relative, username: Str) -> Relative {
-  client = signed_in(username, parents_password)
-  reply = client.post_call(Server.password_help.choose_password(own_password))
-  Relative { client: client.with_login(reply), id: helped.id }
-}
 
 test "a parent who chooses the next password in a child's place still can't change their marks"
     with test_tabs {

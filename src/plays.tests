@@ -1,13 +1,14 @@
 import tasks
 import test_tabs { css }
 import server/scenarios { kill, start }
-import ./family { Parks, Relative, asked_to_join, founder, give_role, relative, the_parks }
 import ./games { add_game }
 import ./history
 import ./main { with_server }
 import ./marks { give_mark, scores_of }
-import ./account
-import ./reset
+import ./helpers/accounts { reset_by_mail, signed_in }
+import ./helpers/families {
+  Parks, Relative, asked_to_join, founder, give_role, relative, the_parks,
+}
 
 with scenarios
 
@@ -369,8 +370,8 @@ test "a day before 1900 is refused at the date, on both forms" with test_tabs {
 test "a play that was saved with such a day still opens, and can be given a proper one"
     with test_tabs {
   main.with_first_releases_data(() => {
-    reset.reset_by_mail("ann")  // A scene can't check a password that the real server hashed.
-    ann = account.signed_in("ann@example.com", "a-password")
+    reset_by_mail("ann")  // A scene can't check a password that the real server hashed.
+    ann = signed_in("ann@example.com", "a-password")
     id = ann.send(Server.history.page(1)).plays[1].id
     tab = ann.open_tab("/plays/{id}")
     tab.click("Fix a mistake")

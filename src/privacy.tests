@@ -2,14 +2,15 @@ import calls { Edit, Seen }
 import server/scenarios
 import server/two_worlds
 import ./account
-import ./family { Parks, asked_to_join, code_of, founder, give_role, listed, the_parks }
+import ./family
 import ./games { Details, add_game }
 import ./joining
-import ./reset
 import ./main { with_server }
 import ./marks
 import ./password_help
 import ./plays { entry_for, record_play }
+import ./reset
+import ./helpers/families { Parks, asked_to_join, code_of, founder, give_role, listed, the_parks }
 
 type Secret = mark | any_mark | name | game | play | winner | role | newcomer | password
 

@@ -3,13 +3,13 @@ import test_tabs { BrowserTab, css }
 import server/scenarios
 import ../share/averages { average_text }
 import ../share/period { Period }
-import ./account { signed_in }
-import ./family { Relative, founder, relative }
 import ./games { add_game }
 import ./main { with_server }
 import ./marks { give_mark }
 import ./plays { correct_play, entry_for, record_play }
 import ./reports
+import ./helpers/accounts { signed_in }
+import ./helpers/families { Relative, founder, relative }
 
 with scenarios
 

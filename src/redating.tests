@@ -5,15 +5,14 @@ import test_tabs
 import time
 import server/scenarios
 import ../share/period { Period }
-import ./family { Parks, Relative, give_role, the_parks }
 import ./games { add_game }
 import ./history
 import ./main { with_server }
 import ./marks { give_mark, scores_of, seen_loss }
-import ./password_help { help, signed_in_again }
 import ./plays { Entry, correct_play, entry_for }
 import ./reports
 import ./season { add_line }
+import ./helpers/families { Parks, Relative, give_role, help, signed_in_again, the_parks }
 
 with scenarios
 

@@ -1,9 +1,9 @@
 import test_tabs { css }
 import server/scenarios
-import ./family { Parks, founder, give_role }
 import ./main { with_server }
 import ./plays
 import ./season { Season, add_line, add_played, season }
+import ./helpers/families { Parks, founder, give_role, the_parks }
 
 with scenarios
 
@@ -99,7 +99,7 @@ test "a run is shown while its winner is playing, and lasts until they lose" wit
 
 test "shared wins make a run, even at a game that has no marks" with test_tabs {
   with_server(() => {
-    parks = family.the_parks()
+    parks = the_parks()
     whist = add_played(parks, games.Details { name: "Whist" }, ["2027-03-01 W? L? W? L?"])
     second = add_line(parks, whist, "2027-03-01 W? W? W? L?")
     _ = add_played(parks, games.Details { name: "Snap" }, ["2027-03-01 L? W? L? L?"])
@@ -116,7 +116,7 @@ test "shared wins make a run, even at a game that has no marks" with test_tabs {
 
 test "each warning has that person's own number of wins, and follows a correction" with test_tabs {
   with_server(() => {
-    parks = family.the_parks()
+    parks = the_parks()
     whist = add_played(parks, games.Details { name: "Whist" }, ["2027-02-01 W? L? W? W?"])
     mistake = add_line(parks, whist, "2027-02-02 W? L? L? W?")
     for _ in 0..3 { _ = add_line(parks, whist, "2027-02-03 W? L? W? --") }
@@ -189,7 +189,7 @@ fn twelve_plays_of_uno(parks: Parks) -> Text {
 
 test "a game's screen lists its latest ten plays, and counts them all" with test_tabs {
   with_server(() => {
-    parks = family.the_parks()
+    parks = the_parks()
     tab = parks.ann.client.open_tab("/games/{twelve_plays_of_uno(parks)}")
     expect tab.texts(css(".plays small")) == List.filled_by(10, i => Text("Feb {12 - i}, 2027"))
     expect tab.texts(css(".stats dd"))
@@ -202,7 +202,7 @@ test "a game's screen lists its latest ten plays, and counts them all" with test
 
 test "someone who was removed keeps their own figures, but leaves a game's" with test_tabs {
   with_server(() => {
-    parks = family.the_parks()
+    parks = the_parks()
     uno = twelve_plays_of_uno(parks)
     give_role(parks.ann, parks.cy, :removed)
     tab = parks.ann.client.open_tab("/family/{parks.cy.id}")

@@ -1,14 +1,8 @@
 import test_tabs { open_tab }
 import server/scenarios { anonymous, checkpoint }
-import ./account { joined_by_email, mailed_code, sign_in_by_form }
+import ./account
 import ./main { with_server }
-
-// Gives their account the password "a-password".
-pub fn reset_by_mail(name: Str) {
-  since = checkpoint()
-  anonymous().send(Server.reset.send_link("{name}@example.com"))
-  anonymous().send(Server.reset.set_password(mailed_code(name, since), "a-password"))
-}
+import ./helpers/accounts { joined, joined_by_email, mailed_code, sign_in_by_form }
 
 test "a mailed link replaces a forgotten password, and works once" with scenarios, test_tabs {
   with_server(() => {
@@ -32,7 +26,7 @@ test "a mailed link replaces a forgotten password, and works once" with scenario
 // A mailed reset seals nothing, so it mustn't reach anyone but the owner of that address.
 test "no link is mailed for an account that has a username" with scenarios {
   with_server(() => {
-    (_, _) = (account.joined("cy"), joined_by_email("ann"))
+    (_, _) = (joined("cy"), joined_by_email("ann"))
     since = checkpoint()
     expect anonymous().send(Server.reset.send_link("cy")) fails e and e.field == "email"
     anonymous().send(Server.reset.send_link("cy@example.com"))

@@ -2,16 +2,19 @@ import calls { ExportCall, Seen }
 import tasks
 import server/scenarios { anonymous, kill, start, wait }
 import server/two_worlds
-import ./account { signed_in }
+import ./account
 import ./codes { choose_code, code_status, parks_with_codes }
-import ./family { Parks, Relative, founder, give_role, listed }
+import ./family
 import ./games { add_game }
 import ./main { with_server }
 import ./marks { give_mark, scores_of }
-import ./password_help
 import ./picture_code { numbered }
 import ./plays { correct_play, delete_play, entry_for, record_play }
 import ./reports
+import ./helpers/accounts { signed_in }
+import ./helpers/families {
+  Parks, Relative, founder, give_role, help, listed, own_password, signed_in_again,
+}
 
 with scenarios
 
@@ -331,16 +334,16 @@ test "a parent's setting a password seals a mark that a code gave, and ends that
     Evening { parks, uno, play_id } = evening()
     Parks { ann, bo, cy, .. } = parks
     expect give_by_code(phone_in_round(ann, "ann", play_id), cy, 2, "4247") == :right
-    password_help.help(bo, cy)
+    help(bo, cy)
 
     second = another_play(parks, uno)
     phone = phone_in_round(ann, "ann", second)
     expect give_by_code(phone, cy, 5, "4247") fails e and e.code == "no_code"
-    as_cy = password_help.signed_in_again(cy, "cy")
+    as_cy = signed_in_again(cy, "cy")
     expect give_by_code(phone, cy, 5, "4247") fails e and e.code == "no_code"
     expect give_mark(as_cy, play_id, 5) fails e and e.message.contains("was sealed")
 
-    choose_code(as_cy, "5566", password: password_help.own_password)
+    choose_code(as_cy, "5566", password: own_password)
     expect give_by_code(phone, cy, 5, "4247") == :wrong
     expect give_by_code(phone, cy, 3, "5566") == :right
     give_mark(as_cy, second, 4)  // The new mark isn't sealed.

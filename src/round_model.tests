@@ -5,15 +5,16 @@ import server/scenarios
 import ../share/marking { Score }
 import ../share/pictures { CodeStatus }
 import ./codes { choose_code, code_status }
-import ./family { Relative, founder, give_role, relative }
 import ./games { add_game }
 import ./history
 import ./main { with_server }
 import ./marks { seen_loss }
-import ./password_help
 import ./picture_code { numbered }
 import ./plays { record_play }
 import ./round { end_with, is_held }
+import ./helpers/families {
+  Relative, founder, give_role, help, own_password, relative, signed_in_again,
+}
 
 // Ann is the parent, and it's her phone. Both of them lost the one play.
 type Who = ann | cy
@@ -128,9 +129,9 @@ fn Table.take_step(edit self, model: Model, step: Step) -> Text {
     :toggle_cys_removal =>
       give_role(@people[0], @people[1], if model.members[1].is_removed { :child } else { :removed })
     :set_cys_password => {
-      password_help.help(@people[0], @people[1])
-      @people[1] = password_help.signed_in_again(@people[1], "cy")
-      @passwords[1] = password_help.own_password
+      help(@people[0], @people[1])
+      @people[1] = signed_in_again(@people[1], "cy")
+      @passwords[1] = own_password
 
       // Checking that his new password differs counts as a wrong try, and those have to be spaced.
       scenarios.wait(1m)

@@ -1,13 +1,13 @@
 import test_tabs { BrowserTab, css, open_tab }
 import server/scenarios { becomes_true, wait }
-import ./account { sign_in_by_form }
 import ./codes { expect_pictures_in_reach, tap_code }
-import ./family { Parks }
+import ./games
 import ./main { with_server }
 import ./marks { scores_of }
 import ./plays { correct_play, delete_play, entry_for }
 import ./round { Evening, evening, give_by_code, phone_in_round }
-import ./games
+import ./helpers/accounts { sign_in_by_form }
+import ./helpers/families { Parks, give_role }
 
 with scenarios, test_tabs
 
@@ -267,7 +267,7 @@ test "if the phone's owner is removed, it lists no players, and only their passw
   with_server(() => {
     Evening { parks: Parks { ann, bo, .. }, play_id, .. } = evening()
     tab = passed_round(play_id)
-    family.give_role(bo, ann, :removed)
+    give_role(bo, ann, :removed)
     expect becomes_true(5s, () => tab.is_visible("Ann has been removed from the family"))
     expect tab.count(css(".player")) == 0
 

@@ -4,11 +4,15 @@ import calls { Edit, Seen }
 import server/scenarios { TestClient, anonymous }
 import ../share/roles { Role }
 import ./access { Person, Standing }
-import ./account { joined_by_email, mailed_code }
-import ./family { Relative, asked_to_join, code_of, founder, relative }
+import ./account
+import ./family
 import ./main { with_server }
-import ./password_help { parents_password }
+import ./password_help
 import ./reset
+import ./helpers/accounts { joined_by_email, mailed_code }
+import ./helpers/families {
+  Relative, asked_to_join, code_of, founder, parents_password, relative, rename,
+}
 
 // Ann starts as a parent of Cy, with Di waiting. Gran signs in by email and has no family, and Zed
 // has his own.

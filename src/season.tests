@@ -1,8 +1,8 @@
 // Two months of the Parks' game nights, for the scenes that read figures off the page.
-import ./family { Parks, Relative, the_parks }
 import ./games { Details }
 import ./marks { give_mark }
 import ./plays { record_play }
+import ./helpers/families { Parks, Relative, the_parks }
 
 pub data Season { parks: Parks, uno: Text, monopoly: Text }
 

@@ -2,17 +2,15 @@
 import test_tabs { css }
 import unicode
 import server/scenarios
+import ./account
 import ./codes { choose_code }
-import ./family { founder, relative }
 import ./games { add_game }
 import ./history
 import ./main { with_server }
-import ./names { rename }
 import ./marks { give_mark }
-import ./password_help
 import ./plays { record_play }
 import ./round
-import ./account
+import ./helpers/families { code_of, founder, help, relative, rename }
 
 with scenarios
 
@@ -114,7 +112,7 @@ fn screens_with(padding: (Text, Text), username: Str) -> List<Text> {
   give_mark(bo, ids[2], 4)
   choose_code(cy, "4247")
   _ = round.give_by_code(round.phone_in_round(ann, username, ids[2]), cy, 2, "4247")
-  password_help.help(ann, cy)
+  help(ann, cy)
 
   // Each has an address, and then what to press there.
   tours: List<List<Text>> = [
@@ -152,7 +150,7 @@ fn screens_with(padding: (Text, Text), username: Str) -> List<Text> {
   tab.close()
 
   // Two families have different addresses, which come first, and different usernames and codes.
-  code = family.code_of(bo)
+  code = code_of(bo)
   screens.map(screen => screen.lines()[1..].join("\n").replace(username, "").replace(code, ""))
 }
 

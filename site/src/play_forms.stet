@@ -28,6 +28,7 @@ view RecordScreen(game: Text = "", away: Text = "") at "/record" in Shell {
     entry.outcomes.set(everyone_lost(@choices.people, away))
     if @today is some(date) { entry.date.set(date) }
   })
+
   live adder = game_adder(on.add: @draft.game_id.set(value))
 
   action record(entry: Entry) {
@@ -138,7 +139,9 @@ helper game_adder(on.add: Text) {
 
 // This has a form of its own, so it's drawn after the play's form, and not among its fields.
 view GameAdderDialog(adder: game_adder) {
-  if adder.is_open { <NewGameDialog on.add={adder.finish(value)} on.close={adder.close()}/> }
+  if adder.is_open {
+    <NewGameDialog on.add={adder.finish(value)} on.close={adder.close()}/>
+  }
 }
 
 view EntryFields(
