@@ -3,16 +3,17 @@ import server/request_search
 import server/scenarios
 import ./codes { choose_code }
 import ./family
-import ./games { add_game }
 import ./joining
 import ./main { with_server }
-import ./marks { give_mark }
-import ./plays { correct_play, delete_play, entry_for, record_play }
+import ./marks
 import ./round { end_with, give_by_code, phone_in_round }
 import ./helpers/accounts { joined, joined_by_email, reset_by_mail }
 import ./helpers/families {
   asked_to_join, by_parents_password, code_of, founder, give_role, help, listed, relative,
   signed_in_again,
+}
+import ./helpers/game_nights {
+  add_game, correct_play, delete_play, entry_for, give_mark, record_play,
 }
 
 // This finds each export by itself, and fails if one family can see or change what's another's.

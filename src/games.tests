@@ -1,21 +1,12 @@
 import test_tabs { css }
 import server/scenarios
 import ./main { with_server }
-import ./marks { give_mark }
-import ./plays { record_play }
+import ./marks
 import ./reports
-import ./helpers/families { Parks, Relative, founder, the_parks }
+import ./helpers/families { Parks, founder, the_parks }
+import ./helpers/game_nights { add_game, give_mark, record_play, rename_game }
 
 with scenarios
-
-pub fn add_game(parent: Relative, name: Str) -> Text {
-  parent.client.send(Server.games.add(Details { name }))
-}
-
-pub fn rename_game(parent: Relative, id: Str, name: Str) {
-  saved = parent.client.send(Server.reports.about_game(id)).report.details
-  _ = parent.client.send(Server.games.change(id, Edit.of(saved, Details { ..saved, name })))
-}
 
 test "a parent adds games, but not the same one twice" with test_tabs {
   with_server(() => {

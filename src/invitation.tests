@@ -2,11 +2,11 @@ import test_tabs { css, open_tab }
 import server/scenarios { Reply, anonymous, checkpoint, stored_rows }
 import ./account
 import ./family
-import ./games { add_game }
 import ./joining
 import ./main { with_server }
 import ./helpers/accounts { join_by_form, joined, mailed_code, signed_in }
 import ./helpers/families { Parks, code_of, founder, help, the_parks }
+import ./helpers/game_nights { add_game }
 
 with scenarios
 

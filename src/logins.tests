@@ -3,14 +3,13 @@ import test_tabs { css, open_tab }
 import server/scenarios
 import ../share/roles { Role }
 import ./family
-import ./games { add_game }
 import ./joining
 import ./main { with_server }
-import ./plays { record_play }
 import ./helpers/accounts { joined, joined_by_email, reset_by_mail, sign_in_by_form, signed_in }
 import ./helpers/families {
   Relative, code_of, founder, give_role, help, own_password, parents_password, relative, rename,
 }
+import ./helpers/game_nights { add_game, record_play }
 
 with scenarios
 

@@ -3,12 +3,10 @@ import test_tabs { BrowserTab, css }
 import server/scenarios
 import ../share/roles { Role }
 import ./codes
-import ./games { add_game }
 import ./main { with_server }
-import ./marks { give_mark }
-import ./plays { record_play }
 import ./round
 import ./helpers/families { Relative, asked_to_join, founder, give_role, help, rename }
+import ./helpers/game_nights { add_game, give_mark, record_play }
 
 with scenarios
 

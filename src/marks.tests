@@ -1,29 +1,16 @@
 import tasks
 import test_tabs { css }
 import server/scenarios { becomes_true, kill, start, wait }
-import ./games { add_game, rename_game }
 import ./history
 import ./main { with_server }
-import ./plays { correct_play, delete_play, entry_for, record_play }
 import ./helpers/accounts { sign_in_by_form }
 import ./helpers/families { Parks, Relative, founder, give_role, the_parks }
+import ./helpers/game_nights {
+  add_game, correct_play, delete_play, entry_for, give_mark, record_play, rename_game, scores_of,
+  seen_loss,
+}
 
 with scenarios
-
-pub fn give_mark(player: Relative, play_id: Str, score: Score) {
-  offered = player.client.send(Server.history.detail(play_id)).ballot else panic("they didn't play")
-  player.client.send(Server.marks.give(Seen.of(offered.question), score))
-}
-
-pub fn seen_loss(play_id: Str, game_id: Str, game_name: Str) -> Seen<Question> {
-  Seen.of(Question { play_id, game_name, result: Result { game_id, outcome: :lost } })
-}
-
-// In the order of the players' names, with 0 for no mark.
-pub fn scores_of(viewer: Relative, play_id: Str) -> List<Int> {
-  viewer.client.send(Server.history.detail(play_id)).play.seats
-    .map(seat => if seat.score is some(score) { Int(score) } else { 0 })
-}
 
 test "a child marks a loss from the first screen, and a parent's screen follows" with test_tabs {
   with_server(() => {

@@ -3,8 +3,8 @@ import test_tabs { css }
 import server/scenarios
 import ./games { Details }
 import ./main { with_server }
-import ./season { add_played }
 import ./helpers/families { rename, the_parks }
+import ./helpers/season { add_played }
 
 with scenarios
 

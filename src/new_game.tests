@@ -1,10 +1,9 @@
 // Adding a game from a play's form. A scene starts on 2027-03-01.
 import test_tabs { BrowserTab, css }
 import server/scenarios
-import ./games { add_game }
 import ./main { with_server }
-import ./plays { record_play }
 import ./helpers/families { Parks, the_parks }
+import ./helpers/game_nights { add_game, record_play }
 
 with scenarios
 

@@ -4,16 +4,17 @@ import server/scenarios { anonymous }
 import ../share/roles { Role }
 import ./account
 import ./family
-import ./games { add_game }
 import ./joining
 import ./main { with_server }
-import ./marks { give_mark, scores_of }
-import ./plays { correct_play, delete_play, entry_for, record_play }
+import ./marks
 import ./reports
 import ./helpers/accounts { joined_by_email, sign_in_by_form, signed_in }
 import ./helpers/families {
   Parks, Relative, asked_to_join, by_parents_password, code_of, founder, give_role, help,
   own_password, parents_password, signed_in_again, the_parks,
+}
+import ./helpers/game_nights {
+  add_game, correct_play, delete_play, entry_for, give_mark, record_play, scores_of, seen_loss,
 }
 
 with scenarios
@@ -147,7 +148,7 @@ test "a password that a parent has set doesn't give a mark" {
     uno = add_game(ann, "Uno")
     id = record_play(ann, uno, won: [ann], lost: [cy])
     help(ann, cy)
-    giving = Server.marks.give(marks.seen_loss(id, uno, "Uno"), 5)
+    giving = Server.marks.give(seen_loss(id, uno, "Uno"), 5)
     expect by_parents_password(cy, "cy").client.send(giving) fails e and e.kind is :forbidden
     expect scores_of(ann, id) == [0, 0]
   })

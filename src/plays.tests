@@ -1,39 +1,16 @@
 import tasks
 import test_tabs { css }
 import server/scenarios { kill, start }
-import ./games { add_game }
 import ./history
 import ./main { with_server }
-import ./marks { give_mark, scores_of }
+import ./marks
 import ./helpers/accounts { reset_by_mail, signed_in }
-import ./helpers/families {
-  Parks, Relative, asked_to_join, founder, give_role, relative, the_parks,
+import ./helpers/families { Parks, asked_to_join, founder, give_role, relative, the_parks }
+import ./helpers/game_nights {
+  add_game, correct_play, delete_play, entry_for, give_mark, record_play, saved_entry, scores_of,
 }
 
 with scenarios
-
-// A scene starts on 2027-03-01.
-pub fn entry_for(
-  game_id: Str,
-  won: [Relative],
-  lost: [Relative],
-  date: Str = "2027-03-01",
-) -> Entry {
-  var outcomes = Map<Text, Outcome>()
-  for winner in won { outcomes[winner.id] = :won }
-  for loser in lost { outcomes[loser.id] = :lost }
-  Entry { game_id, date: time.Date.parse(date) else panic("not a date"), outcomes }
-}
-
-pub fn record_play(
-  parent: Relative,
-  game_id: Str,
-  won: [Relative],
-  lost: [Relative],
-  date: Str = "2027-03-01",
-) -> Text {
-  parent.client.send(Server.plays.record(entry_for(game_id, won, lost, date)))
-}
 
 test "only a parent records a play, and only of their own games and people" {
   with_server(() => {
@@ -108,18 +85,6 @@ test "the history goes by date, and its second page starts where the first one e
 }
 
 // ## Corrections
-
-fn saved_entry(viewer: Relative, id: Str) -> Entry {
-  viewer.client.send(Server.history.detail(id)).entry
-}
-
-pub fn correct_play(parent: Relative, id: Str, entry: Entry) {
-  _ = parent.client.send(Server.plays.correct(id, Edit.of(saved_entry(parent, id), entry)))
-}
-
-pub fn delete_play(parent: Relative, id: Str) {
-  parent.client.send(Server.plays.delete(id, Seen.of(saved_entry(parent, id))))
-}
 
 test "a parent can't get rid of a child's losing mark by changing the play" {
   with_server(() => {

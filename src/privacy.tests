@@ -3,14 +3,15 @@ import server/scenarios
 import server/two_worlds
 import ./account
 import ./family
-import ./games { Details, add_game }
+import ./games { Details }
 import ./joining
 import ./main { with_server }
 import ./marks
 import ./password_help
-import ./plays { entry_for, record_play }
+import ./plays
 import ./reset
 import ./helpers/families { Parks, asked_to_join, code_of, founder, give_role, listed, the_parks }
+import ./helpers/game_nights { add_game, entry_for, record_play, seen_loss }
 
 type Secret = mark | any_mark | name | game | play | winner | role | newcomer | password
 
@@ -30,7 +31,7 @@ test "nobody outside the family can tell what goes on in it" with scenarios {
       (copy ann.client, [copy bo.client, copy mal.client, copy zed.client, scenarios.anonymous()])
 
     (code, entry) = (code_of(ann), entry_for(game_id, won: [bo], lost: [cy]))
-    seen = marks.seen_loss(play_id, game_id, "Uno")
+    seen = seen_loss(play_id, game_id, "Uno")
     (as_child, as_waiting) = (Seen.of(listed(ann, di.id)), Seen.of(listed(ann, ed.id)))
     _ = match secret {
       :mark => worlds.secretly_either(

@@ -3,13 +3,12 @@ import test_tabs { BrowserTab, css }
 import server/scenarios
 import ../share/averages { average_text }
 import ../share/period { Period }
-import ./games { add_game }
 import ./main { with_server }
-import ./marks { give_mark }
-import ./plays { correct_play, entry_for, record_play }
+import ./marks
 import ./reports
 import ./helpers/accounts { signed_in }
 import ./helpers/families { Relative, founder, relative }
+import ./helpers/game_nights { add_game, correct_play, entry_for, give_mark, record_play }
 
 with scenarios
 

@@ -5,14 +5,16 @@ import test_tabs
 import time
 import server/scenarios
 import ../share/period { Period }
-import ./games { add_game }
 import ./history
 import ./main { with_server }
-import ./marks { give_mark, scores_of, seen_loss }
-import ./plays { Entry, correct_play, entry_for }
+import ./marks
+import ./plays { Entry }
 import ./reports
-import ./season { add_line }
 import ./helpers/families { Parks, Relative, give_role, help, signed_in_again, the_parks }
+import ./helpers/game_nights {
+  add_game, correct_play, delete_play, entry_for, give_mark, scores_of, seen_loss,
+}
+import ./helpers/season { add_line }
 
 with scenarios
 
@@ -113,7 +115,7 @@ test "a refusal names the first mark in the way, and a new date puts every mark 
     as_bo = signed_in_again(bo, "bo")
     expect redate(as_bo, id, "2027-02-25") fails e
       and e.message == "Your mark for this play was sealed when a parent set your password."
-    expect plays.delete_play(as_bo, id) fails e and e.message == cys_mark
+    expect delete_play(as_bo, id) fails e and e.message == cys_mark
     expect correct_play(as_bo, id, entry_for(uno, won: [bo, cy], lost: [ann], "2027-02-26")) fails e
       and e.message == cys_mark
   })

@@ -1,9 +1,9 @@
 import test_tabs { css }
 import server/scenarios
 import ./main { with_server }
-import ./plays
-import ./season { Season, add_line, add_played, season }
 import ./helpers/families { Parks, founder, give_role, the_parks }
+import ./helpers/game_nights { add_game, correct_play, entry_for }
+import ./helpers/season { Season, add_line, add_played, season }
 
 with scenarios
 
@@ -68,7 +68,7 @@ test "the first screen says what's missing when there's nothing to rank" with te
     ann = founder("Ann")
     tab = ann.client.open_tab("/")
     expect tab.is_visible("There are no games to rank yet")
-    _ = games.add_game(ann, "Uno")
+    _ = add_game(ann, "Uno")
     tab.reload()
     expect tab.has_text(css(".empty"), "A game is ranked once")
     tab.click("Ann is playing")
@@ -125,8 +125,8 @@ test "each warning has that person's own number of wins, and follows a correctio
       == ["Ann has won Whist 5 times running.", "Cy has won Whist 3 times running."]
 
     // It was really played last, and Ann lost it.
-    corrected = plays.entry_for(whist, won: [parks.cy], lost: [parks.ann], date: "2027-02-04")
-    plays.correct_play(parks.ann, mistake, corrected)
+    corrected = entry_for(whist, won: [parks.cy], lost: [parks.ann], date: "2027-02-04")
+    correct_play(parks.ann, mistake, corrected)
     tab.reload()
     expect tab.texts(css(".run-warning")) == ["Cy has won Whist 5 times running."]
   })
@@ -179,7 +179,7 @@ test "a person's screen ranks the games that they've played by their own losing 
 
 // Ann beat Cy on each of 1 to 12 February. He marked the first two 1, and the rest 4.
 fn twelve_plays_of_uno(parks: Parks) -> Text {
-  uno = games.add_game(parks.ann, "Uno")
+  uno = add_game(parks.ann, "Uno")
   for day in 1..=12 {
     _ = add_line(parks, uno, "2027-02-{day.zero_pad(2)} W? -- L{if day <= 2 { 1 } else { 4 }} --")
   }

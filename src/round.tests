@@ -5,15 +5,17 @@ import server/two_worlds
 import ./account
 import ./codes { choose_code, code_status, parks_with_codes }
 import ./family
-import ./games { add_game }
 import ./main { with_server }
-import ./marks { give_mark, scores_of }
+import ./marks
 import ./picture_code { numbered }
-import ./plays { correct_play, delete_play, entry_for, record_play }
 import ./reports
 import ./helpers/accounts { signed_in }
 import ./helpers/families {
   Parks, Relative, founder, give_role, help, listed, own_password, signed_in_again,
+}
+import ./helpers/game_nights {
+  add_game, correct_play, delete_play, entry_for, give_mark, record_play, rename_game, scores_of,
+  seen_loss,
 }
 
 with scenarios
@@ -237,7 +239,7 @@ test "a code gives a mark that's missing, and only its giver's account changes i
     expect give_by_code(phone, di, 3, "4247") fails e and e.code == "no_code"
     expect scores_of(ann, play_id) == [0, 0, 1, 0]
 
-    seen = marks.seen_loss(play_id, uno, "Uno")
+    seen = seen_loss(play_id, uno, "Uno")
     expect_refused(phone_in_round(bo, "bo", play_id).client, cy, seen, "That mark has been given")
     expect delete_play(ann, play_id) fails e
       and e.message.starts_with("That would change Cy's mark")
@@ -282,7 +284,7 @@ test "a try that the right code wouldn't pass isn't counted, and doesn't tell if
         "changed_elsewhere"
       }
       :renamed => {
-        games.rename_game(bo, uno, "Risk")
+        rename_game(bo, uno, "Risk")
         "changed_elsewhere"
       }
       :deleted => {
@@ -313,7 +315,7 @@ test "a try that the right code wouldn't pass isn't counted, and doesn't tell if
       }
     }
 
-    expect_refused(client, cy, marks.seen_loss(asked, uno, "Uno"), why)
+    expect_refused(client, cy, seen_loss(asked, uno, "Uno"), why)
     expect not scenarios.stored_rows().any(row => row.table == "marks")
   })
 }
@@ -371,7 +373,7 @@ test "five wrong tries in a row lock a code, across plays, phones and restarts" 
     start([])
     for _ in 0..2 { expect give_by_code(bos, cy, 1, "1111") == :wrong }
     expect code_status(cy) == :locked
-    expect_refused(bos.client, cy, marks.seen_loss(second, uno, "Uno"), "code_locked")
+    expect_refused(bos.client, cy, seen_loss(second, uno, "Uno"), "code_locked")
 
     // His password and his marks aren't affected.
     give_mark(Relative { client: signed_in("cy", "a-password"), id: cy.id }, second, 4)

@@ -5,16 +5,15 @@ import server/scenarios
 import ../share/marking { Score }
 import ../share/pictures { CodeStatus }
 import ./codes { choose_code, code_status }
-import ./games { add_game }
 import ./history
 import ./main { with_server }
-import ./marks { seen_loss }
+import ./marks
 import ./picture_code { numbered }
-import ./plays { record_play }
 import ./round { end_with, is_held }
 import ./helpers/families {
   Relative, founder, give_role, help, own_password, relative, signed_in_again,
 }
+import ./helpers/game_nights { add_game, record_play, seen_loss }
 
 // Ann is the parent, and it's her phone. Both of them lost the one play.
 type Who = ann | cy

@@ -1,13 +1,13 @@
 import test_tabs { BrowserTab, css, open_tab }
 import server/scenarios { becomes_true, wait }
 import ./codes { expect_pictures_in_reach, tap_code }
-import ./games
 import ./main { with_server }
-import ./marks { scores_of }
-import ./plays { correct_play, delete_play, entry_for }
 import ./round { Evening, evening, give_by_code, phone_in_round }
 import ./helpers/accounts { sign_in_by_form }
 import ./helpers/families { Parks, give_role }
+import ./helpers/game_nights {
+  add_game, correct_play, delete_play, entry_for, give_mark, record_play, scores_of,
+}
 
 with scenarios, test_tabs
 
@@ -92,10 +92,10 @@ test "a mark says whose device it was given on, unless it's the owner's, until i
 test "a play is offered to the whole family, but only while it lacks a mark" {
   with_server(() => {
     Evening { parks: Parks { ann, cy, di, .. }, uno, .. } = evening()
-    play_id = plays.record_play(ann, uno, won: [], lost: [cy])
+    play_id = record_play(ann, uno, won: [], lost: [cy])
     tab = di.client.open_tab("/plays/{play_id}")
     expect tab.is_visible("Pass it round")
-    marks.give_mark(cy, play_id, 3)
+    give_mark(cy, play_id, 3)
     expect becomes_true(5s, () => not tab.is_visible("Pass it round"))
   })
 }
@@ -188,7 +188,7 @@ test "a change that the owner's laptop is following isn't sent to her phone in a
     phone = phone_in_round(ann, "ann", play_id)
     (laptop, tab) =
       (ann.client.open_tab("/games"), phone.client.open_tab("/games", browser: "phone"))
-    _ = games.add_game(ann, "Zebra")
+    _ = add_game(ann, "Zebra")
     expect becomes_true(5s, () => laptop.is_visible("Zebra") and shows_round(tab))
     wait(5s)
     expect not tab.received_text().contains("Zebra")

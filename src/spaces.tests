@@ -4,13 +4,11 @@ import unicode
 import server/scenarios
 import ./account
 import ./codes { choose_code }
-import ./games { add_game }
 import ./history
 import ./main { with_server }
-import ./marks { give_mark }
-import ./plays { record_play }
 import ./round
 import ./helpers/families { code_of, founder, help, relative, rename }
+import ./helpers/game_nights { add_game, give_mark, record_play }
 
 with scenarios
 

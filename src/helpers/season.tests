@@ -1,8 +1,7 @@
 // Two months of the Parks' game nights, for the scenes that read figures off the page.
-import ./games { Details }
-import ./marks { give_mark }
-import ./plays { record_play }
-import ./helpers/families { Parks, Relative, the_parks }
+import ../games { Details }
+import ./families { Parks, Relative, the_parks }
+import ./game_nights { give_mark, record_play }
 
 pub data Season { parks: Parks, uno: Text, monopoly: Text }
 
