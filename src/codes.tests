@@ -1,32 +1,16 @@
 import test_tabs { BrowserTab, css }
 import server/scenarios
-import ../share/pictures { CodeStatus }
-import ./account
 import ./main { with_server }
 import ./picture_code { numbered }
 import ./helpers/families {
   Parks, Relative, asked_to_join, by_parents_password, give_role, help, parents_password,
   signed_in_again, the_parks,
 }
+import ./helpers/rounds {
+  choose_code, code_status, expect_pictures_in_reach, parks_with_codes, picture_names, tap_code,
+}
 
 with scenarios
-
-pub fn choose_code(person: Relative, digits: Str, password: Str = "a-password") {
-  person.client.send(Server.codes.choose(numbered(digits), numbered(digits), password))
-}
-
-pub fn code_status(person: Relative) -> CodeStatus? {
-  person.client.send(Server.account.my_code_status())
-}
-
-// Ann's code is 1123, Bo's is 9876 and Cy's is 4247. Di has none.
-pub fn parks_with_codes() -> Parks {
-  parks = the_parks()
-  choose_code(parks.ann, "1123")
-  choose_code(parks.bo, "9876")
-  choose_code(parks.cy, "4247")
-  parks
-}
 
 fn post_choice(person: Relative, list: Str) -> scenarios.Reply {
   person.client.post(
@@ -87,27 +71,6 @@ test "a parent's setting a password erases the code, and that password can't cho
 }
 
 // ## The account screen
-
-const picture_names: List<Text> = [
-  "Cat", "Sun", "Fish", "Apple", "Car", "Tree", "Rocket", "Heart", "House",
-]
-
-pub fn tap_code(tab: BrowserTab, digits: Str) {
-  for picture in numbered(digits) { tab.click(picture_names[picture - 1]) }
-}
-
-// On a screen of 390 by 800 pixels.
-pub fn expect_pictures_in_reach(tab: BrowserTab) {
-  boxes = tab.bounding_boxes(css(".pictures button"))
-  expect boxes.size == 9
-  for box in boxes {
-    expect box.width >= 80.0 and box.height >= 80.0
-    expect box.x >= 0.0
-      and box.y >= 0.0
-      and box.x + box.width <= 390.0
-      and box.y + box.height <= 800.0
-  }
-}
 
 test "a code is tapped twice, shows only as dots, and can be removed again" with test_tabs {
   with_server(() => {

@@ -2,11 +2,10 @@
 import test_tabs { BrowserTab, css }
 import server/scenarios
 import ../share/roles { Role }
-import ./codes
 import ./main { with_server }
-import ./round
 import ./helpers/families { Relative, asked_to_join, founder, give_role, help, rename }
 import ./helpers/game_nights { add_game, give_mark, record_play }
+import ./helpers/rounds { choose_code, give_by_code, phone_in_round }
 
 with scenarios
 
@@ -67,8 +66,8 @@ test "long names fit on every screen, and in what opens over them" with test_tab
     ids = List.filled_by(3, _ => record_play(ann, uno, won: [ann], lost: [cy, removed]))
     give_mark(ann, ids[0], 5)
     give_mark(cy, ids[0], 1)
-    for player in [copy ann, copy cy] { codes.choose_code(player, "1123") }
-    _ = round.give_by_code(round.phone_in_round(ann, username("Ann"), ids[2]), cy, 2, "1123")
+    for player in [copy ann, copy cy] { choose_code(player, "1123") }
+    _ = give_by_code(phone_in_round(ann, username("Ann"), ids[2]), cy, 2, "1123")
     help(ann, cy)
 
     // Each has an address, and then what to press there.

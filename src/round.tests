@@ -3,7 +3,7 @@ import tasks
 import server/scenarios { anonymous, kill, start, wait }
 import server/two_worlds
 import ./account
-import ./codes { choose_code, code_status, parks_with_codes }
+import ./codes
 import ./family
 import ./main { with_server }
 import ./marks
@@ -17,58 +17,12 @@ import ./helpers/game_nights {
   add_game, correct_play, delete_play, entry_for, give_mark, record_play, rename_game, scores_of,
   seen_loss,
 }
+import ./helpers/rounds {
+  Evening, another_play, choose_code, code_status, end_with, evening, give_by_code, is_held,
+  phone_in_round, players_on, round_on, turn,
+}
 
 with scenarios
-
-// The Parks with their codes, and an unmarked play of Uno, which Ann won and the other three lost.
-pub data Evening { parks: Parks, uno: Text, play_id: Text }
-
-pub fn evening() -> Evening {
-  parks = parks_with_codes()
-  uno = add_game(parks.ann, "Uno")
-  Evening { play_id: another_play(parks, uno), parks, uno }
-}
-
-pub fn another_play(parks: Parks, uno: Str) -> Text {
-  Parks { ann, bo, cy, di } = parks
-  record_play(bo, uno, won: [ann], lost: [bo, cy, di])
-}
-
-// Signs them in on another device, and starts a round there.
-pub fn phone_in_round(owner: Relative, username: Str, play_id: Str) -> Relative {
-  phone = Relative { client: signed_in(username, "a-password"), id: owner.id }
-  phone.client.send(Server.round.start(play_id))
-  phone
-}
-
-pub fn round_on(phone: Relative) -> ShownRound { phone.client.send(Server.round.show()) }
-
-pub fn players_on(phone: Relative) -> List<Player> {
-  if round_on(phone).play is :open(_, players) { players } else { panic("no open round") }
-}
-
-// The call that the phone would send for this player.
-pub fn turn(phone: Relative, player: Relative, score: Score, digits: Str) -> ExportCall<Answer> {
-  shown = players_on(phone).first_where(it => it.id == player.id) else panic("they didn't play")
-  Server.round.give(player.id, Seen.of(shown.question), score, numbered(digits))
-}
-
-pub fn give_by_code(phone: Relative, player: Relative, score: Score, digits: Str) -> Answer {
-  phone.client.send(turn(phone, player, score, digits))
-}
-
-pub fn end_with(phone: Relative, digits: Str) -> Answer {
-  phone.client.send(Server.round.end_by_code(numbered(digits)))
-}
-
-pub fn is_held(phone: Relative) -> Bool {
-  _ = phone.client.send(Server.account.my_name()) catch e {
-    expect e.code == "passed_round"
-    return true
-  }
-
-  false
-}
 
 // ## Whose phone it is
 

@@ -4,16 +4,19 @@ import calls { Seen }
 import server/scenarios
 import ../share/marking { Score }
 import ../share/pictures { CodeStatus }
-import ./codes { choose_code, code_status }
+import ./codes
 import ./history
 import ./main { with_server }
 import ./marks
 import ./picture_code { numbered }
-import ./round { end_with, is_held }
+import ./round
 import ./helpers/families {
   Relative, founder, give_role, help, own_password, relative, signed_in_again,
 }
 import ./helpers/game_nights { add_game, record_play, seen_loss }
+import ./helpers/rounds {
+  choose_code, code_status, end_with, give_by_code, is_held, phone_in_round,
+}
 
 // Ann is the parent, and it's her phone. Both of them lost the one play.
 type Who = ann | cy
@@ -165,7 +168,7 @@ fn starting_table() -> Table {
   for person in people { choose_code(person, Code.first.digits) }
   uno = add_game(ann, "Uno")
   play_id = record_play(ann, uno, won: [], lost: people)
-  phone = round.phone_in_round(ann, "ann", play_id)
+  phone = phone_in_round(ann, "ann", play_id)
   Table { people, passwords: ["a-password", "a-password"], phone, uno, play_id }
 }
 

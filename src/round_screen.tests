@@ -1,12 +1,13 @@
 import test_tabs { BrowserTab, css, open_tab }
 import server/scenarios { becomes_true, wait }
-import ./codes { expect_pictures_in_reach, tap_code }
 import ./main { with_server }
-import ./round { Evening, evening, give_by_code, phone_in_round }
 import ./helpers/accounts { sign_in_by_form }
 import ./helpers/families { Parks, give_role }
 import ./helpers/game_nights {
   add_game, correct_play, delete_play, entry_for, give_mark, record_play, scores_of,
+}
+import ./helpers/rounds {
+  Evening, choose_code, evening, expect_pictures_in_reach, give_by_code, phone_in_round, tap_code,
 }
 
 with scenarios, test_tabs
@@ -117,7 +118,7 @@ test "the first screen tells someone of their own lock, until they choose a code
     expect own.has_text(css(".alert"), "{notice} Choose it again")
     own.click("Fun")
     expect scores_of(ann, play_id) == [0, 0, 4, 0]
-    codes.choose_code(cy, "4247")
+    choose_code(cy, "4247")
     expect becomes_true(5s, () => not own.is_visible("Choose it again"))
   })
 }

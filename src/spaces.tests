@@ -3,12 +3,11 @@ import test_tabs { css }
 import unicode
 import server/scenarios
 import ./account
-import ./codes { choose_code }
 import ./history
 import ./main { with_server }
-import ./round
 import ./helpers/families { code_of, founder, help, relative, rename }
 import ./helpers/game_nights { add_game, give_mark, record_play }
+import ./helpers/rounds { choose_code, give_by_code, phone_in_round }
 
 with scenarios
 
@@ -55,7 +54,7 @@ test "names that were saved with spaces are sorted, chosen and shown without the
 
     choose_code(cy, "4247")
     id = ann.client.send(Server.history.page(1)).plays[0].id
-    expect round.give_by_code(round.phone_in_round(ann, "ann", id), cy, 2, "4247") == :right
+    expect give_by_code(phone_in_round(ann, "ann", id), cy, 2, "4247") == :right
     tab.reload()
     expect tab.is_visible("Given on Ann's device")
   })
@@ -109,7 +108,7 @@ fn screens_with(padding: (Text, Text), username: Str) -> List<Text> {
   ids = List.filled_by(3, _ => record_play(ann, uno, won: [cy], lost: [ann, bo]))
   give_mark(bo, ids[2], 4)
   choose_code(cy, "4247")
-  _ = round.give_by_code(round.phone_in_round(ann, username, ids[2]), cy, 2, "4247")
+  _ = give_by_code(phone_in_round(ann, username, ids[2]), cy, 2, "4247")
   help(ann, cy)
 
   // Each has an address, and then what to press there.
