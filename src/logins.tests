@@ -2,12 +2,11 @@
 import test_tabs { css, open_tab }
 import server/scenarios
 import ../share/roles { Role }
-import ./family
-import ./joining
 import ./main { with_server }
-import ./helpers/accounts { joined, joined_by_email, reset_by_mail, sign_in_by_form, signed_in }
+import ./helpers/accounts { reset_by_mail, sign_in_by_form, signed_in }
 import ./helpers/families {
-  Relative, code_of, founder, give_role, help, own_password, parents_password, relative, rename,
+  Relative, asked_to_join, founder, give_role, help, own_password, parents_password, relative,
+  rename,
 }
 import ./helpers/game_nights { add_game, record_play }
 
@@ -45,14 +44,7 @@ const others_in_the_parks: List<Account> = [
 
 fn brought_in(ann: Relative, it: Account) -> Relative {
   (handle, domain) = it.login.cut('@')
-  client = if domain is none { joined(handle) } else { joined_by_email(handle) }
-  client.send(Server.joining.ask_to_join(code_of(ann)))
-  people = ann.client.send(Server.family.overview()).people
-  person = Relative {
-    client,
-    id: people.first_where(listed => listed.name == handle)?.id else never,
-  }
-
+  person = asked_to_join(ann, handle, by_email: domain is not none)
   rename(person, it.name)
   for role in it.roles { give_role(ann, person, role) }
   person

@@ -4,11 +4,10 @@ import server/scenarios { anonymous }
 import ../share/roles { Role }
 import ./account
 import ./family
-import ./joining
 import ./main { with_server }
 import ./marks
 import ./reports
-import ./helpers/accounts { joined_by_email, sign_in_by_form, signed_in }
+import ./helpers/accounts { sign_in_by_form, signed_in }
 import ./helpers/families {
   Parks, Relative, asked_to_join, by_parents_password, code_of, founder, give_role, help,
   own_password, parents_password, signed_in_again, the_parks,
@@ -100,10 +99,7 @@ test "only a parent can help, and only someone in their family who has no email"
     expect help(ann, asked_to_join(ann, "Mal")) fails e
       and e.message == "They have to be let in first."
 
-    client = joined_by_email("gran")
-    client.send(Server.joining.ask_to_join(code_of(ann)))
-    people = ann.client.send(Server.family.overview()).people
-    gran = Relative { client, id: people.first_where(it => it.name == "gran")?.id else never }
+    gran = asked_to_join(ann, "gran", by_email: true)
     give_role(ann, gran, :parent)
     expect help(ann, gran) fails e and e.message.starts_with("They sign in by email")
   })

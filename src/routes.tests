@@ -9,7 +9,7 @@ import ./family
 import ./main { with_server }
 import ./password_help
 import ./reset
-import ./helpers/accounts { joined_by_email, mailed_code }
+import ./helpers/accounts { mailed_code }
 import ./helpers/families {
   Relative, asked_to_join, code_of, founder, parents_password, relative, rename,
 }
@@ -218,19 +218,11 @@ fn Household.check_view(self, model: [Member], who: Who) {
 
 fn starting_household() -> Household {
   (ann, zed) = (founder("ann", "ann"), founder("zed", "zed"))
-  client = joined_by_email("gran")
-  client.send(Server.joining.ask_to_join(code_of(ann)))
-  gran_id = ann.client.send(Server.family.overview()).people[1].id
-  client.send(Server.joining.stop_asking())
+  gran = asked_to_join(ann, "gran", by_email: true)
+  gran.client.send(Server.joining.stop_asking())
   Household {
     codes: Map.of([(Who.ann, code_of(ann)), (Who.zed, code_of(zed))], it => it),
-    people: [
-      copy ann,
-      relative(ann, "cy", :child),
-      asked_to_join(ann, "di"),
-      Relative { client, id: gran_id },
-      zed,
-    ],
+    people: [copy ann, relative(ann, "cy", :child), asked_to_join(ann, "di"), gran, zed],
   }
 }
 

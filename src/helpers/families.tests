@@ -7,7 +7,7 @@ import ../account
 import ../family
 import ../joining
 import ../password_help
-import ./accounts { joined, signed_in }
+import ./accounts { joined, joined_by_email, signed_in }
 
 pub data Relative { client: TestClient, id: Text }
 
@@ -34,8 +34,9 @@ pub fn code_of(parent: Relative) -> Text {
   parent.client.send(Server.family.overview()).code else panic("they aren't a parent")
 }
 
-pub fn asked_to_join(parent: Relative, name: Str) -> Relative {
-  client = joined(name)
+// Their username is their name. If they join by email, their address is NAME@example.com.
+pub fn asked_to_join(parent: Relative, name: Str, by_email: Bool = false) -> Relative {
+  client = if by_email { joined_by_email(name) } else { joined(name) }
   client.send(Server.joining.ask_to_join(code_of(parent)))
   people = parent.client.send(Server.family.overview()).people
   Relative { client, id: people.first_where(it => it.name == name)?.id else panic("not listed") }
