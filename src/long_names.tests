@@ -6,6 +6,7 @@ import ./main { with_server }
 import ./helpers/families { Relative, asked_to_join, founder, give_role, help, rename }
 import ./helpers/game_nights { add_game, give_mark, record_play }
 import ./helpers/rounds { choose_code, give_by_code, phone_in_round }
+import ./helpers/screens { Sights, take_tour }
 
 with scenarios
 
@@ -44,8 +45,6 @@ const boxes = """
   .seat-chip, [role=option]
   """
 
-fn player(name: Str) -> Text { css(".player b", text: name) }
-
 fn expect_fits(tab: BrowserTab, width: Int) {
   expect not tab.overflows_horizontally(css(boxes))
   for box in tab.bounding_boxes(css("main, dialog, [role=menu], [role=listbox]")) {
@@ -70,36 +69,17 @@ test "long names fit on every screen, and in what opens over them" with test_tab
     _ = give_by_code(phone_in_round(ann, username("Ann"), ids[2]), cy, 2, "1123")
     help(ann, cy)
 
-    // Each has an address, and then what to press there.
-    tours: List<List<Text>> = [
-      ["/", "Fun", "Last 12 months"],
-      ["/plays"],
-      ["/plays/{ids[2]}"],
-      ["/plays/{ids[0]}/correct", "{long("Cy")} sat out", "Save"],
-      ["/record", "Game"],
-      ["/games"],
-      ["/games/{uno}", "Edit"],
-      ["/family", "Manage {long("Cy")}", "Help with their password"],
-      ["/family", "Manage {long("Cy")}", "Remove from the family"],
-      ["/family/{ann.id}"],
-      ["/account", "Choose a new code"],
-
-      // This comes last, since every address then shows the round.
-      ["/plays/{ids[1]}", "Pass it round", player(long("Ann")), "Fun"],
-      ["/", player(long("Cy")), "Back", "End the round", "Use my password"],
-    ]
-
     tab = ann.client.open_tab("/")
     tab.resize(width, 800)
-    for tour in tours {
-      tab.visit("{tour[0]}")
-      expect_fits(tab, width)
-      for step in tour[1..] {
-        tab.click(step)
-        scenarios.wait(1s)
-        expect_fits(tab, width)
-      }
+    sights = Sights {
+      parent: ann,
+      child: cy,
+      game_id: uno,
+      marked_play_id: ids[2],
+      unmarked_play_id: ids[1],
     }
+
+    take_tour(tab, sights, () => expect_fits(tab, width))
 
     waiting_tab = waiting.client.open_tab("/")
     waiting_tab.resize(width, 800)

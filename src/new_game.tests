@@ -4,6 +4,7 @@ import server/scenarios
 import ./main { with_server }
 import ./helpers/families { Parks, the_parks }
 import ./helpers/game_nights { add_game, record_play }
+import ./helpers/screens { open_touch_screen }
 
 with scenarios
 
@@ -41,10 +42,7 @@ test "a correction moves a play to a game that's added after a search" with test
 
 test "the first tap on Add a new game opens it, after a search that found nothing" with test_tabs {
   with_server(() => {
-    ann = the_parks().ann
-    ann.client.open_tab("/", browser: "phone").close()
-    tab = test_tabs.open_blank_tab("phone")
-    tab.add_touch_screen()
+    tab = open_touch_screen(the_parks().ann)
     tab.resize(390, 844)
     tab.visit("/record")
     tab.type("Game", "ticket")

@@ -9,6 +9,7 @@ import ./reports
 import ./helpers/accounts { signed_in }
 import ./helpers/families { Relative, founder, relative }
 import ./helpers/game_nights { add_game, correct_play, entry_for, give_mark, record_play }
+import ./helpers/screens { open_touch_screen }
 
 with scenarios
 
@@ -251,10 +252,7 @@ test "on a phone, the choice doesn't push the ranking down" with test_tabs {
   with_server(() => {
     Years { ann, cy, .. } = five_plays()
     for person in [copy ann, cy] {
-      // A touch screen has taller buttons, and has to be added before the page loads.
-      person.client.open_tab("/", browser: person.id).close()
-      tab = test_tabs.open_blank_tab(person.id)
-      tab.add_touch_screen()
+      tab = open_touch_screen(person)  // Its buttons are taller.
       tab.visit("/")
       for period in Period.all {
         tab.click(period.label)

@@ -8,6 +8,7 @@ import ./main { with_server }
 import ./helpers/families { code_of, founder, help, relative, rename }
 import ./helpers/game_nights { add_game, give_mark, record_play }
 import ./helpers/rounds { choose_code, give_by_code, phone_in_round }
+import ./helpers/screens { Sights, take_tour }
 
 with scenarios
 
@@ -107,34 +108,21 @@ fn screens_with(padding: (Text, Text), username: Str) -> List<Text> {
   give_mark(bo, record_play(ann, catan, won: [cy], lost: [bo]), 4)
   ids = List.filled_by(3, _ => record_play(ann, uno, won: [cy], lost: [ann, bo]))
   give_mark(bo, ids[2], 4)
-  choose_code(cy, "4247")
+  for player in [copy ann, copy cy] { choose_code(player, "4247") }
   _ = give_by_code(phone_in_round(ann, username, ids[2]), cy, 2, "4247")
   help(ann, cy)
 
-  // Each has an address, and then what to press there.
-  tours: List<List<Text>> = [
-    ["/"],
-    ["/plays"],
-    ["/plays/{ids[2]}", "Fix a mistake", "Cy lost", "Bo won", "Save"],
-    ["/record", "Game"],
-    ["/games"],
-    ["/games/{uno}"],
-    ["/family"],
-    ["/family/{cy.id}"],
-    ["/account"],
-    ["/plays/{ids[0]}", "Pass it round"],
-  ]
-
   tab = ann.client.open_tab("/", browser: username)
-  var screens = List<Text>()
-  for tour in tours {
-    tab.visit("{tour[0]}")
-    screens.push(tab.screen())
-    for step in tour[1..] {
-      tab.click(step)
-      screens.push(tab.screen())
-    }
+  sights = Sights {
+    parent: ann,
+    child: cy,
+    game_id: uno,
+    marked_play_id: ids[2],
+    unmarked_play_id: ids[0],
   }
+
+  var screens = List<Text>()
+  take_tour(tab, sights, () => screens.push(tab.screen()))
 
   // A screen may hide a space, so this looks in the replies too.
   replies = tab.received_text()
@@ -152,7 +140,7 @@ fn screens_with(padding: (Text, Text), username: Str) -> List<Text> {
 }
 
 test "every screen is the same, whatever spaces the names were saved with" with test_tabs {
-  set_time_limit(3m)
+  set_time_limit(5m)
   with_server(() => {
     expect screens_with(each(paddings), "second") == screens_with(("", ""), "first")
   })
