@@ -1,44 +1,11 @@
 #!/usr/bin/env python3
 """The built server draws each visit's first screen, with its queries' results in the document. A
 scene's server doesn't, so this checks that a browser in a round gets none of its owner's that way."""
-import json
-import os
-import pathlib
-import subprocess
-import time
-import urllib.error
-import urllib.request
+from built_server import Browser, Server
 
-
-class Browser:
-    def __init__(self):
-        self.opener = urllib.request.build_opener(urllib.request.HTTPCookieProcessor(), urllib.request.ProxyHandler({}))
-
-    def call(self, export, **arguments):
-        url, body = f"{os.environ['URL']}/_calls/{export}", json.dumps(arguments).encode()
-        return json.load(self.opener.open(urllib.request.Request(url, body, {"content-type": "application/json"})))
-
-    def is_shown(self, path, text):
-        request = urllib.request.Request(os.environ["URL"] + path, headers={"accept": "text/html"})
-        try:
-            return text in self.opener.open(request).read().decode()
-        except urllib.error.HTTPError as refusal:
-            return text in refusal.read().decode()
-
-
-def wait_for_start():
-    for _ in range(300):
-        if "ready" in pathlib.Path("server.log").read_text().split():
-            return
-        time.sleep(0.1)
-    raise SystemExit("The server didn't start.")
-
-
-server = subprocess.Popen([os.environ["PROGRAM"]], stdout=open("server.log", "w"), stderr=subprocess.STDOUT)
-try:
-    wait_for_start()
+with Server():
     laptop, phone = Browser(), Browser()
-    laptop.call("account/join", name="Ann", login="ann", password="a-password", code=None)
+    laptop.join("Ann", "ann")
     laptop.call("joining/start_family", name="The Parks")
     family = laptop.call("family/overview")
     uno, _ = [laptop.call("games/add", details={"name": name}) for name in ["Uno", "Zebra"]]
@@ -55,6 +22,3 @@ try:
 
     phone.call("round/end_by_password", password="a-password")
     assert any(phone.is_shown("/games", "Zebra") for _ in range(20))
-finally:
-    server.kill()
-    server.wait()

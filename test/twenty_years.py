@@ -3,20 +3,16 @@
 corrections and marks that are changed or taken back. It kills the server along the way, and compares
 every figure with one that's worked out here in exact fractions."""
 import datetime
-import http.client
 import itertools
-import json
 import math
-import os
 import random
-import socket
-import subprocess
 import time
 from collections import Counter
 from dataclasses import dataclass, field
 from fractions import Fraction
 
-PORT = int(os.environ["PORT"])
+from built_server import Browser, Server
+
 WEEKS, GAMES = 1000, 60
 PERIODS = ["all_time", "last_12_months"]
 
@@ -25,37 +21,10 @@ def today():
     return datetime.datetime.now(datetime.timezone.utc).date()
 
 
-def start_server():
-    server = subprocess.Popen([os.environ["PROGRAM"]], stdout=open("server.log", "a"), stderr=subprocess.STDOUT)
-    for _ in range(300):
-        try:
-            socket.create_connection(("127.0.0.1", PORT)).close()
-            return server
-        except OSError:
-            time.sleep(0.1)
-    server.kill()
-    raise SystemExit("The server didn't start.")
-
-
-class Person:
+class Person(Browser):
     def __init__(self, name):
-        self.name = name
-        self.headers = {"content-type": "application/json"}
-        reply, _ = self.post("account/join", dict(name=name, login=name, password="a-password", code=None))
-        self.id = reply.getheader("stet-signed-in")
-        self.headers["cookie"] = "; ".join(it.split(";")[0] for it in reply.headers.get_all("set-cookie"))
-
-    def post(self, export, arguments):
-        connection = http.client.HTTPConnection("127.0.0.1", PORT, timeout=60)
-        connection.request("POST", f"/_calls/{export}", json.dumps(arguments).encode(), self.headers)
-        reply = connection.getresponse()
-        body = reply.read()
-        connection.close()
-        assert reply.status == 200, (export, reply.status, body)
-        return reply, json.loads(body)
-
-    def call(self, export, **arguments):
-        return self.post(export, arguments)[1]
+        super().__init__()
+        self.name, self.id = name, self.join(name, login=name)
 
 
 def gather_family():
@@ -240,15 +209,13 @@ def check_runs_after_each_play(years):
             assert years.parent.call("reports/winners_after", play_id=play.id) == expected, play
 
 
-server = start_server()
-try:
+with Server() as server:
     years = Years(gather_family())
     for week in range(WEEKS):
         years.live_through(week)
         if week % 250 == 249:
             server.kill()
-            server.wait()
-            server = start_server()
+            server.start()
             years.rematch(years.plays[-1])  # It has to come after those from before the restart.
 
     for period in PERIODS:
@@ -262,6 +229,3 @@ try:
     years.parent.call("family/set_role", seen=dict(id=leaver.id, name=leaver.name, role="child"), role="removed")
     for period in PERIODS:
         check_tonight(years, years.family[:-1], away=[], period=period)
-finally:
-    server.kill()
-    server.wait()
