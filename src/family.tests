@@ -1,6 +1,6 @@
 import tasks
 import test_tabs { css }
-import server/scenarios { TestClient }
+import server/scenarios
 import ./joining
 import ./main { with_server }
 import ./helpers/families { Parks, asked_to_join, founder, give_role, listed, rename, the_parks }

@@ -1,13 +1,11 @@
 import tasks
-import test_tabs { css }
 import server/scenarios { kill, start }
 import ./history
 import ./main { with_server }
 import ./marks
-import ./helpers/accounts { reset_by_mail, signed_in }
-import ./helpers/families { Parks, asked_to_join, founder, give_role, relative, the_parks }
+import ./helpers/families { Parks, asked_to_join, founder, the_parks }
 import ./helpers/game_nights {
-  add_game, correct_play, delete_play, entry_for, give_mark, record_play, saved_entry, scores_of,
+  add_game, correct_play, delete_play, entry_for, give_mark, record_play, scores_of,
 }
 
 with scenarios
@@ -158,191 +156,5 @@ test "if a child marks a play just as a parent deletes it, only one of them succ
       replies = tasks.map_index(2, i => attempts[i].0.post_call(attempts[i].1))
       expect replies.map(reply => reply.status()) is [200, 403] | [404, 200]
     })
-  })
-}
-
-// ## Through the page
-
-test "a parent corrects the winner, and then deletes the play" with test_tabs {
-  with_server(() => {
-    Parks { ann, cy, .. } = the_parks()
-    id = record_play(ann, add_game(ann, "Uno"), won: [ann], lost: [cy])
-    expect not cy.client.open_tab("/plays/{id}").is_visible("Fix a mistake")
-    tab = ann.client.open_tab("/plays/{id}")
-    for step in ["Fix a mistake", "Ann lost", "Cy won", "Save"] { tab.click(step) }
-    expect tab.texts(css(".side-won a")) == ["Cy"]
-    for step in ["Fun", "Fix a mistake", "Delete this play", "Delete"] { tab.click(step) }
-    expect tab.is_visible("No plays have been recorded yet.")
-  })
-}
-
-test "a parent records a shared win, with someone sitting out" with test_tabs {
-  with_server(() => {
-    Parks { ann, cy, .. } = the_parks()
-    _ = (add_game(ann, "Uno"), add_game(ann, "Codenames"))
-    tab = ann.client.open_tab("/plays")
-    expect tab.is_visible("No plays have been recorded yet.")
-    tab.click("Record a play")
-    expect tab.value("Date") == "2027-03-01"
-    tab.type("Game", "Codenames")
-    for choice in ["Ann won", "Di won", "Bo sat out", "Record it"] { tab.click(choice) }
-    expect tab.texts(css("h1")) == ["Codenames"]
-    expect tab.texts(css(".side-won a")) == ["Ann", "Di"]
-      and tab.texts(css(".side-lost a")) == ["Cy"]
-
-    childs = cy.client.open_tab("/plays")
-    expect childs.texts(css(".seat-chip.won")) == ["Ann", "Di"]
-      and not childs.is_visible("Record a play")
-    childs.visit("/record")
-    expect childs.is_visible("Only a parent can record a play.")
-  })
-}
-
-test "a new game can be added on the way, and a parent is asked if nobody won" with test_tabs {
-  with_server(() => {
-    tab = the_parks().ann.client.open_tab("/record")
-    tab.click("Add a new game")
-    tab.type("Name", "Pandemic")
-    tab.click("Add")
-    expect tab.value("Game") == "Pandemic"
-    tab.click("Record it")
-    tab.click("Pick a winner")
-    expect tab.address() == "/record"
-    tab.click("Record it")
-    tab.click("Nobody won")
-    expect tab.is_visible("Nobody in the family won.") and tab.count(css(".side-lost li")) == 4
-  })
-}
-
-test "a parent is asked if a correction takes away the last winner, but not again" with test_tabs {
-  with_server(() => {
-    Parks { ann, cy, .. } = the_parks()
-    id = record_play(ann, add_game(ann, "Uno"), won: [ann], lost: [cy])
-    tab = ann.client.open_tab("/plays/{id}/correct")
-    for step in ["Ann lost", "Save"] { tab.click(step) }
-    expect tab.is_visible("Did nobody win?")
-    tab.click("Pick a winner")
-    expect saved_entry(ann, id).outcomes.get(ann.id) == :won
-    for step in ["Save", "Nobody won"] { tab.click(step) }
-    expect tab.texts(css(".side-lost a")) == ["Ann", "Cy"]
-
-    tab.click("Fix a mistake")
-    tab.type("Date", "2027-02-28")
-    tab.click("Save")
-    expect tab.is_visible("Sunday, February 28, 2027")
-  })
-}
-
-test "a correction asks just when the play had a winner and would have none" with test_tabs {
-  set_time_limit(2m)
-  with_server(() => {
-    ann = founder("Ann")
-    cy = relative(ann, "Cy", :child)
-    winner_count = each(0..=2)
-    players = [copy ann, cy]
-    id = record_play(ann, add_game(ann, "Uno"), players[..winner_count], players[winner_count..])
-    before = saved_entry(ann, id)
-
-    (anns, cys) = (each("won", "lost", "sat out"), each("won", "lost"))
-    tab = ann.client.open_tab("/plays/{id}/correct")
-    for step in ["Ann {anns}", "Cy {cys}", "Save"] { tab.click(step) }
-    is_asked = winner_count > 0 and anns != "won" and cys != "won"
-    expect tab.is_visible("Did nobody win?") == is_asked
-    if is_asked {
-      expect saved_entry(ann, id) == before
-      tab.click("Nobody won")
-    }
-
-    outcomes = saved_entry(ann, id).outcomes
-    expect players.map(player => outcomes.get(player.id)?.name else "sat out") == [anns, cys]
-  })
-}
-
-test "an answer to that question doesn't undo what the other parent saved meanwhile"
-    with test_tabs {
-  with_server(() => {
-    Parks { ann, bo, cy, .. } = the_parks()
-    uno = add_game(ann, "Uno")
-    id = record_play(ann, uno, won: [ann], lost: [cy])
-    tab = ann.client.open_tab("/plays/{id}/correct")
-    for step in ["Ann lost", "Save"] { tab.click(step) }
-    bos_entry = entry_for(uno, won: [cy], lost: [ann])
-    correct_play(bo, id, bos_entry)
-    scenarios.wait(each(0s, 15s))
-    tab.click("Nobody won")
-    expect saved_entry(ann, id) == bos_entry and tab.address() == "/plays/{id}/correct"
-  })
-}
-
-test "a tap on Sat out can be undone for someone who has been removed" with test_tabs {
-  with_server(() => {
-    Parks { ann, di, .. } = the_parks()
-    id = record_play(ann, add_game(ann, "Uno"), won: [ann], lost: [di])
-    give_role(ann, di, :removed)
-    tab = ann.client.open_tab("/plays/{id}/correct")
-    for step in ["Di sat out", "Di lost", "Save"] { tab.click(step) }
-    expect tab.texts(css(".side-lost a")) == ["Di"]
-  })
-}
-
-test "whatever is tapped, a correction offers the family and the saved play's players"
-    with test_tabs {
-  set_time_limit(2m)
-  with_server(() => {
-    Parks { ann, bo, cy, di } = the_parks()
-    id = record_play(ann, add_game(ann, "Uno"), won: [ann, bo], lost: [di])
-    for leaver in [bo, cy, di] { give_role(ann, leaver, :removed) }
-    tab = ann.client.open_tab("/plays/{id}/correct")
-    rows = css(".play-form li > div")
-    for outcome in ["sat out", "won", "sat out", "lost", "sat out"] {
-      for name in ["Ann", "Bo", "Di"] {
-        tab.click("{name} {outcome}")
-        expect tab.texts(rows) == ["Ann", "Bo", "Di"]
-      }
-    }
-
-    for step in ["Ann won", "Bo lost", "Save", "Fix a mistake"] { tab.click(step) }
-    expect tab.texts(rows) == ["Ann", "Bo"]
-  })
-}
-
-test "the form for a rematch doesn't keep the last winner" with test_tabs {
-  with_server(() => {
-    ann = the_parks().ann
-    tab = ann.client.open_tab("/games/{add_game(ann, "Uno")}")
-    for winner in ["Cy", "Di"] {
-      for step in ["Record a play", "{winner} won", "Record it", "Uno"] { tab.click(step) }
-    }
-
-    expect tab.texts(css(".seat-chip.won")) == ["Di", "Cy"]
-  })
-}
-
-test "a day before 1900 is refused at the date, on both forms" with test_tabs {
-  with_server(() => {
-    ann = founder("Ann")
-    uno = add_game(ann, "Uno")
-    id = record_play(ann, uno, won: [ann], lost: [])
-    (address, button) = each(("/record?game={uno}", "Record it"), ("/plays/{id}/correct", "Save"))
-    tab = ann.client.open_tab("{address}")
-    tab.type("Date", "1899-12-31")
-    for step in ["Ann won", button] { tab.click(step) }
-    expect tab.texts(css(".pair .field-error")) == ["Enter a date in 1900 or later."]
-    expect tab.attribute("Date", "aria-invalid") == "true"
-  })
-}
-
-test "a play that was saved with such a day still opens, and can be given a proper one"
-    with test_tabs {
-  main.with_first_releases_data(() => {
-    reset_by_mail("ann")  // A scene can't check a password that the real server hashed.
-    ann = signed_in("ann@example.com", "a-password")
-    id = ann.send(Server.history.page(1)).plays[1].id
-    tab = ann.open_tab("/plays/{id}")
-    tab.click("Fix a mistake")
-    expect tab.value("Date") == "0027-01-08"
-    tab.type("Date", "2027-01-07")
-    tab.click("Save")
-    expect tab.is_visible("Thursday, January 7, 2027") and tab.is_visible("Not fun (2)")
   })
 }

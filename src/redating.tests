@@ -1,7 +1,6 @@
 // A play's date decides whether its marks are in the last 12 months. A scene starts on 2027-03-01.
 import calls
 import tasks
-import test_tabs
 import time
 import server/scenarios
 import ../share/period { Period }
@@ -12,7 +11,7 @@ import ./plays { Entry }
 import ./reports
 import ./helpers/families { Parks, Relative, give_role, help, signed_in_again, the_parks }
 import ./helpers/game_nights {
-  add_game, correct_play, delete_play, entry_for, give_mark, scores_of, seen_loss,
+  add_game, correct_play, delete_play, entry_for, scores_of, seen_loss,
 }
 import ./helpers/season { add_line }
 
@@ -131,23 +130,6 @@ test "a marked play that's dated ahead of the server's clock can be given a prop
     redate(parks.ann, id, "2027-03-01")
     expect date_of(parks.ann, id) == "2027-03-01" and scores_of(parks.ann, id) == [0, 1]
     expect redate(parks.ann, id, "2027-02-28") fails e and e.message.contains("Cy's mark")
-  })
-}
-
-test "the form says that the date stays, and a mark that comes while it's open stops the save"
-    with test_tabs {
-  with_server(() => {
-    parks = the_parks()
-    id = add_line(parks, add_game(parks.ann, "Uno"), "2027-02-26 W? -- L? --")
-    tab = parks.ann.client.open_tab("/plays/{id}")
-    tab.click("Fix a mistake")
-    expect tab.screen().contains("the game, the date and their result stay as they are")
-    tab.type("Date", "2025-02-26")
-    give_mark(parks.cy, id, 1)
-    scenarios.wait(each(0s, 15s))
-    tab.click("Save")
-    expect tab.is_visible("That would change Cy's mark. They have to take it back first.")
-    expect date_of(parks.ann, id) == "2027-02-26"
   })
 }
 

@@ -1,4 +1,4 @@
-import calls { ExportCall, Seen }
+import calls { Seen }
 import tasks
 import server/scenarios { anonymous, kill, start, wait }
 import server/two_worlds

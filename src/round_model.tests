@@ -1,6 +1,6 @@
 // Compares codes, locks and rounds with a plain model. That's written from the rules in NOTES.md,
 // and calls none of the server's helpers.
-import calls { Seen }
+import calls
 import server/scenarios
 import ../share/marking { Score }
 import ../share/pictures { CodeStatus }

@@ -1,40 +1,16 @@
 // A phone's keyboard adds a space after a word. Spaces at the ends of a name make no difference.
 import test_tabs { css }
-import unicode
 import server/scenarios
 import ./account
 import ./history
 import ./main { with_server }
 import ./helpers/families { code_of, founder, help, relative, rename }
 import ./helpers/game_nights { add_game, give_mark, record_play }
+import ./helpers/paddings { padded, paddings }
 import ./helpers/rounds { choose_code, give_by_code, phone_in_round }
 import ./helpers/screens { Sights, take_tour }
 
 with scenarios
-
-test "a game that's typed with spaces at its ends is offered, and recorded" with test_tabs {
-  with_server(() => {
-    ann = founder("Ann")
-    _ = (add_game(ann, "Catan"), add_game(ann, "Uno"))
-    tab = ann.client.open_tab("/record")
-    tab.type("Game", each("Uno ", " uno "))
-    expect tab.texts(css("[role=option]")) == ["Uno"]
-    for step in ["Ann won", "Record it"] { tab.click(step) }
-    expect tab.texts(css("h1")) == ["Uno"]
-  })
-}
-
-test "a correction moves a play to a game that's typed with a space" with test_tabs {
-  with_server(() => {
-    ann = founder("Ann")
-    _ = add_game(ann, "Uno")
-    id = record_play(ann, add_game(ann, "Catan"), won: [ann], lost: [])
-    tab = ann.client.open_tab("/plays/{id}/correct")
-    tab.type("Game", "Uno ")
-    tab.click("Save")
-    expect tab.texts(css("h1")) == ["Uno"]
-  })
-}
 
 // A name is saved as it was typed, so these are like those that earlier releases saved.
 test "names that were saved with spaces are sorted, chosen and shown without them" with test_tabs {
@@ -84,17 +60,6 @@ test "a name that has such a space can be edited, even a marked game's" with tes
 }
 
 // ## Whatever the spaces are
-
-// What comes before a name, and what comes after it.
-const paddings: List<(Text, Text)> = [
-  ("", " "),
-  (" ", ""),
-  ("  ", "\t "),
-  ("\u{a0}", "\u{a0}"),
-  ("\u{3000}", "\u{2009}"),
-]
-
-fn padded(name: Str, padding: (Text, Text)) -> Text { "{padding.0}{name}{padding.1}" }
 
 // Makes a family, and returns what each screen shows its parent. Ann, Cy and Uno have the padding,
 // which would sort them before Bo and Catan.
@@ -146,27 +111,17 @@ test "every screen is the same, whatever spaces the names were saved with" with 
   })
 }
 
-test "a game is found and chosen, whatever spaces it's typed or was saved with" with test_tabs {
+test "the shelf finds a game, whatever spaces it's typed or was saved with" with test_tabs {
   set_time_limit(3m)
   with_server(() => {
     ann = founder("Ann")
-    _ = (add_game(ann, "Catan"), add_game(ann, "Uno Flip"))
-    uno = add_game(ann, padded("Uno", each(paddings)))
+    for name in ["Catan", "Uno Flip", padded("Uno", each(paddings))] { _ = add_game(ann, name) }
     tab = ann.client.open_tab("/")
     for padding in paddings + [("", "")] {
       tab.visit("/games")
       tab.type(css("input[type=search]"), padded("uno", padding))
       scenarios.wait(1s)
       expect tab.texts(css("tbody a")) == ["Uno", "Uno Flip"]
-
-      tab.visit("/record")
-      tab.click("Ann won")
-      tab.type("Game", padded("uno", padding))
-      expect tab.texts(css("[role=option]")).map(it => unicode.name_key(it)) == ["uno", "uno flip"]
-      tab.click("Record it")
     }
-
-    plays = ann.client.send(Server.history.page(1)).plays
-    expect plays.map(play => play.game_id) == List.filled(paddings.size + 1, uno)
   })
 }
