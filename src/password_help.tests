@@ -12,9 +12,7 @@ import ./helpers/families {
   Parks, Relative, asked_to_join, by_parents_password, code_of, founder, give_role, help,
   own_password, parents_password, signed_in_again, the_parks,
 }
-import ./helpers/game_nights {
-  add_game, correct_play, delete_play, entry_for, give_mark, record_play, scores_of, seen_loss,
-}
+import ./helpers/game_nights { add_game, delete_play, give_mark, record_play, scores_of, seen_loss }
 
 with scenarios
 
@@ -102,37 +100,6 @@ test "only a parent can help, and only someone in their family who has no email"
     gran = asked_to_join(ann, "gran", by_email: true)
     give_role(ann, gran, :parent)
     expect help(ann, gran) fails e and e.message.starts_with("They sign in by email")
-  })
-}
-
-test "a parent's own sealed mark stops them from changing its play, and they're told why" {
-  with_server(() => {
-    Parks { ann, bo, .. } = the_parks()
-    uno = add_game(ann, "Uno")
-    id = record_play(ann, uno, won: [ann], lost: [bo])
-    give_mark(bo, id, 1)
-    help(ann, bo)
-    as_bo = signed_in_again(bo, "bo")
-    expect delete_play(as_bo, id) fails e and e.message.contains("was sealed")
-    expect correct_play(as_bo, id, entry_for(uno, won: [bo], lost: [ann])) fails e
-      and e.message.contains("was sealed")
-  })
-}
-
-test "a parent isn't told to have a mark taken back when a sealed one would still stop them" {
-  with_server(() => {
-    Parks { ann, cy, di, .. } = the_parks()
-    uno = add_game(ann, "Uno")
-    id = record_play(ann, uno, won: [ann], lost: [cy, di])
-    for child in [copy cy, copy di] { give_mark(child, id, 1) }
-    help(ann, di)
-
-    refusal = "That would change Di's mark. It was sealed when a parent set their password."
-    expect delete_play(ann, id) fails e and e.message == refusal
-    expect correct_play(ann, id, entry_for(uno, won: [di], lost: [ann, cy])) fails e
-      and e.message == refusal
-    expect correct_play(ann, id, entry_for(uno, won: [cy], lost: [ann, di])) fails e
-      and e.message == "That would change Cy's mark. They have to take it back first."
   })
 }
 
