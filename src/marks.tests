@@ -5,10 +5,7 @@ import ./history
 import ./main { with_server }
 import ./helpers/accounts { sign_in_by_form }
 import ./helpers/families { Parks, Relative, founder, give_role, the_parks }
-import ./helpers/game_nights {
-  add_game, correct_play, delete_play, entry_for, give_mark, record_play, rename_game, scores_of,
-  seen_loss,
-}
+import ./helpers/game_nights { add_game, correct_play, delete_play, entry_for, give_mark, record_play, rename_game, scores_of, seen_loss }
 
 with scenarios
 
