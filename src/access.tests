@@ -8,8 +8,13 @@ import ./main { with_server }
 import ./marks
 import ./round
 import ./helpers/accounts { joined, joined_by_email, reset_by_mail }
-import ./helpers/families { asked_to_join, by_parents_password, code_of, founder, give_role, help, listed, relative, signed_in_again }
-import ./helpers/game_nights { add_game, correct_play, delete_play, entry_for, give_mark, record_play }
+import ./helpers/families {
+  asked_to_join, by_parents_password, code_of, founder, give_role, help, listed, relative,
+  signed_in_again,
+}
+import ./helpers/game_nights {
+  add_game, correct_play, delete_play, entry_for, give_mark, record_play,
+}
 import ./helpers/rounds { choose_code, end_with, give_by_code, phone_in_round }
 
 // This finds each export by itself, and fails if one family can see or change what's another's.

@@ -2,8 +2,13 @@ import test_tabs { css }
 import server/scenarios
 import ./main { with_server }
 import ./picture_code { numbered }
-import ./helpers/families { Parks, Relative, asked_to_join, by_parents_password, give_role, help, parents_password, signed_in_again, the_parks }
-import ./helpers/rounds { choose_code, code_status, expect_pictures_in_reach, parks_with_codes, picture_names, tap_code }
+import ./helpers/families {
+  Parks, Relative, asked_to_join, by_parents_password, give_role, help, parents_password,
+  signed_in_again, the_parks,
+}
+import ./helpers/rounds {
+  choose_code, code_status, expect_pictures_in_reach, parks_with_codes, picture_names, tap_code,
+}
 
 with scenarios
 

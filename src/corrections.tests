@@ -10,7 +10,9 @@ import ./marks
 import ./plays { Entry }
 import ./reports
 import ./helpers/families { Parks, Relative, give_role, help, signed_in_again, the_parks }
-import ./helpers/game_nights { add_game, correct_play, delete_play, entry_for, give_mark, record_play, scores_of, seen_loss }
+import ./helpers/game_nights {
+  add_game, correct_play, delete_play, entry_for, give_mark, record_play, scores_of, seen_loss,
+}
 import ./helpers/season { add_line }
 
 with scenarios

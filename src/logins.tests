@@ -4,7 +4,10 @@ import server/scenarios
 import ../share/roles { Role }
 import ./main { with_server }
 import ./helpers/accounts { reset_by_mail, sign_in_by_form, signed_in }
-import ./helpers/families { Relative, asked_to_join, founder, give_role, help, own_password, parents_password, relative, rename }
+import ./helpers/families {
+  Relative, asked_to_join, founder, give_role, help, own_password, parents_password, relative,
+  rename,
+}
 import ./helpers/game_nights { add_game, record_play }
 
 with scenarios

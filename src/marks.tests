@@ -5,7 +5,10 @@ import ./history
 import ./main { with_server }
 import ./helpers/accounts { sign_in_by_form }
 import ./helpers/families { Parks, Relative, founder, give_role, the_parks }
-import ./helpers/game_nights { add_game, correct_play, delete_play, entry_for, give_mark, record_play, rename_game, scores_of, seen_loss }
+import ./helpers/game_nights {
+  add_game, correct_play, delete_play, entry_for, give_mark, record_play, rename_game, scores_of,
+  seen_loss,
+}
 
 with scenarios
 
@@ -42,7 +45,7 @@ test "a player changes their mark, and takes it back" with test_tabs {
   })
 }
 
-test "one device is passed round the table" with test_tabs {
+test "a player signs out and hands the device on, and the next signs in to mark" with test_tabs {
   with_server(() => {
     Parks { ann, cy, .. } = the_parks()
     id = record_play(ann, add_game(ann, "Uno"), won: [ann], lost: [cy])

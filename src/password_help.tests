@@ -8,7 +8,10 @@ import ./main { with_server }
 import ./marks
 import ./reports
 import ./helpers/accounts { sign_in_by_form, signed_in }
-import ./helpers/families { Parks, Relative, asked_to_join, by_parents_password, code_of, founder, give_role, help, own_password, parents_password, signed_in_again, the_parks }
+import ./helpers/families {
+  Parks, Relative, asked_to_join, by_parents_password, code_of, founder, give_role, help,
+  own_password, parents_password, signed_in_again, the_parks,
+}
 import ./helpers/game_nights { add_game, delete_play, give_mark, record_play, scores_of, seen_loss }
 
 with scenarios

@@ -6,7 +6,9 @@ import ./history
 import ./main { with_server }
 import ./helpers/accounts { reset_by_mail, signed_in }
 import ./helpers/families { Parks, founder, give_role, relative, the_parks }
-import ./helpers/game_nights { add_game, correct_play, entry_for, give_mark, record_play, saved_entry }
+import ./helpers/game_nights {
+  add_game, correct_play, entry_for, give_mark, record_play, saved_entry,
+}
 import ./helpers/paddings { padded, paddings }
 import ./helpers/screens { open_touch_screen }
 import ./helpers/season { add_line }

@@ -10,9 +10,17 @@ import ./marks
 import ./picture_code { numbered }
 import ./reports
 import ./helpers/accounts { signed_in }
-import ./helpers/families { Parks, Relative, founder, give_role, help, listed, own_password, signed_in_again }
-import ./helpers/game_nights { add_game, correct_play, delete_play, entry_for, give_mark, record_play, rename_game, scores_of, seen_loss }
-import ./helpers/rounds { Evening, another_play, choose_code, code_status, end_with, evening, give_by_code, is_held, phone_in_round, players_on, round_on, turn }
+import ./helpers/families {
+  Parks, Relative, founder, give_role, help, listed, own_password, signed_in_again,
+}
+import ./helpers/game_nights {
+  add_game, correct_play, delete_play, entry_for, give_mark, record_play, rename_game, scores_of,
+  seen_loss,
+}
+import ./helpers/rounds {
+  Evening, another_play, choose_code, code_status, end_with, evening, give_by_code, is_held,
+  phone_in_round, players_on, round_on, turn,
+}
 
 with scenarios
 

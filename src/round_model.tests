@@ -10,9 +10,13 @@ import ./main { with_server }
 import ./marks
 import ./picture_code { numbered }
 import ./round
-import ./helpers/families { Relative, founder, give_role, help, own_password, relative, signed_in_again }
+import ./helpers/families {
+  Relative, founder, give_role, help, own_password, relative, signed_in_again,
+}
 import ./helpers/game_nights { add_game, record_play, seen_loss }
-import ./helpers/rounds { choose_code, code_status, end_with, give_by_code, is_held, phone_in_round }
+import ./helpers/rounds {
+  choose_code, code_status, end_with, give_by_code, is_held, phone_in_round,
+}
 
 // Ann is the parent, and it's her phone. Both of them lost the one play.
 type Who = ann | cy

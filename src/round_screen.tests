@@ -3,8 +3,12 @@ import server/scenarios { becomes_true, wait }
 import ./main { with_server }
 import ./helpers/accounts { sign_in_by_form }
 import ./helpers/families { Parks, give_role }
-import ./helpers/game_nights { add_game, correct_play, delete_play, entry_for, give_mark, record_play, scores_of }
-import ./helpers/rounds { Evening, choose_code, evening, expect_pictures_in_reach, give_by_code, phone_in_round, tap_code }
+import ./helpers/game_nights {
+  add_game, correct_play, delete_play, entry_for, give_mark, record_play, scores_of,
+}
+import ./helpers/rounds {
+  Evening, choose_code, evening, expect_pictures_in_reach, give_by_code, phone_in_round, tap_code,
+}
 
 with scenarios, test_tabs
 

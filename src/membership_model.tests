@@ -10,7 +10,10 @@ import ./main { with_server }
 import ./password_help
 import ./reset
 import ./helpers/accounts { mailed_code }
-import ./helpers/families { Relative, asked_to_join, code_of, founder, parents_password, relative, rename }
+import ./helpers/families {
+  Relative, asked_to_join, code_of, founder, parents_password, relative, rename,
+}
+import ./joining
 
 // Ann starts as a parent of Cy, with Di waiting. Gran signs in by email and has no family, and Zed
 // has his own.
