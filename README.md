@@ -101,7 +101,7 @@ change that the server saves, and say nothing of what was saved before a rule ex
 
 ## What's only tested
 `stet test --scripts` runs the tests. Apart from what's named above, they're the only check of these:
-- What the page sends and draws, including the example above, and that it fits screens from 320 px wide.
+- What the page sends and draws, including the example above, and that it fits on a phone.
 - That whole replies keep a family's data from outsiders, and that each route refuses those who may not use
   it. That no reply or log has a picture code or the invitation phrase, and that no reply has a username or
   an address that it shouldn't.
